@@ -1,0 +1,2 @@
+// The command comes once there's a payday to calculate.
+fn main() {}
