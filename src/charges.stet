@@ -1,0 +1,85 @@
+// What each worker is charged for one deduction, before any ceiling or protected pay is considered.
+import ./bands { Bands, weighed }
+import ./money { Cents, Share, Unrounded, max_cents, million, nearest_cent }
+
+// The firm's standard charge. A flat percentage is one band that starts at zero.
+pub type Formula = banded(Bands) | fixed(Cents)
+
+// What the timesheet says that one worker pays.
+pub type Choice = standard | share(Share) | fixed(Cents)
+
+// A Choice in one 32-bit lane, since a loop over variants isn't vectorized. A fixed amount stands
+// for itself, the shares come after the largest amount, and the standard charge comes last.
+pub type PackedChoice = u32 where it <= standard_code
+
+const first_share_code = max_cents + 1
+const standard_code = first_share_code + million + 1
+
+pub fn pack(choice: Choice) -> PackedChoice {
+  claim unpack(result) == choice
+
+  match choice {
+    :standard => standard_code
+    :share(share) => first_share_code + share
+    :fixed(amount) => amount
+  }
+}
+
+pub fn unpack(code: PackedChoice) -> Choice {
+  if code == standard_code { return :standard }
+  if code >= first_share_code { :share(code - first_share_code) } else { :fixed(code) }
+}
+
+pub spec fn standard_charge(formula: Formula, gross: Int) -> Int {
+  match formula {
+    :banded(rates) => nearest_cent(weighed(rates, gross))
+    :fixed(amount) => amount
+  }
+}
+
+pub spec fn chosen_charge(choice: Choice, standard: Int, gross: Int) -> Int {
+  match choice {
+    :standard => standard
+    :share(share) => nearest_cent(gross * share)
+    :fixed(amount) => amount
+  }
+}
+
+pub fn calculate(gross: [Cents], formula: Formula, choices: [PackedChoice]) -> List<Cents> {
+  require choices.size == gross.size
+  claim result.size == gross.size
+  claim every i in 0..gross.size {
+    result[i] == chosen_charge(unpack(choices[i]), standard_charge(formula, gross[i]), gross[i])
+  }
+
+  var charges: List<Cents> = match formula {
+    :banded(rates) => round_all(bands.weigh(gross, rates))
+    :fixed(amount) => List.filled(gross.size, amount)
+  }
+
+  apply_choices(gross, choices, edit charges)
+  charges
+}
+
+simd fn round_all(amounts: [Unrounded]) -> List<Cents> {
+  claim result.size == amounts.size
+  claim every i in 0..amounts.size { result[i] == nearest_cent(amounts[i]) }
+
+  var rounded = List<Cents>()
+  for amount in amounts { rounded.push(money.round(amount)) }
+  rounded
+}
+
+simd fn apply_choices(gross: [Cents], choices: [PackedChoice], edit charges: [Cents]) {
+  require choices.size == gross.size, charges.size == gross.size
+  claim every i in 0..gross.size {
+    charges[i] == chosen_charge(unpack(choices[i]), (old charges)[i], gross[i])
+  }
+
+  for i, code in choices {
+    share = if first_share_code <= code < standard_code { code - first_share_code } else { 0 }
+    part_of_gross = money.round(Int(gross[i]) * share)
+    own = if code < first_share_code { code } else { part_of_gross }
+    charges[i] = if code == standard_code { charges[i] } else { own }
+  }
+}
