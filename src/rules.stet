@@ -1,0 +1,33 @@
+// A firm's rules, with its deductions in the order in which they're taken.
+import ./charges { Formula }
+import ./earnings { Overtime }
+import ./money { Cents, Total }
+
+pub type Kind = withholding | mandatory | optional
+
+// Priority 1 is higher than priority 2.
+pub data Deduction { name: Text, kind: Kind, priority: Int, ceiling: Total?, formula: Formula }
+
+// Whether `first` has to be taken in full before `second` gets anything.
+pub spec fn outranks(first: Deduction, second: Deduction) -> Bool {
+  (first.kind is :withholding and second.kind is not :withholding)
+    or (first.kind is :mandatory and second.kind is :optional)
+    or (first.kind == second.kind and first.priority < second.priority)
+}
+
+pub type Rules {
+  pub readonly protected_pay: Cents,
+  pub readonly overtime: Overtime,
+  pub readonly deductions: List<Deduction>,
+}
+  claim every later in 0..@deductions.size {
+    every earlier in 0..later { not outranks(@deductions[later], @deductions[earlier]) }
+  }
+
+pub fn Rules.new(protected_pay: Cents, take overtime: Overtime, deductions: [Deduction]) -> Rules {
+  claim result.protected_pay == protected_pay and result.overtime == old overtime
+  claim is_permutation(result.deductions, deductions)
+
+  in_order = deductions.sorted_by(deduction => (Int(deduction.kind), deduction.priority))
+  Rules { protected_pay, overtime, deductions: in_order }
+}
