@@ -13,14 +13,18 @@ pub type Overtime = Bands where it.all(band => band.factor <= (max_multiplier - 
 pub data Earnings { base_pay: List<Cents>, overtime_premium: List<Cents>, gross: List<Cents> }
   where base_pay.size == gross.size, overtime_premium.size == gross.size
 
+// Every hour is paid at the worker's rate, and overtime earns a premium on top of that.
+pub spec fn are_right(earned: Earnings, hours: [Hours], rates: [Rate], overtime: Overtime) -> Bool {
+  earned.gross.size == hours.size == rates.size and every i in 0..hours.size {
+    earned.base_pay[i] == nearest_cent(hours[i] * plain_time * rates[i])
+      and earned.overtime_premium[i] == nearest_cent(weighed(overtime, hours[i]) * rates[i])
+      and earned.gross[i] == earned.base_pay[i] + earned.overtime_premium[i]
+  }
+}
+
 pub fn calculate(hours: [Hours], rates: [Rate], overtime: Overtime) -> Earnings {
   require rates.size == hours.size
-  claim result.gross.size == hours.size
-  claim every i in 0..hours.size {
-    result.base_pay[i] == nearest_cent(hours[i] * plain_time * rates[i])
-      and result.overtime_premium[i] == nearest_cent(weighed(overtime, hours[i]) * rates[i])
-      and result.gross[i] == result.base_pay[i] + result.overtime_premium[i]
-  }
+  claim are_right(result, hours, rates, overtime)
 
   base_pay = pay_plain_time(hours, rates)
   weighed_hours = bands.weigh(hours.map(worked => bands.Quantity(worked)), overtime)

@@ -1,9 +1,9 @@
 // Runs the steps of a payday in order, each across all the workers.
 import ./charges { PackedChoice, chosen_charge, standard_charge, unpack }
-import ./deductions { Line, collectable, due }
+import ./deductions { Account, Line, collectable, due }
 import ./earnings { Earnings }
 import ./money { Cents, Hours, Rate }
-import ./rules { Rules, outranks }
+import ./rules { Deduction, Rules, outranks }
 import ./totals { Totals }
 
 // A row for each worker who's being paid. `choices` has a column for each deduction.
@@ -22,17 +22,117 @@ pub fn are_aligned(firm: Rules, sheet: Timesheet, so_far: Totals) -> Bool {
     and so_far.gross.size >= sheet.hours.size
 }
 
+// All that these lines take from one worker.
+pub spec fn deducted(lines: [Line], row: Int) -> Int {
+  lines.sum(line => line.taken.get(row) else 0)
+}
+
+// A line takes what it can collect from the pay that the lines above it leave over the protected
+// amount, and postpones the rest of what's due.
+spec fn follows_the_rules(
+  firm: Rules,
+  sheet: Timesheet,
+  so_far: Totals,
+  gross: [Cents],
+  lines: [Line],
+  at: Int,
+  row: Int,
+) -> Bool {
+  deduction = firm.deductions[at]
+  standard = standard_charge(deduction.formula, gross[row])
+  charge = chosen_charge(unpack(sheet.choices[at][row]), standard, gross[row])
+  paid = so_far.accounts[at].paid[row]
+  owed = so_far.accounts[at].owed[row]
+  spare = max(gross[row] - deducted(lines[..at], row) - firm.protected_pay, 0)
+  taken = lines[at].taken[row]
+  taken == min(collectable(charge, deduction.ceiling, paid, owed), spare)
+    and taken + lines[at].postponed[row] == due(charge, deduction.ceiling, paid, owed)
+}
+
+// Some of the deduction was postponed, and not because it had reached its ceiling.
+spec fn is_cut(deduction: Deduction, account: Account, line: Line, row: Int) -> Bool {
+  line.postponed[row] > 0
+    and if deduction.ceiling is some(ceiling) { account.paid[row] + line.taken[row] < ceiling }
+}
+
 pub fn calculate(firm: Rules, sheet: Timesheet, so_far: Totals) -> Slips {
   require are_aligned(firm, sheet, so_far)
+  claim result.take_home.size == sheet.hours.size and result.lines.size == firm.deductions.size
+  claim earnings.are_right(result.earnings, sheet.hours, sheet.rates, firm.overtime)
+  claim every at in 0..result.lines.size {
+    every row in 0..sheet.hours.size {
+      follows_the_rules(firm, sheet, so_far, result.earnings.gross, result.lines, at, row)
+    }
+  }
+
+  // Every slip adds up.
+  claim every row in 0..sheet.hours.size {
+    result.earnings.gross[row] == result.take_home[row] + deducted(result.lines, row)
+  }
+
+  // Nobody takes home less than the protected amount, unless they earned less.
+  claim every row in 0..sheet.hours.size {
+    result.take_home[row] >= min(result.earnings.gross[row], firm.protected_pay)
+  }
+
+  // Nothing is taken above a ceiling.
+  claim every at in 0..result.lines.size {
+    every row in 0..sheet.hours.size {
+      if firm.deductions[at].ceiling is some(ceiling) and result.lines[at].taken[row] > 0 {
+        so_far.accounts[at].paid[row] + result.lines[at].taken[row] <= ceiling
+      }
+    }
+  }
+
+  // A deduction is cut only when there's no pay to spare, and all that it outranks got nothing.
+  claim every at in 0..result.lines.size {
+    every row in 0..sheet.hours.size {
+      if is_cut(firm.deductions[at], so_far.accounts[at], result.lines[at], row) {
+        result.take_home[row] <= firm.protected_pay and every other in 0..result.lines.size {
+          if outranks(firm.deductions[at], firm.deductions[other]) {
+            result.lines[other].taken[row] == 0
+          }
+        }
+      }
+    }
+  }
+
+  // What was owed is either taken or still owed.
+  claim every at in 0..result.lines.size {
+    every row in 0..sheet.hours.size {
+      result.lines[at].taken[row] + result.lines[at].postponed[row] >= so_far.accounts[at].owed[row]
+    }
+  }
 
   earned = earnings.calculate(sheet.hours, sheet.rates, firm.overtime)
   var left = copy earned.gross, lines = List<Line>()
   for at, deduction in firm.deductions {
+    invariant lines.size == at and left.size == sheet.hours.size
+    invariant every line in lines { line.taken.size == left.size }
+    invariant every row in 0..left.size {
+      earned.gross[row] == left[row] + deducted(lines, row)
+        and left[row] >= min(earned.gross[row], firm.protected_pay)
+    }
+
+    invariant every done in 0..at {
+      every row in 0..left.size {
+        follows_the_rules(firm, sheet, so_far, earned.gross, lines, done, row)
+      }
+    }
+
+    invariant every done in 0..at {
+      every row in 0..left.size {
+        if is_cut(firm.deductions[done], so_far.accounts[done], lines[done], row) {
+          left[row] <= firm.protected_pay
+            and every later in done + 1..at { lines[later].taken[row] == 0 }
+        }
+      }
+    }
+
     charged = charges.calculate(earned.gross, deduction.formula, sheet.choices[at])
     account = so_far.accounts[at]
-    lines.push(
-      deductions.deduct(charged, deduction.ceiling, account, firm.protected_pay, edit left)
-    )
+    line = deductions.deduct(charged, deduction.ceiling, account, firm.protected_pay, edit left)
+    lines.push(line)
   }
 
   Slips { earnings: earned, lines, take_home: left }

@@ -1,10 +1,9 @@
 import sim
 import ./bands { Band, Bands }
 import ./charges { Choice, Formula }
-import ./deductions { Account }
 import ./money { max_cents, max_hours, max_rate, million }
 import ./plain
-import ./rules { Deduction, Kind }
+import ./rules { Kind }
 
 fn fixed(name: Str, kind: Kind, priority: Int, amount: Cents) -> Deduction {
   Deduction { name, kind, priority, ceiling: none, formula: :fixed(amount) }
