@@ -4,7 +4,7 @@ import ./deductions { Account, Line, collectable, due }
 import ./earnings { Earnings }
 import ./money { Cents, Hours, Rate }
 import ./rules { Deduction, Rules, outranks }
-import ./totals { Totals }
+import ./totals { Totals, has_added, has_posted }
 
 // A row for each worker who's being paid. `choices` has a column for each deduction.
 pub data Timesheet { hours: List<Hours>, rates: List<Rate>, choices: List<List<PackedChoice>> }
@@ -55,7 +55,7 @@ spec fn is_cut(deduction: Deduction, account: Account, line: Line, row: Int) -> 
     and if deduction.ceiling is some(ceiling) { account.paid[row] + line.taken[row] < ceiling }
 }
 
-pub fn calculate(firm: Rules, sheet: Timesheet, so_far: Totals) -> Slips {
+fn calculate(firm: Rules, sheet: Timesheet, so_far: Totals) -> Slips {
   require are_aligned(firm, sheet, so_far)
   claim result.take_home.size == sheet.hours.size and result.lines.size == firm.deductions.size
   claim earnings.are_right(result.earnings, sheet.hours, sheet.rates, firm.overtime)
@@ -136,4 +136,42 @@ pub fn calculate(firm: Rules, sheet: Timesheet, so_far: Totals) -> Slips {
   }
 
   Slips { earnings: earned, lines, take_home: left }
+}
+
+fn totals_after(so_far: Totals, slips: Slips) -> Totals {
+  require slips.lines.size == so_far.accounts.size, slips.take_home.size <= so_far.gross.size
+  claim has_added(result.gross, so_far.gross, slips.earnings.gross)
+  claim has_added(result.take_home, so_far.take_home, slips.take_home)
+  claim result.accounts.size == so_far.accounts.size
+  claim every at in 0..slips.lines.size {
+    has_posted(result.accounts[at], so_far.accounts[at], slips.lines[at])
+  }
+
+  Totals {
+    gross: totals.plus(so_far.gross, slips.earnings.gross),
+    take_home: totals.plus(so_far.take_home, slips.take_home),
+    accounts: List.filled_by(
+      slips.lines.size,
+      at => totals.post(so_far.accounts[at], slips.lines[at]),
+    ),
+  }
+}
+
+pub data Outcome { slips: Slips, year_to_date: Totals }
+
+pub fn run(firm: Rules, sheet: Timesheet, so_far: Totals) -> Outcome {
+  require are_aligned(firm, sheet, so_far)
+
+  // No yearly total rises above its ceiling.
+  claim every at in 0..firm.deductions.size {
+    every row in 0..so_far.gross.size {
+      if firm.deductions[at].ceiling is some(ceiling) {
+        result.year_to_date.accounts[at].paid[row] <= max(ceiling, so_far.accounts[at].paid[row])
+      }
+    }
+  }
+
+  slips = calculate(firm, sheet, so_far)
+  year_to_date = totals_after(so_far, slips)
+  Outcome { slips, year_to_date }
 }

@@ -155,3 +155,21 @@ test "every slip matches the plain version's" (size: u8) {
   expect slips.take_home.size == size % 40
   for row in 0..slips.take_home.size { expect slips.row(row, today.firm) == today.plain_slip(row) }
 }
+
+test "over several paydays, every charge is paid once or is still owed" (hours: List<Hours>) {
+  loan = fixed("loan", :optional, 1, 30_00)
+  firm = Rules(100_00, [], [Deduction { ..loan, ceiling: 200_00 }])
+
+  // The second worker is never on the timesheet.
+  account = Account { paid: [0, 5], owed: [0, 6] }
+  var so_far = Totals { gross: [0, 7], take_home: [0, 2], accounts: [account] }
+  for earlier, worked in hours {
+    sheet = Timesheet { hours: [worked], rates: [10_00], choices: [[charges.pack(:standard)]] }
+    so_far = run(firm, sheet, so_far).year_to_date
+    Account { paid, owed } = so_far.accounts[0]
+    expect paid[0] + owed[0] == min((earlier + 1) * 30_00, 200_00)
+    expect so_far.gross[0] == hours[..earlier + 1].sum(each_day => Int(each_day) * 10)
+    expect so_far.gross[0] == so_far.take_home[0] + paid[0]
+    expect (so_far.gross[1], so_far.take_home[1], paid[1], owed[1]) == (7, 2, 5, 6)
+  }
+}

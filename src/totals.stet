@@ -1,7 +1,40 @@
 // Each worker's totals for the year so far.
-import ./deductions { Account }
-import ./money { Total }
+import ./deductions { Account, Line }
+import ./money { Cents, Total }
 
 // Each list of amounts has a row for each worker, and there's an account for each deduction.
 pub data Totals { gross: List<Total>, take_home: List<Total>, accounts: List<Account> }
   where take_home.size == gross.size, every account in accounts { account.paid.size == gross.size }
+
+// Today's amounts have been added to the first rows, and the other rows are as they were.
+pub spec fn has_added(after: [Total], before: [Total], today: [Cents]) -> Bool {
+  after.size == before.size and every row in 0..before.size {
+    after[row] == before[row] + if row < today.size { today[row] } else { 0 }
+  }
+}
+
+// What the line took now counts as paid, and what it postponed is what's owed.
+pub spec fn has_posted(after: Account, before: Account, line: Line) -> Bool {
+  has_added(after.paid, before.paid, line.taken) and every row in 0..before.owed.size {
+    after.owed[row] == if row < line.taken.size { line.postponed[row] } else { before.owed[row] }
+  }
+}
+
+pub simd fn plus(before: [Total], today: [Cents]) -> List<Total> {
+  require today.size <= before.size
+  claim has_added(result, before, today)
+
+  var after = copy before
+  for row, amount in today { after[row] += amount }
+  after
+}
+
+pub fn post(account: Account, line: Line) -> Account {
+  require line.taken.size <= account.paid.size
+  claim has_posted(result, account, line)
+
+  Account {
+    paid: plus(account.paid, line.taken),
+    owed: line.postponed + account.owed[line.postponed.size..],
+  }
+}
