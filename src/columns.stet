@@ -11,6 +11,8 @@ pub const take_home = "take_home"
 
 const owed_suffix = "_owed"
 
+pub fn owed(deduction: Str) -> Text { "{deduction}{owed_suffix}" }
+
 // A deduction with such a name could be mistaken for another column.
 pub fn is_reserved(name: Str) -> Bool {
   fixed = [worker, hours, rate, base_pay, overtime_premium, gross, withholding, take_home]

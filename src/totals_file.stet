@@ -1,0 +1,84 @@
+// Reads and writes the yearly totals. What one payday writes, the next one reads.
+import csv
+import ./columns
+import ./deductions { Account }
+import ./input { Mistake, Money, WrittenTotal }
+import ./money { Total }
+import ./roster { Roster }
+import ./rows { Rows }
+import ./totals { Totals }
+
+// The columns after the worker's id. `from_columns` and `write` follow this order.
+fn amount_names(deduction_names: [Text]) -> List<Text> {
+  var names: List<Text> = [columns.gross, columns.take_home]
+  for name in deduction_names { names.append([name, columns.owed(name)]) }
+  names
+}
+
+fn from_columns(amounts: [List<Total>]) -> Totals {
+  var accounts = List<Account>()
+  for at in 2..amounts.size by 2 {
+    accounts.push(Account { paid: amounts[at], owed: amounts[at + 1] })
+  }
+
+  Totals { gross: amounts[0], take_home: amounts[1], accounts }
+}
+
+// Each worker's totals go in the row that the roster has for them. Workers who aren't being paid
+// today are added to it, so that their totals are carried forward.
+pub fn read(text: Str, deduction_names: [Text], edit workers: Roster) -> Totals {
+  names = amount_names(deduction_names)
+  var file = Rows.open(text, names)
+  positions = names.map(name => file.column(name))
+
+  var is_listed = List.filled(workers.count(), false)
+  var amounts: List<List<Total>> = List.filled(names.size, List.filled(workers.count(), 0))
+  while file.next() {
+    row = workers.add(file.worker())
+    if row == is_listed.size {
+      is_listed.push(false)
+      for edit column in amounts { column.push(0) }
+    }
+
+    if is_listed[row] { fail file.repeated_worker() }
+    is_listed[row] = true
+    for at, position in positions {
+      amounts[at][row] = parse_total(file.cell(position))
+        else fail file.unexpected(position, "0.00 to 999999999999999.99")
+    }
+  }
+
+  // Starting a worker at zero by mistake would let their deductions pass the ceilings.
+  if is_listed.find(false) is some(row) {
+    fail Mistake { message: "there's no row for \"{workers.ids()[row]}\"" }
+  }
+
+  from_columns(amounts)
+}
+
+fn parse_total(cell: Str) -> Total? {
+  total = try WrittenTotal.of(try Money.read(cell))
+  total.units
+}
+
+pub fn write(ids: [Text], deduction_names: [Text], year: Totals) -> Text {
+  require ids.size == year.gross.size, deduction_names.size == year.accounts.size
+
+  var out = csv.Writer.for_programs(',', line_ending: :lf)
+  out.write_cell(columns.worker)
+  for name in amount_names(deduction_names) { out.write_cell(name) }
+  out.end_row()
+  for row, id in ids {
+    out.write_cell(id)
+    out.write_cell(Money.units(year.gross[row]).text())
+    out.write_cell(Money.units(year.take_home[row]).text())
+    for account in year.accounts {
+      out.write_cell(Money.units(account.paid[row]).text())
+      out.write_cell(Money.units(account.owed[row]).text())
+    }
+
+    out.end_row()
+  }
+
+  out.take_text()
+}
