@@ -1,2 +1,73 @@
-// The command comes once there's a payday to calculate.
-fn main() {}
+// The command: reads the firm's three files, runs the payday, and saves three files in a new
+// folder.
+import cli
+import file_trees
+import io
+import system
+import ./input { Mistake }
+import ./payday
+import ./reports
+import ./rules_file
+import ./timesheet_file
+import ./totals_file
+
+// Calculates a payday's slips, the updated yearly totals and the deductions that were postponed.
+data Options {
+  rules: cli.File,      // the firm's overtime, withholding and deductions, as JSON
+  timesheet: cli.File,  // each worker's hours and rate, as CSV
+  totals: cli.File,     // each worker's totals so far, as CSV
+  out: cli.File,        // a new folder for slips.csv, totals.csv and postponed.csv
+}
+
+Options is cli.Cli { out as "--out FOLDER" }
+
+type Failure = refused(Text) | read_failed(Text) | write_failed(Text)
+
+fn load<T: Owned>(file: cli.File, parse: fn(Str) -> T fails Mistake) -> T {
+  text = io.read_text(file.path()) catch e { fail Failure.read_failed("{e}") }
+  parse(text) catch e { fail Failure.refused("{file.path().text()}: {e.message}") }
+}
+
+// The folder appears whole or not at all, and never replaces one that's there.
+fn save(folder: Path, files: [(Str, Text)]) {
+  options = system.TreeOptions { max_total_bytes: Size.largest() }
+  file_trees.save_tree_with(folder, options, (edit tree) => {
+    for (name, text) in files { tree.add_file(name, add => add(text)) }
+  }) catch e {
+    fail Failure.write_failed("{folder.text()}: {e}")
+  }
+}
+
+fn run(options: Options) {
+  firm = load(options.rules, text => rules_file.read(text))
+  names = firm.deductions.map(deduction => deduction.name)
+  var (workers, sheet) = load(options.timesheet, text => timesheet_file.read(text, names))
+  so_far = load(options.totals, text => totals_file.read(text, names, edit workers))
+
+  outcome = payday.run(firm, sheet, so_far)
+
+  ids = workers.ids()
+  save(options.out.path(), [
+    ("slips.csv", reports.slips_csv(ids, names, sheet, outcome.slips)),
+    ("totals.csv", totals_file.write(ids, names, outcome.year_to_date)),
+    ("postponed.csv", reports.postponed_csv(ids, names, outcome.slips)),
+  ])
+  Console.print(reports.summary(outcome.slips))
+}
+
+fn report_error(exit_code: u8, message: Str) -> u8 {
+  io.report(exit_code, "payroll: {system.unquoted_line(message)}")
+}
+
+fn main() -> u8 {
+  options = cli.read<Options>("payroll") catch e { return cli.report(e) }
+  run(options) catch failure {
+    return match failure {
+      :refused(message) => report_error(1, message)
+      :read_failed(message) => report_error(2, message)
+      :write_failed(message) => report_error(3, message)
+    }
+  }
+
+  0
+}

@@ -1,0 +1,122 @@
+// These tests run the real main on a simulated machine.
+import server/scenarios {
+  CommandResult, check_all_or_nothing, check_concurrent, read_file, run_command, write_file,
+}
+
+const example: [(Str, [u8])] = embed "../example/"
+const inputs = "--rules rules.json --timesheet timesheet.csv --totals totals.csv"
+const totals_header = "worker,gross,take_home,withholding,withholding_owed,social,social_owed,pension,pension_owed,gym,gym_owed"
+
+fn with_example(scene: fn()) {
+  scenarios.run(main, autostart: false, () => {
+    for (name, contents) in example { write_file(name, contents) }
+    scene()
+  })
+}
+
+fn lines_of(path: Str) -> List<Text> {
+  text = read_file(path) else panic("the file is missing")
+  text.lines().map(line => Text(line))
+}
+
+test "the example's payday" with scenarios {
+  with_example(() => {
+    expect run_command("{inputs} --out paid") == CommandResult {
+      stdout: "Paid 3 workers: 3,410.00 gross = 2,751.70 take-home + 658.30 deducted\nPostponed 1 deduction\n",
+    }
+
+    expect lines_of("paid/slips.csv") == [
+      "worker,hours,rate,base_pay,overtime_premium,gross,withholding,social,pension,gym,take_home",
+      "ann,45.00,20.00,900.00,50.00,950.00,98.00,58.90,47.50,12.50,733.10",
+      "bo,15.00,16.00,240.00,0.00,240.00,9.00,14.88,12.00,4.12,200.00",
+      "cy,62.00,30.00,1860.00,360.00,2220.00,377.40,24.00,0.00,0.00,1818.60",
+    ]
+    expect lines_of("paid/totals.csv") == [
+      totals_header,
+      "ann,1750.00,1366.00,163.00,0.00,108.50,0.00,87.50,0.00,25.00,0.00",
+      "bo,240.00,200.00,9.00,0.00,14.88,0.00,12.00,0.00,4.12,8.38",
+      "cy,50220.00,37342.60,7377.40,0.00,3000.00,0.00,2500.00,0.00,0.00,0.00",
+      "di,200.00,200.00,0.00,5.00,0.00,12.40,0.00,10.00,0.00,12.50",
+    ]
+    expect lines_of("paid/postponed.csv")
+      == ["worker,deduction,due,taken,postponed", "bo,gym,12.50,4.12,8.38"]
+  })
+}
+
+test "the next payday takes what was postponed" with scenarios {
+  with_example(() => {
+    expect run_command("{inputs} --out first").exit_code == 0
+    write_file("next.csv", "worker,hours,rate\nbo,25,16\n")
+    next = "--rules rules.json --timesheet next.csv --totals first/totals.csv --out second"
+    expect run_command(next).exit_code == 0
+    expect lines_of("second/slips.csv")[1]
+      == "bo,25.00,16.00,400.00,0.00,400.00,25.00,24.80,20.00,20.88,309.32"
+    expect lines_of("second/totals.csv")[1]
+      == "bo,640.00,509.32,34.00,0.00,39.68,0.00,32.00,0.00,25.00,0.00"
+    expect lines_of("second/postponed.csv").size == 1
+  })
+}
+
+test "a payday with no workers leaves the totals as they were" with scenarios {
+  with_example(() => {
+    write_file("timesheet.csv", "worker,hours,rate\n")
+    expect run_command("{inputs} --out paid").exit_code == 0
+    expect read_file("paid/totals.csv") == read_file("totals.csv")
+  })
+}
+
+test "each failure has its exit code, and writes nothing" with scenarios {
+  with_example(() => {
+    expect run_command(inputs).exit_code == 2
+    expect run_command("{inputs.replace("rules.json", "x")} --out paid")
+      == CommandResult { exit_code: 2, stderr: "payroll: \"x\": no such file or folder\n" }
+
+    write_file("timesheet.csv", "worker,hours,rate\nann,1,1\nann,1,1\n")
+    expect run_command("{inputs} --out paid") == CommandResult {
+      exit_code: 1,
+      stderr: "payroll: timesheet.csv: line 3: \"ann\" is listed twice\n",
+    }
+
+    expect read_file("paid/slips.csv") is none
+  })
+}
+
+test "an earlier payday is never replaced" with scenarios {
+  with_example(() => {
+    expect run_command("{inputs} --out paid").exit_code == 0
+    slips = read_file("paid/slips.csv")
+    write_file("timesheet.csv", "worker,hours,rate\n")
+    expect run_command("{inputs} --out paid")
+      == CommandResult { exit_code: 3, stderr: "payroll: paid: it already exists\n" }
+    expect read_file("paid/slips.csv") == slips
+  })
+}
+
+test "whatever fails, all three files are written or none is" with scenarios {
+  with_example(() => check_all_or_nothing("{inputs} --out paid"))
+}
+
+test "two paydays that race for one folder don't get mixed" with scenarios {
+  with_example(() => {
+    write_file("other.csv", "worker,hours,rate\nbo,25,16\n")
+    other = inputs.replace("timesheet.csv", "other.csv")
+    check_concurrent("{inputs} --out paid", "{other} --out paid", busy: ["in progress"])
+  })
+}
+
+test "a damaged file is paid or refused, and never crashes the command" (
+  which: u8,
+  position: u16,
+  new_byte: u8?,
+) with scenarios {
+  (name, contents) = example[which % example.size]
+  var damaged = copy contents
+  at = position % damaged.size
+  if new_byte is some(byte) { damaged[at] = byte } else { damaged.truncate(at) }
+  with_example(() => {
+    write_file(name, damaged)
+    code = run_command("{inputs} --out paid").exit_code
+    expect if damaged.utf8() is none { code == 2 } else { code is 0 | 1 }
+    expect (read_file("paid/slips.csv") is not none) == (code == 0)
+  })
+}
