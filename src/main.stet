@@ -13,10 +13,12 @@ import ./totals_file
 
 // Calculates a payday's slips, the updated yearly totals and the deductions that were postponed.
 data Options {
-  rules: cli.File,      // the firm's overtime, withholding and deductions, as JSON
-  timesheet: cli.File,  // each worker's hours and rate, as CSV
-  totals: cli.File,     // each worker's totals so far, as CSV
-  out: cli.File,        // a new folder for slips.csv, totals.csv and postponed.csv
+  rules: cli.File,       // the firm's overtime, withholding and deductions, as JSON
+  timesheet: cli.File,   // each worker's hours and rate, as CSV
+  totals: cli.File,      // each worker's totals so far, as CSV
+  out: cli.File,         // a new folder for slips.csv, totals.csv and postponed.csv
+  new_workers: Bool,     // start at zero any worker who has no row in the totals
+  new_deductions: Bool,  // start at zero any deduction that has no columns in the totals
 }
 
 Options is cli.Cli { out as "--out FOLDER" }
@@ -42,9 +44,14 @@ fn run(options: Options) {
   firm = load(options.rules, text => rules_file.read(text))
   names = firm.deductions.map(deduction => deduction.name)
   var (workers, sheet) = load(options.timesheet, text => timesheet_file.read(text, names))
-  so_far = load(options.totals, text => totals_file.read(text, names, edit workers))
+  may_be_new = totals_file.MayBeNew {
+    workers: options.new_workers,
+    deductions: options.new_deductions,
+  }
 
-  outcome = payday.run(firm, sheet, so_far)
+  loaded = load(options.totals, text => totals_file.read(text, names, edit workers, may_be_new))
+
+  outcome = payday.run(firm, sheet, loaded.so_far)
 
   ids = workers.ids()
   save(options.out.path(), [
@@ -53,6 +60,9 @@ fn run(options: Options) {
     ("postponed.csv", reports.postponed_csv(ids, names, outcome.slips)),
   ])
   Console.print(reports.summary(outcome.slips))
+  if loaded.new_workers > 0 {
+    Console.print("Started {loaded.new_workers.with_noun("new worker", "new workers")} at zero")
+  }
 }
 
 fn report_error(exit_code: u8, message: Str) -> u8 {

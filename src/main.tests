@@ -57,6 +57,19 @@ test "the next payday takes what was postponed" with scenarios {
   })
 }
 
+test "a firm's first payday starts from an empty list of totals" with scenarios {
+  with_example(() => {
+    write_file("totals.csv", "worker,gross,take_home\n")
+    expect run_command(
+      "{inputs} --out paid {each("", "--new-workers", "--new-deductions")}"
+    ).exit_code == 1
+    result = run_command("{inputs} --out paid --new-workers --new-deductions")
+    expect result.stdout.ends_with("Started 3 new workers at zero\n")
+    expect lines_of("paid/totals.csv")[1]
+      == "ann,950.00,733.10,98.00,0.00,58.90,0.00,47.50,0.00,12.50,0.00"
+  })
+}
+
 test "a payday with no workers leaves the totals as they were" with scenarios {
   with_example(() => {
     write_file("timesheet.csv", "worker,hours,rate\n")

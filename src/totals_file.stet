@@ -8,7 +8,7 @@ import ./roster { Roster }
 import ./rows { Rows }
 import ./totals { Totals }
 
-// The columns after the worker's id. `from_columns` and `write` follow this order.
+// The columns after the worker's id. The other functions here follow this order.
 fn amount_names(deduction_names: [Text]) -> List<Text> {
   var names: List<Text> = [columns.gross, columns.take_home]
   for name in deduction_names { names.append([name, columns.owed(name)]) }
@@ -24,15 +24,39 @@ fn from_columns(amounts: [List<Total>]) -> Totals {
   Totals { gross: amounts[0], take_home: amounts[1], accounts }
 }
 
+// What may be missing from the file, and so start at zero. Nothing may unless the user says so,
+// since starting at zero by mistake would let a deduction pass its ceiling.
+pub data MayBeNew { workers: Bool = false, deductions: Bool = false }
+
+pub data Loaded { so_far: Totals, new_workers: Size }
+
+// Where each of `amount_names` is in the file. A new deduction has neither of its two columns.
+fn find_columns(file: Rows, deduction_names: [Text], may_be_new: Bool) -> List<Size?> {
+  var positions: List<Size?> = [file.column(columns.gross), file.column(columns.take_home)]
+  for name in deduction_names {
+    pair = [name, columns.owed(name)]
+    is_new = may_be_new and pair.all(column => file.find_column(column) is none)
+    for column in pair {
+      positions.push(if is_new { none } else { file.column(column) })
+    }
+  }
+
+  positions
+}
+
 // Each worker's totals go in the row that the roster has for them. Workers who aren't being paid
 // today are added to it, so that their totals are carried forward.
-pub fn read(text: Str, deduction_names: [Text], edit workers: Roster) -> Totals {
-  names = amount_names(deduction_names)
-  var file = Rows.open(text, names)
-  positions = names.map(name => file.column(name))
+pub fn read(
+  text: Str,
+  deduction_names: [Text],
+  edit workers: Roster,
+  may_be_new: MayBeNew = MayBeNew {},
+) -> Loaded {
+  var file = Rows.open(text, amount_names(deduction_names))
+  positions = find_columns(file, deduction_names, may_be_new.deductions)
 
   var is_listed = List.filled(workers.count(), false)
-  var amounts: List<List<Total>> = List.filled(names.size, List.filled(workers.count(), 0))
+  var amounts: List<List<Total>> = List.filled(positions.size, List.filled(workers.count(), 0))
   while file.next() {
     row = workers.add(file.worker())
     if row == is_listed.size {
@@ -42,18 +66,19 @@ pub fn read(text: Str, deduction_names: [Text], edit workers: Roster) -> Totals 
 
     if is_listed[row] { fail file.repeated_worker() }
     is_listed[row] = true
-    for at, position in positions {
+    for at, found in positions {
+      position = found else continue
       amounts[at][row] = parse_total(file.cell(position))
         else fail file.unexpected(position, "0.00 to 999999999999999.99")
     }
   }
 
-  // Starting a worker at zero by mistake would let their deductions pass the ceilings.
-  if is_listed.find(false) is some(row) {
-    fail Mistake { message: "there's no row for \"{workers.ids()[row]}\"" }
+  if not may_be_new.workers and is_listed.find(false) is some(row) {
+    id = workers.ids()[row]
+    fail Mistake { message: "there's no row for \"{id}\". If they're new, pass --new-workers" }
   }
 
-  from_columns(amounts)
+  Loaded { so_far: from_columns(amounts), new_workers: is_listed.count(listed => not listed) }
 }
 
 fn parse_total(cell: Str) -> Total? {

@@ -7,16 +7,16 @@ fn roster_of(ids: [Text]) -> Roster {
   workers
 }
 
-fn mistake_in(text: Str) -> Text {
+fn mistake_in(text: Str, may_be_new: MayBeNew = MayBeNew {}) -> Text {
   var workers = roster_of(["ann"])
-  _ = read(text, names, edit workers) catch e { return e.message }
+  _ = read(text, names, edit workers, may_be_new) catch e { return e.message }
   "it was accepted"
 }
 
 test "rows follow the timesheet's order, and the other workers come after them" {
   var workers = roster_of(["ann", "bo"])
   text = "gym_owed,worker,gross,take_home,gym\n1,cy,2,3,4\n5,bo,6,7,8\n0.09,ann,10,11,12.5\n"
-  year = read(text, names, edit workers)
+  year = read(text, names, edit workers).so_far
   expect year.accounts == [Account { paid: [12_50, 8_00, 4_00], owed: [9, 5_00, 1_00] }]
   expect write(workers.ids(), names, year)
     == "{header}ann,10.00,11.00,12.50,0.09\nbo,6.00,7.00,8.00,5.00\ncy,2.00,3.00,4.00,1.00\n"
@@ -26,12 +26,13 @@ test "what's written reads back the same" (middle: Text, amounts: [WrittenTotal;
   ids: List<Text> = ["a{middle}z", "\"b\",\r\nc"]
   year = from_columns(amounts.map(amount => List.filled(2, Total(amount.units))))
   var workers = Roster()
-  expect read(write(ids, names, year), names, edit workers) == year
+  expect read(write(ids, names, year), names, edit workers).so_far == year
   expect workers.ids() == ids
 }
 
 test "totals that are missing, repeated or negative are refused" {
-  expect mistake_in("{header}bo,1,1,0,0\n") == `there's no row for "ann"`
+  expect mistake_in("{header}bo,1,1,0,0\n")
+    == `there's no row for "ann". If they're new, pass --new-workers`
   expect mistake_in("worker,gross,take_home,gym\nann,1,1,0\n") == `there's no "gym_owed" column`
   expect mistake_in("{header}ann,1,1,0,0\nann,1,1,0,0\n") == `line 3: "ann" is listed twice`
   expect mistake_in("{header}bo,1,1,0,0\nbo,1,1,0,0\n") == `line 3: "bo" is listed twice`
@@ -44,4 +45,21 @@ test "totals that are missing, repeated or negative are refused" {
 test "a deduction that has left the rules doesn't lose its totals" {
   expect mistake_in("worker,gross,take_home,gym,gym_owed,loan,loan_owed\nann,1,1,0,0,0,9\n")
     == `the column "loan" is unknown, and isn't a deduction in the rules`
+}
+
+test "a new worker starts at zero, if that's allowed" {
+  var workers = roster_of(["ann", "bo"])
+  loaded = read("{header}bo,4,3,2,1\n", names, edit workers, MayBeNew { workers: true })
+  expect loaded
+    == Loaded { so_far: from_columns([[0, 4_00], [0, 3_00], [0, 2_00], [0, 1_00]]), new_workers: 1 }
+}
+
+test "a new deduction starts at zero, if that's allowed, but half of one is refused" {
+  var workers = roster_of(["ann"])
+  text = "worker,gross,take_home\nann,4,3\n"
+  loaded = read(text, names, edit workers, MayBeNew { deductions: true })
+  expect loaded.so_far == from_columns([[4_00], [3_00], [0], [0]])
+  expect mistake_in(text, MayBeNew { workers: true }) == `there's no "gym" column`
+  expect mistake_in("worker,gross,take_home,gym_owed\n", MayBeNew { deductions: true })
+    == `there's no "gym" column`
 }
