@@ -13,11 +13,12 @@ import ./totals_file
 
 // Calculates a payday's slips, the updated yearly totals and the deductions that were postponed.
 data Options {
-  rules: cli.File,       // the firm's overtime, withholding and deductions, as JSON
-  timesheet: cli.File,   // each worker's hours and rate, as CSV
-  totals: cli.File,      // each worker's totals so far, as CSV
-  out: cli.File,         // a new folder for slips.csv, totals.csv and postponed.csv
-  new_workers: Bool,     // start at zero any worker who has no row in the totals
+  rules: cli.File,  // the firm's overtime, withholding and deductions, as JSON
+  timesheet: cli.File,  // each worker's hours and rate, as CSV
+  totals: cli.File,  // each worker's totals so far, as CSV
+  out: cli.File,  // a new folder for slips.csv, totals.csv and postponed.csv
+  new_year: Bool,  // this is the year's first payday, so reset the totals but keep what's owed
+  new_workers: Bool,  // start at zero any worker who has no row in the totals
   new_deductions: Bool,  // start at zero any deduction that has no columns in the totals
 }
 
@@ -51,7 +52,8 @@ fn run(options: Options) {
 
   loaded = load(options.totals, text => totals_file.read(text, names, edit workers, may_be_new))
 
-  outcome = payday.run(firm, sheet, loaded.so_far)
+  so_far = if options.new_year { loaded.so_far.for_new_year() } else { loaded.so_far }
+  outcome = payday.run(firm, sheet, so_far)
 
   ids = workers.ids()
   save(options.out.path(), [

@@ -70,6 +70,16 @@ test "a firm's first payday starts from an empty list of totals" with scenarios 
   })
 }
 
+test "a new year reopens the ceilings, and keeps what's owed" with scenarios {
+  with_example(() => {
+    expect run_command("{inputs} --out paid --new-year").exit_code == 0
+    expect lines_of("paid/totals.csv")[3..] == [
+      "cy,2220.00,1527.36,377.40,0.00,137.64,0.00,177.60,0.00,0.00,0.00",
+      "di,0.00,0.00,0.00,5.00,0.00,12.40,0.00,10.00,0.00,12.50",
+    ]
+  })
+}
+
 test "a payday with no workers leaves the totals as they were" with scenarios {
   with_example(() => {
     write_file("timesheet.csv", "worker,hours,rate\n")

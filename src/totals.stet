@@ -38,3 +38,16 @@ pub fn post(account: Account, line: Line) -> Account {
     owed: line.postponed + account.owed[line.postponed.size..],
   }
 }
+
+// Every yearly total goes back to zero, but what's owed is still owed.
+pub fn Totals.for_new_year(self) -> Totals {
+  claim result.gross.size == @gross.size and result.accounts.size == @accounts.size
+  claim every row in 0..@gross.size { result.gross[row] == 0 and result.take_home[row] == 0 }
+  claim every at, account in result.accounts {
+    account.owed == @accounts[at].owed and every paid in account.paid { paid == 0 }
+  }
+
+  zeros: List<Total> = List.filled(@gross.size, 0)
+  accounts = @accounts.map(account => Account { paid: zeros, owed: account.owed })
+  Totals { gross: zeros, take_home: zeros, accounts }
+}
