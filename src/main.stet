@@ -32,10 +32,10 @@ fn load<T: Owned>(file: cli.File, parse: fn(Str) -> T fails Mistake) -> T {
 }
 
 // The folder appears whole or not at all, and never replaces one that's there.
-fn save(folder: Path, files: [(Str, Text)]) {
+fn save(folder: Path, files: [(Str, List<u8>)]) {
   options = system.TreeOptions { max_total_bytes: Size.largest() }
   file_trees.save_tree_with(folder, options, (edit tree) => {
-    for (name, text) in files { tree.add_file(name, add => add(text)) }
+    for (name, contents) in files { tree.add_file(name, add => add(contents)) }
   }) catch e {
     fail Failure.write_failed("{folder.text()}: {e}")
   }

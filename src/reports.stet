@@ -1,13 +1,12 @@
 // Writes a payday's slips and its postponed deductions as CSV, and a summary of them.
-import csv
 import ./columns
 import ./input { Money }
 import ./money { Cents }
 import ./payday { Slips, Timesheet }
+import ./row_writer { RowWriter }
 
 // Here and below, `ids` may go on past the workers who were paid.
-pub fn slips_csv(ids: [Text], deduction_names: [Text], sheet: Timesheet, slips: Slips) -> Text {
-  var out = csv.Writer.for_programs(',', line_ending: :lf)
+pub fn slips_csv(ids: [Text], deduction_names: [Text], sheet: Timesheet, slips: Slips) -> List<u8> {
   leading: List<Text> = [
     columns.worker,
     columns.hours,
@@ -16,38 +15,37 @@ pub fn slips_csv(ids: [Text], deduction_names: [Text], sheet: Timesheet, slips: 
     columns.overtime_premium,
     columns.gross,
   ]
-  out.write_row(leading + deduction_names + [columns.take_home])
+  var out = RowWriter(leading + deduction_names + [columns.take_home])
   for row, take_home in slips.take_home {
-    out.write_cell(ids[row])
-    out.write_cell(Money.units(sheet.hours[row]).text())
-    out.write_cell(Money.units(sheet.rates[row]).text())
-    out.write_cell(Money.units(slips.earnings.base_pay[row]).text())
-    out.write_cell(Money.units(slips.earnings.overtime_premium[row]).text())
-    out.write_cell(Money.units(slips.earnings.gross[row]).text())
-    for line in slips.lines { out.write_cell(Money.units(line.taken[row]).text()) }
-    out.write_cell(Money.units(take_home).text())
+    out.add_text(ids[row])
+    out.add_amount(sheet.hours[row])
+    out.add_amount(sheet.rates[row])
+    out.add_amount(slips.earnings.base_pay[row])
+    out.add_amount(slips.earnings.overtime_premium[row])
+    out.add_amount(slips.earnings.gross[row])
+    for line in slips.lines { out.add_amount(line.taken[row]) }
+    out.add_amount(take_home)
     out.end_row()
   }
 
-  out.take_text()
+  out.finish()
 }
 
-pub fn postponed_csv(ids: [Text], deduction_names: [Text], slips: Slips) -> Text {
-  var out = csv.Writer.for_programs(',', line_ending: :lf)
-  out.write_row([columns.worker, "deduction", "due", "taken", "postponed"])
+pub fn postponed_csv(ids: [Text], deduction_names: [Text], slips: Slips) -> List<u8> {
+  var out = RowWriter([columns.worker, "deduction", "due", "taken", "postponed"])
   for row in 0..slips.take_home.size {
     for at, line in slips.lines {
       if line.postponed[row] == 0 { continue }
-      out.write_cell(ids[row])
-      out.write_cell(deduction_names[at])
-      out.write_cell(Money.units(line.taken[row] + line.postponed[row]).text())
-      out.write_cell(Money.units(line.taken[row]).text())
-      out.write_cell(Money.units(line.postponed[row]).text())
+      out.add_text(ids[row])
+      out.add_text(deduction_names[at])
+      out.add_amount(line.taken[row] + line.postponed[row])
+      out.add_amount(line.taken[row])
+      out.add_amount(line.postponed[row])
       out.end_row()
     }
   }
 
-  out.take_text()
+  out.finish()
 }
 
 fn sum(amounts: [Cents]) -> Int { amounts.sum(amount => Int(amount)) }

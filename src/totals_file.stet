@@ -1,10 +1,10 @@
 // Reads and writes the yearly totals. What one payday writes, the next one reads.
-import csv
 import ./columns
 import ./deductions { Account }
 import ./input { Mistake, Money, WrittenTotal }
 import ./money { Total }
 import ./roster { Roster }
+import ./row_writer { RowWriter }
 import ./rows { Rows }
 import ./totals { Totals }
 
@@ -86,24 +86,21 @@ fn parse_total(cell: Str) -> Total? {
   total.units
 }
 
-pub fn write(ids: [Text], deduction_names: [Text], year: Totals) -> Text {
+pub fn write(ids: [Text], deduction_names: [Text], year: Totals) -> List<u8> {
   require ids.size == year.gross.size, deduction_names.size == year.accounts.size
 
-  var out = csv.Writer.for_programs(',', line_ending: :lf)
-  out.write_cell(columns.worker)
-  for name in amount_names(deduction_names) { out.write_cell(name) }
-  out.end_row()
+  var out = RowWriter([Text(columns.worker)] + amount_names(deduction_names))
   for row, id in ids {
-    out.write_cell(id)
-    out.write_cell(Money.units(year.gross[row]).text())
-    out.write_cell(Money.units(year.take_home[row]).text())
+    out.add_text(id)
+    out.add_amount(year.gross[row])
+    out.add_amount(year.take_home[row])
     for account in year.accounts {
-      out.write_cell(Money.units(account.paid[row]).text())
-      out.write_cell(Money.units(account.owed[row]).text())
+      out.add_amount(account.paid[row])
+      out.add_amount(account.owed[row])
     }
 
     out.end_row()
   }
 
-  out.take_text()
+  out.finish()
 }

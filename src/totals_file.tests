@@ -19,14 +19,15 @@ test "rows follow the timesheet's order, and the other workers come after them" 
   year = read(text, names, edit workers).so_far
   expect year.accounts == [Account { paid: [12_50, 8_00, 4_00], owed: [9, 5_00, 1_00] }]
   expect write(workers.ids(), names, year)
-    == "{header}ann,10.00,11.00,12.50,0.09\nbo,6.00,7.00,8.00,5.00\ncy,2.00,3.00,4.00,1.00\n"
+    == "{header}ann,10.00,11.00,12.50,0.09\nbo,6.00,7.00,8.00,5.00\ncy,2.00,3.00,4.00,1.00\n".bytes
 }
 
 test "what's written reads back the same" (middle: Text, amounts: [WrittenTotal; 4]) {
   ids: List<Text> = ["a{middle}z", "\"b\",\r\nc"]
   year = from_columns(amounts.map(amount => List.filled(2, Total(amount.units))))
   var workers = Roster()
-  expect read(write(ids, names, year), names, edit workers).so_far == year
+  text = write(ids, names, year).into_text() else panic("the output is text")
+  expect read(text, names, edit workers).so_far == year
   expect workers.ids() == ids
 }
 
