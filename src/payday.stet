@@ -161,6 +161,8 @@ pub data Outcome { slips: Slips, year_to_date: Totals }
 
 pub fn run(firm: Rules, sheet: Timesheet, so_far: Totals) -> Outcome {
   require are_aligned(firm, sheet, so_far)
+  claim result.slips == calculate(firm, sheet, so_far)
+  claim result.year_to_date == totals_after(so_far, result.slips)
 
   // No yearly total rises above its ceiling.
   claim every at in 0..firm.deductions.size {
