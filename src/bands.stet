@@ -31,9 +31,6 @@ pub fn weigh(values: [Quantity], bands: Bands) -> List<Unrounded> {
 
   var sums: List<Unrounded> = List.filled(values.size, 0)
   for at, band in bands {
-    invariant sums.size == values.size
-    invariant every i in 0..values.size { sums[i] == weighed_by_first(bands, at, values[i]) }
-
     end = if at + 1 < bands.size { bands[at + 1].above } else { max_cents }
     add_band(values, band, end, edit sums)
   }

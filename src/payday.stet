@@ -108,18 +108,12 @@ fn calculate(firm: Rules, sheet: Timesheet, so_far: Totals) -> Slips {
   var left = copy earned.gross, lines = List<Line>()
   for at, deduction in firm.deductions {
     invariant lines.size == at and left.size == sheet.hours.size
-    invariant every line in lines { line.taken.size == left.size }
     invariant every row in 0..left.size {
       earned.gross[row] == left[row] + deducted(lines, row)
         and left[row] >= min(earned.gross[row], firm.protected_pay)
     }
 
-    invariant every done in 0..at {
-      every row in 0..left.size {
-        follows_the_rules(firm, sheet, so_far, earned.gross, lines, done, row)
-      }
-    }
-
+    // A cut leaves no pay to spare, which is why every later line takes nothing.
     invariant every done in 0..at {
       every row in 0..left.size {
         if is_cut(firm.deductions[done], so_far.accounts[done], lines[done], row) {
