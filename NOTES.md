@@ -24,3 +24,23 @@
    taken twice.
 7. A payday's slips, totals and postponed list are written together or not at all, and never over
    an earlier payday's.
+
+## Other rules
+
+- A deduction that doesn't fit is cut by just the shortfall, and not dropped whole.
+- The part of a charge that's above the yearly ceiling is dropped, not postponed. What's owed counts
+  toward the ceiling. If a lowered ceiling leaves no room for it, it stays owed and listed.
+- A worker who's on the timesheet with no hours is still charged fixed amounts, which are postponed.
+- A worker who isn't on the timesheet is charged nothing and gets no slip. Their totals are carried
+  forward, and what they owe appears there but not in postponed.csv.
+- Slips follow the timesheet's order. So do the totals, with the workers who weren't paid at the end.
+- A worker has one row, and so one rate, on a payday. Ids are compared exactly, so `007` isn't `7`.
+- One mistake in any file refuses the whole payday. Mistakes include an unknown column or field, an id
+  that's repeated or has space around it, a negative number, too many decimal places, bands that
+  don't rise, and two deductions in one group with the same priority.
+- A deduction can't be named after another column, or end in `_owed`.
+- A deduction that has totals can't just leave the rules. Set its amount to 0, or remove its two
+  columns from the totals as well.
+- The totals that the firm supplies needn't add up, and may already be above a ceiling.
+- The files have no dates, so the command can't tell if it's given stale totals, or a timesheet that
+  has already been paid.
