@@ -2,6 +2,8 @@
 import server/scenarios {
   CommandResult, check_all_or_nothing, check_concurrent, read_file, run_command, write_file,
 }
+import ./plain_command { Flags }
+import ./samples
 
 const example: [(Str, [u8])] = embed "../example/"
 const inputs = "--rules rules.json --timesheet timesheet.csv --totals totals.csv"
@@ -142,4 +144,47 @@ test "a damaged file is paid or refused, and never crashes the command" (
     expect if damaged.utf8() is none { code == 2 } else { code is 0 | 1 }
     expect (read_file("paid/slips.csv") is not none) == (code == 0)
   })
+}
+
+// Runs the command on these files, and expects all that the plain version prints and writes.
+fn check_against_plain(files: samples.Files, flags: Flags) {
+  write_file("timesheet.csv", files.timesheet)
+  write_file("totals.csv", files.totals)
+  var command = "{inputs} --out paid"
+  if flags.new_year { command.add(" --new-year") }
+  if flags.new_workers { command.add(" --new-workers") }
+  if flags.new_deductions { command.add(" --new-deductions") }
+  result = run_command(command)
+
+  firm = rules_file.read(read_file("rules.json") else "") catch _ { panic("the rules are valid") }
+  paid = plain_command.run(firm, files.timesheet, files.totals, flags) catch refusal {
+    stderr = "payroll: {system.unquoted_line(refusal.message)}\n"
+    expect result == CommandResult { exit_code: 1, stderr }
+    expect read_file("paid/slips.csv") is none
+    return
+  }
+
+  expect result == CommandResult { stdout: paid.summary }
+  expect read_file("paid/slips.csv") == paid.slips
+  expect read_file("paid/totals.csv") == paid.totals
+  expect read_file("paid/postponed.csv") == paid.postponed
+}
+
+test "generated files are paid as the plain version pays them" (
+  workers: u8,
+  new_year: Bool,
+  with_new: Bool,
+) with scenarios {
+  flags = Flags { new_year, new_workers: with_new, new_deductions: with_new }
+  files = samples.any_files(workers % 40, most_mistakes: 0, with_new)
+  with_example(() => check_against_plain(files, flags))
+}
+
+test "the first mistake is reported as the plain version reports it" (
+  workers: u8,
+  flags: Flags,
+  with_new: Bool,
+) with scenarios {
+  files = samples.any_files(workers % 20, most_mistakes: workers % 3, with_new)
+  with_example(() => check_against_plain(files, flags))
 }

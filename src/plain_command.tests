@@ -1,0 +1,202 @@
+// The plain version of the whole command: it reads a row at a time with the CSV library, and pays a
+// worker at a time with plain.tests. Of the program's code it calls only the reader of the rules.
+import csv
+import ./charges { Choice }
+import ./plain
+import ./rules { Rules }
+
+pub data Flags { new_year: Bool, new_workers: Bool, new_deductions: Bool }
+pub data Paid { slips: Text, totals: Text, postponed: Text, summary: Text }
+pub data Refusal { message: Text }
+
+type Hundredths = Decimal(2)
+type TenThousandths = Decimal(4)
+
+data Worker { hours: Int, rate: Int, choices: List<Choice> }
+type Table { file: Text, reader: csv.Reader }
+
+fn refusal(file: Str, message: Str) -> Refusal { Refusal { message: "{file}: {message}" } }
+
+fn Table.open(file: Str, text: Str, known: [Text]) -> Table {
+  reader = csv.named_reader(text, ',') catch e { fail refusal(file, "{e}") }
+  if reader.names.first_where(name => name != "worker" and not known.has(name)) is some(name) {
+    fail refusal(file, "the column \"{name}\" is unknown, and isn't a deduction in the rules")
+  }
+
+  opened = Table { file, reader }
+  opened.need("worker")
+  opened
+}
+
+fn Table.need(self, name: Str) {
+  if not @reader.names.has(name) { fail refusal(@file, "there's no \"{name}\" column") }
+}
+
+fn Table.next(edit self) -> Bool {
+  @reader.next() catch e { fail refusal(@file, "{e}") }
+}
+
+fn Table.cell(self, name: Str) -> Str { @reader.get(name) else "" }
+
+fn Table.unexpected(self, name: Str, wanted: Str) -> Refusal {
+  refusal(@file, "line {@reader.line}: {name}: expected {wanted}, but found \"{@cell(name)}\"")
+}
+
+fn Table.new_id<T>(self, seen: Map<Text, T>) -> Text {
+  id = @cell("worker")
+  if id == "" or id.trim() != id { fail @unexpected("worker", "an id with no space around it") }
+  if seen.has(id) {
+    fail refusal(@file, "line {@reader.line}: \"{id}\" is listed twice")
+  }
+
+  id
+}
+
+fn Table.amount(self, name: Str, most: Int, wanted: Str) -> Int {
+  if Hundredths.read(@cell(name)) is some(amount) and 0 <= amount.units <= most {
+    return amount.units
+  }
+
+  fail @unexpected(name, wanted)
+}
+
+fn Table.choice(self, name: Str) -> Choice {
+  wanted = "0.00 to 37200000.00, 0% to 100%, or nothing"
+  if @cell(name) == "" { return :standard }
+  number =
+    @cell(name).strip_suffix("%") else return :fixed(u32(@amount(name, 37_200_000_00, wanted)))
+  if TenThousandths.read(number) is some(percent) and 0 <= percent <= 100 {
+    return :share(u32(percent.units))
+  }
+
+  fail @unexpected(name, wanted)
+}
+
+fn read_timesheet(text: Str, names: [Text]) -> Map<Text, Worker> {
+  var file = Table.open("timesheet.csv", text, names + ["hours", "rate"])
+  for name in ["hours", "rate"] { file.need(name) }
+  var workers = Map<Text, Worker>()
+  while file.next() {
+    id = file.new_id(workers)
+    workers[id] = Worker {
+      hours: file.amount("hours", 744_00, "0.00 to 744.00"),
+      rate: file.amount("rate", 9_999_99, "0.00 to 9999.99"),
+      choices: names.map(name => file.choice(name)),
+    }
+  }
+
+  workers
+}
+
+// Each worker's amounts are in the order of `columns`.
+fn read_totals(text: Str, columns: [Text], flags: Flags) -> Map<Text, List<Int>> {
+  var file = Table.open("totals.csv", text, columns)
+  for at in 0..columns.size by 2 {
+    pair = columns[at..at + 2]
+    if at > 0 and flags.new_deductions and not pair.any(name => file.reader.names.has(name)) {
+      continue
+    }
+
+    for name in pair { file.need(name) }
+  }
+
+  var year = Map<Text, List<Int>>()
+  while file.next() {
+    id = file.new_id(year)
+    year[id] = columns.map(name => {
+      if not file.reader.names.has(name) { return 0 }
+      file.amount(name, 999_999_999_999_999_99, "0.00 to 999999999999999.99")
+    })
+  }
+
+  year
+}
+
+fn line(texts: [Text], amounts: [Int] = []) -> Text {
+  cells = texts.map(text => {
+    needs_quotes = text.bytes.any(byte => byte is ',' | '"' | '\r' | '\n')
+    if needs_quotes { "\"{text.replace("\"", "\"\"")}\"" } else { text }
+  })
+
+  "{(cells + amounts.map(amount => Hundredths.units(amount).text())).join(",")}\n"
+}
+
+fn for_people(cents: Int) -> Text { Hundredths.units(cents).text().with_commas() }
+
+pub fn run(firm: Rules, timesheet: Str, totals: Str, flags: Flags) -> Paid {
+  names = firm.deductions.map(deduction => deduction.name)
+  var columns: List<Text> = ["gross", "take_home"]
+  for name in names { columns.append([name, "{name}_owed"]) }
+  workers = read_timesheet(timesheet, names)
+  var year = read_totals(totals, columns, flags)
+  new_workers = workers.keys().filter(id => not year.has(id))
+  if not flags.new_workers and new_workers.first() is some(id) {
+    fail refusal("totals.csv", "there's no row for \"{id}\". If they're new, pass --new-workers")
+  }
+
+  if flags.new_year {
+    for _, edit amounts in year {
+      for at in 0..amounts.size {
+        if at < 2 or at % 2 == 0 { amounts[at] = 0 }
+      }
+    }
+  }
+
+  leading: List<Text> = ["worker", "hours", "rate", "base_pay", "overtime_premium", "gross"]
+  var paid = Paid {
+    slips: line(leading + names + ["take_home"]),
+    totals: line([Text("worker")] + columns),
+    postponed: "worker,deduction,due,taken,postponed\n",
+    summary: "",
+  }
+
+  var gross = 0, take_home = 0, postponed = 0
+  for id, worker in workers {
+    edit amounts = year.get_or_insert(id, List.filled(columns.size, 0))
+    entries = List.filled_by(names.size, at => plain.Entry {
+      deduction: firm.deductions[at],
+      choice: worker.choices[at],
+      paid: amounts[2 + 2 * at],
+      owed: amounts[3 + 2 * at],
+    })
+
+    slip = plain.slip(worker.hours, worker.rate, firm.overtime, firm.protected_pay, entries)
+    var cells: List<Int> = [
+      worker.hours,
+      worker.rate,
+      slip.base_pay,
+      slip.gross - slip.base_pay,
+      slip.gross,
+    ]
+    for at, name in names {
+      plain.SlipLine { taken, postponed: owed } = slip.lines.get(name) else panic("it has a line")
+      cells.push(taken)
+      amounts[2 + 2 * at] += taken
+      amounts[3 + 2 * at] = owed
+      if owed > 0 {
+        paid.postponed.add(line([id, name], [taken + owed, taken, owed]))
+        postponed += 1
+      }
+    }
+
+    amounts[0] += slip.gross
+    amounts[1] += slip.take_home
+    gross += slip.gross
+    take_home += slip.take_home
+    paid.slips.add(line([id], cells + [slip.take_home]))
+    paid.totals.add(line([id], amounts))
+  }
+
+  for id, amounts in year {
+    if not workers.has(id) { paid.totals.add(line([id], amounts)) }
+  }
+
+  paid.summary = "Paid {workers.size.with_noun("worker", "workers")}: {for_people(gross)} gross = "
+    + "{for_people(take_home)} take-home + {for_people(gross - take_home)} deducted\n"
+    + "Postponed {postponed.with_noun("deduction", "deductions")}\n"
+  if new_workers.size > 0 {
+    paid.summary.add("Started {new_workers.size.with_noun("new worker", "new workers")} at zero\n")
+  }
+
+  paid
+}
