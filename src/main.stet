@@ -1,15 +1,14 @@
 // The command: reads the firm's three files, runs the payday, and saves three files in a new
 // folder.
 import cli
-import file_trees
 import io
 import system
 import ./input { Mistake }
-import ./payday
-import ./reports
 import ./rules_file
+import ./saving
 import ./timesheet_file
 import ./totals_file
+import ./workforce { Workforce }
 
 // Calculates a payday's slips, the updated yearly totals and the deductions that were postponed.
 data Options {
@@ -31,16 +30,6 @@ fn load<T: Owned>(file: cli.File, parse: fn(Str) -> T fails Mistake) -> T {
   parse(text) catch e { fail Failure.refused("{file.path().text()}: {e.message}") }
 }
 
-// The folder appears whole or not at all, and never replaces one that's there.
-fn save(folder: Path, files: [(Str, List<u8>)]) {
-  options = system.TreeOptions { max_total_bytes: Size.largest() }
-  file_trees.save_tree_with(folder, options, (edit tree) => {
-    for (name, contents) in files { tree.add_file(name, add => add(contents)) }
-  }) catch e {
-    fail Failure.write_failed("{folder.text()}: {e}")
-  }
-}
-
 fn run(options: Options) {
   firm = load(options.rules, text => rules_file.read(text))
   names = firm.deductions.map(deduction => deduction.name)
@@ -53,15 +42,12 @@ fn run(options: Options) {
   loaded = load(options.totals, text => totals_file.read(text, names, edit workers, may_be_new))
 
   so_far = if options.new_year { loaded.so_far.for_new_year() } else { loaded.so_far }
-  outcome = payday.run(firm, sheet, so_far)
+  folder = options.out.path()
+  summary = saving.save(folder, firm, Workforce { ids: workers.ids(), sheet, so_far }) catch e {
+    fail Failure.write_failed("{folder.text()}: {e}")
+  }
 
-  ids = workers.ids()
-  save(options.out.path(), [
-    ("slips.csv", reports.slips_csv(ids, names, sheet, outcome.slips)),
-    ("totals.csv", totals_file.write(ids, names, outcome.year_to_date)),
-    ("postponed.csv", reports.postponed_csv(ids, names, outcome.slips)),
-  ])
-  Console.print(reports.summary(outcome.slips))
+  Console.print(summary)
   if loaded.new_workers > 0 {
     Console.print("Started {loaded.new_workers.with_noun("new worker", "new workers")} at zero")
   }

@@ -55,7 +55,7 @@ spec fn is_cut(deduction: Deduction, account: Account, line: Line, row: Int) -> 
     and if deduction.ceiling is some(ceiling) { account.paid[row] + line.taken[row] < ceiling }
 }
 
-fn calculate(firm: Rules, sheet: Timesheet, so_far: Totals) -> Slips {
+pub fn calculate(firm: Rules, sheet: Timesheet, so_far: Totals) -> Slips {
   require are_aligned(firm, sheet, so_far)
   claim result.take_home.size == sheet.hours.size and result.lines.size == firm.deductions.size
   claim earnings.are_right(result.earnings, sheet.hours, sheet.rates, firm.overtime)

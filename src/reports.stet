@@ -1,12 +1,100 @@
-// Writes a payday's slips and its postponed deductions as CSV, and a summary of them.
+// Writes a payday's three files a part at a time, and a summary of them.
+//
+// The files have to be written one after another. Working a batch's slips out again for each file
+// is quicker than keeping them all, and takes no memory.
 import ./columns
 import ./input { Money }
 import ./money { Cents }
-import ./payday { Slips, Timesheet }
+import ./payday { Slips }
 import ./row_writer { RowWriter }
+import ./rules { Rules }
+import ./totals_file
+import ./workforce { Batch, Workforce }
 
-// Here and below, `ids` may go on past the workers who were paid.
-pub fn slips_csv(ids: [Text], deduction_names: [Text], sheet: Timesheet, slips: Slips) -> List<u8> {
+// What one batch's slips come to. `owing` has the rows that have something postponed.
+pub data Tally {
+  workers: Int,
+  gross: Int,
+  take_home: Int,
+  deducted: Int,
+  postponed: Int,
+  owing: List<u16>,
+}
+
+// Handing a part to another core costs a few microseconds, so each has several batches.
+const batches_in_a_part = 4
+
+// The batches of a part start with number `first`.
+pub type Part =
+  | slips_header
+  | slips(first: Int)
+  | totals_header
+  | paid_totals(first: Int)
+  | unpaid_totals(first: Int)
+  | postponed_header
+  | postponed(first: Int, owing: List<List<u16>>)
+
+fn in_parts(batches: Int, part: fn(Int) -> Part) -> List<Part> {
+  List.filled_by(batches.ceil_div(batches_in_a_part), at => part(at * batches_in_a_part))
+}
+
+pub fn slips_parts(workers: Workforce) -> List<Part> {
+  [Part.slips_header] + in_parts(workers.paid_batches(), first => :slips(first))
+}
+
+pub fn totals_parts(workers: Workforce) -> List<Part> {
+  [Part.totals_header]
+    + in_parts(workers.paid_batches(), first => :paid_totals(first))
+    + in_parts(workers.unpaid_batches(), first => :unpaid_totals(first))
+}
+
+// `tallies` are those of the slips.
+pub fn postponed_parts(tallies: [Tally]) -> List<Part> {
+  [Part.postponed_header] + in_parts(tallies.size, first => {
+    :postponed(first, tallies[first..].first_items(batches_in_a_part).map(batch => batch.owing))
+  })
+}
+
+// Returns a tally for each batch of slips.
+pub fn write(edit out: RowWriter, part: Part, firm: Rules, workers: Workforce) -> List<Tally> {
+  names = firm.deductions.map(deduction => deduction.name)
+  var tallies = List<Tally>()
+  match part {
+    :slips_header => out.add_header(slip_columns(names))
+    :slips(first) => for number in first..min(first + batches_in_a_part, workers.paid_batches()) {
+      batch = workers.paid(number)
+      slips = payday.calculate(firm, batch.sheet, batch.so_far)
+      add_slips(edit out, batch, slips)
+      tallies.push(tally(slips))
+    }
+    :totals_header => totals_file.write_header(edit out, names)
+    :paid_totals(first) => for number in first..min(
+      first + batches_in_a_part,
+      workers.paid_batches(),
+    ) {
+      add_totals(edit out, firm, workers.paid(number))
+    }
+    :unpaid_totals(first) => for number in first..min(
+      first + batches_in_a_part,
+      workers.unpaid_batches(),
+    ) {
+      add_totals(edit out, firm, workers.unpaid(number))
+    }
+    :postponed_header => out.add_header([columns.worker, "deduction", "due", "taken", "postponed"])
+    :postponed(first, owing) => for at, rows in owing {
+      batch = workers.some_paid(first + at, rows)
+      add_postponed(edit out, batch.ids, names, payday.calculate(firm, batch.sheet, batch.so_far))
+    }
+  }
+
+  tallies
+}
+
+fn add_totals(edit out: RowWriter, firm: Rules, batch: Batch) {
+  totals_file.write(edit out, batch.ids, payday.run(firm, batch.sheet, batch.so_far).year_to_date)
+}
+
+fn slip_columns(deduction_names: [Text]) -> List<Text> {
   leading: List<Text> = [
     columns.worker,
     columns.hours,
@@ -15,11 +103,14 @@ pub fn slips_csv(ids: [Text], deduction_names: [Text], sheet: Timesheet, slips: 
     columns.overtime_premium,
     columns.gross,
   ]
-  var out = RowWriter(leading + deduction_names + [columns.take_home])
+  leading + deduction_names + [columns.take_home]
+}
+
+fn add_slips(edit out: RowWriter, batch: Batch, slips: Slips) {
   for row, take_home in slips.take_home {
-    out.add_text(ids[row])
-    out.add_amount(sheet.hours[row])
-    out.add_amount(sheet.rates[row])
+    out.add_text(batch.ids[row])
+    out.add_amount(batch.sheet.hours[row])
+    out.add_amount(batch.sheet.rates[row])
     out.add_amount(slips.earnings.base_pay[row])
     out.add_amount(slips.earnings.overtime_premium[row])
     out.add_amount(slips.earnings.gross[row])
@@ -27,12 +118,9 @@ pub fn slips_csv(ids: [Text], deduction_names: [Text], sheet: Timesheet, slips: 
     out.add_amount(take_home)
     out.end_row()
   }
-
-  out.finish()
 }
 
-pub fn postponed_csv(ids: [Text], deduction_names: [Text], slips: Slips) -> List<u8> {
-  var out = RowWriter([columns.worker, "deduction", "due", "taken", "postponed"])
+fn add_postponed(edit out: RowWriter, ids: [Text], deduction_names: [Text], slips: Slips) {
   for row in 0..slips.take_home.size {
     for at, line in slips.lines {
       if line.postponed[row] == 0 { continue }
@@ -44,20 +132,47 @@ pub fn postponed_csv(ids: [Text], deduction_names: [Text], slips: Slips) -> List
       out.end_row()
     }
   }
-
-  out.finish()
 }
 
-fn sum(amounts: [Cents]) -> Int { amounts.sum(amount => Int(amount)) }
+simd fn sum(amounts: [Cents]) -> Int {
+  var total = 0
+  for amount in amounts { total += amount }
+  total
+}
+
+// Adds one to each row's count if it has something postponed.
+simd fn count_postponed(postponed: [money.Total], edit counts: [Size]) {
+  require counts.size == postponed.size
+
+  for row, amount in postponed { counts[row] += Int(amount > 0) }
+}
+
+fn tally(slips: Slips) -> Tally {
+  var counts: List<Size> = List.filled(slips.take_home.size, 0)
+  for line in slips.lines { count_postponed(line.postponed, edit counts) }
+  var owing = List.filled(counts.size, u16(0)), found = 0
+  for row, count in counts {
+    owing[found] = u16(row)
+    found += Int(count > 0)
+  }
+
+  Tally {
+    workers: counts.size,
+    gross: sum(slips.earnings.gross),
+    take_home: sum(slips.take_home),
+    deducted: slips.lines.sum(line => sum(line.taken)),
+    postponed: counts.sum(count => Int(count)),
+    owing: copy owing[..found],
+  }
+}
 
 fn for_people(cents: Int) -> Text { Money.units(cents).text().with_commas() }
 
-pub fn summary(slips: Slips) -> Text {
-  gross = for_people(sum(slips.earnings.gross))
-  take_home = for_people(sum(slips.take_home))
-  deducted = for_people(slips.lines.sum(line => sum(line.taken)))
-  postponed = slips.lines.sum(line => line.postponed.count(amount => amount > 0))
-  workers = slips.take_home.size.with_noun("worker", "workers")
-  "Paid {workers}: {gross} gross = {take_home} take-home + {deducted} deducted\n"
-    + "Postponed {postponed.with_noun("deduction", "deductions")}"
+pub fn summary(tallies: [Tally]) -> Text {
+  gross = for_people(tallies.sum(batch => batch.gross))
+  take_home = for_people(tallies.sum(batch => batch.take_home))
+  deducted = for_people(tallies.sum(batch => batch.deducted))
+  postponed = tallies.sum(batch => batch.postponed).with_noun("deduction", "deductions")
+  workers = tallies.sum(batch => batch.workers).with_noun("worker", "workers")
+  "Paid {workers}: {gross} gross = {take_home} take-home + {deducted} deducted\nPostponed {postponed}"
 }

@@ -4,40 +4,43 @@ import ./money { Total }
 
 const needs_quotes = ascii_set(",\"\r\n")
 
-pub type RowWriter { bytes: List<u8> = [], is_in_row: Bool = false }
+pub type RowWriter { written: List<u8> = [], is_in_row: Bool = false }
 
-pub fn RowWriter.new(header: [Text]) -> RowWriter {
-  var out = RowWriter {}
-  for name in header { out.add_text(name) }
-  out.end_row()
-  out
+pub fn RowWriter.new() -> RowWriter { RowWriter {} }
+
+pub fn RowWriter.add_header(edit self, names: [Text]) {
+  for name in names { @add_text(name) }
+  @end_row()
 }
 
 inline fn RowWriter.start_cell(edit self) {
-  if @is_in_row { @bytes.push(',') }
+  if @is_in_row { @written.push(',') }
   @is_in_row = true
 }
 
 pub fn RowWriter.add_text(edit self, text: Str) {
   @start_cell()
   if text.find_in(needs_quotes) is none {
-    @bytes.extend(text)
+    @written.extend(text)
   } else {
-    @bytes.extend("\"{text.replace("\"", "\"\"")}\"")
+    @written.extend("\"{text.replace("\"", "\"\"")}\"")
   }
 }
 
 // Adds cents or hundredths of an hour, with two decimal places.
 pub fn RowWriter.add_amount(edit self, hundredths: Total) {
   @start_cell()
-  @bytes.extend_number(hundredths / 100, 10)
+  @written.extend_number(hundredths / 100, 10)
   fraction = u8(hundredths % 100)
-  @bytes.extend(['.', '0' + fraction / 10, '0' + fraction % 10])
+  @written.extend(['.', '0' + fraction / 10, '0' + fraction % 10])
 }
 
 pub fn RowWriter.end_row(edit self) {
-  @bytes.push('\n')
+  @written.push('\n')
   @is_in_row = false
 }
 
-pub fn RowWriter.finish(take self) -> List<u8> { @bytes }
+pub fn RowWriter.bytes(self) -> [u8] { @written }
+
+// Keeps the memory for the next rows.
+pub fn RowWriter.clear(edit self) { @written.clear() }

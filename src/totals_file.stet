@@ -86,10 +86,13 @@ fn parse_total(cell: Str) -> Total? {
   total.units
 }
 
-pub fn write(ids: [Text], deduction_names: [Text], year: Totals) -> List<u8> {
-  require ids.size == year.gross.size, deduction_names.size == year.accounts.size
+pub fn write_header(edit out: RowWriter, deduction_names: [Text]) {
+  out.add_header([Text(columns.worker)] + amount_names(deduction_names))
+}
 
-  var out = RowWriter([Text(columns.worker)] + amount_names(deduction_names))
+pub fn write(edit out: RowWriter, ids: [Text], year: Totals) {
+  require ids.size == year.gross.size
+
   for row, id in ids {
     out.add_text(id)
     out.add_amount(year.gross[row])
@@ -101,6 +104,4 @@ pub fn write(ids: [Text], deduction_names: [Text], year: Totals) -> List<u8> {
 
     out.end_row()
   }
-
-  out.finish()
 }

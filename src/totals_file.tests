@@ -7,6 +7,13 @@ fn roster_of(ids: [Text]) -> Roster {
   workers
 }
 
+fn written(ids: [Text], year: Totals) -> List<u8> {
+  var out = RowWriter()
+  write_header(edit out, names)
+  write(edit out, ids, year)
+  copy out.bytes()
+}
+
 fn mistake_in(text: Str, may_be_new: MayBeNew = MayBeNew {}) -> Text {
   var workers = roster_of(["ann"])
   _ = read(text, names, edit workers, may_be_new) catch e { return e.message }
@@ -18,7 +25,7 @@ test "rows follow the timesheet's order, and the other workers come after them" 
   text = "gym_owed,worker,gross,take_home,gym\n1,cy,2,3,4\n5,bo,6,7,8\n0.09,ann,10,11,12.5\n"
   year = read(text, names, edit workers).so_far
   expect year.accounts == [Account { paid: [12_50, 8_00, 4_00], owed: [9, 5_00, 1_00] }]
-  expect write(workers.ids(), names, year)
+  expect written(workers.ids(), year)
     == "{header}ann,10.00,11.00,12.50,0.09\nbo,6.00,7.00,8.00,5.00\ncy,2.00,3.00,4.00,1.00\n".bytes
 }
 
@@ -26,7 +33,7 @@ test "what's written reads back the same" (middle: Text, amounts: [WrittenTotal;
   ids: List<Text> = ["a{middle}z", "\"b\",\r\nc"]
   year = from_columns(amounts.map(amount => List.filled(2, Total(amount.units))))
   var workers = Roster()
-  text = write(ids, names, year).into_text() else panic("the output is text")
+  text = written(ids, year).into_text() else panic("the output is text")
   expect read(text, names, edit workers).so_far == year
   expect workers.ids() == ids
 }
