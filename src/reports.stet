@@ -3,10 +3,11 @@
 // The files have to be written one after another. Working a batch's slips out again for each file
 // is quicker than keeping them all, and takes no memory.
 import ./columns
+import ./ids { Ids }
 import ./input { Money }
 import ./money { Cents }
 import ./payday { Slips }
-import ./row_writer { RowWriter }
+import ./row_writer { Cell, RowWriter }
 import ./rules { Rules }
 import ./totals_file
 import ./workforce { Batch, Workforce }
@@ -107,25 +108,28 @@ fn slip_columns(deduction_names: [Text]) -> List<Text> {
 }
 
 fn add_slips(edit out: RowWriter, batch: Batch, slips: Slips) {
-  for row, take_home in slips.take_home {
-    out.add_text(batch.ids[row])
-    out.add_amount(batch.sheet.hours[row])
-    out.add_amount(batch.sheet.rates[row])
-    out.add_amount(slips.earnings.base_pay[row])
-    out.add_amount(slips.earnings.overtime_premium[row])
-    out.add_amount(slips.earnings.gross[row])
-    for line in slips.lines { out.add_amount(line.taken[row]) }
-    out.add_amount(take_home)
-    out.end_row()
-  }
+  hours = batch.sheet.hours.map(worked => Cents(worked))
+  rates = batch.sheet.rates.map(rate => Cents(rate))
+  earned = slips.earnings
+  var amounts: List<[Cents]> = [
+    hours,
+    rates,
+    earned.base_pay,
+    earned.overtime_premium,
+    earned.gross,
+  ]
+  for line in slips.lines { amounts.push(line.taken) }
+  amounts.push(slips.take_home)
+  out.add_rows(batch.ids, amounts, cents => cents)
 }
 
-fn add_postponed(edit out: RowWriter, ids: [Text], deduction_names: [Text], slips: Slips) {
+fn add_postponed(edit out: RowWriter, workers: Ids, deduction_names: [Text], slips: Slips) {
+  names = deduction_names.map(name => Cell(name))
   for row in 0..slips.take_home.size {
     for at, line in slips.lines {
       if line.postponed[row] == 0 { continue }
-      out.add_text(ids[row])
-      out.add_text(deduction_names[at])
+      out.add_id(workers, row)
+      out.add_cell(names[at])
       out.add_amount(line.taken[row] + line.postponed[row])
       out.add_amount(line.taken[row])
       out.add_amount(line.postponed[row])

@@ -1,6 +1,7 @@
 // Reads and writes the yearly totals. What one payday writes, the next one reads.
 import ./columns
 import ./deductions { Account }
+import ./ids { Ids }
 import ./input { Mistake, Money, WrittenTotal }
 import ./money { Total }
 import ./roster { Roster }
@@ -90,18 +91,10 @@ pub fn write_header(edit out: RowWriter, deduction_names: [Text]) {
   out.add_header([Text(columns.worker)] + amount_names(deduction_names))
 }
 
-pub fn write(edit out: RowWriter, ids: [Text], year: Totals) {
-  require ids.size == year.gross.size
+pub fn write(edit out: RowWriter, workers: Ids, year: Totals) {
+  require workers.count() == year.gross.size
 
-  for row, id in ids {
-    out.add_text(id)
-    out.add_amount(year.gross[row])
-    out.add_amount(year.take_home[row])
-    for account in year.accounts {
-      out.add_amount(account.paid[row])
-      out.add_amount(account.owed[row])
-    }
-
-    out.end_row()
-  }
+  var amounts: List<[Total]> = [year.gross, year.take_home]
+  for account in year.accounts { amounts.append([account.paid, account.owed]) }
+  out.add_rows(workers, amounts, cents => cents)
 }

@@ -1,16 +1,16 @@
 const names: List<Text> = ["gym"]
 const header = "worker,gross,take_home,gym,gym_owed\n"
 
-fn roster_of(ids: [Text]) -> Roster {
+fn roster_of(texts: [Text]) -> Roster {
   var workers = Roster()
-  for id in ids { _ = workers.add(id) }
+  for id in texts { _ = workers.add(id) }
   workers
 }
 
-fn written(ids: [Text], year: Totals) -> List<u8> {
+fn written(texts: [Text], year: Totals) -> List<u8> {
   var out = RowWriter()
   write_header(edit out, names)
-  write(edit out, ids, year)
+  write(edit out, Ids.of(texts), year)
   copy out.bytes()
 }
 
@@ -30,12 +30,12 @@ test "rows follow the timesheet's order, and the other workers come after them" 
 }
 
 test "what's written reads back the same" (middle: Text, amounts: [WrittenTotal; 4]) {
-  ids: List<Text> = ["a{middle}z", "\"b\",\r\nc"]
+  texts: List<Text> = ["a{middle}z", "\"b\",\r\nc"]
   year = from_columns(amounts.map(amount => List.filled(2, Total(amount.units))))
   var workers = Roster()
-  text = written(ids, year).into_text() else panic("the output is text")
+  text = written(texts, year).into_text() else panic("the output is text")
   expect read(text, names, edit workers).so_far == year
-  expect workers.ids() == ids
+  expect workers.ids() == texts
 }
 
 test "totals that are missing, repeated or negative are refused" {

@@ -1,5 +1,6 @@
 // All that was read about the workers, handed out in batches whose columns fit in a core's cache.
 import ./deductions { Account }
+import ./ids { Ids }
 import ./payday { Timesheet }
 import ./totals { Totals }
 
@@ -8,7 +9,7 @@ const batch_size = 1024
 pub data Workforce { ids: List<Text>, sheet: Timesheet, so_far: Totals }
 
 // The totals are those of the same workers. For workers who aren't paid, the timesheet is empty.
-pub data Batch { ids: List<Text>, sheet: Timesheet, so_far: Totals }
+pub data Batch { ids: Ids, sheet: Timesheet, so_far: Totals }
 
 pub fn Workforce.paid_batches(self) -> Int { @sheet.hours.size.ceil_div(batch_size) }
 
@@ -36,7 +37,7 @@ fn pick<T: Copy>(column: [T], places: [Int]) -> List<T> { places.map(place => co
 
 fn Workforce.batch(self, places: [Int], paid: [Int]) -> Batch {
   Batch {
-    ids: pick(@ids, places),
+    ids: Ids.of(pick(@ids, places)),
     sheet: Timesheet {
       hours: pick(@sheet.hours, paid),
       rates: pick(@sheet.rates, paid),
