@@ -3,6 +3,9 @@
 // Why a file was refused, in words for the person who has to mend it.
 pub data Mistake { message: Text }
 
+// A file can't be used as it is, though the quick reader that found this out can't say why.
+pub data Flawed {}
+
 // Numbers as they're written in the files, with the limits of money.stet.
 pub type Money = Decimal(2)
 pub type WrittenAmount = Money where 0 <= it <= 37_200_000

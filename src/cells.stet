@@ -1,0 +1,199 @@
+// Splits a piece of a CSV file into cells, and reads its amounts, with vector instructions. It only
+// says whether the piece is valid. rows.stet says what's wrong with one that isn't.
+import csv
+import masks
+import ./ids { Ids }
+import ./input { Flawed }
+
+// A cell is loaded as the eight bytes that end where it does, so there's room before the first.
+pub const margin = 8
+
+// Whole rows of a file, from `start` on. The bytes before that are line feeds.
+pub data Piece { bytes: List<u8>, start: Size } where margin <= start <= bytes.size
+
+pub fn Piece.of(rows: [u8]) -> Piece {
+  var bytes = List.filled(margin, u8('\n'))
+  bytes.extend(rows)
+  Piece { bytes, start: margin }
+}
+
+// In `Cells.amounts`, this stands for any cell that isn't written as 0.00 to 99999.99 usually are.
+pub const unusual = -1
+
+// Cells are numbered along the rows, and each lies between its own `bounds` and the next one's. It
+// has quotes only if it needs them. A file's reader replaces `amounts` with what it wants to keep.
+pub type Cells {
+  bytes: List<u8>,
+  bounds: List<Size>,
+  pub amounts: List<Int>,
+  pub readonly width: Size where it > 0,
+}
+
+// Fails unless the piece is UTF-8 and CSV, with `width` cells in every row.
+pub fn Cells.of(take piece: Piece, width: Size) -> Cells {
+  require width > 1
+
+  Piece { bytes, start } = take piece
+  found = survey(bytes[start..])
+  if not found.is_ascii and bytes.utf8() is none { fail Flawed {} }
+  if found.has_quotes { return by_library(bytes, width) }
+  if not found.has_returns { return by_separators(bytes, start, found, width) }
+
+  unix = bytes.replace("\r\n", "\n")
+  if unix.has('\r') { fail Flawed {} }
+  by_separators(unix, start, found, width)
+}
+
+pub fn Cells.rows(self) -> Size { @amounts.size / @width }
+
+pub inline fn Cells.is_empty(self, cell: Size) -> Bool { @bounds[cell + 1] == @bounds[cell] + 1 }
+
+pub inline fn Cells.text(self, cell: Size) -> Str {
+  @bytes[@bounds[cell] + 1..@bounds[cell + 1]].utf8() else panic("the piece is UTF-8")
+}
+
+// A stray space would make one worker into two, each with their own ceilings.
+pub simd fn Cells.ids(self, column: Size, first_row: Size, rows: Size) -> Ids {
+  var found = Ids(capacity: rows)
+  for row in first_row..first_row + rows {
+    cell = row * @width + column
+    text = @bytes[@bounds[cell] + 1..]
+    size = @bounds[cell + 1] - @bounds[cell] - 1
+    if size <= 0 { fail Flawed {} }
+    if min(text[0], text[size - 1]) <= '"' and has_space_around(text[..size]) { fail Flawed {} }
+    found.push(text, size)
+  }
+
+  found.shrink_to_fit()
+  found
+}
+
+fn has_space_around(cell: [u8]) -> Bool {
+  id = if cell[0] == '"' { cell[1..cell.size - 1] } else { cell }
+  id.trim().size != id.size
+}
+
+data Survey { commas: Size, lines: Size, is_ascii: Bool, has_quotes: Bool, has_returns: Bool }
+
+inline fn where_is(block: [u8], wanted: u8) -> u64 {
+  require block.size == 64
+
+  masks.bitmask_x64(at => block[at] == wanted)
+}
+
+// The text's last few bytes, and zeros to make them up to a block.
+fn last_block(text: [u8]) -> [u8; 64] {
+  var block = [u8(0); 64]
+  rest = text.last_items(text.size % 64)
+  block[..rest.size].copy_from(rest)
+  block
+}
+
+simd fn survey(text: [u8]) -> Survey {
+  var commas = 0, lines = 0, high: u64 = 0, quotes: u64 = 0, returns: u64 = 0
+  last = last_block(text)
+  for at in 0..=text.size by 64 {
+    block = if at + 64 <= text.size { text[at..at + 64] } else { last[..] }
+    commas += where_is(block, ',').count_ones()
+    lines += where_is(block, '\n').count_ones()
+    high |= masks.bitmask_x64(lane => block[lane] >= 0x80)
+    quotes |= where_is(block, '"')
+    returns |= where_is(block, '\r')
+  }
+
+  Survey { commas, lines, is_ascii: high == 0, has_quotes: quotes != 0, has_returns: returns != 0 }
+}
+
+// For a piece that has no quotes or carriage returns.
+fn by_separators(take bytes: List<u8>, start: Size, found: Survey, width: Size) -> Cells {
+  is_unfinished = bytes[bytes.size - 1] != '\n'
+  if is_unfinished { bytes.push('\n') }
+  rows = found.lines + Int(is_unfinished)
+
+  // There's a blank line, or else a mistake.
+  if found.commas != rows * (width - 1) { return by_library(bytes, width) }
+
+  bounds = find_bounds(bytes, start, rows * width)
+  for row in 1..=rows {
+    if bytes[bounds[row * width]] != '\n' { return by_library(bytes, width) }
+  }
+
+  amounts = read_amounts(bytes, bounds)
+  Cells { bytes, bounds, amounts, width }
+}
+
+simd fn find_bounds(bytes: [u8], start: Size, cells: Size) -> List<Size> {
+  // Each block writes more bounds than it has, rather than branch on how many that is.
+  var bounds: List<Size> = List.filled(1 + cells + 64, 0), count = 1
+  bounds[0] = start - 1
+  last = last_block(bytes[start..])
+  for at in start..=bytes.size by 64 {
+    block = if at + 64 <= bytes.size { bytes[at..at + 64] } else { last[..] }
+    var separators = where_is(block, ',') | where_is(block, '\n')
+    edit next = bounds[count..count + 64]
+    count += separators.count_ones()
+    for k in 0..12 {
+      next[k] = at + separators.trailing_zeros()
+      separators &= separators -% 1
+    }
+
+    for first in 12..64 by 4 {
+      if separators == 0 { break }
+      for k in 0..4 {
+        next[first + k] = at + separators.trailing_zeros()
+        separators &= separators -% 1
+      }
+    }
+  }
+
+  bounds.truncate(count)
+  bounds
+}
+
+fn by_library(piece: [u8], width: Size) -> Cells {
+  var reader = csv.reader(piece.utf8() else panic("the piece is UTF-8"), ',')
+  reader.max_cells = width
+  var bytes = List.filled(margin, u8('\n')), bounds: List<Size> = [margin - 1]
+  while (reader.next() catch _ { fail Flawed {} }) {
+    if reader.row.size != width { fail Flawed {} }
+    for cell in reader.row {
+      ids.add_cell(edit bytes, cell)
+      bounds.push(bytes.size)
+      bytes.push(',')
+    }
+  }
+
+  amounts = read_amounts(bytes, bounds)
+  Cells { bytes, bounds, amounts, width }
+}
+
+simd fn read_amounts(bytes: [u8], bounds: [Size]) -> List<Int> {
+  var amounts = List.filled(bounds.size - 1, 0), words = [u64(0); 256]
+  for first in 0..amounts.size by 256 {
+    edit part = amounts[first..min(first + 256, amounts.size)]
+    starts = bounds[first..first + part.size]
+    ends = bounds[first + 1..first + 1 + part.size]
+    for at, end in ends { words[at] = bytes.load_le64(end - 8) }
+    for at, end in ends { part[at] = usual_amount(words[at], end - starts[at] - 1) }
+  }
+
+  amounts
+}
+
+// The cell is the last `size` bytes of the word, so its last digit is the word's top byte.
+inline fn usual_amount(word: u64, size: Int) -> Int {
+  kept = (u64.max_value() <<% (8 * (8 - size.clamp(1, 8)))) & (word ^ 0x3030_2e30_3030_3030)
+
+  // Each digit is now its own value, and the point is 0. Anything more sets the top bit of its
+  // byte.
+  excess = ((kept +% 0x7676_7f76_7676_7676) | kept) & 0x8080_8080_8080_8080
+  high = four_digits(u32.wrap(kept <<% 8))
+  low = four_digits(u32.wrap(((kept >> 24) & 0xffff) | ((kept >> 32) & 0xffff_0000)))
+  if (excess == 0) & (4 <= size) & (size <= 8) { Int(high) * 10_000 + low } else { unusual }
+}
+
+// The first digit is in the lowest byte.
+inline fn four_digits(digits: u32) -> u16 {
+  pairs = (digits *% 10 +% (digits >> 8)) & 0x00ff_00ff
+  u16.wrap(pairs *% 100 +% (pairs >> 16))
+}

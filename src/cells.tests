@@ -1,0 +1,67 @@
+import sim
+import ./input { Money }
+
+fn split(text: [u8], width: Size) -> List<List<Text>>? {
+  found = Cells.of(Piece.of(text), width) catch _ { return none }
+  List.filled_by(
+    found.rows(),
+    row => List.filled_by(width, at => Text(found.text(row * width + at))),
+  )
+}
+
+// What the library makes of it, with each cell written as it has to be.
+fn plain_split(text: [u8], width: Size) -> List<List<Text>>? {
+  rows = csv.rows("\n{try text.utf8()}", ',') catch _ { return none }
+  if rows.any(row => row.size != width) { return none }
+  rows.map(row => row.map(cell => {
+    var written = List<u8>()
+    ids.add_cell(edit written, cell)
+    written.into_text_lossy()
+  }))
+}
+
+test "any bytes are split as the CSV library splits them" (text: List<u8>) {
+  expect split(text, 2) == plain_split(text, 2)
+}
+
+test "rows that are nearly right are split as the CSV library splits them" (rows: u8) {
+  width = 2 + Sim.below(40)
+  ending = sim.one_of(["\n", "\r\n"])
+  usual = sim.one_of([["", "", ""], ["", "1", "é"], ["12.50", "0.00", "a long cell of text"]])
+  var text = List<u8>()
+  for _ in 0..rows % 8 {
+    text.extend("{List.filled_by(width, _ => Text(sim.one_of(usual))).join(",")}{ending}")
+  }
+
+  for _ in 0..Sim.below(3) {
+    at = Sim.below(text.size + 1)
+    if Sim.below(4) == 0 { text.truncate(at) } else { text.insert(at, sim.one_of(",\n\r\"".bytes)) }
+  }
+
+  expect split(text, width) == plain_split(text, width)
+}
+
+fn amount_in(cell: [u8], before: Str) -> Int {
+  bytes = Piece.of(concat([before, ",", cell, "\n"])).bytes
+  read_amounts(bytes, [bytes.size - cell.size - 2, bytes.size - 1])[0]
+}
+
+test "an amount that's written the usual way is read in place" (cents: u32, before: Text) {
+  amount = Int(cents) % 10.pow(1 + Sim.below(7))
+  expect amount_in(Money.units(amount).text(), before) == amount
+}
+
+test "with any one byte changed, an amount is read exactly or left for the library" {
+  var cell = copy each("0.00", "98.76", "12345.67", "123456.78", ".50", "5.0").bytes
+  at = each(0..cell.size)
+  for byte in 0..256 {
+    cell[at] = u8(byte)
+    amount = amount_in(cell, "99999999")
+    expect amount == unusual or Money.read(cell.utf8_lossy()) == Money.units(amount)
+  }
+}
+
+test "an id that's empty or has space around it is refused, with or without quotes" {
+  found = Cells.of(Piece.of("{each("", " a", "a\t", "\" a,b\"", "\"a,b\n\"")},1\n"), 2)
+  expect found.ids(0, 0, 1) fails Flawed {}
+}
