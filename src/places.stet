@@ -1,0 +1,12 @@
+// Workers are kept in batches whose columns fit in a core's cache. A place names a row of a batch.
+
+pub const batch_size = 1024
+
+pub type Place = u32
+pub type Row = u16
+
+pub inline fn place_of(batch: Size, row: Size) -> Place { u32(batch * batch_size + row) }
+
+pub inline fn batch_of(place: Place) -> Size { Int(place) / batch_size }
+
+pub inline fn row_of(place: Place) -> Size { Int(place) % batch_size }
