@@ -46,6 +46,10 @@ pub fn Cells.of(take piece: Piece, width: Size) -> Cells {
 
 pub fn Cells.rows(self) -> Size { @amounts.size / @width }
 
+pub fn Cells.amounts_in(self, first_row: Size, rows: Size) -> [Int] {
+  @amounts[first_row * @width..(first_row + rows) * @width]
+}
+
 pub inline fn Cells.is_empty(self, cell: Size) -> Bool { @bounds[cell + 1] == @bounds[cell] + 1 }
 
 pub inline fn Cells.text(self, cell: Size) -> Str {

@@ -3,9 +3,10 @@
 import cli
 import io
 import system
-import ./input { Mistake }
+import ./input { Flawed, Mistake }
 import ./rules_file
 import ./saving
+import ./source { PieceSize, Source }
 import ./timesheet_file
 import ./totals_file
 import ./workforce { Workforce }
@@ -25,31 +26,55 @@ Options is cli.Cli { out as "--out FOLDER" }
 
 type Failure = refused(Text) | read_failed(Text) | write_failed(Text)
 
-fn load<T: Owned>(file: cli.File, parse: fn(Str) -> T fails Mistake) -> T {
+fn load<T: Owned>(file: cli.File, parse: fn(take Text) -> T fails Mistake) -> T {
   text = io.read_text(file.path()) catch e { fail Failure.read_failed("{e}") }
   parse(text) catch e { fail Failure.refused("{file.path().text()}: {e.message}") }
 }
 
-fn run(options: Options) {
-  firm = load(options.rules, text => rules_file.read(text))
-  names = firm.deductions.map(deduction => deduction.name)
-  var (workers, sheet) = load(options.timesheet, text => timesheet_file.read(text, names))
+fn load_csv<T: Owned>(
+  file: cli.File,
+  piece_size: PieceSize,
+  read: fn(Source) -> T fails Flawed | Mistake,
+  check: fn(Str) fails Mistake,
+) -> T {
+  load(file, text => source.read_text(text, piece_size, read, check))
+}
+
+fn load_workforce(options: Options, names: [Text], piece_size: PieceSize) -> Workforce {
+  (roster, index) = load_csv(
+    options.timesheet,
+    piece_size,
+    file => timesheet_file.read(file, names),
+    text => timesheet_file.check(text, names),
+  )
+
   may_be_new = totals_file.MayBeNew {
     workers: options.new_workers,
     deductions: options.new_deductions,
   }
 
-  loaded = load(options.totals, text => totals_file.read(text, names, edit workers, may_be_new))
+  ledger = load_csv(
+    options.totals,
+    piece_size,
+    file => totals_file.read(file, names, roster.ids, index, may_be_new),
+    text => totals_file.check(text, names, may_be_new),
+  )
 
-  so_far = if options.new_year { loaded.so_far.for_new_year() } else { loaded.so_far }
+  Workforce { roster, ledger, is_new_year: options.new_year }
+}
+
+fn run(options: Options, piece_size: PieceSize) {
+  firm = load(options.rules, text => rules_file.read(text))
+  workers = load_workforce(options, firm.deductions.map(deduction => deduction.name), piece_size)
   folder = options.out.path()
-  summary = saving.save(folder, firm, Workforce { ids: workers.ids(), sheet, so_far }) catch e {
+  summary = saving.save(folder, firm, workers) catch e {
     fail Failure.write_failed("{folder.text()}: {e}")
   }
 
   Console.print(summary)
-  if loaded.new_workers > 0 {
-    Console.print("Started {loaded.new_workers.with_noun("new worker", "new workers")} at zero")
+  new_workers = workers.ledger.new_workers
+  if new_workers > 0 {
+    Console.print("Started {new_workers.with_noun("new worker", "new workers")} at zero")
   }
 }
 
@@ -57,9 +82,10 @@ fn report_error(exit_code: u8, message: Str) -> u8 {
   io.report(exit_code, "payroll: {system.unquoted_line(message)}")
 }
 
-fn main() -> u8 {
+// Tests pass a small size, so that small files have many pieces.
+fn command(piece_size: PieceSize) -> u8 {
   options = cli.read<Options>("payroll") catch e { return cli.report(e) }
-  run(options) catch failure {
+  run(options, piece_size) catch failure {
     return match failure {
       :refused(message) => report_error(1, message)
       :read_failed(message) => report_error(2, message)
@@ -69,3 +95,5 @@ fn main() -> u8 {
 
   0
 }
+
+fn main() -> u8 { command(source.usual_piece_size) }

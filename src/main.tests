@@ -2,6 +2,7 @@
 import server/scenarios {
   CommandResult, check_all_or_nothing, check_concurrent, read_file, run_command, write_file,
 }
+import sim
 import ./plain_command { Flags }
 import ./samples
 
@@ -9,8 +10,8 @@ const example: [(Str, [u8])] = embed "../example/"
 const inputs = "--rules rules.json --timesheet timesheet.csv --totals totals.csv"
 const totals_header = "worker,gross,take_home,withholding,withholding_owed,social,social_owed,pension,pension_owed,gym,gym_owed"
 
-fn with_example(scene: fn()) {
-  scenarios.run(main, autostart: false, () => {
+fn with_example(piece_size: PieceSize = source.usual_piece_size, scene: fn()) {
+  scenarios.run(() => command(piece_size), autostart: false, () => {
     for (name, contents) in example { write_file(name, contents) }
     scene()
   })
@@ -146,15 +147,17 @@ test "a damaged file is paid or refused, and never crashes the command" (
   })
 }
 
+fn any_piece_size() -> PieceSize { sim.one_of([16, 100, 400, source.usual_piece_size]) }
+
 // Runs the command on these files, and expects all that the plain version prints and writes.
 fn check_against_plain(files: samples.Files, flags: Flags) {
   write_file("timesheet.csv", files.timesheet)
   write_file("totals.csv", files.totals)
-  var command = "{inputs} --out paid"
-  if flags.new_year { command.add(" --new-year") }
-  if flags.new_workers { command.add(" --new-workers") }
-  if flags.new_deductions { command.add(" --new-deductions") }
-  result = run_command(command)
+  var line = "{inputs} --out paid"
+  if flags.new_year { line.add(" --new-year") }
+  if flags.new_workers { line.add(" --new-workers") }
+  if flags.new_deductions { line.add(" --new-deductions") }
+  result = run_command(line)
 
   firm = rules_file.read(read_file("rules.json") else "") catch _ { panic("the rules are valid") }
   paid = plain_command.run(firm, files.timesheet, files.totals, flags) catch refusal {
@@ -177,7 +180,7 @@ test "generated files are paid as the plain version pays them" (
 ) with scenarios {
   flags = Flags { new_year, new_workers: with_new, new_deductions: with_new }
   files = samples.any_files(workers % 40, most_mistakes: 0, with_new)
-  with_example(() => check_against_plain(files, flags))
+  with_example(any_piece_size(), () => check_against_plain(files, flags))
 }
 
 test "the first mistake is reported as the plain version reports it" (
@@ -186,5 +189,5 @@ test "the first mistake is reported as the plain version reports it" (
   with_new: Bool,
 ) with scenarios {
   files = samples.any_files(workers % 20, most_mistakes: workers % 3, with_new)
-  with_example(() => check_against_plain(files, flags))
+  with_example(any_piece_size(), () => check_against_plain(files, flags))
 }

@@ -7,6 +7,7 @@ import ./ids { Ids }
 import ./input { Money }
 import ./money { Cents }
 import ./payday { Slips }
+import ./places { Row }
 import ./row_writer { Cell, RowWriter }
 import ./rules { Rules }
 import ./totals_file
@@ -19,7 +20,7 @@ pub data Tally {
   take_home: Int,
   deducted: Int,
   postponed: Int,
-  owing: List<u16>,
+  owing: List<Row>,
 }
 
 // Handing a part to another core costs a few microseconds, so each has several batches.
@@ -33,7 +34,7 @@ pub type Part =
   | paid_totals(first: Int)
   | unpaid_totals(first: Int)
   | postponed_header
-  | postponed(first: Int, owing: List<List<u16>>)
+  | postponed(first: Int, owing: List<List<Row>>)
 
 fn in_parts(batches: Int, part: fn(Int) -> Part) -> List<Part> {
   List.filled_by(batches.ceil_div(batches_in_a_part), at => part(at * batches_in_a_part))

@@ -1,9 +1,9 @@
-// Reads a CSV file that has a row for each worker, and says where its mistakes are.
+// Goes through a CSV file that has a row for each worker, and says where its mistakes are.
 import csv
 import ./columns
 import ./input { Mistake }
 
-pub type Rows { reader: csv.Reader, worker_column: Size }
+pub type Rows { reader: csv.Reader, pub readonly worker_column: Size, seen: Set<Text> = Set() }
 
 // A column that isn't known is refused, since it's likelier to be misspelled than unwanted.
 pub fn Rows.open(text: Str, known: [Text]) -> Rows {
@@ -26,25 +26,24 @@ pub fn Rows.find_column(self, name: Str) -> Size? { @reader.names.find(name) }
 
 pub fn Rows.column(self, name: Str) -> Size { @find_column(name) else fail no_column(name) }
 
+pub fn Rows.width(self) -> Size { @reader.names.size }
+
+// Moves to the next row, and checks its id.
 pub fn Rows.next(edit self) -> Bool {
-  @reader.next() catch e { fail Mistake { message: "{e}" } }
-}
-
-pub fn Rows.cell(self, column: Size) -> Str { @reader.row[column] }
-
-// A stray space would make one worker into two, each with their own ceilings.
-pub fn Rows.worker(self) -> Str {
-  id = @cell(@worker_column)
+  if not (@reader.next() catch e { fail Mistake { message: "{e}" } }) { return false }
+  id = @reader.row[@worker_column]
   if id.is_empty() or id.trim().size != id.size {
     fail @unexpected(@worker_column, "an id with no space around it")
   }
 
-  id
+  if not @seen.add(id) {
+    fail Mistake { message: "line {@reader.line}: \"{id}\" is listed twice" }
+  }
+
+  true
 }
 
-pub fn Rows.repeated_worker(self) -> Mistake {
-  Mistake { message: "line {@reader.line}: \"{@cell(@worker_column)}\" is listed twice" }
-}
+pub fn Rows.cell(self, column: Size) -> Str { @reader.row[column] }
 
 pub fn Rows.unexpected(self, column: Size, expected: Str) -> Mistake {
   place = "line {@reader.line}: {@reader.names[column]}"

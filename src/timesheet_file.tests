@@ -1,14 +1,19 @@
 const names: List<Text> = ["pension", "gym"]
 
+fn roster_in(text: Str) -> Roster {
+  source.read_text(text, 1000, file => read(file, names), whole => check(whole, names)).0
+}
+
 fn mistake_in(text: Str) -> Text {
-  _ = read(text, names) catch e { return e.message }
+  _ = roster_in(text) catch e { return e.message }
   "it was accepted"
 }
 
 test "columns are found by name, and a deduction's is optional" {
-  (workers, sheet) =
-    read("rate,gym,worker,hours\r\n20,,ann,37.5\r\n9999.99,2.5%,\"Bo, Jr\",744\r\n0,7,cy,0", names)
-  expect workers.ids() == ["ann", "Bo, Jr", "cy"]
+  roster =
+    roster_in("rate,gym,worker,hours\r\n20,,ann,37.5\r\n9999.99,2.5%,\"Bo, Jr\",744\r\n0,7,cy,0")
+  sheet = roster.timesheet(0, [0, 1, 2])
+  expect roster.ids == [Ids.of(["ann", "Bo, Jr", "cy"])]
   expect sheet.hours == [37_50, 744_00, 0]
   expect sheet.rates == [20_00, 9_999_99, 0]
   expect sheet.choices.map(column => column.map(charges.unpack))

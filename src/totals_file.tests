@@ -1,10 +1,22 @@
 const names: List<Text> = ["gym"]
 const header = "worker,gross,take_home,gym,gym_owed\n"
 
-fn roster_of(texts: [Text]) -> Roster {
-  var workers = Roster()
-  for id in texts { _ = workers.add(id) }
-  workers
+data Loaded { workers: List<Text>, so_far: Totals, new_workers: Size }
+
+// Reads the totals of the workers who are paid, and then those of the others.
+fn load(text: Str, paid: [Text], may_be_new: MayBeNew = MayBeNew {}) -> Loaded {
+  roster = [Ids.of(paid)]
+  index = IdIndex.of(roster) catch _ { panic("the ids differ") }
+  ledger = source.read_text(
+    text,
+    1000,
+    file => read(file, names, roster, index, may_be_new),
+    whole => check(whole, names, may_be_new),
+  )
+
+  unpaid = ledger.unpaid.flat_map(batch => List.filled_by(batch.count(), row => batch.text(row)))
+  so_far = ledger.totals_at(ledger.paid_rows[..paid.size] + ledger.unpaid_rows)
+  Loaded { workers: paid + unpaid, so_far, new_workers: ledger.new_workers }
 }
 
 fn written(texts: [Text], year: Totals) -> List<u8> {
@@ -15,27 +27,23 @@ fn written(texts: [Text], year: Totals) -> List<u8> {
 }
 
 fn mistake_in(text: Str, may_be_new: MayBeNew = MayBeNew {}) -> Text {
-  var workers = roster_of(["ann"])
-  _ = read(text, names, edit workers, may_be_new) catch e { return e.message }
+  _ = load(text, ["ann"], may_be_new) catch e { return e.message }
   "it was accepted"
 }
 
 test "rows follow the timesheet's order, and the other workers come after them" {
-  var workers = roster_of(["ann", "bo"])
   text = "gym_owed,worker,gross,take_home,gym\n1,cy,2,3,4\n5,bo,6,7,8\n0.09,ann,10,11,12.5\n"
-  year = read(text, names, edit workers).so_far
+  Loaded { workers, so_far: year, .. } = load(text, ["ann", "bo"])
   expect year.accounts == [Account { paid: [12_50, 8_00, 4_00], owed: [9, 5_00, 1_00] }]
-  expect written(workers.ids(), year)
+  expect written(workers, year)
     == "{header}ann,10.00,11.00,12.50,0.09\nbo,6.00,7.00,8.00,5.00\ncy,2.00,3.00,4.00,1.00\n".bytes
 }
 
 test "what's written reads back the same" (middle: Text, amounts: [WrittenTotal; 4]) {
   texts: List<Text> = ["a{middle}z", "\"b\",\r\nc"]
   year = from_columns(amounts.map(amount => List.filled(2, Total(amount.units))))
-  var workers = Roster()
   text = written(texts, year).into_text() else panic("the output is text")
-  expect read(text, names, edit workers).so_far == year
-  expect workers.ids() == texts
+  expect load(text, []) == Loaded { workers: texts, so_far: year, new_workers: 0 }
 }
 
 test "totals that are missing, repeated or negative are refused" {
@@ -56,16 +64,17 @@ test "a deduction that has left the rules doesn't lose its totals" {
 }
 
 test "a new worker starts at zero, if that's allowed" {
-  var workers = roster_of(["ann", "bo"])
-  loaded = read("{header}bo,4,3,2,1\n", names, edit workers, MayBeNew { workers: true })
-  expect loaded
-    == Loaded { so_far: from_columns([[0, 4_00], [0, 3_00], [0, 2_00], [0, 1_00]]), new_workers: 1 }
+  loaded = load("{header}bo,4,3,2,1\n", ["ann", "bo"], MayBeNew { workers: true })
+  expect loaded == Loaded {
+    workers: ["ann", "bo"],
+    so_far: from_columns([[0, 4_00], [0, 3_00], [0, 2_00], [0, 1_00]]),
+    new_workers: 1,
+  }
 }
 
 test "a new deduction starts at zero, if that's allowed, but half of one is refused" {
-  var workers = roster_of(["ann"])
   text = "worker,gross,take_home\nann,4,3\n"
-  loaded = read(text, names, edit workers, MayBeNew { deductions: true })
+  loaded = load(text, ["ann"], MayBeNew { deductions: true })
   expect loaded.so_far == from_columns([[4_00], [3_00], [0], [0]])
   expect mistake_in(text, MayBeNew { workers: true }) == `there's no "gym" column`
   expect mistake_in("worker,gross,take_home,gym_owed\n", MayBeNew { deductions: true })

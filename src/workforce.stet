@@ -1,55 +1,42 @@
-// All that was read about the workers, handed out in batches whose columns fit in a core's cache.
-import ./deductions { Account }
+// All that was read about the workers, unpacked a batch at a time.
 import ./ids { Ids }
 import ./payday { Timesheet }
+import ./places { Row }
+import ./timesheet_file { Roster }
 import ./totals { Totals }
+import ./totals_file { Ledger }
 
-const batch_size = 1024
-
-pub data Workforce { ids: List<Text>, sheet: Timesheet, so_far: Totals }
+pub data Workforce { roster: Roster, ledger: Ledger, is_new_year: Bool }
 
 // The totals are those of the same workers. For workers who aren't paid, the timesheet is empty.
 pub data Batch { ids: Ids, sheet: Timesheet, so_far: Totals }
 
-pub fn Workforce.paid_batches(self) -> Int { @sheet.hours.size.ceil_div(batch_size) }
+pub fn Workforce.paid_batches(self) -> Int { @roster.ids.size }
 
-pub fn Workforce.unpaid_batches(self) -> Int {
-  (@ids.size - @sheet.hours.size).ceil_div(batch_size)
-}
+pub fn Workforce.unpaid_batches(self) -> Int { @ledger.unpaid.size }
 
-pub fn Workforce.paid(self, number: Int) -> Batch {
-  size = min(batch_size, @sheet.hours.size - number * batch_size)
-  @some_paid(number, List.filled_by(size, row => u16(row)))
+pub fn Workforce.paid(self, number: Size) -> Batch {
+  @batch(number, List.filled_by(@roster.ids[number].count(), row => u16(row)), @roster.ids[number])
 }
 
 // Just these rows of a batch.
-pub fn Workforce.some_paid(self, number: Int, rows: [u16]) -> Batch {
-  places = rows.map(row => number * batch_size + row)
-  @batch(places, places)
+pub fn Workforce.some_paid(self, number: Size, rows: [Row]) -> Batch {
+  var chosen = Ids(capacity: rows.size)
+  for row in rows { chosen.push_from(@roster.ids[number], row) }
+  @batch(number, rows, chosen)
 }
 
-pub fn Workforce.unpaid(self, number: Int) -> Batch {
-  first = @sheet.hours.size + number * batch_size
-  @batch(List.filled_by(min(batch_size, @ids.size - first), row => first + row), [])
+fn Workforce.batch(self, number: Size, rows: [Row], take chosen: Ids) -> Batch {
+  so_far = @this_year(@ledger.of_paid(number, rows))
+  Batch { ids: chosen, sheet: @roster.timesheet(number, rows), so_far }
 }
 
-fn pick<T: Copy>(column: [T], places: [Int]) -> List<T> { places.map(place => column[place]) }
+pub fn Workforce.unpaid(self, number: Size) -> Batch {
+  so_far = @this_year(@ledger.of_unpaid(number))
+  sheet = Timesheet { hours: [], rates: [], choices: so_far.accounts.map(_ => []) }
+  Batch { ids: @ledger.unpaid[number], sheet, so_far }
+}
 
-fn Workforce.batch(self, places: [Int], paid: [Int]) -> Batch {
-  Batch {
-    ids: Ids.of(pick(@ids, places)),
-    sheet: Timesheet {
-      hours: pick(@sheet.hours, paid),
-      rates: pick(@sheet.rates, paid),
-      choices: @sheet.choices.map(column => pick(column, paid)),
-    },
-    so_far: Totals {
-      gross: pick(@so_far.gross, places),
-      take_home: pick(@so_far.take_home, places),
-      accounts: @so_far.accounts.map(account => Account {
-        paid: pick(account.paid, places),
-        owed: pick(account.owed, places),
-      }),
-    },
-  }
+fn Workforce.this_year(self, take listed: Totals) -> Totals {
+  if @is_new_year { listed.for_new_year() } else { listed }
 }
