@@ -37,7 +37,8 @@ fn load_csv<T: Owned>(
   read: fn(Source) -> T fails Flawed | Mistake,
   check: fn(Str) fails Mistake,
 ) -> T {
-  load(file, text => source.read_text(text, piece_size, read, check))
+  source.read_large_file(file.path(), piece_size, read)
+    else load(file, text => source.read_text(text, piece_size, read, check))
 }
 
 fn load_workforce(options: Options, names: [Text], piece_size: PieceSize) -> Workforce {

@@ -3,8 +3,9 @@
 // The quick readers that use this only find out that a file is flawed. Each has a slow `check`
 // beside it, which goes through the file in order to say what its first mistake is.
 import cores
+import io
 import csv/split
-import ./cells { Cells, Piece }
+import ./cells { Cells, Piece, margin }
 import ./input { Flawed, Mistake }
 
 // A piece and its cells fit in a core's cache.
@@ -12,8 +13,35 @@ pub const usual_piece_size = 256 * 1024
 
 pub type PieceSize = Size where it > 0
 
-// The pieces lie between the `cuts`, and the header is before the first.
-pub type Source { text: Text, cuts: List<Size> }
+// How far past a piece's end to read at first, to find where its last row ends.
+const usual_longest_row = 4096
+
+// A text's pieces lie between its `cuts`, and its header is before the first. A file's piece has
+// the rows that start in one stretch of `piece_size` bytes after the header.
+type Contents = text(Text, cuts: List<Size>) | file(io.File, size: Size, piece_size: PieceSize)
+
+pub type Source { header: List<u8>, contents: Contents }
+
+// Reads a large file without ever holding all of it. This is none for a small file or a pipe, and
+// after any trouble at all, so that the caller reads the text whole and reports what's wrong. That
+// includes a piece that ends at a line break inside quotes, whose last quote then isn't closed.
+pub fn read_large_file<T: Owned>(
+  path: Path,
+  piece_size: PieceSize,
+  read: fn(Source) -> T fails Flawed | Mistake,
+) -> T? {
+  {
+    before = try io.stat(path)
+    if before.kind is not :file or before.size <= piece_size { return none }
+    file = io.open(path)
+    var header = try file.read_exact(0, min(before.size, 16 * usual_longest_row))
+    header.truncate(try header_size(header))
+    found = read(Source { header, contents: :file(take file, before.size, piece_size) })
+    if io.stat(path) == before { some(found) } else { none }
+  } catch _ {
+    none
+  }
+}
 
 pub fn read_text<T: Owned>(
   take text: Text,
@@ -25,9 +53,9 @@ pub fn read_text<T: Owned>(
   var cuts: List<Size> = [start]
   for offset in split.split_offsets(text.bytes[start..], piece_size) { cuts.push(start + offset) }
   cuts.push_unique(text.size)
-  whole = Source { text, cuts }
+  whole = Source { header: copy text.bytes[..start], contents: :text(text, cuts) }
   read(whole) catch Flawed {} {
-    check(whole.text)
+    if whole.contents is :text(flawed, _) { check(flawed) }
     panic("a flawed file has a mistake")
   }
 }
@@ -48,12 +76,48 @@ fn header_size(bytes: [u8]) -> Size? {
 
 // Passes the header to `find_columns`, as a file that has no rows.
 pub fn Source.layout<T: Owned>(self, find_columns: fn(Str) -> T fails Mistake) -> T {
-  header = @text.bytes[..@cuts[0]].utf8() else fail Flawed {}
+  header = @header.utf8() else fail Flawed {}
   find_columns(header) catch _ { fail Flawed {} }
 }
 
+fn Source.piece_count(self) -> Size {
+  match @contents {
+    :text(_, cuts) => cuts.size - 1
+    :file(_, size, piece_size) => max(size - @header.size, 0).ceil_div(piece_size)
+  }
+}
+
 fn Source.piece(self, number: Size) -> Piece {
-  Piece.of(@text.bytes[@cuts[number]..@cuts[number + 1]])
+  match @contents {
+    :text(text, cuts) => Piece.of(text.bytes[cuts[number]..cuts[number + 1]])
+    :file(file, size, piece_size) => {
+      // A row starts after a line feed, so look for those from one byte sooner.
+      rows_after_line_feeds(file, size, @header.size + number * piece_size - 1, piece_size)
+    }
+  }
+}
+
+// The rows that follow each line feed in the `length` bytes at `from`.
+fn rows_after_line_feeds(file: io.File, size: Size, from: Size, length: Size) -> Piece {
+  var bytes = List.filled(margin, u8('\n'))
+  _ = read_on(file, size, from, length + usual_longest_row, edit bytes)
+  stretch_end = min(margin + length, bytes.size)
+  start = margin + 1 + (bytes[margin..stretch_end].find('\n') else return Piece.of([]))
+  while not bytes[stretch_end..].has('\n') and read_on(file, size, from, bytes.size, edit bytes) {}
+  if bytes[stretch_end..].find('\n') is some(last) { bytes.truncate(stretch_end + last + 1) }
+  bytes[..start].fill('\n')
+  Piece { bytes, start }
+}
+
+// Adds up to `most` bytes to those that were read at `from`. Returns false at the end of the file.
+fn read_on(file: io.File, size: Size, from: Size, most: Size, edit bytes: List<u8>) -> Bool {
+  had = bytes.size
+  at = from + had - margin
+  wanted = min(most, size - at)
+  bytes.grow_by(wanted, 0)
+  got = file.read_at(at, edit bytes[had..]) catch _ { fail Flawed {} }
+  if got < wanted { fail Flawed {} }
+  wanted > 0
 }
 
 // Calls `convert` on each piece's cells, on any core, and `add` on its results, in the file's
@@ -65,6 +129,6 @@ pub inline fn Source.fold<S: Owned, R: Copy + Owned>(
   convert: concurrent fn(take Cells) -> R fails Flawed,
   add: concurrent fn(edit S, take R) fails Flawed,
 ) -> S {
-  numbers = List.filled_by(@cuts.size - 1, number => Size(number))
+  numbers = List.filled_by(@piece_count(), number => Size(number))
   cores.fold(numbers, :in_order, initial, number => convert(Cells.of(@piece(number), width)), add)
 }

@@ -1,0 +1,46 @@
+import system { FakeDisk }
+
+with Fs, Disk, FileInfo, FileControl = FakeDisk.new()
+
+// The first cell of every row.
+fn first_cells(file: Source) -> List<Text> {
+  file.fold(
+    2,
+    List<Text>(),
+    piece => List.filled_by(piece.rows(), row => Text(piece.text(2 * row))),
+    (edit all, take more) => all.append(more),
+  )
+}
+
+fn save(text: Str) {
+  io.save("rows.csv", text) catch _ { panic("the disk works") }
+}
+
+test "every row is read once, wherever the pieces end" {
+  ending = each("\n", "\r\n")
+  long = "x".repeat(3 * usual_longest_row)
+  save("\u{feff}\nid,n\na,1\nbb,\n\n{long},2\n\u{feff}c,3{each("", "\n")}".replace("\n", ending))
+  for size in [5, 6, 7, 8, 9, 13, 14, 1000, long.size + 11, long.size + 12, long.size + 13] {
+    expect read_large_file("rows.csv", size, first_cells) == ["a", "bb", long, "\u{feff}c"]
+  }
+}
+
+test "a line break inside quotes is never taken for the end of a row" {
+  text = "id,n\n\"a,1\nb,2\nc\",3\nd,4\n"
+  expected: List<Text> = ["\"a,1\nb,2\nc\"", "d"]
+  save(text)
+  size = each(1..text.size)
+  expect (read_large_file("rows.csv", size, first_cells) else expected) == expected
+  expect read_text(text, size, first_cells, _ => {}) == expected
+}
+
+test "a file that changes while it's read is left to be read again" {
+  save("id,n\na,1\nb,2\n")
+  found = read_large_file("rows.csv", 4, file => {
+    cells = first_cells(file)
+    save("id,n\na,1\nb,2\nc,3\n")
+    cells
+  })
+
+  expect found is none
+}
