@@ -8,7 +8,7 @@ import ./input { Money }
 import ./money { Cents }
 import ./payday { Slips }
 import ./places { Row }
-import ./row_writer { Cell, RowWriter }
+import ./row_writer { Cell, Column, RowWriter }
 import ./rules { Rules }
 import ./totals_file
 import ./workforce { Batch, Workforce }
@@ -112,16 +112,16 @@ fn add_slips(edit out: RowWriter, batch: Batch, slips: Slips) {
   hours = batch.sheet.hours.map(worked => Cents(worked))
   rates = batch.sheet.rates.map(rate => Cents(rate))
   earned = slips.earnings
-  var amounts: List<[Cents]> = [
-    hours,
-    rates,
-    earned.base_pay,
-    earned.overtime_premium,
-    earned.gross,
+  var amounts: List<Column> = [
+    :cents(hours),
+    :cents(rates),
+    :cents(earned.base_pay),
+    :cents(earned.overtime_premium),
+    :cents(earned.gross),
   ]
-  for line in slips.lines { amounts.push(line.taken) }
-  amounts.push(slips.take_home)
-  out.add_rows(batch.ids, amounts, cents => cents)
+  for line in slips.lines { amounts.push(:cents(line.taken)) }
+  amounts.push(:cents(slips.take_home))
+  out.add_rows(batch.ids, amounts)
 }
 
 fn add_postponed(edit out: RowWriter, workers: Ids, deduction_names: [Text], slips: Slips) {

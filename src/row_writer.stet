@@ -2,8 +2,9 @@
 // output, eight at a time. Every cell is followed by a comma, and the end of a row replaces the
 // last.
 import hint
+import ./amount_words { Amounts, Words, tile_rows, words_in_a_group }
 import ./ids { Ids }
-import ./money { Total }
+import ./money { Cents, Total }
 
 // The 19 digits of the largest Int, a point and a comma.
 const room_for_amount = 21
@@ -58,25 +59,121 @@ pub fn RowWriter.add_header(edit self, names: [Text]) {
   @end_row()
 }
 
+pub type Column = cents([Cents]) | totals([Total])
+
+fn Column.get(self, row: Size) -> Total {
+  match self {
+    :cents(amounts) => amounts[row]
+    :totals(amounts) => amounts[row]
+  }
+}
+
+inline fn Column.largest(self) -> Total {
+  match self {
+    :cents(amounts) => {
+      var largest: u32 = 0
+      for amount in amounts { largest = max(largest, amount) }
+      largest
+    }
+    :totals(amounts) => {
+      var largest = 0
+      for amount in amounts { largest = max(largest, amount) }
+      largest
+    }
+  }
+}
+
+inline fn Column.load(self, first: Size, rows: Size, edit tile: Amounts) {
+  require rows <= tile_rows
+
+  if rows < tile_rows { tile.fill(0) }
+  match self {
+    :cents(amounts) => for row, amount in amounts[first..first + rows] { tile[row] = amount }
+    :totals(amounts) => for row, amount in amounts[first..first + rows] { tile[row] = u32(amount) }
+  }
+}
+
 // Adds a row for each id, with its amount from each of the columns.
-pub inline fn RowWriter.add_rows<T: Plain>(
-  edit self,
-  workers: Ids,
-  columns: [[T]],
-  hundredths: fn(T) -> Total,
-) {
-  @make_room(workers.room_for_all() + workers.count() * (1 + columns.size * room_for_amount))
-  edit out = @buffer[..]
-  var at = @size
-  for row in 0..workers.count() {
-    at = workers.put(row, edit out, at)
-    out[at] = ','
-    at += 1
-    for column in columns { at = put_amount(edit out, at, hundredths(column[row])) }
-    out[at - 1] = '\n'
+pub simd fn RowWriter.add_rows(edit self, workers: Ids, columns: [Column]) {
+  var largest = List<Total>(), count = 0
+  for column in columns {
+    amount = column.largest()
+    largest.push(amount)
+    count += amount_words.words_for(amount) else return @add_rows_slowly(workers, columns)
   }
 
-  @size = at
+  // Those at the end that no column uses stay empty.
+  var words = List.filled(count.ceil_div(words_in_a_group), [Words {}; words_in_a_group])
+  var tile: Amounts = [0; tile_rows]
+  @make_room(workers.room_for_all() + workers.count() * (1 + 8 * count) + 8 * words_in_a_group)
+  for first in 0..workers.count() by tile_rows {
+    rows = min(tile_rows, workers.count() - first)
+    var next = 0
+    for at, column in columns {
+      separator: u8 = if at + 1 < columns.size { ',' } else { '\n' }
+
+      // A column of zeros has the same words in every tile.
+      if first == 0 or largest[at] > 0 {
+        column.load(first, rows, edit tile)
+        if amount_words.words_for(largest[at]) == 2 {
+          amount_words.spell_first(tile, edit word_at(edit words, next))
+          next += 1
+        }
+
+        amount_words.spell_last(tile, separator, edit word_at(edit words, next))
+      }
+
+      next += 1
+    }
+
+    @size = join_words(workers, first, rows, words, edit @buffer, @size)
+  }
+}
+
+// Room is checked once for each group of words.
+type Group = [Words; words_in_a_group]
+
+inline fn word_at(groups: [Group], at: Size) -> edit Words {
+  groups[at / words_in_a_group][at % words_in_a_group]
+}
+
+// Writes a tile's rows at `start`, and returns where they end.
+simd fn join_words(
+  workers: Ids,
+  first: Size,
+  rows: Size,
+  groups: [Group],
+  edit out: [u8],
+  start: Size,
+) -> Size {
+  hint.no_inline()
+  var at = start
+  for number in first..first + rows {
+    row = number % tile_rows
+    at = workers.put(number, edit out, at)
+    out[at] = ','
+    at += 1
+    for group in groups {
+      edit room = out[at..at + 8 * words_in_a_group]
+      var used = 0
+      for word in group {
+        room.store_le64(used, word.text[row])
+        used += word.sizes[row]
+      }
+
+      at += used
+    }
+  }
+
+  at
+}
+
+fn RowWriter.add_rows_slowly(edit self, workers: Ids, columns: [Column]) {
+  for row in 0..workers.count() {
+    @add_id(workers, row)
+    for column in columns { @add_amount(column.get(row)) }
+    @end_row()
+  }
 }
 
 const four_digits: List<u32> = List.filled_by(10_000, n => n.zero_pad(4).bytes.load_le32(0))

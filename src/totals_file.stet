@@ -8,7 +8,7 @@ import ./input { Flawed, Mistake, Money, WrittenTotal }
 import ./money { Total }
 import ./packed { Packed }
 import ./places { Place, Row, batch_size, place_of }
-import ./row_writer { RowWriter }
+import ./row_writer { Column, RowWriter }
 import ./rows { Rows }
 import ./source { Source }
 import ./totals { Totals }
@@ -200,7 +200,10 @@ pub fn write_header(edit out: RowWriter, deduction_names: [Text]) {
 pub fn write(edit out: RowWriter, workers: Ids, year: Totals) {
   require workers.count() == year.gross.size
 
-  var amounts: List<[Total]> = [year.gross, year.take_home]
-  for account in year.accounts { amounts.append([account.paid, account.owed]) }
-  out.add_rows(workers, amounts, cents => cents)
+  var amounts: List<Column> = [:totals(year.gross), :totals(year.take_home)]
+  for account in year.accounts {
+    amounts.append([:totals(account.paid), :totals(account.owed)])
+  }
+
+  out.add_rows(workers, amounts)
 }
