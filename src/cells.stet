@@ -17,17 +17,14 @@ pub fn Piece.of(rows: [u8]) -> Piece {
   Piece { bytes, start: margin }
 }
 
-// In `Cells.amounts`, this stands for any cell that isn't written as 0.00 to 99999.99 usually are.
+// `Cells.amounts` gives these in place of a number of hundredths. The usual amounts are 0.00 to
+// 99999.99, with both decimal places.
 pub const unusual = -1
+pub const empty = -2
 
 // Cells are numbered along the rows, and each lies between its own `bounds` and the next one's. It
-// has quotes only if it needs them. A file's reader replaces `amounts` with what it wants to keep.
-pub type Cells {
-  bytes: List<u8>,
-  bounds: List<Size>,
-  pub amounts: List<Int>,
-  pub readonly width: Size where it > 0,
-}
+// has quotes only if it needs them.
+pub type Cells { bytes: List<u8>, bounds: List<Size>, width: Size where it > 0 }
 
 // Fails unless the piece is UTF-8 and CSV, with `width` cells in every row.
 pub fn Cells.of(take piece: Piece, width: Size) -> Cells {
@@ -44,16 +41,56 @@ pub fn Cells.of(take piece: Piece, width: Size) -> Cells {
   by_separators(unix, start, found, width)
 }
 
-pub fn Cells.rows(self) -> Size { @amounts.size / @width }
+pub fn Cells.rows(self) -> Size { (@bounds.size - 1) / @width }
 
-pub fn Cells.amounts_in(self, first_row: Size, rows: Size) -> [Int] {
-  @amounts[first_row * @width..(first_row + rows) * @width]
+pub inline fn Cells.text(self, row: Size, column: Size) -> Str {
+  cell = row * @width + column
+  @bytes[@bounds[cell] + 1..@bounds[cell + 1]].utf8() else panic("the piece is UTF-8")
 }
 
-pub inline fn Cells.is_empty(self, cell: Size) -> Bool { @bounds[cell + 1] == @bounds[cell] + 1 }
+// Reads a column's cells from `first_row` on, as far as they're usual.
+pub simd fn Cells.amounts(self, column: Size, first_row: Size, edit amounts: [Int]) {
+  bytes = @bytes[..]
+  bounds = @bounds[..]
+  var words = [u64(0); 256], cell = first_row * @width + column
+  for first in 0..amounts.size by 256 {
+    edit part = amounts[first..min(first + 256, amounts.size)]
+    for at in 0..part.size {
+      end = bounds[cell + 1]
+      words[at] = bytes.load_le64(end - 8)
+      part[at] = end - bounds[cell] - 1
+      cell += @width
+    }
 
-pub inline fn Cells.text(self, cell: Size) -> Str {
-  @bytes[@bounds[cell] + 1..@bounds[cell + 1]].utf8() else panic("the piece is UTF-8")
+    for at, edit size in part { size = usual_amount(words[at], size) }
+  }
+}
+
+// Replaces each of those amounts that's `unusual` with what `parse` makes of its cell.
+pub inline fn Cells.parse_unusual(
+  self,
+  column: Size,
+  first_row: Size,
+  edit amounts: [Int],
+  parse: fn(Str) -> Int?,
+) {
+  for first in 0..amounts.size by 64 {
+    var rows = where_unusual(amounts[first..].first_items(64))
+    while rows != 0 {
+      row = first + masks.first_set_bit(rows)
+      amounts[row] = parse(@text(first_row + row, column)) else fail Flawed {}
+      rows = masks.clear_first_set_bit(rows)
+    }
+  }
+}
+
+simd fn where_unusual(amounts: [Int]) -> u64 {
+  require amounts.size <= 64
+
+  if amounts.size == 64 { return masks.bitmask_x64(at => amounts[at] == unusual) }
+  var rows: u64 = 0
+  for at, amount in amounts { rows |= u64(Int(amount == unusual)) << at }
+  rows
 }
 
 // A stray space would make one worker into two, each with their own ceilings.
@@ -122,8 +159,7 @@ fn by_separators(take bytes: List<u8>, start: Size, found: Survey, width: Size) 
     if bytes[bounds[row * width]] != '\n' { return by_library(bytes, width) }
   }
 
-  amounts = read_amounts(bytes, bounds)
-  Cells { bytes, bounds, amounts, width }
+  Cells { bytes, bounds, width }
 }
 
 simd fn find_bounds(bytes: [u8], start: Size, cells: Size) -> List<Size> {
@@ -167,21 +203,7 @@ fn by_library(piece: [u8], width: Size) -> Cells {
     }
   }
 
-  amounts = read_amounts(bytes, bounds)
-  Cells { bytes, bounds, amounts, width }
-}
-
-simd fn read_amounts(bytes: [u8], bounds: [Size]) -> List<Int> {
-  var amounts = List.filled(bounds.size - 1, 0), words = [u64(0); 256]
-  for first in 0..amounts.size by 256 {
-    edit part = amounts[first..min(first + 256, amounts.size)]
-    starts = bounds[first..first + part.size]
-    ends = bounds[first + 1..first + 1 + part.size]
-    for at, end in ends { words[at] = bytes.load_le64(end - 8) }
-    for at, end in ends { part[at] = usual_amount(words[at], end - starts[at] - 1) }
-  }
-
-  amounts
+  Cells { bytes, bounds, width }
 }
 
 // The cell is the last `size` bytes of the word, so its last digit is the word's top byte.
@@ -193,7 +215,8 @@ inline fn usual_amount(word: u64, size: Int) -> Int {
   excess = ((kept +% 0x7676_7f76_7676_7676) | kept) & 0x8080_8080_8080_8080
   high = four_digits(u32.wrap(kept <<% 8))
   low = four_digits(u32.wrap(((kept >> 24) & 0xffff) | ((kept >> 32) & 0xffff_0000)))
-  if (excess == 0) & (4 <= size) & (size <= 8) { Int(high) * 10_000 + low } else { unusual }
+  other = if size == 0 { empty } else { unusual }
+  if (excess == 0) & (4 <= size) & (size <= 8) { Int(high) * 10_000 + low } else { other }
 }
 
 // The first digit is in the lowest byte.

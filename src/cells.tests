@@ -3,10 +3,7 @@ import ./input { Money }
 
 fn split(text: [u8], width: Size) -> List<List<Text>>? {
   found = Cells.of(Piece.of(text), width) catch _ { return none }
-  List.filled_by(
-    found.rows(),
-    row => List.filled_by(width, at => Text(found.text(row * width + at))),
-  )
+  List.filled_by(found.rows(), row => List.filled_by(width, at => Text(found.text(row, at))))
 }
 
 // What the library makes of it, with each cell written as it has to be.
@@ -43,7 +40,13 @@ test "rows that are nearly right are split as the CSV library splits them" (rows
 
 fn amount_in(cell: [u8], before: Str) -> Int {
   bytes = Piece.of(concat([before, ",", cell, "\n"])).bytes
-  read_amounts(bytes, [bytes.size - cell.size - 2, bytes.size - 1])[0]
+  var amounts = [0]
+  Cells { bytes, bounds: [bytes.size - cell.size - 2, bytes.size - 1], width: 1 }.amounts(
+    0,
+    0,
+    edit amounts,
+  )
+  amounts[0]
 }
 
 test "an amount that's written the usual way is read in place" (cents: u32, before: Text) {

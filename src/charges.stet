@@ -8,26 +8,27 @@ pub type Formula = banded(Bands) | fixed(Cents)
 // What the timesheet says that one worker pays.
 pub type Choice = standard | share(Share) | fixed(Cents)
 
-// A Choice in one 32-bit lane, since a loop over variants isn't vectorized. A fixed amount stands
-// for itself, the shares come after the largest amount, and the standard charge comes last.
-pub type PackedChoice = u32 where it <= standard_code
+// A Choice in one 32-bit lane, since a loop over variants isn't vectorized. The standard charge
+// comes first, then the fixed amounts and then the shares, so the commonest have small codes.
+pub type PackedChoice = u32 where it <= last_code
 
-const first_share_code = max_cents + 1
-const standard_code = first_share_code + million + 1
+const standard_code = 0
+const first_share_code = max_cents + 2
+pub const last_code = first_share_code + million
 
-pub fn pack(choice: Choice) -> PackedChoice {
+pub inline fn pack(choice: Choice) -> PackedChoice {
   claim unpack(result) == choice
 
   match choice {
     :standard => standard_code
     :share(share) => first_share_code + share
-    :fixed(amount) => amount
+    :fixed(amount) => amount + 1
   }
 }
 
 pub fn unpack(code: PackedChoice) -> Choice {
   if code == standard_code { return :standard }
-  if code >= first_share_code { :share(code - first_share_code) } else { :fixed(code) }
+  if code >= first_share_code { :share(code - first_share_code) } else { :fixed(code - 1) }
 }
 
 pub spec fn standard_charge(formula: Formula, gross: Int) -> Int {
@@ -77,9 +78,9 @@ simd fn apply_choices(gross: [Cents], choices: [PackedChoice], edit charges: [Ce
   }
 
   for i, code in choices {
-    share = if first_share_code <= code < standard_code { code - first_share_code } else { 0 }
+    share = max(code, first_share_code) - first_share_code
     part_of_gross = money.round(Int(gross[i]) * share)
-    own = if code < first_share_code { code } else { part_of_gross }
+    own = if code < first_share_code { max(code, 1) - 1 } else { part_of_gross }
     charges[i] = if code == standard_code { charges[i] } else { own }
   }
 }

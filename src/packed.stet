@@ -1,73 +1,125 @@
-// A batch of rows of numbers, in which each column takes only as many bytes as its largest needs. A
-// row's bytes are together, so fetching one out of order reads only a cache line or two.
+// Rows of totals, packed into a few 64-bit words each. Every row has the same shape, so a row can
+// be put in its place with one or two misses of the cache, and a column comes out with a shift and
+// a mask. The shape comes from a sample, and a number that's too large for it is kept aside.
 import ./money { Total }
-import ./places { Place, Row, batch_of, row_of }
+import ./places { Place, Row, batch_of, batch_size, row_of }
 
-type Width = u8 where it <= 8
+type Bits = Int where 0 <= it < 64
 
-// Every number is loaded and stored as eight bytes, so there are eight spare at the end.
-pub type Packed { widths: List<Width>, row_size: Size, bytes: List<u8> }
+data Field { word: Size = 0, shift: Bits = 0, largest: Total = 0 }
 
-const masks: [u64; 9] = [
-  0, 0xff, 0xffff, 0xff_ffff, 0xffff_ffff, 0xff_ffff_ffff, 0xffff_ffff_ffff, 0xff_ffff_ffff_ffff,
-  0x7fff_ffff_ffff_ffff,
-]
+// There's a field for each column.
+pub type Shape { fields: List<Field>, words: Size }
 
-// `numbers` go along the rows, and none is negative.
-pub simd fn Packed.of(numbers: [Int], columns: Size) -> Packed {
-  require columns > 0, numbers.size % columns == 0
-
-  var bits = List.filled(columns, 0)
-  for row in numbers.chunks(columns) {
-    for column, number in row { bits[column] |= number }
+// Each field goes in the first word that has room, starting with the widest.
+pub fn Shape.new(largest: [Total]) -> Shape {
+  var fields = List.filled(largest.size, Field {}), used: List<Int> = [0]
+  for column in largest.sorted_indexes((first, second) => first > second) {
+    bits = largest[column].bit_width()
+    if bits == 0 { continue }
+    word = used.find_where(taken => taken + bits <= 64) else used.size
+    used.grow_to(word + 1, 0)
+    fields[column] = Field { word, shift: used[word], largest: Int.max_value() >> (63 - bits) }
+    used[word] += bits
   }
 
-  widths: List<Width> = bits.map(all => Width(u8(u64(all).bit_width().ceil_div(8))))
-  row_size = widths.sum(width => Int(width))
-  var bytes = List.filled(numbers.size / columns * row_size + 8, u8(0)), at = 0
-  for row in numbers.chunks(columns) {
-    for column, number in row {
-      bytes.store_le64(at, u64.wrap(number))
-      at += widths[column]
+  Shape { fields, words: used.size }
+}
+
+data Outlier { row: Row, column: u32, number: Total }
+
+// Up to a batch of rows on their way to a table. All of their first words come first, and so on.
+pub type Load { rows: Size, words: List<u64>, outliers: List<Outlier> = [] }
+
+pub fn Load.new(shape: Shape, rows: Size) -> Load {
+  Load { rows, words: List.filled(shape.words * rows, 0) }
+}
+
+// Returns false if a number is negative. A column that isn't added is all zeros.
+pub simd fn Load.add_column(edit self, shape: Shape, column: Size, numbers: [Int]) -> Bool {
+  require numbers.size == @rows
+
+  Field { word, shift, largest } = shape.fields[column]
+  edit words = @words.chunk(word, @rows)
+  var all_bits = 0
+  for row, number in numbers {
+    words[row] |= u64.wrap(number & largest) <<% shift
+    all_bits |= number
+  }
+
+  if all_bits > largest {
+    for row, number in numbers {
+      if number > largest {
+        @outliers.push(Outlier { row: u16(row), column: u32(column), number })
+      }
     }
   }
 
-  Packed { widths, row_size, bytes }
+  all_bits >= 0
 }
 
-inline fn Packed.number_at(self, at: Int, width: Width) -> Total {
-  Int(@bytes.load_le64(at) & masks[width])
+// Rows by their places. `outliers` has a list for each batch.
+pub type Table { shape: Shape, words: List<u64>, outliers: List<List<Outlier>> }
+
+// Every row starts as zeros.
+pub fn Table.new(shape: Shape, batches: Size) -> Table {
+  var words = List.filled(batches * batch_size * shape.words, u64(0))
+
+  // The system provides memory when it's first written, so have every core share that work.
+  words.parallel_chunks(1 << 18, (_, edit part) => {
+    for at in 0..part.size by 512 { part[at] = 0 }
+  })
+
+  Table { shape, words, outliers: List.filled(batches, []) }
 }
 
-// One column's numbers in these rows.
-pub inline fn Packed.column<T: Plain>(
-  self,
-  column: Size,
-  rows: [Row],
-  convert: fn(Total) -> T,
-) -> List<T> {
-  start = @widths[..column].sum(width => Int(width))
-  rows.map(row => convert(@number_at(start + row * @row_size, @widths[column])))
+pub fn Table.add_batch(edit self) {
+  @words.grow_by(batch_size * @shape.words, 0)
+  @outliers.push([])
 }
 
-// Each column's numbers in the rows at these places.
-pub fn gather(batches: [Packed], wanted: [Place], columns: Size) -> List<List<Total>> {
-  var found: List<List<Total>> = List.filled_by(columns, _ => List.filled(wanted.size, 0))
-  for number, place in wanted {
-    if wanted.get(number + 16) is some(later) {
-      coming = batches[batch_of(later)]
-      coming.bytes.prefetch(row_of(later) * coming.row_size)
-      coming.bytes.prefetch((row_of(later) + 1) * coming.row_size)
-      coming.widths.prefetch(0)
+// Puts each of the load's rows in its place, apart from those whose place is `nowhere`.
+pub fn Table.put(edit self, load: Load, wanted: [Place], nowhere: Place) {
+  size = @shape.words
+  edit words = @words[..]
+  for place in wanted {
+    words.prefetch(Int(place) * size)
+    words.prefetch(Int(place) * size + size - 1)
+  }
+
+  for row, place in wanted {
+    if place == nowhere { continue }
+    for at, edit word in words.chunk(place, size) { word = load.words[at * load.rows + row] }
+  }
+
+  for outlier in load.outliers {
+    place = wanted[outlier.row]
+    if place != nowhere {
+      @outliers[batch_of(place)].push(Outlier { ..outlier, row: u16(row_of(place)) })
     }
+  }
+}
 
-    batch = batches[batch_of(place)]
-    var at = row_of(place) * batch.row_size
-    for column, width in batch.widths[..columns] {
-      found[column][number] = batch.number_at(at, width)
-      at += width
-    }
+// Each column's numbers in these rows of a batch. The rows rise.
+pub simd fn Table.columns(self, batch: Size, rows: [Row]) -> List<List<Total>> {
+  size = @shape.words
+  stored = @words.chunk(batch, batch_size * size)
+  planes = List.filled_by(size, word => rows.map(row => stored[row * size + word]))
+  var found = List<List<Total>>()
+  for field in @shape.fields {
+    found.push(unpack(planes[field.word], field.shift, field.largest))
+  }
+
+  for outlier in @outliers[batch] {
+    at = rows.partition_point(row => row < outlier.row)
+    if rows.get(at) == outlier.row { found[outlier.column][at] = outlier.number }
   }
 
   found
+}
+
+simd fn unpack(words: [u64], shift: Bits, largest: Total) -> List<Total> {
+  var numbers = List<Total>()
+  for word in words { numbers.push(Int((word >> shift) & u64(largest))) }
+  numbers
 }

@@ -1,29 +1,40 @@
 import sim
 import ./places { place_of }
 
-// Each column has its own number of bits, from none to all 63.
-fn any_numbers(rows: Int, columns: Int) -> List<Int> {
-  limits = List.filled_by(columns, _ => Int.max_value() >> Sim.below(64))
-  List.filled_by(rows * columns, at => {
-    limit = limits[at % columns]
-    sim.one_of([0, limit, Sim.below(max(limit, 1))])
-  })
-}
+// Any number of bits, from none to all 63.
+fn any_limit() -> Total { Int.max_value() >> Sim.below(64) }
 
-test "every number comes back, by its column or by its place" (size: u8) {
-  (rows, columns) = (1 + size % 20, 1 + Sim.below(6))
-  tables = List.filled_by(3, _ => any_numbers(rows, columns))
-  batches = tables.map(numbers => Packed.of(numbers, columns))
-  wanted = List.filled_by(Sim.below(40), _ => place_of(Sim.below(3), Sim.below(rows)))
-  for column, found in gather(batches, wanted, columns) {
+test "every number comes back from its place, whatever the shape" (size: u8) {
+  rows = size % 20
+  limits = List.filled_by(1 + Sim.below(6), _ => any_limit())
+  numbers =
+    limits.map(limit => List.filled_by(rows, _ => sim.one_of([0, limit, Sim.below(max(limit, 1))])))
+  shape = Shape(limits.map(limit => sim.one_of([limit, limit, any_limit()])))
+  var load = Load(shape, rows), stored = Table(shape, 1)
+  for column, listed in numbers { expect load.add_column(shape, column, listed) }
+  stored.add_batch()
+
+  // The rows go in backward, and the first of them is left out.
+  stored.put(
+    load,
+    List.filled_by(rows, row => if row == 0 { 0 } else { place_of(1, rows - 1 - row) }),
+    0,
+  )
+  wanted = List.filled_by(rows, row => u16(row)).filter(_ => Sim.below(4) > 0)
+  for column, found in stored.columns(1, wanted) {
     expect found.map(number => Int(number))
-      == wanted.map(place => tables[batch_of(place)][row_of(place) * columns + column])
-    some_rows = wanted.map(place => u16(row_of(place)))
-    expect batches[0].column(column, some_rows, number => Int(number))
-      == some_rows.map(row => tables[0][row * columns + column])
+      == wanted.map(row => if row == rows - 1 { 0 } else { numbers[column][rows - 1 - row] })
   }
+
+  expect stored.columns(0, wanted).all(column => column.all(number => number == 0))
 }
 
-test "a column takes only the bytes that its largest number needs" {
-  expect Packed.of([0, 255, 256, 0, 1, 1], 3).row_size == 0 + 1 + 2
+test "a column takes only the bits that its largest number needs" {
+  expect Shape([(1 << 40) - 1, 0, (1 << 24) - 1]).words == 1
+  expect Shape([(1 << 40) - 1, 0, 1 << 24]).words == 2
+}
+
+test "a negative number is refused" {
+  var load = Load(Shape([9]), 2)
+  expect not load.add_column(Shape([9]), 0, [1, -1])
 }

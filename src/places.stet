@@ -10,3 +10,7 @@ pub inline fn place_of(batch: Size, row: Size) -> Place { u32(batch * batch_size
 pub inline fn batch_of(place: Place) -> Size { Int(place) / batch_size }
 
 pub inline fn row_of(place: Place) -> Size { Int(place) % batch_size }
+
+const all_rows: List<Row> = List.filled_by(batch_size, row => u16(row))
+
+pub fn first_rows(count: Size) -> [Row] { all_rows[..count] }

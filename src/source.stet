@@ -120,6 +120,13 @@ fn read_on(file: io.File, size: Size, from: Size, most: Size, edit bytes: List<u
   wanted > 0
 }
 
+// The cells of a few pieces from all over the file, in case it's sorted.
+pub fn Source.sample(self, width: Size) -> List<Cells> {
+  count = @piece_count()
+  size = min(count, 3)
+  List.filled_by(size, at => Cells.of(@piece(at * (count - 1) / max(size - 1, 1)), width))
+}
+
 // Calls `convert` on each piece's cells, on any core, and `add` on its results, in the file's
 // order.
 pub inline fn Source.fold<S: Owned, R: Copy + Owned>(

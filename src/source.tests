@@ -7,7 +7,7 @@ fn first_cells(file: Source) -> List<Text> {
   file.fold(
     2,
     List<Text>(),
-    piece => List.filled_by(piece.rows(), row => Text(piece.text(2 * row))),
+    piece => List.filled_by(piece.rows(), row => Text(piece.text(row, 0))),
     (edit all, take more) => all.append(more),
   )
 }

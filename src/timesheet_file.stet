@@ -1,12 +1,12 @@
 // Reads the timesheet: each worker's hours and rate, and any charges of their own.
-import ./cells { Cells, unusual }
+import ./cells { Cells }
 import ./charges { Choice, PackedChoice }
 import ./columns
 import ./id_index { IdIndex }
 import ./ids { Ids }
 import ./input { Factor, Flawed, Money, Percent, WrittenAmount, WrittenHours, WrittenRate }
 import ./money { Hours, Rate, max_hours, max_rate }
-import ./packed { Packed }
+import ./narrow { Narrow }
 import ./payday { Timesheet }
 import ./places { Row, batch_size }
 import ./rows { Rows }
@@ -15,8 +15,11 @@ import ./source { Source }
 // Where each column is in the file. `choices` has an item for each deduction.
 data Layout { width: Size, worker: Size, hours: Size, rate: Size, choices: List<Size?> }
 
-// The workers who are being paid, in batches. Their numbers are in the file's columns.
-pub type Roster { pub readonly ids: List<Ids> = [], numbers: List<Packed> = [], layout: Layout }
+// One batch's. A deduction that has no column has no `choices`.
+data Numbers { hours: Narrow, rates: Narrow, choices: List<Narrow?> }
+
+// The workers who are being paid, in batches.
+pub type Roster { pub readonly ids: List<Ids> = [], numbers: List<Numbers> = [] }
 
 fn known_columns(deduction_names: [Text]) -> List<Text> {
   [columns.hours, columns.rate] + deduction_names
@@ -37,7 +40,7 @@ pub fn read(file: Source, deduction_names: [Text]) -> (Roster, IdIndex) {
   layout = file.layout(header => Layout.of(Rows.open(header, known), deduction_names))
   roster = file.fold(
     layout.width,
-    Roster { layout },
+    Roster {},
     piece => read_piece(piece, layout),
     (edit all, take more) => {
       all.ids.append(take more.ids)
@@ -49,51 +52,78 @@ pub fn read(file: Source, deduction_names: [Text]) -> (Roster, IdIndex) {
   (roster, index)
 }
 
-fn read_piece(take piece: Cells, layout: Layout) -> Roster {
-  choice_columns = layout.choices.filter_map(column => column)
-  for row in 0..piece.rows() {
-    first = row * piece.width
-    piece.amounts[first + layout.worker] = 0
-    read_number(edit piece, first + layout.hours, max_hours, cell => Int(try parse_hours(cell)))
-    read_number(edit piece, first + layout.rate, max_rate, cell => Int(try parse_rate(cell)))
-    for column in choice_columns { read_choice(edit piece, first + column) }
-  }
-
-  var found = Roster { layout }
+fn read_piece(piece: Cells, layout: Layout) -> Roster {
+  var found = Roster {}, scratch = List.filled(min(batch_size, piece.rows()), 0)
   for first in 0..piece.rows() by batch_size {
-    size = min(batch_size, piece.rows() - first)
-    found.ids.push(piece.ids(layout.worker, first, size))
-    found.numbers.push(Packed.of(piece.amounts_in(first, size), piece.width))
+    edit amounts = scratch.first_items(piece.rows() - first)
+    found.ids.push(piece.ids(layout.worker, first, amounts.size))
+    found.numbers.push(Numbers {
+      hours: read_numbers(
+        piece,
+        layout.hours,
+        first,
+        edit amounts,
+        max_hours,
+        cell => u32(try parse_hours(cell)),
+      ),
+      rates: read_numbers(
+        piece,
+        layout.rate,
+        first,
+        edit amounts,
+        max_rate,
+        cell => u32(try parse_rate(cell)),
+      ),
+      choices: layout.choices.map(column => read_choices(piece, try column, first, edit amounts)),
+    })
   }
 
   found
 }
 
-inline fn read_number(edit piece: Cells, cell: Size, most: Int, parse: fn(Str) -> Int?) {
-  if 0 <= piece.amounts[cell] <= most { return }
-  piece.amounts[cell] = parse(piece.text(cell)) else fail Flawed {}
+fn read_numbers(
+  piece: Cells,
+  column: Size,
+  first: Size,
+  edit amounts: [Int],
+  most: u32,
+  parse: fn(Str) -> u32?,
+) -> Narrow {
+  piece.amounts(column, first, edit amounts)
+  piece.parse_unusual(column, first, edit amounts, cell => Int(try parse(cell)))
+  Narrow.of(amounts, most) else fail Flawed {}
 }
 
-inline fn read_choice(edit piece: Cells, cell: Size) {
-  piece.amounts[cell] = if piece.is_empty(cell) {
-    charges.pack(:standard)
-  } else if piece.amounts[cell] != unusual {
-    charges.pack(:fixed(u32(piece.amounts[cell])))
-  } else {
-    charges.pack(parse_choice(piece.text(cell)) else fail Flawed {})
+fn read_choices(piece: Cells, column: Size, first: Size, edit codes: [Int]) -> Narrow {
+  piece.amounts(column, first, edit codes)
+  pack_usual(edit codes)
+  piece.parse_unusual(column, first, edit codes, cell => Int(charges.pack(try parse_choice(cell))))
+  Narrow.of(codes, charges.last_code) else panic("every code is in range")
+}
+
+simd fn pack_usual(edit amounts: [Int]) {
+  for edit amount in amounts {
+    fixed = Int(charges.pack(:fixed(u32(max(amount, 0)))))
+    other = if amount == cells.empty { Int(charges.pack(:standard)) } else { cells.unusual }
+    amount = if amount >= 0 { fixed } else { other }
   }
 }
 
-// These rows of one batch.
+// These rows of one batch, which rise.
 pub simd fn Roster.timesheet(self, batch: Size, wanted: [Row]) -> Timesheet {
   numbers = @numbers[batch]
+  var choices = List<List<PackedChoice>>()
+  for column in numbers.choices {
+    choices.push(match column {
+      some(codes) => codes.pick(wanted, code => PackedChoice(code))
+      none => List.filled(wanted.size, charges.pack(:standard))
+    })
+  }
+
   Timesheet {
-    hours: numbers.column(@layout.hours, wanted, hours => Hours(u32(hours))),
-    rates: numbers.column(@layout.rate, wanted, rate => Rate(u32(rate))),
-    choices: @layout.choices.map(found => {
-      column = found else return List.filled(wanted.size, charges.pack(:standard))
-      numbers.column(column, wanted, code => PackedChoice(u32(code)))
-    }),
+    hours: numbers.hours.pick(wanted, hours => Hours(hours)),
+    rates: numbers.rates.pick(wanted, rate => Rate(rate)),
+    choices,
   }
 }
 

@@ -1,12 +1,12 @@
 // Reads and writes the yearly totals. What one payday writes, the next one reads.
-import ./cells { Cells, unusual }
+import ./cells { Cells }
 import ./columns
 import ./deductions { Account }
 import ./id_index { IdIndex, not_found }
 import ./ids { Ids }
 import ./input { Flawed, Mistake, Money, WrittenTotal }
 import ./money { Total }
-import ./packed { Packed }
+import ./packed { Load, Shape, Table }
 import ./places { Place, Row, batch_size, place_of }
 import ./row_writer { Column, RowWriter }
 import ./rows { Rows }
@@ -49,22 +49,21 @@ fn Layout.of(file: Rows, deduction_names: [Text], may_be_new: MayBeNew) -> Layou
   Layout { width: file.width(), worker: file.worker_column, amounts }
 }
 
-// The first batch of a ledger is one row of zeros, for every worker who has no row in the file.
-const unlisted: Place = 0
-
-// The totals, in the file's order. `paid_rows` says where each worker's are, by the worker's place
-// on the roster, and `unpaid_rows` does the same for those whose totals are just carried forward.
+// `paid` has each worker's totals at the place that they have on the roster. `unpaid` has those
+// that are just carried forward, in the file's order.
 pub type Ledger {
-  layout: Layout,
-  batches: List<Packed>,
-  paid_rows: List<Place>,
-  pub readonly unpaid: List<Ids> = [],
-  unpaid_rows: List<Place> = [],
+  paid: Table,
+  is_listed: List<u64>,
+  unpaid: Table,
+  pub readonly unpaid_ids: List<Ids> = [],
   pub readonly new_workers: Size,
 }
 
-// A batch of the file's rows, and each one's place on the roster.
-data Listed { workers: Ids, on_roster: List<Place>, amounts: Packed }
+// Some of the file's rows, and each one's place on the roster.
+data Listed { workers: Ids, on_roster: List<Place>, amounts: Load }
+
+// The cells of this many rows stay in the fastest cache while each of their columns is read.
+const rows_at_once = 256
 
 // `index` is that of the `roster`.
 pub fn read(
@@ -76,23 +75,24 @@ pub fn read(
 ) -> Ledger {
   known = amount_names(deduction_names)
   layout = file.layout(header => Layout.of(Rows.open(header, known), deduction_names, may_be_new))
+  shape = likely_shape(file.sample(layout.width), layout)
   empty = Ledger {
-    layout,
-    batches: [Packed.of(List.filled(layout.width, 0), layout.width)],
-    paid_rows: List.filled(roster.size * batch_size, unlisted),
+    paid: Table(shape, roster.size),
+    is_listed: List.filled(roster.size * batch_size / 64, 0),
+    unpaid: Table(shape, 0),
     new_workers: roster.sum(batch => Int(batch.count())),
   }
 
   ledger = file.fold(
     layout.width,
     empty,
-    piece => read_piece(piece, layout.worker, roster, index),
+    piece => read_piece(piece, layout, shape, roster, index),
     (edit all, take more) => {
-      for batch in take more { all.add(batch) }
+      for batch in more { all.add(batch) }
     },
   )
 
-  _ = IdIndex.of(ledger.unpaid)  // This fails if one of them is listed twice.
+  _ = IdIndex.of(ledger.unpaid_ids)  // This fails if one of them is listed twice.
   if not may_be_new.workers and ledger.first_new_worker(roster) is some(id) {
     fail Mistake { message: "there's no row for \"{id}\". If they're new, pass --new-workers" }
   }
@@ -100,79 +100,97 @@ pub fn read(
   ledger
 }
 
-fn read_piece(take piece: Cells, worker: Size, roster: [Ids], index: IdIndex) -> List<Listed> {
-  for row in 0..piece.rows() { piece.amounts[row * piece.width + worker] = 0 }
-  var cell = 0
-  while find_unusual(piece.amounts[cell..]) is some(skipped) {
-    cell += skipped
-    piece.amounts[cell] = parse_total(piece.text(cell)) else fail Flawed {}
+// An empty cell is left negative.
+fn read_column(piece: Cells, column: Size, first: Size, edit amounts: [Int]) {
+  piece.amounts(column, first, edit amounts)
+  piece.parse_unusual(column, first, edit amounts, cell => Int(try parse_total(cell)))
+}
+
+fn likely_shape(sample: [Cells], layout: Layout) -> Shape {
+  var largest: List<Total> = List.filled(layout.amounts.size, 0)
+  for piece in sample {
+    var amounts = List.filled(piece.rows(), 0)
+    for at, found in layout.amounts {
+      read_column(piece, found else continue, 0, edit amounts)
+      largest[at] = max(largest[at], amounts.max() else 0)
+    }
   }
 
-  var found = List<Listed>()
-  for first in 0..piece.rows() by batch_size {
-    size = min(batch_size, piece.rows() - first)
-    workers = piece.ids(worker, first, size)
+  Shape(largest)
+}
+
+fn read_piece(
+  piece: Cells,
+  layout: Layout,
+  shape: Shape,
+  roster: [Ids],
+  index: IdIndex,
+) -> List<Listed> {
+  var listed = List<Listed>(), scratch = [0; rows_at_once]
+  for first in 0..piece.rows() by rows_at_once {
+    edit amounts = scratch.first_items(piece.rows() - first)
+    var load = Load(shape, amounts.size)
+    for at, found in layout.amounts {
+      read_column(piece, found else continue, first, edit amounts)
+      if not load.add_column(shape, at, amounts) { fail Flawed {} }
+    }
+
+    workers = piece.ids(layout.worker, first, amounts.size)
     on_roster = index.find(roster, workers)
-    found.push(Listed {
-      workers,
-      on_roster,
-      amounts: Packed.of(piece.amounts_in(first, size), piece.width),
-    })
+    listed.push(Listed { workers, on_roster, amounts: load })
   }
 
-  found
+  listed
 }
 
-simd fn find_unusual(amounts: [Int]) -> Int? {
-  for at, amount in amounts {
-    if amount == unusual { return at }
-  }
+inline fn bit_of(place: Place) -> u64 { u64(1) << (place % 64) }
 
-  none
-}
-
-fn Ledger.add(edit self, take batch: Listed) {
-  for place in batch.on_roster { @paid_rows.prefetch(place) }
-  for row, place in batch.on_roster {
-    here = place_of(@batches.size, row)
+fn Ledger.add(edit self, rows: Listed) {
+  @paid.put(rows.amounts, rows.on_roster, not_found)
+  var carried = List.filled(rows.on_roster.size, not_found)
+  for row, place in rows.on_roster {
     if place == not_found {
-      if @unpaid_rows.size % batch_size == 0 { @unpaid.push(Ids(capacity: batch_size)) }
-      @unpaid[@unpaid.size - 1].push_from(batch.workers, row)
-      @unpaid_rows.push(here)
+      carried[row] = @add_unpaid(rows.workers, row)
     } else {
-      if @paid_rows[place] != unlisted { fail Flawed {} }
-      @paid_rows[place] = here
+      if @is_listed[place / 64] & bit_of(place) != 0 { fail Flawed {} }
+      @is_listed[place / 64] |= bit_of(place)
       @new_workers -= 1
     }
   }
 
-  @batches.push(take batch.amounts)
+  @unpaid.put(rows.amounts, carried, not_found)
+}
+
+fn Ledger.add_unpaid(edit self, workers: Ids, row: Size) -> Place {
+  if @unpaid_ids.is_empty() or @unpaid_ids[@unpaid_ids.size - 1].count() == batch_size {
+    @unpaid_ids.push(Ids(capacity: batch_size))
+    @unpaid.add_batch()
+  }
+
+  batch = @unpaid_ids.size - 1
+  @unpaid_ids[batch].push_from(workers, row)
+  place_of(batch, @unpaid_ids[batch].count() - 1)
 }
 
 fn Ledger.first_new_worker(self, roster: [Ids]) -> Text? {
   if @new_workers == 0 { return none }
   for number, batch in roster {
-    rows = @paid_rows.chunk(number, batch_size)[..batch.count()]
-    if rows.find(unlisted) is some(row) { return batch.text(row) }
+    for row in 0..batch.count() {
+      place = place_of(number, row)
+      if @is_listed[place / 64] & bit_of(place) == 0 { return batch.text(row) }
+    }
   }
 
   panic("the new workers are on the roster")
 }
 
-// The totals of these rows of one of the roster's batches.
+// The totals of these rows of one of the roster's batches. The rows rise.
 pub fn Ledger.of_paid(self, batch: Size, wanted: [Row]) -> Totals {
-  @totals_at(wanted.map(row => @paid_rows[place_of(batch, row)]))
+  from_columns(@paid.columns(batch, wanted))
 }
 
 pub fn Ledger.of_unpaid(self, batch: Size) -> Totals {
-  @totals_at(@unpaid_rows.chunk_up_to(batch, batch_size))
-}
-
-fn Ledger.totals_at(self, wanted: [Place]) -> Totals {
-  var found = packed.gather(@batches, wanted, @layout.width)
-  from_columns(@layout.amounts.map(column => {
-    if column is some(at) { found[at].take() } else { List.filled(wanted.size, Total(0)) }
-  }))
+  from_columns(@unpaid.columns(batch, places.first_rows(@unpaid_ids[batch].count())))
 }
 
 // Fails with the file's first mistake, if it has one.

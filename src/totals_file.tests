@@ -14,8 +14,16 @@ fn load(text: Str, paid: [Text], may_be_new: MayBeNew = MayBeNew {}) -> Loaded {
     whole => check(whole, names, may_be_new),
   )
 
-  unpaid = ledger.unpaid.flat_map(batch => List.filled_by(batch.count(), row => batch.text(row)))
-  so_far = ledger.totals_at(ledger.paid_rows[..paid.size] + ledger.unpaid_rows)
+  unpaid =
+    ledger.unpaid_ids.flat_map(batch => List.filled_by(batch.count(), row => batch.text(row)))
+  var amounts = ledger.paid.columns(0, places.first_rows(paid.size))
+  if not unpaid.is_empty() {
+    for at, more in ledger.unpaid.columns(0, places.first_rows(unpaid.size)) {
+      amounts[at].extend(more)
+    }
+  }
+
+  so_far = from_columns(amounts)
   Loaded { workers: paid + unpaid, so_far, new_workers: ledger.new_workers }
 }
 

@@ -13,13 +13,13 @@ pub data Batch { ids: Ids, sheet: Timesheet, so_far: Totals }
 
 pub fn Workforce.paid_batches(self) -> Int { @roster.ids.size }
 
-pub fn Workforce.unpaid_batches(self) -> Int { @ledger.unpaid.size }
+pub fn Workforce.unpaid_batches(self) -> Int { @ledger.unpaid_ids.size }
 
 pub fn Workforce.paid(self, number: Size) -> Batch {
-  @batch(number, List.filled_by(@roster.ids[number].count(), row => u16(row)), @roster.ids[number])
+  @batch(number, places.first_rows(@roster.ids[number].count()), @roster.ids[number])
 }
 
-// Just these rows of a batch.
+// Just these rows of a batch, which rise.
 pub fn Workforce.some_paid(self, number: Size, rows: [Row]) -> Batch {
   var chosen = Ids(capacity: rows.size)
   for row in rows { chosen.push_from(@roster.ids[number], row) }
@@ -34,7 +34,7 @@ fn Workforce.batch(self, number: Size, rows: [Row], take chosen: Ids) -> Batch {
 pub fn Workforce.unpaid(self, number: Size) -> Batch {
   so_far = @this_year(@ledger.of_unpaid(number))
   sheet = Timesheet { hours: [], rates: [], choices: so_far.accounts.map(_ => []) }
-  Batch { ids: @ledger.unpaid[number], sheet, so_far }
+  Batch { ids: @ledger.unpaid_ids[number], sheet, so_far }
 }
 
 fn Workforce.this_year(self, take listed: Totals) -> Totals {
