@@ -52,17 +52,19 @@ pub inline fn Cells.text(self, row: Size, column: Size) -> Str {
 pub simd fn Cells.amounts(self, column: Size, first_row: Size, edit amounts: [Int]) {
   bytes = @bytes[..]
   bounds = @bounds[..]
-  var words = [u64(0); 256], cell = first_row * @width + column
-  for first in 0..amounts.size by 256 {
-    edit part = amounts[first..min(first + 256, amounts.size)]
+  var words = [u64(0); 64], sizes = [u64(0); 64], cell = first_row * @width + column
+  for first in 0..amounts.size by 64 {
+    edit part = amounts[first..].first_items(64)
     for at in 0..part.size {
       end = bounds[cell + 1]
       words[at] = bytes.load_le64(end - 8)
-      part[at] = end - bounds[cell] - 1
+      sizes[at] = u64.wrap(end - bounds[cell] - 1)
       cell += @width
     }
 
-    for at, edit size in part { size = usual_amount(words[at], size) }
+    var found = [i32(0); 64]
+    for at in 0..64 { found[at] = usual_amount(words[at], sizes[at]) }
+    for at, edit amount in part { amount = found[at] }
   }
 }
 
@@ -207,20 +209,23 @@ fn by_library(piece: [u8], width: Size) -> Cells {
 }
 
 // The cell is the last `size` bytes of the word, so its last digit is the word's top byte.
-inline fn usual_amount(word: u64, size: Int) -> Int {
-  kept = (u64.max_value() <<% (8 * (8 - size.clamp(1, 8)))) & (word ^ 0x3030_2e30_3030_3030)
+inline fn usual_amount(word: u64, whole_size: u64) -> i32 {
+  size = u32(min(whole_size, 9))
 
-  // Each digit is now its own value, and the point is 0. Anything more sets the top bit of its
-  // byte.
-  excess = ((kept +% 0x7676_7f76_7676_7676) | kept) & 0x8080_8080_8080_8080
-  high = four_digits(u32.wrap(kept <<% 8))
-  low = four_digits(u32.wrap(((kept >> 24) & 0xffff) | ((kept >> 32) & 0xffff_0000)))
-  other = if size == 0 { empty } else { unusual }
-  if (excess == 0) & (4 <= size) & (size <= 8) { Int(high) * 10_000 + low } else { other }
+  // Each digit becomes its own value, and the point and the bytes before the cell become 0.
+  before = 8 * (8 - min(size, 8))
+  front = (u32.wrap(word) ^ 0x3030_3030) & if before < 32 { u32.max_value() <<% before } else { 0 }
+  back = u32(word >> 32) ^ 0x3030_2e30
+
+  // Anything more than that sets the top bit of its byte.
+  excess = ((front +% 0x7676_7676) | front | (back +% 0x7676_7f76) | back) & 0x8080_8080
+  amount = four_digits(front) *% 1000 +% four_digits((back & 0xffff_0000) | ((back & 0xff) << 8))
+  other: i32 = if size == 0 { empty } else { unusual }
+  if (excess == 0) & (4 <= size) & (size <= 8) { i32.wrap(amount) } else { other }
 }
 
 // The first digit is in the lowest byte.
-inline fn four_digits(digits: u32) -> u16 {
-  pairs = (digits *% 10 +% (digits >> 8)) & 0x00ff_00ff
-  u16.wrap(pairs *% 100 +% (pairs >> 16))
+inline fn four_digits(digits: u32) -> u32 {
+  pairs = ((digits *% (10 * 256 + 1)) >> 8) & 0x00ff_00ff
+  (pairs *% (100 * 65_536 + 1)) >> 16
 }

@@ -1,6 +1,7 @@
 // The command: reads the firm's three files, runs the payday, and saves three files in a new
 // folder.
 import cli
+import cores
 import io
 import system
 import ./input { Flawed, Mistake }
@@ -64,7 +65,14 @@ fn load_workforce(options: Options, names: [Text], piece_size: PieceSize) -> Wor
   Workforce { roster, ledger, is_new_year: options.new_year }
 }
 
+// Finding workers in a large workforce is quicker in huge pages, but a small one would waste them.
+const huge_totals_size = 64 << 20
+
 fn run(options: Options, piece_size: PieceSize) {
+  // Reading reports that.
+  totals_size = (io.stat(options.totals.path()) catch _ { none })?.size else 0
+  if totals_size >= huge_totals_size { cores.use_huge_pages() }
+
   firm = load(options.rules, text => rules_file.read(text))
   workers = load_workforce(options, firm.deductions.map(deduction => deduction.name), piece_size)
   folder = options.out.path()

@@ -1,19 +1,23 @@
 // Rows of totals, packed into a few 64-bit words each. Every row has the same shape, so a row can
 // be put in its place with one or two misses of the cache, and a column comes out with a shift and
 // a mask. The shape comes from a sample, and a number that's too large for it is kept aside.
+import ./input { Flawed }
 import ./money { Total }
-import ./places { Place, Row, batch_of, batch_size, row_of }
+import ./places { Place, Row, batch_of, batch_size, look_ahead, row_of }
 
 type Bits = Int where 0 <= it < 64
 
 data Field { word: Size = 0, shift: Bits = 0, largest: Total = 0 }
+
+// The lowest bit of a row's first word says whether the row has been filled.
+const filled_mark: u64 = 1
 
 // There's a field for each column.
 pub type Shape { fields: List<Field>, words: Size }
 
 // Each field goes in the first word that has room, starting with the widest.
 pub fn Shape.new(largest: [Total]) -> Shape {
-  var fields = List.filled(largest.size, Field {}), used: List<Int> = [0]
+  var fields = List.filled(largest.size, Field {}), used: List<Int> = [filled_mark.bit_width()]
   for column in largest.sorted_indexes((first, second) => first > second) {
     bits = largest[column].bit_width()
     if bits == 0 { continue }
@@ -32,7 +36,9 @@ data Outlier { row: Row, column: u32, number: Total }
 pub type Load { rows: Size, words: List<u64>, outliers: List<Outlier> = [] }
 
 pub fn Load.new(shape: Shape, rows: Size) -> Load {
-  Load { rows, words: List.filled(shape.words * rows, 0) }
+  var words = List.filled(shape.words * rows, u64(0))
+  words[..rows].fill(filled_mark)
+  Load { rows, words }
 }
 
 // Returns false if a number is negative. A column that isn't added is all zeros.
@@ -61,7 +67,7 @@ pub simd fn Load.add_column(edit self, shape: Shape, column: Size, numbers: [Int
 // Rows by their places. `outliers` has a list for each batch.
 pub type Table { shape: Shape, words: List<u64>, outliers: List<List<Outlier>> }
 
-// Every row starts as zeros.
+// Every row has zeros until it's filled.
 pub fn Table.new(shape: Shape, batches: Size) -> Table {
   var words = List.filled(batches * batch_size * shape.words, u64(0))
 
@@ -78,18 +84,23 @@ pub fn Table.add_batch(edit self) {
   @outliers.push([])
 }
 
-// Puts each of the load's rows in its place, apart from those whose place is `nowhere`.
+inline fn prefetch_row(words: [u64], place: Place, size: Size) {
+  words.prefetch(Int(place) * size)
+  words.prefetch(Int(place) * size + size - 1)
+}
+
+// Puts each of the load's rows in its place, apart from those whose place is `nowhere`. Fails if a
+// place has been filled already.
 pub fn Table.put(edit self, load: Load, wanted: [Place], nowhere: Place) {
   size = @shape.words
   edit words = @words[..]
-  for place in wanted {
-    words.prefetch(Int(place) * size)
-    words.prefetch(Int(place) * size + size - 1)
-  }
-
+  for place in wanted.first_items(look_ahead) { prefetch_row(words, place, size) }
   for row, place in wanted {
+    if wanted.get(row + look_ahead) is some(later) { prefetch_row(words, later, size) }
     if place == nowhere { continue }
-    for at, edit word in words.chunk(place, size) { word = load.words[at * load.rows + row] }
+    edit stored = words.chunk(place, size)
+    if stored[0] & filled_mark != 0 { fail Flawed {} }
+    for at, edit word in stored { word = load.words[at * load.rows + row] }
   }
 
   for outlier in load.outliers {
@@ -98,6 +109,10 @@ pub fn Table.put(edit self, load: Load, wanted: [Place], nowhere: Place) {
       @outliers[batch_of(place)].push(Outlier { ..outlier, row: u16(row_of(place)) })
     }
   }
+}
+
+pub fn Table.is_filled(self, place: Place) -> Bool {
+  @words[Int(place) * @shape.words] & filled_mark != 0
 }
 
 // Each column's numbers in these rows of a batch. The rows rise.

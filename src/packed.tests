@@ -30,8 +30,15 @@ test "every number comes back from its place, whatever the shape" (size: u8) {
 }
 
 test "a column takes only the bits that its largest number needs" {
-  expect Shape([(1 << 40) - 1, 0, (1 << 24) - 1]).words == 1
-  expect Shape([(1 << 40) - 1, 0, 1 << 24]).words == 2
+  expect Shape([(1 << 40) - 1, 0, (1 << 23) - 1]).words == 1
+  expect Shape([(1 << 40) - 1, 0, 1 << 23]).words == 2
+}
+
+test "a place is filled only once, even with zeros" {
+  var stored = Table(Shape([0]), 1)
+  stored.put(Load(Shape([0]), 2), [5, 9], 9)
+  expect stored.is_filled(5) and not stored.is_filled(9)
+  expect stored.put(Load(Shape([0]), 1), [5], 9) fails Flawed {}
 }
 
 test "a negative number is refused" {

@@ -2,6 +2,9 @@
 
 pub const batch_size = 1024
 
+// When rows are visited at random, each is fetched from memory this many rows before its turn.
+pub const look_ahead = 16
+
 pub type Place = u32
 pub type Row = u16
 

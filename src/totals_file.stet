@@ -53,7 +53,6 @@ fn Layout.of(file: Rows, deduction_names: [Text], may_be_new: MayBeNew) -> Layou
 // that are just carried forward, in the file's order.
 pub type Ledger {
   paid: Table,
-  is_listed: List<u64>,
   unpaid: Table,
   pub readonly unpaid_ids: List<Ids> = [],
   pub readonly new_workers: Size,
@@ -63,7 +62,7 @@ pub type Ledger {
 data Listed { workers: Ids, on_roster: List<Place>, amounts: Load }
 
 // The cells of this many rows stay in the fastest cache while each of their columns is read.
-const rows_at_once = 256
+const rows_at_once = 64
 
 // `index` is that of the `roster`.
 pub fn read(
@@ -78,7 +77,6 @@ pub fn read(
   shape = likely_shape(file.sample(layout.width), layout)
   empty = Ledger {
     paid: Table(shape, roster.size),
-    is_listed: List.filled(roster.size * batch_size / 64, 0),
     unpaid: Table(shape, 0),
     new_workers: roster.sum(batch => Int(batch.count())),
   }
@@ -143,8 +141,6 @@ fn read_piece(
   listed
 }
 
-inline fn bit_of(place: Place) -> u64 { u64(1) << (place % 64) }
-
 fn Ledger.add(edit self, rows: Listed) {
   @paid.put(rows.amounts, rows.on_roster, not_found)
   var carried = List.filled(rows.on_roster.size, not_found)
@@ -152,8 +148,6 @@ fn Ledger.add(edit self, rows: Listed) {
     if place == not_found {
       carried[row] = @add_unpaid(rows.workers, row)
     } else {
-      if @is_listed[place / 64] & bit_of(place) != 0 { fail Flawed {} }
-      @is_listed[place / 64] |= bit_of(place)
       @new_workers -= 1
     }
   }
@@ -176,8 +170,7 @@ fn Ledger.first_new_worker(self, roster: [Ids]) -> Text? {
   if @new_workers == 0 { return none }
   for number, batch in roster {
     for row in 0..batch.count() {
-      place = place_of(number, row)
-      if @is_listed[place / 64] & bit_of(place) == 0 { return batch.text(row) }
+      if not @paid.is_filled(place_of(number, row)) { return batch.text(row) }
     }
   }
 
