@@ -54,12 +54,34 @@ pub fn calculate(gross: [Cents], formula: Formula, choices: [PackedChoice]) -> L
   }
 
   var charges: List<Cents> = match formula {
+    :banded([only]) if only.above == 0 => shares_of(gross, only.factor)
     :banded(rates) => round_all(bands.weigh(gross, rates))
     :fixed(amount) => List.filled(gross.size, amount)
   }
 
-  apply_choices(gross, choices, edit charges)
+  if not are_all_standard(choices) { apply_choices(gross, choices, edit charges) }
   charges
+}
+
+simd fn shares_of(gross: [Cents], share: Share) -> List<Cents> {
+  claim result.size == gross.size
+  claim every i in 0..gross.size { result[i] == nearest_cent(gross[i] * share) }
+
+  var shares = List<Cents>()
+  for pay in gross { shares.push(money.round(Int(pay) * share)) }
+  shares
+}
+
+simd fn are_all_standard(choices: [PackedChoice]) -> Bool {
+  claim if result {
+    every i in 0..choices.size { choices[i] == standard_code }
+  }
+
+  for code in choices {
+    if code != standard_code { return false }
+  }
+
+  true
 }
 
 simd fn round_all(amounts: [Unrounded]) -> List<Cents> {

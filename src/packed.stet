@@ -119,10 +119,14 @@ pub fn Table.is_filled(self, place: Place) -> Bool {
 pub simd fn Table.columns(self, batch: Size, rows: [Row]) -> List<List<Total>> {
   size = @shape.words
   stored = @words.chunk(batch, batch_size * size)
-  planes = List.filled_by(size, word => rows.map(row => stored[row * size + word]))
+  var planes = List.filled(size * rows.size, u64(0))
+  for word in 0..size {
+    for at, edit copied in planes.chunk(word, rows.size) { copied = stored[rows[at] * size + word] }
+  }
+
   var found = List<List<Total>>()
   for field in @shape.fields {
-    found.push(unpack(planes[field.word], field.shift, field.largest))
+    found.push(unpack(planes.chunk(field.word, rows.size), field.shift, field.largest))
   }
 
   for outlier in @outliers[batch] {

@@ -33,6 +33,7 @@ pub fn save(folder: Path, firm: Rules, workers: Workforce) -> Text {
   with Helpers = cores.Crew<Int>.new(),
       Waiting = Queue<Job>.new(most_parts_ahead),
       Prepared = Queue<Job>.new(most_parts_ahead) {
+    if helpers == 0 { return write_folder(folder, firm, workers, 1) }
     cores.with_threads(
       Helpers,
       () => {
