@@ -122,6 +122,29 @@ test "whatever fails, all three files are written or none is" with scenarios {
   with_example(() => check_all_or_nothing("{inputs} --out paid"))
 }
 
+// With pieces this small, each worker is a batch, and other cores prepare the files' parts.
+fn with_many_batches(scene: fn()) {
+  with_example(16, () => {
+    write_file(
+      "timesheet.csv",
+      "worker,hours,rate\n" + List.filled_by(13, n => "worker {n},10.00,21.00\n").join(""),
+    )
+    scene()
+  })
+}
+
+test "several cores also write all three files or none" with scenarios {
+  with_many_batches(() => check_all_or_nothing("{inputs} --out paid --new-workers"))
+}
+
+test "the other cores stop when the folder can't be written" with scenarios {
+  with_many_batches(() => {
+    expect run_command("{inputs} --out paid --new-workers").exit_code == 0
+    expect run_command("{inputs} --out paid --new-workers")
+      == CommandResult { exit_code: 3, stderr: "payroll: paid: it already exists\n" }
+  })
+}
+
 test "two paydays that race for one folder don't get mixed" with scenarios {
   with_example(() => {
     write_file("other.csv", "worker,hours,rate\nbo,25,16\n")

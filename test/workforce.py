@@ -109,10 +109,10 @@ def any_own_charge():
     return str(any_amount(150_00, 37_200_000_00)) if luck == 1 else ""
 
 
-def any_total(column):
+def any_total(column, most):
     if column.endswith("_owed") and random.randrange(20) > 0:
         return ZERO
-    return any_amount(1_000_00, 10**16)
+    return any_amount(1_000_00, most)
 
 
 def lines(header, rows):
@@ -131,29 +131,36 @@ def check(path, expected):
                 sys.exit(f"{path} has\n{found}in place of\n{wanted}")
 
 
-ids = [f"W{number:07}" for number in range(WORKERS + 100)]
-year = {worker: {column: any_total(column) for column in TOTALS} for worker in ids}
-paid = random.sample(ids, WORKERS)
-absent = sorted(set(ids) - set(paid))
-sheet = [
-    [worker, any_amount(60_00, 744_00), any_amount(40_00, 9_999_99)]
-    + [any_own_charge() for _ in OWN_CHARGES]
-    for worker in paid
-]
-save("rules.json", RULES)
-save("timesheet.csv", lines(["worker", "hours", "rate", *OWN_CHARGES], sheet))
-save("totals.csv", lines(["worker", *TOTALS], ([w, *year[w].values()] for w in ids)))
+def check_payday(out, largest_total):
+    ids = [f"W{number:07}" for number in range(WORKERS + 100)]
+    year = {w: {column: any_total(column, largest_total) for column in TOTALS} for w in ids}
+    paid = random.sample(ids, WORKERS)
+    absent = sorted(set(ids) - set(paid))
+    sheet = [
+        [worker, any_amount(60_00, 744_00), any_amount(40_00, 9_999_99)]
+        + [any_own_charge() for _ in OWN_CHARGES]
+        for worker in paid
+    ]
+    save("rules.json", RULES)
+    save("timesheet.csv", lines(["worker", "hours", "rate", *OWN_CHARGES], sheet))
+    save("totals.csv", lines(["worker", *TOTALS], ([w, *year[w].values()] for w in ids)))
 
-arguments = "--rules rules.json --timesheet timesheet.csv --totals totals.csv --out paid"
-subprocess.run([os.environ["PROGRAM"], *arguments.split()], check=True)
+    arguments = "--rules rules.json --timesheet timesheet.csv --totals totals.csv --out"
+    subprocess.run([os.environ["PROGRAM"], *arguments.split(), out], check=True)
 
-slips, postponed = [], []
-for worker, hours, rate, *own in sheet:
-    slip, cuts = pay(worker, hours, rate, dict(zip(OWN_CHARGES, own)), year[worker])
-    slips.append(slip)
-    postponed += cuts
+    slips, postponed = [], []
+    for worker, hours, rate, *own in sheet:
+        slip, cuts = pay(worker, hours, rate, dict(zip(OWN_CHARGES, own)), year[worker])
+        slips.append(slip)
+        postponed += cuts
 
-earnings = ["hours", "rate", "base_pay", "overtime_premium", "gross"]
-check("paid/slips.csv", lines(["worker", *earnings, *NAMES, "take_home"], slips))
-check("paid/totals.csv", lines(["worker", *TOTALS], ([w, *year[w].values()] for w in paid + absent)))
-check("paid/postponed.csv", lines(["worker", "deduction", "due", "taken", "postponed"], postponed))
+    earnings = ["hours", "rate", "base_pay", "overtime_premium", "gross"]
+    check(f"{out}/slips.csv", lines(["worker", *earnings, *NAMES, "take_home"], slips))
+    totals = ([w, *year[w].values()] for w in paid + absent)
+    check(f"{out}/totals.csv", lines(["worker", *TOTALS], totals))
+    header = ["worker", "deduction", "due", "taken", "postponed"]
+    check(f"{out}/postponed.csv", lines(header, postponed))
+
+
+check_payday("huge-totals", 10**16)
+check_payday("everyday-totals", 500_000_00)  # Vector code writes only totals that fit in 32 bits.
