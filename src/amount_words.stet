@@ -28,6 +28,12 @@ pub fn words_for(largest: Total) -> Size? {
 
 type FourDigits = u16 where it < 10_000
 type TwoDigits = u16 where it < 100
+type Zeros = u8 where it <= 4
+
+// Of four digits. The last one stays even if it's a zero.
+inline fn leading_zeros(number: u32) -> Zeros {
+  if number < 10 { 3 } else if number < 100 { 2 } else if number < 1000 { 1 } else { 0 }
+}
 
 // The first digit is in the lower byte.
 inline fn two_digits(number: TwoDigits) -> u16 {
@@ -40,19 +46,12 @@ inline fn two_digits(number: TwoDigits) -> u16 {
 pub inline fn spell_last(amounts: Amounts, separator: u8, edit last: Words) {
   var wholes: [FourDigits; tile_rows] = [0; tile_rows]
   var cents: [TwoDigits; tile_rows] = [0; tile_rows]
+  var zeros: [Zeros; tile_rows] = [0; tile_rows]
   for row in 0..tile_rows {
     amount = amounts[row]
     wholes[row] = u16(amount / 100 % 10_000)
     cents[row] = u16(amount % 100)
-    last.sizes[row] = if amount < 10_00 {
-      5
-    } else if amount < 100_00 {
-      6
-    } else if amount < 1000_00 {
-      7
-    } else {
-      8
-    }
+    zeros[row] = leading_zeros(amount / 100)
   }
 
   var first = [u16(0); tile_rows], second = [u16(0); tile_rows], third = [u16(0); tile_rows]
@@ -65,32 +64,23 @@ pub inline fn spell_last(amounts: Amounts, separator: u8, edit last: Words) {
   punctuation = (u64('.') << 32) | (u64(separator) << 56)
   for row in 0..tile_rows {
     digits = u64(first[row]) | (u64(second[row]) << 16) | (u64(third[row]) << 40)
-    last.text[row] = (digits | punctuation) >> ((64 - 8 * Int(last.sizes[row])) % 64)
+    last.text[row] = (digits | punctuation) >> (8 * Int(zeros[row]))
   }
+
+  for row in 0..tile_rows { last.sizes[row] = 8 - zeros[row] }
 }
 
 // The word before that.
 pub inline fn spell_first(amounts: Amounts, edit first: Words) {
   var highs: [FourDigits; tile_rows] = [0; tile_rows]
   for row in 0..tile_rows { highs[row] = u16(amounts[row] / one_word_limit) }
-  var digits = [u32(0); tile_rows]
+  var digits = [u32(0); tile_rows], zeros: [Zeros; tile_rows] = [0; tile_rows]
   for row in 0..tile_rows {
     high = highs[row]
     digits[row] = u32(two_digits(high / 100)) | (u32(two_digits(high % 100)) << 16)
-    first.sizes[row] = if high == 0 {
-      0
-    } else if high < 10 {
-      1
-    } else if high < 100 {
-      2
-    } else if high < 1000 {
-      3
-    } else {
-      4
-    }
+    zeros[row] = if high == 0 { 4 } else { leading_zeros(high) }
   }
 
-  for row in 0..tile_rows {
-    first.text[row] = u64(digits[row]) >> (32 - 8 * min(first.sizes[row], 4))
-  }
+  for row in 0..tile_rows { first.text[row] = u64(digits[row]) >> (8 * Int(zeros[row])) }
+  for row in 0..tile_rows { first.sizes[row] = 4 - zeros[row] }
 }

@@ -52,13 +52,13 @@ pub inline fn Cells.text(self, row: Size, column: Size) -> Str {
 pub simd fn Cells.amounts(self, column: Size, first_row: Size, edit amounts: [Int]) {
   bytes = @bytes[..]
   bounds = @bounds[..]
-  var words = [u64(0); 64], sizes = [u64(0); 64], cell = first_row * @width + column
+  var words = [u64(0); 64], sizes: [Size; 64] = [0; 64], cell = first_row * @width + column
   for first in 0..amounts.size by 64 {
     edit part = amounts[first..].first_items(64)
     for at in 0..part.size {
       end = bounds[cell + 1]
       words[at] = bytes.load_le64(end - 8)
-      sizes[at] = u64.wrap(end - bounds[cell] - 1)
+      sizes[at] = end - bounds[cell] - 1
       cell += @width
     }
 
@@ -209,7 +209,7 @@ fn by_library(piece: [u8], width: Size) -> Cells {
 }
 
 // The cell is the last `size` bytes of the word, so its last digit is the word's top byte.
-inline fn usual_amount(word: u64, whole_size: u64) -> i32 {
+inline fn usual_amount(word: u64, whole_size: Size) -> i32 {
   size = u32(min(whole_size, 9))
 
   // Each digit becomes its own value, and the point and the bytes before the cell become 0.
@@ -219,12 +219,13 @@ inline fn usual_amount(word: u64, whole_size: u64) -> i32 {
 
   // Anything more than that sets the top bit of its byte.
   excess = ((front +% 0x7676_7676) | front | (back +% 0x7676_7f76) | back) & 0x8080_8080
-  amount = four_digits(front) *% 1000 +% four_digits((back & 0xffff_0000) | ((back & 0xff) << 8))
+  amount = four_digits(front) * 1000 + four_digits((back & 0xffff_0000) | ((back & 0xff) << 8))
   other: i32 = if size == 0 { empty } else { unusual }
-  if (excess == 0) & (4 <= size) & (size <= 8) { i32.wrap(amount) } else { other }
+  if (excess == 0) & (4 <= size) & (size <= 8) { i32(amount) } else { other }
 }
 
-// The first digit is in the lowest byte.
+// The first digit is in the lowest byte. Each product adds neighbors together, and what wraps is
+// left over from that.
 inline fn four_digits(digits: u32) -> u32 {
   pairs = ((digits *% (10 * 256 + 1)) >> 8) & 0x00ff_00ff
   (pairs *% (100 * 65_536 + 1)) >> 16

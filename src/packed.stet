@@ -47,9 +47,12 @@ pub simd fn Load.add_column(edit self, shape: Shape, column: Size, numbers: [Int
 
   Field { word, shift, largest } = shape.fields[column]
   edit words = @words.chunk(word, @rows)
+
+  // Only the low bits go in the field. A number that has more is kept whole, as an outlier.
+  field_bits = u64(largest) << shift
   var all_bits = 0
   for row, number in numbers {
-    words[row] |= u64.wrap(number & largest) <<% shift
+    words[row] |= (u64.wrap(number) <<% shift) & field_bits
     all_bits |= number
   }
 

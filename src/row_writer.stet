@@ -1,7 +1,6 @@
 // Writes CSV that's mostly amounts. They never need quotes, so their digits go straight into the
 // output, eight at a time. Every cell is followed by a comma, and the end of a row replaces the
 // last.
-import hint
 import ./amount_words { Amounts, Words, tile_rows, words_in_a_group }
 import ./ids { Ids }
 import ./money { Cents, Total }
@@ -146,7 +145,6 @@ simd fn join_words(
   edit out: [u8],
   start: Size,
 ) -> Size {
-  hint.no_inline()
   var at = start
   for number in first..first + rows {
     row = number % tile_rows
@@ -195,7 +193,6 @@ inline fn put_amount(edit out: [u8], at: Size, hundredths: Total) -> Size {
 }
 
 fn put_large_amount(edit out: [u8], at: Size, hundredths: Total) -> Size {
-  hint.no_inline()
   var whole = hundredths / 100
   point = at + u64(whole).ilog10() + 1
   for place in reverse at..point {
