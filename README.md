@@ -2,8 +2,7 @@
 
 `payroll` turns a workforce's hours and rates into pay slips. It applies overtime, withholding and
 deductions in priority order, keeps to yearly ceilings, and protects a minimum take-home amount. Each
-step runs across all the workers with SIMD, in whole cents. A payday for 100,000 workers with six
-deductions takes about 0.15 s and 65 MB, nearly all of it for reading and writing CSV.
+step runs across the workers with SIMD, a batch at a time and on every core, in whole cents.
 
     stet build -o tmp/payroll
     tmp/payroll --rules example/rules.json --timesheet example/timesheet.csv \
@@ -24,6 +23,20 @@ and makes the folder tmp/week-2, which only you can read:
 
 The exit code is 1 for a mistake in a file, 2 for a wrong option or a file that can't be read, and 3
 if the folder exists already or can't be written.
+
+## Speed
+
+`python3 bench/load.py FOLDER WORKERS` writes a weekly payday with eight deductions. On a virtual
+machine whose four cores were shared with other work, it took:
+
+| Workers | Time | Memory |
+|-|-|-|
+| 100,000 | 0.1 s | 24 MB |
+| 2,000,000 | 1.2 s | 170 MB |
+
+It's quickest when amounts have both decimal places and cells have no quotes. Other spellings take up
+to about twice as long. A file is held whole in memory only if it's small, comes through a pipe, is
+refused or has line breaks inside quotes. `STET_CORES=1` keeps the command to one core.
 
 ## The files that it reads
 
@@ -52,7 +65,8 @@ point. Hours and money have up to two decimal places, and percentages and multip
 
 ## What's proved, and what's tested
 
-These are proved of the vector calculation (src/payday.stet), for every payday that it finishes:
+These are proved of the vector calculation (src/payday.stet), for every batch of workers that it
+finishes:
 - Gross pay equals take-home pay plus deductions, to the cent.
 - Base pay, the overtime premium and every deduction are exactly what their formulas give, written
   for one worker in unlimited whole numbers.
@@ -63,10 +77,14 @@ These are proved of the vector calculation (src/payday.stet), for every payday t
 - The yearly totals move by just what's on the slip, and what was owed is taken or is still owed.
 
 These are only tested:
-- Reading and writing the files, and matching each worker to their totals.
+- Reading and writing the files, matching each worker to their totals, keeping the numbers packed in
+  memory, and that every worker is in just one batch.
+- That the three files agree. A batch is worked out again for each of them.
 - That the slips match two plain versions, which take every deduction and then cut from the bottom.
   src/plain.tests is tried on generated paydays, and test/workforce.py on 100,003 workers in the
   built program.
+- That the whole command prints, writes and refuses just what a plain version that goes a row at a
+  time does (src/plain_command.tests), on generated files with and without mistakes.
 - That the folder appears whole or not at all, despite a kill, a power cut or a second run.
 
 That the sums fit in their lanes, and that the columns line up, is checked at run time.

@@ -69,7 +69,7 @@ fn load_workforce(options: Options, names: [Text], piece_size: PieceSize) -> Wor
 const huge_totals_size = 64 << 20
 
 fn run(options: Options, piece_size: PieceSize) {
-  // Reading reports that.
+  // If the totals can't be examined, reading them will say why.
   totals_size = (io.stat(options.totals.path()) catch _ { none })?.size else 0
   if totals_size >= huge_totals_size { cores.use_huge_pages() }
 
