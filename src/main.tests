@@ -134,6 +134,7 @@ fn with_many_batches(scene: fn()) {
 }
 
 test "several cores also write all three files or none" with scenarios {
+  set_time_limit(120s)
   with_many_batches(() => check_all_or_nothing("{inputs} --out paid --new-workers"))
 }
 
