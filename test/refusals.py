@@ -1,0 +1,97 @@
+#!/usr/bin/env python3
+"""Puts one mistake in a large file, and expects the built program to name it and write nothing."""
+import os
+import random
+import sys
+
+from paydays import any_timesheet, any_totals, as_csv, check_paid, expected_results, run
+
+WORKERS, UNPAID = 18_001, 2_000
+HOURS, RATE, OWN_CHARGE, TOTAL = (
+    "0.00 to 744.00",
+    "0.00 to 9999.99",
+    "0.00 to 37200000.00, 0% to 100%, or nothing",
+    "0.00 to 999999999999999.99",
+)
+ID = "an id with no space around it"
+
+ids = [f"{'W' * (number % 12)}{number}" for number in range(WORKERS + UNPAID)]
+rows = {"timesheet.csv": any_timesheet(ids[:WORKERS]), "totals.csv": any_totals(ids, 99_999_99)}
+lines = {name: as_csv(listed).splitlines(keepends=True) for name, listed in rows.items()}
+
+
+def run_with(name, row, line):
+    edited = lines | {name: [*lines[name][:row], line, *lines[name][row + 1 :]]}
+    return run(*("".join(text) for text in edited.values()))
+
+
+def check_refused(name, row, line, message, exit_code=1):
+    result = run_with(name, row, line)
+    found = (result.returncode, result.stdout.decode(), result.stderr.decode(), sorted(os.listdir()))
+    wanted = (exit_code, "", f"payroll: {message}\n", ["rules.json", "timesheet.csv", "totals.csv"])
+    if found != wanted:
+        sys.exit(f"{line!r} on line {row + 1} of {name} gave\n{found}\nin place of\n{wanted}")
+
+
+def some_rows(name):
+    """The first, the last, and one that the sample of a file's first and last pieces misses."""
+    return [1, random.randrange(WORKERS // 4, WORKERS // 3), len(rows[name]) - 1]
+
+
+def line_with(name, row, column, cell):
+    cells = list(rows[name][row])
+    cells[rows[name][0].index(column)] = cell
+    return as_csv([cells])
+
+
+def check_cells(name, column, wanted, cells):
+    for cell in cells:
+        for row in some_rows(name):
+            message = f'{name}: line {row + 1}: {column}: expected {wanted}, but found "{cell}"'
+            check_refused(name, row, line_with(name, row, column, cell), message)
+
+
+def check_repeats(name):
+    # Short and long ids, near and far. The totals' last rows are of workers who aren't paid.
+    last = len(rows[name]) - 1
+    for first, again in [(1, 2), (1, last), (11, last), (last - 12, last), (last - 18, last)]:
+        worker = rows[name][first][0]
+        message = f'{name}: line {again + 1}: "{worker}" is listed twice'
+        check_refused(name, again, line_with(name, again, "worker", worker), message)
+
+
+def check_broken_rows(name):
+    for row in some_rows(name):
+        line, where = lines[name][row], f"on line {row + 1}"
+        uneven = f"{name}: a row has a different number of cells than the header, {where}"
+        short = line[: line.rindex(",")] + "\n"
+        for broken in [short, "1," + line, short + "1," + line]:  # The last has the usual commas.
+            check_refused(name, row, broken, uneven)
+
+        check_refused(name, row, '"' + line, f"{name}: a quote isn't closed, {where}")
+        advice = "(a line has to end in LF or CRLF)"
+        check_refused(name, row, "\r" + line, f"{name}: a CR isn't followed by an LF, {where} {advice}")
+        check_refused(name, row, "\udcff" + line, f"\"{name}\": it isn't UTF-8 text", exit_code=2)
+
+
+def check_missing_workers():
+    for row in [1, 11, WORKERS]:
+        message = f"totals.csv: there's no row for \"{ids[row - 1]}\". If they're new, pass --new-workers"
+        check_refused("totals.csv", row, "", message)
+
+
+unedited = run_with("totals.csv", 0, lines["totals.csv"][0])
+check_paid("no mistake", unedited, expected_results(*rows.values()))
+
+# In each place, these have the bytes just outside the digits and on each side of the point.
+near_misses = ["/.00", ":.00", "1-00", "1/00", "1./0", "1.0:", "1x345.67", "-1.00", "1.005", " 1.00"]
+check_cells("timesheet.csv", "hours", HOURS, ["", "744.01", *near_misses])
+check_cells("timesheet.csv", "rate", RATE, ["", "10000.00", "1,00"])
+check_cells("timesheet.csv", "pension", OWN_CHARGE, ["37200000.01", "100.01%", "%", "-1.00"])
+check_cells("totals.csv", "social", TOTAL, ["", "1000000000000000.00", *near_misses])
+check_cells("totals.csv", "gym_owed", TOTAL, ["", "-0.01"])
+for file in rows:
+    check_cells(file, "worker", ID, ["", " a", "a ", " a long id", "with a comma, "])
+    check_repeats(file)
+    check_broken_rows(file)
+check_missing_workers()
