@@ -95,7 +95,7 @@ simd fn where_unusual(amounts: [Int]) -> u64 {
   rows
 }
 
-// A stray space would make one worker into two, each with their own ceilings.
+// Fails if an id is empty or has space around it.
 pub simd fn Cells.ids(self, column: Size, first_row: Size, rows: Size) -> Ids {
   var found = Ids(capacity: rows)
   for row in first_row..first_row + rows {
@@ -103,7 +103,10 @@ pub simd fn Cells.ids(self, column: Size, first_row: Size, rows: Size) -> Ids {
     text = @bytes[@bounds[cell] + 1..]
     size = @bounds[cell + 1] - @bounds[cell] - 1
     if size <= 0 { fail Flawed {} }
-    if min(text[0], text[size - 1]) <= '"' and has_space_around(text[..size]) { fail Flawed {} }
+
+    // As signed numbers, the bytes of every kind of space come before a quote.
+    is_suspect = min(i8.wrap(text[0]), i8.wrap(text[size - 1])) <= i8('"')
+    if is_suspect and has_space_around(text[..size]) { fail Flawed {} }
     found.push(text, size)
   }
 
@@ -113,7 +116,7 @@ pub simd fn Cells.ids(self, column: Size, first_row: Size, rows: Size) -> Ids {
 
 fn has_space_around(cell: [u8]) -> Bool {
   id = if cell[0] == '"' { cell[1..cell.size - 1] } else { cell }
-  id.trim().size != id.size
+  input.has_space_around(id.utf8() else panic("the piece is UTF-8"))
 }
 
 data Survey { commas: Size, lines: Size, is_ascii: Bool, has_quotes: Bool, has_returns: Bool }

@@ -68,3 +68,10 @@ test "an id that's empty or has space around it is refused, with or without quot
   found = Cells.of(Piece.of("{each("", " a", "a\t", "\" a,b\"", "\"a,b\n\"")},1\n"), 2)
   expect found.ids(0, 0, 1) fails Flawed {}
 }
+
+test "any of Unicode's spaces counts as space around an id" {
+  space = each("\u{b}", "\u{85}", "\u{a0}", "\u{2009}", "\u{202f}", "\u{3000}")
+  cell = each("{space}a", "a{space}", "\"a,b{space}\"")
+  expect Cells.of(Piece.of("{cell},1\n"), 2).ids(0, 0, 1) fails Flawed {}
+  expect Cells.of(Piece.of("é{space}é,1\n"), 2).ids(0, 0, 1).text(0) == "é{space}é"
+}

@@ -1,10 +1,15 @@
 // What the readers of the firm's files share.
+import unicode
 
 // Why a file was refused, in words for the person who has to mend it.
 pub data Mistake { message: Text }
 
 // A file can't be used as it is, though the quick reader that found this out can't say why.
 pub data Flawed {}
+
+// A stray space would make one worker into two, each with their own ceilings. A spreadsheet's
+// no-break space is as hard to see as any other.
+pub fn has_space_around(id: Str) -> Bool { unicode.trim(id).size != id.size }
 
 // Numbers as they're written in the files, with the limits of money.stet.
 pub type Money = Decimal(2)

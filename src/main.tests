@@ -73,6 +73,14 @@ test "a firm's first payday starts from an empty list of totals" with scenarios 
   })
 }
 
+test "a no-break space doesn't make a worker who's at a ceiling into a new one" with scenarios {
+  with_example(() => {
+    write_file("timesheet.csv", "worker,hours,rate\ncy\u{a0},40,30\n")
+    result = run_command("{inputs} --out paid --new-workers")
+    expect result.exit_code == 1 and result.stderr.contains("an id with no space around it")
+  })
+}
+
 test "a new year reopens the ceilings, and keeps what's owed" with scenarios {
   with_example(() => {
     expect run_command("{inputs} --out paid --new-year").exit_code == 0

@@ -44,7 +44,11 @@ fn Table.unexpected(self, name: Str, wanted: Str) -> Refusal {
 
 fn Table.new_id<T>(self, seen: Map<Text, T>) -> Text {
   id = @cell("worker")
-  if id == "" or id.trim() != id { fail @unexpected("worker", "an id with no space around it") }
+  chars = id.char_list()
+  if chars.is_empty() or chars[0].is_space() or chars[chars.size - 1].is_space() {
+    fail @unexpected("worker", "an id with no space around it")
+  }
+
   if seen.has(id) {
     fail refusal(@file, "line {@reader.line}: \"{id}\" is listed twice")
   }

@@ -32,7 +32,7 @@ pub fn Rows.width(self) -> Size { @reader.names.size }
 pub fn Rows.next(edit self) -> Bool {
   if not (@reader.next() catch e { fail Mistake { message: "{e}" } }) { return false }
   id = @reader.row[@worker_column]
-  if id.is_empty() or id.trim().size != id.size {
+  if id.is_empty() or input.has_space_around(id) {
     fail @unexpected(@worker_column, "an id with no space around it")
   }
 

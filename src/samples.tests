@@ -65,8 +65,27 @@ fn any_total(column: Str, most_digits: Int, unusual: Bool) -> Text {
 }
 
 const wrong_cells = [
-  "", " ", "-1.00", "1.005", "1,00", "1.0x", "x.00", "1:.00", "1/.00", "1..00", " 1.00", "%",
-  "101%", "744.01", "10000.00", "37200000.01", "1000000000000000.00", "1\r", "worker", "1.00\n",
+  "",
+  " ",
+  "-1.00",
+  "1.005",
+  "1,00",
+  "1.0x",
+  "x.00",
+  "1:.00",
+  "1/.00",
+  "1..00",
+  " 1.00",
+  "%",
+  "101%",
+  "744.01",
+  "10000.00",
+  "37200000.01",
+  "1000000000000000.00",
+  "1\r",
+  "worker",
+  "1.00\n",
+  "1\u{a0}",
 ]
 
 fn quoted(cell: Str, always: Bool) -> Text {

@@ -91,7 +91,7 @@ check_cells("timesheet.csv", "pension", OWN_CHARGE, ["37200000.01", "100.01%", "
 check_cells("totals.csv", "social", TOTAL, ["", "1000000000000000.00", *near_misses])
 check_cells("totals.csv", "gym_owed", TOTAL, ["", "-0.01"])
 for file in rows:
-    check_cells(file, "worker", ID, ["", " a", "a ", " a long id", "with a comma, "])
+    check_cells(file, "worker", ID, ["", " a", "a ", " a long id", "with a comma, ", "a\u00a0"])
     check_repeats(file)
     check_broken_rows(file)
 check_missing_workers()
