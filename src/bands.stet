@@ -25,13 +25,33 @@ pub spec fn weighed_by_first(bands: [Band], count: Int, value: Int) -> Int {
 
 pub spec fn weighed(bands: [Band], value: Int) -> Int { weighed_by_first(bands, bands.size, value) }
 
+// The bands don't overlap, so no sum on the way is more than the value at the largest factor.
+pub proof fn weight_is_limited(bands: Bands, count: Int, value: Int, most: Int) {
+  require 0 <= count <= bands.size, value >= 0, most >= 0
+  require every band in bands { band.factor <= most }
+  claim 0
+    <= weighed_by_first(bands, count, value)
+    <= most * if count < bands.size { min(value, bands[count].above) } else { value }
+
+  if count > 0 { weight_is_limited(bands, count - 1, value, most) }
+}
+
 pub fn weigh(values: [Quantity], bands: Bands) -> List<Unrounded> {
+  claim never panics
   claim result.size == values.size
   claim every i in 0..values.size { result[i] == weighed(bands, values[i]) }
 
   var sums: List<Unrounded> = List.filled(values.size, 0)
   for at, band in bands {
+    invariant every i in 0..values.size { sums[i] == weighed_by_first(bands, at, values[i]) }
+
     end = if at + 1 < bands.size { bands[at + 1].above } else { max_cents }
+    prove every value in values {
+      weighed_by_first(bands, at + 1, value) <= max_cents * million
+    } by {
+      weight_is_limited(bands, at + 1, value, million)
+    }
+
     add_band(values, band, end, edit sums)
   }
 
@@ -40,6 +60,11 @@ pub fn weigh(values: [Quantity], bands: Bands) -> List<Unrounded> {
 
 simd fn add_band(values: [Quantity], band: Band, end: Quantity, edit sums: [Unrounded]) {
   require sums.size == values.size
+  proved require every i in 0..values.size {
+    sums[i] + max(min(values[i], end) - band.above, 0) * band.factor <= max_cents * million
+  }
+
+  claim never panics
   claim every i in 0..values.size {
     sums[i] == (old sums)[i] + max(min(values[i], end) - band.above, 0) * band.factor
   }

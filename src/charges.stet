@@ -48,6 +48,7 @@ pub spec fn chosen_charge(choice: Choice, standard: Int, gross: Int) -> Int {
 
 pub fn calculate(gross: [Cents], formula: Formula, choices: [PackedChoice]) -> List<Cents> {
   require choices.size == gross.size
+  claim never panics
   claim result.size == gross.size
   claim every i in 0..gross.size {
     result[i] == chosen_charge(unpack(choices[i]), standard_charge(formula, gross[i]), gross[i])

@@ -1,13 +1,15 @@
 // The first step of a payday: hours and rates become gross pay.
 import ./bands { Bands, weighed }
-import ./money { Cents, Hours, Rate, Unrounded, max_multiplier, nearest_cent }
+import ./money { Cents, Hours, Rate, Unrounded, max_cents, max_hours, max_multiplier, nearest_cent }
 
 // An hour's plain pay, as an overtime factor. Hours are in hundredths, so hours times a factor
 // times a rate is in millionths of a cent.
 pub const plain_time = 10_000
 
+const max_premium = (max_multiplier - 1) * plain_time
+
 // Bands of hours. A factor is what's paid on top of plain time, so time and a half is 5,000.
-pub type Overtime = Bands where it.all(band => band.factor <= (max_multiplier - 1) * plain_time)
+pub type Overtime = Bands where it.all(band => band.factor <= max_premium)
 
 // Each list has an item for each worker.
 pub data Earnings { base_pay: List<Cents>, overtime_premium: List<Cents>, gross: List<Cents> }
@@ -24,10 +26,15 @@ pub spec fn are_right(earned: Earnings, hours: [Hours], rates: [Rate], overtime:
 
 pub fn calculate(hours: [Hours], rates: [Rate], overtime: Overtime) -> Earnings {
   require rates.size == hours.size
+  claim never panics
   claim are_right(result, hours, rates, overtime)
 
   base_pay = pay_plain_time(hours, rates)
   weighed_hours = bands.weigh(hours.map(worked => bands.Quantity(worked)), overtime)
+  prove every worked in hours { weighed(overtime, worked) <= max_hours * max_premium } by {
+    bands.weight_is_limited(overtime, overtime.size, worked, max_premium)
+  }
+
   overtime_premium = pay_premium(weighed_hours, rates)
   gross = add(base_pay, overtime_premium)
   Earnings { base_pay, overtime_premium, gross }
@@ -45,6 +52,8 @@ simd fn pay_plain_time(hours: [Hours], rates: [Rate]) -> List<Cents> {
 
 simd fn pay_premium(weighed_hours: [Unrounded], rates: [Rate]) -> List<Cents> {
   require rates.size == weighed_hours.size
+  proved require every weight in weighed_hours { weight <= max_hours * max_premium }
+  claim never panics
   claim result.size == rates.size
   claim every i in 0..rates.size { result[i] == nearest_cent(weighed_hours[i] * rates[i]) }
 
@@ -55,6 +64,8 @@ simd fn pay_premium(weighed_hours: [Unrounded], rates: [Rate]) -> List<Cents> {
 
 simd fn add(first: [Cents], second: [Cents]) -> List<Cents> {
   require first.size == second.size
+  proved require every i in 0..first.size { first[i] + second[i] <= max_cents }
+  claim never panics
   claim result.size == first.size
   claim every i in 0..first.size { result[i] == first[i] + second[i] }
 
