@@ -3,7 +3,9 @@
 // The text comes in words of up to eight bytes. An amount's last word has up to six digits, the
 // point and the separator, as in "2345.67,". If a column has larger amounts, each of its rows has a
 // word before that for the other digits, which may be empty.
-import ./money { Total }
+import ./digits { last_four, last_two, zeros_in }
+import ./money { Total, amount_text }
+import ./words { bytes_of }
 
 pub const tile_rows = 64
 pub const words_in_a_group = 4
@@ -15,6 +17,15 @@ pub data Words {
   text: [u64; tile_rows] = [0; tile_rows],
   sizes: [WordSize; tile_rows] = [0; tile_rows],
 }
+
+pub spec fn Words.bytes(self, row: Int) -> [u8] {
+  require 0 <= row < tile_rows
+
+  bytes_of(@text[row])[..@sizes[row]]
+}
+
+// How much of an amount's text goes in the word before the last.
+pub spec fn overflow(amount: Int) -> Int { max(amount_text(amount).size - 7, 0) }
 
 // A column's amounts in one tile.
 pub type Amounts = [u32; tile_rows]
@@ -37,13 +48,53 @@ inline fn leading_zeros(number: u32) -> Zeros {
 
 // The first digit is in the lower byte.
 inline fn two_digits(number: TwoDigits) -> u16 {
+  claim pair(result) == last_two(number)
+
   tens = number / 10
   tens | ((number - tens * 10) << 8) | 0x3030
+}
+
+spec fn pair(two: u16) -> [u8] { [u8.wrap(two), u8.wrap(two >> 8)] }
+
+inline fn last_word(first: u16, second: u16, cents: u16, separator: u8, zeros: Zeros) -> u64 {
+  claim bytes_of(result)[..8 - zeros]
+    == (pair(first) + pair(second))[zeros..] + ['.'] + pair(cents) + [separator]
+
+  punctuation = (u64('.') << 32) | (u64(separator) << 56)
+  word = u64(first) | (u64(second) << 16) | (u64(cents) << 40) | punctuation
+  prove bytes_of(word) == pair(first) + pair(second) + ['.'] + pair(cents) + [separator]
+  proof words.shift_drops_bytes(word, zeros)
+  word >> (8 * Int(zeros))
+}
+
+inline fn first_word(high: FourDigits) -> u32 {
+  claim bytes_of(result)[..4] == last_four(high)
+
+  u32(two_digits(high / 100)) | (u32(two_digits(high % 100)) << 16)
+}
+
+proof fn splits_in_two(amount: u32) {
+  spec high = amount / one_word_limit
+  claim amount_text(amount)[..overflow(amount)]
+    == last_four(high)[if high == 0 { 4 } else { zeros_in(high) }..]
+  claim amount_text(amount)[overflow(amount)..]
+    == last_four(amount / 100 % 10_000)[zeros_in(amount / 100)..] + ['.'] + last_two(amount % 100)
+
+  digits.ends_in_cents(amount)
+  digits.ends_in_four_digits(amount / 100)
+  digits.ends_in_four_digits(high)
+  prove last_four(amount / 100 % 10_000) == last_four(amount / 100)
+  prove amount / 100 / 10_000 == high
 }
 
 // The word that ends each amount. Each step has a loop of its own, so that it runs in the narrowest
 // lanes that it can.
 pub inline fn spell_last(amounts: Amounts, separator: u8, edit last: Words) {
+  claim never panics
+  claim every row in 0..tile_rows {
+    last.bytes(row) == amount_text(amounts[row])[overflow(amounts[row])..] + [separator]
+  }
+
   var wholes: [FourDigits; tile_rows] = [0; tile_rows]
   var cents: [TwoDigits; tile_rows] = [0; tile_rows]
   var zeros: [Zeros; tile_rows] = [0; tile_rows]
@@ -61,26 +112,42 @@ pub inline fn spell_last(amounts: Amounts, separator: u8, edit last: Words) {
     third[row] = two_digits(cents[row])
   }
 
-  punctuation = (u64('.') << 32) | (u64(separator) << 56)
   for row in 0..tile_rows {
-    digits = u64(first[row]) | (u64(second[row]) << 16) | (u64(third[row]) << 40)
-    last.text[row] = (digits | punctuation) >> (8 * Int(zeros[row]))
+    last.text[row] = last_word(first[row], second[row], third[row], separator, zeros[row])
   }
 
   for row in 0..tile_rows { last.sizes[row] = 8 - zeros[row] }
+  prove every row in 0..tile_rows {
+    last.bytes(row) == amount_text(amounts[row])[overflow(amounts[row])..] + [separator]
+  } by {
+    splits_in_two(amounts[row])
+    prove pair(first[row]) + pair(second[row]) == last_four(wholes[row])
+  }
 }
 
 // The word before that.
 pub inline fn spell_first(amounts: Amounts, edit first: Words) {
+  claim never panics
+  claim every row in 0..tile_rows {
+    first.bytes(row) == amount_text(amounts[row])[..overflow(amounts[row])]
+  }
+
   var highs: [FourDigits; tile_rows] = [0; tile_rows]
   for row in 0..tile_rows { highs[row] = u16(amounts[row] / one_word_limit) }
-  var digits = [u32(0); tile_rows], zeros: [Zeros; tile_rows] = [0; tile_rows]
+  var spelled = [u32(0); tile_rows], zeros: [Zeros; tile_rows] = [0; tile_rows]
   for row in 0..tile_rows {
     high = highs[row]
-    digits[row] = u32(two_digits(high / 100)) | (u32(two_digits(high % 100)) << 16)
+    spelled[row] = first_word(high)
     zeros[row] = if high == 0 { 4 } else { leading_zeros(high) }
   }
 
-  for row in 0..tile_rows { first.text[row] = u64(digits[row]) >> (8 * Int(zeros[row])) }
+  for row in 0..tile_rows { first.text[row] = u64(spelled[row]) >> (8 * Int(zeros[row])) }
   for row in 0..tile_rows { first.sizes[row] = 4 - zeros[row] }
+  prove every row in 0..tile_rows {
+    first.bytes(row) == amount_text(amounts[row])[..overflow(amounts[row])]
+  } by {
+    splits_in_two(amounts[row])
+    words.shift_drops_bytes(spelled[row], zeros[row])
+    prove bytes_of(spelled[row])[..4] == last_four(highs[row])
+  }
 }

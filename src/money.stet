@@ -18,6 +18,12 @@ pub type Share = u32 where it <= million    // In millionths, so 6.2% is 62,000.
 // An amount before it's rounded, in millionths of a cent.
 pub type Unrounded = Int where 0 <= it <= max_cents * million
 
+// An amount as it's written in the files, such as 0.50. It's what std's `Decimal.text` gives.
+pub spec fn amount_text(hundredths: Int) -> [u8] {
+  opaque
+  fixed_point_text(hundredths, 2)
+}
+
 // The nearest whole number of cents to this many millionths. Half a cent goes up.
 pub spec fn nearest_cent(millionths: Int) -> Int { (millionths + 500_000) / 1_000_000 }
 
