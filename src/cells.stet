@@ -115,8 +115,10 @@ pub simd fn Cells.ids(self, column: Size, first_row: Size, rows: Size) -> Ids {
 }
 
 fn has_space_around(cell: [u8]) -> Bool {
-  id = if cell[0] == '"' { cell[1..cell.size - 1] } else { cell }
-  input.has_space_around(id.utf8() else panic("the piece is UTF-8"))
+  claim every byte in cell { byte != 0xff }
+
+  text = cell.utf8() else panic("the piece is UTF-8")
+  input.has_space_around(if cell[0] == '"' { text[1..text.size - 1] } else { text })
 }
 
 data Survey { commas: Size, lines: Size, is_ascii: Bool, has_quotes: Bool, has_returns: Bool }

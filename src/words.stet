@@ -1,4 +1,4 @@
-// For proofs about text that's loaded and stored a word at a time.
+// Text that's loaded and stored a word at a time.
 
 pub spec fn byte_of(word: u64, at: Int) -> u8 {
   require 0 <= at < 8
@@ -23,6 +23,14 @@ pub spec fn bytes_of(word: u64) -> [u8] {
   ]
 }
 
+pub inline fn store(edit out: [u8], at: Size, word: u64) {
+  require at + 8 <= out.size
+  claim never panics
+  claim out[..at] == (old out)[..at] and out[at..at + 8] == bytes_of(word)
+
+  out.store_le64(at, word)
+}
+
 pub proof fn shift_drops_bytes(word: u64, count: Int) {
   require 0 <= count < 8
   claim bytes_of(word >> (8 * count))[..8 - count] == bytes_of(word)[count..] by {
@@ -32,4 +40,9 @@ pub proof fn shift_drops_bytes(word: u64, count: Int) {
       }
     } by bits
   }
+}
+
+pub proof fn same_bytes_are_equal(first: u64, second: u64) {
+  require every at in 0..8 { byte_of(first, at) == byte_of(second, at) }
+  claim first == second by bits
 }
