@@ -37,8 +37,8 @@ pub fn words_for(largest: Total) -> Size? {
   if largest > u32.max_value() { none } else if largest >= one_word_limit { 2 } else { 1 }
 }
 
-type FourDigits = u16 where it < 10_000
-type TwoDigits = u16 where it < 100
+pub type FourDigits = u16 where it < 10_000
+pub type TwoDigits = u16 where it < 100
 type Zeros = u8 where it <= 4
 
 // Of four digits. The last one stays even if it's a zero.
@@ -67,10 +67,17 @@ inline fn last_word(first: u16, second: u16, cents: u16, separator: u8, zeros: Z
   word >> (8 * Int(zeros))
 }
 
-inline fn first_word(high: FourDigits) -> u32 {
+pub inline fn four_digits(high: FourDigits) -> u32 {
   claim bytes_of(result)[..4] == last_four(high)
 
   u32(two_digits(high / 100)) | (u32(two_digits(high % 100)) << 16)
+}
+
+// The point, the cents and a comma.
+pub fn ending(cents: TwoDigits) -> u32 {
+  claim bytes_of(result)[..4] == ['.'] + last_two(cents) + [',']
+
+  u32('.') | (u32(two_digits(cents)) << 8) | (u32(',') << 24)
 }
 
 proof fn splits_in_two(amount: u32) {
@@ -137,7 +144,7 @@ pub inline fn spell_first(amounts: Amounts, edit first: Words) {
   var spelled = [u32(0); tile_rows], zeros: [Zeros; tile_rows] = [0; tile_rows]
   for row in 0..tile_rows {
     high = highs[row]
-    spelled[row] = first_word(high)
+    spelled[row] = four_digits(high)
     zeros[row] = if high == 0 { 4 } else { leading_zeros(high) }
   }
 

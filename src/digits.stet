@@ -35,3 +35,12 @@ pub proof fn ends_in_cents(amount: Int) {
 
   unfold amount_text(amount)
 }
+
+pub proof fn counts_digits(number: Int) {
+  require 0 < number < 100_000_000_000_000_000
+  claim decimal(number).size == u64(number).ilog10() + 1 <= 17
+
+  prove decimal(number).size <= 17 and (decimal(number).size == u64(number).ilog10() + 1) by {
+    unfold decimal(number) 17
+  }
+}

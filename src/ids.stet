@@ -223,7 +223,7 @@ pub proof fn has_room(listed: Ids, row: Int) {
 
 // Writes an id at `at`, and returns where it ends. It may overwrite a few bytes after that.
 pub inline fn Ids.put(self, row: Size, edit out: [u8], at: Size) -> Size {
-  claim row < @keys.size
+  claim row < @keys.size and result <= out.size
   claim result == at + @cell(row).size and out[..result] == (old out)[..at] + @cell(row)
 
   key = @keys[row]

@@ -2,30 +2,49 @@
 // output, eight at a time. Every cell is followed by a comma, and the end of a row replaces the
 // last.
 import ./amount_words { Amounts, Words, tile_rows, words_in_a_group }
-import ./ids { Ids }
-import ./money { Cents, Total }
+import ./digits { last_four, last_two, zeros_in }
+import ./ids { Ids, as_cell }
+import ./money { Cents, Total, amount_text }
+import ./words { bytes_of }
 
 // The 19 digits of the largest Int, a point and a comma.
 const room_for_amount = 21
 
 // The output is the first `size` bytes of `buffer`. The rest is room to write in.
 pub type RowWriter { buffer: List<u8> = [], size: Size = 0 }
+  claim @size <= @buffer.size
+
+pub spec fn RowWriter.output(self) -> [u8] { @buffer[..@size] }
 
 pub fn RowWriter.new() -> RowWriter { RowWriter {} }
 
-pub fn RowWriter.bytes(self) -> [u8] { @buffer[..@size] }
+pub fn RowWriter.bytes(self) -> [u8] {
+  claim result == @output()
+
+  @buffer[..@size]
+}
 
 // Keeps the memory for the next rows.
-pub fn RowWriter.clear(edit self) { @size = 0 }
+pub fn RowWriter.clear(edit self) {
+  claim @output() == []
+
+  @size = 0
+}
 
 inline fn RowWriter.make_room(edit self, room: Size) {
+  claim never panics
+  claim @output() == (old self).output() and @size + room <= @buffer.size
+
   if @buffer.size - @size < room { @buffer.grow_to(@size + room, 0) }
 }
 
 // A text, ready to be added to many rows.
-pub type Cell { bytes: List<u8> }
+pub type Cell { pub readonly bytes: List<u8> }
 
 pub fn Cell.new(text: Str) -> Cell {
+  claim never panics
+  claim result.bytes == as_cell(text) + [',']
+
   var bytes = List<u8>()
   ids.add_cell(edit bytes, text)
   bytes.push(',')
@@ -33,12 +52,19 @@ pub fn Cell.new(text: Str) -> Cell {
 }
 
 pub inline fn RowWriter.add_cell(edit self, cell: Cell) {
+  claim never panics
+  claim @output() == (old self).output() + cell.bytes
+
   @make_room(cell.bytes.size)
   @buffer[@size..@size + cell.bytes.size].copy_from(cell.bytes)
   @size += cell.bytes.size
 }
 
 pub inline fn RowWriter.add_id(edit self, workers: Ids, row: Size) {
+  require row < workers.count()
+  claim never panics
+  claim @output() == (old self).output() + workers.cell(row) + [',']
+
   @make_room(workers.room_for(row) + 1)
   end = workers.put(row, edit @buffer, @size)
   @buffer[end] = ','
@@ -47,14 +73,34 @@ pub inline fn RowWriter.add_id(edit self, workers: Ids, row: Size) {
 
 // Adds cents or hundredths of an hour, with two decimal places.
 pub inline fn RowWriter.add_amount(edit self, hundredths: Total) {
+  claim never panics
+  claim @output() == (old self).output() + amount_text(hundredths) + [',']
+
   @make_room(room_for_amount)
   @size = put_amount(edit @buffer, @size, hundredths)
 }
 
-pub inline fn RowWriter.end_row(edit self) { @buffer[@size - 1] = '\n' }
+pub inline fn RowWriter.end_row(edit self) {
+  spec before = (old self).output()
+  proved require before.size > 0
+  claim never panics
+  claim @output() == before[..before.size - 1] + ['\n']
+
+  @buffer[@size - 1] = '\n'
+}
 
 pub fn RowWriter.add_header(edit self, names: [Text]) {
-  for name in names { @add_cell(Cell(name)) }
+  require names.size > 0
+  spec cells = names.flat_map(name => as_cell(name) + [','])
+  claim never panics
+  claim cells.size > 0 and @output() == (old self).output() + cells[..cells.size - 1] + ['\n']
+
+  for at, name in names {
+    invariant @output() == (old self).output() + names[..at].flat_map(done => as_cell(done) + [','])
+
+    @add_cell(Cell(name))
+  }
+
   @end_row()
 }
 
@@ -102,7 +148,7 @@ pub simd fn RowWriter.add_rows(edit self, workers: Ids, columns: [Column]) {
   }
 
   // Those at the end that no column uses stay empty.
-  var words = List.filled(count.ceil_div(words_in_a_group), [Words {}; words_in_a_group])
+  var groups = List.filled(count.ceil_div(words_in_a_group), [Words {}; words_in_a_group])
   var tile: Amounts = [0; tile_rows]
   @make_room(workers.room_for_all() + workers.count() * (1 + 8 * count) + 8 * words_in_a_group)
   for first in 0..workers.count() by tile_rows {
@@ -115,17 +161,17 @@ pub simd fn RowWriter.add_rows(edit self, workers: Ids, columns: [Column]) {
       if first == 0 or largest[at] > 0 {
         column.load(first, rows, edit tile)
         if amount_words.words_for(largest[at]) == 2 {
-          amount_words.spell_first(tile, edit word_at(edit words, next))
+          amount_words.spell_first(tile, edit word_at(edit groups, next))
           next += 1
         }
 
-        amount_words.spell_last(tile, separator, edit word_at(edit words, next))
+        amount_words.spell_last(tile, separator, edit word_at(edit groups, next))
       }
 
       next += 1
     }
 
-    @size = join_words(workers, first, rows, words, edit @buffer, @size)
+    @size = join_words(workers, first, rows, groups, edit @buffer, @size)
   }
 }
 
@@ -174,32 +220,103 @@ fn RowWriter.add_rows_slowly(edit self, workers: Ids, columns: [Column]) {
   }
 }
 
-const four_digits: List<u32> = List.filled_by(10_000, n => n.zero_pad(4).bytes.load_le32(0))
-const endings: List<u32> = List.filled_by(100, n => ".{n.zero_pad(2)},".bytes.load_le32(0))
+// The text of every number of four digits, and of every ending, such as ".05,".
+type Spellings { four_digits: [u32; 10_000], endings: [u32; 100] }
+  claim every number in 0..10_000 { bytes_of(@four_digits[number])[..4] == last_four(number) }
+  claim every cents in 0..100 {
+    bytes_of(@endings[cents])[..4] == ['.'] + last_two(cents) + [',']
+  }
+
+fn Spellings.new() -> Spellings {
+  var four_digits = [u32(0); 10_000], endings = [u32(0); 100]
+  for number in 0..10_000 { four_digits[number] = amount_words.four_digits(u16(number)) }
+  for cents in 0..100 { endings[cents] = amount_words.ending(u16(cents)) }
+  Spellings { four_digits, endings }
+}
+
+const spellings = Spellings()
 
 // Writes an amount and a comma, and returns where they end. It may overwrite a few bytes after
 // that.
 inline fn put_amount(edit out: [u8], at: Size, hundredths: Total) -> Size {
-  small = u32.of(hundredths) else return put_large_amount(edit out, at, hundredths)
-  whole = small / 100
-  digits = u64(four_digits[whole / 10_000]) | (u64(four_digits[whole % 10_000]) << 32)
+  proved require at + room_for_amount <= out.size
+  claim never panics
+  claim result <= out.size and out[..result] == (old out)[..at] + amount_text(hundredths) + [',']
 
-  // The last digit stays even if it's a zero.
-  zeros = ((digits & 0x0f0f_0f0f_0f0f_0f0f) | (1 << 56)).trailing_zeros() / 8
+  proof digits.ends_in_cents(hundredths)
+  small = u32.of(hundredths) else return put_large_amount(edit out, at, hundredths)
+  (text, size) = spell_whole(small / 100)
   edit cell = out[at..at + 12]
-  cell.store_le64(0, digits >> (8 * zeros))
-  cell.store_le32(8 - zeros, endings[small % 100])
-  at + 12 - zeros
+  words.store(edit cell, 0, text)
+  put_ending(edit cell, size, small % 100)
+  prove cell[..size + 4] == amount_text(hundredths) + [',']
+  at + size + 4
+}
+
+inline fn spell_whole(whole: u32) -> (u64, amount_words.WordSize) {
+  require whole < 100_000_000
+  claim never panics
+  claim bytes_of(result.0)[..result.1] == decimal(whole)
+
+  (high, low) = (whole / 10_000, whole % 10_000)
+  padded = u64(spellings.four_digits[high]) | (u64(spellings.four_digits[low]) << 32)
+  prove bytes_of(spellings.four_digits[high])[..4] == last_four(high)
+  prove bytes_of(spellings.four_digits[low])[..4] == last_four(whole)
+  prove bytes_of(padded)
+    == bytes_of(spellings.four_digits[high])[..4] + bytes_of(spellings.four_digits[low])[..4]
+  zeros = zeros_before(padded)
+  prove zeros == if high == 0 { 4 + zeros_in(whole) } else { zeros_in(high) }
+  proof digits.ends_in_four_digits(whole)
+  proof digits.ends_in_four_digits(high)
+  proof words.shift_drops_bytes(padded, zeros)
+  (padded >> (8 * zeros), u8(8 - zeros))
+}
+
+// The last digit stays even if it's a zero.
+inline fn zeros_before(padded: u64) -> Int {
+  claim 0 <= result <= 7
+  claim every at in 0..7 {
+    if at <= result { (words.byte_of(padded, at) % 16 == 0) == (at < result) }
+  } by bits
+
+  ((padded & 0x0f0f_0f0f_0f0f_0f0f) | (1 << 56)).trailing_zeros() / 8
+}
+
+inline fn put_ending(edit out: [u8], at: Size, cents: Size) {
+  require cents < 100, at + 4 <= out.size
+  claim never panics
+  claim out[..at + 4] == (old out)[..at] + ['.'] + last_two(cents) + [',']
+
+  prove bytes_of(spellings.endings[cents])[..4] == ['.'] + last_two(cents) + [',']
+  out.store_le32(at, spellings.endings[cents])
+  prove out[at..at + 4] == bytes_of(spellings.endings[cents])[..4]
 }
 
 fn put_large_amount(edit out: [u8], at: Size, hundredths: Total) -> Size {
+  proved require hundredths >= 100, at + room_for_amount <= out.size
+  claim never panics
+  claim result <= out.size
+    and out[..result]
+      == (old out)[..at] + decimal(hundredths / 100) + ['.'] + last_two(hundredths % 100) + [',']
+
   var whole = hundredths / 100
   point = at + u64(whole).ilog10() + 1
+  proof digits.counts_digits(whole)
+  prove point == at + decimal(whole).size
   for place in reverse at..point {
+    invariant out[..at] == (old out)[..at] and whole >= 0
+    invariant if place > at {
+      decimal(whole) + out[place..point] == decimal(hundredths / 100)
+    }
+
+    invariant if place == at { out[place..point] == decimal(hundredths / 100) }
+
+    prove decimal(whole)
+      == (if whole < 10 { [] } else { decimal(whole / 10) }) + [digits.digit(whole)]
     out[place] = '0' + u8(whole % 10)
     whole /= 10
   }
 
-  out.store_le32(point, endings[hundredths % 100])
+  put_ending(edit out, point, hundredths % 100)
   point + 4
 }
