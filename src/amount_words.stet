@@ -30,7 +30,7 @@ pub spec fn overflow(amount: Int) -> Int { max(amount_text(amount).size - 7, 0) 
 // A column's amounts in one tile.
 pub type Amounts = [u32; tile_rows]
 
-const one_word_limit = 10_000_00
+pub const one_word_limit = 10_000_00
 
 // How many words a column needs, or none if an amount doesn't fit in a lane.
 pub fn words_for(largest: Total) -> Size? {
@@ -92,6 +92,13 @@ proof fn splits_in_two(amount: u32) {
   digits.ends_in_four_digits(high)
   prove last_four(amount / 100 % 10_000) == last_four(amount / 100)
   prove amount / 100 / 10_000 == high
+}
+
+pub proof fn fits_in_its_words(amount: u32) {
+  claim amount_text(amount).size <= 11
+  claim if amount < one_word_limit { overflow(amount) == 0 }
+
+  splits_in_two(amount)
 }
 
 // The word that ends each amount. Each step has a loop of its own, so that it runs in the narrowest

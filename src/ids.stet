@@ -214,7 +214,7 @@ pub fn Ids.room_for_all(self) -> Size {
 
 pub spec fn Ids.room_before(self, row: Int) -> Int { 8 * row + text_before(@long_ends, row) }
 
-pub proof fn has_room(listed: Ids, row: Int) {
+pub proof fn room_is_enough(listed: Ids, row: Int) {
   require 0 <= row < listed.keys.size
   claim 0 <= listed.room_before(row)
   claim listed.room_before(row) + max(listed.cell(row).size, 8) <= listed.room_before(row + 1)
@@ -223,7 +223,8 @@ pub proof fn has_room(listed: Ids, row: Int) {
 
 // Writes an id at `at`, and returns where it ends. It may overwrite a few bytes after that.
 pub inline fn Ids.put(self, row: Size, edit out: [u8], at: Size) -> Size {
-  claim row < @keys.size and result <= out.size
+  proved require row < @keys.size and at + max(@cell(row).size, 8) <= out.size
+  claim never panics
   claim result == at + @cell(row).size and out[..result] == (old out)[..at] + @cell(row)
 
   key = @keys[row]

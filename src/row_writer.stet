@@ -1,7 +1,9 @@
 // Writes CSV that's mostly amounts. They never need quotes, so their digits go straight into the
 // output, eight at a time. Every cell is followed by a comma, and the end of a row replaces the
 // last.
-import ./amount_words { Amounts, Words, tile_rows, words_in_a_group }
+part proofs/row_writer
+
+import ./amount_words { Amounts, Words, overflow, tile_rows, words_in_a_group }
 import ./digits { last_four, last_two, zeros_in }
 import ./ids { Ids, as_cell }
 import ./money { Cents, Total, amount_text }
@@ -106,6 +108,42 @@ pub fn RowWriter.add_header(edit self, names: [Text]) {
 
 pub type Column = cents([Cents]) | totals([Total])
 
+pub spec fn Column.amounts(self) -> [Int] {
+  match self {
+    :cents(amounts) => amounts
+    :totals(amounts) => amounts
+  }
+}
+
+// A line of a file: its first cells, and then some amounts.
+pub spec fn line(start: [u8], amounts: [Int]) -> [u8] {
+  opaque
+  start + amounts.flat_map(amount => [','] + amount_text(amount)) + ['\n']
+}
+
+pub spec fn amounts_in(columns: [Column], row: Int) -> [Int] {
+  columns.map(column => column.amounts().get(row) else 0)
+}
+
+spec fn have_rows(columns: [Column], rows: Int) -> Bool {
+  columns.size > 0 and every column in columns { column.amounts().size == rows }
+}
+
+// The lines of the first `count` workers.
+pub spec fn lines(workers: Ids, columns: [Column], count: Int) -> [u8] {
+  require count <= workers.keys.size
+
+  if count <= 0 { return [] }
+  lines(workers, columns, count - 1) + line(workers.cell(count - 1), amounts_in(columns, count - 1))
+}
+
+pub fn Column.size(self) -> Size {
+  match self {
+    :cents(amounts) => amounts.size
+    :totals(amounts) => amounts.size
+  }
+}
+
 fn Column.get(self, row: Size) -> Total {
   match self {
     :cents(amounts) => amounts[row]
@@ -114,6 +152,9 @@ fn Column.get(self, row: Size) -> Total {
 }
 
 inline fn Column.largest(self) -> Total {
+  claim never panics
+  claim every amount in @amounts() { 0 <= amount <= result }
+
   match self {
     :cents(amounts) => {
       var largest: u32 = 0
@@ -130,6 +171,10 @@ inline fn Column.largest(self) -> Total {
 
 inline fn Column.load(self, first: Size, rows: Size, edit tile: Amounts) {
   require rows <= tile_rows
+  proved require first + rows <= @amounts().size
+  proved require every amount in @amounts() { amount <= u32.max_value() }
+  claim never panics
+  claim every row in 0..rows { tile[row] == @amounts()[first + row] }
 
   if rows < tile_rows { tile.fill(0) }
   match self {
@@ -140,46 +185,136 @@ inline fn Column.load(self, first: Size, rows: Size, edit tile: Amounts) {
 
 // Adds a row for each id, with its amount from each of the columns.
 pub simd fn RowWriter.add_rows(edit self, workers: Ids, columns: [Column]) {
+  require columns.size > 0, every column in columns { column.size() == workers.count() }
+  claim never panics except [room_for_rows]
+  claim @output() == (old self).output() + lines(workers, columns, workers.keys.size)
+
   var largest = List<Total>(), count = 0
-  for column in columns {
+  for at, column in columns {
+    invariant are_limits(largest, columns[..at]) and count == words_before(largest, at) <= 2 * at
+
     amount = column.largest()
+    needed = amount_words.words_for(amount) else return @add_rows_slowly(workers, columns)
+    proof words_stay(largest, amount, at)
     largest.push(amount)
-    count += amount_words.words_for(amount) else return @add_rows_slowly(workers, columns)
+    count += needed
   }
 
   // Those at the end that no column uses stay empty.
   var groups = List.filled(count.ceil_div(words_in_a_group), [Words {}; words_in_a_group])
   var tile: Amounts = [0; tile_rows]
-  @make_room(workers.room_for_all() + workers.count() * (1 + 8 * count) + 8 * words_in_a_group)
-  for first in 0..workers.count() by tile_rows {
-    rows = min(tile_rows, workers.count() - first)
-    var next = 0
-    for at, column in columns {
-      separator: u8 = if at + 1 < columns.size { ',' } else { '\n' }
+  @make_room(room_for_rows(workers, count))
+  proof lines_fit(workers, columns, largest, workers.keys.size)
+  for number in 0..workers.count().ceil_div(tile_rows) {
+    spec done = min(number * tile_rows, workers.keys.size)
 
-      // A column of zeros has the same words in every tile.
-      if first == 0 or largest[at] > 0 {
-        column.load(first, rows, edit tile)
-        if amount_words.words_for(largest[at]) == 2 {
-          amount_words.spell_first(tile, edit word_at(edit groups, next))
-          next += 1
-        }
-
-        amount_words.spell_last(tile, separator, edit word_at(edit groups, next))
+    invariant @size <= @buffer.size
+      and @buffer[..@size] == (old self).output() + lines(workers, columns, done)
+    invariant (old self).output().size
+        + lines(workers, columns, workers.keys.size).size
+        + group_size
+      <= @buffer.size
+    invariant has_room(groups, count)
+    invariant if number > 0 and number * tile_rows < workers.keys.size {
+      every at in 0..columns.size {
+        spells(groups, columns, largest, at, (number - 1) * tile_rows, tile_rows)
       }
-
-      next += 1
     }
 
+    first = number * tile_rows
+    rows = min(tile_rows, workers.count() - first)
+    spell_tile(columns, largest, first, rows, edit tile, edit groups)
+    proof tile_is_lines(workers, groups, columns, largest, first, rows)
+    proof lines_grow(workers, columns, first + rows, workers.keys.size)
     @size = join_words(workers, first, rows, groups, edit @buffer, @size)
   }
+}
+
+// This panics only if the rows would take more than 2^56 bytes.
+inline fn room_for_rows(workers: Ids, words_in_a_row: Size) -> Size {
+  workers.room_for_all() + workers.count() * (1 + 8 * words_in_a_row) + group_size
 }
 
 // Room is checked once for each group of words.
 type Group = [Words; words_in_a_group]
 
+const group_size = 8 * words_in_a_group
+
 inline fn word_at(groups: [Group], at: Size) -> edit Words {
   groups[at / words_in_a_group][at % words_in_a_group]
+}
+
+inline fn spell_tile(
+  columns: [Column],
+  largest: [Total],
+  first: Size,
+  rows: Size,
+  edit tile: Amounts,
+  edit groups: [Group],
+) {
+  spec count = words_before(largest, largest.size)
+  require rows <= tile_rows
+  proved require are_limits(largest, columns) and has_room(groups, count)
+  proved require every column in columns { first + rows <= column.amounts().size }
+  proved require first == 0
+    or (first >= tile_rows and every at in 0..columns.size {
+      spells(groups, columns, largest, at, first - tile_rows, tile_rows)
+    })
+
+  claim never panics
+  claim has_room(groups, count)
+  claim every at in 0..columns.size { spells(groups, columns, largest, at, first, rows) }
+
+  var next: Size = 0
+  for at, column in columns {
+    invariant next == words_before(largest, at)
+    invariant every done in 0..at { spells(groups, columns, largest, done, first, rows) }
+    invariant every later in next..groups.size * words_in_a_group {
+      word(groups, later) == word(old groups, later)
+    }
+
+    spec earlier = groups
+    proof words_rise(largest)
+    separator: u8 = if at + 1 < columns.size { ',' } else { '\n' }
+    is_wide = amount_words.words_for(largest[at]) == 2
+
+    // A column of zeros has the same words in every tile.
+    if first == 0 or largest[at] > 0 {
+      column.load(first, rows, edit tile)
+      spell_column(tile, is_wide, separator, edit groups, next)
+      proof column_is_spelled(groups, columns, largest, at, first, rows, tile)
+    } else {
+      proof zeros_stay_spelled(old groups, groups, columns, largest, at, first, rows)
+    }
+
+    prove every done in 0..at { spells(groups, columns, largest, done, first, rows) } by {
+      stays_spelled(earlier, groups, columns, largest, done, first, rows)
+    }
+
+    next += 1 + Int(is_wide)
+  }
+}
+
+inline fn spell_column(
+  tile: Amounts,
+  is_wide: Bool,
+  separator: u8,
+  edit groups: [Group],
+  at: Size,
+) {
+  spec last = at + Int(is_wide)
+  proved require last < groups.size * words_in_a_group
+  claim never panics
+  claim holds_tile(groups, at, tile, is_wide, separator)
+  claim every other in 0..groups.size * words_in_a_group {
+    at <= other <= last or word(groups, other) == word(old groups, other)
+  }
+
+  if is_wide {
+    amount_words.spell_first(tile, edit word_at(edit groups, at))
+  }
+
+  amount_words.spell_last(tile, separator, edit word_at(edit groups, at + Int(is_wide)))
 }
 
 // Writes a tile's rows at `start`, and returns where they end.
@@ -191,33 +326,102 @@ simd fn join_words(
   edit out: [u8],
   start: Size,
 ) -> Size {
+  proved require first + rows <= workers.keys.size and first % tile_rows == 0 and rows <= tile_rows
+  spec text = tile_text(workers, first, rows, groups)
+  proved require start + text.size + group_size <= out.size
+  claim never panics
+  claim result == start + text.size and out[..result] == (old out)[..start] + text
+
   var at = start
   for number in first..first + rows {
-    row = number % tile_rows
-    at = workers.put(number, edit out, at)
-    out[at] = ','
-    at += 1
-    for group in groups {
-      edit room = out[at..at + 8 * words_in_a_group]
-      var used = 0
-      for word in group {
-        room.store_le64(used, word.text[row])
-        used += word.sizes[row]
-      }
+    spec so_far = tile_text(workers, first, number - first, groups)
 
-      at += used
-    }
+    invariant at == start + so_far.size <= out.size and out[..at] == (old out)[..start] + so_far
+
+    proof tile_text_grows(workers, first, number + 1 - first, rows, groups)
+    prove number % tile_rows == number - first
+    at = put_row(workers, number, groups, number % tile_rows, edit out, at)
   }
 
   at
 }
 
-fn RowWriter.add_rows_slowly(edit self, workers: Ids, columns: [Column]) {
-  for row in 0..workers.count() {
-    @add_id(workers, row)
-    for column in columns { @add_amount(column.get(row)) }
-    @end_row()
+inline fn put_row(
+  workers: Ids,
+  number: Size,
+  groups: [Group],
+  row: Size,
+  edit out: [u8],
+  start: Size,
+) -> Size {
+  require row < tile_rows
+  proved require number < workers.keys.size
+  spec text = workers.cell(number) + [','] + joined(groups, groups.size * words_in_a_group, row)
+  proved require start + text.size + group_size <= out.size
+  claim never panics
+  claim result == start + text.size and out[..result] == (old out)[..start] + text
+
+  var at = workers.put(number, edit out, start)
+  out[at] = ','
+  at += 1
+  for done, group in groups {
+    spec so_far = workers.cell(number) + [','] + joined(groups, done * words_in_a_group, row)
+
+    invariant at == start + so_far.size <= out.size and out[..at] == (old out)[..start] + so_far
+
+    proof joined_grows(groups, done * words_in_a_group, groups.size * words_in_a_group, row)
+    proof joins_a_group(groups, done, row)
+    at = put_group(group, row, edit out, at)
   }
+
+  at
+}
+
+inline fn put_group(group: Group, row: Size, edit out: [u8], at: Size) -> Size {
+  require row < tile_rows, at + group_size <= out.size
+  spec text = group_text(group, words_in_a_group, row)
+  claim never panics
+  claim result == at + text.size <= out.size and out[..result] == (old out)[..at] + text
+
+  edit room = out[at..at + group_size]
+  var used = 0
+  for done, next in group {
+    invariant 0 <= used <= 8 * done and room[..used] == group_text(group, done, row)
+
+    words.store(edit room, used, next.text[row])
+    used += next.sizes[row]
+  }
+
+  at + used
+}
+
+fn RowWriter.add_rows_slowly(edit self, workers: Ids, columns: [Column]) {
+  proved require have_rows(columns, workers.keys.size)
+  claim never panics
+  claim @output() == (old self).output() + lines(workers, columns, workers.keys.size)
+
+  for row in 0..workers.count() {
+    invariant @output() == (old self).output() + lines(workers, columns, row)
+
+    @add_row(workers, row, columns)
+  }
+}
+
+inline fn RowWriter.add_row(edit self, workers: Ids, row: Size, columns: [Column]) {
+  proved require have_rows(columns, workers.keys.size) and row < workers.keys.size
+  claim never panics
+  claim @output() == (old self).output() + line(workers.cell(row), amounts_in(columns, row))
+
+  @add_id(workers, row)
+  for at, column in columns {
+    invariant @output()
+      == (old self).output() + workers.cell(row) + after_commas(columns, at, row) + [',']
+
+    @add_amount(column.get(row))
+  }
+
+  proof line_is(workers.cell(row), columns, row)
+  @end_row()
 }
 
 // The text of every number of four digits, and of every ending, such as ".05,".
