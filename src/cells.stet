@@ -1,9 +1,12 @@
 // Splits a piece of a CSV file into cells, and reads its amounts, with vector instructions. It only
 // says whether the piece is valid. rows.stet says what's wrong with one that isn't.
+part proofs/cells
+
 import csv
 import masks
 import ./ids { Ids }
-import ./input { Flawed }
+import ./input { Flawed, Money, amount_in }
+import ./words { byte_of }
 
 // A cell is loaded as the eight bytes that end where it does, so there's room before the first.
 pub const margin = 8
@@ -41,29 +44,72 @@ pub fn Cells.of(take piece: Piece, width: Size) -> Cells {
   by_separators(unix, start, found, width)
 }
 
+// The cell with this number.
+spec fn Cells.numbered(self, cell: Int) -> [u8] {
+  if not 0 <= cell < @bounds.size - 1 { return [] }
+  (start, end) = (@bounds[cell] + 1, @bounds[cell + 1])
+  if start <= end <= @bytes.size { @bytes[start..end] } else { [] }
+}
+
+pub spec fn Cells.cell(self, row: Int, column: Int) -> [u8] {
+  opaque
+  @numbered(row * @width + column)
+}
+
+// What `Cells.amounts` may give for a cell.
+pub spec fn is_quick_reading(amount: Int, cell: [u8]) -> Bool {
+  if cell.size == 0 { return amount == empty }
+  amount == unusual or (0 <= amount <= 99_999_99 and amount_in(cell) == amount)
+}
+
 pub fn Cells.rows(self) -> Size { (@bounds.size - 1) / @width }
 
 pub inline fn Cells.text(self, row: Size, column: Size) -> Str {
+  claim @cell(row, column).utf8() == result
+
   cell = row * @width + column
   @bytes[@bounds[cell] + 1..@bounds[cell + 1]].utf8() else panic("the piece is UTF-8")
 }
 
 // Reads a column's cells from `first_row` on, as far as they're usual.
 pub simd fn Cells.amounts(self, column: Size, first_row: Size, edit amounts: [Int]) {
+  claim every row in 0..amounts.size {
+    is_quick_reading(amounts[row], @cell(first_row + row, column))
+  }
+
   bytes = @bytes[..]
   bounds = @bounds[..]
-  var words = [u64(0); 64], sizes: [Size; 64] = [0; 64], cell = first_row * @width + column
+  var loaded = [u64(0); 64], sizes: [Size; 64] = [0; 64], cell = first_row * @width + column
   for first in 0..amounts.size by 64 {
+    invariant cell == (first_row + first) * @width + column
+    invariant every row in 0..min(first, amounts.size) {
+      is_quick_reading(amounts[row], @cell(first_row + row, column))
+    }
+
     edit part = amounts[first..].first_items(64)
     for at in 0..part.size {
+      invariant cell == (first_row + first + at) * @width + column
+      invariant every done in 0..at {
+        ends_with(loaded[done], sizes[done], @cell(first_row + first + done, column))
+      }
+
       end = bounds[cell + 1]
-      words[at] = bytes.load_le64(end - 8)
+      loaded[at] = bytes.load_le64(end - 8)
       sizes[at] = end - bounds[cell] - 1
+      proof unfold @cell(first_row + first + at, column)
+      proof loads_the_end(bytes, bounds[cell] + 1, end)
       cell += @width
     }
 
     var found = [i32(0); 64]
-    for at in 0..64 { found[at] = usual_amount(words[at], sizes[at]) }
+    for at in 0..64 { found[at] = usual_amount(loaded[at], sizes[at]) }
+    prove every at in 0..part.size {
+      is_quick_reading(found[at], @cell(first_row + first + at, column))
+    } by {
+      word_has_amount(loaded[at], sizes[at], @cell(first_row + first + at, column))
+      std_agrees(@cell(first_row + first + at, column))
+    }
+
     for at, edit amount in part { amount = found[at] }
   }
 }
@@ -76,9 +122,40 @@ pub inline fn Cells.parse_unusual(
   edit amounts: [Int],
   parse: fn(Str) -> Int?,
 ) {
+  spec before = old amounts
+  claim if succeeds {
+    every row in 0..amounts.size {
+      if before[row] == unusual {
+        @cell(first_row + row, column).utf8() is some(text) and parse(text) == amounts[row]
+      } else {
+        amounts[row] == before[row]
+      }
+    }
+  }
+
   for first in 0..amounts.size by 64 {
+    invariant every row in 0..amounts.size {
+      if row < first and before[row] == unusual {
+        @cell(first_row + row, column).utf8() is some(text) and parse(text) == amounts[row]
+      } else {
+        amounts[row] == before[row]
+      }
+    }
+
     var rows = where_unusual(amounts[first..].first_items(64))
     while rows != 0 {
+      invariant every at in 0..64 {
+        if has_bit(rows, at) { before.get(first + at) == unusual }
+      }
+
+      invariant every row in 0..amounts.size {
+        if row < first + 64 and before[row] == unusual and not has_bit(rows, row - first) {
+          @cell(first_row + row, column).utf8() is some(text) and parse(text) == amounts[row]
+        } else {
+          amounts[row] == before[row]
+        }
+      }
+
       row = first + masks.first_set_bit(rows)
       amounts[row] = parse(@text(first_row + row, column)) else fail Flawed {}
       rows = masks.clear_first_set_bit(rows)
@@ -88,17 +165,36 @@ pub inline fn Cells.parse_unusual(
 
 simd fn where_unusual(amounts: [Int]) -> u64 {
   require amounts.size <= 64
+  claim every at in 0..64 { has_bit(result, at) == (amounts.get(at) == unusual) }
 
   if amounts.size == 64 { return masks.bitmask_x64(at => amounts[at] == unusual) }
   var rows: u64 = 0
-  for at, amount in amounts { rows |= u64(Int(amount == unusual)) << at }
+  proof zero_has_no_bits()
+  for at, amount in amounts {
+    invariant every bit in 0..64 { has_bit(rows, bit) == (bit < at and amounts[bit] == unusual) }
+
+    proof set_bit_if(rows, at, amount == unusual)
+    rows |= if amount == unusual { u64(1) <<% at } else { 0 }
+  }
+
   rows
 }
 
 // Fails if an id is empty or has space around it.
 pub simd fn Cells.ids(self, column: Size, first_row: Size, rows: Size) -> Ids {
+  claim if succeeds {
+    result.keys.size == rows
+      and every row in 0..rows { result.cell(row) == @cell(first_row + row, column) }
+  }
+
   var found = Ids(capacity: rows)
   for row in first_row..first_row + rows {
+    invariant found.keys.size == row - first_row
+    invariant every done in 0..row - first_row {
+      found.cell(done) == @cell(first_row + done, column)
+    }
+
+    proof unfold @cell(row, column)
     cell = row * @width + column
     text = @bytes[@bounds[cell] + 1..]
     size = @bounds[cell + 1] - @bounds[cell] - 1
@@ -215,6 +311,15 @@ fn by_library(piece: [u8], width: Size) -> Cells {
 
 // The cell is the last `size` bytes of the word, so its last digit is the word's top byte.
 inline fn usual_amount(word: u64, whole_size: Size) -> i32 {
+  claim result
+    == if has_usual_end(word, whole_size) {
+      end_value(word, whole_size)
+    } else if whole_size == 0 {
+      empty
+    } else {
+      unusual
+    }
+
   size = u32(min(whole_size, 9))
 
   // Each digit becomes its own value, and the point and the bytes before the cell become 0.
@@ -224,7 +329,17 @@ inline fn usual_amount(word: u64, whole_size: Size) -> i32 {
 
   // Anything more than that sets the top bit of its byte.
   excess = ((front +% 0x7676_7676) | front | (back +% 0x7676_7f76) | back) & 0x8080_8080
-  amount = four_digits(front) * 1000 + four_digits((back & 0xffff_0000) | ((back & 0xff) << 8))
+  last_three = (back & 0xffff_0000) | ((back & 0xff) << 8)
+  prove (excess == 0 and 4 <= size <= 8) == has_usual_end(word, size) by bits
+  prove if has_usual_end(word, size) {
+    (every at in 0..4 { byte_of(front, at) == digit_at(word, size, at) })
+      and byte_of(last_three, 0) == 0
+      and byte_of(last_three, 1) == digit_at(word, size, 4)
+      and byte_of(last_three, 2) == digit_at(word, size, 6)
+      and byte_of(last_three, 3) == digit_at(word, size, 7)
+  } by bits
+
+  amount = four_digits(front) * 1000 + four_digits(last_three)
   other: i32 = if size == 0 { empty } else { unusual }
   if (excess == 0) & (4 <= size) & (size <= 8) { i32(amount) } else { other }
 }
@@ -232,6 +347,14 @@ inline fn usual_amount(word: u64, whole_size: Size) -> i32 {
 // The first digit is in the lowest byte. Each product adds neighbors together, and what wraps is
 // left over from that.
 inline fn four_digits(digits: u32) -> u32 {
+  claim if every at in 0..4 { byte_of(digits, at) <= 9 } {
+    result
+      == 1000 * byte_of(digits, 0)
+        + 100 * byte_of(digits, 1)
+        + 10 * byte_of(digits, 2)
+        + byte_of(digits, 3)
+  } by bits
+
   pairs = ((digits *% (10 * 256 + 1)) >> 8) & 0x00ff_00ff
   (pairs *% (100 * 65_536 + 1)) >> 16
 }

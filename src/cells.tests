@@ -1,5 +1,4 @@
 import sim
-import ./input { Money }
 
 fn split(text: [u8], width: Size) -> List<List<Text>>? {
   found = Cells.of(Piece.of(text), width) catch _ { return none }
@@ -38,7 +37,7 @@ test "rows that are nearly right are split as the CSV library splits them" (rows
   expect split(text, width) == plain_split(text, width)
 }
 
-fn amount_in(cell: [u8], before: Str) -> Int {
+fn quick_amount(cell: [u8], before: Str) -> Int {
   bytes = Piece.of(concat([before, ",", cell, "\n"])).bytes
   var amounts = [0]
   Cells { bytes, bounds: [bytes.size - cell.size - 2, bytes.size - 1], width: 1 }.amounts(
@@ -51,7 +50,7 @@ fn amount_in(cell: [u8], before: Str) -> Int {
 
 test "an amount that's written the usual way is read in place" (cents: u32, before: Text) {
   amount = Int(cents) % 10.pow(1 + Sim.below(7))
-  expect amount_in(Money.units(amount).text(), before) == amount
+  expect quick_amount(Money.units(amount).text(), before) == amount
 }
 
 test "with any one byte changed, an amount is read exactly or left for the library" {
@@ -59,7 +58,7 @@ test "with any one byte changed, an amount is read exactly or left for the libra
   at = each(0..cell.size)
   for byte in 0..256 {
     cell[at] = u8(byte)
-    amount = amount_in(cell, "99999999")
+    amount = quick_amount(cell, "99999999")
     expect amount == unusual or Money.read(cell.utf8_lossy()) == Money.units(amount)
   }
 }

@@ -1,5 +1,7 @@
 // What the readers of the firm's files share.
 import unicode
+import ./digits
+import ./money { amount_text }
 
 // Why a file was refused, in words for the person who has to mend it.
 pub data Mistake { message: Text }
@@ -20,3 +22,22 @@ pub type WrittenHours = Money where 0 <= it <= 744
 
 pub type Factor = Decimal(4)
 pub type Percent = Factor where 0 <= it <= 100  // Its units are millionths of the whole.
+
+// The hundredths that a cell has, according to std.
+pub spec fn amount_in(cell: [u8]) -> Int? {
+  opaque
+  (try Money.read(try cell.utf8())).units
+}
+
+// What one payday writes, the next one reads.
+pub proof fn reads_back(hundredths: money.Total) {
+  claim amount_in(amount_text(hundredths)) == hundredths
+
+  text = amount_text(hundredths)
+  unfold amount_in(text)
+  unfold amount_text(hundredths)
+  digits.ends_in_cents(hundredths)
+  number_reads_back(hundredths / 100, 0)
+  prove every byte in text { byte < 0x80 }
+  prove is_utf8(text)
+}
