@@ -6,6 +6,7 @@ import csv
 import masks
 import ./ids { Ids }
 import ./input { Flawed, Money, amount_in }
+import ./money
 import ./words { byte_of }
 
 // A cell is loaded as the eight bytes that end where it does, so there's room before the first.
@@ -161,6 +162,20 @@ pub inline fn Cells.parse_unusual(
       rows = masks.clear_first_set_bit(rows)
     }
   }
+}
+
+// Reads a column's cells from `first_row` on, however they're spelled. Fails unless each is `empty`
+// or an amount that a total could have.
+pub fn Cells.read_amounts(self, column: Size, first_row: Size, edit amounts: [Int]) {
+  claim if succeeds {
+    every row, amount in amounts {
+      amount == empty
+        or (0 <= amount <= money.max_total and amount_in(@cell(first_row + row, column)) == amount)
+    }
+  }
+
+  @amounts(column, first_row, edit amounts)
+  @parse_unusual(column, first_row, edit amounts, cell => Int(try input.parse_total(cell)))
 }
 
 simd fn where_unusual(amounts: [Int]) -> u64 {

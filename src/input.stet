@@ -29,6 +29,14 @@ pub spec fn amount_in(cell: [u8]) -> Int? {
   (try Money.read(try cell.utf8())).units
 }
 
+pub fn parse_total(cell: Str) -> money.Total? {
+  claim if result is some(total) { amount_in(cell.bytes) == total and total <= money.max_total }
+
+  proof unfold amount_in(cell.bytes)
+  total = try WrittenTotal.of(try Money.read(cell))
+  total.units
+}
+
 // What one payday writes, the next one reads.
 pub proof fn reads_back(hundredths: money.Total) {
   claim amount_in(amount_text(hundredths)) == hundredths

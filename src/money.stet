@@ -7,6 +7,7 @@ pub const max_multiplier = 5
 
 // Enough for the most hours, at the highest rate and multiplier.
 pub const max_cents = 37_200_000_00
+pub const max_total = 999_999_999_999_999_99  // Of those that a payday starts from.
 pub const million = 1_000_000
 
 pub type Hours = u32 where it <= max_hours  // In hundredths of an hour.

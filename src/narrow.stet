@@ -3,8 +3,18 @@ import ./places { Row }
 
 pub type Narrow = short(List<u16>) | long(List<u32>)
 
+pub spec fn Narrow.numbers(self) -> [Int] {
+  match self {
+    :short(numbers) => numbers
+    :long(numbers) => numbers
+  }
+}
+
 // This is none unless every number is from 0 to `most`.
 pub simd fn Narrow.of(numbers: [Int], most: u32) -> Narrow? {
+  claim (result is not none) == every number in numbers { 0 <= number <= most }
+  claim if result is some(narrow) { narrow.numbers() == numbers }
+
   var smallest = 0, largest = 0
   for number in numbers {
     (smallest, largest) = (min(smallest, number), max(largest, number))

@@ -14,6 +14,40 @@ pub inline fn batch_of(place: Place) -> Size { Int(place) / batch_size }
 
 pub inline fn row_of(place: Place) -> Size { Int(place) % batch_size }
 
-const all_rows: List<Row> = List.filled_by(batch_size, row => u16(row))
+// Some of a batch's `count` rows, in order.
+pub spec fn are_rows_of(rows: [Row], count: Int) -> Bool {
+  every later, row in rows {
+    row < count and every earlier in 0..later { rows[earlier] < row }
+  }
+}
 
-pub fn first_rows(count: Size) -> [Row] { all_rows[..count] }
+pub proof fn all_rows_are_in_place(rows: [Row], count: Int) {
+  require are_rows_of(rows, count), count >= 0
+  claim rows.size <= count
+  claim if rows.size == count {
+    every at, row in rows { row == at }
+  }
+
+  prove every at in 0..rows.size { rows[at] >= at }
+  prove every back in 0..rows.size { rows[rows.size - 1 - back] <= count - 1 - back }
+  prove every at in 0..rows.size {
+    rows[rows.size - 1 - (rows.size - 1 - at)] <= count - rows.size + at
+  }
+}
+
+type AllRows { rows: List<Row> }
+  claim @rows.size == batch_size and every at, row in @rows { row == at }
+
+fn AllRows.new() -> AllRows {
+  AllRows { rows: List.filled_by(batch_size, row => u16(row)) }
+}
+
+const all = AllRows()
+
+pub fn first_rows(count: Size) -> [Row] {
+  require count <= batch_size
+  claim never panics
+  claim result.size == count and every at, row in result { row == at }
+
+  all.rows[..count]
+}

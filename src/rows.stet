@@ -5,8 +5,15 @@ import ./input { Mistake }
 
 pub type Rows { reader: csv.Reader, pub readonly worker_column: Size, seen: Set<Text> = Set() }
 
+// The header's cells.
+pub spec fn Rows.names(self) -> [Text] { @reader.names }
+
 // A column that isn't known is refused, since it's likelier to be misspelled than unwanted.
 pub fn Rows.open(text: Str, known: [Text]) -> Rows {
+  claim if succeeds {
+    result.names().get(result.worker_column) is some(name) and name == columns.worker
+  }
+
   reader = csv.named_reader(text, ',') catch e { fail Mistake { message: "{e}" } }
   for name in reader.names {
     if name != columns.worker and not known.has(name) {
@@ -22,7 +29,11 @@ pub fn Rows.open(text: Str, known: [Text]) -> Rows {
 
 fn no_column(name: Str) -> Mistake { Mistake { message: "there's no \"{name}\" column" } }
 
-pub fn Rows.find_column(self, name: Str) -> Size? { @reader.names.find(name) }
+pub fn Rows.find_column(self, name: Str) -> Size? {
+  claim result == @names().find(name)
+
+  @reader.names.find(name)
+}
 
 pub fn Rows.column(self, name: Str) -> Size { @find_column(name) else fail no_column(name) }
 

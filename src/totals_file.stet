@@ -4,7 +4,7 @@ import ./columns
 import ./deductions { Account }
 import ./id_index { IdIndex, not_found }
 import ./ids { Ids }
-import ./input { Flawed, Mistake, Money, WrittenTotal }
+import ./input { Flawed, Mistake, parse_total }
 import ./money { Total }
 import ./packed { Load, Shape, Table }
 import ./places { Place, Row, batch_size, place_of }
@@ -98,18 +98,12 @@ pub fn read(
   ledger
 }
 
-// An empty cell is left negative.
-fn read_column(piece: Cells, column: Size, first: Size, edit amounts: [Int]) {
-  piece.amounts(column, first, edit amounts)
-  piece.parse_unusual(column, first, edit amounts, cell => Int(try parse_total(cell)))
-}
-
 fn likely_shape(sample: [Cells], layout: Layout) -> Shape {
   var largest: List<Total> = List.filled(layout.amounts.size, 0)
   for piece in sample {
     var amounts = List.filled(piece.rows(), 0)
     for at, found in layout.amounts {
-      read_column(piece, found else continue, 0, edit amounts)
+      piece.read_amounts(found else continue, 0, edit amounts)
       largest[at] = max(largest[at], amounts.max() else 0)
     }
   }
@@ -129,7 +123,7 @@ fn read_piece(
     edit amounts = scratch.first_items(piece.rows() - first)
     var load = Load(shape, amounts.size)
     for at, found in layout.amounts {
-      read_column(piece, found else continue, first, edit amounts)
+      piece.read_amounts(found else continue, first, edit amounts)
       if not load.add_column(shape, at, amounts) { fail Flawed {} }
     }
 
@@ -197,11 +191,6 @@ pub fn check(text: Str, deduction_names: [Text], may_be_new: MayBeNew) {
       }
     }
   }
-}
-
-fn parse_total(cell: Str) -> Total? {
-  total = try WrittenTotal.of(try Money.read(cell))
-  total.units
 }
 
 pub fn write_header(edit out: RowWriter, deduction_names: [Text]) {

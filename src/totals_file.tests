@@ -1,3 +1,5 @@
+import ./input { WrittenTotal }
+
 const names: List<Text> = ["gym"]
 const header = "worker,gross,take_home,gym,gym_owed\n"
 
