@@ -123,6 +123,10 @@ fn read_piece(
     edit amounts = scratch.first_items(piece.rows() - first)
     var load = Load(shape, amounts.size)
     for at, found in layout.amounts {
+      invariant load.rows == amounts.size and every row in 0..load.rows {
+        every later in at..shape.columns() { load.number(shape, row, later) == 0 }
+      }
+
       piece.read_amounts(found else continue, first, edit amounts)
       if not load.add_column(shape, at, amounts) { fail Flawed {} }
     }
