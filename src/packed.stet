@@ -253,6 +253,13 @@ pub spec fn Table.number(self, place: Int, column: Int) -> Int {
   aside else value_in(word_in(@words, place, @shape.words, field.word), field)
 }
 
+pub spec fn Table.row(self, place: Int) -> [Int] {
+  claim result.size == @shape.columns()
+  claim every column, number in result { number == @number(place, column) }
+
+  range_list(0, @shape.columns()).map(column => @number(place, column))
+}
+
 pub spec fn Table.is_blank(self, place: Int) -> Bool {
   not @has_row(place) and every column in 0..@shape.columns() { @number(place, column) == 0 }
 }
@@ -313,29 +320,29 @@ inline fn prefetch_row(words: [u64], place: Place, size: Size) {
   words.prefetch(Int(place) * size + size - 1)
 }
 
+// Each row is in its own place, which was free, and no other place has changed.
+pub spec fn Table.has_taken(self, was: Table, load: Load, wanted: [Place], nowhere: Place) -> Bool {
+  (every row, place in wanted {
+    if place != nowhere {
+      not was.has_row(place)
+        and @has_row(place)
+        and (every earlier in 0..row { wanted[earlier] != place })
+        and every column in 0..@shape.columns() {
+          @number(place, column) == load.number(@shape, row, column)
+        }
+    }
+  })
+    and every place: Place {
+      if place == nowhere or not wanted.has(place) { @keeps(was, place) }
+    }
+}
+
 // Puts each of the load's rows in its place, apart from those whose place is `nowhere`. Fails if a
 // place has been filled already.
 pub fn Table.put(edit self, load: Load, wanted: [Place], nowhere: Place) {
   require wanted.size == load.rows, load.has_shape(@shape)
   claim @shape == old @shape and @batches() == (old self).batches()
-  claim if succeeds {
-    every row, place in wanted {
-      if place != nowhere {
-        not (old self).has_row(place)
-          and @has_row(place)
-          and (every earlier in 0..row { wanted[earlier] != place })
-          and every column in 0..@shape.columns() {
-            @number(place, column) == load.number(@shape, row, column)
-          }
-      }
-    }
-  }
-
-  claim if succeeds {
-    every place: Place {
-      if place == nowhere or not wanted.has(place) { @keeps(old self, place) }
-    }
-  }
+  claim if succeeds { @has_taken(old self, load, wanted, nowhere) }
 
   put_words(edit @words, @shape.words, load, wanted, nowhere)
   put_outliers(edit @outliers, load.outliers, wanted, nowhere)

@@ -138,6 +138,12 @@ fn Layout.of(file: Rows, deduction_names: [Text]) -> Layout {
 }
 
 pub fn read(file: Source, deduction_names: [Text]) -> (Roster, IdIndex) {
+  claim if succeeds {
+    result.1.is_of(result.0.ids)
+      and id_index.are_distinct(result.0.ids)
+      and result.0.deductions == deduction_names.size
+  }
+
   known = known_columns(deduction_names)
   layout = file.layout(header => Layout.of(Rows.open(header, known), deduction_names))
   roster = file.fold(

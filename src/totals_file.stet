@@ -1,11 +1,13 @@
 // Reads and writes the yearly totals. What one payday writes, the next one reads.
+part proofs/totals_file
+
 import ./cells { Cells }
 import ./columns
 import ./deductions { Account }
-import ./id_index { IdIndex, not_found }
+import ./id_index { IdIndex, are_distinct, id_at, is_place, is_place_of, not_found }
 import ./ids { Ids }
-import ./input { Flawed, Mistake, parse_total }
-import ./money { Total }
+import ./input { Flawed, Mistake, amount_in, parse_total }
+import ./money { Total, max_total }
 import ./packed { Load, Shape, Table }
 import ./places { Place, Row, batch_size, place_of }
 import ./row_writer { Column, RowWriter }
@@ -29,6 +31,9 @@ fn from_columns(take amounts: List<List<Total>>) -> Totals {
   Totals { gross: amounts[0].take(), take_home: amounts[1].take(), accounts }
 }
 
+// What the file says of one worker, in the order of `amount_names`.
+pub spec data Record { id: List<u8>, amounts: List<Int> }
+
 // What may be missing from the file, and so start at zero. Nothing may unless the user says so,
 // since starting at zero by mistake would let a deduction pass its ceiling.
 pub data MayBeNew { workers: Bool = false, deductions: Bool = false }
@@ -37,29 +42,129 @@ pub data MayBeNew { workers: Bool = false, deductions: Bool = false }
 data Layout { width: Size, worker: Size, amounts: List<Size?> }
 
 fn Layout.of(file: Rows, deduction_names: [Text], may_be_new: MayBeNew) -> Layout {
+  claim if succeeds {
+    result.worker == file.worker_column
+      and result.amounts.size == 2 + 2 * deduction_names.size
+      and result.amounts[0] == file.names().find(columns.gross)
+      and result.amounts[1] == file.names().find(columns.take_home)
+      and every at, name in deduction_names {
+        result.amounts[2 + 2 * at] == file.names().find(name)
+          and result.amounts[3 + 2 * at] == file.names().find(columns.owed(name))
+      }
+  }
+
+  claim if succeeds and not may_be_new.deductions {
+    every column in result.amounts { column is not none }
+  }
+
   var amounts: List<Size?> = [file.column(columns.gross), file.column(columns.take_home)]
-  for name in deduction_names {
-    pair = [name, columns.owed(name)]
-    is_new = may_be_new.deductions and pair.all(column => file.find_column(column) is none)
-    for column in pair {
-      amounts.push(if is_new { none } else { file.column(column) })
+  for count, name in deduction_names {
+    invariant amounts.size == 2 + 2 * count
+    invariant amounts[0] == file.names().find(columns.gross)
+      and amounts[1] == file.names().find(columns.take_home)
+    invariant every at in 0..count {
+      amounts[2 + 2 * at] == file.names().find(deduction_names[at])
+        and amounts[3 + 2 * at] == file.names().find(columns.owed(deduction_names[at]))
+    }
+
+    owed = columns.owed(name)
+    if may_be_new.deductions and file.find_column(name) is none and file.find_column(owed) is none {
+      amounts.append([none, none])
+    } else {
+      amounts.append([file.column(name), file.column(owed)])
     }
   }
 
   Layout { width: file.width(), worker: file.worker_column, amounts }
 }
 
+// A column that isn't in the file has zeros.
+spec fn record_in(piece: Cells, layout: Layout, row: Int) -> Record {
+  Record {
+    id: piece.cell(row, layout.worker),
+    amounts: layout.amounts.map(column => amount_under(piece, column, row)),
+  }
+}
+
+spec fn amount_under(piece: Cells, column: Size?, row: Int) -> Int {
+  if column is some(at) { amount_in(piece.cell(row, at)) else -1 } else { 0 }
+}
+
 // `paid` has each worker's totals at the place that they have on the roster. `unpaid` has those
-// that are just carried forward, in the file's order.
+// that are just carried forward, in the file's order. `records` are the rows that have been added.
 pub type Ledger {
   paid: Table,
   unpaid: Table,
   pub readonly unpaid_ids: List<Ids> = [],
   pub readonly new_workers: Size,
+  pub readonly records: ProofOnly<List<Record>> = proof_only([]),
+}
+
+pub spec fn Ledger.columns(self) -> Int { @paid.shape.columns() }
+
+pub spec fn Ledger.paid_amounts(self, place: Int) -> [Int] { @paid.row(place) }
+
+pub spec fn Ledger.unpaid_amounts(self, place: Int) -> [Int] { @unpaid.row(place) }
+
+pub spec fn is_on(roster: [Ids], id: [u8]) -> Bool { not is_place_of(id, not_found, roster) }
+
+// A worker who's paid has the amounts of their own record. Only one who has none starts at zero.
+pub spec fn Ledger.has_the_paid(self, roster: [Ids]) -> Bool {
+  every place: Place {
+    if is_place(roster, place) {
+      (every record in @records {
+        if record.id == id_at(roster, place) { @paid_amounts(place) == record.amounts }
+      })
+        and (@is_listed(id_at(roster, place))
+          or every amount in @paid_amounts(place) { amount == 0 })
+    }
+  }
+}
+
+pub spec fn Ledger.is_listed(self, id: [u8]) -> Bool {
+  any record in @records { record.id == id }
+}
+
+// Every other record is carried forward, once and in order.
+pub spec fn Ledger.has_the_unpaid(self, roster: [Ids]) -> Bool {
+  carried = @records.filter(record => not is_on(roster, record.id))
+  has_first_places(@unpaid_ids, carried.size) and every place, record in carried {
+    id_at(@unpaid_ids, place) == record.id and @unpaid_amounts(place) == record.amounts
+  }
+}
+
+// Every batch but the last is full.
+pub spec fn has_first_places(batches: [Ids], count: Int) -> Bool {
+  count >= 0
+    and batches.size == count.ceil_div(batch_size)
+    and every at, batch in batches { batch.keys.size == min(count - at * batch_size, batch_size) }
+}
+
+// The tables have room for everyone, and no total is above the limit.
+pub spec fn Ledger.is_usable(self, batches: Int) -> Bool {
+  @unpaid.shape == @paid.shape
+    and @paid.batches() == batches
+    and @unpaid.batches() == @unpaid_ids.size
+    and (every batch in @unpaid_ids { batch.keys.size <= batch_size })
+    and batches * batch_size <= not_found
+    and @unpaid_ids.size * batch_size <= not_found
+    and is_within_limits(@paid)
+    and is_within_limits(@unpaid)
+}
+
+spec fn is_within_limits(stored: Table) -> Bool {
+  every place: Place {
+    every column in 0..stored.shape.columns() { stored.number(place, column) <= max_total }
+  }
 }
 
 // Some of the file's rows, and each one's place on the roster.
-data Listed { workers: Ids, on_roster: List<Place>, amounts: Load }
+data Listed {
+  workers: Ids,
+  on_roster: List<Place>,
+  amounts: Load,
+  records: ProofOnly<List<Record>>,
+}
 
 // The cells of this many rows stay in the fastest cache while each of their columns is read.
 const rows_at_once = 64
@@ -72,24 +177,27 @@ pub fn read(
   index: IdIndex,
   may_be_new: MayBeNew,
 ) -> Ledger {
+  proved require index.is_of(roster) and is_roster(roster)
+  claim if succeeds {
+    result.is_usable(roster.size)
+      and result.columns() == 2 + 2 * deduction_names.size
+      and result.has_the_paid(roster)
+      and result.has_the_unpaid(roster)
+      and are_distinct(result.unpaid_ids)
+  }
+
+  // Nobody starts at zero unless the user allows it.
+  claim if succeeds and not may_be_new.workers {
+    every place: Place {
+      if is_place(roster, place) { result.is_listed(id_at(roster, place)) }
+    }
+  }
+
   known = amount_names(deduction_names)
   layout = file.layout(header => Layout.of(Rows.open(header, known), deduction_names, may_be_new))
   shape = likely_shape(file.sample(layout.width), layout)
-  empty = Ledger {
-    paid: Table(shape, roster.size),
-    unpaid: Table(shape, 0),
-    new_workers: roster.sum(batch => Int(batch.count())),
-  }
-
-  ledger = file.fold(
-    layout.width,
-    empty,
-    piece => read_piece(piece, layout, shape, roster, index),
-    (edit all, take more) => {
-      for batch in more { all.add(batch) }
-    },
-  )
-
+  ledger = read_rows(file, layout, shape, roster, index)
+  proof is_all_right(ledger, shape, roster)
   _ = IdIndex.of(ledger.unpaid_ids)  // This fails if one of them is listed twice.
   if not may_be_new.workers and ledger.first_new_worker(roster) is some(id) {
     fail Mistake { message: "there's no row for \"{id}\". If they're new, pass --new-workers" }
@@ -98,7 +206,42 @@ pub fn read(
   ledger
 }
 
+pub spec fn is_roster(roster: [Ids]) -> Bool {
+  are_distinct(roster) and every batch in roster { batch.keys.size <= batch_size }
+}
+
+fn read_rows(file: Source, layout: Layout, shape: Shape, roster: [Ids], index: IdIndex) -> Ledger {
+  proved require shape.columns() == layout.amounts.size
+    and index.is_of(roster)
+    and is_roster(roster)
+  claim if succeeds { is_right(result, shape, roster) }
+
+  for_proofs: ProofOnly<List<Ids>> = proof_only(roster)
+  file.fold(
+    layout.width,
+    Ledger(shape, roster),
+    piece => read_piece(piece, layout, shape, roster, index),
+    (edit all, take more) => all.add_all(more, for_proofs),
+  )
+}
+
+fn Ledger.new(shape: Shape, roster: [Ids]) -> Ledger {
+  proved require is_roster(roster)
+  claim is_right(result, shape, roster)
+
+  empty = Ledger {
+    paid: Table(shape, roster.size),
+    unpaid: Table(shape, 0),
+    new_workers: roster.sum(batch => Int(batch.count())),
+  }
+
+  proof starts_right(empty, shape, roster)
+  empty
+}
+
 fn likely_shape(sample: [Cells], layout: Layout) -> Shape {
+  claim if succeeds { result.columns() == layout.amounts.size }
+
   var largest: List<Total> = List.filled(layout.amounts.size, 0)
   for piece in sample {
     var amounts = List.filled(piece.rows(), 0)
@@ -118,53 +261,184 @@ fn read_piece(
   roster: [Ids],
   index: IdIndex,
 ) -> List<Listed> {
-  var listed = List<Listed>(), scratch = [0; rows_at_once]
-  for first in 0..piece.rows() by rows_at_once {
-    edit amounts = scratch.first_items(piece.rows() - first)
-    var load = Load(shape, amounts.size)
-    for at, found in layout.amounts {
-      invariant load.rows == amounts.size and every row in 0..load.rows {
-        every later in at..shape.columns() { load.number(shape, row, later) == 0 }
-      }
+  proved require shape.columns() == layout.amounts.size and index.is_of(roster)
+  claim if succeeds {
+    every rows in result { rows.is_sound(shape, roster) }
+  }
 
-      piece.read_amounts(found else continue, first, edit amounts)
-      if not load.add_column(shape, at, amounts) { fail Flawed {} }
+  // Every row is listed, once and in order.
+  claim if succeeds {
+    records_of(result).size == piece.rows()
+      and every row, record in records_of(result) { record == record_in(piece, layout, row) }
+  }
+
+  var listed = List<Listed>(), scratch = [0; rows_at_once]
+  for group in 0..piece.rows().ceil_div(rows_at_once) {
+    invariant every rows in listed { rows.is_sound(shape, roster) }
+    invariant records_of(listed).size == min(group * rows_at_once, piece.rows())
+    invariant every row, record in records_of(listed) { record == record_in(piece, layout, row) }
+
+    first = group * rows_at_once
+    count = min(rows_at_once, piece.rows() - first)
+    amounts = read_load(piece, layout, shape, first, edit scratch[..count])
+    workers = piece.ids(layout.worker, first, count)
+    on_roster = index.find(roster, workers)
+    rows = Listed {
+      workers,
+      on_roster,
+      amounts,
+      records: proof_only(records_in(piece, layout, first, count)),
     }
 
-    workers = piece.ids(layout.worker, first, amounts.size)
-    on_roster = index.find(roster, workers)
-    listed.push(Listed { workers, on_roster, amounts: load })
+    prove rows.is_sound(shape, roster) by { unfold rows.is_sound(shape, roster) }
+    prove records_of(listed + [rows]) == records_of(listed) + rows.records
+    listed.push(rows)
   }
 
   listed
 }
 
-fn Ledger.add(edit self, rows: Listed) {
-  @paid.put(rows.amounts, rows.on_roster, not_found)
-  var carried = List.filled(rows.on_roster.size, not_found)
-  for row, place in rows.on_roster {
-    if place == not_found {
-      carried[row] = @add_unpaid(rows.workers, row)
-    } else {
-      @new_workers -= 1
+spec fn records_of(listed: [Listed]) -> [Record] {
+  last = listed.last() else return []
+  records_of(listed[..listed.size - 1]) + last.records
+}
+
+spec fn records_in(piece: Cells, layout: Layout, first: Int, count: Int) -> [Record] {
+  claim result.size == max(count, 0)
+  claim every row, record in result { record == record_in(piece, layout, first + row) }
+
+  range_list(0, count).map(row => record_in(piece, layout, first + row))
+}
+
+// Reads as many rows as `scratch` has room for.
+inline fn read_load(
+  piece: Cells,
+  layout: Layout,
+  shape: Shape,
+  first: Size,
+  edit scratch: [Int],
+) -> Load {
+  proved require shape.columns() == layout.amounts.size
+  claim if succeeds {
+    result.rows == scratch.size and every row in 0..result.rows {
+      every at, column in layout.amounts {
+        result.number(shape, row, at) == amount_under(piece, column, first + row) <= max_total
+      }
     }
   }
 
-  @unpaid.put(rows.amounts, carried, not_found)
-}
+  var load = Load(shape, scratch.size)
+  for next, found in layout.amounts {
+    invariant load.rows == scratch.size and every row in 0..load.rows {
+      every at, column in layout.amounts {
+        load.number(shape, row, at)
+            == if at < next { amount_under(piece, column, first + row) } else { 0 }
+          and load.number(shape, row, at) <= max_total
+      }
+    }
 
-fn Ledger.add_unpaid(edit self, workers: Ids, row: Size) -> Place {
-  if @unpaid_ids.is_empty() or @unpaid_ids[@unpaid_ids.size - 1].count() == batch_size {
-    @unpaid_ids.push(Ids(capacity: batch_size))
-    @unpaid.add_batch()
+    piece.read_amounts(found else continue, first, edit scratch)
+    if not load.add_column(shape, next, scratch) { fail Flawed {} }
   }
 
-  batch = @unpaid_ids.size - 1
-  @unpaid_ids[batch].push_from(workers, row)
-  place_of(batch, @unpaid_ids[batch].count() - 1)
+  load
+}
+
+fn Ledger.add_all(edit self, more: [Listed], roster: ProofOnly<List<Ids>>) {
+  spec shape = old @paid.shape
+  spec was_right = is_right(old self, shape, roster)
+    and every rows in more { rows.is_sound(shape, roster) }
+  claim if succeeds { @records == old @records + records_of(more) }
+  claim if succeeds and was_right { is_right(self, shape, roster) }
+
+  for done, rows in more {
+    invariant @records == old @records + records_of(more[..done])
+    invariant if was_right { is_right(self, shape, roster) }
+
+    prove more[..done + 1][..done] == more[..done]
+    @add(rows, roster)
+  }
+}
+
+fn Ledger.add(edit self, rows: Listed, roster: ProofOnly<List<Ids>>) {
+  spec shape = old @paid.shape
+  spec was_right = is_right(old self, shape, roster) and rows.is_sound(shape, roster)
+  claim if succeeds { @records == old @records + rows.records }
+  claim if succeeds and was_right { is_right(self, shape, roster) }
+
+  @paid.put(rows.amounts, rows.on_roster, not_found)
+  @new_workers -= rows.on_roster.count(place => place != not_found)
+  carried = make_places(edit @unpaid_ids, edit @unpaid, rows.workers, rows.on_roster)
+  spec with_room = @unpaid
+  @unpaid.put(rows.amounts, carried, not_found)
+  @records = proof_only(@records + rows.records)
+  proof if was_right {
+    unfold is_right(old self, shape, roster)
+    prove is_in_use(old @unpaid_ids, old @unpaid) by {
+      unfold holds_the_unpaid(old @unpaid, old @unpaid_ids, carried_of(old @records, roster))
+    }
+
+    paid_stay_right(old @paid, @paid, old @records, rows, roster)
+    unpaid_stay_right(old self, self, with_room, rows, carried, roster)
+    prove carried_of(@records, roster)
+      == carried_of(old @records, roster) + carried_of(rows.records, roster)
+    unfold is_right(self, shape, roster)
+  }
+}
+
+// Adds the workers who aren't on the roster to the `unpaid`, and returns their places there.
+fn make_places(
+  edit unpaid: List<Ids>,
+  edit stored: Table,
+  workers: Ids,
+  on_roster: [Place],
+) -> List<Place> {
+  claim result.size == on_roster.size and has_grown(stored, old stored)
+  claim if is_in_use(old unpaid, old stored) {
+    is_in_use(unpaid, stored)
+      and has_placed(old unpaid, unpaid, workers, on_roster, result, on_roster.size)
+  }
+
+  var carried = List.filled(on_roster.size, not_found)
+  for row, place in on_roster {
+    invariant carried.size == on_roster.size and has_grown(stored, old stored)
+    invariant every later in row..carried.size { carried[later] == not_found }
+    invariant if is_in_use(old unpaid, old stored) {
+      is_in_use(unpaid, stored) and has_placed(old unpaid, unpaid, workers, on_roster, carried, row)
+    }
+
+    if place == not_found {
+      carried[row] = make_place(edit unpaid, edit stored, workers, row)
+    }
+  }
+
+  carried
+}
+
+fn make_place(edit unpaid: List<Ids>, edit stored: Table, workers: Ids, row: Size) -> Place {
+  claim has_grown(stored, old stored) and row < workers.keys.size
+  claim if is_in_use(old unpaid, old stored) {
+    is_in_use(unpaid, stored)
+      and result == count_of(old unpaid) < not_found
+      and count_of(unpaid) == result + 1
+      and id_at(unpaid, result) == workers.cell(row)
+      and every place in 0..result { id_at(unpaid, place) == id_at(old unpaid, place) }
+  }
+
+  if unpaid.is_empty() or unpaid[unpaid.size - 1].count() == batch_size {
+    if (unpaid.size + 1) * batch_size > not_found { panic("workers are numbered in 32 bits") }
+    unpaid.push(Ids(capacity: batch_size))
+    stored.add_batch()
+  }
+
+  batch = unpaid.size - 1
+  unpaid[batch].push_from(workers, row)
+  place_of(batch, unpaid[batch].count() - 1)
 }
 
 fn Ledger.first_new_worker(self, roster: [Ids]) -> Text? {
+  claim if result is none { @new_workers == 0 }
+
   if @new_workers == 0 { return none }
   for number, batch in roster {
     for row in 0..batch.count() {

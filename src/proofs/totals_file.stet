@@ -1,0 +1,402 @@
+// Why each row of the totals ends up with its own worker, or else is carried forward.
+part of totals_file
+
+spec fn Listed.is_sound(self, shape: Shape, roster: [Ids]) -> Bool {
+  opaque
+  @records.size == @workers.keys.size == @on_roster.size and every row, record in @records {
+    @workers.cell(row) == record.id
+      and is_place_of(record.id, @on_roster[row], roster)
+      and record.amounts.size == shape.columns()
+      and every column, amount in record.amounts {
+        @amounts.number(shape, row, column) == amount <= max_total
+      }
+  }
+}
+
+// What's true of a ledger after any number of rows.
+spec fn is_right(ledger: Ledger, shape: Shape, roster: [Ids]) -> Bool {
+  opaque
+
+  claim if result { ledger.paid.shape == shape }
+
+  is_roster(roster)
+    and ledger.paid.shape == shape
+    and ledger.unpaid.shape == shape
+    and ledger.paid.batches() == roster.size
+    and holds_the_paid(ledger.paid, ledger.records, roster)
+    and ledger.new_workers == unfilled(ledger.paid, [], roster, roster.size * batch_size)
+    and holds_the_unpaid(ledger.unpaid, ledger.unpaid_ids, carried_of(ledger.records, roster))
+}
+
+spec fn carried_of(records: [Record], roster: [Ids]) -> [Record] {
+  records.filter(record => not is_on(roster, record.id))
+}
+
+spec fn holds_the_paid(paid: Table, records: [Record], roster: [Ids]) -> Bool {
+  opaque
+  is_within_limits(paid) and every place: Place { is_in_place(paid, records, roster, place) }
+}
+
+spec fn is_in_place(paid: Table, records: [Record], roster: [Ids], place: Int) -> Bool {
+  if is_place(roster, place) {
+    id = id_at(roster, place)
+    paid.has_row(place) == (any record in records { record.id == id })
+      and (paid.has_row(place) or paid.is_blank(place))
+      and every record in records {
+        if record.id == id { paid.row(place) == record.amounts }
+      }
+  } else {
+    true
+  }
+}
+
+spec fn holds_the_unpaid(stored: Table, unpaid: [Ids], carried: [Record]) -> Bool {
+  opaque
+  is_within_limits(stored)
+    and is_in_use(unpaid, stored)
+    and count_of(unpaid) == carried.size
+    and every place, record in carried {
+      id_at(unpaid, place) == record.id and stored.row(place) == record.amounts
+    }
+}
+
+spec fn count_of(batches: [Ids]) -> Int {
+  last = batches.last() else return 0
+  (batches.size - 1) * batch_size + last.keys.size
+}
+
+spec fn is_in_use(unpaid: [Ids], stored: Table) -> Bool {
+  has_first_places(unpaid, count_of(unpaid))
+    and stored.batches() == unpaid.size
+    and unpaid.size * batch_size <= not_found
+}
+
+spec fn has_grown(now: Table, was: Table) -> Bool {
+  now.shape == was.shape and every place: Place { now.keeps(was, place) }
+}
+
+// Of the first `count` rows, those whose workers aren't on the roster.
+spec fn rows_not_found(on_roster: [Place], count: Int) -> [Int] {
+  claim every row in result {
+    0 <= row < min(count, on_roster.size) and on_roster[row] == not_found
+  }
+
+  if not 0 < count <= on_roster.size { return [] }
+  rows_not_found(on_roster, count - 1)
+    + if on_roster[count - 1] == not_found { [count - 1] } else { [] }
+}
+
+spec fn has_placed(
+  was: [Ids],
+  now: [Ids],
+  workers: Ids,
+  on_roster: [Place],
+  carried: [Place],
+  count: Int,
+) -> Bool {
+  (start, rows) = (count_of(was), rows_not_found(on_roster, count))
+  has_first_places(was, start)
+    and has_first_places(now, start + rows.size)
+    and count_of(now) == start + rows.size
+    and carried.size == on_roster.size
+    and (every place in 0..start { id_at(now, place) == id_at(was, place) })
+    and (every place in carried { place >= start })
+    and every at, row in rows {
+      row < workers.keys.size
+        and carried[row] == start + at
+        and id_at(now, start + at) == workers.cell(row)
+    }
+}
+
+// How many of the roster's places before `end` have no row, and aren't `filled` either.
+spec fn unfilled(paid: Table, filled: [Place], roster: [Ids], end: Int) -> Int {
+  claim result >= 0
+
+  if end <= 0 { return 0 }
+  is_free = is_place(roster, end - 1)
+    and not paid.has_row(end - 1)
+    and every place in filled { place != end - 1 }
+  unfilled(paid, filled, roster, end - 1) + Int(is_free)
+}
+
+proof fn all_are_unfilled(paid: Table, roster: [Ids], batches: Int) {
+  require 0 <= batches <= roster.size, roster.size * batch_size <= not_found
+  require every batch in roster { batch.keys.size <= batch_size }
+  require every place: Place { not paid.has_row(place) }
+  claim unfilled(paid, [], roster, batches * batch_size)
+    == roster[..batches].sum(batch => batch.keys.size)
+
+  if batches > 0 {
+    all_are_unfilled(paid, roster, batches - 1)
+    start = (batches - 1) * batch_size
+    prove every rows in 0..=batch_size {
+      unfilled(paid, [], roster, start + rows)
+        == unfilled(paid, [], roster, start) + min(rows, roster[batches - 1].keys.size)
+    }
+  }
+}
+
+proof fn none_is_unfilled(paid: Table, roster: [Ids], end: Int) {
+  require unfilled(paid, [], roster, end) == 0
+  claim every place in 0..end {
+    if is_place(roster, place) { paid.has_row(place) }
+  }
+
+  if end > 0 { none_is_unfilled(paid, roster, end - 1) }
+}
+
+proof fn fills_one(paid: Table, filled: [Place], next: Place, roster: [Ids], end: Int) {
+  spec is_free = is_place(roster, next) and not paid.has_row(next) and not filled.has(next)
+  claim unfilled(paid, filled + [next], roster, end)
+    == unfilled(paid, filled, roster, end) - Int(is_free and next < end)
+
+  decreases max(end, 0)
+
+  if end > 0 { fills_one(paid, filled, next, roster, end - 1) }
+}
+
+proof fn fills_all(paid: Table, wanted: [Place], roster: [Ids], count: Int) {
+  spec end = roster.size * batch_size
+
+  require 0 <= count <= wanted.size, end <= not_found
+  require every row, place in wanted {
+    place == not_found
+      or (is_place(roster, place)
+        and not paid.has_row(place)
+        and every earlier in 0..row { wanted[earlier] != place })
+  }
+
+  claim unfilled(paid, wanted[..count], roster, end)
+    == unfilled(paid, [], roster, end) - wanted[..count].count(place => place != not_found)
+
+  if count > 0 {
+    fills_all(paid, wanted, roster, count - 1)
+    fills_one(paid, wanted[..count - 1], wanted[count - 1], roster, end)
+    prove wanted[..count] == wanted[..count - 1] + [wanted[count - 1]]
+  }
+}
+
+proof fn has_filled(was: Table, now: Table, wanted: [Place], roster: [Ids], end: Int) {
+  require end <= not_found
+  require every place: Place {
+    place == not_found or now.has_row(place) == (was.has_row(place) or wanted.has(place))
+  }
+
+  claim unfilled(now, [], roster, end) == unfilled(was, wanted, roster, end)
+  decreases max(end, 0)
+
+  if end > 0 {
+    has_filled(was, now, wanted, roster, end - 1)
+    prove now.has_row(u32(end - 1)) == (was.has_row(u32(end - 1)) or wanted.has(u32(end - 1)))
+  }
+}
+
+proof fn starts_right(ledger: Ledger, shape: Shape, roster: [Ids]) {
+  require is_roster(roster), ledger.records == [], ledger.unpaid_ids.size == 0
+  require ledger.paid.shape == shape, ledger.paid.batches() == roster.size
+  require ledger.unpaid.shape == shape, ledger.unpaid.batches() == 0
+  require every place: Place {
+    ledger.paid.is_blank(place) and ledger.unpaid.is_blank(place)
+  }
+
+  require ledger.new_workers == roster.sum(batch => batch.keys.size)
+  claim is_right(ledger, shape, roster)
+
+  unfold are_distinct(roster)
+  all_are_unfilled(ledger.paid, roster, roster.size)
+  prove holds_the_paid(ledger.paid, [], roster) by {
+    unfold holds_the_paid(ledger.paid, [], roster)
+  }
+
+  prove holds_the_unpaid(ledger.unpaid, ledger.unpaid_ids, []) by {
+    unfold holds_the_unpaid(ledger.unpaid, ledger.unpaid_ids, [])
+  }
+
+  unfold is_right(ledger, shape, roster)
+}
+
+// With no id on the roster twice, a record's place is the only one that has its id.
+proof fn has_one_place(id: [u8], found: Place, roster: [Ids], place: Place) {
+  require are_distinct(roster), is_place_of(id, found, roster), is_place(roster, place)
+  claim (id_at(roster, place) == id) == (found == place) and place != not_found
+
+  unfold are_distinct(roster)
+  unfold is_place_of(id, found, roster)
+}
+
+proof fn stays_within_limits(was: Table, now: Table, rows: Listed, wanted: [Place], roster: [Ids]) {
+  require rows.is_sound(was.shape, roster),
+    now.shape == was.shape,
+    wanted.size == rows.on_roster.size
+  require is_within_limits(was), now.has_taken(was, rows.amounts, wanted, not_found)
+  claim is_within_limits(now)
+
+  unfold rows.is_sound(was.shape, roster)
+  prove every row in 0..wanted.size {
+    every column in 0..was.shape.columns() {
+      rows.amounts.number(was.shape, row, column) <= max_total
+    }
+  } by {
+    prove rows.amounts.number(was.shape, row, column) == rows.records[row].amounts[column]
+  }
+}
+
+proof fn stays_in_place(
+  was: Table,
+  now: Table,
+  records: [Record],
+  rows: Listed,
+  roster: [Ids],
+  place: Place,
+) {
+  require are_distinct(roster), rows.is_sound(was.shape, roster), now.shape == was.shape
+  require is_in_place(was, records, roster, place),
+    now.has_taken(was, rows.amounts, rows.on_roster, not_found)
+  claim is_in_place(now, records + rows.records, roster, place)
+
+  if is_place(roster, place) {
+    unfold rows.is_sound(was.shape, roster)
+    unfold are_distinct(roster)
+    id = id_at(roster, place)
+    prove every row, record in rows.records {
+      (record.id == id) == (rows.on_roster[row] == place)
+    } by {
+      has_one_place(record.id, rows.on_roster[row], roster, place)
+    }
+
+    if rows.on_roster.find(place) is some(found) {
+      prove rows.records[found].id == id and (records + rows.records)[records.size + found].id == id
+      prove every record in records { record.id != id }
+      prove every record in rows.records {
+        if record.id == id { now.row(place) == record.amounts }
+      }
+    } else {
+      prove now.keeps(was, place)
+      prove now.row(place) == was.row(place)
+      prove every record in rows.records { record.id != id }
+    }
+  }
+}
+
+proof fn carries(rows: Listed, shape: Shape, roster: [Ids], count: Int) {
+  require rows.is_sound(shape, roster),
+    0 <= count <= rows.records.size,
+    rows.records.size == rows.on_roster.size
+
+  spec carried = carried_of(rows.records[..count], roster)
+  claim carried.size == rows_not_found(rows.on_roster, count).size
+  claim every at, row in rows_not_found(rows.on_roster, count) { carried[at] == rows.records[row] }
+
+  if count > 0 {
+    carries(rows, shape, roster, count - 1)
+    (last, place) = (rows.records[count - 1], rows.on_roster[count - 1])
+    prove is_on(roster, last.id) == (place != not_found) by {
+      unfold rows.is_sound(shape, roster)
+      unfold is_place_of(last.id, place, roster)
+      unfold is_place_of(last.id, not_found, roster)
+    }
+
+    prove carried
+      == carried_of(rows.records[..count - 1], roster)
+        + if place == not_found { [last] } else { [] }
+  }
+}
+
+proof fn unpaid_stay_right(
+  was: Ledger,
+  now: Ledger,
+  with_room: Table,
+  rows: Listed,
+  carried: [Place],
+  roster: [Ids],
+) {
+  spec shape = was.unpaid.shape
+  spec earlier = carried_of(was.records, roster)
+
+  require rows.is_sound(shape, roster), holds_the_unpaid(was.unpaid, was.unpaid_ids, earlier)
+  require has_grown(with_room, was.unpaid),
+    now.unpaid.shape == shape,
+    is_in_use(now.unpaid_ids, now.unpaid)
+  require has_placed(
+    was.unpaid_ids, now.unpaid_ids, rows.workers, rows.on_roster, carried, rows.on_roster.size,
+  )
+  require now.unpaid.has_taken(with_room, rows.amounts, carried, not_found)
+
+  claim holds_the_unpaid(now.unpaid, now.unpaid_ids, earlier + carried_of(rows.records, roster))
+
+  more = carried_of(rows.records, roster)
+  unfold rows.is_sound(shape, roster)
+  unfold holds_the_unpaid(was.unpaid, was.unpaid_ids, earlier)
+  carries(rows, shape, roster, rows.records.size)
+  prove rows.records[..rows.records.size] == rows.records
+  stays_within_limits(with_room, now.unpaid, rows, carried, roster)
+  prove every place in 0..earlier.size { now.unpaid.row(place) == was.unpaid.row(place) } by {
+    prove now.unpaid.keeps(with_room, u32(place)) and with_room.keeps(was.unpaid, u32(place))
+  }
+
+  prove every at, record in more {
+    id_at(now.unpaid_ids, earlier.size + at) == record.id
+      and now.unpaid.row(earlier.size + at) == record.amounts
+  } by {
+    row = rows_not_found(rows.on_roster, rows.on_roster.size)[at]
+    prove record == rows.records[row] and carried[row] == earlier.size + at
+    prove carried[row] != not_found
+  }
+
+  prove every place, record in earlier + more {
+    id_at(now.unpaid_ids, place) == record.id and now.unpaid.row(place) == record.amounts
+  } by {
+    if place >= earlier.size { prove record == more[place - earlier.size] }
+  }
+
+  unfold holds_the_unpaid(now.unpaid, now.unpaid_ids, earlier + more)
+}
+
+proof fn paid_stay_right(was: Table, now: Table, records: [Record], rows: Listed, roster: [Ids]) {
+  spec end = roster.size * batch_size
+
+  require are_distinct(roster), rows.is_sound(was.shape, roster), now.shape == was.shape
+  require holds_the_paid(was, records, roster),
+    now.has_taken(was, rows.amounts, rows.on_roster, not_found)
+
+  claim holds_the_paid(now, records + rows.records, roster)
+  claim unfilled(now, [], roster, end)
+    == unfilled(was, [], roster, end) - rows.on_roster.count(place => place != not_found)
+
+  unfold holds_the_paid(was, records, roster)
+  prove end <= not_found by { unfold are_distinct(roster) }
+  prove every row, place in rows.on_roster { place == not_found or is_place(roster, place) } by {
+    unfold rows.is_sound(was.shape, roster)
+    unfold is_place_of(rows.records[row].id, place, roster)
+  }
+
+  stays_within_limits(was, now, rows, rows.on_roster, roster)
+  prove every place: Place { is_in_place(now, records + rows.records, roster, place) } by {
+    stays_in_place(was, now, records, rows, roster, place)
+  }
+
+  unfold holds_the_paid(now, records + rows.records, roster)
+  fills_all(was, rows.on_roster, roster, rows.on_roster.size)
+  prove rows.on_roster[..rows.on_roster.size] == rows.on_roster
+  has_filled(was, now, rows.on_roster, roster, end)
+}
+
+proof fn is_all_right(ledger: Ledger, shape: Shape, roster: [Ids]) {
+  require is_right(ledger, shape, roster)
+  claim ledger.is_usable(roster.size)
+    and ledger.has_the_paid(roster)
+    and ledger.has_the_unpaid(roster)
+  claim if ledger.new_workers == 0 {
+    every place: Place {
+      if is_place(roster, place) { ledger.is_listed(id_at(roster, place)) }
+    }
+  }
+
+  unfold is_right(ledger, shape, roster)
+  unfold are_distinct(roster)
+  unfold holds_the_paid(ledger.paid, ledger.records, roster)
+  unfold holds_the_unpaid(ledger.unpaid, ledger.unpaid_ids, carried_of(ledger.records, roster))
+  if ledger.new_workers == 0 {
+    none_is_unfilled(ledger.paid, roster, roster.size * batch_size)
+  }
+}
