@@ -1,5 +1,5 @@
 // Takes one deduction from every worker, as far as its ceiling and their protected pay allow.
-import ./money { Cents, Total }
+import ./money { Cents, Total, max_total }
 
 // Where each worker stands with one deduction: what they've paid this year, and what was postponed.
 pub data Account { paid: List<Total>, owed: List<Total> } where owed.size == paid.size
@@ -30,6 +30,8 @@ pub simd fn deduct(
   edit left: [Cents],
 ) -> Line {
   require charges.size == left.size, account.paid.size >= left.size
+  proved require every owed in account.owed { owed <= max_total }
+  claim never panics
   claim result.taken.size == left.size
   claim every i in 0..left.size {
     result.taken[i] == min(

@@ -162,6 +162,7 @@ fn Ids.push_long(edit self, text: [u8]) {
 
 pub inline fn Ids.push_from(edit self, other: Ids, row: Size) {
   require row < other.keys.size
+  claim never panics
   claim has_pushed(self, old self, other.cell(row))
 
   key = other.keys[row]

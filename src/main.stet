@@ -27,12 +27,12 @@ Options is cli.Cli { out as "--out FOLDER" }
 
 type Failure = refused(Text) | read_failed(Text) | write_failed(Text)
 
-fn load<T: Owned>(file: cli.File, parse: fn(take Text) -> T fails Mistake) -> T {
+inline fn load<T: Owned>(file: cli.File, parse: fn(take Text) -> T fails Mistake) -> T {
   text = io.read_text(file.path()) catch e { fail Failure.read_failed("{e}") }
   parse(text) catch e { fail Failure.refused("{file.path().text()}: {e.message}") }
 }
 
-fn load_csv<T: Owned>(
+inline fn load_csv<T: Owned>(
   file: cli.File,
   piece_size: PieceSize,
   read: fn(Source) -> T fails Flawed | Mistake,
@@ -42,7 +42,9 @@ fn load_csv<T: Owned>(
     else load(file, text => source.read_text(text, piece_size, read, check))
 }
 
-fn load_workforce(options: Options, names: [Text], piece_size: PieceSize) -> Workforce {
+fn load_workforce(options: Options, piece_size: PieceSize) -> Workforce {
+  firm = load(options.rules, text => rules_file.read(text))
+  names = firm.deductions.map(deduction => deduction.name)
   (roster, index) = load_csv(
     options.timesheet,
     piece_size,
@@ -62,7 +64,7 @@ fn load_workforce(options: Options, names: [Text], piece_size: PieceSize) -> Wor
     text => totals_file.check(text, names, may_be_new),
   )
 
-  Workforce { roster, ledger, is_new_year: options.new_year }
+  Workforce(firm, roster, ledger, options.new_year)
 }
 
 // Finding workers in a large workforce is quicker in huge pages, but a small one would waste them.
@@ -73,10 +75,9 @@ fn run(options: Options, piece_size: PieceSize) {
   totals_size = (io.stat(options.totals.path()) catch _ { none })?.size else 0
   if totals_size >= huge_totals_size { cores.use_huge_pages() }
 
-  firm = load(options.rules, text => rules_file.read(text))
-  workers = load_workforce(options, firm.deductions.map(deduction => deduction.name), piece_size)
+  workers = load_workforce(options, piece_size)
   folder = options.out.path()
-  summary = saving.save(folder, firm, workers) catch e {
+  summary = saving.save(folder, workers) catch e {
     fail Failure.write_failed("{folder.text()}: {e}")
   }
 

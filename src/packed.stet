@@ -424,12 +424,11 @@ pub fn Table.is_filled(self, place: Place) -> Bool {
 
 // Each column's numbers in these rows of a batch. The rows rise.
 pub simd fn Table.columns(self, batch: Size, rows: [Row]) -> List<List<Total>> {
-  spec are_in_order = batch < @batches() and are_rows_of(rows, batch_size)
+  proved require batch < @batches() and are_rows_of(rows, batch_size)
+  claim never panics
   claim result.size == @shape.columns() and every numbers in result { numbers.size == rows.size }
-  claim if are_in_order {
-    every column, numbers in result {
-      every at, row in rows { numbers[at] == @number(batch * batch_size + row, column) }
-    }
+  claim every column, numbers in result {
+    every at, row in rows { numbers[at] == @number(batch * batch_size + row, column) }
   }
 
   size = @shape.words
@@ -441,12 +440,10 @@ pub simd fn Table.columns(self, batch: Size, rows: [Row]) -> List<List<Total>> {
     found.push(unpack(planes[field.word], field.shift, field.largest))
   }
 
-  prove if are_in_order {
-    every column, field in @shape.fields {
-      every at, row in rows {
-        found[column][at]
-          == value_in(word_in(@words, batch * batch_size + row, size, field.word), field)
-      }
+  prove every column, field in @shape.fields {
+    every at, row in rows {
+      found[column][at]
+        == value_in(word_in(@words, batch * batch_size + row, size, field.word), field)
     }
   }
 
@@ -455,23 +452,20 @@ pub simd fn Table.columns(self, batch: Size, rows: [Row]) -> List<List<Total>> {
 }
 
 fn restore_outliers(edit found: [List<Total>], outliers: [Outlier], rows: [Row]) {
-  proved require every numbers in found { numbers.size == rows.size }
-  claim every numbers in found { numbers.size == rows.size }
-  claim if are_rows_of(rows, batch_size) {
-    every column, numbers in found {
-      every at, row in rows {
-        numbers[at] == (kept_aside(outliers, row, column) else (old found)[column][at])
-      }
+  proved require are_rows_of(rows, batch_size)
+    and every numbers in found { numbers.size == rows.size }
+  proved require every outlier in outliers { outlier.column < found.size }
+  claim never panics
+  claim every column, numbers in found {
+    numbers.size == rows.size and every at, row in rows {
+      numbers[at] == (kept_aside(outliers, row, column) else (old found)[column][at])
     }
   }
 
   for count, outlier in outliers {
-    invariant every numbers in found { numbers.size == rows.size }
-    invariant if are_rows_of(rows, batch_size) {
-      every column, numbers in found {
-        every at, row in rows {
-          numbers[at] == (kept_aside(outliers[..count], row, column) else (old found)[column][at])
-        }
+    invariant every column, numbers in found {
+      numbers.size == rows.size and every at, row in rows {
+        numbers[at] == (kept_aside(outliers[..count], row, column) else (old found)[column][at])
       }
     }
 

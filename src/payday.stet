@@ -57,6 +57,9 @@ spec fn is_cut(deduction: Deduction, account: Account, line: Line, row: Int) -> 
 
 pub fn calculate(firm: Rules, sheet: Timesheet, so_far: Totals) -> Slips {
   require are_aligned(firm, sheet, so_far)
+  proved require so_far.are_within_limits()
+  claim never panics
+  claim terminates
   claim result.take_home.size == sheet.hours.size and result.lines.size == firm.deductions.size
   claim earnings.are_right(result.earnings, sheet.hours, sheet.rates, firm.overtime)
   claim every at in 0..result.lines.size {
@@ -134,6 +137,9 @@ pub fn calculate(firm: Rules, sheet: Timesheet, so_far: Totals) -> Slips {
 
 fn totals_after(so_far: Totals, slips: Slips) -> Totals {
   require slips.lines.size == so_far.accounts.size, slips.take_home.size <= so_far.gross.size
+  proved require so_far.are_within_limits()
+  claim never panics
+  claim terminates
   claim has_added(result.gross, so_far.gross, slips.earnings.gross)
   claim has_added(result.take_home, so_far.take_home, slips.take_home)
   claim result.accounts.size == so_far.accounts.size
@@ -155,6 +161,9 @@ pub data Outcome { slips: Slips, year_to_date: Totals }
 
 pub fn run(firm: Rules, sheet: Timesheet, so_far: Totals) -> Outcome {
   require are_aligned(firm, sheet, so_far)
+  proved require so_far.are_within_limits()
+  claim never panics
+  claim terminates
   claim result.slips == calculate(firm, sheet, so_far)
   claim result.year_to_date == totals_after(so_far, result.slips)
 

@@ -21,6 +21,19 @@ pub spec fn are_rows_of(rows: [Row], count: Int) -> Bool {
   }
 }
 
+pub fn check_rows(rows: [Row], count: Size) -> Bool {
+  claim never panics
+  claim result == are_rows_of(rows, count)
+
+  for at, row in rows {
+    invariant are_rows_of(rows[..at], count)
+
+    if row >= count or (at > 0 and rows[at - 1] >= row) { return false }
+  }
+
+  true
+}
+
 pub proof fn all_rows_are_in_place(rows: [Row], count: Int) {
   require are_rows_of(rows, count), count >= 0
   claim rows.size <= count

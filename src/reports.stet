@@ -58,7 +58,8 @@ pub fn postponed_parts(tallies: [Tally]) -> List<Part> {
 }
 
 // Returns a tally for each batch of slips.
-pub fn write(edit out: RowWriter, part: Part, firm: Rules, workers: Workforce) -> List<Tally> {
+pub fn write(edit out: RowWriter, part: Part, workers: Workforce) -> List<Tally> {
+  firm = workers.firm
   names = firm.deductions.map(deduction => deduction.name)
   var tallies = List<Tally>()
   match part {
@@ -93,6 +94,8 @@ pub fn write(edit out: RowWriter, part: Part, firm: Rules, workers: Workforce) -
 }
 
 fn add_totals(edit out: RowWriter, firm: Rules, batch: Batch) {
+  proved require batch.can_be_paid(firm)
+
   totals_file.write(edit out, batch.ids, payday.run(firm, batch.sheet, batch.so_far).year_to_date)
 }
 

@@ -7,7 +7,6 @@ import queue { Queue }
 import system
 import ./reports { Part, Tally }
 import ./row_writer { RowWriter }
-import ./rules { Rules }
 import ./workforce { Workforce }
 
 // The writing core can't keep up with more than a few others.
@@ -27,51 +26,49 @@ fn waiting(take request: queue.Request<Job>) -> queue.Response<Job> { Waiting.ha
 fn prepared(take request: queue.Request<Job>) -> queue.Response<Job> { Prepared.handle(request) }
 
 // The folder appears whole or not at all, and never replaces one that's there. Returns the summary.
-pub fn save(folder: Path, firm: Rules, workers: Workforce) -> Text {
+pub fn save(folder: Path, workers: Workforce) -> Text {
   // A small workforce has three parts of totals, and isn't worth a thread.
   helpers = (reports.totals_parts(workers).size - 3).clamp(0, min(cores.count() - 1, most_helpers))
   with Helpers = cores.Crew<Int>.new(),
       Waiting = Queue<Job>.new(most_parts_ahead),
       Prepared = Queue<Job>.new(most_parts_ahead) {
-    if helpers == 0 { return write_folder(folder, firm, workers, 1) }
+    if helpers == 0 { return write_folder(folder, workers, 1) }
     cores.with_threads(
       Helpers,
       () => {
         // If a thread is refused, the writing core does its share.
         for helper in 0..helpers { _ = Helpers.start(helper) }
-        summary = write_folder(folder, firm, workers, (helpers + 1) * parts_ahead_per_core)
+        summary = write_folder(folder, workers, (helpers + 1) * parts_ahead_per_core)
         queue.close(waiting)
         summary
       },
       _ => {
-        while queue.pop(waiting) is :ok(job) {
-          _ = queue.put(prepared, prepare(job, firm, workers))
-        }
+        while queue.pop(waiting) is :ok(job) { _ = queue.put(prepared, prepare(job, workers)) }
       },
     )
   }
 }
 
-fn prepare(take job: Job, firm: Rules, workers: Workforce) -> Job {
+fn prepare(take job: Job, workers: Workforce) -> Job {
   job.out.clear()
-  job.tallies = reports.write(edit job.out, job.part, firm, workers)
+  job.tallies = reports.write(edit job.out, job.part, workers)
   job
 }
 
-fn write_folder(folder: Path, firm: Rules, workers: Workforce, ahead: Int) -> Text {
+fn write_folder(folder: Path, workers: Workforce, ahead: Int) -> Text {
   options = system.TreeOptions { max_total_bytes: Size.largest() }
   var tallies = List<Tally>()
   file_trees.save_tree_with(folder, options, (edit tree) => {
     tree.add_file("slips.csv", add => {
-      tallies = write_parts(reports.slips_parts(workers), firm, workers, ahead, add)
+      tallies = write_parts(reports.slips_parts(workers), workers, ahead, add)
     })
 
     tree.add_file("totals.csv", add => {
-      _ = write_parts(reports.totals_parts(workers), firm, workers, ahead, add)
+      _ = write_parts(reports.totals_parts(workers), workers, ahead, add)
     })
 
     tree.add_file("postponed.csv", add => {
-      _ = write_parts(reports.postponed_parts(tallies), firm, workers, ahead, add)
+      _ = write_parts(reports.postponed_parts(tallies), workers, ahead, add)
     })
   })
 
@@ -81,7 +78,6 @@ fn write_folder(folder: Path, firm: Rules, workers: Workforce, ahead: Int) -> Te
 // Passes the parts' bytes to `add` in order, with up to `ahead` of them under way.
 fn write_parts(
   parts: [Part],
-  firm: Rules,
   workers: Workforce,
   ahead: Int,
   add: fn([u8]) fails error.Error,
@@ -90,7 +86,7 @@ fn write_parts(
   var arrived = Map<Size, Job>(), tallies = List<Tally>()
   for number in 0..parts.size {
     while not arrived.has(number) {
-      job = next_prepared(firm, workers)
+      job = next_prepared(workers)
       arrived[job.number] = job
     }
 
@@ -110,9 +106,9 @@ fn hand_out(take job: Job) {
 }
 
 // Rather than wait for a helper, this prepares a part itself.
-fn next_prepared(firm: Rules, workers: Workforce) -> Job {
+fn next_prepared(workers: Workforce) -> Job {
   if queue.try_pop(prepared) is :ok(job) { return job }
-  if queue.try_pop(waiting) is :ok(job) { return prepare(job, firm, workers) }
+  if queue.try_pop(waiting) is :ok(job) { return prepare(job, workers) }
   :ok(job) = queue.pop(prepared) else fail error.other("the payday was interrupted")
   job
 }

@@ -25,7 +25,7 @@ pub type Source { header: List<u8>, contents: Contents }
 // Reads a large file without ever holding all of it. This is none for a small file or a pipe, and
 // after any trouble at all, so that the caller reads the text whole and reports what's wrong. That
 // includes a piece that ends at a line break inside quotes, whose last quote then isn't closed.
-pub fn read_large_file<T: Owned>(
+pub inline fn read_large_file<T: Owned>(
   path: Path,
   piece_size: PieceSize,
   read: fn(Source) -> T fails Flawed | Mistake,
@@ -43,7 +43,7 @@ pub fn read_large_file<T: Owned>(
   }
 }
 
-pub fn read_text<T: Owned>(
+pub inline fn read_text<T: Owned>(
   take text: Text,
   piece_size: PieceSize,
   read: fn(Source) -> T fails Flawed | Mistake,

@@ -314,21 +314,18 @@ pub spec fn has_entry(sheet: Timesheet, row: Int, entry: Entry) -> Bool {
 
 // These rows of one batch.
 pub simd fn Roster.timesheet(self, batch: Size, wanted: [Row]) -> Timesheet {
+  proved require batch < @ids.size and are_rows_of(wanted, @ids[batch].keys.size)
+  claim never panics
   claim result.hours.size == wanted.size and result.choices.size == @deductions
-  claim if batch < @ids.size and are_rows_of(wanted, @ids[batch].keys.size) {
-    every at, row in wanted { has_entry(result, at, @entry(batch, row)) }
-  }
+  claim every at, row in wanted { has_entry(result, at, @entry(batch, row)) }
 
   numbers = @numbers[batch]
-  spec are_in_order = are_rows_of(wanted, @ids[batch].keys.size)
-  proof if are_in_order { places.all_rows_are_in_place(wanted, @ids[batch].keys.size) }
+  proof places.all_rows_are_in_place(wanted, @ids[batch].keys.size)
   var choices = List<List<PackedChoice>>()
   for count, column in numbers.choices {
     invariant choices.size == count and every done, codes in choices {
       codes.size == wanted.size
-        and if are_in_order {
-          every at, row in wanted { codes[at] == code_in(numbers.choices[done], row) }
-        }
+        and every at, row in wanted { codes[at] == code_in(numbers.choices[done], row) }
     }
 
     choices.push(match column {

@@ -1,10 +1,52 @@
 // Each worker's totals for the year so far.
 import ./deductions { Account, Line }
-import ./money { Cents, Total }
+import ./money { Cents, Total, max_total }
 
 // Each list of amounts has a row for each worker, and there's an account for each deduction.
 pub data Totals { gross: List<Total>, take_home: List<Total>, accounts: List<Account> }
   where take_home.size == gross.size, every account in accounts { account.paid.size == gross.size }
+
+// A worker's amounts in the file's order: gross, take-home, and each deduction's paid and owed.
+pub spec fn Totals.amounts(self, row: Int) -> [Int] {
+  opaque
+
+  require 0 <= row < @gross.size
+  claim result.size == 2 + 2 * @accounts.size
+  claim result[0] == @gross[row] and result[1] == @take_home[row]
+  claim every at, account in @accounts {
+    result[2 + 2 * at] == account.paid[row] and result[3 + 2 * at] == account.owed[row]
+  }
+
+  range_list(0, 2 + 2 * @accounts.size).map(column => @column(column)[row])
+}
+
+pub spec fn Totals.column(self, column: Int) -> [Int] {
+  require 0 <= column < 2 + 2 * @accounts.size
+  claim result.size == @gross.size
+
+  if column < 2 {
+    return if column == 0 { @gross } else { @take_home }
+  }
+
+  account = @accounts[column / 2 - 1]
+  if column % 2 == 0 { account.paid } else { account.owed }
+}
+
+pub proof fn amounts_are_in_columns(year: Totals, row: Int) {
+  require 0 <= row < year.gross.size
+  claim every column, amount in year.amounts(row) { amount == year.column(column)[row] }
+
+  unfold year.amounts(row)
+}
+
+// None is too large to be read from a file.
+pub spec fn Totals.are_within_limits(self) -> Bool {
+  every row in 0..@gross.size {
+    @gross[row] <= max_total and @take_home[row] <= max_total and every account in @accounts {
+      account.paid[row] <= max_total and account.owed[row] <= max_total
+    }
+  }
+}
 
 // Today's amounts have been added to the first rows, and the other rows are as they were.
 pub spec fn has_added(after: [Total], before: [Total], today: [Cents]) -> Bool {
@@ -22,6 +64,8 @@ pub spec fn has_posted(after: Account, before: Account, line: Line) -> Bool {
 
 pub simd fn plus(before: [Total], today: [Cents]) -> List<Total> {
   require today.size <= before.size
+  proved require every total in before { total <= max_total }
+  claim never panics
   claim has_added(result, before, today)
 
   var after = copy before
@@ -31,6 +75,8 @@ pub simd fn plus(before: [Total], today: [Cents]) -> List<Total> {
 
 pub fn post(account: Account, line: Line) -> Account {
   require line.taken.size <= account.paid.size
+  proved require every paid in account.paid { paid <= max_total }
+  claim never panics
   claim has_posted(result, account, line)
 
   Account {
@@ -41,6 +87,7 @@ pub fn post(account: Account, line: Line) -> Account {
 
 // Every yearly total goes back to zero, but what's owed is still owed.
 pub fn Totals.for_new_year(self) -> Totals {
+  claim never panics
   claim result.gross.size == @gross.size and result.accounts.size == @accounts.size
   claim every row in 0..@gross.size { result.gross[row] == 0 and result.take_home[row] == 0 }
   claim every at, account in result.accounts {

@@ -9,7 +9,7 @@ import ./ids { Ids }
 import ./input { Flawed, Mistake, amount_in, parse_total }
 import ./money { Total, max_total }
 import ./packed { Load, Shape, Table }
-import ./places { Place, Row, batch_size, place_of }
+import ./places { Place, Row, are_rows_of, batch_size, place_of }
 import ./row_writer { Column, RowWriter }
 import ./rows { Rows }
 import ./source { Source }
@@ -23,9 +23,27 @@ fn amount_names(deduction_names: [Text]) -> List<Text> {
 }
 
 fn from_columns(take amounts: List<List<Total>>) -> Totals {
+  proved require amounts.size >= 2 and amounts.size % 2 == 0
+  proved require every column in amounts { column.size == amounts[0].size }
+  claim never panics
+  claim 2 + 2 * result.accounts.size == amounts.size
+  claim result.gross == amounts[0] and result.take_home == amounts[1]
+  claim every at, account in result.accounts {
+    account.paid == amounts[2 + 2 * at] and account.owed == amounts[3 + 2 * at]
+  }
+
   var accounts = List<Account>()
-  for at in 2..amounts.size by 2 {
-    accounts.push(Account { paid: amounts[at].take(), owed: amounts[at + 1].take() })
+  for at in 1..amounts.size / 2 {
+    invariant amounts.size == (old amounts).size and accounts.size == at - 1
+    invariant every column in 0..amounts.size {
+      2 <= column < 2 * at or amounts[column] == (old amounts)[column]
+    }
+
+    invariant every done, account in accounts {
+      account.paid == (old amounts)[2 + 2 * done] and account.owed == (old amounts)[3 + 2 * done]
+    }
+
+    accounts.push(Account { paid: amounts[2 * at].take(), owed: amounts[2 * at + 1].take() })
   }
 
   Totals { gross: amounts[0].take(), take_home: amounts[1].take(), accounts }
@@ -102,6 +120,8 @@ pub type Ledger {
 
 pub spec fn Ledger.columns(self) -> Int { @paid.shape.columns() }
 
+pub spec fn Ledger.paid_batches(self) -> Int { @paid.batches() }
+
 pub spec fn Ledger.paid_amounts(self, place: Int) -> [Int] { @paid.row(place) }
 
 pub spec fn Ledger.unpaid_amounts(self, place: Int) -> [Int] { @unpaid.row(place) }
@@ -141,12 +161,13 @@ pub spec fn has_first_places(batches: [Ids], count: Int) -> Bool {
 }
 
 // The tables have room for everyone, and no total is above the limit.
-pub spec fn Ledger.is_usable(self, batches: Int) -> Bool {
+pub spec fn Ledger.is_usable(self) -> Bool {
   @unpaid.shape == @paid.shape
-    and @paid.batches() == batches
+    and @columns() >= 2
+    and @columns() % 2 == 0
     and @unpaid.batches() == @unpaid_ids.size
     and (every batch in @unpaid_ids { batch.keys.size <= batch_size })
-    and batches * batch_size <= not_found
+    and @paid_batches() * batch_size <= not_found
     and @unpaid_ids.size * batch_size <= not_found
     and is_within_limits(@paid)
     and is_within_limits(@unpaid)
@@ -179,7 +200,8 @@ pub fn read(
 ) -> Ledger {
   proved require index.is_of(roster) and is_roster(roster)
   claim if succeeds {
-    result.is_usable(roster.size)
+    result.is_usable()
+      and result.paid_batches() == roster.size
       and result.columns() == 2 + 2 * deduction_names.size
       and result.has_the_paid(roster)
       and result.has_the_unpaid(roster)
@@ -449,13 +471,61 @@ fn Ledger.first_new_worker(self, roster: [Ids]) -> Text? {
   panic("the new workers are on the roster")
 }
 
-// The totals of these rows of one of the roster's batches. The rows rise.
+// The totals of these rows of one of the roster's batches.
 pub fn Ledger.of_paid(self, batch: Size, wanted: [Row]) -> Totals {
-  from_columns(@paid.columns(batch, wanted))
+  proved require @is_usable() and batch < @paid_batches() and are_rows_of(wanted, batch_size)
+  claim never panics
+  claim result.gross.size == wanted.size
+    and 2 + 2 * result.accounts.size == @columns()
+    and result.are_within_limits()
+  claim every at, row in wanted {
+    result.amounts(at) == @paid_amounts(batch * batch_size + row)
+  }
+
+  totals_in(@paid, batch, wanted)
 }
 
 pub fn Ledger.of_unpaid(self, batch: Size) -> Totals {
-  from_columns(@unpaid.columns(batch, places.first_rows(@unpaid_ids[batch].count())))
+  proved require @is_usable() and batch < @unpaid_ids.size
+  claim never panics
+  claim result.gross.size == @unpaid_ids[batch].keys.size
+    and 2 + 2 * result.accounts.size == @columns()
+    and result.are_within_limits()
+  claim every row in 0..result.gross.size {
+    result.amounts(row) == @unpaid_amounts(batch * batch_size + row)
+  }
+
+  totals_in(@unpaid, batch, places.first_rows(@unpaid_ids[batch].count()))
+}
+
+fn totals_in(stored: Table, batch: Size, wanted: [Row]) -> Totals {
+  proved require batch < stored.batches()
+    and stored.batches() * batch_size <= not_found
+    and are_rows_of(wanted, batch_size)
+  proved require is_within_limits(stored)
+    and stored.shape.columns() >= 2
+    and stored.shape.columns() % 2 == 0
+  claim never panics
+  claim result.gross.size == wanted.size
+    and 2 + 2 * result.accounts.size == stored.shape.columns()
+    and result.are_within_limits()
+  claim every at, row in wanted { result.amounts(at) == stored.row(batch * batch_size + row) }
+
+  amounts = stored.columns(batch, wanted)
+  spec unpacked = amounts
+  prove every column, numbers in unpacked {
+    every at, row in wanted { numbers[at] <= max_total }
+  } by {
+    prove stored.number(u32(batch * batch_size + row), column) <= max_total
+  }
+
+  year = from_columns(amounts)
+  prove every column, numbers in unpacked { year.column(column) == numbers }
+  prove every at, row in wanted { year.amounts(at) == stored.row(batch * batch_size + row) } by {
+    totals.amounts_are_in_columns(year, at)
+  }
+
+  year
 }
 
 // Fails with the file's first mistake, if it has one.

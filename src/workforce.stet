@@ -1,42 +1,190 @@
-// All that was read about the workers, unpacked a batch at a time.
+// All that was read about the firm and its workers, unpacked a batch at a time.
+import ./id_index { are_distinct, id_at, is_place }
 import ./ids { Ids }
-import ./payday { Timesheet }
-import ./places { Row }
-import ./timesheet_file { Roster }
+import ./payday { Timesheet, are_aligned }
+import ./places { Row, are_rows_of, batch_size }
+import ./rules { Rules }
+import ./timesheet_file { Entry, Roster, has_entry }
 import ./totals { Totals }
-import ./totals_file { Ledger }
+import ./totals_file { Ledger, Record, is_on }
 
-pub data Workforce { roster: Roster, ledger: Ledger, is_new_year: Bool }
+pub type Workforce {
+  pub readonly firm: Rules,
+  pub readonly roster: Roster,
+  pub readonly ledger: Ledger,
+  pub readonly is_new_year: Bool,
+}
+  claim belong_together(@firm, @roster, @ledger)
+
+pub spec fn belong_together(firm: Rules, roster: Roster, ledger: Ledger) -> Bool {
+  roster.deductions == firm.deductions.size
+    and ledger.columns() == 2 + 2 * firm.deductions.size
+    and ledger.paid_batches() == roster.ids.size
+    and ledger.is_usable()
+    // Nobody is paid twice or carried forward twice, and everyone has their own totals.
+    and are_distinct(roster.ids)
+    and are_distinct(ledger.unpaid_ids)
+    and ledger.has_the_paid(roster.ids)
+    and ledger.has_the_unpaid(roster.ids)
+}
+
+pub fn Workforce.new(
+  take firm: Rules,
+  take roster: Roster,
+  take ledger: Ledger,
+  is_new_year: Bool,
+) -> Workforce {
+  proved require belong_together(firm, roster, ledger)
+  claim result.firm == firm and result.roster.entries() == roster.entries()
+  claim result.ledger.records == ledger.records and result.is_new_year == is_new_year
+
+  Workforce { firm, roster, ledger, is_new_year }
+}
+
+// Someone on the timesheet, and their totals in the order of `Totals.amounts`.
+pub spec data Worker { entry: Entry, so_far: List<Int> }
+
+// A new year keeps only what's owed.
+pub spec fn Workforce.this_year(self, listed: [Int]) -> [Int] {
+  claim result.size == listed.size
+
+  if not @is_new_year { return listed }
+  range_list(0, listed.size).map(at => if at > 1 and at % 2 == 1 { listed[at] } else { 0 })
+}
+
+// A worker has the totals that are listed under their id, or else zeros.
+pub spec fn Workforce.worker(self, entry: Entry) -> Worker {
+  opaque
+
+  claim result.entry == entry
+
+  found = @ledger.records.find_where(record => record.id == entry.id)
+  listed = if found is some(at) {
+    @ledger.records[at].amounts
+  } else {
+    range_list(0, @ledger.columns()).map(_ => 0)
+  }
+
+  Worker { entry, so_far: @this_year(listed) }
+}
+
+// The totals of those who aren't on the timesheet.
+pub spec fn Workforce.carried(self) -> [Record] {
+  @ledger.records.filter(record => not is_on(@roster.ids, record.id))
+}
+
+proof fn is_at_their_place(workers: Workforce, batch: Int, row: Int) {
+  require 0 <= batch < workers.roster.ids.size, 0 <= row < workers.roster.ids[batch].keys.size
+  claim workers.worker(workers.roster.entry(batch, row)).so_far
+    == workers.this_year(workers.ledger.paid_amounts(batch * batch_size + row))
+
+  entry = workers.roster.entry(batch, row)
+  prove row < batch_size
+  place = u32(batch * batch_size + row)
+  prove is_place(workers.roster.ids, place) and id_at(workers.roster.ids, place) == entry.id
+  unfold workers.worker(entry)
+  if workers.ledger.records.find_where(record => record.id == entry.id) is some(at) {
+    prove workers.ledger.paid_amounts(place) == workers.ledger.records[at].amounts
+  } else {
+    prove not workers.ledger.is_listed(entry.id)
+    prove workers.ledger.paid_amounts(place) == range_list(0, workers.ledger.columns()).map(_ => 0)
+  }
+}
 
 // The totals are those of the same workers. For workers who aren't paid, the timesheet is empty.
 pub data Batch { ids: Ids, sheet: Timesheet, so_far: Totals }
+
+pub spec fn Batch.can_be_paid(self, firm: Rules) -> Bool {
+  are_aligned(firm, @sheet, @so_far)
+    and @so_far.are_within_limits()
+    and @ids.keys.size == @so_far.gross.size <= batch_size
+}
+
+pub spec fn Batch.has(self, row: Int, worker: Worker) -> Bool {
+  0 <= row < min(@ids.keys.size, @so_far.gross.size)
+    and @ids.cell(row) == worker.entry.id
+    and has_entry(@sheet, row, worker.entry)
+    and @so_far.amounts(row) == worker.so_far
+}
 
 pub fn Workforce.paid_batches(self) -> Int { @roster.ids.size }
 
 pub fn Workforce.unpaid_batches(self) -> Int { @ledger.unpaid_ids.size }
 
 pub fn Workforce.paid(self, number: Size) -> Batch {
+  require number < @roster.ids.size
+  claim never panics
+  claim result.can_be_paid(@firm)
+    and result.sheet.hours.size == result.ids.keys.size == @roster.ids[number].keys.size
+  claim every row in 0..result.ids.keys.size {
+    result.has(row, @worker(@roster.entry(number, row)))
+  }
+
   @batch(number, places.first_rows(@roster.ids[number].count()), @roster.ids[number])
 }
 
-// Just these rows of a batch, which rise.
+// Just these rows of a batch.
 pub fn Workforce.some_paid(self, number: Size, rows: [Row]) -> Batch {
+  require number < @roster.ids.size, places.check_rows(rows, @roster.ids[number].count())
+  claim never panics
+  claim result.can_be_paid(@firm) and result.sheet.hours.size == result.ids.keys.size == rows.size
+  claim every at, row in rows { result.has(at, @worker(@roster.entry(number, row))) }
+
+  proof places.all_rows_are_in_place(rows, @roster.ids[number].keys.size)
   var chosen = Ids(capacity: rows.size)
-  for row in rows { chosen.push_from(@roster.ids[number], row) }
+  for count, row in rows {
+    invariant chosen.keys.size == count
+    invariant every at in 0..count { chosen.cell(at) == @roster.ids[number].cell(rows[at]) }
+
+    chosen.push_from(@roster.ids[number], row)
+  }
+
   @batch(number, rows, chosen)
 }
 
 fn Workforce.batch(self, number: Size, rows: [Row], take chosen: Ids) -> Batch {
-  so_far = @this_year(@ledger.of_paid(number, rows))
+  proved require number < @roster.ids.size and are_rows_of(rows, @roster.ids[number].keys.size)
+  proved require chosen.keys.size == rows.size
+    and every at, row in rows { chosen.cell(at) == @roster.ids[number].cell(row) }
+  claim never panics
+  claim result.can_be_paid(@firm) and result.sheet.hours.size == result.ids.keys.size == rows.size
+  claim every at, row in rows { result.has(at, @worker(@roster.entry(number, row))) } by {
+    is_at_their_place(self, number, row)
+  }
+
+  proof places.all_rows_are_in_place(rows, @roster.ids[number].keys.size)
+  so_far = @start_from(@ledger.of_paid(number, rows))
   Batch { ids: chosen, sheet: @roster.timesheet(number, rows), so_far }
 }
 
 pub fn Workforce.unpaid(self, number: Size) -> Batch {
-  so_far = @this_year(@ledger.of_unpaid(number))
+  require number < @ledger.unpaid_ids.size
+  spec first = number * batch_size
+  claim never panics
+  claim result.can_be_paid(@firm) and result.sheet.hours.size == 0
+  claim result.ids.keys.size == min(@carried().size - first, batch_size)
+  claim every row in 0..result.ids.keys.size {
+    result.ids.cell(row) == @carried()[first + row].id
+      and result.so_far.amounts(row) == @this_year(@carried()[first + row].amounts)
+  }
+
+  so_far = @start_from(@ledger.of_unpaid(number))
   sheet = Timesheet { hours: [], rates: [], choices: so_far.accounts.map(_ => []) }
   Batch { ids: @ledger.unpaid_ids[number], sheet, so_far }
 }
 
-fn Workforce.this_year(self, take listed: Totals) -> Totals {
+fn Workforce.start_from(self, take listed: Totals) -> Totals {
+  proved require listed.are_within_limits()
+  claim never panics
+  claim result.gross.size == listed.gross.size
+    and result.accounts.size == listed.accounts.size
+    and result.are_within_limits()
+  claim every row in 0..listed.gross.size {
+    result.amounts(row) == @this_year(listed.amounts(row))
+  } by {
+    totals.amounts_are_in_columns(result, row)
+    totals.amounts_are_in_columns(listed, row)
+  }
+
   if @is_new_year { listed.for_new_year() } else { listed }
 }

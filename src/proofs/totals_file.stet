@@ -382,8 +382,9 @@ proof fn paid_stay_right(was: Table, now: Table, records: [Record], rows: Listed
 }
 
 proof fn is_all_right(ledger: Ledger, shape: Shape, roster: [Ids]) {
-  require is_right(ledger, shape, roster)
-  claim ledger.is_usable(roster.size)
+  require is_right(ledger, shape, roster), shape.columns() >= 2, shape.columns() % 2 == 0
+  claim ledger.is_usable()
+    and ledger.paid_batches() == roster.size
     and ledger.has_the_paid(roster)
     and ledger.has_the_unpaid(roster)
   claim if ledger.new_workers == 0 {
