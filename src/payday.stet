@@ -29,7 +29,7 @@ pub spec fn deducted(lines: [Line], row: Int) -> Int {
 
 // A line takes what it can collect from the pay that the lines above it leave over the protected
 // amount, and postpones the rest of what's due.
-spec fn follows_the_rules(
+pub spec fn follows_the_rules(
   firm: Rules,
   sheet: Timesheet,
   so_far: Totals,
@@ -49,6 +49,21 @@ spec fn follows_the_rules(
     and taken + lines[at].postponed[row] == due(charge, deduction.ceiling, paid, owed)
 }
 
+pub spec fn are_slips_of(slips: Slips, firm: Rules, sheet: Timesheet, so_far: Totals) -> Bool {
+  are_aligned(firm, sheet, so_far)
+    and slips.take_home.size == sheet.hours.size
+    and slips.lines.size == firm.deductions.size
+    and earnings.are_right(slips.earnings, sheet.hours, sheet.rates, firm.overtime)
+    and (every at in 0..slips.lines.size {
+      every row in 0..sheet.hours.size {
+        follows_the_rules(firm, sheet, so_far, slips.earnings.gross, slips.lines, at, row)
+      }
+    })
+    and every row in 0..sheet.hours.size {
+      slips.take_home[row] == slips.earnings.gross[row] - deducted(slips.lines, row)
+    }
+}
+
 // Some of the deduction was postponed, and not because it had reached its ceiling.
 spec fn is_cut(deduction: Deduction, account: Account, line: Line, row: Int) -> Bool {
   line.postponed[row] > 0
@@ -60,13 +75,7 @@ pub fn calculate(firm: Rules, sheet: Timesheet, so_far: Totals) -> Slips {
   proved require so_far.are_within_limits()
   claim never panics
   claim terminates
-  claim result.take_home.size == sheet.hours.size and result.lines.size == firm.deductions.size
-  claim earnings.are_right(result.earnings, sheet.hours, sheet.rates, firm.overtime)
-  claim every at in 0..result.lines.size {
-    every row in 0..sheet.hours.size {
-      follows_the_rules(firm, sheet, so_far, result.earnings.gross, result.lines, at, row)
-    }
-  }
+  claim are_slips_of(result, firm, sheet, so_far)
 
   // Every slip adds up.
   claim every row in 0..sheet.hours.size {
@@ -135,17 +144,22 @@ pub fn calculate(firm: Rules, sheet: Timesheet, so_far: Totals) -> Slips {
   Slips { earnings: earned, lines, take_home: left }
 }
 
+// The totals have moved by just what's on the slips.
+pub spec fn has_moved(after: Totals, so_far: Totals, slips: Slips) -> Bool {
+  has_added(after.gross, so_far.gross, slips.earnings.gross)
+    and has_added(after.take_home, so_far.take_home, slips.take_home)
+    and after.accounts.size == so_far.accounts.size == slips.lines.size
+    and every at in 0..slips.lines.size {
+      has_posted(after.accounts[at], so_far.accounts[at], slips.lines[at])
+    }
+}
+
 fn totals_after(so_far: Totals, slips: Slips) -> Totals {
   require slips.lines.size == so_far.accounts.size, slips.take_home.size <= so_far.gross.size
   proved require so_far.are_within_limits()
   claim never panics
   claim terminates
-  claim has_added(result.gross, so_far.gross, slips.earnings.gross)
-  claim has_added(result.take_home, so_far.take_home, slips.take_home)
-  claim result.accounts.size == so_far.accounts.size
-  claim every at in 0..slips.lines.size {
-    has_posted(result.accounts[at], so_far.accounts[at], slips.lines[at])
-  }
+  claim has_moved(result, so_far, slips)
 
   Totals {
     gross: totals.plus(so_far.gross, slips.earnings.gross),
@@ -165,7 +179,8 @@ pub fn run(firm: Rules, sheet: Timesheet, so_far: Totals) -> Outcome {
   claim never panics
   claim terminates
   claim result.slips == calculate(firm, sheet, so_far)
-  claim result.year_to_date == totals_after(so_far, result.slips)
+  claim are_slips_of(result.slips, firm, sheet, so_far)
+  claim has_moved(result.year_to_date, so_far, result.slips)
 
   // No yearly total rises above its ceiling.
   claim every at in 0..firm.deductions.size {

@@ -2,6 +2,7 @@
 //
 // The files have to be written one after another. Working a batch's slips out again for each file
 // is quicker than keeping them all, and takes no memory.
+import ./clerk
 import ./columns
 import ./ids { Ids }
 import ./input { Money }

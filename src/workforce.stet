@@ -44,6 +44,13 @@ pub fn Workforce.new(
 // Someone on the timesheet, and their totals in the order of `Totals.amounts`.
 pub spec data Worker { entry: Entry, so_far: List<Int> }
 
+pub spec fn Worker.is_valid(self, firm: Rules) -> Bool {
+  @entry.hours >= 0
+    and @entry.rate >= 0
+    and @so_far.size == 2 + 2 * firm.deductions.size
+    and every total in @so_far { total >= 0 }
+}
+
 // A new year keeps only what's owed.
 pub spec fn Workforce.this_year(self, listed: [Int]) -> [Int] {
   claim result.size == listed.size

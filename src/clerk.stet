@@ -1,0 +1,312 @@
+// One worker's lines in the three files, as a clerk would work them out. It's only for proofs.
+//
+// reports.stet proves that each file has these lines, however the workers are batched. So the rules
+// at the end of this module hold of what's written, and the files agree with each other.
+import ./bands { weighed }
+import ./charges { Choice, chosen_charge, standard_charge }
+import ./deductions { collectable, due }
+import ./earnings { plain_time }
+import ./money { nearest_cent }
+import ./payday { Slips, deducted }
+import ./rules { Rules }
+import ./totals { Totals }
+import ./workforce { Batch, Worker }
+
+pub spec fn base_pay(worker: Worker) -> Int {
+  nearest_cent(worker.entry.hours * plain_time * worker.entry.rate)
+}
+
+pub spec fn premium(firm: Rules, worker: Worker) -> Int {
+  nearest_cent(weighed(firm.overtime, worker.entry.hours) * worker.entry.rate)
+}
+
+pub spec fn gross(firm: Rules, worker: Worker) -> Int {
+  opaque
+  base_pay(worker) + premium(firm, worker)
+}
+
+// From here on, `at` is a deduction's position in the rules.
+pub spec fn paid(worker: Worker, at: Int) -> Int { worker.so_far.get(2 + 2 * at) else 0 }
+
+pub spec fn owed(worker: Worker, at: Int) -> Int { worker.so_far.get(3 + 2 * at) else 0 }
+
+spec fn choice(worker: Worker, at: Int) -> Choice {
+  code = worker.entry.choices.get(at) else 0
+  if 0 <= code <= charges.last_code { charges.unpack(u32(code)) } else { :standard }
+}
+
+pub spec fn charge(firm: Rules, worker: Worker, at: Int) -> Int {
+  opaque
+  deduction = firm.deductions.get(at) else return 0
+  pay = gross(firm, worker)
+  chosen_charge(choice(worker, at), standard_charge(deduction.formula, pay), pay)
+}
+
+// What this deduction takes from the pay that's `left`.
+spec fn taken_from(left: Int, firm: Rules, worker: Worker, at: Int) -> Int {
+  deduction = firm.deductions.get(at) else return 0
+  wanted =
+    collectable(charge(firm, worker, at), deduction.ceiling, paid(worker, at), owed(worker, at))
+  min(wanted, max(left - firm.protected_pay, 0))
+}
+
+spec fn left_after(firm: Rules, worker: Worker, count: Int) -> Int {
+  if count <= 0 { return gross(firm, worker) }
+  left = left_after(firm, worker, count - 1)
+  left - taken_from(left, firm, worker, count - 1)
+}
+
+pub spec fn taken(firm: Rules, worker: Worker, at: Int) -> Int {
+  opaque
+  taken_from(left_after(firm, worker, at), firm, worker, at)
+}
+
+pub spec fn postponed(firm: Rules, worker: Worker, at: Int) -> Int {
+  opaque
+  deduction = firm.deductions.get(at) else return 0
+  due(charge(firm, worker, at), deduction.ceiling, paid(worker, at), owed(worker, at))
+    - taken(firm, worker, at)
+}
+
+pub spec fn take_home(firm: Rules, worker: Worker) -> Int {
+  opaque
+  left_after(firm, worker, firm.deductions.size)
+}
+
+// The amounts on the worker's line of slips.csv.
+pub spec fn slip(firm: Rules, worker: Worker) -> [Int] {
+  [
+    worker.entry.hours,
+    worker.entry.rate,
+    base_pay(worker),
+    premium(firm, worker),
+    gross(firm, worker),
+  ]
+    + range_list(0, firm.deductions.size).map(at => taken(firm, worker, at))
+    + [take_home(firm, worker)]
+}
+
+// The amounts on their line of totals.csv.
+pub spec fn new_totals(firm: Rules, worker: Worker) -> [Int] {
+  claim result.size == worker.so_far.size
+  claim every column, total in result { total == new_total(firm, worker, column) }
+
+  range_list(0, worker.so_far.size).map(column => new_total(firm, worker, column))
+}
+
+pub spec fn new_total(firm: Rules, worker: Worker, column: Int) -> Int {
+  (before, at) = (worker.so_far.get(column) else 0, column / 2 - 1)
+  if column == 0 { return before + gross(firm, worker) }
+  if column == 1 { return before + take_home(firm, worker) }
+  if column % 2 == 0 { before + taken(firm, worker, at) } else { postponed(firm, worker, at) }
+}
+
+// The amounts on a line of postponed.csv. There's one only if something is postponed.
+pub spec fn postponement(firm: Rules, worker: Worker, at: Int) -> [Int] {
+  [
+    taken(firm, worker, at) + postponed(firm, worker, at),
+    taken(firm, worker, at),
+    postponed(firm, worker, at),
+  ]
+}
+
+// A row of the vector calculation has what the clerk works out.
+pub spec fn agrees_with(slips: Slips, row: Int, firm: Rules, worker: Worker) -> Bool {
+  0 <= row < slips.take_home.size
+    and slips.earnings.base_pay[row] == base_pay(worker)
+    and slips.earnings.overtime_premium[row] == premium(firm, worker)
+    and slips.earnings.gross[row] == gross(firm, worker)
+    and slips.take_home[row] == take_home(firm, worker)
+    and slips.lines.size == firm.deductions.size
+    and every at, line in slips.lines {
+      line.taken[row] == taken(firm, worker, at)
+        and line.postponed[row] == postponed(firm, worker, at)
+    }
+}
+
+// So a worker's slip doesn't depend on who else is in their batch.
+pub proof fn agrees(firm: Rules, batch: Batch, slips: Slips, row: Int, worker: Worker) {
+  require batch.can_be_paid(firm), batch.has(row, worker)
+  require payday.are_slips_of(slips, firm, batch.sheet, batch.so_far)
+  claim agrees_with(slips, row, firm, worker)
+
+  pay = slips.earnings.gross[row]
+  prove pay == gross(firm, worker) by { unfold gross(firm, worker) }
+  takes_the_same(firm, batch, slips, row, worker, firm.deductions.size)
+  prove slips.lines[..slips.lines.size] == slips.lines
+  unfold take_home(firm, worker)
+}
+
+proof fn takes_the_same(
+  firm: Rules,
+  batch: Batch,
+  slips: Slips,
+  row: Int,
+  worker: Worker,
+  count: Int,
+) {
+  require batch.can_be_paid(firm), batch.has(row, worker), 0 <= count <= firm.deductions.size
+  require payday.are_slips_of(slips, firm, batch.sheet, batch.so_far)
+  require slips.earnings.gross[row] == gross(firm, worker)
+  claim left_after(firm, worker, count) == gross(firm, worker) - deducted(slips.lines[..count], row)
+  claim every at in 0..count {
+    slips.lines[at].taken[row] == taken(firm, worker, at)
+      and slips.lines[at].postponed[row] == postponed(firm, worker, at)
+  }
+
+  if count > 0 {
+    at = count - 1
+    takes_the_same(firm, batch, slips, row, worker, at)
+    prove payday.follows_the_rules(
+      firm, batch.sheet, batch.so_far, slips.earnings.gross, slips.lines, at, row,
+    )
+    prove paid(worker, at) == batch.so_far.accounts[at].paid[row]
+      and owed(worker, at) == batch.so_far.accounts[at].owed[row]
+    prove choice(worker, at) == charges.unpack(batch.sheet.choices[at][row])
+    unfold charge(firm, worker, at)
+    unfold taken(firm, worker, at)
+    unfold postponed(firm, worker, at)
+    prove slips.lines[at].taken[row] == taken(firm, worker, at)
+    prove deducted(slips.lines[..count], row)
+      == deducted(slips.lines[..at], row) + slips.lines[at].taken[row]
+  }
+}
+
+// The same goes for their new totals.
+pub proof fn totals_agree(
+  firm: Rules,
+  batch: Batch,
+  slips: Slips,
+  after: Totals,
+  row: Int,
+  worker: Worker,
+) {
+  require batch.can_be_paid(firm), batch.has(row, worker), agrees_with(slips, row, firm, worker)
+  require payday.has_moved(after, batch.so_far, slips)
+  claim row < after.gross.size and after.amounts(row) == new_totals(firm, worker)
+
+  totals.amounts_are_in_columns(after, row)
+  totals.amounts_are_in_columns(batch.so_far, row)
+  prove every column in 0..worker.so_far.size {
+    after.column(column)[row] == new_total(firm, worker, column)
+  } by {
+    if column >= 2 {
+      prove totals.has_posted(
+        after.accounts[column / 2 - 1],
+        batch.so_far.accounts[column / 2 - 1],
+        slips.lines[column / 2 - 1],
+      )
+    }
+  }
+}
+
+proof fn charge_is_never_negative(firm: Rules, worker: Worker, at: Int) {
+  require worker.is_valid(firm)
+  claim gross(firm, worker) >= 0 and charge(firm, worker, at) >= 0
+
+  bands.weight_is_limited(firm.overtime, firm.overtime.size, worker.entry.hours, money.million)
+  unfold gross(firm, worker)
+  prove gross(firm, worker) >= 0
+  unfold charge(firm, worker, at)
+  if firm.deductions.get(at) is some(deduction) and deduction.formula is :banded(rates) {
+    bands.weight_is_limited(rates, rates.size, gross(firm, worker), money.million)
+  }
+}
+
+proof fn pay_only_falls(firm: Rules, worker: Worker, fewer: Int, more: Int) {
+  require worker.is_valid(firm), 0 <= fewer <= more
+  claim min(left_after(firm, worker, fewer), firm.protected_pay)
+    <= left_after(firm, worker, more)
+    <= left_after(firm, worker, fewer)
+
+  if fewer < more {
+    pay_only_falls(firm, worker, fewer, more - 1)
+    charge_is_never_negative(firm, worker, more - 1)
+  }
+}
+
+// On a slip, gross pay is base pay plus the premium, and also the deductions plus take-home pay.
+// Nothing on it is negative, and the protected amount is kept.
+pub proof fn slip_adds_up(firm: Rules, worker: Worker) {
+  require worker.is_valid(firm)
+
+  spec amounts = slip(firm, worker)
+  claim amounts[4] == amounts[2] + amounts[3] and amounts[4] == amounts[5..].sum()
+  claim every amount in amounts[4..] { amount >= 0 }
+  claim amounts[amounts.size - 1] >= min(amounts[4], firm.protected_pay)
+
+  count = firm.deductions.size
+  all_taken = range_list(0, count).map(at => taken(firm, worker, at))
+  unfold gross(firm, worker)
+  unfold take_home(firm, worker)
+  charge_is_never_negative(firm, worker, 0)
+  pay_only_falls(firm, worker, 0, count)
+  prove every at in 0..count {
+    0 <= all_taken[at] == left_after(firm, worker, at) - left_after(firm, worker, at + 1)
+  } by {
+    unfold taken(firm, worker, at)
+    charge_is_never_negative(firm, worker, at)
+  }
+
+  prove every done in 0..=count {
+    all_taken[..done].sum() == gross(firm, worker) - left_after(firm, worker, done)
+  }
+
+  prove amounts[5..] == all_taken[..count] + [take_home(firm, worker)]
+}
+
+// No total that's written has risen above its ceiling, and nothing that was owed is forgotten.
+pub proof fn keeps_to_the_ceiling(firm: Rules, worker: Worker, at: Int) {
+  require worker.is_valid(firm), 0 <= at < firm.deductions.size
+
+  spec (paid_now, owed_now) =
+    (new_totals(firm, worker)[2 + 2 * at], new_totals(firm, worker)[3 + 2 * at])
+  claim if firm.deductions[at].ceiling is some(ceiling) {
+    paid_now <= max(ceiling, paid(worker, at))
+  }
+
+  claim owed_now >= 0
+    and 0
+      <= (paid_now + owed_now) - (paid(worker, at) + owed(worker, at))
+      <= charge(firm, worker, at)
+
+  charge_is_never_negative(firm, worker, at)
+  unfold taken(firm, worker, at)
+  unfold postponed(firm, worker, at)
+}
+
+// The totals move by what's on the slip, and the postponed list has the same numbers as both.
+pub proof fn files_agree(firm: Rules, worker: Worker, at: Int) {
+  require worker.is_valid(firm), 0 <= at < firm.deductions.size
+
+  spec (on_slip, before, after) = (slip(firm, worker), worker.so_far, new_totals(firm, worker))
+  claim after[0] == before[0] + on_slip[4] and after[1] == before[1] + on_slip[on_slip.size - 1]
+  claim after[2 + 2 * at] == before[2 + 2 * at] + on_slip[5 + at]
+  claim postponement(firm, worker, at)
+    == [on_slip[5 + at] + after[3 + 2 * at], on_slip[5 + at], after[3 + 2 * at]]
+}
+
+// A deduction that's under its ceiling is postponed only if there's no pay to spare, and all that
+// it outranks got nothing.
+pub proof fn cuts_the_lowest_first(firm: Rules, worker: Worker, at: Int, other: Int) {
+  require worker.is_valid(firm), 0 <= at < firm.deductions.size, 0 <= other < firm.deductions.size
+  require postponed(firm, worker, at) > 0
+  require if firm.deductions[at].ceiling is some(ceiling) {
+    paid(worker, at) + taken(firm, worker, at) < ceiling
+  }
+
+  claim take_home(firm, worker) <= firm.protected_pay
+  claim if rules.outranks(firm.deductions[at], firm.deductions[other]) {
+    taken(firm, worker, other) == 0
+  }
+
+  charge_is_never_negative(firm, worker, at)
+  charge_is_never_negative(firm, worker, other)
+  unfold taken(firm, worker, at)
+  unfold postponed(firm, worker, at)
+  prove left_after(firm, worker, at + 1) <= firm.protected_pay
+  pay_only_falls(firm, worker, at + 1, firm.deductions.size)
+  unfold take_home(firm, worker)
+  if other > at { pay_only_falls(firm, worker, at + 1, other) }
+  unfold taken(firm, worker, other)
+}
