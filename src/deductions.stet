@@ -33,6 +33,7 @@ pub simd fn deduct(
   proved require every owed in account.owed { owed <= max_total }
   claim never panics
   claim result.taken.size == left.size
+  claim every postponed in result.postponed { postponed <= max_total + money.max_cents }
   claim every i in 0..left.size {
     result.taken[i] == min(
       collectable(charges[i], ceiling, account.paid[i], account.owed[i]),

@@ -248,6 +248,9 @@ pub spec fn Table.has_row(self, place: Int) -> Bool {
 
 pub spec fn Table.number(self, place: Int, column: Int) -> Int {
   opaque
+
+  claim result >= 0
+
   field = @shape.fields.get(column) else return 0
   aside = kept_aside(@outliers.get(place / batch_size) else [], place % batch_size, column)
   aside else value_in(word_in(@words, place, @shape.words, field.word), field)

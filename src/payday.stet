@@ -76,6 +76,9 @@ pub fn calculate(firm: Rules, sheet: Timesheet, so_far: Totals) -> Slips {
   claim never panics
   claim terminates
   claim are_slips_of(result, firm, sheet, so_far)
+  claim every line in result.lines {
+    every amount in line.postponed { amount <= money.max_total + money.max_cents }
+  }
 
   // Every slip adds up.
   claim every row in 0..sheet.hours.size {

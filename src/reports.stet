@@ -1,27 +1,55 @@
-// Writes a payday's three files a part at a time, and a summary of them.
+// Writes a payday's three files a part at a time.
 //
 // The files have to be written one after another. Working a batch's slips out again for each file
 // is quicker than keeping them all, and takes no memory.
+part proofs/reports
+
 import ./clerk
 import ./columns
-import ./ids { Ids }
-import ./input { Money }
+import ./ids { Ids, as_cell }
 import ./money { Cents }
 import ./payday { Slips }
-import ./places { Row }
-import ./row_writer { Cell, Column, RowWriter }
+import ./places { Row, are_rows_of, batch_size }
+import ./row_writer { Cell, Column, RowWriter, line }
 import ./rules { Rules }
+import ./tally { Tally }
+import ./timesheet_file
+import ./totals
 import ./totals_file
-import ./workforce { Batch, Workforce }
+import ./workforce { Batch, Worker, Workforce }
 
-// What one batch's slips come to. `owing` has the rows that have something postponed.
-pub data Tally {
-  workers: Int,
-  gross: Int,
-  take_home: Int,
-  deducted: Int,
-  postponed: Int,
-  owing: List<Row>,
+// The stretches of the files that follow their headers. totals.csv has two.
+pub spec type Section = slips | paid_totals | unpaid_totals | postponed
+
+// All that a section should have. Nothing here mentions a batch.
+pub spec fn whole(section: Section, workers: Workforce) -> [u8] {
+  opaque
+  if section is :unpaid_totals {
+    return workers.carried().flat_map(record => carried_line(workers, record))
+  }
+
+  workers.roster.entries()
+    .flat_map(entry => lines_for(section, workers.firm, workers.worker(entry)))
+}
+
+spec fn carried_line(workers: Workforce, record: totals_file.Record) -> [u8] {
+  line(record.id, workers.this_year(record.amounts))
+}
+
+spec fn lines_for(section: Section, firm: Rules, worker: Worker) -> [u8] {
+  opaque
+  match section {
+    :slips => line(worker.entry.id, clerk.slip(firm, worker))
+    :paid_totals | :unpaid_totals => line(worker.entry.id, clerk.new_totals(firm, worker))
+    :postponed =>
+      range_list(0, firm.deductions.size).flat_map(at => postponed_line(firm, worker, at))
+  }
+}
+
+spec fn postponed_line(firm: Rules, worker: Worker, at: Int) -> [u8] {
+  deduction = firm.deductions.get(at) else return []
+  if clerk.postponed(firm, worker, at) == 0 { return [] }
+  line(worker.entry.id + [','] + as_cell(deduction.name), clerk.postponement(firm, worker, at))
 }
 
 // Handing a part to another core costs a few microseconds, so each has several batches.
@@ -30,74 +58,118 @@ const batches_in_a_part = 4
 // The batches of a part start with number `first`.
 pub type Part =
   | slips_header
-  | slips(first: Int)
+  | slips(first: Size)
   | totals_header
-  | paid_totals(first: Int)
-  | unpaid_totals(first: Int)
+  | paid_totals(first: Size)
+  | unpaid_totals(first: Size)
   | postponed_header
-  | postponed(first: Int, owing: List<List<Row>>)
+  | postponed(first: Size, owing: List<List<Row>>)
 
-fn in_parts(batches: Int, part: fn(Int) -> Part) -> List<Part> {
+pub fn Part.is_for(self, workers: Workforce) -> Bool {
+  claim never panics
+  claim result == fits(self, workers)
+
+  :postponed(first, owing) = self else return true
+  if first + owing.size > workers.paid_batches() { return false }
+  for at, rows in owing {
+    if not places.check_rows(rows, workers.roster.ids[first + at].count()) { return false }
+  }
+
+  true
+}
+
+inline fn in_parts(batches: Size, part: fn(Size) -> Part) -> List<Part> {
   List.filled_by(batches.ceil_div(batches_in_a_part), at => part(at * batches_in_a_part))
 }
 
+// Each file's parts are its header, and then some that come to all of its lines.
 pub fn slips_parts(workers: Workforce) -> List<Part> {
-  [Part.slips_header] + in_parts(workers.paid_batches(), first => :slips(first))
+  claim never panics
+  claim result.first() == :slips_header
+    and text_of_all(result[1..], workers) == whole(:slips, workers)
+
+  parts = in_parts(workers.paid_batches(), first => :slips(first))
+  proof come_to_the_whole(parts, :slips, workers)
+  [Part.slips_header] + parts
 }
 
 pub fn totals_parts(workers: Workforce) -> List<Part> {
-  [Part.totals_header]
-    + in_parts(workers.paid_batches(), first => :paid_totals(first))
-    + in_parts(workers.unpaid_batches(), first => :unpaid_totals(first))
+  claim never panics
+  claim result.first() == :totals_header
+    and text_of_all(result[1..], workers)
+      == whole(:paid_totals, workers) + whole(:unpaid_totals, workers)
+
+  paid = in_parts(workers.paid_batches(), first => :paid_totals(first))
+  unpaid = in_parts(workers.unpaid_batches(), first => :unpaid_totals(first))
+  proof come_to_the_whole(paid, :paid_totals, workers)
+  proof come_to_the_whole(unpaid, :unpaid_totals, workers)
+  prove text_of_all(paid + unpaid, workers)
+    == text_of_all(paid, workers) + text_of_all(unpaid, workers)
+  [Part.totals_header] + (paid + unpaid)
 }
 
-// `tallies` are those of the slips.
-pub fn postponed_parts(tallies: [Tally]) -> List<Part> {
-  [Part.postponed_header] + in_parts(tallies.size, first => {
-    :postponed(first, tallies[first..].first_items(batches_in_a_part).map(batch => batch.owing))
-  })
+// `counted` has what `write` returned for each part of the slips.
+pub fn postponed_parts(workers: Workforce, counted: [Tally]) -> List<Part> {
+  require counted.size == workers.paid_batches()
+  claim never panics
+  claim result.first() == :postponed_header
+  claim if are_tallies(counted, workers, 0) {
+    text_of_all(result[1..], workers) == whole(:postponed, workers)
+      and every part in result { fits(part, workers) }
+  }
+
+  parts = in_parts(counted.size, first => postponed_part(counted, first))
+  proof if are_tallies(counted, workers, 0) {
+    prove every at, part in parts {
+      fits(part, workers)
+        and text_of(part, workers) == stretch(:postponed, workers, at * batches_in_a_part)
+    } by {
+      has_all_who_owe(part, counted, workers, at * batches_in_a_part)
+    }
+
+    come_to_the_whole(parts, :postponed, workers)
+  }
+
+  [Part.postponed_header] + parts
+}
+
+fn postponed_part(counted: [Tally], first: Size) -> Part {
+  require first <= counted.size
+  claim never panics
+  claim is_part_from(result, counted, first)
+
+  :postponed(first, counted[first..].first_items(batches_in_a_part).map(batch => batch.owing))
 }
 
 // Returns a tally for each batch of slips.
 pub fn write(edit out: RowWriter, part: Part, workers: Workforce) -> List<Tally> {
-  firm = workers.firm
-  names = firm.deductions.map(deduction => deduction.name)
-  var tallies = List<Tally>()
-  match part {
-    :slips_header => out.add_header(slip_columns(names))
-    :slips(first) => for number in first..min(first + batches_in_a_part, workers.paid_batches()) {
-      batch = workers.paid(number)
-      slips = payday.calculate(firm, batch.sheet, batch.so_far)
-      add_slips(edit out, batch, slips)
-      tallies.push(tally(slips))
-    }
-    :totals_header => totals_file.write_header(edit out, names)
-    :paid_totals(first) => for number in first..min(
-      first + batches_in_a_part,
-      workers.paid_batches(),
-    ) {
-      add_totals(edit out, firm, workers.paid(number))
-    }
-    :unpaid_totals(first) => for number in first..min(
-      first + batches_in_a_part,
-      workers.unpaid_batches(),
-    ) {
-      add_totals(edit out, firm, workers.unpaid(number))
-    }
-    :postponed_header => out.add_header([columns.worker, "deduction", "due", "taken", "postponed"])
-    :postponed(first, owing) => for at, rows in owing {
-      batch = workers.some_paid(first + at, rows)
-      add_postponed(edit out, batch.ids, names, payday.calculate(firm, batch.sheet, batch.so_far))
-    }
+  require part.is_for(workers)
+  claim never panics except [row_writer.room_for_rows]
+  claim terminates
+  claim if part is not :slips_header | :totals_header | :postponed_header {
+    out.output() == (old out).output() + text_of(part, workers)
   }
 
-  tallies
-}
+  claim if part is :slips(first) {
+    result.size == max(end_of_part(:slips, workers, first) - first, 0)
+      and are_tallies(result, workers, first)
+  } else {
+    result.size == 0
+  }
 
-fn add_totals(edit out: RowWriter, firm: Rules, batch: Batch) {
-  proved require batch.can_be_paid(firm)
+  names = workers.firm.deductions.map(deduction => deduction.name)
+  proof unfold text_of(part, workers)
+  match part {
+    :slips_header => out.add_header(slip_columns(names))
+    :slips(first) => return write_slips(edit out, workers, first)
+    :totals_header => totals_file.write_header(edit out, names)
+    :paid_totals(first) => write_paid_totals(edit out, workers, first)
+    :unpaid_totals(first) => write_unpaid_totals(edit out, workers, first)
+    :postponed_header => out.add_header([columns.worker, "deduction", "due", "taken", "postponed"])
+    :postponed(first, owing) => write_postponed(edit out, workers, first, owing)
+  }
 
-  totals_file.write(edit out, batch.ids, payday.run(firm, batch.sheet, batch.so_far).year_to_date)
+  []
 }
 
 fn slip_columns(deduction_names: [Text]) -> List<Text> {
@@ -112,7 +184,41 @@ fn slip_columns(deduction_names: [Text]) -> List<Text> {
   leading + deduction_names + [columns.take_home]
 }
 
-fn add_slips(edit out: RowWriter, batch: Batch, slips: Slips) {
+fn write_slips(edit out: RowWriter, workers: Workforce, first: Size) -> List<Tally> {
+  claim never panics except [row_writer.room_for_rows]
+  claim out.output() == (old out).output() + stretch(:slips, workers, first)
+  claim result.size == max(end_of_part(:slips, workers, first) - first, 0)
+    and are_tallies(result, workers, first)
+
+  var counted = List<Tally>()
+  for number in first..min(first + batches_in_a_part, workers.paid_batches()) {
+    invariant out.output() == (old out).output() + batches_text(:slips, workers, first, number)
+    invariant counted.size == number - first and are_tallies(counted, workers, first)
+
+    batch = workers.paid(number)
+    slips = payday.calculate(workers.firm, batch.sheet, batch.so_far)
+    spec paid = workers_in(workers, number)
+    proof all_agree(workers.firm, batch, slips, paid)
+    add_slips(edit out, batch, slips, proof_only(workers.firm), proof_only(paid))
+    found = Tally.of(slips)
+    proof lists_all_who_owe(found, slips, workers, number)
+    counted.push(found)
+  }
+
+  counted
+}
+
+fn add_slips(
+  edit out: RowWriter,
+  batch: Batch,
+  slips: Slips,
+  firm: ProofOnly<Rules>,
+  paid: ProofOnly<List<Worker>>,
+) {
+  proved require are_paid(firm, batch, slips, paid)
+  claim never panics except [row_writer.room_for_rows]
+  claim out.output() == (old out).output() + lines_for_all(:slips, firm, paid)
+
   hours = batch.sheet.hours.map(worked => Cents(worked))
   rates = batch.sheet.rates.map(rate => Cents(rate))
   earned = slips.earnings
@@ -123,65 +229,141 @@ fn add_slips(edit out: RowWriter, batch: Batch, slips: Slips) {
     :cents(earned.overtime_premium),
     :cents(earned.gross),
   ]
-  for line in slips.lines { amounts.push(:cents(line.taken)) }
-  amounts.push(:cents(slips.take_home))
-  out.add_rows(batch.ids, amounts)
-}
+  spec leading = amounts
+  for count, deducted in slips.lines {
+    invariant amounts.size == 5 + count and amounts[..5] == leading
+    invariant every at in 0..count { amounts[5 + at].amounts() == slips.lines[at].taken }
 
-fn add_postponed(edit out: RowWriter, workers: Ids, deduction_names: [Text], slips: Slips) {
-  names = deduction_names.map(name => Cell(name))
-  for row in 0..slips.take_home.size {
-    for at, line in slips.lines {
-      if line.postponed[row] == 0 { continue }
-      out.add_id(workers, row)
-      out.add_cell(names[at])
-      out.add_amount(line.taken[row] + line.postponed[row])
-      out.add_amount(line.taken[row])
-      out.add_amount(line.postponed[row])
-      out.end_row()
+    amounts.push(:cents(deducted.taken))
+  }
+
+  amounts.push(:cents(slips.take_home))
+  prove every at, column in amounts { column.amounts().size == paid.size } by {
+    if 5 <= at < amounts.size - 1 {
+      prove amounts[5 + (at - 5)].amounts() == slips.lines[at - 5].taken
     }
   }
-}
 
-simd fn sum(amounts: [Cents]) -> Int {
-  var total = 0
-  for amount in amounts { total += amount }
-  total
-}
-
-// Adds one to each row's count if it has something postponed.
-simd fn count_postponed(postponed: [money.Total], edit counts: [Size]) {
-  require counts.size == postponed.size
-
-  for row, amount in postponed { counts[row] += Int(amount > 0) }
-}
-
-fn tally(slips: Slips) -> Tally {
-  var counts: List<Size> = List.filled(slips.take_home.size, 0)
-  for line in slips.lines { count_postponed(line.postponed, edit counts) }
-  var owing = List.filled(counts.size, u16(0)), found = 0
-  for row, count in counts {
-    owing[found] = u16(row)
-    found += Int(count > 0)
+  out.add_rows(batch.ids, amounts)
+  prove every row, worker in paid {
+    row_writer.amounts_in(amounts, row) == clerk.slip(firm, worker)
+  } by {
+    prove clerk.agrees_with(slips, row, firm, worker) and batch.has(row, worker)
+    prove every at in 5..amounts.size - 1 {
+      amounts[at].amounts()[row] == clerk.taken(firm, worker, at - 5)
+    } by {
+      prove amounts[5 + (at - 5)].amounts() == slips.lines[at - 5].taken
+    }
   }
 
-  Tally {
-    workers: counts.size,
-    gross: sum(slips.earnings.gross),
-    take_home: sum(slips.take_home),
-    deducted: slips.lines.sum(line => sum(line.taken)),
-    postponed: counts.sum(count => Int(count)),
-    owing: copy owing[..found],
+  proof are_the_slips(batch.ids, amounts, firm, paid, paid.size)
+}
+
+fn write_paid_totals(edit out: RowWriter, workers: Workforce, first: Size) {
+  claim never panics except [row_writer.room_for_rows]
+  claim out.output() == (old out).output() + stretch(:paid_totals, workers, first)
+
+  for number in first..min(first + batches_in_a_part, workers.paid_batches()) {
+    invariant out.output()
+      == (old out).output() + batches_text(:paid_totals, workers, first, number)
+
+    batch = workers.paid(number)
+    outcome = payday.run(workers.firm, batch.sheet, batch.so_far)
+    proof all_agree(workers.firm, batch, outcome.slips, workers_in(workers, number))
+    proof are_the_totals(
+      workers.firm,
+      batch,
+      outcome.slips,
+      outcome.year_to_date,
+      workers_in(workers, number),
+    )
+    totals_file.write(edit out, batch.ids, outcome.year_to_date)
   }
 }
 
-fn for_people(cents: Int) -> Text { Money.units(cents).text().with_commas() }
+fn write_unpaid_totals(edit out: RowWriter, workers: Workforce, first: Size) {
+  claim never panics except [row_writer.room_for_rows]
+  claim out.output() == (old out).output() + stretch(:unpaid_totals, workers, first)
 
-pub fn summary(tallies: [Tally]) -> Text {
-  gross = for_people(tallies.sum(batch => batch.gross))
-  take_home = for_people(tallies.sum(batch => batch.take_home))
-  deducted = for_people(tallies.sum(batch => batch.deducted))
-  postponed = tallies.sum(batch => batch.postponed).with_noun("deduction", "deductions")
-  workers = tallies.sum(batch => batch.workers).with_noun("worker", "workers")
-  "Paid {workers}: {gross} gross = {take_home} take-home + {deducted} deducted\nPostponed {postponed}"
+  for number in first..min(first + batches_in_a_part, workers.unpaid_batches()) {
+    invariant out.output()
+      == (old out).output() + batches_text(:unpaid_totals, workers, first, number)
+
+    batch = workers.unpaid(number)
+    proof are_carried(workers, number, batch)
+    totals_file.write(edit out, batch.ids, batch.so_far)
+  }
+}
+
+fn write_postponed(edit out: RowWriter, workers: Workforce, first: Size, owing: [List<Row>]) {
+  proved require are_rows_from(owing, workers, first)
+  claim never panics
+  claim out.output() == (old out).output() + owing_text(workers, first, owing, owing.size)
+
+  names = workers.firm.deductions.map(deduction => Cell(deduction.name))
+  for at, rows in owing {
+    invariant out.output() == (old out).output() + owing_text(workers, first, owing, at)
+
+    batch = workers.some_paid(first + at, rows)
+    slips = payday.calculate(workers.firm, batch.sheet, batch.so_far)
+    spec chosen = workers_at(workers, first + at, rows)
+    proof all_agree(workers.firm, batch, slips, chosen)
+    add_postponed(edit out, batch, names, slips, proof_only(workers.firm), proof_only(chosen))
+  }
+}
+
+fn add_postponed(
+  edit out: RowWriter,
+  batch: Batch,
+  names: [Cell],
+  slips: Slips,
+  firm: ProofOnly<Rules>,
+  paid: ProofOnly<List<Worker>>,
+) {
+  proved require are_paid(firm, batch, slips, paid) and are_names(names, firm)
+  claim never panics
+  claim out.output() == (old out).output() + lines_for_all(:postponed, firm, paid)
+
+  for row in 0..slips.take_home.size {
+    invariant out.output() == (old out).output() + lines_for_all(:postponed, firm, paid[..row])
+
+    spec before = out.output()
+    prove clerk.agrees_with(slips, row, firm, paid[row]) and batch.has(row, paid[row])
+    for at, deducted in slips.lines {
+      invariant out.output()
+        == before + range_list(0, at).flat_map(done => postponed_line(firm, paid[row], done))
+
+      (taken, postponed) = (deducted.taken[row], deducted.postponed[row])
+      if postponed > 0 {
+        add_postponement(edit out, batch.ids, row, names[at], taken, postponed)
+      }
+    }
+
+    proof unfold lines_for(:postponed, firm, paid[row])
+    proof adds_a_worker(:postponed, firm, paid, row)
+  }
+}
+
+inline fn add_postponement(
+  edit out: RowWriter,
+  workers: Ids,
+  row: Size,
+  name: Cell,
+  taken: Cents,
+  postponed: money.Total,
+) {
+  proved require row < workers.keys.size
+    and name.bytes.last() == ','
+    and postponed <= money.max_total + money.max_cents
+  spec start = workers.cell(row) + [','] + name.bytes[..name.bytes.size - 1]
+  claim never panics
+  claim out.output() == (old out).output() + line(start, [taken + postponed, taken, postponed])
+
+  out.add_id(workers, row)
+  out.add_cell(name)
+  out.add_amount(taken + postponed)
+  out.add_amount(taken)
+  out.add_amount(postponed)
+  out.end_row()
+  proof has_three_amounts(start, taken + postponed, taken, postponed)
 }

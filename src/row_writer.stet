@@ -231,7 +231,7 @@ pub simd fn RowWriter.add_rows(edit self, workers: Ids, columns: [Column]) {
 }
 
 // This panics only if the rows would take more than 2^56 bytes.
-inline fn room_for_rows(workers: Ids, words_in_a_row: Size) -> Size {
+pub inline fn room_for_rows(workers: Ids, words_in_a_row: Size) -> Size {
   workers.room_for_all() + workers.count() * (1 + 8 * words_in_a_row) + group_size
 }
 

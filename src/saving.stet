@@ -5,8 +5,9 @@ import error
 import file_trees
 import queue { Queue }
 import system
-import ./reports { Part, Tally }
+import ./reports { Part }
 import ./row_writer { RowWriter }
+import ./tally { Tally }
 import ./workforce { Workforce }
 
 // The writing core can't keep up with more than a few others.
@@ -68,11 +69,11 @@ fn write_folder(folder: Path, workers: Workforce, ahead: Int) -> Text {
     })
 
     tree.add_file("postponed.csv", add => {
-      _ = write_parts(reports.postponed_parts(tallies), workers, ahead, add)
+      _ = write_parts(reports.postponed_parts(workers, tallies), workers, ahead, add)
     })
   })
 
-  reports.summary(tallies)
+  tally.summary(tallies)
 }
 
 // Passes the parts' bytes to `add` in order, with up to `ahead` of them under way.

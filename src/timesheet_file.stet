@@ -84,6 +84,26 @@ spec fn all_entries(workers: [Ids], numbers: [Numbers], batches: Int) -> [Entry]
 // Everyone, a batch after another.
 pub spec fn Roster.entries(self) -> [Entry] { all_entries(@ids, @numbers, @ids.size) }
 
+pub spec fn Roster.entries_in(self, batch: Int) -> [Entry] {
+  require 0 <= batch < @ids.size
+  claim result.size == @ids[batch].keys.size
+    and every row, entry in result { entry == @entry(batch, row) }
+
+  entries_of(@ids[batch], @numbers[batch])
+}
+
+pub spec fn Roster.entries_before(self, batch: Int) -> [Entry] {
+  claim if batch == @ids.size { result == @entries() }
+  claim if batch == 0 { result == [] }
+
+  all_entries(@ids, @numbers, batch)
+}
+
+pub proof fn batches_follow(roster: Roster, batch: Int) {
+  require 0 <= batch < roster.ids.size
+  claim roster.entries_before(batch + 1) == roster.entries_before(batch) + roster.entries_in(batch)
+}
+
 proof fn entries_join(
   first: [Ids],
   first_numbers: [Numbers],

@@ -10,7 +10,7 @@ import ./input { Flawed, Mistake, amount_in, parse_total }
 import ./money { Total, max_total }
 import ./packed { Load, Shape, Table }
 import ./places { Place, Row, are_rows_of, batch_size, place_of }
-import ./row_writer { Column, RowWriter }
+import ./row_writer { Column, RowWriter, line }
 import ./rows { Rows }
 import ./source { Source }
 import ./totals { Totals }
@@ -547,11 +547,29 @@ pub fn write_header(edit out: RowWriter, deduction_names: [Text]) {
 
 pub fn write(edit out: RowWriter, workers: Ids, year: Totals) {
   require workers.count() == year.gross.size
+  claim never panics except [row_writer.room_for_rows]
+  claim out.output()
+    == (old out).output()
+      + range_list(0, year.gross.size).flat_map(row => line(workers.cell(row), year.amounts(row)))
 
   var amounts: List<Column> = [:totals(year.gross), :totals(year.take_home)]
-  for account in year.accounts {
-    amounts.append([:totals(account.paid), :totals(account.owed)])
+  for at, account in year.accounts {
+    invariant amounts.size == 2 + 2 * at
+    invariant every column, listed in amounts { listed.amounts() == year.column(column) }
+
+    amounts.push(:totals(account.paid))
+    amounts.push(:totals(account.owed))
   }
 
   out.add_rows(workers, amounts)
+  prove every row in 0..year.gross.size {
+    row_writer.amounts_in(amounts, row) == year.amounts(row)
+  } by {
+    totals.amounts_are_in_columns(year, row)
+  }
+
+  prove every count in 0..=year.gross.size {
+    row_writer.lines(workers, amounts, count)
+      == range_list(0, count).flat_map(row => line(workers.cell(row), year.amounts(row)))
+  }
 }

@@ -98,6 +98,14 @@ proof fn is_at_their_place(workers: Workforce, batch: Int, row: Int) {
   }
 }
 
+// So the rules in clerk.stet hold of everyone who's paid.
+pub proof fn all_are_valid(workers: Workforce, batch: Int, row: Int) {
+  require 0 <= batch < workers.roster.ids.size, 0 <= row < workers.roster.ids[batch].keys.size
+  claim workers.worker(workers.roster.entry(batch, row)).is_valid(workers.firm)
+
+  is_at_their_place(workers, batch, row)
+}
+
 // The totals are those of the same workers. For workers who aren't paid, the timesheet is empty.
 pub data Batch { ids: Ids, sheet: Timesheet, so_far: Totals }
 
@@ -132,7 +140,7 @@ pub fn Workforce.paid(self, number: Size) -> Batch {
 
 // Just these rows of a batch.
 pub fn Workforce.some_paid(self, number: Size, rows: [Row]) -> Batch {
-  require number < @roster.ids.size, places.check_rows(rows, @roster.ids[number].count())
+  proved require number < @roster.ids.size and are_rows_of(rows, @roster.ids[number].keys.size)
   claim never panics
   claim result.can_be_paid(@firm) and result.sheet.hours.size == result.ids.keys.size == rows.size
   claim every at, row in rows { result.has(at, @worker(@roster.entry(number, row))) }
