@@ -242,6 +242,10 @@ inline fn where_is(block: [u8], wanted: u8) -> u64 {
 
 // The text's last few bytes, and zeros to make them up to a block.
 fn last_block(text: [u8]) -> [u8; 64] {
+  claim every lane in 0..64 {
+    result[lane] == (text.get(text.size - text.size % 64 + lane) else 0)
+  }
+
   var block = [u8(0); 64]
   rest = text.last_items(text.size % 64)
   block[..rest.size].copy_from(rest)
@@ -263,6 +267,25 @@ simd fn survey(text: [u8]) -> Survey {
   Survey { commas, lines, is_ascii: high == 0, has_quotes: quotes != 0, has_returns: returns != 0 }
 }
 
+// After the first, these are all the commas and line feeds from `start` to `end`, in order.
+spec fn are_bounds(bounds: [Size], bytes: [u8], start: Int, end: Int) -> Bool {
+  bounds.size > 0
+    and bounds[0] == start - 1
+    and bounds[bounds.size - 1] < end
+    and (every k in 1..bounds.size {
+      bounds[k - 1] < bounds[k]
+        and is_separator(bytes, bounds[k])
+        and has_no_separator(bytes, bounds[k - 1] + 1, bounds[k])
+    })
+    and has_no_separator(bytes, bounds[bounds.size - 1] + 1, end)
+}
+
+spec fn is_separator(bytes: [u8], at: Int) -> Bool { (bytes.get(at) else 0) is ',' | '\n' }
+
+spec fn has_no_separator(bytes: [u8], from: Int, to: Int) -> Bool {
+  every at in from..to { not is_separator(bytes, at) }
+}
+
 // For a piece that has no quotes or carriage returns.
 fn by_separators(take bytes: List<u8>, start: Size, found: Survey, width: Size) -> Cells {
   is_unfinished = bytes[bytes.size - 1] != '\n'
@@ -281,31 +304,74 @@ fn by_separators(take bytes: List<u8>, start: Size, found: Survey, width: Size) 
 }
 
 simd fn find_bounds(bytes: [u8], start: Size, cells: Size) -> List<Size> {
+  claim are_bounds(result, bytes, start, bytes.size)
+
   // Each block writes more bounds than it has, rather than branch on how many that is.
   var bounds: List<Size> = List.filled(1 + cells + 64, 0), count = 1
   bounds[0] = start - 1
   last = last_block(bytes[start..])
-  for at in start..=bytes.size by 64 {
-    block = if at + 64 <= bytes.size { bytes[at..at + 64] } else { last[..] }
-    var separators = where_is(block, ',') | where_is(block, '\n')
-    edit next = bounds[count..count + 64]
-    count += separators.count_ones()
-    for k in 0..12 {
-      next[k] = at + separators.trailing_zeros()
-      separators &= separators -% 1
-    }
+  for number in 0..(bytes.size - start) / 64 + 1 {
+    invariant 0 < count <= bounds.size
+      and are_bounds(bounds[..count], bytes, start, start + 64 * number)
 
-    for first in 12..64 by 4 {
-      if separators == 0 { break }
-      for k in 0..4 {
-        next[first + k] = at + separators.trailing_zeros()
-        separators &= separators -% 1
-      }
-    }
+    at = start + 64 * number
+    block = if at + 64 <= bytes.size { bytes[at..at + 64] } else { last[..] }
+    prove every lane in 0..64 { block[lane] == (bytes.get(at + lane) else 0) }
+    separators = where_separators_are(block)
+    spec before = bounds[..count]
+    list_set_bits(separators, at, edit bounds[count..count + 64])
+    count += separators.count_ones()
+    proof adds_a_block(
+      before,
+      bounds[..count],
+      bytes,
+      start,
+      at,
+      separators,
+      separators.count_ones(),
+    )
+    proof clears_all(separators, separators.count_ones())
+    prove bounds[..count][..count] == bounds[..count]
   }
 
   bounds.truncate(count)
   bounds
+}
+
+inline fn where_separators_are(block: [u8]) -> u64 {
+  require block.size == 64
+  claim every lane in 0..64 { has_bit(result, lane) == (block[lane] is ',' | '\n') }
+
+  where_is(block, ',') | where_is(block, '\n')
+}
+
+inline fn list_set_bits(mask: u64, at: Size, edit next: [Size]) {
+  require next.size == 64
+  claim every k in 0..mask.count_ones() { next[k] == at + cleared(mask, k).trailing_zeros() }
+
+  var rest = mask
+  for k in 0..12 {
+    invariant rest == cleared(mask, k)
+      and every done in 0..k { next[done] == at + cleared(mask, done).trailing_zeros() }
+
+    next[k] = at + rest.trailing_zeros()
+    rest &= rest -% 1
+  }
+
+  for first in 12..64 by 4 {
+    invariant rest == cleared(mask, first)
+      and every done in 0..first { next[done] == at + cleared(mask, done).trailing_zeros() }
+
+    proof clears_all(mask, first)
+    if rest == 0 { break }
+    for k in 0..4 {
+      invariant rest == cleared(mask, first + k)
+        and every done in 0..first + k { next[done] == at + cleared(mask, done).trailing_zeros() }
+
+      next[first + k] = at + rest.trailing_zeros()
+      rest &= rest -% 1
+    }
+  }
 }
 
 fn by_library(piece: [u8], width: Size) -> Cells {

@@ -1,4 +1,5 @@
-// Why the eight bytes that end where a cell does are enough to read a usual amount.
+// Why the eight bytes that end where a cell does are enough to read a usual amount, and why a
+// block's mask gives its separators.
 part of cells
 
 // Up to five digits, a point and two more digits.
@@ -95,5 +96,90 @@ proof fn word_has_amount(word: u64, size: Int, cell: [u8]) {
     unfold value_of_digits(cell[..cell.size - 3], 10) 6
     unfold value_of_digits(cell[cell.size - 2..], 10) 3
     cases size
+  }
+}
+
+// The mask without its lowest `count` set bits.
+spec fn cleared(mask: u64, count: Int) -> u64 {
+  if count <= 0 { return mask }
+  rest = cleared(mask, count - 1)
+  rest & (rest -% 1)
+}
+
+proof fn clears_one(mask: u64) {
+  claim (mask == 0) == (mask.count_ones() == 0)
+  claim (mask & (mask -% 1)).count_ones() == max(mask.count_ones() - 1, 0)
+}
+
+proof fn clears_all(mask: u64, count: Int) {
+  require count >= 0
+  claim cleared(mask, count).count_ones() == max(mask.count_ones() - count, 0)
+  claim (cleared(mask, count) == 0) == (count >= mask.count_ones())
+
+  if count > 0 {
+    clears_all(mask, count - 1)
+    clears_one(cleared(mask, count - 1))
+  }
+
+  clears_one(cleared(mask, count))
+}
+
+proof fn clears_the_lowest(mask: u64) {
+  spec lowest = mask.trailing_zeros()
+  claim if mask != 0 { 0 <= lowest < 64 and has_bit(mask, lowest) } by bits
+  claim every lane in 0..64 { lane >= lowest or not has_bit(mask, lane) } by bits
+  claim every lane in 0..64 {
+    has_bit(mask & (mask -% 1), lane) == (has_bit(mask, lane) and lane != lowest)
+  } by bits
+}
+
+proof fn adds_a_block(
+  before: [Size],
+  after: [Size],
+  bytes: [u8],
+  start: Int,
+  at: Int,
+  mask: u64,
+  count: Int,
+) {
+  require are_bounds(before, bytes, start, at), 0 <= count <= mask.count_ones()
+  require after.size >= before.size + count, after[..before.size] == before
+  require every lane in 0..64 { has_bit(mask, lane) == is_separator(bytes, at + lane) }
+  require every k in 0..count {
+    after[before.size + k] == at + cleared(mask, k).trailing_zeros()
+  }
+
+  spec end = if count == 0 { at } else { after[before.size + count - 1] + 1 }
+  claim at <= end <= at + 64 and are_bounds(after[..before.size + count], bytes, start, end)
+  claim every lane in 0..64 {
+    has_bit(cleared(mask, count), lane) == (at + lane >= end and has_bit(mask, lane))
+  }
+
+  claim if cleared(mask, count) == 0 { has_no_separator(bytes, end, at + 64) }
+
+  if count > 0 {
+    adds_a_block(before, after, bytes, start, at, mask, count - 1)
+    rest = cleared(mask, count - 1)
+    clears_all(mask, count - 1)
+    clears_the_lowest(rest)
+    last = after[before.size + count - 2]
+    prove every passed in max(last + 1, at)..end - 1 { not is_separator(bytes, passed) } by {
+      prove not has_bit(rest, passed - at)
+    }
+
+    prove has_no_separator(bytes, last + 1, end - 1)
+      and is_separator(bytes, end - 1)
+      and last < end - 1
+  }
+
+  zero_has_no_bits()
+  prove every lane in 0..64 {
+    has_bit(cleared(mask, count), lane) == (at + lane >= end and has_bit(mask, lane))
+  }
+
+  if cleared(mask, count) == 0 {
+    prove every passed in end..at + 64 { not is_separator(bytes, passed) } by {
+      prove not has_bit(cleared(mask, count), passed - at)
+    }
   }
 }
