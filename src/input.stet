@@ -31,13 +31,16 @@ pub spec fn amount_in(cell: [u8]) -> Int? {
 
 pub fn parse_total(cell: Str) -> money.Total? {
   claim if result is some(total) { amount_in(cell.bytes) == total and total <= money.max_total }
+  claim if amount_in(cell.bytes) is some(total) and 0 <= total <= money.max_total {
+    result == total
+  }
 
   proof unfold amount_in(cell.bytes)
   total = try WrittenTotal.of(try Money.read(cell))
   total.units
 }
 
-// What one payday writes, the next one reads.
+// An amount that one payday writes means the same to the next.
 pub proof fn reads_back(hundredths: money.Total) {
   claim amount_in(amount_text(hundredths)) == hundredths
 

@@ -2,6 +2,7 @@
 // folder.
 import cli
 import cores
+import file_trees
 import io
 import system
 import ./input { Flawed, Mistake }
@@ -11,6 +12,13 @@ import ./source { PieceSize, Source }
 import ./timesheet_file
 import ./totals_file
 import ./workforce { Workforce }
+
+// Rule 7 in NOTES.md rests on this: the only way to write is the library's all-or-nothing folder.
+claim never uses files except [
+  files.read,
+  file_trees.save_tree_with,
+  file_trees.TreeWriter.add_file,
+]
 
 // Calculates a payday's slips, the updated yearly totals and the deductions that were postponed.
 data Options {

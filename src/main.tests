@@ -215,6 +215,33 @@ test "generated files are paid as the plain version pays them" (
   with_example(any_piece_size(), () => check_against_plain(files, flags))
 }
 
+test "the parts are written in order, whichever core finishes first" with scenarios {
+  // More parts than are ever under way at once, and something postponed in each.
+  ids = List.filled_by(70, number => "worker {number}")
+  files = samples.Files {
+    timesheet: "worker,hours,rate\n" + ids.map(id => "{id},10.00,21.00\n").join(""),
+    totals: "worker,gross,take_home\n" + ids.reversed().map(id => "{id},{id[7..]},0\n").join(""),
+  }
+
+  flags = Flags { new_year: false, new_workers: false, new_deductions: true }
+  with_example(16, () => simulate(only: [], () => check_against_plain(files, flags)))
+}
+
+test "a payday at every limit is paid, though the next one refuses its totals" with scenarios {
+  most = ",999999999999999.99".repeat(10)
+  files = samples.Files {
+    timesheet: "worker,hours,rate,withholding,gym\nann,744.00,9999.99,100%,37200000.00\n",
+    totals: "{totals_header}\nann{most}\nbo{most}\n",
+  }
+
+  with_example(() => {
+    write_file("rules.json", (read_file("rules.json") else "").replace("1.5", "5"))
+    check_against_plain(files, Flags { new_year: false, new_workers: false, new_deductions: false })
+    next = run_command("{inputs.replace("totals.csv", "paid/totals.csv")} --out next")
+    expect next.exit_code == 1 and next.stderr.contains("line 2: gross: expected 0.00 to 999")
+  })
+}
+
 test "the first mistake is reported as the plain version reports it" (
   workers: u8,
   flags: Flags,

@@ -99,11 +99,27 @@ proof fn is_at_their_place(workers: Workforce, batch: Int, row: Int) {
 }
 
 // So the rules in clerk.stet hold of everyone who's paid.
-pub proof fn all_are_valid(workers: Workforce, batch: Int, row: Int) {
-  require 0 <= batch < workers.roster.ids.size, 0 <= row < workers.roster.ids[batch].keys.size
-  claim workers.worker(workers.roster.entry(batch, row)).is_valid(workers.firm)
+pub proof fn all_are_valid(workers: Workforce) {
+  claim every entry in workers.roster.entries() { workers.worker(entry).is_valid(workers.firm) }
 
-  is_at_their_place(workers, batch, row)
+  first_are_valid(workers, workers.roster.ids.size)
+}
+
+proof fn first_are_valid(workers: Workforce, batches: Int) {
+  require 0 <= batches <= workers.roster.ids.size
+  claim every entry in workers.roster.entries_before(batches) {
+    workers.worker(entry).is_valid(workers.firm)
+  }
+
+  if batches > 0 {
+    first_are_valid(workers, batches - 1)
+    timesheet_file.batches_follow(workers.roster, batches - 1)
+    prove every row, entry in workers.roster.entries_in(batches - 1) {
+      workers.worker(entry).is_valid(workers.firm)
+    } by {
+      is_at_their_place(workers, batches - 1, row)
+    }
+  }
 }
 
 // The totals are those of the same workers. For workers who aren't paid, the timesheet is empty.
