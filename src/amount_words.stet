@@ -89,9 +89,6 @@ proof fn splits_in_two(amount: u32) {
 
   digits.ends_in_cents(amount)
   digits.ends_in_four_digits(amount / 100)
-  digits.ends_in_four_digits(high)
-  prove last_four(amount / 100 % 10_000) == last_four(amount / 100)
-  prove amount / 100 / 10_000 == high
 }
 
 pub proof fn fits_in_its_words(amount: u32) {

@@ -82,11 +82,6 @@ pub simd fn Cells.amounts(self, column: Size, first_row: Size, edit amounts: [In
   bounds = @bounds[..]
   var loaded = [u64(0); 64], sizes: [Size; 64] = [0; 64], cell = first_row * @width + column
   for first in 0..amounts.size by 64 {
-    invariant cell == (first_row + first) * @width + column
-    invariant every row in 0..min(first, amounts.size) {
-      is_quick_reading(amounts[row], @cell(first_row + row, column))
-    }
-
     edit part = amounts[first..].first_items(64)
     for at in 0..part.size {
       invariant cell == (first_row + first + at) * @width + column
@@ -97,7 +92,6 @@ pub simd fn Cells.amounts(self, column: Size, first_row: Size, edit amounts: [In
       end = bounds[cell + 1]
       loaded[at] = bytes.load_le64(end - 8)
       sizes[at] = end - bounds[cell] - 1
-      proof unfold @cell(first_row + first + at, column)
       proof loads_the_end(bytes, bounds[cell] + 1, end)
       cell += @width
     }
@@ -184,11 +178,7 @@ simd fn where_unusual(amounts: [Int]) -> u64 {
 
   if amounts.size == 64 { return masks.bitmask_x64(at => amounts[at] == unusual) }
   var rows: u64 = 0
-  proof zero_has_no_bits()
   for at, amount in amounts {
-    invariant every bit in 0..64 { has_bit(rows, bit) == (bit < at and amounts[bit] == unusual) }
-
-    proof set_bit_if(rows, at, amount == unusual)
     rows |= if amount == unusual { u64(1) <<% at } else { 0 }
   }
 
@@ -209,7 +199,6 @@ pub simd fn Cells.ids(self, column: Size, first_row: Size, rows: Size) -> Ids {
       found.cell(done) == @cell(first_row + done, column)
     }
 
-    proof unfold @cell(row, column)
     cell = row * @width + column
     text = @bytes[@bounds[cell] + 1..]
     size = @bounds[cell + 1] - @bounds[cell] - 1
@@ -311,9 +300,6 @@ simd fn find_bounds(bytes: [u8], start: Size, cells: Size) -> List<Size> {
   bounds[0] = start - 1
   last = last_block(bytes[start..])
   for number in 0..(bytes.size - start) / 64 + 1 {
-    invariant 0 < count <= bounds.size
-      and are_bounds(bounds[..count], bytes, start, start + 64 * number)
-
     at = start + 64 * number
     block = if at + 64 <= bytes.size { bytes[at..at + 64] } else { last[..] }
     prove every lane in 0..64 { block[lane] == (bytes.get(at + lane) else 0) }
@@ -331,7 +317,6 @@ simd fn find_bounds(bytes: [u8], start: Size, cells: Size) -> List<Size> {
       separators.count_ones(),
     )
     proof clears_all(separators, separators.count_ones())
-    prove bounds[..count][..count] == bounds[..count]
   }
 
   bounds.truncate(count)

@@ -130,11 +130,7 @@ pub proof fn agrees(firm: Rules, batch: Batch, slips: Slips, row: Int, worker: W
   require payday.are_slips_of(slips, firm, batch.sheet, batch.so_far)
   claim agrees_with(slips, row, firm, worker)
 
-  pay = slips.earnings.gross[row]
-  prove pay == gross(firm, worker) by { unfold gross(firm, worker) }
   takes_the_same(firm, batch, slips, row, worker, firm.deductions.size)
-  prove slips.lines[..slips.lines.size] == slips.lines
-  unfold take_home(firm, worker)
 }
 
 proof fn takes_the_same(
@@ -163,12 +159,6 @@ proof fn takes_the_same(
     prove paid(worker, at) == batch.so_far.accounts[at].paid[row]
       and owed(worker, at) == batch.so_far.accounts[at].owed[row]
     prove choice(worker, at) == charges.unpack(batch.sheet.choices[at][row])
-    unfold charge(firm, worker, at)
-    unfold taken(firm, worker, at)
-    unfold postponed(firm, worker, at)
-    prove slips.lines[at].taken[row] == taken(firm, worker, at)
-    prove deducted(slips.lines[..count], row)
-      == deducted(slips.lines[..at], row) + slips.lines[at].taken[row]
   }
 }
 
@@ -187,17 +177,6 @@ pub proof fn totals_agree(
 
   totals.amounts_are_in_columns(after, row)
   totals.amounts_are_in_columns(batch.so_far, row)
-  prove every column in 0..worker.so_far.size {
-    after.column(column)[row] == new_total(firm, worker, column)
-  } by {
-    if column >= 2 {
-      prove totals.has_posted(
-        after.accounts[column / 2 - 1],
-        batch.so_far.accounts[column / 2 - 1],
-        slips.lines[column / 2 - 1],
-      )
-    }
-  }
 }
 
 proof fn charge_is_never_negative(firm: Rules, worker: Worker, at: Int) {
@@ -205,12 +184,6 @@ proof fn charge_is_never_negative(firm: Rules, worker: Worker, at: Int) {
   claim gross(firm, worker) >= 0 and charge(firm, worker, at) >= 0
 
   bands.weight_is_limited(firm.overtime, firm.overtime.size, worker.entry.hours, money.million)
-  unfold gross(firm, worker)
-  prove gross(firm, worker) >= 0
-  unfold charge(firm, worker, at)
-  if firm.deductions.get(at) is some(deduction) and deduction.formula is :banded(rates) {
-    bands.weight_is_limited(rates, rates.size, gross(firm, worker), money.million)
-  }
 }
 
 proof fn pay_only_falls(firm: Rules, worker: Worker, fewer: Int, more: Int) {
@@ -237,22 +210,15 @@ pub proof fn slip_adds_up(firm: Rules, worker: Worker) {
 
   count = firm.deductions.size
   all_taken = range_list(0, count).map(at => taken(firm, worker, at))
-  unfold gross(firm, worker)
-  unfold take_home(firm, worker)
   charge_is_never_negative(firm, worker, 0)
   pay_only_falls(firm, worker, 0, count)
   prove every at in 0..count {
     0 <= all_taken[at] == left_after(firm, worker, at) - left_after(firm, worker, at + 1)
-  } by {
-    unfold taken(firm, worker, at)
-    charge_is_never_negative(firm, worker, at)
   }
 
   prove every done in 0..=count {
     all_taken[..done].sum() == gross(firm, worker) - left_after(firm, worker, done)
   }
-
-  prove amounts[5..] == all_taken[..count] + [take_home(firm, worker)]
 }
 
 // No total that's written has risen above its ceiling, and nothing that was owed is forgotten.
@@ -271,8 +237,6 @@ pub proof fn keeps_to_the_ceiling(firm: Rules, worker: Worker, at: Int) {
       <= charge(firm, worker, at)
 
   charge_is_never_negative(firm, worker, at)
-  unfold taken(firm, worker, at)
-  unfold postponed(firm, worker, at)
 }
 
 // The totals move by what's on the slip, and the postponed list has the same numbers as both.
@@ -301,12 +265,6 @@ pub proof fn cuts_the_lowest_first(firm: Rules, worker: Worker, at: Int, other: 
   }
 
   charge_is_never_negative(firm, worker, at)
-  charge_is_never_negative(firm, worker, other)
-  unfold taken(firm, worker, at)
-  unfold postponed(firm, worker, at)
-  prove left_after(firm, worker, at + 1) <= firm.protected_pay
   pay_only_falls(firm, worker, at + 1, firm.deductions.size)
-  unfold take_home(firm, worker)
   if other > at { pay_only_falls(firm, worker, at + 1, other) }
-  unfold taken(firm, worker, other)
 }

@@ -17,23 +17,16 @@ pub spec fn zeros_in(number: Int) -> Int {
 pub proof fn ends_in_four_digits(number: Int) {
   require number >= 0
   claim decimal(number)
-      == if number < 10_000 {
-        last_four(number)[zeros_in(number)..]
-      } else {
-        decimal(number / 10_000) + last_four(number)
-      } by {
-    unfold decimal(number) 4
-  }
+    == if number < 10_000 {
+      last_four(number)[zeros_in(number)..]
+    } else {
+      decimal(number / 10_000) + last_four(number)
+    }
 }
 
 pub proof fn ends_in_cents(amount: Int) {
   require amount >= 0
   claim amount_text(amount) == decimal(amount / 100) + ['.'] + last_two(amount % 100)
-
-  prove pow10(2) == 100
-  prove zero_padded(amount % 100, 2) == last_two(amount % 100) by { unfold decimal(amount % 100) 2 }
-
-  unfold amount_text(amount)
 }
 
 pub proof fn counts_digits(number: Int) {

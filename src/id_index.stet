@@ -81,8 +81,6 @@ pub fn IdIndex.of(batches: [Ids]) -> IdIndex {
 
   place_mask = mask_for(place_of(batches.size, 0))
   made = IdIndex { shards: fill_shards(batches, place_mask), place_mask }
-  prove is_mask_for(place_mask, batches)
-  proof unfold made.is_of(batches)
   proof has_no_repeats(made, batches)
   made
 }
@@ -114,13 +112,7 @@ inline fn where_in_shard(keys: [u64], shard: Int) -> u64 {
 
   if keys.size >= 64 { return masks.bitmask_x64(at => shard_of(keys[at]) == shard) }
   var found: u64 = 0
-  proof zero_has_no_bits()
   for at, key in keys {
-    invariant every bit in 0..64 {
-      has_bit(found, bit) == (bit < at and shard_of(keys[bit]) == shard)
-    }
-
-    proof set_bit_if(found, at, shard_of(key) == shard)
     found |= if shard_of(key) == shard { u64(1) <<% at } else { 0 }
   }
 
@@ -193,8 +185,6 @@ inline fn gather(
 
   var found: Size = 0
   for group, mask in members {
-    invariant are_gathered(batch, members, rows, hashes, found, 64 * group)
-
     var rest = mask
     spec var from = 0
     while rest != 0 {
@@ -203,24 +193,12 @@ inline fn gather(
       invariant are_gathered(batch, members, rows, hashes, found, 64 * group + from)
 
       row = 64 * group + masks.first_set_bit(rest)
-      prove every passed in 64 * group + from..row {
-        not has_bit(members[passed / 64], passed % 64)
-      } by {
-        prove not has_bit(rest, passed - 64 * group)
-      }
 
       spec from = masks.first_set_bit(rest) + 1
       rest = masks.clear_first_set_bit(rest)
       (rows[found], hashes[found]) = (u16(row), hash_of(batch.keys[row]))
       slots.prefetch(first_slot(hashes[found], slots.size))
       found += 1
-    }
-
-    proof zero_has_no_bits()
-    prove every passed in 64 * group + from..64 * group + 64 {
-      not has_bit(members[passed / 64], passed % 64)
-    } by {
-      prove not has_bit(rest, passed - 64 * group)
     }
   }
 
@@ -252,9 +230,6 @@ inline fn insert(
   if slots[slot] != 0 { fail Flawed {} }
   spec is_sound = is_mask_for(place_mask, batches)
     and has_all_before(place, old slots, batches, shard, place_mask)
-  prove if is_sound {
-    is_missing(slots, place_mask, hash, slot, batches, wanted.cell(row))
-  }
 
   proof if is_sound {
     is_not_before(place, slots, place_mask, slot, batches, wanted, row)
@@ -338,13 +313,6 @@ pub simd fn IdIndex.find(self, batches: [Ids], wanted: Ids) -> List<Place> {
   var found = List.filled(wanted.count(), not_found)
   for key in wanted.keys.first_items(look_ahead) { @prefetch(key) }
   for row in 0..found.size {
-    invariant found.size == wanted.keys.size
-      and if @is_of(batches) {
-        every done in 0..row {
-          found[done] != not_found or is_place_of(wanted.cell(done), not_found, batches)
-        }
-      }
-
     if wanted.keys.get(row + look_ahead) is some(later) { @prefetch(later) }
     place = @guess(batches, wanted, row)
     if place != not_found { batches[batch_of(place)].keys.prefetch(row_of(place)) }
@@ -359,7 +327,6 @@ pub simd fn IdIndex.find(self, batches: [Ids], wanted: Ids) -> List<Place> {
         }
       }
 
-    proof unfold is_place_of(wanted.cell(row), found[row], batches)
     if found[row] != not_found and not has_at(batches, found[row], wanted, row) {
       found[row] = @search(batches, wanted, row)
     }

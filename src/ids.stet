@@ -80,11 +80,6 @@ pub proof fn same_id_has_same_key(first: Ids, row: Int, second: Ids, other_row: 
 
   unfold first.cell(row)
   unfold second.cell(other_row)
-  (key, other) = (first.keys[row], second.keys[other_row])
-  if not is_long(key) and not is_long(other) {
-    prove every at in 0..8 { bytes_of(key)[at] == bytes_of(other)[at] }
-    words.same_bytes_are_equal(key, other)
-  }
 }
 
 pub fn Ids.new(capacity: Size = 0) -> Ids {
@@ -127,8 +122,6 @@ inline fn short_key(text: [u8], size: Size) -> u64 {
   } by bits
 
   prove every at in 0..size { bytes_of(key)[at] == text[at] }
-  prove byte_of(key, size - 1) != 0xff and byte_of(key, 0) != 0xff
-  prove short_size(key) == size
   key
 }
 
@@ -148,9 +141,6 @@ fn Ids.push_long(edit self, text: [u8]) {
   @long_ends.push(@long_text.size)
   @keys.push(xxh.xxh64(text) | long_mark)
   spec rows = (old @keys).size
-  prove every row in 0..=rows {
-    text_before(@long_ends, row) == text_before(old @long_ends, row)
-  }
 
   prove every row in 0..rows {
     long_cell(@long_text, @long_ends, row) == long_cell(old @long_text, old @long_ends, row)
@@ -214,13 +204,6 @@ pub fn Ids.room_for_all(self) -> Size {
 }
 
 pub spec fn Ids.room_before(self, row: Int) -> Int { 8 * row + text_before(@long_ends, row) }
-
-pub proof fn room_is_enough(listed: Ids, row: Int) {
-  require 0 <= row < listed.keys.size
-  claim 0 <= listed.room_before(row)
-  claim listed.room_before(row) + max(listed.cell(row).size, 8) <= listed.room_before(row + 1)
-  claim listed.room_before(row + 1) <= listed.room_before(listed.keys.size)
-}
 
 // Writes an id at `at`, and returns where it ends. It may overwrite a few bytes after that.
 pub inline fn Ids.put(self, row: Size, edit out: [u8], at: Size) -> Size {

@@ -1,6 +1,5 @@
 // What the readers of the firm's files share.
 import unicode
-import ./digits
 import ./money { amount_text }
 
 // Why a file was refused, in words for the person who has to mend it.
@@ -35,7 +34,6 @@ pub fn parse_total(cell: Str) -> money.Total? {
     result == total
   }
 
-  proof unfold amount_in(cell.bytes)
   total = try WrittenTotal.of(try Money.read(cell))
   total.units
 }
@@ -44,11 +42,5 @@ pub fn parse_total(cell: Str) -> money.Total? {
 pub proof fn reads_back(hundredths: money.Total) {
   claim amount_in(amount_text(hundredths)) == hundredths
 
-  text = amount_text(hundredths)
-  unfold amount_in(text)
-  unfold amount_text(hundredths)
-  digits.ends_in_cents(hundredths)
   number_reads_back(hundredths / 100, 0)
-  prove every byte in text { byte < 0x80 }
-  prove is_utf8(text)
 }

@@ -27,7 +27,6 @@ pub fn Shape.new(largest: [Total]) -> Shape {
   var fields = List.filled(largest.size, Field {}), used: List<Int> = [filled_mark.bit_width()]
   for column in largest.sorted_indexes((first, second) => first > second) {
     invariant fields.size == largest.size and used.size > 0 and used[0] > 0
-    invariant every taken in used { 0 <= taken <= 64 }
     invariant are_apart(fields, used.size)
     invariant every field in fields { is_below(mask_of(field), used[field.word]) }
 
@@ -83,12 +82,6 @@ pub fn Load.new(shape: Shape, rows: Size) -> Load {
 
   var words = List.filled(shape.words * rows, u64(0))
   words[..rows].fill(filled_mark)
-  prove every row in 0..rows {
-    every field in shape.fields { value_in(word_in(words, field.word, rows, row), field) == 0 }
-  } by {
-    starts_at_zero(field)
-    prove word_in(words, field.word, rows, row) == if field.word == 0 { filled_mark } else { 0 }
-  }
 
   Load { rows, columns: shape.fields.size, words_in_a_row: shape.words, words }
 }
@@ -138,7 +131,6 @@ pub simd fn Load.add_column(edit self, shape: Shape, column: Size, numbers: [Int
         shape.fields[at],
         numbers[row],
       )
-      prove (old self).number(shape, row, column) == 0
     }
   }
 
@@ -170,27 +162,8 @@ inline fn add_low_bits(edit words: [u64], field: Field, numbers: [Int]) -> Int {
   field_bits = u64(largest) << shift
   var all_bits = 0
   for row, number in numbers {
-    invariant (all_bits >= 0) == every done in 0..row { numbers[done] >= 0 }
-    invariant if all_bits >= 0 {
-      every done in 0..row { numbers[done] <= all_bits }
-    }
-
-    proof gathers_bits(all_bits, number)
     plane[row] |= (u64.wrap(number) <<% shift) & field_bits
     all_bits |= number
-  }
-
-  prove every other: Size {
-    every row in 0..rows {
-      word_in(words, other, rows, row)
-        == if other == word {
-          with_low_bits(word_in(old words, other, rows, row), field, numbers[row])
-        } else {
-          word_in(old words, other, rows, row)
-        }
-    }
-  } by {
-    scaling_keeps_order(other, word, rows)
   }
 
   all_bits
@@ -288,9 +261,6 @@ pub fn Table.new(shape: Shape, batches: Size) -> Table {
   made = Table { shape, words, outliers: List.filled(batches, []) }
   prove every place: Place {
     every column in 0..shape.columns() { made.number(place, column) == 0 }
-  } by {
-    unfold made.number(place, column)
-    starts_at_zero(shape.fields[column])
   }
 
   made
@@ -302,20 +272,6 @@ pub fn Table.add_batch(edit self) {
 
   @words.grow_by(batch_size * @shape.words, 0)
   @outliers.push([])
-  prove every place: Int {
-    every at in 0..@shape.words {
-      word_in(@words, place, @shape.words, at) == word_in(old @words, place, @shape.words, at)
-    }
-  }
-
-  prove every place: Place {
-    every column in 0..@shape.columns() {
-      @number(place, column) == (old self).number(place, column)
-    }
-  } by {
-    unfold @number(place, column)
-    unfold (old self).number(place, column)
-  }
 }
 
 inline fn prefetch_row(words: [u64], place: Place, size: Size) {
@@ -359,13 +315,11 @@ inline fn put_words(edit words: [u64], size: Size, load: Load, wanted: [Place], 
 
   for place in wanted.first_items(look_ahead) { prefetch_row(words, place, size) }
   for row, place in wanted {
-    invariant keeps_marks(old words, words, size)
     invariant has_copied(old words, words, size, load, wanted[..row], nowhere)
 
     if wanted.get(row + look_ahead) is some(later) { prefetch_row(words, later, size) }
     if place == nowhere { continue }
     if words[Int(place) * size] & filled_mark != 0 { fail Flawed {} }
-    prove not is_marked(word_in(words, place, size, 0))
     copy_row(edit words, place, size, load, row)
   }
 }
@@ -383,38 +337,16 @@ inline fn copy_row(edit words: [u64], place: Place, size: Size, load: Load, row:
   }
 
   for at, edit word in words.chunk(place, size) { word = load.words[at * load.rows + row] }
-  prove every other: Int {
-    every at in 0..size {
-      other == place or word_in(words, other, size, at) == word_in(old words, other, size, at)
-    }
-  } by {
-    scaling_keeps_order(other, place, size)
-  }
 }
 
 fn put_outliers(edit batches: [List<Outlier>], loaded: [Outlier], wanted: [Place], nowhere: Place) {
   proved require are_distinct(wanted, nowhere)
   claim have_moved(old batches, batches, loaded, wanted, nowhere)
 
-  for count, outlier in loaded {
-    invariant have_moved(old batches, batches, loaded[..count], wanted, nowhere)
-
-    spec before = batches
+  for outlier in loaded {
     place = wanted[outlier.row]
     if place != nowhere {
       batches[batch_of(place)].push(Outlier { ..outlier, row: u16(row_of(place)) })
-    }
-
-    prove loaded[..count + 1][..count] == loaded[..count]
-    prove every other: Place {
-      every column: Size {
-        aside_at(batches, other, column)
-          == if other == place and place != nowhere and column == outlier.column {
-            some(outlier.number)
-          } else {
-            aside_at(before, other, column)
-          }
-      }
     }
   }
 }
@@ -472,7 +404,6 @@ fn restore_outliers(edit found: [List<Total>], outliers: [Outlier], rows: [Row])
       }
     }
 
-    prove outliers[..count + 1][..count] == outliers[..count]
     spot = rows.partition_point(row => row < outlier.row)
     if rows.get(spot) == outlier.row { found[outlier.column][spot] = outlier.number }
   }

@@ -123,6 +123,8 @@ pub fn calculate(firm: Rules, sheet: Timesheet, so_far: Totals) -> Slips {
   var left = copy earned.gross, lines = List<Line>()
   for at, deduction in firm.deductions {
     invariant lines.size == at and left.size == sheet.hours.size
+
+    // Every cent is either deducted or left, and what's left is never below the protected amount.
     invariant every row in 0..left.size {
       earned.gross[row] == left[row] + deducted(lines, row)
         and left[row] >= min(earned.gross[row], firm.protected_pay)

@@ -26,8 +26,6 @@ pub fn check_rows(rows: [Row], count: Size) -> Bool {
   claim result == are_rows_of(rows, count)
 
   for at, row in rows {
-    invariant are_rows_of(rows[..at], count)
-
     if row >= count or (at > 0 and rows[at - 1] >= row) { return false }
   }
 
@@ -42,10 +40,6 @@ pub proof fn all_rows_are_in_place(rows: [Row], count: Int) {
   }
 
   prove every at in 0..rows.size { rows[at] >= at }
-  prove every back in 0..rows.size { rows[rows.size - 1 - back] <= count - 1 - back }
-  prove every at in 0..rows.size {
-    rows[rows.size - 1 - (rows.size - 1 - at)] <= count - rows.size + at
-  }
 }
 
 type AllRows { rows: List<Row> }

@@ -13,7 +13,6 @@ import ./places { Row, are_rows_of, batch_size }
 import ./row_writer { Cell, Column, RowWriter, line }
 import ./rules { Rules }
 import ./tally { Tally }
-import ./timesheet_file
 import ./totals
 import ./totals_file
 import ./workforce { Batch, Worker, Workforce }
@@ -158,7 +157,6 @@ pub fn write(edit out: RowWriter, part: Part, workers: Workforce) -> List<Tally>
   }
 
   names = workers.firm.deductions.map(deduction => deduction.name)
-  proof unfold text_of(part, workers)
   match part {
     :slips_header => out.add_header(slip_columns(names))
     :slips(first) => return write_slips(edit out, workers, first)
@@ -193,7 +191,6 @@ fn write_slips(edit out: RowWriter, workers: Workforce, first: Size) -> List<Tal
   var counted = List<Tally>()
   for number in first..min(first + batches_in_a_part, workers.paid_batches()) {
     invariant out.output() == (old out).output() + batches_text(:slips, workers, first, number)
-    invariant counted.size == number - first and are_tallies(counted, workers, first)
 
     batch = workers.paid(number)
     slips = payday.calculate(workers.firm, batch.sheet, batch.so_far)
@@ -251,8 +248,6 @@ fn add_slips(
     prove clerk.agrees_with(slips, row, firm, worker) and batch.has(row, worker)
     prove every at in 5..amounts.size - 1 {
       amounts[at].amounts()[row] == clerk.taken(firm, worker, at - 5)
-    } by {
-      prove amounts[5 + (at - 5)].amounts() == slips.lines[at - 5].taken
     }
   }
 
@@ -302,8 +297,6 @@ fn write_postponed(edit out: RowWriter, workers: Workforce, first: Size, owing: 
 
   names = workers.firm.deductions.map(deduction => Cell(deduction.name))
   for at, rows in owing {
-    invariant out.output() == (old out).output() + owing_text(workers, first, owing, at)
-
     batch = workers.some_paid(first + at, rows)
     slips = payday.calculate(workers.firm, batch.sheet, batch.so_far)
     spec chosen = workers_at(workers, first + at, rows)
@@ -340,7 +333,6 @@ fn add_postponed(
     }
 
     proof unfold lines_for(:postponed, firm, paid[row])
-    proof adds_a_worker(:postponed, firm, paid, row)
   }
 }
 
@@ -365,5 +357,4 @@ inline fn add_postponement(
   out.add_amount(taken)
   out.add_amount(postponed)
   out.end_row()
-  proof has_three_amounts(start, taken + postponed, taken, postponed)
 }

@@ -195,7 +195,6 @@ pub simd fn RowWriter.add_rows(edit self, workers: Ids, columns: [Column]) {
 
     amount = column.largest()
     needed = amount_words.words_for(amount) else return @add_rows_slowly(workers, columns)
-    proof words_stay(largest, amount, at)
     largest.push(amount)
     count += needed
   }
@@ -214,7 +213,6 @@ pub simd fn RowWriter.add_rows(edit self, workers: Ids, columns: [Column]) {
         + lines(workers, columns, workers.keys.size).size
         + group_size
       <= @buffer.size
-    invariant has_room(groups, count)
     invariant if number > 0 and number * tile_rows < workers.keys.size {
       every at in 0..columns.size {
         spells(groups, columns, largest, at, (number - 1) * tile_rows, tile_rows)
@@ -273,7 +271,6 @@ inline fn spell_tile(
       word(groups, later) == word(old groups, later)
     }
 
-    spec earlier = groups
     proof words_rise(largest)
     separator: u8 = if at + 1 < columns.size { ',' } else { '\n' }
     is_wide = amount_words.words_for(largest[at]) == 2
@@ -283,12 +280,6 @@ inline fn spell_tile(
       column.load(first, rows, edit tile)
       spell_column(tile, is_wide, separator, edit groups, next)
       proof column_is_spelled(groups, columns, largest, at, first, rows, tile)
-    } else {
-      proof zeros_stay_spelled(old groups, groups, columns, largest, at, first, rows)
-    }
-
-    prove every done in 0..at { spells(groups, columns, largest, done, first, rows) } by {
-      stays_spelled(earlier, groups, columns, largest, done, first, rows)
     }
 
     next += 1 + Int(is_wide)
@@ -339,7 +330,6 @@ simd fn join_words(
     invariant at == start + so_far.size <= out.size and out[..at] == (old out)[..start] + so_far
 
     proof tile_text_grows(workers, first, number + 1 - first, rows, groups)
-    prove number % tile_rows == number - first
     at = put_row(workers, number, groups, number % tile_rows, edit out, at)
   }
 
@@ -385,9 +375,7 @@ inline fn put_group(group: Group, row: Size, edit out: [u8], at: Size) -> Size {
 
   edit room = out[at..at + group_size]
   var used = 0
-  for done, next in group {
-    invariant 0 <= used <= 8 * done and room[..used] == group_text(group, done, row)
-
+  for next in group {
     words.store(edit room, used, next.text[row])
     used += next.sizes[row]
   }
@@ -400,11 +388,7 @@ fn RowWriter.add_rows_slowly(edit self, workers: Ids, columns: [Column]) {
   claim never panics
   claim @output() == (old self).output() + lines(workers, columns, workers.keys.size)
 
-  for row in 0..workers.count() {
-    invariant @output() == (old self).output() + lines(workers, columns, row)
-
-    @add_row(workers, row, columns)
-  }
+  for row in 0..workers.count() { @add_row(workers, row, columns) }
 }
 
 inline fn RowWriter.add_row(edit self, workers: Ids, row: Size, columns: [Column]) {
@@ -453,7 +437,6 @@ inline fn put_amount(edit out: [u8], at: Size, hundredths: Total) -> Size {
   edit cell = out[at..at + 12]
   words.store(edit cell, 0, text)
   put_ending(edit cell, size, small % 100)
-  prove cell[..size + 4] == amount_text(hundredths) + [',']
   at + size + 4
 }
 
@@ -491,9 +474,7 @@ inline fn put_ending(edit out: [u8], at: Size, cents: Size) {
   claim never panics
   claim out[..at + 4] == (old out)[..at] + ['.'] + last_two(cents) + [',']
 
-  prove bytes_of(spellings.endings[cents])[..4] == ['.'] + last_two(cents) + [',']
   out.store_le32(at, spellings.endings[cents])
-  prove out[at..at + 4] == bytes_of(spellings.endings[cents])[..4]
 }
 
 fn put_large_amount(edit out: [u8], at: Size, hundredths: Total) -> Size {
@@ -506,17 +487,13 @@ fn put_large_amount(edit out: [u8], at: Size, hundredths: Total) -> Size {
   var whole = hundredths / 100
   point = at + u64(whole).ilog10() + 1
   proof digits.counts_digits(whole)
-  prove point == at + decimal(whole).size
   for place in reverse at..point {
-    invariant out[..at] == (old out)[..at] and whole >= 0
     invariant if place > at {
       decimal(whole) + out[place..point] == decimal(hundredths / 100)
     }
 
     invariant if place == at { out[place..point] == decimal(hundredths / 100) }
 
-    prove decimal(whole)
-      == (if whole < 10 { [] } else { decimal(whole / 10) }) + [digits.digit(whole)]
     out[place] = '0' + u8(whole % 10)
     whole /= 10
   }

@@ -81,18 +81,12 @@ proof fn sums_agree(slips: Slips, lines: Int, rows: Int) {
   claim 0 <= taken_by(slips, lines, rows) <= spare <= rows * max_cents
   claim if lines == slips.lines.size { taken_by(slips, lines, rows) == spare }
 
-  if rows == 0 {
-    prove every count in 0..=slips.lines.size { taken_by(slips, count, 0) == 0 }
-  } else {
+  if rows > 0 {
     sums_agree(slips, lines, rows - 1)
     prove every count in 0..=slips.lines.size {
       taken_by(slips, count, rows)
         == taken_by(slips, count, rows - 1) + payday.deducted(slips.lines[..count], rows - 1)
     }
-
-    prove 0
-      <= payday.deducted(slips.lines[..lines], rows - 1)
-      <= payday.deducted(slips.lines, rows - 1)
   }
 }
 

@@ -1,5 +1,5 @@
 // Reads the timesheet: each worker's hours and rate, and any charges of their own.
-import ./cells { Cells, is_quick_reading }
+import ./cells { Cells }
 import ./charges { Choice, PackedChoice }
 import ./columns
 import ./id_index { IdIndex }
@@ -99,11 +99,6 @@ pub spec fn Roster.entries_before(self, batch: Int) -> [Entry] {
   all_entries(@ids, @numbers, batch)
 }
 
-pub proof fn batches_follow(roster: Roster, batch: Int) {
-  require 0 <= batch < roster.ids.size
-  claim roster.entries_before(batch + 1) == roster.entries_before(batch) + roster.entries_in(batch)
-}
-
 proof fn entries_join(
   first: [Ids],
   first_numbers: [Numbers],
@@ -114,11 +109,6 @@ proof fn entries_join(
   claim all_entries(first + second, first_numbers + second_numbers, first.size + second.size)
     == all_entries(first, first_numbers, first.size)
       + all_entries(second, second_numbers, second.size)
-
-  prove every count in 0..=first.size {
-    all_entries(first + second, first_numbers + second_numbers, count)
-      == all_entries(first, first_numbers, count)
-  }
 
   prove every count in 0..=second.size {
     all_entries(first + second, first_numbers + second_numbers, first.size + count)
@@ -219,9 +209,7 @@ fn read_piece(piece: Cells, layout: Layout) -> Roster {
   deductions = layout.choices.size
   var found = Roster { deductions }, scratch = List.filled(min(batch_size, piece.rows()), 0)
   for batch in 0..piece.rows().ceil_div(batch_size) {
-    invariant found.deductions == deductions and scratch.size == min(batch_size, piece.rows())
     invariant found.entries().size == min(batch * batch_size, piece.rows())
-    invariant every row, entry in found.entries() { is_written_in(entry, piece, layout, row) }
 
     first = batch * batch_size
     found.append(read_batch(piece, layout, first, edit scratch.first_items(piece.rows() - first)))
@@ -244,9 +232,6 @@ fn read_batch(piece: Cells, layout: Layout, first: Size, edit scratch: [Int]) ->
   var choices = List<Narrow?>()
   for at, column in layout.choices {
     invariant choices.size == at
-    invariant every codes in choices {
-      if codes is some(listed) { is_column(listed, scratch.size, charges.last_code) }
-    }
 
     invariant every done in 0..at {
       every row in 0..scratch.size {
@@ -257,9 +242,7 @@ fn read_batch(piece: Cells, layout: Layout, first: Size, edit scratch: [Int]) ->
       }
     }
 
-    prove code_is_in(charges.pack(:standard), []) by {
-      unfold code_is_in(charges.pack(:standard), [])
-    }
+    prove code_is_in(charges.pack(:standard), [])
 
     choices.push(
       if column is some(from) { read_choices(piece, from, first, edit scratch) } else { none }
@@ -267,7 +250,6 @@ fn read_batch(piece: Cells, layout: Layout, first: Size, edit scratch: [Int]) ->
   }
 
   numbers = Numbers { hours, rates, choices }
-  prove all_entries([workers], [numbers], 1) == entries_of(workers, numbers)
   Roster { deductions: choices.size, ids: [workers], numbers: [numbers] }
 }
 
@@ -289,14 +271,7 @@ fn read_choices(piece: Cells, column: Size, first: Size, edit codes: [Int]) -> N
   }
 
   piece.amounts(column, first, edit codes)
-  spec quick = codes
   pack_usual(edit codes)
-  prove every row, code in codes {
-    code == cells.unusual or code_is_in(code, piece.cell(first + row, column))
-  } by {
-    prove is_quick_reading(quick[row], piece.cell(first + row, column))
-    unfold code_is_in(code, piece.cell(first + row, column))
-  }
 
   piece.parse_unusual(column, first, edit codes, cell => parse_code(cell))
   Narrow.of(codes, charges.last_code) else panic("every code is in range")
@@ -319,7 +294,6 @@ fn parse_code(cell: Str) -> Int? {
   claim if result is some(code) { code_is_in(code, cell.bytes) }
 
   choice = try parse_choice(cell)
-  proof unfold code_is_in(charges.pack(choice), cell.bytes)
   Int(charges.pack(choice))
 }
 
@@ -390,7 +364,6 @@ fn parse_rate(cell: Str) -> Rate? {
 fn parse_choice(cell: Str) -> Choice? {
   claim if result is some(choice) { choice_is_in(choice, cell.bytes) }
 
-  proof unfold amount_in(cell.bytes)
   if cell.is_empty() { return :standard }
   if cell.strip_suffix("%") is some(number) {
     percent = try Percent.of(try Factor.read(number))

@@ -35,8 +35,6 @@ pub spec fn Totals.column(self, column: Int) -> [Int] {
 pub proof fn amounts_are_in_columns(year: Totals, row: Int) {
   require 0 <= row < year.gross.size
   claim every column, amount in year.amounts(row) { amount == year.column(column)[row] }
-
-  unfold year.amounts(row)
 }
 
 // None is too large to be read from a file.

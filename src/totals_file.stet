@@ -34,15 +34,6 @@ fn from_columns(take amounts: List<List<Total>>) -> Totals {
 
   var accounts = List<Account>()
   for at in 1..amounts.size / 2 {
-    invariant amounts.size == (old amounts).size and accounts.size == at - 1
-    invariant every column in 0..amounts.size {
-      2 <= column < 2 * at or amounts[column] == (old amounts)[column]
-    }
-
-    invariant every done, account in accounts {
-      account.paid == (old amounts)[2 + 2 * done] and account.owed == (old amounts)[3 + 2 * done]
-    }
-
     accounts.push(Account { paid: amounts[2 * at].take(), owed: amounts[2 * at + 1].take() })
   }
 
@@ -76,15 +67,7 @@ fn Layout.of(file: Rows, deduction_names: [Text], may_be_new: MayBeNew) -> Layou
   }
 
   var amounts: List<Size?> = [file.column(columns.gross), file.column(columns.take_home)]
-  for count, name in deduction_names {
-    invariant amounts.size == 2 + 2 * count
-    invariant amounts[0] == file.names().find(columns.gross)
-      and amounts[1] == file.names().find(columns.take_home)
-    invariant every at in 0..count {
-      amounts[2 + 2 * at] == file.names().find(deduction_names[at])
-        and amounts[3 + 2 * at] == file.names().find(columns.owed(deduction_names[at]))
-    }
-
+  for name in deduction_names {
     owed = columns.owed(name)
     if may_be_new.deductions and file.find_column(name) is none and file.find_column(owed) is none {
       amounts.append([none, none])
@@ -296,9 +279,7 @@ fn read_piece(
 
   var listed = List<Listed>(), scratch = [0; rows_at_once]
   for group in 0..piece.rows().ceil_div(rows_at_once) {
-    invariant every rows in listed { rows.is_sound(shape, roster) }
     invariant records_of(listed).size == min(group * rows_at_once, piece.rows())
-    invariant every row, record in records_of(listed) { record == record_in(piece, layout, row) }
 
     first = group * rows_at_once
     count = min(rows_at_once, piece.rows() - first)
@@ -312,8 +293,7 @@ fn read_piece(
       records: proof_only(records_in(piece, layout, first, count)),
     }
 
-    prove rows.is_sound(shape, roster) by { unfold rows.is_sound(shape, roster) }
-    prove records_of(listed + [rows]) == records_of(listed) + rows.records
+    prove rows.is_sound(shape, roster)
     listed.push(rows)
   }
 
@@ -373,13 +353,7 @@ fn Ledger.add_all(edit self, more: [Listed], roster: ProofOnly<List<Ids>>) {
   claim if succeeds { @records == old @records + records_of(more) }
   claim if succeeds and was_right { is_right(self, shape, roster) }
 
-  for done, rows in more {
-    invariant @records == old @records + records_of(more[..done])
-    invariant if was_right { is_right(self, shape, roster) }
-
-    prove more[..done + 1][..done] == more[..done]
-    @add(rows, roster)
-  }
+  for rows in more { @add(rows, roster) }
 }
 
 fn Ledger.add(edit self, rows: Listed, roster: ProofOnly<List<Ids>>) {
@@ -395,16 +369,8 @@ fn Ledger.add(edit self, rows: Listed, roster: ProofOnly<List<Ids>>) {
   @unpaid.put(rows.amounts, carried, not_found)
   @records = proof_only(@records + rows.records)
   proof if was_right {
-    unfold is_right(old self, shape, roster)
-    prove is_in_use(old @unpaid_ids, old @unpaid) by {
-      unfold holds_the_unpaid(old @unpaid, old @unpaid_ids, carried_of(old @records, roster))
-    }
-
     paid_stay_right(old @paid, @paid, old @records, rows, roster)
     unpaid_stay_right(old self, self, with_room, rows, carried, roster)
-    prove carried_of(@records, roster)
-      == carried_of(old @records, roster) + carried_of(rows.records, roster)
-    unfold is_right(self, shape, roster)
   }
 }
 
@@ -423,12 +389,6 @@ fn make_places(
 
   var carried = List.filled(on_roster.size, not_found)
   for row, place in on_roster {
-    invariant carried.size == on_roster.size and has_grown(stored, old stored)
-    invariant every later in row..carried.size { carried[later] == not_found }
-    invariant if is_in_use(old unpaid, old stored) {
-      is_in_use(unpaid, stored) and has_placed(old unpaid, unpaid, workers, on_roster, carried, row)
-    }
-
     if place == not_found {
       carried[row] = make_place(edit unpaid, edit stored, workers, row)
     }
@@ -512,18 +472,8 @@ fn totals_in(stored: Table, batch: Size, wanted: [Row]) -> Totals {
   claim every at, row in wanted { result.amounts(at) == stored.row(batch * batch_size + row) }
 
   amounts = stored.columns(batch, wanted)
-  spec unpacked = amounts
-  prove every column, numbers in unpacked {
-    every at, row in wanted { numbers[at] <= max_total }
-  } by {
-    prove stored.number(u32(batch * batch_size + row), column) <= max_total
-  }
 
   year = from_columns(amounts)
-  prove every column, numbers in unpacked { year.column(column) == numbers }
-  prove every at, row in wanted { year.amounts(at) == stored.row(batch * batch_size + row) } by {
-    totals.amounts_are_in_columns(year, at)
-  }
 
   year
 }

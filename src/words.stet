@@ -33,16 +33,5 @@ pub inline fn store(edit out: [u8], at: Size, word: u64) {
 
 pub proof fn shift_drops_bytes(word: u64, count: Int) {
   require 0 <= count < 8
-  claim bytes_of(word >> (8 * count))[..8 - count] == bytes_of(word)[count..] by {
-    prove every at in 0..8 {
-      if at < 8 - count {
-        byte_of(word >> (8 * count), at) == byte_of(word, at + count)
-      }
-    } by bits
-  }
-}
-
-pub proof fn same_bytes_are_equal(first: u64, second: u64) {
-  require every at in 0..8 { byte_of(first, at) == byte_of(second, at) }
-  claim first == second by bits
+  claim bytes_of(word >> (8 * count))[..8 - count] == bytes_of(word)[count..]
 }

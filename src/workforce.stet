@@ -1,5 +1,5 @@
 // All that was read about the firm and its workers, unpacked a batch at a time.
-import ./id_index { are_distinct, id_at, is_place }
+import ./id_index { are_distinct }
 import ./ids { Ids }
 import ./payday { Timesheet, are_aligned }
 import ./places { Row, are_rows_of, batch_size }
@@ -84,18 +84,6 @@ proof fn is_at_their_place(workers: Workforce, batch: Int, row: Int) {
   require 0 <= batch < workers.roster.ids.size, 0 <= row < workers.roster.ids[batch].keys.size
   claim workers.worker(workers.roster.entry(batch, row)).so_far
     == workers.this_year(workers.ledger.paid_amounts(batch * batch_size + row))
-
-  entry = workers.roster.entry(batch, row)
-  prove row < batch_size
-  place = u32(batch * batch_size + row)
-  prove is_place(workers.roster.ids, place) and id_at(workers.roster.ids, place) == entry.id
-  unfold workers.worker(entry)
-  if workers.ledger.records.find_where(record => record.id == entry.id) is some(at) {
-    prove workers.ledger.paid_amounts(place) == workers.ledger.records[at].amounts
-  } else {
-    prove not workers.ledger.is_listed(entry.id)
-    prove workers.ledger.paid_amounts(place) == range_list(0, workers.ledger.columns()).map(_ => 0)
-  }
 }
 
 // So the rules in clerk.stet hold of everyone who's paid.
@@ -113,7 +101,6 @@ proof fn first_are_valid(workers: Workforce, batches: Int) {
 
   if batches > 0 {
     first_are_valid(workers, batches - 1)
-    timesheet_file.batches_follow(workers.roster, batches - 1)
     prove every row, entry in workers.roster.entries_in(batches - 1) {
       workers.worker(entry).is_valid(workers.firm)
     } by {
@@ -161,11 +148,9 @@ pub fn Workforce.some_paid(self, number: Size, rows: [Row]) -> Batch {
   claim result.can_be_paid(@firm) and result.sheet.hours.size == result.ids.keys.size == rows.size
   claim every at, row in rows { result.has(at, @worker(@roster.entry(number, row))) }
 
-  proof places.all_rows_are_in_place(rows, @roster.ids[number].keys.size)
   var chosen = Ids(capacity: rows.size)
   for count, row in rows {
     invariant chosen.keys.size == count
-    invariant every at in 0..count { chosen.cell(at) == @roster.ids[number].cell(rows[at]) }
 
     chosen.push_from(@roster.ids[number], row)
   }
@@ -179,9 +164,7 @@ fn Workforce.batch(self, number: Size, rows: [Row], take chosen: Ids) -> Batch {
     and every at, row in rows { chosen.cell(at) == @roster.ids[number].cell(row) }
   claim never panics
   claim result.can_be_paid(@firm) and result.sheet.hours.size == result.ids.keys.size == rows.size
-  claim every at, row in rows { result.has(at, @worker(@roster.entry(number, row))) } by {
-    is_at_their_place(self, number, row)
-  }
+  claim every at, row in rows { result.has(at, @worker(@roster.entry(number, row))) }
 
   proof places.all_rows_are_in_place(rows, @roster.ids[number].keys.size)
   so_far = @start_from(@ledger.of_paid(number, rows))
@@ -210,12 +193,7 @@ fn Workforce.start_from(self, take listed: Totals) -> Totals {
   claim result.gross.size == listed.gross.size
     and result.accounts.size == listed.accounts.size
     and result.are_within_limits()
-  claim every row in 0..listed.gross.size {
-    result.amounts(row) == @this_year(listed.amounts(row))
-  } by {
-    totals.amounts_are_in_columns(result, row)
-    totals.amounts_are_in_columns(listed, row)
-  }
+  claim every row in 0..listed.gross.size { result.amounts(row) == @this_year(listed.amounts(row)) }
 
   if @is_new_year { listed.for_new_year() } else { listed }
 }

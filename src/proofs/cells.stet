@@ -25,8 +25,6 @@ spec fn ends_with(word: u64, size: Int, cell: [u8]) -> Bool {
 proof fn loads_the_end(bytes: [u8], start: Int, end: Int) {
   require 0 <= start <= end, 8 <= end <= bytes.size
   claim ends_with(bytes.load_le64(end - 8), end - start, bytes[start..end])
-
-  prove every at in 0..8 { byte_of(bytes.load_le64(end - 8), at) == bytes[end - 8 + at] }
 }
 
 spec fn has_usual_end(word: u64, size: Int) -> Bool {
@@ -66,37 +64,19 @@ proof fn std_agrees(cell: [u8]) {
   }
 
   value_is_small(cell)
-  unfold amount_in(cell)
   if is_usual(cell) {
-    prove every byte in cell { byte < 0x80 }
-    prove is_utf8(cell)
     if cell.utf8() is some(text) { std_reads_the_usual(text) }
   }
 }
 
 proof fn value_is_small(cell: [u8]) {
   claim if is_usual(cell) { 0 <= usual_value(cell) <= 99_999_99 }
-
-  if is_usual(cell) {
-    unfold value_of_digits(cell[..cell.size - 3], 10) 6
-    unfold value_of_digits(cell[cell.size - 2..], 10) 3
-  }
 }
 
 proof fn word_has_amount(word: u64, size: Int, cell: [u8]) {
   require ends_with(word, size, cell)
   claim has_usual_end(word, size) == is_usual(cell)
   claim if is_usual(cell) { end_value(word, size) == usual_value(cell) }
-
-  if 4 <= size <= 8 {
-    prove every at in 0..size { cell[at] == byte_of(word, at + 8 - size) }
-  }
-
-  if is_usual(cell) {
-    unfold value_of_digits(cell[..cell.size - 3], 10) 6
-    unfold value_of_digits(cell[cell.size - 2..], 10) 3
-    cases size
-  }
 }
 
 // The mask without its lowest `count` set bits.
@@ -163,23 +143,6 @@ proof fn adds_a_block(
     clears_all(mask, count - 1)
     clears_the_lowest(rest)
     last = after[before.size + count - 2]
-    prove every passed in max(last + 1, at)..end - 1 { not is_separator(bytes, passed) } by {
-      prove not has_bit(rest, passed - at)
-    }
-
-    prove has_no_separator(bytes, last + 1, end - 1)
-      and is_separator(bytes, end - 1)
-      and last < end - 1
-  }
-
-  zero_has_no_bits()
-  prove every lane in 0..64 {
-    has_bit(cleared(mask, count), lane) == (at + lane >= end and has_bit(mask, lane))
-  }
-
-  if cleared(mask, count) == 0 {
-    prove every passed in end..at + 64 { not is_separator(bytes, passed) } by {
-      prove not has_bit(cleared(mask, count), passed - at)
-    }
+    prove every passed in max(last + 1, at)..end - 1 { not is_separator(bytes, passed) }
   }
 }

@@ -92,7 +92,6 @@ proof fn is_not_before(
     if is_place(batches, place) { id_at(batches, place) != wanted.cell(row) }
   } by {
     ids.same_id_has_same_key(batches[place / batch_size], place % batch_size, wanted, row)
-    prove can_find(slots, mask, hash_of(wanted.keys[row]), place)
   }
 }
 
@@ -114,10 +113,7 @@ proof fn is_nowhere(index: IdIndex, free: Int, batches: [Ids], wanted: Ids, row:
 
   claim is_place_of(wanted.cell(row), not_found, batches)
 
-  unfold index.is_of(batches)
-  unfold is_shard(slots, batches, shard_of(wanted.keys[row]), index.place_mask)
   is_not_before(batches.size * batch_size, slots, index.place_mask, free, batches, wanted, row)
-  unfold is_place_of(wanted.cell(row), not_found, batches)
 }
 
 proof fn makes_an_entry(mask: u32, hash: u64, place: Place) {
@@ -130,10 +126,6 @@ proof fn stays_found(was: [u32], now: [u32], mask: u32, hash: u64, place: Int) {
     every slot in 0..was.size { was[slot] == 0 or now[slot] == was[slot] }
   require can_find(was, mask, hash, place)
   claim can_find(now, mask, hash, place)
-
-  prove every slot in 0..was.size {
-    if has_no_gap(was, hash, slot) { has_no_gap(now, hash, slot) }
-  }
 }
 
 proof fn has_inserted(was: [u32], now: [u32], mask: u32, free: Int, batches: [Ids], place: Int) {
@@ -149,8 +141,6 @@ proof fn has_inserted(was: [u32], now: [u32], mask: u32, free: Int, batches: [Id
   claim has_all_before(place + 1, now, batches, shard, mask)
 
   makes_an_entry(mask, hash, u32(place))
-  prove is_entry(now[free], mask, hash, place) and has_no_gap(now, hash, free)
-  prove can_find(now, mask, hash, place)
   prove every earlier in 0..place {
     if is_place(batches, earlier) and shard_of(key_at(batches, earlier)) == shard {
       can_find(now, mask, hash_of(key_at(batches, earlier)), earlier)
@@ -164,22 +154,12 @@ proof fn has_no_repeats(index: IdIndex, batches: [Ids]) {
   require index.is_of(batches)
   claim are_distinct(batches)
 
-  unfold index.is_of(batches)
   prove every place: Place {
     if is_place(batches, place) { is_first(batches, place) }
   } by {
     shard = shard_of(key_at(batches, place))
     unfold is_shard(index.shards[shard], batches, shard, index.place_mask)
-    prove has_all_before(
-      batches.size * batch_size,
-      index.shards[shard],
-      batches,
-      shard,
-      index.place_mask,
-    )
   }
-
-  unfold are_distinct(batches)
 }
 
 spec fn is_member(batch: Ids, row: Int, shard: Int) -> Bool {

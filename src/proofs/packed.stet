@@ -46,18 +46,6 @@ proof fn comes_after(mask: u64, field: Field, bits: Int) {
   claim is_below(mask, field.shift + bits) by bits
 }
 
-proof fn starts_at_zero(field: Field) {
-  require is_sound(field)
-  claim value_in(0, field) == 0 and (field.word > 0 or value_in(filled_mark, field) == 0) by bits
-}
-
-proof fn gathers_bits(all_bits: Int, number: Int) {
-  require Int.min_value() <= all_bits <= Int.max_value(),
-    Int.min_value() <= number <= Int.max_value()
-  claim ((all_bits | number) >= 0) == (all_bits >= 0 and number >= 0) by bits
-  claim if all_bits >= 0 and number >= 0 { (all_bits | number) >= max(all_bits, number) } by bits
-}
-
 proof fn adds_to_one_field(word: u64, field: Field, other: Field, number: Int) {
   require is_sound(field), is_sound(other), Int.min_value() <= number <= Int.max_value()
 
@@ -174,10 +162,6 @@ proof fn has_put(was: Table, now: Table, load: Load, wanted: [Place], nowhere: P
     every column in 0..was.shape.columns() {
       place == nowhere or now.number(place, column) == load.number(was.shape, row, column)
     }
-  } by {
-    unfold now.number(place, column)
-    prove aside_at(was.outliers, place, column) is none
-    prove aside_at(now.outliers, place, column) == kept_aside(load.outliers, row, column)
   }
 
   claim every place: Place {
@@ -186,9 +170,5 @@ proof fn has_put(was: Table, now: Table, load: Load, wanted: [Place], nowhere: P
         now.number(place, column) == was.number(place, column)
       }
     }
-  } by {
-    unfold now.number(place, column)
-    unfold was.number(place, column)
-    prove aside_at(now.outliers, place, column) == aside_at(was.outliers, place, column)
   }
 }

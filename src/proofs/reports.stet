@@ -30,12 +30,6 @@ spec fn lines_for_all(section: Section, firm: Rules, paid: [Worker]) -> [u8] {
   paid.flat_map(worker => lines_for(section, firm, worker))
 }
 
-proof fn adds_a_worker(section: Section, firm: Rules, paid: [Worker], row: Int) {
-  require 0 <= row < paid.size
-  claim lines_for_all(section, firm, paid[..row + 1])
-    == lines_for_all(section, firm, paid[..row]) + lines_for(section, firm, paid[row])
-}
-
 spec fn carried_in(workers: Workforce, batch: Int) -> [totals_file.Record] {
   all = workers.carried()
   all[(batch * batch_size).clamp(0, all.size)..(batch * batch_size + batch_size).clamp(0, all.size)]
@@ -111,7 +105,6 @@ proof fn paid_batches_are_whole(section: Section, workers: Workforce, count: Int
 
   if count > 0 {
     paid_batches_are_whole(section, workers, count - 1)
-    timesheet_file.batches_follow(workers.roster, count - 1)
     flat_map_same(
       workers_in(workers, count - 1),
       worker => lines_for(section, workers.firm, worker),
@@ -128,11 +121,7 @@ proof fn unpaid_batches_are_whole(workers: Workforce, count: Int) {
   claim batches_text(:unpaid_totals, workers, 0, count)
     == all[..min(count * batch_size, all.size)].flat_map(record => carried_line(workers, record))
 
-  if count > 0 {
-    unpaid_batches_are_whole(workers, count - 1)
-    prove all[..min(count * batch_size, all.size)]
-      == all[..min((count - 1) * batch_size, all.size)] + carried_in(workers, count - 1)
-  }
+  if count > 0 { unpaid_batches_are_whole(workers, count - 1) }
 }
 
 proof fn come_to_the_whole(parts: [Part], section: Section, workers: Workforce) {
@@ -146,12 +135,8 @@ proof fn come_to_the_whole(parts: [Part], section: Section, workers: Workforce) 
   claim text_of_all(parts, workers) == whole(section, workers)
 
   parts_join(parts, section, workers, parts.size)
-  prove parts[..parts.size] == parts
-  unfold whole(section, workers)
   if section is :unpaid_totals {
     unpaid_batches_are_whole(workers, batches)
-    prove workers.carried()[..min(batches * batch_size, workers.carried().size)]
-      == workers.carried()
   } else {
     paid_batches_are_whole(section, workers, batches)
   }
@@ -176,8 +161,6 @@ proof fn parts_join(parts: [Part], section: Section, workers: Workforce, count: 
       (count - 1) * batches_in_a_part,
       min(count * batches_in_a_part, batches),
     )
-    prove text_of_all(parts[..count], workers)
-      == text_of_all(parts[..count - 1], workers) + text_of(parts[count - 1], workers)
   }
 }
 
@@ -218,11 +201,7 @@ proof fn are_the_slips(workers: Ids, amounts: [Column], firm: Rules, paid: [Work
 
   claim row_writer.lines(workers, amounts, count) == lines_for_all(:slips, firm, paid[..count])
 
-  if count > 0 {
-    are_the_slips(workers, amounts, firm, paid, count - 1)
-    adds_a_worker(:slips, firm, paid, count - 1)
-    unfold lines_for(:slips, firm, paid[count - 1])
-  }
+  if count > 0 { are_the_slips(workers, amounts, firm, paid, count - 1) }
 }
 
 proof fn are_the_totals(
@@ -267,7 +246,6 @@ proof fn are_carried(workers: Workforce, number: Int, batch: Batch) {
     == batch_text(:unpaid_totals, workers, number)
 
   records = carried_in(workers, number)
-  prove every row, record in records { record == workers.carried()[first + row] }
   prove every count in 0..=records.size {
     range_list(0, count).flat_map(row => line(batch.ids.cell(row), batch.so_far.amounts(row)))
       == records[..count].flat_map(record => carried_line(workers, record))
@@ -277,20 +255,6 @@ proof fn are_carried(workers: Workforce, number: Int, batch: Batch) {
 spec fn are_names(names: [Cell], firm: Rules) -> Bool {
   names.size == firm.deductions.size
     and every at, name in names { name.bytes == as_cell(firm.deductions[at].name) + [','] }
-}
-
-proof fn has_three_amounts(start: [u8], first: Int, second: Int, third: Int) {
-  claim line(start, [first, second, third])
-    == start
-      + [',']
-      + money.amount_text(first)
-      + [',']
-      + money.amount_text(second)
-      + [',']
-      + money.amount_text(third)
-      + ['\n']
-
-  unfold line(start, [first, second, third])
 }
 
 // These rows of the batch are in order, and the others have nothing to list.
@@ -356,17 +320,10 @@ proof fn skips_only_blanks(rows: [Row], workers: Workforce, batch: Int, count: I
   decreases end
 
   if end > 0 {
-    adds_a_worker(:postponed, workers.firm, paid, end - 1)
     if count > 0 and rows[count - 1] == end - 1 {
       skips_only_blanks(rows, workers, batch, count - 1, end - 1)
-      adds_a_worker(:postponed, workers.firm, workers_at(workers, batch, rows), count - 1)
     } else {
-      prove every row in rows { row != end - 1 }
       skips_only_blanks(rows, workers, batch, count, end - 1)
-    }
-  } else {
-    prove count == 0 by {
-      if count > 0 { prove rows[0] < end }
     }
   }
 }
@@ -390,20 +347,13 @@ proof fn has_all_who_owe(part: Part, counted: [Tally], workers: Workforce, first
         and lines_for_all(:postponed, workers.firm, workers_at(workers, first + at, rows))
           == batch_text(:postponed, workers, first + at)
     } by {
-      prove has_all_who_owe_in(counted[first + at].owing, workers, first + at)
-      unfold has_all_who_owe_in(rows, workers, first + at)
       paid = workers_in(workers, first + at)
       skips_only_blanks(rows, workers, first + at, rows.size, paid.size)
-      prove paid[..paid.size] == paid
-        and workers_at(workers, first + at, rows)[..rows.size]
-          == workers_at(workers, first + at, rows)
     }
 
     prove every count in 0..=owing.size {
       owing_text(workers, first, owing, count)
         == batches_text(:postponed, workers, first, first + count)
     }
-
-    unfold text_of(part, workers)
   }
 }

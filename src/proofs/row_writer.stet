@@ -22,7 +22,6 @@ proof fn line_is(start: [u8], columns: [Column], row: Int) {
     == start + after_commas(columns, columns.size, row) + ['\n']
 
   commas_are(columns, columns.size, row)
-  unfold line(start, amounts_in(columns, row))
 }
 
 // No amount is above its column's limit, and each limit fits in a lane.
@@ -40,13 +39,6 @@ spec fn words_before(largest: [Total], column: Int) -> Int {
 
   if not 0 < column <= largest.size { return 0 }
   words_before(largest, column - 1) + if takes_two_words(largest[column - 1]) { 2 } else { 1 }
-}
-
-proof fn words_stay(largest: [Total], more: Total, column: Int) {
-  require 0 <= column <= largest.size
-  claim words_before(largest + [more], column) == words_before(largest, column)
-
-  if column > 0 { words_stay(largest, more, column - 1) }
 }
 
 proof fn words_rise(largest: [Total]) {
@@ -144,61 +136,6 @@ proof fn column_is_spelled(
   } by {
     amount_words.fits_in_its_words(tile[row])
   }
-
-  unfold spells(groups, columns, largest, column, first, rows)
-}
-
-spec fn have_same_words(first: [Group], second: [Group], largest: [Total], column: Int) -> Bool {
-  first.size == second.size
-    and words_before(largest, column + 1) <= first.size * words_in_a_group
-    and every at in words_before(largest, column)..words_before(largest, column + 1) {
-      word(first, at) == word(second, at)
-    }
-}
-
-proof fn stays_spelled(
-  was: [Group],
-  now: [Group],
-  columns: [Column],
-  largest: [Total],
-  column: Int,
-  first: Int,
-  rows: Int,
-) {
-  require spells(was, columns, largest, column, first, rows),
-    have_same_words(was, now, largest, column)
-  claim spells(now, columns, largest, column, first, rows)
-
-  unfold spells(was, columns, largest, column, first, rows)
-  unfold spells(now, columns, largest, column, first, rows)
-  prove every row in 0..rows {
-    column_text(was, largest, column, row) == column_text(now, largest, column, row)
-  }
-}
-
-proof fn zeros_stay_spelled(
-  was: [Group],
-  now: [Group],
-  columns: [Column],
-  largest: [Total],
-  column: Int,
-  first: Int,
-  rows: Int,
-) {
-  require are_limits(largest, columns),
-    0 <= column < columns.size,
-    largest[column] == 0,
-    rows <= tile_rows
-  require spells(was, columns, largest, column, first - tile_rows, tile_rows)
-  require have_same_words(was, now, largest, column)
-  claim spells(now, columns, largest, column, first, rows)
-
-  stays_spelled(was, now, columns, largest, column, first - tile_rows, tile_rows)
-  unfold spells(now, columns, largest, column, first - tile_rows, tile_rows)
-  unfold spells(now, columns, largest, column, first, rows)
-  prove every row in 0..rows {
-    text_in(columns[column], first + row) == text_in(columns[column], first - tile_rows + row)
-  }
 }
 
 // A row's first `count` words.
@@ -254,12 +191,6 @@ proof fn joins_columns(
 
   if count > 0 {
     joins_columns(groups, columns, largest, first, rows, row, count - 1)
-    unfold spells(groups, columns, largest, count - 1, first, rows)
-    prove joined(groups, words_before(largest, count), row)
-        == joined(groups, words_before(largest, count - 1), row)
-          + column_text(groups, largest, count - 1, row) by {
-      unfold joined(groups, words_before(largest, count), row) 2
-    }
   }
 }
 
@@ -342,7 +273,6 @@ proof fn lines_fit(workers: Ids, columns: [Column], largest: [Total], count: Int
 
   if count > 0 {
     lines_fit(workers, columns, largest, count - 1)
-    ids.room_is_enough(workers, count - 1)
     amounts_fit(columns, largest, columns.size, count - 1)
     line_is(workers.cell(count - 1), columns, count - 1)
   }

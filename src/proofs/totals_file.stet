@@ -172,7 +172,6 @@ proof fn fills_all(paid: Table, wanted: [Place], roster: [Ids], count: Int) {
   if count > 0 {
     fills_all(paid, wanted, roster, count - 1)
     fills_one(paid, wanted[..count - 1], wanted[count - 1], roster, end)
-    prove wanted[..count] == wanted[..count - 1] + [wanted[count - 1]]
   }
 }
 
@@ -185,10 +184,7 @@ proof fn has_filled(was: Table, now: Table, wanted: [Place], roster: [Ids], end:
   claim unfilled(now, [], roster, end) == unfilled(was, wanted, roster, end)
   decreases max(end, 0)
 
-  if end > 0 {
-    has_filled(was, now, wanted, roster, end - 1)
-    prove now.has_row(u32(end - 1)) == (was.has_row(u32(end - 1)) or wanted.has(u32(end - 1)))
-  }
+  if end > 0 { has_filled(was, now, wanted, roster, end - 1) }
 }
 
 proof fn starts_right(ledger: Ledger, shape: Shape, roster: [Ids]) {
@@ -202,26 +198,7 @@ proof fn starts_right(ledger: Ledger, shape: Shape, roster: [Ids]) {
   require ledger.new_workers == roster.sum(batch => batch.keys.size)
   claim is_right(ledger, shape, roster)
 
-  unfold are_distinct(roster)
   all_are_unfilled(ledger.paid, roster, roster.size)
-  prove holds_the_paid(ledger.paid, [], roster) by {
-    unfold holds_the_paid(ledger.paid, [], roster)
-  }
-
-  prove holds_the_unpaid(ledger.unpaid, ledger.unpaid_ids, []) by {
-    unfold holds_the_unpaid(ledger.unpaid, ledger.unpaid_ids, [])
-  }
-
-  unfold is_right(ledger, shape, roster)
-}
-
-// With no id on the roster twice, a record's place is the only one that has its id.
-proof fn has_one_place(id: [u8], found: Place, roster: [Ids], place: Place) {
-  require are_distinct(roster), is_place_of(id, found, roster), is_place(roster, place)
-  claim (id_at(roster, place) == id) == (found == place) and place != not_found
-
-  unfold are_distinct(roster)
-  unfold is_place_of(id, found, roster)
 }
 
 proof fn stays_within_limits(was: Table, now: Table, rows: Listed, wanted: [Place], roster: [Ids]) {
@@ -230,15 +207,6 @@ proof fn stays_within_limits(was: Table, now: Table, rows: Listed, wanted: [Plac
     wanted.size == rows.on_roster.size
   require is_within_limits(was), now.has_taken(was, rows.amounts, wanted, not_found)
   claim is_within_limits(now)
-
-  unfold rows.is_sound(was.shape, roster)
-  prove every row in 0..wanted.size {
-    every column in 0..was.shape.columns() {
-      rows.amounts.number(was.shape, row, column) <= max_total
-    }
-  } by {
-    prove rows.amounts.number(was.shape, row, column) == rows.records[row].amounts[column]
-  }
 }
 
 proof fn stays_in_place(
@@ -255,25 +223,11 @@ proof fn stays_in_place(
   claim is_in_place(now, records + rows.records, roster, place)
 
   if is_place(roster, place) {
-    unfold rows.is_sound(was.shape, roster)
-    unfold are_distinct(roster)
     id = id_at(roster, place)
-    prove every row, record in rows.records {
-      (record.id == id) == (rows.on_roster[row] == place)
-    } by {
-      has_one_place(record.id, rows.on_roster[row], roster, place)
-    }
+    prove every row, record in rows.records { (record.id == id) == (rows.on_roster[row] == place) }
 
     if rows.on_roster.find(place) is some(found) {
       prove rows.records[found].id == id and (records + rows.records)[records.size + found].id == id
-      prove every record in records { record.id != id }
-      prove every record in rows.records {
-        if record.id == id { now.row(place) == record.amounts }
-      }
-    } else {
-      prove now.keeps(was, place)
-      prove now.row(place) == was.row(place)
-      prove every record in rows.records { record.id != id }
     }
   }
 }
@@ -287,19 +241,7 @@ proof fn carries(rows: Listed, shape: Shape, roster: [Ids], count: Int) {
   claim carried.size == rows_not_found(rows.on_roster, count).size
   claim every at, row in rows_not_found(rows.on_roster, count) { carried[at] == rows.records[row] }
 
-  if count > 0 {
-    carries(rows, shape, roster, count - 1)
-    (last, place) = (rows.records[count - 1], rows.on_roster[count - 1])
-    prove is_on(roster, last.id) == (place != not_found) by {
-      unfold rows.is_sound(shape, roster)
-      unfold is_place_of(last.id, place, roster)
-      unfold is_place_of(last.id, not_found, roster)
-    }
-
-    prove carried
-      == carried_of(rows.records[..count - 1], roster)
-        + if place == not_found { [last] } else { [] }
-  }
+  if count > 0 { carries(rows, shape, roster, count - 1) }
 }
 
 proof fn unpaid_stay_right(
@@ -324,32 +266,9 @@ proof fn unpaid_stay_right(
 
   claim holds_the_unpaid(now.unpaid, now.unpaid_ids, earlier + carried_of(rows.records, roster))
 
-  more = carried_of(rows.records, roster)
-  unfold rows.is_sound(shape, roster)
-  unfold holds_the_unpaid(was.unpaid, was.unpaid_ids, earlier)
   carries(rows, shape, roster, rows.records.size)
-  prove rows.records[..rows.records.size] == rows.records
   stays_within_limits(with_room, now.unpaid, rows, carried, roster)
-  prove every place in 0..earlier.size { now.unpaid.row(place) == was.unpaid.row(place) } by {
-    prove now.unpaid.keeps(with_room, u32(place)) and with_room.keeps(was.unpaid, u32(place))
-  }
-
-  prove every at, record in more {
-    id_at(now.unpaid_ids, earlier.size + at) == record.id
-      and now.unpaid.row(earlier.size + at) == record.amounts
-  } by {
-    row = rows_not_found(rows.on_roster, rows.on_roster.size)[at]
-    prove record == rows.records[row] and carried[row] == earlier.size + at
-    prove carried[row] != not_found
-  }
-
-  prove every place, record in earlier + more {
-    id_at(now.unpaid_ids, place) == record.id and now.unpaid.row(place) == record.amounts
-  } by {
-    if place >= earlier.size { prove record == more[place - earlier.size] }
-  }
-
-  unfold holds_the_unpaid(now.unpaid, now.unpaid_ids, earlier + more)
+  prove every place in 0..earlier.size { now.unpaid.row(place) == was.unpaid.row(place) }
 }
 
 proof fn paid_stay_right(was: Table, now: Table, records: [Record], rows: Listed, roster: [Ids]) {
@@ -363,21 +282,12 @@ proof fn paid_stay_right(was: Table, now: Table, records: [Record], rows: Listed
   claim unfilled(now, [], roster, end)
     == unfilled(was, [], roster, end) - rows.on_roster.count(place => place != not_found)
 
-  unfold holds_the_paid(was, records, roster)
-  prove end <= not_found by { unfold are_distinct(roster) }
-  prove every row, place in rows.on_roster { place == not_found or is_place(roster, place) } by {
-    unfold rows.is_sound(was.shape, roster)
-    unfold is_place_of(rows.records[row].id, place, roster)
-  }
-
   stays_within_limits(was, now, rows, rows.on_roster, roster)
   prove every place: Place { is_in_place(now, records + rows.records, roster, place) } by {
     stays_in_place(was, now, records, rows, roster, place)
   }
 
-  unfold holds_the_paid(now, records + rows.records, roster)
   fills_all(was, rows.on_roster, roster, rows.on_roster.size)
-  prove rows.on_roster[..rows.on_roster.size] == rows.on_roster
   has_filled(was, now, rows.on_roster, roster, end)
 }
 
@@ -393,10 +303,6 @@ proof fn is_all_right(ledger: Ledger, shape: Shape, roster: [Ids]) {
     }
   }
 
-  unfold is_right(ledger, shape, roster)
-  unfold are_distinct(roster)
-  unfold holds_the_paid(ledger.paid, ledger.records, roster)
-  unfold holds_the_unpaid(ledger.unpaid, ledger.unpaid_ids, carried_of(ledger.records, roster))
   if ledger.new_workers == 0 {
     none_is_unfilled(ledger.paid, roster, roster.size * batch_size)
   }
