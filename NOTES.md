@@ -43,5 +43,6 @@
 - A deduction that has totals can't just leave the rules. Set its amount to 0, or remove its two
   columns from the totals as well.
 - The totals that the firm supplies needn't add up, and may already be above a ceiling.
+- A payday whose totals grow past 15 digits is still paid, but the next one refuses those totals.
 - The files have no dates, so the command can't tell if it's given stale totals, or a timesheet that
   has already been paid.

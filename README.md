@@ -65,27 +65,57 @@ point. Hours and money have up to two decimal places, and percentages and multip
 
 ## What's proved, and what's tested
 
-These are proved of the vector calculation (src/payday.stet), for every batch of workers that it
-finishes:
+The proofs run from the cells that were read to the bytes of each part of the three files.
+
+**Proved of reading,** whenever a piece of a file is accepted:
+- Each of its rows is read once, in order, with the id and the amounts that are in its cells, under
+  the columns that the header names. An amount means what the standard library reads it as.
+- A worker who's paid gets the totals that are listed under their id, and they come out of their
+  packing unchanged. One who has none starts at zero, and only if that was allowed. Every other row
+  of the totals is carried forward. Nobody is paid twice or carried forward twice.
+
+**Proved of the files** (src/reports.stet), however the workers fall into batches:
+- After its header, each file's parts come to exactly the lines that src/clerk.stet gives, for each
+  worker once and in order. The clerk goes one worker at a time, in unlimited whole numbers. That
+  includes postponed.csv, though it's worked out from only the rows that owe something.
+- Each amount is spelled as the standard library spells it, and reads back as the same number.
+- Working out and spelling a part never stops partway: every sum fits in its lane, and the columns
+  line up. The exception is running out of memory, or a batch whose text would need 2^56 bytes.
+
+**Proved of those lines** (src/clerk.stet):
 - Gross pay equals take-home pay plus deductions, to the cent.
-- Base pay, the overtime premium and every deduction are exactly what their formulas give, written
-  for one worker in unlimited whole numbers.
-- Nothing is deducted above a yearly ceiling.
+- No yearly total rises above its ceiling.
 - A worker takes home at least the protected amount, or all of their pay if that's less.
 - A deduction that's under its ceiling is cut only if no pay is left above the protected amount, and
   nothing was taken for any deduction of lower priority.
-- The yearly totals move by just what's on the slip, and what was owed is taken or is still owed.
+- The three files agree. The totals move by just what's on the slip, the postponed list has the same
+  numbers as both, and what was owed is taken or is still owed.
 
-These are only tested:
-- Reading and writing the files, matching each worker to their totals, keeping the numbers packed in
-  memory, and that every worker is in just one batch.
-- That the three files agree. A batch is worked out again for each of them.
-- That the slips match two plain versions, which take every deduction and then cut from the bottom.
-  src/plain.tests is tried on generated paydays, and test/workforce.py on 100,003 workers in the
-  built program.
-- That the whole command prints, writes and refuses just what a plain version that goes a row at a
-  time does (src/plain_command.tests), on generated files with and without mistakes.
-- That the folder appears whole or not at all, despite a kill, a power cut or a second run.
+**Only tested:**
+- Reading the rules and the options, and passing them and each header's columns on. The proofs take
+  the ceilings, priorities and flags as they arrive.
+- Cutting a CSV file into pieces, rows and cells, undoing quotes, and joining the pieces' results
+  with none left out. It's proved that the vector code finds every comma and line feed, but not how
+  those are grouped into rows.
+- That valid files are accepted, that reading never crashes, and which mistake is reported.
+- Handing the parts to other cores, and saving them in order under the right name (src/saving.stet).
+  That includes passing on, from the slips to the postponed list, which rows of each batch owe
+  something. It's checked at run time that no batch is missing from that, and that its rows exist.
+- The headers, and the summary that's printed.
+- That the folder appears whole or not at all, despite a kill, a power cut or a second run. The
+  compiler checks that files are written in no other way.
 
-That the sums fit in their lanes, and that the columns line up, is checked at run time.
+The tests compare with two plain versions, which take every deduction and then cut from the bottom.
+src/plain_command.tests runs beside the whole command on generated files, with and without mistakes.
+test/paydays.py runs beside the built program, and so beside the real vector instructions:
+
+| Script | What it tries |
+|-|-|
+| test/workforce.py | 100,003 workers, with everyday and with huge totals |
+| test/spellings.py | Long and odd ids, quotes, line endings, other spellings, new workers, a new year, a pipe, one core, and every size up to 130 |
+| test/refusals.py | Bad cells, broken rows, and repeated or missing workers, all over a large file |
+
+They try only the widest instructions that the machine has. To try AVX2 on one with AVX-512, build
+with `--no-avx512`, and run them in an empty folder with the program's path in `PROGRAM`.
+
 [NOTES.md](NOTES.md) has the decisions that the spec left open.
