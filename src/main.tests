@@ -81,6 +81,19 @@ test "a no-break space doesn't make a worker who's at a ceiling into a new one" 
   })
 }
 
+test "a zero-width space doesn't make a worker who's at a ceiling into a new one" with scenarios {
+  with_example(() => {
+    write_file("timesheet.csv", "worker,hours,rate\ncy\u{200b},62,30\n")
+    result = run_command("{inputs} --out paid --new-workers")
+    expect read_file("paid/slips.csv") is none
+    expect result == CommandResult {
+      exit_code: 1,
+      stderr: `payroll: "cy\u{200b}" in the timesheet and "cy" in the totals look like the same id`
+        + "\n",
+    }
+  })
+}
+
 test "a new year reopens the ceilings, and keeps what's owed" with scenarios {
   with_example(() => {
     expect run_command("{inputs} --out paid --new-year").exit_code == 0
