@@ -228,6 +228,29 @@ test "generated files are paid as the plain version pays them" (
   with_example(any_piece_size(), () => check_against_plain(files, flags))
 }
 
+test "a payday is paid just if each worker's id is spelled one way" (rows: u8) with scenarios {
+  var paid = List<Text>(), listed = List<Text>(), spellings = Map<Text, Set<Text>>()
+  for _ in 0..2 + rows % 5 {
+    name = sim.one_of(samples.names)
+    id = if Sim.below(2) == 0 { Text(name) } else { samples.any_spelling(name) }
+    spellings.get_or_insert(name, Set()).add(id)
+    files = Sim.below(3)
+    if files != 0 { paid.push_unique(id) }
+    if files != 1 { listed.push_unique(id) }
+  }
+
+  files = samples.files_for(paid, listed)
+  flags = Flags { new_year: false, new_workers: true, new_deductions: true }
+  with_example(any_piece_size(), () => {
+    if spellings.all((_, ids) => ids.size == 1) { return check_against_plain(files, flags) }
+    write_file("timesheet.csv", files.timesheet)
+    write_file("totals.csv", files.totals)
+    result = run_command("{inputs} --out paid --new-workers --new-deductions")
+    expect result.exit_code == 1 and result.stderr.ends_with("look like the same id\n")
+    expect read_file("paid/slips.csv") is none
+  })
+}
+
 test "the parts are written in order, whichever core finishes first" with scenarios {
   // More parts than are ever under way at once, and something postponed in each.
   ids = List.filled_by(70, number => "worker {number}")

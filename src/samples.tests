@@ -1,6 +1,7 @@
 // Generates timesheets and totals for the example's rules, in all the ways that they may be
 // written.
 import sim
+import unicode
 
 const deductions = ["withholding", "social", "pension", "gym"]
 
@@ -159,5 +160,41 @@ pub fn any_files(workers: Int, most_mistakes: Int, with_new: Bool) -> Files {
       Sim.below(most_mistakes + 1),
       column => any_total(column, digits, odd_numbers),
     ),
+  }
+}
+
+// Names that a reader can tell apart, on both sides of eight bytes.
+pub const names = ["cy", "Cy", "cy2", "cy²", "c y", "zoe", "zoé", "Zoé de la Cruz, Jr", "한국"]
+
+fn any_char_with(property: Str) -> Char {
+  ranges = unicode.property_ranges(property) else panic("Unicode has that property")
+  at = 2 * Sim.below(ranges.size / 2)
+  Char(u32(ranges[at] + Sim.below(ranges[at + 1] - ranges[at] + 1)))
+}
+
+fn any_unseen_char() -> Char {
+  char = any_char_with(sim.one_of(["Default_Ignorable_Code_Point", "Cc"]))
+  if char.is_space() { '\u{feff}' } else { char }
+}
+
+// Text that a reader would take for this name.
+pub fn any_spelling(name: Str) -> Text {
+  var chars = if one_in(2) { name.char_list() } else { unicode.nfd(name).char_list() }
+  for edit char in chars {
+    if char == ' ' and one_in(2) { char = any_char_with("White_Space") }
+  }
+
+  for _ in 0..Sim.below(3) { chars.insert(Sim.below(chars.size + 1), any_unseen_char()) }
+  if one_in(8) { chars.append([' ', any_unseen_char()]) }
+  var spelled = ""
+  for char in chars { spelled.push_char(char) }
+  spelled
+}
+
+// Everyone has the same numbers.
+pub fn files_for(paid: [Text], listed: [Text]) -> Files {
+  Files {
+    timesheet: "worker,hours,rate\n" + paid.map(id => "{quoted(id, false)},62,30\n").join(""),
+    totals: "worker,gross,take_home\n" + listed.map(id => "{quoted(id, false)},9,9\n").join(""),
   }
 }
