@@ -36,6 +36,8 @@
 - Slips follow the timesheet's order. So do the totals, with the workers who weren't paid at the end.
 - A worker has one row, and so one rate, on a payday. Ids are compared exactly, so `007` isn't `7`.
   Space around an id means any of Unicode's spaces, such as a no-break one.
+- Two ids, in either file, are refused if they differ only in characters that can't be seen, in the
+  kind of a space, or in whether an accent is joined to its letter. One such id by itself is fine.
 - One mistake in any file refuses the whole payday. Mistakes include an unknown column or field, an id
   that's repeated or has space around it, a negative number, too many decimal places, bands that
   don't rise, and two deductions in one group with the same priority.

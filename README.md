@@ -97,6 +97,8 @@ The proofs run from the cells that were read to the bytes of each part of the th
 - Cutting a CSV file into pieces, rows and cells, undoing quotes, and joining the pieces' results
   with none left out. It's proved that the vector code finds every comma and line feed, but not how
   those are grouped into rows.
+- That two ids which look the same are refused (src/lookalikes.stet). To the proofs, a worker is the
+  bytes of their id, so someone who's given a second id has a second set of ceilings.
 - That valid files are accepted, that reading never crashes, and which mistake is reported.
 - Handing the parts to other cores, and saving them in order under the right name (src/saving.stet).
   That includes passing on, from the slips to the postponed list, which rows of each batch owe
@@ -113,7 +115,7 @@ test/paydays.py runs beside the built program, and so beside the real vector ins
 |-|-|
 | test/workforce.py | 100,003 workers, with everyday and with huge totals |
 | test/spellings.py | Long and odd ids, quotes, line endings, other spellings, new workers, a new year, a pipe, one core, and every size up to 130 |
-| test/refusals.py | Bad cells, broken rows, and repeated or missing workers, all over a large file |
+| test/refusals.py | Bad cells, broken rows, and repeated, look-alike or missing workers, all over a large file |
 
 They try only the widest instructions that the machine has. To try AVX2 on one with AVX-512, build
 with `--no-avx512`, and run them in an empty folder with the program's path in `PROGRAM`.

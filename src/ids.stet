@@ -187,6 +187,27 @@ pub inline fn Ids.is_same(self, row: Size, other: Ids, other_row: Size) -> Bool 
   key == other.keys[other_row] and (not is_long(key) or @long_id(row) == other.long_id(other_row))
 }
 
+// Whether every id has only characters from the space to the tilde.
+pub simd fn Ids.are_printable_ascii(self) -> Bool {
+  var others: u64 = 0
+  for key in @keys {
+    others |= if is_long(key) { 0 } else { where_unprintable(key) }
+  }
+
+  others == 0 and @long_text.all(byte => byte is ' '..='~')
+}
+
+// Sets the top bit of each byte that's neither printable ASCII nor padding.
+inline fn where_unprintable(key: u64) -> u64 {
+  claim (result == 0) == every at in 0..8 { byte_of(key, at) is 0x20..=0x7e | 0xff } by bits
+
+  // Without their top bits, the bytes can be added to without carrying into each other.
+  low = key & 0x7f7f_7f7f_7f7f_7f7f
+  from_space = low + 0x6060_6060_6060_6060
+  past_tilde = low + 0x0101_0101_0101_0101
+  ~((~key & from_space & ~past_tilde) | (key & past_tilde)) & 0x8080_8080_8080_8080
+}
+
 // The most that `put` touches, for this row or for all of them together.
 pub fn Ids.room_for(self, row: Size) -> Size {
   require row < @keys.size

@@ -32,3 +32,11 @@ test "two long ids with one hash aren't the same" {
   second = Ids { ..Ids.of(["another long id"]), keys: first.keys }
   expect not first.is_same(0, second, 0)
 }
+
+test "one character that isn't printable ASCII is noticed, wherever it is in a batch" {
+  (before, after) = ("a".repeat(each(0..10)), "z".repeat(each(0, 1, 9)))
+  for code in 0..256 {
+    listed = Ids.of(["1", "a long id", "{before}{Char(u8(code))}{after}", "2"])
+    expect listed.are_printable_ascii() == (32 <= code <= 126)
+  }
+}

@@ -6,6 +6,7 @@ import file_trees
 import io
 import system
 import ./input { Flawed, Mistake }
+import ./lookalikes
 import ./rules_file
 import ./saving
 import ./source { PieceSize, Source }
@@ -72,6 +73,7 @@ fn load_workforce(options: Options, piece_size: PieceSize) -> Workforce {
     text => totals_file.check(text, names, may_be_new),
   )
 
+  lookalikes.check(roster.ids, ledger.unpaid_ids) catch e { fail Failure.refused(e.message) }
   Workforce(firm, roster, ledger, options.new_year)
 }
 

@@ -80,6 +80,17 @@ def check_missing_workers():
         check_refused("totals.csv", row, "", message)
 
 
+def check_lookalikes():
+    for row in [1, 11, *random.sample(range(1, WORKERS), 4), WORKERS]:
+        worker = ids[row - 1]
+        for unseen in ["\ufeff", "\u200b", "\x7f", "\x01"]:
+            at = random.randint(0, len(worker))
+            disguised, shown = (worker[:at] + c + worker[at:] for c in (unseen, f"\\u{{{ord(unseen):x}}}"))
+            line = lines["totals.csv"][row] + line_with("totals.csv", row, "worker", disguised)
+            message = f'"{shown}" in the totals and "{worker}" in the timesheet look like the same id'
+            check_refused("totals.csv", row, line, message)
+
+
 unedited = run_with("totals.csv", 0, lines["totals.csv"][0])
 check_paid("no mistake", unedited, expected_results(*rows.values()))
 
@@ -95,3 +106,4 @@ for file in rows:
     check_repeats(file)
     check_broken_rows(file)
 check_missing_workers()
+check_lookalikes()
