@@ -1,3 +1,5 @@
+import sim
+
 const example: [u8] = embed "../example/rules.json"
 
 fn example_text() -> Str { example.utf8() else panic("the example is text") }
@@ -56,4 +58,76 @@ test "numbers are neither rounded nor let out of range" {
   expect mistake_with("12.50", "-1") == `"deductions[2].amount": must be 0 to 37200000`
   expect mistake_with("6.2", "100.01") == `"deductions[0].percent": must be 0 to 100`
   expect mistake_with("1.5", "0.5") == `"overtime[0].multiplier": must be 1 to 5`
+}
+
+// Of any size up to the limit, and often at an end.
+fn any_up_to(most: Int) -> Int {
+  sim.one_of([0, most, Sim.below(most + 1), Sim.below(most + 1) >> Sim.below(most.bit_width())])
+}
+
+fn any_bands(most_above: Int, most_factor: Int) -> List<Band> {
+  var starts = List.filled_by(Sim.below(5), _ => any_up_to(most_above)).sorted()
+  starts.dedup()
+  starts.map(above => Band { above: u32(above), factor: u32(any_up_to(most_factor)) })
+}
+
+fn written(units: Int, places: Int) -> Text {
+  "{units / 10.pow(places)}.{(units % 10.pow(places)).zero_pad(places)}"
+}
+
+fn bands_json(listed: [Band], start: Str, factor: Str, base: Int) -> Text {
+  entries = listed.map(band => {
+    "\{\"{start}\": {written(band.above, 2)}, \"{factor}\": {written(base + band.factor, 4)}}"
+  })
+
+  "[{entries.join(", ")}]"
+}
+
+fn any_deduction(name: Str, kind: rules.Kind, priority: Int) -> (Deduction, Text) {
+  var json_text =
+    "\{\"name\": \"{name}\", \"priority\": {priority}, \"optional\": {kind is :optional}"
+  ceiling: Total? = if Sim.below(3) == 0 { none } else { any_up_to(999_999_999_999_999_99) }
+  if ceiling is some(cents) { json_text.add(", \"yearly_ceiling\": {written(cents, 2)}") }
+  (share, amount) = (any_up_to(100_0000), any_up_to(37_200_000_00))
+  (formula, charge) = if Sim.below(2) == 0 {
+    (Formula.banded([Band { above: 0, factor: u32(share) }]), "\"percent\": {written(share, 4)}")
+  } else {
+    (Formula.fixed(u32(amount)), "\"amount\": {written(amount, 2)}")
+  }
+
+  (Deduction { name, kind, priority, ceiling, formula }, "{json_text}, {charge}}")
+}
+
+test "any firm's rules are read as they were written, in whatever order" (
+  mandatory: u8,
+  optional: u8,
+) {
+  protected_pay = any_up_to(37_200_000_00)
+  (overtime, withholding) = (any_bands(744_00, 4_0000), any_bands(37_200_000_00, 100_0000))
+  var in_order = List<Deduction>(), entries = List<Text>()
+  for (kind, count) in [
+    (rules.Kind.mandatory, mandatory % 4),
+    (rules.Kind.optional, optional % 4),
+  ] {
+    var priority = 0
+    for _ in 0..count {
+      priority += 1 + any_up_to(1 << 60)
+      (deduction, entry) = any_deduction("d{entries.size}", kind, priority)
+      in_order.push(deduction)
+      entries.insert(Sim.below(entries.size + 1), entry)
+    }
+  }
+
+  firm = read("""
+    \{
+      "protected_pay": {written(protected_pay, 2)},
+      "overtime": {bands_json(overtime, "after_hours", "multiplier", 1_0000)},
+      "withholding": {bands_json(withholding, "above", "percent", 0)},
+      "deductions": [{entries.join(", ")}]
+    }
+    """)
+
+  expect firm.protected_pay == protected_pay and firm.overtime == overtime
+  expect firm.deductions[0].formula == :banded(withholding) and firm.deductions[0].ceiling is none
+  expect firm.deductions[1..] == in_order
 }
