@@ -85,6 +85,7 @@ The proofs run from the cells that were read to the bytes of each part of the th
 **Proved of those lines** (src/clerk.stet):
 - Gross pay equals take-home pay plus deductions, to the cent.
 - No yearly total rises above its ceiling.
+- All of a payday's charge is taken or postponed, apart from just what's above the ceiling.
 - A worker takes home at least the protected amount, or all of their pay if that's less.
 - A deduction that's under its ceiling is cut only if no pay is left above the protected amount, and
   nothing was taken for any deduction of lower priority.

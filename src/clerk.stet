@@ -239,6 +239,20 @@ pub proof fn keeps_to_the_ceiling(firm: Rules, worker: Worker, at: Int) {
   charge_is_never_negative(firm, worker, at)
 }
 
+// All of today's charge is taken or postponed, unless what's paid and owed has reached the ceiling.
+// Nothing is postponed that wouldn't fit under it.
+pub proof fn drops_only_what_is_over(firm: Rules, worker: Worker, at: Int) {
+  require worker.is_valid(firm), 0 <= at < firm.deductions.size
+
+  spec before = paid(worker, at) + owed(worker, at)
+  spec after = new_totals(firm, worker)[2 + 2 * at] + new_totals(firm, worker)[3 + 2 * at]
+  claim after == before + charge(firm, worker, at)
+    or (firm.deductions[at].ceiling is some(ceiling) and after >= ceiling)
+  claim if firm.deductions[at].ceiling is some(ceiling) { after <= max(ceiling, before) }
+
+  charge_is_never_negative(firm, worker, at)
+}
+
 // The totals move by what's on the slip, and the postponed list has the same numbers as both.
 pub proof fn files_agree(firm: Rules, worker: Worker, at: Int) {
   require worker.is_valid(firm), 0 <= at < firm.deductions.size
