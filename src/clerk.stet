@@ -153,6 +153,8 @@ proof fn takes_the_same(
   if count > 0 {
     at = count - 1
     takes_the_same(firm, batch, slips, row, worker, at)
+
+    // The line follows the same rule as the clerk, and starts from the same numbers.
     prove payday.follows_the_rules(
       firm, batch.sheet, batch.so_far, slips.earnings.gross, slips.lines, at, row,
     )
@@ -249,8 +251,6 @@ pub proof fn drops_only_what_is_over(firm: Rules, worker: Worker, at: Int) {
   claim after == before + charge(firm, worker, at)
     or (firm.deductions[at].ceiling is some(ceiling) and after >= ceiling)
   claim if firm.deductions[at].ceiling is some(ceiling) { after <= max(ceiling, before) }
-
-  charge_is_never_negative(firm, worker, at)
 }
 
 // The totals move by what's on the slip, and the postponed list has the same numbers as both.
