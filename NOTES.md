@@ -11,6 +11,23 @@
    worked out on gross pay.
 4. **How is a fraction of a cent rounded?** Here it goes to the nearest cent, and half a cent goes
    up, once for each line of a slip.
+5. **Should a file whose last line has no line ending be refused?** Here it's accepted, as CSV
+   allows. So a file that was cut off inside its last cell is paid as it stands: a rate of 30.00
+   that's cut to 3 pays a tenth. Refusing would catch that, but also some exporters' sound files. A
+   cut between rows would still need a row count.
+6. **Should the files say which payday they're for?** Here they have no dates, so the command can't
+   tell if it's given stale totals, a timesheet that has already been paid, or `--new-year` in the
+   middle of a year. Stale totals and a wrong `--new-year` both let deductions pass their ceilings.
+   A payday's number in the timesheet and the totals would let it refuse the first two.
+7. **Should new workers be named?** Here `--new-workers` starts every unknown id at zero, and prints
+   only how many there were. So a mistyped id, such as `CY` for `cy`, `7` for `007` or one with a
+   Cyrillic letter for a Latin one, gets fresh ceilings. A list of new workers would prevent that.
+8. **Will the files be opened in a spreadsheet?** Here ids and names are written just as they came,
+   so that the next payday can read them, and a spreadsheet would run an id such as `=1+1` as a
+   formula. Ids that start with `=`, `+`, `-` or `@` could be refused.
+9. **Should a payday be refused if it takes a total past 15 digits?** Here it's paid, and the next
+   one refuses those totals, even with `--new-year`. From zero that takes over 26 million of the
+   largest paydays, so only a wrong total that the firm supplied could get there.
 
 ## Rules that must always hold
 
@@ -45,6 +62,3 @@
 - A deduction that has totals can't just leave the rules. Set its amount to 0, or remove its two
   columns from the totals as well.
 - The totals that the firm supplies needn't add up, and may already be above a ceiling.
-- A payday whose totals grow past 15 digits is still paid, but the next one refuses those totals.
-- The files have no dates, so the command can't tell if it's given stale totals, or a timesheet that
-  has already been paid.

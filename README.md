@@ -22,7 +22,9 @@ and makes the folder tmp/week-2, which only you can read:
 | postponed.csv | Each deduction that wasn't taken in full: what was due, taken and postponed |
 
 The exit code is 1 for a mistake in a file, 2 for a wrong option or a file that can't be read, and 3
-if the folder exists already or can't be written.
+if the folder exists already or can't be written. The summary is printed last, so if that fails (101,
+or 141 for a closed pipe), the payday has been saved all the same. A run that's killed may leave a
+folder `.partial-tree-of-NAME` beside its own, which the next run with that `--out` removes.
 
 ## Speed
 
