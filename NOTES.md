@@ -2,32 +2,16 @@
 
 ## Open questions about the spec
 
-1. **May withholding or a mandatory deduction go below the protected amount?** The spec only says
-   what's cut first. Here nothing may: once every optional deduction is gone, the mandatory ones are
-   cut, and withholding last. Where the law puts tax ahead of the protected amount, this is wrong.
-2. **What becomes of a postponed amount?** Here it's kept in the totals as owed, and taken on the
-   worker's next payday that has room, at its deduction's priority. It never lapses.
-3. **Do any deductions come out before tax?** Here none does. Withholding and every percentage are
-   worked out on gross pay.
-4. **How is a fraction of a cent rounded?** Here it goes to the nearest cent, and half a cent goes
-   up, once for each line of a slip.
-5. **Should a file whose last line has no line ending be refused?** Here it's accepted, as CSV
+1. **Should a file whose last line has no line ending be refused?** Here it's accepted, as CSV
    allows. So a file that was cut off inside its last cell is paid as it stands: a rate of 30.00
    that's cut to 3 pays a tenth. Refusing would catch that, but also some exporters' sound files. A
    cut between rows would still need a row count.
-6. **Should the files say which payday they're for?** Here they have no dates, so the command can't
-   tell if it's given stale totals, a timesheet that has already been paid, or `--new-year` in the
-   middle of a year. Stale totals and a wrong `--new-year` both let deductions pass their ceilings.
-   A payday's number in the timesheet and the totals would let it refuse the first two.
-7. **Should new workers be named?** Here `--new-workers` starts every unknown id at zero, and prints
+2. **Should new workers be named?** Here `--new-workers` starts every unknown id at zero, and prints
    only how many there were. So a mistyped id, such as `CY` for `cy`, `7` for `007` or one with a
    Cyrillic letter for a Latin one, gets fresh ceilings. A list of new workers would prevent that.
-8. **Will the files be opened in a spreadsheet?** Here ids and names are written just as they came,
+3. **Will the files be opened in a spreadsheet?** Here ids and names are written just as they came,
    so that the next payday can read them, and a spreadsheet would run an id such as `=1+1` as a
    formula. Ids that start with `=`, `+`, `-` or `@` could be refused.
-9. **Should a payday be refused if it takes a total past 15 digits?** Here it's paid, and the next
-   one refuses those totals, even with `--new-year`. From zero that takes over 26 million of the
-   largest paydays, so only a wrong total that the firm supplied could get there.
 
 ## Rules that must always hold
 
@@ -44,6 +28,14 @@
 
 ## Other rules
 
+- The protected amount holds against withholding and mandatory deductions too. Once every optional
+  deduction is gone, the mandatory ones are cut, and withholding last.
+- What's postponed stays owed until it's taken, on the worker's next payday that has room, at its
+  deduction's priority.
+- Withholding and every percentage are worked out on gross pay.
+- A fraction of a cent goes to the nearest cent, and half a cent goes up, once for each line of a slip.
+- The files have no dates, so nothing ties a timesheet or totals to one payday.
+- A total that grows past 15 digits is written, and refused on the next payday, even with `--new-year`.
 - A deduction that doesn't fit is cut by just the shortfall, and not dropped whole.
 - The part of a charge that's above the yearly ceiling is dropped, not postponed. What's owed counts
   toward the ceiling. If a lowered ceiling leaves no room for it, it stays owed and listed.
