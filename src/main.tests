@@ -94,6 +94,51 @@ test "a zero-width space doesn't make a worker who's at a ceiling into a new one
   })
 }
 
+// A smaller firm than the example's. Only cy and di have totals, and cy is at the one ceiling.
+fn with_small_firm(scene: fn()) {
+  with_example(() => {
+    write_file(
+      "rules.json",
+      `{"protected_pay":200,"overtime":[{"after_hours":40,"multiplier":1.5}],`
+        + `"withholding":[{"above":150,"percent":10}],"deductions":`
+        + `[{"name":"pension","priority":1,"optional":true,"percent":5,"yearly_ceiling":2500}]}`,
+    )
+    write_file("timesheet.csv", "worker,hours,rate\ncy,40,30.00\n")
+    write_file("totals.csv", small_totals)
+    scene()
+  })
+}
+
+const small_totals = """
+  worker,gross,take_home,withholding,withholding_owed,pension,pension_owed
+  cy,50000.00,43000.00,4500.00,0.00,2500.00,0.00
+  di,200.00,200.00,0.00,5.00,0.00,10.00
+
+  """
+
+// Runs the command, and expects it to print only this message and to save nothing.
+fn check_refused(message: Str, options: Str = "") {
+  expect run_command("{inputs} --out paid {options}")
+    == CommandResult { exit_code: 1, stderr: "payroll: {system.unquoted_line(message)}\n" }
+  expect read_file("paid/slips.csv") is none
+}
+
+const cut_off = "it may have been cut off, as its last line doesn't end in LF or CRLF. If the file is whole, end the last line"
+
+test "a rate that's cut short isn't paid" with scenarios {
+  with_small_firm(() => {
+    write_file("timesheet.csv", "worker,hours,rate\ncy,62,3")
+    check_refused("timesheet.csv: {cut_off}")
+  })
+}
+
+test "a debt that's cut short isn't carried forward" with scenarios {
+  with_small_firm(() => {
+    write_file("totals.csv", small_totals[..small_totals.size - 5])
+    check_refused("totals.csv: {cut_off}")
+  })
+}
+
 test "a new year reopens the ceilings, and keeps what's owed" with scenarios {
   with_example(() => {
     expect run_command("{inputs} --out paid --new-year").exit_code == 0
