@@ -34,6 +34,9 @@ pub type Cells { bytes: List<u8>, bounds: List<Size>, width: Size where it > 0 }
 pub fn Cells.of(take piece: Piece, width: Size) -> Cells {
   require width > 1
 
+  // A row that stops short of its line feed may have lost some digits.
+  claim if succeeds { (old piece).bytes.last() == '\n' }
+
   Piece { bytes, start } = take piece
   found = survey(bytes[start..])
   if not found.is_ascii and bytes.utf8() is none { fail Flawed {} }

@@ -273,6 +273,26 @@ test "generated files are paid as the plain version pays them" (
   with_example(any_piece_size(), () => check_against_plain(files, flags))
 }
 
+test "nobody is paid from a file that stops partway through a line" (workers: u8) with scenarios {
+  files = samples.any_files(workers % 12, most_mistakes: 0, with_new: false)
+  texts = [("timesheet.csv", files.timesheet), ("totals.csv", files.totals)]
+  (name, whole) = sim.one_of(texts)
+  kept = whole.bytes[..1 + Sim.below(whole.size)]
+  with_example(any_piece_size(), () => {
+    for (path, text) in texts { write_file(path, text) }
+    write_file(name, kept)
+    if kept.utf8() is none {
+      expect run_command("{inputs} --out paid")
+        == CommandResult { exit_code: 2, stderr: "payroll: \"{name}\": it isn't UTF-8 text\n" }
+    } else if not kept.ends_with("\n") {
+      check_refused("{name}: {cut_off}")
+    } else if kept.count(byte => byte == '"') % 2 == 1 {
+      result = run_command("{inputs} --out paid")
+      expect result.exit_code == 1 and result.stderr.contains("{name}: a quote isn't closed")
+    }
+  })
+}
+
 test "a payday is paid just if each worker's id is spelled one way" (rows: u8) with scenarios {
   var paid = List<Text>(), listed = List<Text>(), spellings = Map<Text, Set<Text>>()
   for _ in 0..2 + rows % 5 {
