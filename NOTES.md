@@ -2,14 +2,10 @@
 
 ## Open questions about the spec
 
-1. **Should a file whose last line has no line ending be refused?** Here it's accepted, as CSV
-   allows. So a file that was cut off inside its last cell is paid as it stands: a rate of 30.00
-   that's cut to 3 pays a tenth. Refusing would catch that, but also some exporters' sound files. A
-   cut between rows would still need a row count.
-2. **Should new workers be named?** Here `--new-workers` starts every unknown id at zero, and prints
+1. **Should new workers be named?** Here `--new-workers` starts every unknown id at zero, and prints
    only how many there were. So a mistyped id, such as `CY` for `cy`, `7` for `007` or one with a
    Cyrillic letter for a Latin one, gets fresh ceilings. A list of new workers would prevent that.
-3. **Will the files be opened in a spreadsheet?** Here ids and names are written just as they came,
+2. **Will the files be opened in a spreadsheet?** Here ids and names are written just as they came,
    so that the next payday can read them, and a spreadsheet would run an id such as `=1+1` as a
    formula. Ids that start with `=`, `+`, `-` or `@` could be refused.
 
@@ -25,6 +21,7 @@
    taken twice.
 7. A payday's slips, totals and postponed list are written together or not at all, and never over
    an earlier payday's.
+8. Nobody is paid from a CSV file that stops partway through a line.
 
 ## Other rules
 

@@ -61,6 +61,9 @@ withholding and for each deduction: `NAME`, paid this year, and `NAME_owed`, pos
   that has just the line `worker,gross,take_home`.
 - On a year's first payday, pass `--new-year`, which resets everything but what's owed.
 
+Every line of a CSV file has to end in LF or CRLF, even the last, or the file is refused as one that
+may have been cut off.
+
 So that a slip's amounts fit in 32-bit vector lanes, hours go up to 744, rates to 9,999.99,
 multipliers to 5, and other amounts to 37,200,000. Ceilings and totals can have 15 digits before the
 point. Hours and money have up to two decimal places, and percentages and multipliers four.

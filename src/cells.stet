@@ -30,7 +30,7 @@ pub const empty = -2
 // has quotes only if it needs them.
 pub type Cells { bytes: List<u8>, bounds: List<Size>, width: Size where it > 0 }
 
-// Fails unless the piece is UTF-8 and CSV, with `width` cells in every row.
+// Fails unless the piece is UTF-8 and CSV, with `width` cells in every row, and ends its last line.
 pub fn Cells.of(take piece: Piece, width: Size) -> Cells {
   require width > 1
 
@@ -38,6 +38,7 @@ pub fn Cells.of(take piece: Piece, width: Size) -> Cells {
   claim if succeeds { (old piece).bytes.last() == '\n' }
 
   Piece { bytes, start } = take piece
+  if bytes.last() != '\n' { fail Flawed {} }
   found = survey(bytes[start..])
   if not found.is_ascii and bytes.utf8() is none { fail Flawed {} }
   if found.has_quotes { return by_library(bytes, width) }
@@ -280,9 +281,7 @@ spec fn has_no_separator(bytes: [u8], from: Int, to: Int) -> Bool {
 
 // For a piece that has no quotes or carriage returns.
 fn by_separators(take bytes: List<u8>, start: Size, found: Survey, width: Size) -> Cells {
-  is_unfinished = bytes[bytes.size - 1] != '\n'
-  if is_unfinished { bytes.push('\n') }
-  rows = found.lines + Int(is_unfinished)
+  rows = found.lines
 
   // There's a blank line, or else a mistake.
   if found.commas != rows * (width - 1) { return by_library(bytes, width) }

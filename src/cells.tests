@@ -5,8 +5,9 @@ fn split(text: [u8], width: Size) -> List<List<Text>>? {
   List.filled_by(found.rows(), row => List.filled_by(width, at => Text(found.text(row, at))))
 }
 
-// What the library makes of it, with each cell written as it has to be.
+// What the library makes of ended lines, with each cell written as it has to be.
 fn plain_split(text: [u8], width: Size) -> List<List<Text>>? {
+  if text.last() is some(last) and last != '\n' { return none }
   rows = csv.rows("\n{try text.utf8()}", ',') catch _ { return none }
   if rows.any(row => row.size != width) { return none }
   rows.map(row => row.map(cell => {

@@ -3,7 +3,7 @@ import server/scenarios {
   CommandResult, check_all_or_nothing, check_concurrent, read_file, run_command, write_file,
 }
 import sim
-import ./plain_command { Flags }
+import ./plain_command { Flags, cut_off }
 import ./samples
 
 const example: [(Str, [u8])] = embed "../example/"
@@ -123,8 +123,6 @@ fn check_refused(message: Str, options: Str = "") {
   expect read_file("paid/slips.csv") is none
 }
 
-const cut_off = "it may have been cut off, as its last line doesn't end in LF or CRLF. If the file is whole, end the last line"
-
 test "a rate that's cut short isn't paid" with scenarios {
   with_small_firm(() => {
     write_file("timesheet.csv", "worker,hours,rate\ncy,62,3")
@@ -136,6 +134,15 @@ test "a debt that's cut short isn't carried forward" with scenarios {
   with_small_firm(() => {
     write_file("totals.csv", small_totals[..small_totals.size - 5])
     check_refused("totals.csv: {cut_off}")
+  })
+}
+
+test "a header needs its line ending too, but an empty file has no line to end" with scenarios {
+  with_small_firm(() => {
+    write_file("timesheet.csv", "worker,hours,rate{each("", "\r")}")
+    check_refused("timesheet.csv: {cut_off}")
+    write_file("timesheet.csv", "")
+    check_refused(`timesheet.csv: there's no "worker" column`)
   })
 }
 

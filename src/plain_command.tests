@@ -15,9 +15,12 @@ type TenThousandths = Decimal(4)
 data Worker { hours: Int, rate: Int, choices: List<Choice> }
 type Table { file: Text, reader: csv.Reader }
 
+pub const cut_off = "it may have been cut off, as its last line doesn't end in LF or CRLF. If the file is whole, end the last line"
+
 fn refusal(file: Str, message: Str) -> Refusal { Refusal { message: "{file}: {message}" } }
 
 fn Table.open(file: Str, text: Str, known: [Text]) -> Table {
+  if text.bytes.last() is some(last) and last != '\n' { fail refusal(file, cut_off) }
   reader = csv.named_reader(text, ',') catch e { fail refusal(file, "{e}") }
   if reader.names.first_where(name => name != "worker" and not known.has(name)) is some(name) {
     fail refusal(file, "the column \"{name}\" is unknown, and isn't a deduction in the rules")

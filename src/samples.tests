@@ -125,7 +125,7 @@ fn any_file(
   var text: Text = if unusual { sim.one_of(["", "\u{feff}", "\n", "\u{feff}\r\n"]) } else { "" }
   for at, row in rows {
     text.add(row.join(","))
-    if at + 1 < rows.size or not one_in(4) { text.add(ending) }
+    if at + 1 < rows.size or mistakes == 0 or not one_in(8) { text.add(ending) }
     if unusual and one_in(20) { text.add(ending) }
   }
 

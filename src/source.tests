@@ -19,10 +19,18 @@ fn save(text: Str) {
 test "every row is read once, wherever the pieces end" {
   ending = each("\n", "\r\n")
   long = "x".repeat(3 * usual_longest_row)
-  save("\u{feff}\nid,n\na,1\nbb,\n\n{long},2\n\u{feff}c,3{each("", "\n")}".replace("\n", ending))
+  save("\u{feff}\nid,n\na,1\nbb,\n\n{long},2\n\u{feff}c,3\n".replace("\n", ending))
   for size in [5, 6, 7, 8, 9, 13, 14, 1000, long.size + 11, long.size + 12, long.size + 13] {
     expect read_large_file("rows.csv", size, first_cells) == ["a", "bb", long, "\u{feff}c"]
   }
+}
+
+test "a last line with no ending is refused, wherever the pieces end" {
+  text = each("id,n", "id,n\r", "id,n\na,1\nb,2", "id,n\r\na,1\r", "id,n\na,\"1\"", "id,n\na,1\n\r")
+  save(text)
+  size = each(1..text.size)
+  expect read_large_file("rows.csv", size, first_cells) is none
+  expect read_text(text, size, first_cells, _ => {}) fails Mistake { .. }
 }
 
 test "a line break inside quotes is never taken for the end of a row" {

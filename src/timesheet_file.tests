@@ -10,8 +10,9 @@ fn mistake_in(text: Str) -> Text {
 }
 
 test "columns are found by name, and a deduction's is optional" {
-  roster =
-    roster_in("rate,gym,worker,hours\r\n20,,ann,37.5\r\n9999.99,2.5%,\"Bo, Jr\",744\r\n0,7,cy,0")
+  roster = roster_in(
+    "rate,gym,worker,hours\r\n20,,ann,37.5\r\n9999.99,2.5%,\"Bo, Jr\",744\r\n0,7,cy,0\r\n"
+  )
   sheet = roster.timesheet(0, [0, 1, 2])
   expect roster.ids == [Ids.of(["ann", "Bo, Jr", "cy"])]
   expect sheet.hours == [37_50, 744_00, 0]

@@ -14,6 +14,10 @@ HOURS, RATE, OWN_CHARGE, TOTAL = (
     "0.00 to 999999999999999.99",
 )
 ID = "an id with no space around it"
+CUT_OFF = (
+    "it may have been cut off, as its last line doesn't end in LF or CRLF."
+    " If the file is whole, end the last line"
+)
 
 ids = [f"{'W' * (number % 12)}{number}" for number in range(WORKERS + UNPAID)]
 rows = {"timesheet.csv": any_timesheet(ids[:WORKERS]), "totals.csv": any_totals(ids, 99_999_99)}
@@ -25,12 +29,15 @@ def run_with(name, row, line):
     return run(*("".join(text) for text in edited.values()))
 
 
-def check_refused(name, row, line, message, exit_code=1):
-    result = run_with(name, row, line)
+def check_result(case, result, message, exit_code=1):
     found = (result.returncode, result.stdout.decode(), result.stderr.decode(), sorted(os.listdir()))
     wanted = (exit_code, "", f"payroll: {message}\n", ["rules.json", "timesheet.csv", "totals.csv"])
     if found != wanted:
-        sys.exit(f"{line!r} on line {row + 1} of {name} gave\n{found}\nin place of\n{wanted}")
+        sys.exit(f"{case} gave\n{found}\nin place of\n{wanted}")
+
+
+def check_refused(name, row, line, message, exit_code=1):
+    check_result(f"{line!r} on line {row + 1} of {name}", run_with(name, row, line), message, exit_code)
 
 
 def some_rows(name):
@@ -74,6 +81,17 @@ def check_broken_rows(name):
         check_refused(name, row, "\udcff" + line, f"\"{name}\": it isn't UTF-8 text", exit_code=2)
 
 
+def check_cut_off():
+    timesheet, totals = ("".join(text) for text in lines.values())
+    for end in [-1, -2, -5, -20, 300_001, 10]:
+        for name, result in [
+            ("timesheet.csv", run(timesheet[:end].rstrip("\n"), totals)),
+            ("totals.csv", run(timesheet, totals[:end].rstrip("\n"))),
+            ("/dev/stdin", run(timesheet, totals[:end].rstrip("\n"), piped=True)),
+        ]:
+            check_result(f"{name} cut at {end}", result, f"{name}: {CUT_OFF}")
+
+
 def check_missing_workers():
     for row in [1, 11, WORKERS]:
         message = f"totals.csv: there's no row for \"{ids[row - 1]}\". If they're new, pass --new-workers"
@@ -105,5 +123,6 @@ for file in rows:
     check_cells(file, "worker", ID, ["", " a", "a ", " a long id", "with a comma, ", "a\u00a0"])
     check_repeats(file)
     check_broken_rows(file)
+check_cut_off()
 check_missing_workers()
 check_lookalikes()

@@ -52,7 +52,7 @@ def with_rare(rows, spell=quoted_if_needed, ending="\n"):
 STYLES = {
     "plain": as_csv,
     "CRLF": lambda rows: as_csv(rows, ending="\r\n"),
-    "a byte-order mark, and no last line ending": lambda rows: "\ufeff" + as_csv(rows)[:-1],
+    "a byte-order mark": lambda rows: "\ufeff" + as_csv(rows),
     "quotes everywhere, and CRLF": lambda rows: as_csv(rows, quoted, "\r\n"),
     "a few quotes": lambda rows: with_rare(rows, spell=quoted),
     "a few CRLFs": lambda rows: with_rare(rows, ending="\r\n"),
