@@ -146,6 +146,19 @@ test "a header needs its line ending too, but an empty file has no line to end" 
   })
 }
 
+const with_starters = "--starters starters.csv"
+
+test "a mistyped id doesn't start at zero along with the real starters" with scenarios {
+  with_small_firm(() => {
+    write_file("timesheet.csv", "worker,hours,rate\neve-2,40,20.00\nCY,62,30.00\n")
+    write_file("starters.csv", "worker\neve-2\n")
+    check_refused(
+      `totals.csv: there's no row for "CY". If they're new, add them to the list of starters in starters.csv`,
+      with_starters,
+    )
+  })
+}
+
 test "a new year reopens the ceilings, and keeps what's owed" with scenarios {
   with_example(() => {
     expect run_command("{inputs} --out paid --new-year").exit_code == 0
