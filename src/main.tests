@@ -267,10 +267,17 @@ fn check_against_plain(files: samples.Files, flags: Flags) {
   if flags.new_year { line.add(" --new-year") }
   if flags.new_workers { line.add(" --new-workers") }
   if flags.new_deductions { line.add(" --new-deductions") }
+  if files.starters is some(list) {
+    write_file("starters.csv", list)
+    line.add(" {with_starters}")
+  }
+
   result = run_command(line)
 
   firm = rules_file.read(read_file("rules.json") else "") catch _ { panic("the rules are valid") }
-  paid = plain_command.run(firm, files.timesheet, files.totals, flags) catch refusal {
+  paid = plain_command.run(
+    firm, files.timesheet, files.totals, files.starters, flags,
+  ) catch refusal {
     stderr = "payroll: {system.unquoted_line(refusal.message)}\n"
     expect result == CommandResult { exit_code: 1, stderr }
     expect read_file("paid/slips.csv") is none
@@ -291,6 +298,33 @@ test "generated files are paid as the plain version pays them" (
   flags = Flags { new_year, new_workers: with_new, new_deductions: with_new }
   files = samples.any_files(workers % 40, most_mistakes: 0, with_new)
   with_example(any_piece_size(), () => check_against_plain(files, flags))
+}
+
+test "a generated list of starters is paid or refused as the plain version says" (
+  workers: u8,
+  new_year: Bool,
+) with scenarios {
+  flags = Flags { new_year, new_workers: false, new_deductions: true }
+  files =
+    samples.any_files(workers % 40, most_mistakes: Sim.below(2), with_new: true, with_list: true)
+  with_example(any_piece_size(), () => check_against_plain(files, flags))
+}
+
+test "with a list, a paid id is on it or has totals, and no id is both" with scenarios {
+  id: Text = each("CY", "a long id", "Cy, Jr")
+  (is_paid, has_totals, is_listed) = (each(false, true), each(false, true), each(false, true))
+  var paid: List<Text> = ["cy", "eve"]
+  var known: List<Text> = ["cy"]
+  var listed: List<Text> = ["eve", "fay"]
+  if is_paid { paid.push(id) }
+  if has_totals { known.push(id) }
+  if is_listed { listed.push(id) }
+  is_refused = if is_listed { has_totals } else { is_paid and not has_totals }
+  flags = Flags { new_year: false, new_workers: false, new_deductions: true }
+  with_example(each(16, source.usual_piece_size), () => {
+    check_against_plain(samples.files_for(paid, known, listed), flags)
+    expect (read_file("paid/slips.csv") is none) == is_refused
+  })
 }
 
 test "nobody is paid from a file that stops partway through a line" (workers: u8) with scenarios {

@@ -23,6 +23,10 @@ fn Table.open(file: Str, text: Str, known: [Text]) -> Table {
   if text.bytes.last() is some(last) and last != '\n' { fail refusal(file, cut_off) }
   reader = csv.named_reader(text, ',') catch e { fail refusal(file, "{e}") }
   if reader.names.first_where(name => name != "worker" and not known.has(name)) is some(name) {
+    if known.is_empty() {
+      fail refusal(file, "expected just the column \"worker\", but found \"{name}\"")
+    }
+
     fail refusal(file, "the column \"{name}\" is unknown, and isn't a deduction in the rules")
   }
 
@@ -119,6 +123,16 @@ fn read_totals(text: Str, columns: [Text], flags: Flags) -> Map<Text, List<Int>>
   year
 }
 
+fn read_starters(text: Str) -> List<Text> {
+  var file = Table.open("starters.csv", text, []), listed = Map<Text, Bool>()
+  while file.next() { listed[file.new_id(listed)] = true }
+  listed.keys()
+}
+
+fn no_row(id: Str, advice: Str) -> Refusal {
+  refusal("totals.csv", "there's no row for \"{id}\". If they're new, {advice}")
+}
+
 fn line(texts: [Text], amounts: [Int] = []) -> Text {
   cells = texts.map(text => {
     needs_quotes = text.bytes.any(byte => byte is ',' | '"' | '\r' | '\n')
@@ -130,15 +144,27 @@ fn line(texts: [Text], amounts: [Int] = []) -> Text {
 
 fn for_people(cents: Int) -> Text { Hundredths.units(cents).text().with_commas() }
 
-pub fn run(firm: Rules, timesheet: Str, totals: Str, flags: Flags) -> Paid {
+pub fn run(firm: Rules, timesheet: Str, totals: Str, starters: Text?, flags: Flags) -> Paid {
   names = firm.deductions.map(deduction => deduction.name)
   var columns: List<Text> = ["gross", "take_home"]
   for name in names { columns.append([name, "{name}_owed"]) }
   workers = read_timesheet(timesheet, names)
+  listed = if starters is some(text) { some(read_starters(text)) } else { none }
   var year = read_totals(totals, columns, flags)
   new_workers = workers.keys().filter(id => not year.has(id))
-  if not flags.new_workers and new_workers.first() is some(id) {
-    fail refusal("totals.csv", "there's no row for \"{id}\". If they're new, pass --new-workers")
+  if listed is some(ids) {
+    if ids.first_where(id => year.has(id)) is some(id) {
+      fail refusal(
+        "totals.csv",
+        "\"{id}\" already has totals, so take them off the list of starters in starters.csv",
+      )
+    }
+
+    if new_workers.first_where(id => not ids.has(id)) is some(id) {
+      fail no_row(id, "add them to the list of starters in starters.csv")
+    }
+  } else if not flags.new_workers and new_workers.first() is some(id) {
+    fail no_row(id, "list them with --starters FILE, or else pass --new-workers")
   }
 
   if flags.new_year {

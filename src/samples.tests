@@ -5,7 +5,7 @@ import unicode
 
 const deductions = ["withholding", "social", "pension", "gym"]
 
-pub data Files { timesheet: Text, totals: Text }
+pub data Files { timesheet: Text, totals: Text, starters: Text? = none }
 
 fn one_in(n: Int) -> Bool { Sim.below(n) == 0 }
 
@@ -133,7 +133,12 @@ fn any_file(
 }
 
 // Each file gets up to `most_mistakes` changes, of which most are mistakes.
-pub fn any_files(workers: Int, most_mistakes: Int, with_new: Bool) -> Files {
+pub fn any_files(
+  workers: Int,
+  most_mistakes: Int,
+  with_new: Bool,
+  with_list: Bool = false,
+) -> Files {
   (odd_ids, odd_numbers, odd_layout) = (one_in(3), one_in(3), one_in(3))
   ids = List.filled_by(workers + Sim.below(workers / 2 + 3), number => any_id(number, odd_ids))
   var sheet_columns: List<Text> = ["hours", "rate"]
@@ -145,6 +150,7 @@ pub fn any_files(workers: Int, most_mistakes: Int, with_new: Bool) -> Files {
 
   listed = shuffled(ids).filter(_ => not (with_new and one_in(5)))
   digits = sim.one_of([3, 4, 6, 9, 15])
+  starters = any_starters(ids, listed, Sim.below(most_mistakes + 1))
   Files {
     timesheet: any_file(
       sheet_columns,
@@ -160,7 +166,18 @@ pub fn any_files(workers: Int, most_mistakes: Int, with_new: Bool) -> Files {
       Sim.below(most_mistakes + 1),
       column => any_total(column, digits, odd_numbers),
     ),
+    starters: if with_list {
+      any_file([], starters, odd_layout, Sim.below(most_mistakes + 1), _ => "")
+    } else {
+      none
+    },
   }
+}
+
+// The ids that have no totals, paid or not. Each mistake leaves one out, or adds one that has some.
+fn any_starters(ids: [Text], with_totals: [Text], mistakes: Int) -> List<Text> {
+  wrong = shuffled(ids)
+  shuffled(ids).filter(id => with_totals.has(id) == wrong.first_items(mistakes).has(id))
 }
 
 // Names that a reader can tell apart, on both sides of eight bytes.
@@ -192,9 +209,10 @@ pub fn any_spelling(name: Str) -> Text {
 }
 
 // Everyone has the same numbers.
-pub fn files_for(paid: [Text], listed: [Text]) -> Files {
+pub fn files_for(paid: [Text], listed: [Text], starters: List<Text>? = none) -> Files {
   Files {
     timesheet: "worker,hours,rate\n" + paid.map(id => "{quoted(id, false)},62,30\n").join(""),
     totals: "worker,gross,take_home\n" + listed.map(id => "{quoted(id, false)},9,9\n").join(""),
+    starters: starters.map(ids => "worker\n" + ids.map(id => "{quoted(id, false)}\n").join("")),
   }
 }
