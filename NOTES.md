@@ -2,10 +2,7 @@
 
 ## Open questions about the spec
 
-1. **Should new workers be named?** Here `--new-workers` starts every unknown id at zero, and prints
-   only how many there were. So a mistyped id, such as `CY` for `cy`, `7` for `007` or one with a
-   Cyrillic letter for a Latin one, gets fresh ceilings. A list of new workers would prevent that.
-2. **Will the files be opened in a spreadsheet?** Here ids and names are written just as they came,
+1. **Will the files be opened in a spreadsheet?** Here ids and names are written just as they came,
    so that the next payday can read them, and a spreadsheet would run an id such as `=1+1` as a
    formula. Ids that start with `=`, `+`, `-` or `@` could be refused.
 
@@ -22,6 +19,7 @@
 7. A payday's slips, totals and postponed list are written together or not at all, and never over
    an earlier payday's.
 8. Nobody is paid from a CSV file that stops partway through a line.
+9. When I give a list of starters, nobody starts at zero unless they're on it.
 
 ## Other rules
 
@@ -42,8 +40,10 @@
 - Slips follow the timesheet's order. So do the totals, with the workers who weren't paid at the end.
 - A worker has one row, and so one rate, on a payday. Ids are compared exactly, so `007` isn't `7`.
   Space around an id means any of Unicode's spaces, such as a no-break one.
-- Two ids, in either file, are refused if they differ only in characters that can't be seen, in the
-  kind of a space, or in whether an accent is joined to its letter. One such id by itself is fine.
+- Two ids, in the timesheet or the totals, are refused if they differ only in characters that can't
+  be seen, in the kind of a space, or in whether an accent is joined to its letter. One such id by
+  itself is fine, and so is one that's only on the list of starters, since it starts nobody.
+- A starter who has a row in the totals is refused even if it's all zeros, and even with `--new-year`.
 - One mistake in any file refuses the whole payday. Mistakes include an unknown column or field, an id
   that's repeated or has space around it, a negative number, too many decimal places, bands that
   don't rise, and two deductions in one group with the same priority.

@@ -56,10 +56,23 @@ or `0`. An empty cell means the firm's standard charge.
 
 **[The totals](example/totals.csv)** have `worker`, `gross` and `take_home`, and two columns for
 withholding and for each deduction: `NAME`, paid this year, and `NAME_owed`, postponed so far.
-- A worker or a deduction that's missing from them is refused, unless you pass `--new-workers` or
-  `--new-deductions` to start it at zero. For a firm's very first payday, pass both, with a file
-  that has just the line `worker,gross,take_home`.
+- A worker who's missing from them is refused, unless they're a starter (see below). So is a
+  deduction, unless you pass `--new-deductions` to start it at zero. For a firm's very first payday,
+  pass that, list everyone as a starter, and give totals with just the line `worker,gross,take_home`.
 - On a year's first payday, pass `--new-year`, which resets everything but what's owed.
+
+**The starters** are the workers who may start at zero. To take on workers, list their ids in a CSV
+file with the one column `worker`, and pass it as `--starters starters.csv`:
+
+    worker
+    eve
+    fay
+
+- Anyone on the timesheet who's in neither the totals nor the list is refused, which catches a
+  mistyped id. Ids are compared exactly.
+- A listed id that already has totals is refused, so take a worker off after their first payday. One
+  who isn't on the timesheet yet gets no slip or totals. The list may have no rows.
+- In place of a list, `--new-workers` starts every unknown id at zero. You can't pass both.
 
 Every line of a CSV file has to end in LF or CRLF, even the last, or the file is refused as one that
 may have been cut off.

@@ -1,5 +1,4 @@
-// The command: reads the firm's three files, runs the payday, and saves three files in a new
-// folder.
+// The command: reads the firm's files, runs the payday, and saves three files in a new folder.
 import cli
 import cores
 import file_trees
@@ -10,8 +9,9 @@ import ./lookalikes
 import ./rules_file
 import ./saving
 import ./source { PieceSize, Source }
+import ./starters_file
 import ./timesheet_file
-import ./totals_file
+import ./totals_file { MayStart }
 import ./workforce { Workforce }
 
 // Rule 7 in NOTES.md rests on this: the only way to write is the library's all-or-nothing folder.
@@ -28,9 +28,10 @@ data Options {
   totals: cli.File,  // each worker's totals so far, as CSV
   out: cli.File,  // a new folder for slips.csv, totals.csv and postponed.csv
   new_year: Bool,  // this is the year's first payday, so reset the totals but keep what's owed
+  starters: cli.File?,  // the new workers who may start at zero, as CSV
   new_workers: Bool,  // start at zero any worker who has no row in the totals
   new_deductions: Bool,  // start at zero any deduction that has no columns in the totals
-}
+} where starters is none or not new_workers, "pass either --starters or --new-workers, but not both"
 
 Options is cli.Cli { out as "--out FOLDER" }
 
@@ -51,6 +52,11 @@ inline fn load_csv<T: Owned>(
     else load(file, text => source.read_text(text, piece_size, read, check))
 }
 
+fn who_may_start(options: Options) -> MayStart {
+  list = options.starters else return if options.new_workers { :anyone } else { :nobody }
+  :only(load(list, text => starters_file.read(list.text(), text)))
+}
+
 fn load_workforce(options: Options, piece_size: PieceSize) -> Workforce {
   firm = load(options.rules, text => rules_file.read(text))
   names = firm.deductions.map(deduction => deduction.name)
@@ -62,7 +68,7 @@ fn load_workforce(options: Options, piece_size: PieceSize) -> Workforce {
   )
 
   may_be_new = totals_file.MayBeNew {
-    workers: options.new_workers,
+    workers: who_may_start(options),
     deductions: options.new_deductions,
   }
 

@@ -159,6 +159,68 @@ test "a mistyped id doesn't start at zero along with the real starters" with sce
   })
 }
 
+test "a starter is paid from zero, and has to leave the list once they have totals" with scenarios {
+  with_small_firm(() => {
+    write_file("timesheet.csv", "worker,hours,rate\ncy,40,30.00\neve-2,40,20.00\n")
+    write_file("starters.csv", "worker\nfay\neve-2\n")
+    expect run_command("{inputs} --out week-1 {with_starters}") == CommandResult {
+      stdout: "Paid 2 workers: 2,000.00 gross = 1,790.00 take-home + 210.00 deducted\n"
+        + "Postponed 0 deductions\nStarted 1 new worker at zero\n",
+    }
+
+    write_file("next.csv", "worker,hours,rate\nfay,14,15.00\neve-2,45,20.00\n")
+    next = "--rules rules.json --timesheet next.csv --totals week-1/totals.csv --out week-2"
+    expect run_command("{next} {with_starters} {each("", "--new-year")}") == CommandResult {
+      exit_code: 1,
+      stderr: "payroll: week-1/totals.csv: \"eve-2\" already has totals, "
+        + "so take them off the list of starters in starters.csv\n",
+    }
+
+    write_file("starters.csv", "worker\r\nfay\r\n")
+    expect run_command("{next} {with_starters}") == CommandResult {
+      stdout: "Paid 2 workers: 1,160.00 gross = 1,022.50 take-home + 137.50 deducted\n"
+        + "Postponed 1 deduction\nStarted 1 new worker at zero\n",
+    }
+  })
+}
+
+test "a list of starters is held to the timesheet's rules" with scenarios {
+  (list, mistake) = each(
+    ("", `there's no "worker" column`),
+    ("worker,pension\n", `expected just the column "worker", but found "pension"`),
+    ("eve\n", `expected just the column "worker", but found "eve"`),
+    ("worker\neve\n\"eve\"\n", `line 3: "eve" is listed twice`),
+    ("worker\neve \n", `line 2: worker: expected an id with no space around it, but found "eve "`),
+    ("worker\n\"\"\n", `line 2: worker: expected an id with no space around it, but found ""`),
+    ("worker\neve", cut_off),
+    ("worker", cut_off),
+  )
+
+  with_small_firm(() => {
+    write_file("starters.csv", list)
+    check_refused("starters.csv: {mistake}", with_starters)
+  })
+}
+
+test "a list may have no rows, but it has to be there, and rules out --new-workers" with scenarios {
+  with_small_firm(() => {
+    line = "{inputs} --out paid {with_starters}"
+    expect run_command(line) == CommandResult {
+      exit_code: 2,
+      stderr: "payroll: \"starters.csv\": no such file or folder\n",
+    }
+
+    write_file("starters.csv", each("worker\n", "worker\neve-2\n"))
+    expect run_command("{line} --new-workers") == CommandResult {
+      exit_code: 2,
+      stderr: "payroll: pass either --starters or --new-workers, but not both (see --help)\n",
+    }
+
+    expect run_command(line) == run_command("{inputs} --out without")
+    expect lines_of("paid/totals.csv") == lines_of("without/totals.csv")
+  })
+}
+
 test "a new year reopens the ceilings, and keeps what's owed" with scenarios {
   with_example(() => {
     expect run_command("{inputs} --out paid --new-year").exit_code == 0

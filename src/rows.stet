@@ -14,17 +14,28 @@ pub fn Rows.open(text: Str, known: [Text]) -> Rows {
     result.names().get(result.worker_column) is some(name) and name == columns.worker
   }
 
+  if not (text.is_empty() or text.ends_with("\n")) {
+    fail Mistake {
+      message: "it may have been cut off, as its last line doesn't end in LF or CRLF. "
+        + "If the file is whole, end the last line",
+    }
+  }
+
   reader = csv.named_reader(text, ',') catch e { fail Mistake { message: "{e}" } }
   for name in reader.names {
-    if name != columns.worker and not known.has(name) {
-      fail Mistake {
-        message: "the column \"{name}\" is unknown, and isn't a deduction in the rules",
-      }
-    }
+    if name != columns.worker and not known.has(name) { fail unknown_column(name, known) }
   }
 
   worker_column = reader.names.find(columns.worker) else fail no_column(columns.worker)
   Rows { reader, worker_column }
+}
+
+fn unknown_column(name: Str, known: [Text]) -> Mistake {
+  if known.is_empty() {
+    Mistake { message: "expected just the column \"{columns.worker}\", but found \"{name}\"" }
+  } else {
+    Mistake { message: "the column \"{name}\" is unknown, and isn't a deduction in the rules" }
+  }
 }
 
 fn no_column(name: Str) -> Mistake { Mistake { message: "there's no \"{name}\" column" } }

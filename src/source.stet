@@ -49,13 +49,6 @@ pub inline fn read_text<T: Owned>(
   read: fn(Source) -> T fails Flawed | Mistake,
   check: fn(Str) fails Mistake,
 ) -> T {
-  if not (text.is_empty() or text.ends_with("\n")) {
-    fail Mistake {
-      message: "it may have been cut off, as its last line doesn't end in LF or CRLF. "
-        + "If the file is whole, end the last line",
-    }
-  }
-
   start = header_size(text) else text.size
   var cuts: List<Size> = [start]
   for offset in split.split_offsets(text.bytes[start..], piece_size) { cuts.push(start + offset) }

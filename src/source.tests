@@ -1,4 +1,6 @@
 import system { FakeDisk }
+import ./plain_command { cut_off }
+import ./rows { Rows }
 
 with Fs, Disk, FileInfo, FileControl = FakeDisk.new()
 
@@ -25,12 +27,20 @@ test "every row is read once, wherever the pieces end" {
   }
 }
 
+fn width_of(text: Str) -> Size { Rows.open(text, ["n"]).width() }
+
+fn header_and_rows(file: Source) -> (Size, List<Text>) {
+  (file.layout(width_of), first_cells(file))
+}
+
 test "a last line with no ending is refused, wherever the pieces end" {
-  text = each("id,n", "id,n\r", "id,n\na,1\nb,2", "id,n\r\na,1\r", "id,n\na,\"1\"", "id,n\na,1\n\r")
+  text = "worker,n{each("", "\r", "\na,1\nb,2", "\r\na,1\r", "\na,\"1\"", "\na,1\n\r")}"
   save(text)
   size = each(1..text.size)
-  expect read_large_file("rows.csv", size, first_cells) is none
-  expect read_text(text, size, first_cells, _ => {}) fails Mistake { .. }
+  expect read_large_file("rows.csv", size, header_and_rows) is none
+  expect read_text(text, size, header_and_rows, whole => { _ = width_of(whole) }) fails Mistake {
+    message: cut_off,
+  }
 }
 
 test "a line break inside quotes is never taken for the end of a row" {

@@ -13,6 +13,7 @@ import ./places { Place, Row, are_rows_of, batch_size, place_of }
 import ./row_writer { Column, RowWriter, line }
 import ./rows { Rows }
 import ./source { Source }
+import ./starters_file { Starters }
 import ./totals { Totals }
 
 // The columns after the worker's id. The other functions here follow this order.
@@ -45,7 +46,16 @@ pub spec data Record { id: List<u8>, amounts: List<Int> }
 
 // What may be missing from the file, and so start at zero. Nothing may unless the user says so,
 // since starting at zero by mistake would let a deduction pass its ceiling.
-pub data MayBeNew { workers: Bool = false, deductions: Bool = false }
+pub data MayBeNew { workers: MayStart = :nobody, deductions: Bool = false }
+pub type MayStart = nobody | only(Starters) | anyone
+
+spec fn MayStart.allows(self, id: [u8]) -> Bool {
+  match self {
+    :nobody => false
+    :only(starters) => any row in 0..starters.ids.keys.size { starters.ids.cell(row) == id }
+    :anyone => true
+  }
+}
 
 // `amounts` says where each of `amount_names` is. A new deduction has neither of its two columns.
 data Layout { width: Size, worker: Size, amounts: List<Size?> }
@@ -192,10 +202,17 @@ pub fn read(
   }
 
   // Nobody starts at zero unless the user allows it.
-  claim if succeeds and not may_be_new.workers {
+  claim if succeeds {
     every place: Place {
-      if is_place(roster, place) { result.is_listed(id_at(roster, place)) }
+      if is_place(roster, place) {
+        result.is_listed(id_at(roster, place)) or may_be_new.workers.allows(id_at(roster, place))
+      }
     }
+  }
+
+  // No starter has totals already.
+  claim if succeeds and may_be_new.workers is :only(starters) {
+    every row in 0..starters.ids.keys.size { not result.is_listed(starters.ids.cell(row)) }
   }
 
   known = amount_names(deduction_names)
@@ -203,12 +220,49 @@ pub fn read(
   shape = likely_shape(file.sample(layout.width), layout)
   ledger = read_rows(file, layout, shape, roster, index)
   proof is_all_right(ledger, shape, roster)
-  _ = IdIndex.of(ledger.unpaid_ids)  // This fails if one of them is listed twice.
-  if not may_be_new.workers and ledger.first_new_worker(roster) is some(id) {
-    fail Mistake { message: "there's no row for \"{id}\". If they're new, pass --new-workers" }
+  unpaid_index = IdIndex.of(ledger.unpaid_ids)  // This fails if one of them is listed twice.
+  match may_be_new.workers {
+    :nobody => if ledger.first_new_worker(roster, except: []) is some(id) {
+      fail no_row(id, "list them with --starters FILE, or else pass --new-workers")
+    }
+    :only(starters) => ledger.check_starters(starters, roster, index, unpaid_index)
+    :anyone => {}
   }
 
   ledger
+}
+
+fn no_row(id: Str, advice: Str) -> Mistake {
+  Mistake { message: "there's no row for \"{id}\". If they're new, {advice}" }
+}
+
+// Fails if a starter has totals, or if anyone else on the roster has none.
+fn Ledger.check_starters(
+  self,
+  starters: Starters,
+  roster: [Ids],
+  index: IdIndex,
+  unpaid_index: IdIndex,
+) {
+  the_list = "the list of starters in {starters.file}"
+  on_roster = index.find(roster, starters.ids)
+  among_unpaid = unpaid_index.find(@unpaid_ids, starters.ids)
+  for row, place in on_roster {
+    has_totals = if place == not_found {
+      among_unpaid[row] != not_found
+    } else {
+      @paid.is_filled(place)
+    }
+
+    if has_totals {
+      id = starters.ids.text(row)
+      fail Mistake { message: "\"{id}\" already has totals, so take them off {the_list}" }
+    }
+  }
+
+  if @first_new_worker(roster, except: on_roster) is some(id) {
+    fail no_row(id, "add them to {the_list}")
+  }
 }
 
 pub spec fn is_roster(roster: [Ids]) -> Bool {
@@ -418,17 +472,36 @@ fn make_place(edit unpaid: List<Ids>, edit stored: Table, workers: Ids, row: Siz
   place_of(batch, unpaid[batch].count() - 1)
 }
 
-fn Ledger.first_new_worker(self, roster: [Ids]) -> Text? {
-  claim if result is none { @new_workers == 0 }
-
-  if @new_workers == 0 { return none }
-  for number, batch in roster {
-    for row in 0..batch.count() {
-      if not @paid.is_filled(place_of(number, row)) { return batch.text(row) }
+// The first worker on the roster who has no totals, apart from those at the places in `except`.
+fn Ledger.first_new_worker(self, roster: [Ids], except: [Place]) -> Text? {
+  claim if result is none and @new_workers != 0 {
+    every place: Place {
+      if is_place(roster, place) { @paid.has_row(place) or except.has(place) }
     }
   }
 
-  panic("the new workers are on the roster")
+  if @new_workers == 0 { return none }
+  excepted = Set.of(except)
+  for number, batch in roster {
+    invariant every done: Place {
+      if done < number * batch_size and is_place(roster, done) {
+        @paid.has_row(done) or except.has(done)
+      }
+    }
+
+    for row in 0..batch.count() {
+      invariant every done: Place {
+        if done < number * batch_size + row and is_place(roster, done) {
+          @paid.has_row(done) or except.has(done)
+        }
+      }
+
+      place = place_of(number, row)
+      if not @paid.is_filled(place) and not excepted.has(place) { return batch.text(row) }
+    }
+  }
+
+  none
 }
 
 // The totals of these rows of one of the roster's batches.

@@ -58,7 +58,7 @@ test "what's written reads back the same" (middle: Text, amounts: [WrittenTotal;
 
 test "totals that are missing, repeated or negative are refused" {
   expect mistake_in("{header}bo,1,1,0,0\n")
-    == `there's no row for "ann". If they're new, pass --new-workers`
+    == `there's no row for "ann". If they're new, list them with --starters FILE, or else pass --new-workers`
   expect mistake_in("worker,gross,take_home,gym\nann,1,1,0\n") == `there's no "gym_owed" column`
   expect mistake_in("{header}ann,1,1,0,0\nann,1,1,0,0\n") == `line 3: "ann" is listed twice`
   expect mistake_in("{header}bo,1,1,0,0\nbo,1,1,0,0\n") == `line 3: "bo" is listed twice`
@@ -74,7 +74,7 @@ test "a deduction that has left the rules doesn't lose its totals" {
 }
 
 test "a new worker starts at zero, if that's allowed" {
-  loaded = load("{header}bo,4,3,2,1\n", ["ann", "bo"], MayBeNew { workers: true })
+  loaded = load("{header}bo,4,3,2,1\n", ["ann", "bo"], MayBeNew { workers: :anyone })
   expect loaded == Loaded {
     workers: ["ann", "bo"],
     so_far: from_columns([[0, 4_00], [0, 3_00], [0, 2_00], [0, 1_00]]),
@@ -86,7 +86,7 @@ test "a new deduction starts at zero, if that's allowed, but half of one is refu
   text = "worker,gross,take_home\nann,4,3\n"
   loaded = load(text, ["ann"], MayBeNew { deductions: true })
   expect loaded.so_far == from_columns([[4_00], [3_00], [0], [0]])
-  expect mistake_in(text, MayBeNew { workers: true }) == `there's no "gym" column`
+  expect mistake_in(text, MayBeNew { workers: :anyone }) == `there's no "gym" column`
   expect mistake_in("worker,gross,take_home,gym_owed\n", MayBeNew { deductions: true })
     == `there's no "gym" column`
 }

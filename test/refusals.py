@@ -93,9 +93,9 @@ def check_cut_off():
 
 
 def check_missing_workers():
+    advice = "If they're new, list them with --starters FILE, or else pass --new-workers"
     for row in [1, 11, WORKERS]:
-        message = f"totals.csv: there's no row for \"{ids[row - 1]}\". If they're new, pass --new-workers"
-        check_refused("totals.csv", row, "", message)
+        check_refused("totals.csv", row, "", f"totals.csv: there's no row for \"{ids[row - 1]}\". {advice}")
 
 
 def check_lookalikes():
