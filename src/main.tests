@@ -389,6 +389,20 @@ test "with a list, a paid id is on it or has totals, and no id is both" with sce
   })
 }
 
+// Leaves just these bytes of a sound file. Only a cut between rows may go unnoticed.
+fn check_cut(name: Str, kept: [u8]) {
+  write_file(name, kept)
+  if kept.utf8() is none {
+    expect run_command("{inputs} --out paid")
+      == CommandResult { exit_code: 2, stderr: "payroll: \"{name}\": it isn't UTF-8 text\n" }
+  } else if not kept.ends_with("\n") {
+    check_refused("{name}: {cut_off}")
+  } else if kept.count(byte => byte == '"') % 2 == 1 {
+    result = run_command("{inputs} --out paid")
+    expect result.exit_code == 1 and result.stderr.contains("{name}: a quote isn't closed")
+  }
+}
+
 test "nobody is paid from a file that stops partway through a line" (workers: u8) with scenarios {
   files = samples.any_files(workers % 12, most_mistakes: 0, with_new: false)
   texts = [("timesheet.csv", files.timesheet), ("totals.csv", files.totals)]
@@ -396,17 +410,14 @@ test "nobody is paid from a file that stops partway through a line" (workers: u8
   kept = whole.bytes[..1 + Sim.below(whole.size)]
   with_example(any_piece_size(), () => {
     for (path, text) in texts { write_file(path, text) }
-    write_file(name, kept)
-    if kept.utf8() is none {
-      expect run_command("{inputs} --out paid")
-        == CommandResult { exit_code: 2, stderr: "payroll: \"{name}\": it isn't UTF-8 text\n" }
-    } else if not kept.ends_with("\n") {
-      check_refused("{name}: {cut_off}")
-    } else if kept.count(byte => byte == '"') % 2 == 1 {
-      result = run_command("{inputs} --out paid")
-      expect result.exit_code == 1 and result.stderr.contains("{name}: a quote isn't closed")
-    }
+    check_cut(name, kept)
   })
+}
+
+test "a cut inside a character, a CRLF or quotes is refused too" with scenarios {
+  whole = "worker,hours,rate\r\ncy,62,30.00\r\n\"zo\né\",1,\"2\"\r\n"
+  kept = whole.bytes[..each(1..whole.size)]
+  with_example(each(16, source.usual_piece_size), () => check_cut("timesheet.csv", kept))
 }
 
 test "a payday is paid just if each worker's id is spelled one way" (rows: u8) with scenarios {
