@@ -221,6 +221,16 @@ test "a list may have no rows, but it has to be there, and rules out --new-worke
   })
 }
 
+test "an id that's a formula isn't written into the results" with scenarios {
+  with_small_firm(() => {
+    write_file("timesheet.csv", "worker,hours,rate\ncy,40,30.00\n\"=1+1\",40,20.00\n")
+    check_refused(
+      `timesheet.csv: line 3: a spreadsheet would take the id "=1+1" for a formula`,
+      "--new-workers",
+    )
+  })
+}
+
 test "a new year reopens the ceilings, and keeps what's owed" with scenarios {
   with_example(() => {
     expect run_command("{inputs} --out paid --new-year").exit_code == 0
