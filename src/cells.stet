@@ -189,11 +189,20 @@ simd fn where_unusual(amounts: [Int]) -> u64 {
   rows
 }
 
+// A spreadsheet would run this cell, whether or not it has quotes.
+spec fn is_formula_cell(cell: [u8]) -> Bool {
+  (cell.get(if cell.first() == '"' { 1 } else { 0 }) else 0) is '=' | '+' | '-' | '@'
+}
+
 // Fails if an id is empty or has space around it.
 pub simd fn Cells.ids(self, column: Size, first_row: Size, rows: Size) -> Ids {
   claim if succeeds {
     result.keys.size == rows
       and every row in 0..rows { result.cell(row) == @cell(first_row + row, column) }
+  }
+
+  claim if succeeds {
+    every row in 0..rows { not is_formula_cell(@cell(first_row + row, column)) }
   }
 
   var found = Ids(capacity: rows)

@@ -430,6 +430,31 @@ test "a cut inside a character, a CRLF or quotes is refused too" with scenarios 
   with_example(each(16, source.usual_piece_size), () => check_cut("timesheet.csv", kept))
 }
 
+test "any file's id or name is refused just if it starts a formula" with scenarios {
+  first = each("=", "+", "-", "@", "<", ">", "*", ",", ".", "?", "A", "\"", "'", "é")
+  word = "{first}{each("", "=1+1", "SUM(A1,\"-@\")")}"
+  file = each("timesheet.csv", "totals.csv", "starters.csv", "rules.json")
+  files = samples.files_for(
+    if file == "timesheet.csv" { ["cy", word] } else { ["cy"] },
+    if file == "totals.csv" { ["cy", word] } else { ["cy"] },
+    if file == "starters.csv" { ["eve", word] } else { none },
+  )
+
+  flags = Flags { new_year: false, new_workers: files.starters is none, new_deductions: true }
+  with_example(16, () => {
+    is_formula = "=+-@".contains(first)
+    if file == "rules.json" {
+      write_file(file, (read_file(file) else "").replace("gym", word.replace(`"`, `\"`)))
+      if is_formula {
+        return check_refused("{file}: a spreadsheet would take the name \"{word}\" for a formula")
+      }
+    }
+
+    check_against_plain(files, flags)
+    expect (read_file("paid/slips.csv") is none) == is_formula
+  })
+}
+
 test "a payday is paid just if each worker's id is spelled one way" (rows: u8) with scenarios {
   var paid = List<Text>(), listed = List<Text>(), spellings = Map<Text, Set<Text>>()
   for _ in 0..2 + rows % 5 {

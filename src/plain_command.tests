@@ -56,6 +56,13 @@ fn Table.new_id<T>(self, seen: Map<Text, T>) -> Text {
     fail @unexpected("worker", "an id with no space around it")
   }
 
+  if "=+-@".chars.any(sign => sign == chars[0]) {
+    fail refusal(
+      @file,
+      "line {@reader.line}: a spreadsheet would take the id \"{id}\" for a formula",
+    )
+  }
+
   if seen.has(id) {
     fail refusal(@file, "line {@reader.line}: \"{id}\" is listed twice")
   }

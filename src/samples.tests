@@ -87,6 +87,8 @@ const wrong_cells = [
   "worker",
   "1.00\n",
   "1\u{a0}",
+  "=1+1",
+  "\"@a,b\"",
 ]
 
 fn quoted(cell: Str, always: Bool) -> Text {
