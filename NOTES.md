@@ -2,9 +2,7 @@
 
 ## Open questions about the spec
 
-1. **Will the files be opened in a spreadsheet?** Here ids and names are written just as they came,
-   so that the next payday can read them, and a spreadsheet would run an id such as `=1+1` as a
-   formula. Ids that start with `=`, `+`, `-` or `@` could be refused.
+None.
 
 ## Rules that must always hold
 

@@ -75,7 +75,8 @@ file with the one column `worker`, and pass it as `--starters starters.csv`:
 - In place of a list, `--new-workers` starts every unknown id at zero. You can't pass both.
 
 Every line of a CSV file has to end in LF or CRLF, even the last, or the file is refused as one that
-may have been cut off.
+may have been cut off. No id or deduction's name may start with `=`, `+`, `-` or `@`, which a
+spreadsheet would take for a formula. If an earlier payday's totals have one, rename it there too.
 
 So that a slip's amounts fit in 32-bit vector lanes, hours go up to 744, rates to 9,999.99,
 multipliers to 5, and other amounts to 37,200,000. Ceilings and totals can have 15 digits before the

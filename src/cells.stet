@@ -194,7 +194,7 @@ spec fn is_formula_cell(cell: [u8]) -> Bool {
   (cell.get(if cell.first() == '"' { 1 } else { 0 }) else 0) is '=' | '+' | '-' | '@'
 }
 
-// Fails if an id is empty or has space around it.
+// Fails if an id is empty, has space around it or is a formula.
 pub simd fn Cells.ids(self, column: Size, first_row: Size, rows: Size) -> Ids {
   claim if succeeds {
     result.keys.size == rows
@@ -218,8 +218,9 @@ pub simd fn Cells.ids(self, column: Size, first_row: Size, rows: Size) -> Ids {
     if size <= 0 { fail Flawed {} }
 
     // As signed numbers, the bytes of every kind of space come before a quote.
-    is_suspect = min(i8.wrap(text[0]), i8.wrap(text[size - 1])) <= i8('"')
-    if is_suspect and has_space_around(text[..size]) { fail Flawed {} }
+    is_suspect =
+      min(i8.wrap(text[0]), i8.wrap(text[size - 1])) <= i8('"') or input.is_formula_sign(text[0])
+    if is_suspect and is_bad_id(text[..size]) { fail Flawed {} }
     found.push(text, size)
   }
 
@@ -227,11 +228,12 @@ pub simd fn Cells.ids(self, column: Size, first_row: Size, rows: Size) -> Ids {
   found
 }
 
-fn has_space_around(cell: [u8]) -> Bool {
+fn is_bad_id(cell: [u8]) -> Bool {
   claim every byte in cell { byte != 0xff }
 
   text = cell.utf8() else panic("the piece is UTF-8")
-  input.has_space_around(if cell[0] == '"' { text[1..text.size - 1] } else { text })
+  quotes = Int(cell[0] == '"')
+  input.is_formula_sign(cell[quotes]) or input.has_space_around(text[quotes..text.size - quotes])
 }
 
 data Survey { commas: Size, lines: Size, is_ascii: Bool, has_quotes: Bool, has_returns: Bool }

@@ -12,6 +12,11 @@ pub data Flawed {}
 // no-break space is as hard to see as any other.
 pub fn has_space_around(id: Str) -> Bool { unicode.trim(id).size != id.size }
 
+// A spreadsheet runs a cell that starts with one of these.
+pub inline fn is_formula_sign(byte: u8) -> Bool { byte is '=' | '+' | '-' | '@' }
+
+pub fn is_formula(text: Str) -> Bool { text.get(0) is some(first) and is_formula_sign(first) }
+
 // Numbers as they're written in the files, with the limits of money.stet.
 pub type Money = Decimal(2)
 pub type WrittenAmount = Money where 0 <= it <= 37_200_000

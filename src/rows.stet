@@ -58,6 +58,12 @@ pub fn Rows.next(edit self) -> Bool {
     fail @unexpected(@worker_column, "an id with no space around it")
   }
 
+  if input.is_formula(id) {
+    fail Mistake {
+      message: "line {@reader.line}: a spreadsheet would take the id \"{id}\" for a formula",
+    }
+  }
+
   if not @seen.add(id) {
     fail Mistake { message: "line {@reader.line}: \"{id}\" is listed twice" }
   }

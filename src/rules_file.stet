@@ -70,6 +70,10 @@ fn rising(section: Str, take listed: List<Band>) -> Bands {
 }
 
 fn DeductionEntry.deduction(self) -> Deduction {
+  if input.is_formula(@name) {
+    fail Mistake { message: "a spreadsheet would take the name \"{@name}\" for a formula" }
+  }
+
   if @name.is_blank() or columns.is_reserved(@name) {
     fail Mistake { message: "a deduction can't be named \"{@name}\"" }
   }

@@ -58,6 +58,13 @@ def check_cells(name, column, wanted, cells):
             check_refused(name, row, line_with(name, row, column, cell), message)
 
 
+def check_formulas(name):
+    for worker in ["=1+1", "+1", "-", "@a long id", "=SUM(A1,B1)"]:
+        for row in some_rows(name):
+            message = f'{name}: line {row + 1}: a spreadsheet would take the id "{worker}" for a formula'
+            check_refused(name, row, line_with(name, row, "worker", worker), message)
+
+
 def check_repeats(name):
     # Short and long ids, near and far. The totals' last rows are of workers who aren't paid.
     last = len(rows[name]) - 1
@@ -121,6 +128,7 @@ check_cells("totals.csv", "social", TOTAL, ["", "1000000000000000.00", *near_mis
 check_cells("totals.csv", "gym_owed", TOTAL, ["", "-0.01"])
 for file in rows:
     check_cells(file, "worker", ID, ["", " a", "a ", " a long id", "with a comma, ", "a\u00a0"])
+    check_formulas(file)
     check_repeats(file)
     check_broken_rows(file)
 check_cut_off()
