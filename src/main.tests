@@ -184,6 +184,18 @@ test "a starter is paid from zero, and has to leave the list once they have tota
   })
 }
 
+test "listing a look-alike of someone who has totals doesn't start them again" with scenarios {
+  with_small_firm(() => {
+    write_file("starters.csv", "worker\ncy\u{200b}\n")
+    expect run_command("{inputs} --out only-listed {with_starters}").exit_code == 0
+    write_file("timesheet.csv", "worker,hours,rate\ncy\u{200b},62,30\n")
+    check_refused(
+      `"cy\u{200b}" in the timesheet and "cy" in the totals look like the same id`,
+      with_starters,
+    )
+  })
+}
+
 test "a list of starters is held to the timesheet's rules" with scenarios {
   (list, mistake) = each(
     ("", `there's no "worker" column`),
