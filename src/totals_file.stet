@@ -483,12 +483,6 @@ fn Ledger.first_new_worker(self, roster: [Ids], except: [Place]) -> Text? {
   if @new_workers == 0 { return none }
   excepted = Set.of(except)
   for number, batch in roster {
-    invariant every done: Place {
-      if done < number * batch_size and is_place(roster, done) {
-        @paid.has_row(done) or except.has(done)
-      }
-    }
-
     for row in 0..batch.count() {
       invariant every done: Place {
         if done < number * batch_size + row and is_place(roster, done) {

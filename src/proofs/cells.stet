@@ -143,6 +143,8 @@ proof fn adds_a_block(
     clears_all(mask, count - 1)
     clears_the_lowest(rest)
     last = after[before.size + count - 2]
+
+    // No separator lies between the last two bounds.
     prove every passed in max(last + 1, at)..end - 1 { not is_separator(bytes, passed) }
   }
 }
