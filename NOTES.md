@@ -45,6 +45,7 @@ None.
 - One mistake in any file refuses the whole payday. Mistakes include an unknown column or field, an id
   that's repeated or has space around it, a negative number, too many decimal places, bands that
   don't rise, and two deductions in one group with the same priority.
+- Only the very first character of an id or a name makes it a formula, even if that one can't be seen.
 - A deduction can't be named after another column, or end in `_owed`.
 - A deduction that has totals can't just leave the rules. Set its amount to 0, or remove its two
   columns from the totals as well.

@@ -40,6 +40,9 @@ It's quickest when amounts have both decimal places and cells have no quotes. Ot
 to about twice as long. A file is held whole in memory only if it's small, comes through a pipe, is
 refused or has line breaks inside quotes. `STET_CORES=1` keeps the command to one core.
 
+A list of starters is read whole, on one core. With one worker in a hundred on it, that costs too
+little to measure. Listing all 100,000 adds 0.03 s, and all 2,000,000 adds 0.8 s and 190 MB.
+
 ## The files that it reads
 
 **[The rules](example/rules.json)** are for one pay period.
@@ -82,16 +85,33 @@ So that a slip's amounts fit in 32-bit vector lanes, hours go up to 744, rates t
 multipliers to 5, and other amounts to 37,200,000. Ceilings and totals can have 15 digits before the
 point. Hours and money have up to two decimal places, and percentages and multipliers four.
 
+## What it can't notice
+
+Check these yourself:
+- **A file that's cut exactly between rows** looks whole. The workers whose rows were lost go unpaid,
+  or lose their totals. Only a worker who's on the timesheet is missed from the totals, and not under
+  `--new-workers`.
+- **Stale totals** are taken for the latest, since the files have no dates.
+- **A timesheet that's paid twice,** into another folder, is taken for a new payday.
+- **A mistaken `--new-year`** resets the totals in the middle of a year.
+- **A mistyped id under `--new-workers`,** such as `CY` for `cy`, starts at zero. So does one that's
+  copied to the list of starters, so make that list from your hiring records.
+
+Stale totals, a mistaken `--new-year` and a wrong start at zero can each take a worker past a ceiling.
+
 ## What's proved, and what's tested
 
 The proofs run from the cells that were read to the bytes of each part of the three files.
 
-**Proved of reading,** whenever a piece of a file is accepted:
+**Proved of reading,** whenever a piece of the timesheet or the totals is accepted:
 - Each of its rows is read once, in order, with the id and the amounts that are in its cells, under
   the columns that the header names. An amount means what the standard library reads it as.
+- The piece ends in a line feed, and none of its ids starts with `=`, `+`, `-` or `@`.
 - A worker who's paid gets the totals that are listed under their id, and they come out of their
-  packing unchanged. One who has none starts at zero, and only if that was allowed. Every other row
-  of the totals is carried forward. Nobody is paid twice or carried forward twice.
+  packing unchanged. Every other row of the totals is carried forward. Nobody is paid twice or
+  carried forward twice.
+- A worker who has no totals starts at zero, and only if they're among the starters that were read,
+  or under `--new-workers`. None of those starters has totals.
 
 **Proved of the files** (src/reports.stet), however the workers fall into batches:
 - After its header, each file's parts come to exactly the lines that src/clerk.stet gives, for each
@@ -112,8 +132,10 @@ The proofs run from the cells that were read to the bytes of each part of the th
   numbers as both, and what was owed is taken or is still owed.
 
 **Only tested:**
-- Reading the rules and the options, and passing them and each header's columns on. The proofs take
-  the ceilings, priorities and flags as they arrive.
+- Reading the rules, the list of starters and the options, and passing them and each header's columns
+  on. The proofs take the ceilings, priorities, starters and flags as they arrive.
+- That a header or a list of starters that's cut off is refused, and so is a formula on that list or
+  as a deduction's name.
 - Cutting a CSV file into pieces, rows and cells, undoing quotes, and joining the pieces' results
   with none left out. It's proved that the vector code finds every comma and line feed, but not how
   those are grouped into rows.
@@ -135,7 +157,8 @@ test/paydays.py runs beside the built program, and so beside the real vector ins
 |-|-|
 | test/workforce.py | 100,003 workers, with everyday and with huge totals |
 | test/spellings.py | Long and odd ids, quotes, line endings, other spellings, new workers, a new year, a pipe, one core, and every size up to 130 |
-| test/refusals.py | Bad cells, broken rows, and repeated, look-alike or missing workers, all over a large file |
+| test/starters.py | A third of the workers as starters, and all of them, and lists with one id too few or too many |
+| test/refusals.py | Bad cells, formulas, broken or cut-off rows, and repeated, look-alike or missing workers, all over a large file |
 
 They try only the widest instructions that the machine has. To try AVX2 on one with AVX-512, build
 with `--no-avx512`, and run them in an empty folder with the program's path in `PROGRAM`.
