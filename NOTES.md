@@ -18,6 +18,11 @@ None.
    an earlier payday's.
 8. Nobody is paid from a CSV file that stops partway through a line.
 9. When I give a list of starters, nobody starts at zero unless they're on it.
+10. I'm taxed on exactly my gross pay less what my slip really took before tax, even when something
+    was cut.
+11. No more of a deduction goes untaxed in a year than its limit.
+12. If anything is cut for lack of pay, I take home exactly the protected amount, or all of my pay if
+    I earned less.
 
 ## Other rules
 
@@ -25,7 +30,18 @@ None.
   deduction is gone, the mandatory ones are cut, and withholding last.
 - What's postponed stays owed until it's taken, on the worker's next payday that has room, at its
   deduction's priority.
-- Withholding and every percentage are worked out on gross pay.
+- What's postponed, or dropped at a ceiling, doesn't lower taxable pay. What was owed lowers it on the
+  payday when it's taken, by that day's rules and within that year's limit.
+- A worker's own fixed withholding, and withholding that's owed from earlier, don't depend on taxable
+  pay. Both count in the summary's "Withheld".
+- Being before tax gives no higher priority. In priority order, each deduction takes the most whole
+  cents that still leave the protected amount, after those above it and the withholding on the taxable
+  pay that then results.
+- Once a deduction is cut for lack of pay, all below it get nothing, even where a cent would cost the
+  worker nothing. One that's only held back by its ceiling doesn't stop them.
+- If withholding doesn't fit even with nothing else taken, it's cut, and taxable pay is gross pay.
+- A `before_tax_limit` counts all that the totals say was paid for the deduction, even from before it
+  was marked `before_tax`. A limit of 0 leaves all of it taxed, but taxable pay is still reported.
 - A fraction of a cent goes to the nearest cent, and half a cent goes up, once for each line of a slip.
 - The files have no dates, so nothing ties a timesheet or totals to one payday.
 - A total that grows past 15 digits is written, and refused on the next payday, even with `--new-year`.
@@ -44,9 +60,11 @@ None.
 - A starter who has a row in the totals is refused even if it's all zeros, and even with `--new-year`.
 - One mistake in any file refuses the whole payday. Mistakes include an unknown column or field, an id
   that's repeated or has space around it, a negative number, too many decimal places, bands that
-  don't rise, and two deductions in one group with the same priority.
+  don't rise, two deductions in one group with the same priority, and a `before_tax_limit` on a
+  deduction that isn't before tax.
 - Only the very first character of an id or a name makes it a formula, even if that one can't be seen.
-- A deduction can't be named after another column, or end in `_owed`.
+- A deduction can't be named after another column, or end in `_owed`. That includes `taxable_pay`, even
+  on a payday that doesn't report it.
 - A deduction that has totals can't just leave the rules. Set its amount to 0, or remove its two
   columns from the totals as well.
 - The totals that the firm supplies needn't add up, and may already be above a ceiling.
