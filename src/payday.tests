@@ -25,23 +25,18 @@ fn taken_from(pay: Rate, firm: Rules) -> Text {
 }
 
 test "the lowest-priority optional deduction is cut first, and withholding last" {
-  firm = Rules(
-    100,
-    [],
-    [
-      fixed("gym", :optional, 2, 10),
-      fixed("court", :mandatory, 9, 10),
-      fixed("pension", :optional, 1, 10),
-      fixed("tax", :withholding, 0, 10),
-    ],
-  )
+  firm = Rules(100, [], :fixed(10), [
+    fixed("gym", :optional, 2, 10),
+    fixed("court", :mandatory, 9, 10),
+    fixed("pension", :optional, 1, 10),
+  ])
 
-  expect taken_from(141, firm) == "tax 10, court 10, pension 10, gym 10, home 101"
-  expect taken_from(139, firm) == "tax 10, court 10, pension 10, gym 9, home 100"
-  expect taken_from(125, firm) == "tax 10, court 10, pension 5, gym 0, home 100"
-  expect taken_from(115, firm) == "tax 10, court 5, pension 0, gym 0, home 100"
-  expect taken_from(105, firm) == "tax 5, court 0, pension 0, gym 0, home 100"
-  expect taken_from(95, firm) == "tax 0, court 0, pension 0, gym 0, home 95"
+  expect taken_from(141, firm) == "withholding 10, court 10, pension 10, gym 10, home 101"
+  expect taken_from(139, firm) == "withholding 10, court 10, pension 10, gym 9, home 100"
+  expect taken_from(125, firm) == "withholding 10, court 10, pension 5, gym 0, home 100"
+  expect taken_from(115, firm) == "withholding 10, court 5, pension 0, gym 0, home 100"
+  expect taken_from(105, firm) == "withholding 5, court 0, pension 0, gym 0, home 100"
+  expect taken_from(95, firm) == "withholding 0, court 0, pension 0, gym 0, home 95"
 }
 
 // Mostly a number of an everyday size, so that ceilings and protected pay matter, and sometimes an
@@ -68,19 +63,21 @@ fn any_bands(usual_start: Int, last_start: Int, usual_factor: Int, most_factor: 
   })
 }
 
-fn any_deduction(number: Int) -> Deduction {
-  formula: Formula = match Sim.below(2) {
+fn any_formula() -> Formula {
+  match Sim.below(2) {
     0 => :fixed(any_cents(200_00))
     else => :banded(any_bands(1_000_00, max_cents, 200_000, million))
   }
+}
 
+fn any_deduction(number: Int) -> Deduction {
   ceiling: money.Total? = if Sim.below(2) == 0 { none } else { any_number(1_000_00, 1 << 50) }
   Deduction {
     name: "deduction {number}",
-    kind: sim.one_of(Kind.all),
+    kind: sim.one_of([Kind.mandatory, Kind.optional]),
     priority: Sim.below(5) * 10 + number,
     ceiling,
-    formula,
+    formula: any_formula(),
   }
 }
 
@@ -100,7 +97,8 @@ data Payday { firm: Rules, sheet: Timesheet, choices: List<List<Choice>>, so_far
 
 fn any_payday(workers: Int) -> Payday {
   overtime = any_bands(60_00, max_hours, 10_000, 40_000)
-  firm = Rules(any_cents(500_00), overtime, List.filled_by(Sim.below(7), any_deduction))
+  firm =
+    Rules(any_cents(500_00), overtime, any_formula(), List.filled_by(Sim.below(7), any_deduction))
   choices = firm.deductions.map(_ => List.filled_by(workers, _ => any_choice()))
   sheet = Timesheet {
     hours: List.filled_by(workers, _ => Hours(u32(any_number(70_00, max_hours)))),
@@ -158,15 +156,25 @@ test "every slip matches the plain version's" (size: u8) {
 
 test "over several paydays, every charge is paid once or is still owed" (hours: List<Hours>) {
   loan = fixed("loan", :optional, 1, 30_00)
-  firm = Rules(100_00, [], [Deduction { ..loan, ceiling: 200_00 }])
+  firm = Rules(100_00, [], :fixed(0), [Deduction { ..loan, ceiling: 200_00 }])
 
   // The second worker is never on the timesheet.
   account = Account { paid: [0, 5], owed: [0, 6] }
-  var so_far = Totals { gross: [0, 7], take_home: [0, 2], accounts: [account] }
+  var so_far = Totals {
+    gross: [0, 7],
+    take_home: [0, 2],
+    accounts: [Account { paid: [0, 0], owed: [0, 0] }, account],
+  }
+
   for earlier, worked in hours {
-    sheet = Timesheet { hours: [worked], rates: [10_00], choices: [[charges.pack(:standard)]] }
+    sheet = Timesheet {
+      hours: [worked],
+      rates: [10_00],
+      choices: List.filled(2, [charges.pack(:standard)]),
+    }
+
     so_far = run(firm, sheet, so_far).year_to_date
-    Account { paid, owed } = so_far.accounts[0]
+    Account { paid, owed } = so_far.accounts[1]
     expect paid[0] + owed[0] == min((earlier + 1) * 30_00, 200_00)
     expect so_far.gross[0] == hours[..earlier + 1].sum(each_day => Int(each_day) * 10)
     expect so_far.gross[0] == so_far.take_home[0] + paid[0]

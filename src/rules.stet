@@ -1,5 +1,6 @@
 // A firm's rules, with its deductions in the order in which they're taken.
 import ./charges { Formula }
+import ./columns
 import ./earnings { Overtime }
 import ./money { Cents, Total }
 
@@ -20,14 +21,32 @@ pub type Rules {
   pub readonly overtime: Overtime,
   pub readonly deductions: List<Deduction>,
 }
+  // Withholding is the first deduction, and has no ceiling.
+  claim @deductions.size > 0 and @deductions[0].ceiling is none
+  claim every at, deduction in @deductions { (deduction.kind is :withholding) == (at == 0) }
   claim every later in 0..@deductions.size {
     every earlier in 0..later { not outranks(@deductions[later], @deductions[earlier]) }
   }
 
-pub fn Rules.new(protected_pay: Cents, take overtime: Overtime, deductions: [Deduction]) -> Rules {
+pub fn Rules.new(
+  protected_pay: Cents,
+  take overtime: Overtime,
+  withholding: Formula,
+  others: [Deduction],
+) -> Rules {
+  require every deduction in others { deduction.kind is not :withholding }
   claim result.protected_pay == protected_pay and result.overtime == old overtime
-  claim is_permutation(result.deductions, deductions)
+  claim result.deductions[0].formula == withholding
+  claim is_permutation(result.deductions[1..], others)
 
-  in_order = deductions.sorted_by(deduction => (Int(deduction.kind), deduction.priority))
-  Rules { protected_pay, overtime, deductions: in_order }
+  first = Deduction {
+    name: columns.withholding,
+    kind: :withholding,
+    priority: 1,
+    ceiling: none,
+    formula: withholding,
+  }
+
+  in_order = others.sorted_by(deduction => (Int(deduction.kind), deduction.priority))
+  Rules { protected_pay, overtime, deductions: [first] + in_order }
 }

@@ -33,22 +33,15 @@ data DeductionEntry is Json {
 pub fn read(text: Str) -> Rules {
   file = json.decode_strict<RulesFile>(text) catch e { fail Mistake { message: "{e}" } }
   overtime = rising("overtime", file.overtime.map(OvertimeEntry.band))
-  withholding = Deduction {
-    name: columns.withholding,
-    kind: :withholding,
-    priority: 1,
-    ceiling: none,
-    formula: :banded(rising("withholding", file.withholding.map(BandEntry.band))),
-  }
-
-  var deductions: List<Deduction> = [withholding]
+  withholding = rising("withholding", file.withholding.map(BandEntry.band))
+  var deductions = List<Deduction>()
   for entry in file.deductions {
     deduction = entry.deduction()
     for earlier in deductions { check_distinct(earlier, deduction) }
     deductions.push(deduction)
   }
 
-  Rules(u32(file.protected_pay.units), overtime, deductions)
+  Rules(u32(file.protected_pay.units), overtime, :banded(withholding), deductions)
 }
 
 fn OvertimeEntry.band(self) -> Band {
