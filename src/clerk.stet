@@ -25,10 +25,12 @@ pub spec fn gross(firm: Rules, worker: Worker) -> Int {
   base_pay(worker) + premium(firm, worker)
 }
 
-// From here on, `at` is a deduction's position in the rules.
-pub spec fn paid(worker: Worker, at: Int) -> Int { worker.so_far.get(2 + 2 * at) else 0 }
+pub spec fn taxable_pay(firm: Rules, worker: Worker) -> Int { gross(firm, worker) }
 
-pub spec fn owed(worker: Worker, at: Int) -> Int { worker.so_far.get(3 + 2 * at) else 0 }
+// From here on, `at` is a deduction's position in the rules.
+pub spec fn paid(worker: Worker, at: Int) -> Int { worker.so_far.get(3 + 2 * at) else 0 }
+
+pub spec fn owed(worker: Worker, at: Int) -> Int { worker.so_far.get(4 + 2 * at) else 0 }
 
 spec fn choice(worker: Worker, at: Int) -> Choice {
   code = worker.entry.choices.get(at) else 0
@@ -73,7 +75,7 @@ pub spec fn take_home(firm: Rules, worker: Worker) -> Int {
   left_after(firm, worker, firm.deductions.size)
 }
 
-// The amounts on the worker's line of slips.csv.
+// The amounts on the worker's line of slips.csv, when it shows taxable pay.
 pub spec fn slip(firm: Rules, worker: Worker) -> [Int] {
   [
     worker.entry.hours,
@@ -81,12 +83,17 @@ pub spec fn slip(firm: Rules, worker: Worker) -> [Int] {
     base_pay(worker),
     premium(firm, worker),
     gross(firm, worker),
+    taxable_pay(firm, worker),
   ]
     + range_list(0, firm.deductions.size).map(at => taken(firm, worker, at))
     + [take_home(firm, worker)]
 }
 
-// The amounts on their line of totals.csv.
+pub spec fn shown_slip(firm: Rules, worker: Worker) -> [Int] {
+  if worker.has_taxable_pay { slip(firm, worker) } else { slip(firm, worker).without(5) }
+}
+
+// The amounts on their line of totals.csv, when it shows taxable pay.
 pub spec fn new_totals(firm: Rules, worker: Worker) -> [Int] {
   claim result.size == worker.so_far.size
   claim every column, total in result { total == new_total(firm, worker, column) }
@@ -95,10 +102,11 @@ pub spec fn new_totals(firm: Rules, worker: Worker) -> [Int] {
 }
 
 pub spec fn new_total(firm: Rules, worker: Worker, column: Int) -> Int {
-  (before, at) = (worker.so_far.get(column) else 0, column / 2 - 1)
+  (before, at) = (worker.so_far.get(column) else 0, (column - 3) / 2)
   if column == 0 { return before + gross(firm, worker) }
-  if column == 1 { return before + take_home(firm, worker) }
-  if column % 2 == 0 { before + taken(firm, worker, at) } else { postponed(firm, worker, at) }
+  if column == 1 { return before + taxable_pay(firm, worker) }
+  if column == 2 { return before + take_home(firm, worker) }
+  if column % 2 == 1 { before + taken(firm, worker, at) } else { postponed(firm, worker, at) }
 }
 
 // The amounts on a line of postponed.csv. There's one only if something is postponed.
@@ -116,6 +124,7 @@ pub spec fn agrees_with(slips: Slips, row: Int, firm: Rules, worker: Worker) -> 
     and slips.earnings.base_pay[row] == base_pay(worker)
     and slips.earnings.overtime_premium[row] == premium(firm, worker)
     and slips.earnings.gross[row] == gross(firm, worker)
+    and slips.taxable_pay[row] == taxable_pay(firm, worker)
     and slips.take_home[row] == take_home(firm, worker)
     and slips.lines.size == firm.deductions.size
     and every at, line in slips.lines {
@@ -206,7 +215,7 @@ pub proof fn slip_adds_up(firm: Rules, worker: Worker) {
   require worker.is_valid(firm)
 
   spec amounts = slip(firm, worker)
-  claim amounts[4] == amounts[2] + amounts[3] and amounts[4] == amounts[5..].sum()
+  claim amounts[4] == amounts[2] + amounts[3] and amounts[4] == amounts[6..].sum()
   claim every amount in amounts[4..] { amount >= 0 }
   claim amounts[amounts.size - 1] >= min(amounts[4], firm.protected_pay)
 
@@ -228,7 +237,7 @@ pub proof fn keeps_to_the_ceiling(firm: Rules, worker: Worker, at: Int) {
   require worker.is_valid(firm), 0 <= at < firm.deductions.size
 
   spec (paid_now, owed_now) =
-    (new_totals(firm, worker)[2 + 2 * at], new_totals(firm, worker)[3 + 2 * at])
+    (new_totals(firm, worker)[3 + 2 * at], new_totals(firm, worker)[4 + 2 * at])
   claim if firm.deductions[at].ceiling is some(ceiling) {
     paid_now <= max(ceiling, paid(worker, at))
   }
@@ -247,7 +256,7 @@ pub proof fn drops_only_what_is_over(firm: Rules, worker: Worker, at: Int) {
   require worker.is_valid(firm), 0 <= at < firm.deductions.size
 
   spec before = paid(worker, at) + owed(worker, at)
-  spec after = new_totals(firm, worker)[2 + 2 * at] + new_totals(firm, worker)[3 + 2 * at]
+  spec after = new_totals(firm, worker)[3 + 2 * at] + new_totals(firm, worker)[4 + 2 * at]
   claim after == before + charge(firm, worker, at)
     or (firm.deductions[at].ceiling is some(ceiling) and after >= ceiling)
   claim if firm.deductions[at].ceiling is some(ceiling) { after <= max(ceiling, before) }
@@ -258,10 +267,11 @@ pub proof fn files_agree(firm: Rules, worker: Worker, at: Int) {
   require worker.is_valid(firm), 0 <= at < firm.deductions.size
 
   spec (on_slip, before, after) = (slip(firm, worker), worker.so_far, new_totals(firm, worker))
-  claim after[0] == before[0] + on_slip[4] and after[1] == before[1] + on_slip[on_slip.size - 1]
-  claim after[2 + 2 * at] == before[2 + 2 * at] + on_slip[5 + at]
+  claim after[0] == before[0] + on_slip[4] and after[1] == before[1] + on_slip[5]
+  claim after[2] == before[2] + on_slip[on_slip.size - 1]
+  claim after[3 + 2 * at] == before[3 + 2 * at] + on_slip[6 + at]
   claim postponement(firm, worker, at)
-    == [on_slip[5 + at] + after[3 + 2 * at], on_slip[5 + at], after[3 + 2 * at]]
+    == [on_slip[6 + at] + after[4 + 2 * at], on_slip[6 + at], after[4 + 2 * at]]
 }
 
 // A deduction that's under its ceiling is postponed only if there's no pay to spare, and all that

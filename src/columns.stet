@@ -6,6 +6,7 @@ pub const rate = "rate"
 pub const base_pay = "base_pay"
 pub const overtime_premium = "overtime_premium"
 pub const gross = "gross"
+pub const taxable_pay = "taxable_pay"
 pub const withholding = "withholding"
 pub const take_home = "take_home"
 
@@ -15,6 +16,16 @@ pub fn owed(deduction: Str) -> Text { "{deduction}{owed_suffix}" }
 
 // A deduction with such a name could be mistaken for another column.
 pub fn is_reserved(name: Str) -> Bool {
-  fixed = [worker, hours, rate, base_pay, overtime_premium, gross, withholding, take_home]
+  fixed = [
+    worker,
+    hours,
+    rate,
+    base_pay,
+    overtime_premium,
+    gross,
+    taxable_pay,
+    withholding,
+    take_home,
+  ]
   fixed.has(name) or name.ends_with(owed_suffix)
 }

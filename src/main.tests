@@ -253,6 +253,33 @@ test "a new year reopens the ceilings, and keeps what's owed" with scenarios {
   })
 }
 
+test "totals that have taxable pay keep it, and the slips and summary show it" with scenarios {
+  with_small_firm(() => {
+    header = "worker,gross,taxable_pay,take_home,withholding,withholding_owed,pension,pension_owed"
+    write_file("totals.csv", "{header}\ncy,900,800,700,100,5,100,0\ndi,300,250,200,50,0,50,10\n")
+    expect run_command("{inputs} --out paid") == CommandResult {
+      stdout: "Paid 1 worker: 1,200.00 gross = 1,030.00 take-home + 170.00 deducted\n"
+        + "Withheld 110.00 on 1,200.00 taxable pay\nPostponed 0 deductions\n",
+    }
+
+    expect lines_of("paid/slips.csv") == [
+      "worker,hours,rate,base_pay,overtime_premium,gross,taxable_pay,withholding,pension,take_home",
+      "cy,40.00,30.00,1200.00,0.00,1200.00,1200.00,110.00,60.00,1030.00",
+    ]
+    expect lines_of("paid/totals.csv") == [
+      header,
+      "cy,2100.00,2000.00,1730.00,210.00,0.00,160.00,0.00",
+      "di,300.00,250.00,200.00,50.00,0.00,50.00,10.00",
+    ]
+
+    expect run_command("{inputs} --out new-year --new-year").exit_code == 0
+    expect lines_of("new-year/totals.csv")[1..] == [
+      "cy,1200.00,1200.00,1030.00,110.00,0.00,60.00,0.00",
+      "di,0.00,0.00,0.00,0.00,0.00,0.00,10.00",
+    ]
+  })
+}
+
 test "a payday with no workers leaves the totals as they were" with scenarios {
   with_example(() => {
     write_file("timesheet.csv", "worker,hours,rate\n")

@@ -11,8 +11,14 @@ pub data Timesheet { hours: List<Hours>, rates: List<Rate>, choices: List<List<P
   where rates.size == hours.size, every column in choices { column.size == hours.size }
 
 // A row for each of the timesheet's, and a line for each deduction.
-pub data Slips { earnings: Earnings, lines: List<Line>, take_home: List<Cents> }
+pub data Slips {
+  earnings: Earnings,
+  taxable_pay: List<Cents>,
+  lines: List<Line>,
+  take_home: List<Cents>,
+}
   where take_home.size == earnings.gross.size,
+    taxable_pay.size == take_home.size,
     every line in lines { line.taken.size == take_home.size }
 
 // The totals' first rows belong to the timesheet's workers, in the same order.
@@ -54,6 +60,7 @@ pub spec fn are_slips_of(slips: Slips, firm: Rules, sheet: Timesheet, so_far: To
     and slips.take_home.size == sheet.hours.size
     and slips.lines.size == firm.deductions.size
     and earnings.are_right(slips.earnings, sheet.hours, sheet.rates, firm.overtime)
+    and slips.taxable_pay == slips.earnings.gross
     and (every at in 0..slips.lines.size {
       every row in 0..sheet.hours.size {
         follows_the_rules(firm, sheet, so_far, slips.earnings.gross, slips.lines, at, row)
@@ -146,12 +153,13 @@ pub fn calculate(firm: Rules, sheet: Timesheet, so_far: Totals) -> Slips {
     lines.push(line)
   }
 
-  Slips { earnings: earned, lines, take_home: left }
+  Slips { earnings: earned, taxable_pay: earned.gross, lines, take_home: left }
 }
 
 // The totals have moved by just what's on the slips.
 pub spec fn has_moved(after: Totals, so_far: Totals, slips: Slips) -> Bool {
   has_added(after.gross, so_far.gross, slips.earnings.gross)
+    and has_added(after.taxable_pay, so_far.taxable_pay, slips.taxable_pay)
     and has_added(after.take_home, so_far.take_home, slips.take_home)
     and after.accounts.size == so_far.accounts.size == slips.lines.size
     and every at in 0..slips.lines.size {
@@ -168,6 +176,7 @@ fn totals_after(so_far: Totals, slips: Slips) -> Totals {
 
   Totals {
     gross: totals.plus(so_far.gross, slips.earnings.gross),
+    taxable_pay: totals.plus(so_far.taxable_pay, slips.taxable_pay),
     take_home: totals.plus(so_far.take_home, slips.take_home),
     accounts: List.filled_by(
       slips.lines.size,

@@ -18,7 +18,7 @@ fn taken_from(pay: Rate, firm: Rules) -> Text {
   }
 
   accounts = firm.deductions.map(_ => Account { paid: [0], owed: [0] })
-  slips = calculate(firm, sheet, Totals { gross: [0], take_home: [0], accounts })
+  slips = calculate(firm, sheet, Totals { gross: [0], taxable_pay: [0], take_home: [0], accounts })
   var text = ""
   for at, line in slips.lines { text.add("{firm.deductions[at].name} {line.taken[0]}, ") }
   "{text}home {slips.take_home[0]}"
@@ -109,6 +109,7 @@ fn any_payday(workers: Int) -> Payday {
   rows = workers + Sim.below(3)
   so_far = Totals {
     gross: any_totals(rows, 50_000_00),
+    taxable_pay: any_totals(rows, 50_000_00),
     take_home: any_totals(rows, 50_000_00),
     accounts: firm.deductions.map(_ => Account {
       paid: any_totals(rows, 800_00),
@@ -142,6 +143,7 @@ fn Slips.row(self, row: Int, firm: Rules) -> plain.Slip {
   plain.Slip {
     base_pay: @earnings.base_pay[row],
     gross: @earnings.gross[row],
+    taxable_pay: @taxable_pay[row],
     take_home: @take_home[row],
     lines,
   }
@@ -162,6 +164,7 @@ test "over several paydays, every charge is paid once or is still owed" (hours: 
   account = Account { paid: [0, 5], owed: [0, 6] }
   var so_far = Totals {
     gross: [0, 7],
+    taxable_pay: [0, 4],
     take_home: [0, 2],
     accounts: [Account { paid: [0, 0], owed: [0, 0] }, account],
   }

@@ -10,7 +10,13 @@ pub data Entry { deduction: Deduction, choice: Choice, paid: Int, owed: Int }
 
 pub data SlipLine { taken: Int, postponed: Int }
 
-pub data Slip { base_pay: Int, gross: Int, take_home: Int, lines: Map<Text, SlipLine> }
+pub data Slip {
+  base_pay: Int,
+  gross: Int,
+  taxable_pay: Int,
+  take_home: Int,
+  lines: Map<Text, SlipLine>,
+}
 
 fn to_cents(millionths: Int) -> Int {
   millionths / 1_000_000 + if millionths % 1_000_000 >= 500_000 { 1 } else { 0 }
@@ -69,5 +75,5 @@ pub fn slip(hours: Int, rate: Int, overtime: [Band], protected_pay: Int, entries
     }
   }
 
-  Slip { base_pay, gross, take_home, lines }
+  Slip { base_pay, gross, taxable_pay: gross, take_home, lines }
 }

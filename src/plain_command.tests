@@ -106,28 +106,28 @@ fn read_timesheet(text: Str, names: [Text]) -> Map<Text, Worker> {
   workers
 }
 
-// Each worker's amounts are in the order of `columns`.
-fn read_totals(text: Str, columns: [Text], flags: Flags) -> Map<Text, List<Int>> {
+// Each worker's amounts are in the order of `columns`. Also says whether the file has taxable pay.
+fn read_totals(text: Str, columns: [Text], flags: Flags) -> (Map<Text, List<Int>>, Bool) {
   var file = Table.open("totals.csv", text, columns)
-  for at in 0..columns.size by 2 {
+  for name in ["gross", "take_home"] { file.need(name) }
+  has_taxable_pay = file.reader.names.has("taxable_pay")
+  for at in 3..columns.size by 2 {
     pair = columns[at..at + 2]
-    if at > 0 and flags.new_deductions and not pair.any(name => file.reader.names.has(name)) {
-      continue
-    }
-
+    if flags.new_deductions and not pair.any(name => file.reader.names.has(name)) { continue }
     for name in pair { file.need(name) }
   }
 
   var year = Map<Text, List<Int>>()
   while file.next() {
     id = file.new_id(year)
-    year[id] = columns.map(name => {
+    year[id] = columns.map(column => {
+      name: Text = if column == "taxable_pay" and not has_taxable_pay { "gross" } else { column }
       if not file.reader.names.has(name) { return 0 }
       file.amount(name, 999_999_999_999_999_99, "0.00 to 999999999999999.99")
     })
   }
 
-  year
+  (year, has_taxable_pay)
 }
 
 fn read_starters(text: Str) -> List<Text> {
@@ -149,15 +149,21 @@ fn line(texts: [Text], amounts: [Int] = []) -> Text {
   "{(cells + amounts.map(amount => Hundredths.units(amount).text())).join(",")}\n"
 }
 
+// Leaves out the cell `at`, unless it's wanted.
+fn shown<T: Copy>(cells: [T], at: Int, is_wanted: Bool) -> List<T> {
+  if is_wanted { cells.list() } else { cells[..at] + cells[at + 1..] }
+}
+
 fn for_people(cents: Int) -> Text { Hundredths.units(cents).text().with_commas() }
 
 pub fn run(firm: Rules, timesheet: Str, totals: Str, starters: Text?, flags: Flags) -> Paid {
   names = firm.deductions.map(deduction => deduction.name)
-  var columns: List<Text> = ["gross", "take_home"]
+  var columns: List<Text> = ["gross", "taxable_pay", "take_home"]
   for name in names { columns.append([name, "{name}_owed"]) }
   workers = read_timesheet(timesheet, names)
   listed = if starters is some(text) { some(read_starters(text)) } else { none }
-  var year = read_totals(totals, columns, flags)
+  (listed_totals, shows_taxable_pay) = read_totals(totals, columns, flags)
+  var year = listed_totals
   new_workers = workers.keys().filter(id => not year.has(id))
   if listed is some(ids) {
     if ids.first_where(id => year.has(id)) is some(id) {
@@ -177,27 +183,29 @@ pub fn run(firm: Rules, timesheet: Str, totals: Str, starters: Text?, flags: Fla
   if flags.new_year {
     for _, edit amounts in year {
       for at in 0..amounts.size {
-        if at < 2 or at % 2 == 0 { amounts[at] = 0 }
+        if at < 3 or at % 2 == 1 { amounts[at] = 0 }
       }
     }
   }
 
-  leading: List<Text> = ["worker", "hours", "rate", "base_pay", "overtime_premium", "gross"]
+  leading: List<Text> = [
+    "worker", "hours", "rate", "base_pay", "overtime_premium", "gross", "taxable_pay",
+  ]
   var paid = Paid {
-    slips: line(leading + names + ["take_home"]),
-    totals: line([Text("worker")] + columns),
+    slips: line(shown(leading, 6, shows_taxable_pay) + names + ["take_home"]),
+    totals: line([Text("worker")] + shown(columns, 1, shows_taxable_pay)),
     postponed: "worker,deduction,due,taken,postponed\n",
     summary: "",
   }
 
-  var gross = 0, take_home = 0, postponed = 0
+  var gross = 0, taxable_pay = 0, withheld = 0, take_home = 0, postponed = 0
   for id, worker in workers {
     edit amounts = year.get_or_insert(id, List.filled(columns.size, 0))
     entries = List.filled_by(names.size, at => plain.Entry {
       deduction: firm.deductions[at],
       choice: worker.choices[at],
-      paid: amounts[2 + 2 * at],
-      owed: amounts[3 + 2 * at],
+      paid: amounts[3 + 2 * at],
+      owed: amounts[4 + 2 * at],
     })
 
     slip = plain.slip(worker.hours, worker.rate, firm.overtime, firm.protected_pay, entries)
@@ -207,12 +215,14 @@ pub fn run(firm: Rules, timesheet: Str, totals: Str, starters: Text?, flags: Fla
       slip.base_pay,
       slip.gross - slip.base_pay,
       slip.gross,
+      slip.taxable_pay,
     ]
     for at, name in names {
       plain.SlipLine { taken, postponed: owed } = slip.lines.get(name) else panic("it has a line")
       cells.push(taken)
-      amounts[2 + 2 * at] += taken
-      amounts[3 + 2 * at] = owed
+      if name == "withholding" { withheld += taken }
+      amounts[3 + 2 * at] += taken
+      amounts[4 + 2 * at] = owed
       if owed > 0 {
         paid.postponed.add(line([id, name], [taken + owed, taken, owed]))
         postponed += 1
@@ -220,20 +230,28 @@ pub fn run(firm: Rules, timesheet: Str, totals: Str, starters: Text?, flags: Fla
     }
 
     amounts[0] += slip.gross
-    amounts[1] += slip.take_home
+    amounts[1] += slip.taxable_pay
+    amounts[2] += slip.take_home
     gross += slip.gross
+    taxable_pay += slip.taxable_pay
     take_home += slip.take_home
-    paid.slips.add(line([id], cells + [slip.take_home]))
-    paid.totals.add(line([id], amounts))
+    paid.slips.add(line([id], shown(cells, 5, shows_taxable_pay) + [slip.take_home]))
+    paid.totals.add(line([id], shown(amounts, 1, shows_taxable_pay)))
   }
 
   for id, amounts in year {
-    if not workers.has(id) { paid.totals.add(line([id], amounts)) }
+    if not workers.has(id) {
+      paid.totals.add(line([id], shown(amounts, 1, shows_taxable_pay)))
+    }
   }
 
   paid.summary = "Paid {workers.size.with_noun("worker", "workers")}: {for_people(gross)} gross = "
     + "{for_people(take_home)} take-home + {for_people(gross - take_home)} deducted\n"
-    + "Postponed {postponed.with_noun("deduction", "deductions")}\n"
+  if shows_taxable_pay {
+    paid.summary.add("Withheld {for_people(withheld)} on {for_people(taxable_pay)} taxable pay\n")
+  }
+
+  paid.summary.add("Postponed {postponed.with_noun("deduction", "deductions")}\n")
   if new_workers.size > 0 {
     paid.summary.add("Started {new_workers.size.with_noun("new worker", "new workers")} at zero\n")
   }

@@ -14,7 +14,7 @@ import ./row_writer { Cell, Column, RowWriter, line }
 import ./rules { Rules }
 import ./tally { Tally }
 import ./totals
-import ./totals_file
+import ./totals_file { shown }
 import ./workforce { Batch, Worker, Workforce }
 
 // The stretches of the files that follow their headers. totals.csv has two.
@@ -32,14 +32,15 @@ pub spec fn whole(section: Section, workers: Workforce) -> [u8] {
 }
 
 spec fn carried_line(workers: Workforce, record: totals_file.Record) -> [u8] {
-  line(record.id, workers.this_year(record.amounts))
+  line(record.id, shown(workers.this_year(record.amounts), workers.ledger.has_taxable_pay))
 }
 
 spec fn lines_for(section: Section, firm: Rules, worker: Worker) -> [u8] {
   opaque
   match section {
-    :slips => line(worker.entry.id, clerk.slip(firm, worker))
-    :paid_totals | :unpaid_totals => line(worker.entry.id, clerk.new_totals(firm, worker))
+    :slips => line(worker.entry.id, clerk.shown_slip(firm, worker))
+    :paid_totals | :unpaid_totals =>
+      line(worker.entry.id, shown(clerk.new_totals(firm, worker), worker.has_taxable_pay))
     :postponed =>
       range_list(0, firm.deductions.size).flat_map(at => postponed_line(firm, worker, at))
   }
@@ -157,10 +158,11 @@ pub fn write(edit out: RowWriter, part: Part, workers: Workforce) -> List<Tally>
   }
 
   names = workers.firm.deductions.map(deduction => deduction.name)
+  has_taxable_pay = workers.ledger.has_taxable_pay
   match part {
-    :slips_header => out.add_header(slip_columns(names))
+    :slips_header => out.add_header(slip_columns(names, has_taxable_pay))
     :slips(first) => return write_slips(edit out, workers, first)
-    :totals_header => totals_file.write_header(edit out, names)
+    :totals_header => totals_file.write_header(edit out, names, has_taxable_pay)
     :paid_totals(first) => write_paid_totals(edit out, workers, first)
     :unpaid_totals(first) => write_unpaid_totals(edit out, workers, first)
     :postponed_header => out.add_header([columns.worker, "deduction", "due", "taken", "postponed"])
@@ -170,8 +172,8 @@ pub fn write(edit out: RowWriter, part: Part, workers: Workforce) -> List<Tally>
   []
 }
 
-fn slip_columns(deduction_names: [Text]) -> List<Text> {
-  leading: List<Text> = [
+fn slip_columns(deduction_names: [Text], has_taxable_pay: Bool) -> List<Text> {
+  var leading: List<Text> = [
     columns.worker,
     columns.hours,
     columns.rate,
@@ -179,6 +181,7 @@ fn slip_columns(deduction_names: [Text]) -> List<Text> {
     columns.overtime_premium,
     columns.gross,
   ]
+  if has_taxable_pay { leading.push(columns.taxable_pay) }
   leading + deduction_names + [columns.take_home]
 }
 
@@ -196,7 +199,14 @@ fn write_slips(edit out: RowWriter, workers: Workforce, first: Size) -> List<Tal
     slips = payday.calculate(workers.firm, batch.sheet, batch.so_far)
     spec paid = workers_in(workers, number)
     proof all_agree(workers.firm, batch, slips, paid)
-    add_slips(edit out, batch, slips, proof_only(workers.firm), proof_only(paid))
+    add_slips(
+      edit out,
+      batch,
+      slips,
+      workers.ledger.has_taxable_pay,
+      proof_only(workers.firm),
+      proof_only(paid),
+    )
     found = Tally.of(slips)
     proof lists_all_who_owe(found, slips, workers, number)
     counted.push(found)
@@ -209,10 +219,12 @@ fn add_slips(
   edit out: RowWriter,
   batch: Batch,
   slips: Slips,
+  has_taxable_pay: Bool,
   firm: ProofOnly<Rules>,
   paid: ProofOnly<List<Worker>>,
 ) {
   proved require are_paid(firm, batch, slips, paid)
+  proved require every worker in paid { worker.has_taxable_pay == has_taxable_pay }
   claim never panics except [row_writer.room_for_rows]
   claim out.output() == (old out).output() + lines_for_all(:slips, firm, paid)
 
@@ -226,28 +238,29 @@ fn add_slips(
     :cents(earned.overtime_premium),
     :cents(earned.gross),
   ]
-  spec leading = amounts
+  if has_taxable_pay { amounts.push(:cents(slips.taxable_pay)) }
+  spec (leading, first) = (amounts, amounts.size)
   for count, deducted in slips.lines {
-    invariant amounts.size == 5 + count and amounts[..5] == leading
-    invariant every at in 0..count { amounts[5 + at].amounts() == slips.lines[at].taken }
+    invariant amounts.size == first + count and amounts[..first] == leading
+    invariant every at in 0..count { amounts[first + at].amounts() == slips.lines[at].taken }
 
     amounts.push(:cents(deducted.taken))
   }
 
   amounts.push(:cents(slips.take_home))
   prove every at, column in amounts { column.amounts().size == paid.size } by {
-    if 5 <= at < amounts.size - 1 {
-      prove amounts[5 + (at - 5)].amounts() == slips.lines[at - 5].taken
+    if first <= at < amounts.size - 1 {
+      prove amounts[first + (at - first)].amounts() == slips.lines[at - first].taken
     }
   }
 
   out.add_rows(batch.ids, amounts)
   prove every row, worker in paid {
-    row_writer.amounts_in(amounts, row) == clerk.slip(firm, worker)
+    row_writer.amounts_in(amounts, row) == clerk.shown_slip(firm, worker)
   } by {
     prove clerk.agrees_with(slips, row, firm, worker) and batch.has(row, worker)
-    prove every at in 5..amounts.size - 1 {
-      amounts[at].amounts()[row] == clerk.taken(firm, worker, at - 5)
+    prove every at in first..amounts.size - 1 {
+      amounts[at].amounts()[row] == clerk.taken(firm, worker, at - first)
     }
   }
 
@@ -271,8 +284,9 @@ fn write_paid_totals(edit out: RowWriter, workers: Workforce, first: Size) {
       outcome.slips,
       outcome.year_to_date,
       workers_in(workers, number),
+      workers.ledger.has_taxable_pay,
     )
-    totals_file.write(edit out, batch.ids, outcome.year_to_date)
+    totals_file.write(edit out, batch.ids, outcome.year_to_date, workers.ledger.has_taxable_pay)
   }
 }
 
@@ -286,7 +300,7 @@ fn write_unpaid_totals(edit out: RowWriter, workers: Workforce, first: Size) {
 
     batch = workers.unpaid(number)
     proof are_carried(workers, number, batch)
-    totals_file.write(edit out, batch.ids, batch.so_far)
+    totals_file.write(edit out, batch.ids, batch.so_far, workers.ledger.has_taxable_pay)
   }
 }
 

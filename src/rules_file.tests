@@ -44,7 +44,7 @@ test "rules that could be read in two ways are refused" {
 }
 
 test "a deduction can't take another column's name" {
-  name = each("", "gross", "withholding", "hours", "pension_owed")
+  name = each("", "gross", "taxable_pay", "withholding", "hours", "pension_owed")
   expect mistake_with("gym", name) == "a deduction can't be named \"{name}\""
 }
 

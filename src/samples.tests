@@ -145,6 +145,7 @@ pub fn any_files(
   ids = List.filled_by(workers + Sim.below(workers / 2 + 3), number => any_id(number, odd_ids))
   var sheet_columns: List<Text> = ["hours", "rate"]
   var totals_columns: List<Text> = ["gross", "take_home"]
+  if one_in(3) { totals_columns.push("taxable_pay") }
   for name in deductions {
     if one_in(2) { sheet_columns.push(name) }
     if not (with_new and one_in(4)) { totals_columns.append([name, "{name}_owed"]) }

@@ -73,7 +73,7 @@ fn write_folder(folder: Path, workers: Workforce, ahead: Int) -> Text {
     })
   })
 
-  tally.summary(tallies)
+  tally.summary(tallies, workers.ledger.has_taxable_pay)
 }
 
 // Passes the parts' bytes to `add` in order, with up to `ahead` of them under way.

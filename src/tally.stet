@@ -8,6 +8,8 @@ import ./places { Row, are_rows_of, batch_size }
 pub type Tally {
   workers: Int,
   gross: Int,
+  taxable_pay: Int,
+  withheld: Int,
   take_home: Int,
   deducted: Int,
   postponed: Int,
@@ -27,7 +29,7 @@ pub spec fn add_up(slips: Slips) -> Bool {
 
 pub fn Tally.of(slips: Slips) -> Tally {
   spec rows = slips.take_home.size
-  proved require rows <= batch_size and add_up(slips)
+  proved require rows <= batch_size and slips.lines.size > 0 and add_up(slips)
   claim never panics
   claim are_rows_of(result.owing, rows)
   claim every row in 0..rows {
@@ -36,6 +38,8 @@ pub fn Tally.of(slips: Slips) -> Tally {
 
   claim result.workers == rows
     and result.gross == slips.earnings.gross.sum()
+    and result.taxable_pay == slips.taxable_pay.sum()
+    and result.withheld == slips.lines[0].taken.sum()
     and result.take_home == slips.take_home.sum()
 
   var counts: List<Size> = List.filled(slips.take_home.size, 0), deducted = 0
@@ -65,7 +69,17 @@ pub fn Tally.of(slips: Slips) -> Tally {
   }
 
   (gross, take_home) = (sum(slips.earnings.gross), sum(slips.take_home))
-  Tally { workers: counts.size, gross, take_home, deducted, postponed, owing }
+  (taxable_pay, withheld) = (sum(slips.taxable_pay), sum(slips.lines[0].taken))
+  Tally {
+    workers: counts.size,
+    gross,
+    taxable_pay,
+    withheld,
+    take_home,
+    deducted,
+    postponed,
+    owing,
+  }
 }
 
 // All that the first few lines take from the first few rows.
@@ -112,11 +126,18 @@ simd fn count_postponed(postponed: [money.Total], edit counts: [Size]) {
 
 fn for_people(cents: Int) -> Text { Money.units(cents).text().with_commas() }
 
-pub fn summary(tallies: [Tally]) -> Text {
+pub fn summary(tallies: [Tally], has_taxable_pay: Bool) -> Text {
   gross = for_people(tallies.sum(batch => batch.gross))
   take_home = for_people(tallies.sum(batch => batch.take_home))
   deducted = for_people(tallies.sum(batch => batch.deducted))
   postponed = tallies.sum(batch => batch.postponed).with_noun("deduction", "deductions")
   workers = tallies.sum(batch => batch.workers).with_noun("worker", "workers")
-  "Paid {workers}: {gross} gross = {take_home} take-home + {deducted} deducted\nPostponed {postponed}"
+  var text = "Paid {workers}: {gross} gross = {take_home} take-home + {deducted} deducted\n"
+  if has_taxable_pay {
+    withheld = for_people(tallies.sum(batch => batch.withheld))
+    taxable_pay = for_people(tallies.sum(batch => batch.taxable_pay))
+    text.add("Withheld {withheld} on {taxable_pay} taxable pay\n")
+  }
+
+  "{text}Postponed {postponed}"
 }

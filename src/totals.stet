@@ -3,33 +3,40 @@ import ./deductions { Account, Line }
 import ./money { Cents, Total, max_total }
 
 // Each list of amounts has a row for each worker, and there's an account for each deduction.
-pub data Totals { gross: List<Total>, take_home: List<Total>, accounts: List<Account> }
-  where take_home.size == gross.size, every account in accounts { account.paid.size == gross.size }
+pub data Totals {
+  gross: List<Total>,
+  taxable_pay: List<Total>,
+  take_home: List<Total>,
+  accounts: List<Account>,
+}
+  where taxable_pay.size == gross.size,
+    take_home.size == gross.size,
+    every account in accounts { account.paid.size == gross.size }
 
-// A worker's amounts in the file's order: gross, take-home, and each deduction's paid and owed.
+// A worker's amounts in the file's order: gross, taxable pay, take-home, and each deduction's paid
+// and owed.
 pub spec fn Totals.amounts(self, row: Int) -> [Int] {
   opaque
 
   require 0 <= row < @gross.size
-  claim result.size == 2 + 2 * @accounts.size
-  claim result[0] == @gross[row] and result[1] == @take_home[row]
+  claim result.size == 3 + 2 * @accounts.size
+  claim result[0] == @gross[row] and result[1] == @taxable_pay[row] and result[2] == @take_home[row]
   claim every at, account in @accounts {
-    result[2 + 2 * at] == account.paid[row] and result[3 + 2 * at] == account.owed[row]
+    result[3 + 2 * at] == account.paid[row] and result[4 + 2 * at] == account.owed[row]
   }
 
-  range_list(0, 2 + 2 * @accounts.size).map(column => @column(column)[row])
+  range_list(0, 3 + 2 * @accounts.size).map(column => @column(column)[row])
 }
 
 pub spec fn Totals.column(self, column: Int) -> [Int] {
-  require 0 <= column < 2 + 2 * @accounts.size
+  require 0 <= column < 3 + 2 * @accounts.size
   claim result.size == @gross.size
 
-  if column < 2 {
-    return if column == 0 { @gross } else { @take_home }
-  }
-
-  account = @accounts[column / 2 - 1]
-  if column % 2 == 0 { account.paid } else { account.owed }
+  if column == 0 { return @gross }
+  if column == 1 { return @taxable_pay }
+  if column == 2 { return @take_home }
+  account = @accounts[(column - 3) / 2]
+  if column % 2 == 1 { account.paid } else { account.owed }
 }
 
 pub proof fn amounts_are_in_columns(year: Totals, row: Int) {
@@ -40,9 +47,12 @@ pub proof fn amounts_are_in_columns(year: Totals, row: Int) {
 // None is too large to be read from a file.
 pub spec fn Totals.are_within_limits(self) -> Bool {
   every row in 0..@gross.size {
-    @gross[row] <= max_total and @take_home[row] <= max_total and every account in @accounts {
-      account.paid[row] <= max_total and account.owed[row] <= max_total
-    }
+    @gross[row] <= max_total
+      and @taxable_pay[row] <= max_total
+      and @take_home[row] <= max_total
+      and every account in @accounts {
+        account.paid[row] <= max_total and account.owed[row] <= max_total
+      }
   }
 }
 
@@ -87,12 +97,15 @@ pub fn post(account: Account, line: Line) -> Account {
 pub fn Totals.for_new_year(self) -> Totals {
   claim never panics
   claim result.gross.size == @gross.size and result.accounts.size == @accounts.size
-  claim every row in 0..@gross.size { result.gross[row] == 0 and result.take_home[row] == 0 }
+  claim every row in 0..@gross.size {
+    result.gross[row] == 0 and result.taxable_pay[row] == 0 and result.take_home[row] == 0
+  }
+
   claim every at, account in result.accounts {
     account.owed == @accounts[at].owed and every paid in account.paid { paid == 0 }
   }
 
   zeros: List<Total> = List.filled(@gross.size, 0)
   accounts = @accounts.map(account => Account { paid: zeros, owed: account.owed })
-  Totals { gross: zeros, take_home: zeros, accounts }
+  Totals { gross: zeros, taxable_pay: zeros, take_home: zeros, accounts }
 }

@@ -18,27 +18,39 @@ import ./totals { Totals }
 
 // The columns after the worker's id. The other functions here follow this order.
 fn amount_names(deduction_names: [Text]) -> List<Text> {
-  var names: List<Text> = [columns.gross, columns.take_home]
+  var names: List<Text> = [columns.gross, columns.taxable_pay, columns.take_home]
   for name in deduction_names { names.append([name, columns.owed(name)]) }
   names
 }
 
+// Those of a worker's amounts that are written.
+pub spec fn shown(amounts: [Int], has_taxable_pay: Bool) -> [Int] {
+  if has_taxable_pay or amounts.size < 2 { amounts } else { amounts.without(1) }
+}
+
 fn from_columns(take amounts: List<List<Total>>) -> Totals {
-  proved require amounts.size >= 2 and amounts.size % 2 == 0
+  proved require amounts.size >= 3 and amounts.size % 2 == 1
   proved require every column in amounts { column.size == amounts[0].size }
   claim never panics
-  claim 2 + 2 * result.accounts.size == amounts.size
-  claim result.gross == amounts[0] and result.take_home == amounts[1]
+  claim 3 + 2 * result.accounts.size == amounts.size
+  claim result.gross == amounts[0]
+    and result.taxable_pay == amounts[1]
+    and result.take_home == amounts[2]
   claim every at, account in result.accounts {
-    account.paid == amounts[2 + 2 * at] and account.owed == amounts[3 + 2 * at]
+    account.paid == amounts[3 + 2 * at] and account.owed == amounts[4 + 2 * at]
   }
 
   var accounts = List<Account>()
-  for at in 1..amounts.size / 2 {
-    accounts.push(Account { paid: amounts[2 * at].take(), owed: amounts[2 * at + 1].take() })
+  for at in 0..amounts.size / 2 - 1 {
+    accounts.push(Account { paid: amounts[3 + 2 * at].take(), owed: amounts[4 + 2 * at].take() })
   }
 
-  Totals { gross: amounts[0].take(), take_home: amounts[1].take(), accounts }
+  Totals {
+    gross: amounts[0].take(),
+    taxable_pay: amounts[1].take(),
+    take_home: amounts[2].take(),
+    accounts,
+  }
 }
 
 // What the file says of one worker, in the order of `amount_names`.
@@ -58,25 +70,31 @@ spec fn MayStart.allows(self, id: [u8]) -> Bool {
 }
 
 // `amounts` says where each of `amount_names` is. A new deduction has neither of its two columns.
+// Taxable pay has none unless it's reported, and then takes no room and no time to read.
 data Layout { width: Size, worker: Size, amounts: List<Size?> }
 
 fn Layout.of(file: Rows, deduction_names: [Text], may_be_new: MayBeNew) -> Layout {
   claim if succeeds {
     result.worker == file.worker_column
-      and result.amounts.size == 2 + 2 * deduction_names.size
+      and result.amounts.size == 3 + 2 * deduction_names.size
       and result.amounts[0] == file.names().find(columns.gross)
-      and result.amounts[1] == file.names().find(columns.take_home)
+      and result.amounts[1] == file.names().find(columns.taxable_pay)
+      and result.amounts[2] == file.names().find(columns.take_home)
       and every at, name in deduction_names {
-        result.amounts[2 + 2 * at] == file.names().find(name)
-          and result.amounts[3 + 2 * at] == file.names().find(columns.owed(name))
+        result.amounts[3 + 2 * at] == file.names().find(name)
+          and result.amounts[4 + 2 * at] == file.names().find(columns.owed(name))
       }
   }
 
   claim if succeeds and not may_be_new.deductions {
-    every column in result.amounts { column is not none }
+    every at, column in result.amounts { at == 1 or column is not none }
   }
 
-  var amounts: List<Size?> = [file.column(columns.gross), file.column(columns.take_home)]
+  var amounts: List<Size?> = [
+    file.column(columns.gross),
+    file.find_column(columns.taxable_pay),
+    file.column(columns.take_home),
+  ]
   for name in deduction_names {
     owed = columns.owed(name)
     if may_be_new.deductions and file.find_column(name) is none and file.find_column(owed) is none {
@@ -108,6 +126,7 @@ pub type Ledger {
   unpaid: Table,
   pub readonly unpaid_ids: List<Ids> = [],
   pub readonly new_workers: Size,
+  pub readonly has_taxable_pay: Bool,  // Whether the payday's results report it.
   pub readonly records: ProofOnly<List<Record>> = proof_only([]),
 }
 
@@ -156,8 +175,8 @@ pub spec fn has_first_places(batches: [Ids], count: Int) -> Bool {
 // The tables have room for everyone, and no total is above the limit.
 pub spec fn Ledger.is_usable(self) -> Bool {
   @unpaid.shape == @paid.shape
-    and @columns() >= 2
-    and @columns() % 2 == 0
+    and @columns() >= 3
+    and @columns() % 2 == 1
     and @unpaid.batches() == @unpaid_ids.size
     and (every batch in @unpaid_ids { batch.keys.size <= batch_size })
     and @paid_batches() * batch_size <= not_found
@@ -195,7 +214,7 @@ pub fn read(
   claim if succeeds {
     result.is_usable()
       and result.paid_batches() == roster.size
-      and result.columns() == 2 + 2 * deduction_names.size
+      and result.columns() == 3 + 2 * deduction_names.size
       and result.has_the_paid(roster)
       and result.has_the_unpaid(roster)
       and are_distinct(result.unpaid_ids)
@@ -278,13 +297,13 @@ fn read_rows(file: Source, layout: Layout, shape: Shape, roster: [Ids], index: I
   for_proofs: ProofOnly<List<Ids>> = proof_only(roster)
   file.fold(
     layout.width,
-    Ledger(shape, roster),
+    Ledger(shape, roster, has_taxable_pay: layout.amounts[1] is not none),
     piece => read_piece(piece, layout, shape, roster, index),
     (edit all, take more) => all.add_all(more, for_proofs),
   )
 }
 
-fn Ledger.new(shape: Shape, roster: [Ids]) -> Ledger {
+fn Ledger.new(shape: Shape, roster: [Ids], has_taxable_pay: Bool) -> Ledger {
   proved require is_roster(roster)
   claim is_right(result, shape, roster)
 
@@ -292,6 +311,7 @@ fn Ledger.new(shape: Shape, roster: [Ids]) -> Ledger {
     paid: Table(shape, roster.size),
     unpaid: Table(shape, 0),
     new_workers: roster.sum(batch => Int(batch.count())),
+    has_taxable_pay,
   }
 
   proof starts_right(empty, shape, roster)
@@ -503,7 +523,7 @@ pub fn Ledger.of_paid(self, batch: Size, wanted: [Row]) -> Totals {
   proved require @is_usable() and batch < @paid_batches() and are_rows_of(wanted, batch_size)
   claim never panics
   claim result.gross.size == wanted.size
-    and 2 + 2 * result.accounts.size == @columns()
+    and 3 + 2 * result.accounts.size == @columns()
     and result.are_within_limits()
   claim every at, row in wanted {
     result.amounts(at) == @paid_amounts(batch * batch_size + row)
@@ -516,7 +536,7 @@ pub fn Ledger.of_unpaid(self, batch: Size) -> Totals {
   proved require @is_usable() and batch < @unpaid_ids.size
   claim never panics
   claim result.gross.size == @unpaid_ids[batch].keys.size
-    and 2 + 2 * result.accounts.size == @columns()
+    and 3 + 2 * result.accounts.size == @columns()
     and result.are_within_limits()
   claim every row in 0..result.gross.size {
     result.amounts(row) == @unpaid_amounts(batch * batch_size + row)
@@ -530,11 +550,11 @@ fn totals_in(stored: Table, batch: Size, wanted: [Row]) -> Totals {
     and stored.batches() * batch_size <= not_found
     and are_rows_of(wanted, batch_size)
   proved require is_within_limits(stored)
-    and stored.shape.columns() >= 2
-    and stored.shape.columns() % 2 == 0
+    and stored.shape.columns() >= 3
+    and stored.shape.columns() % 2 == 1
   claim never panics
   claim result.gross.size == wanted.size
-    and 2 + 2 * result.accounts.size == stored.shape.columns()
+    and 3 + 2 * result.accounts.size == stored.shape.columns()
     and result.are_within_limits()
   claim every at, row in wanted { result.amounts(at) == stored.row(batch * batch_size + row) }
 
@@ -558,35 +578,42 @@ pub fn check(text: Str, deduction_names: [Text], may_be_new: MayBeNew) {
   }
 }
 
-pub fn write_header(edit out: RowWriter, deduction_names: [Text]) {
-  out.add_header([Text(columns.worker)] + amount_names(deduction_names))
+pub fn write_header(edit out: RowWriter, deduction_names: [Text], has_taxable_pay: Bool) {
+  names =
+    amount_names(deduction_names).filter(name => has_taxable_pay or name != columns.taxable_pay)
+  out.add_header([Text(columns.worker)] + names)
 }
 
-pub fn write(edit out: RowWriter, workers: Ids, year: Totals) {
+pub fn write(edit out: RowWriter, workers: Ids, year: Totals, has_taxable_pay: Bool) {
   require workers.count() == year.gross.size
   claim never panics except [row_writer.room_for_rows]
   claim out.output()
-    == (old out).output()
-      + range_list(0, year.gross.size).flat_map(row => line(workers.cell(row), year.amounts(row)))
+    == (old out).output() + range_list(0, year.gross.size)
+      .flat_map(row => line(workers.cell(row), shown(year.amounts(row), has_taxable_pay)))
 
-  var amounts: List<Column> = [:totals(year.gross), :totals(year.take_home)]
+  var amounts: List<Column> = [
+    :totals(year.gross),
+    :totals(year.taxable_pay),
+    :totals(year.take_home),
+  ]
   for at, account in year.accounts {
-    invariant amounts.size == 2 + 2 * at
+    invariant amounts.size == 3 + 2 * at
     invariant every column, listed in amounts { listed.amounts() == year.column(column) }
 
     amounts.push(:totals(account.paid))
     amounts.push(:totals(account.owed))
   }
 
+  if not has_taxable_pay { _ = amounts.remove(1) }
   out.add_rows(workers, amounts)
   prove every row in 0..year.gross.size {
-    row_writer.amounts_in(amounts, row) == year.amounts(row)
+    row_writer.amounts_in(amounts, row) == shown(year.amounts(row), has_taxable_pay)
   } by {
     totals.amounts_are_in_columns(year, row)
   }
 
   prove every count in 0..=year.gross.size {
-    row_writer.lines(workers, amounts, count)
-      == range_list(0, count).flat_map(row => line(workers.cell(row), year.amounts(row)))
+    row_writer.lines(workers, amounts, count) == range_list(0, count)
+      .flat_map(row => line(workers.cell(row), shown(year.amounts(row), has_taxable_pay)))
   }
 }

@@ -29,10 +29,10 @@ fn load(text: Str, paid: [Text], may_be_new: MayBeNew = MayBeNew {}) -> Loaded {
   Loaded { workers: paid + unpaid, so_far, new_workers: ledger.new_workers }
 }
 
-fn written(texts: [Text], year: Totals) -> List<u8> {
+fn written(texts: [Text], year: Totals, has_taxable_pay: Bool = false) -> List<u8> {
   var out = RowWriter()
-  write_header(edit out, names)
-  write(edit out, Ids.of(texts), year)
+  write_header(edit out, names, has_taxable_pay)
+  write(edit out, Ids.of(texts), year, has_taxable_pay)
   copy out.bytes()
 }
 
@@ -49,10 +49,15 @@ test "rows follow the timesheet's order, and the other workers come after them" 
     == "{header}ann,10.00,11.00,12.50,0.09\nbo,6.00,7.00,8.00,5.00\ncy,2.00,3.00,4.00,1.00\n".bytes
 }
 
-test "what's written reads back the same" (middle: Text, amounts: [WrittenTotal; 4]) {
+test "what's written reads back the same" (
+  middle: Text,
+  amounts: [WrittenTotal; 5],
+  has_taxable_pay: Bool,
+) {
   texts: List<Text> = ["a{middle}z", "\"b\",\r\nc"]
-  year = from_columns(amounts.map(amount => List.filled(2, Total(amount.units))))
-  text = written(texts, year).into_text() else panic("the output is text")
+  var year = from_columns(amounts.map(amount => List.filled(2, Total(amount.units))))
+  if not has_taxable_pay { year = Totals { ..year, taxable_pay: [0, 0] } }
+  text = written(texts, year, has_taxable_pay).into_text() else panic("the output is text")
   expect load(text, []) == Loaded { workers: texts, so_far: year, new_workers: 0 }
 }
 
@@ -77,7 +82,7 @@ test "a new worker starts at zero, if that's allowed" {
   loaded = load("{header}bo,4,3,2,1\n", ["ann", "bo"], MayBeNew { workers: :anyone })
   expect loaded == Loaded {
     workers: ["ann", "bo"],
-    so_far: from_columns([[0, 4_00], [0, 3_00], [0, 2_00], [0, 1_00]]),
+    so_far: from_columns([[0, 4_00], [0, 0], [0, 3_00], [0, 2_00], [0, 1_00]]),
     new_workers: 1,
   }
 }
@@ -85,7 +90,7 @@ test "a new worker starts at zero, if that's allowed" {
 test "a new deduction starts at zero, if that's allowed, but half of one is refused" {
   text = "worker,gross,take_home\nann,4,3\n"
   loaded = load(text, ["ann"], MayBeNew { deductions: true })
-  expect loaded.so_far == from_columns([[4_00], [3_00], [0], [0]])
+  expect loaded.so_far == from_columns([[4_00], [0], [3_00], [0], [0]])
   expect mistake_in(text, MayBeNew { workers: :anyone }) == `there's no "gym" column`
   expect mistake_in("worker,gross,take_home,gym_owed\n", MayBeNew { deductions: true })
     == `there's no "gym" column`

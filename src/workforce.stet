@@ -18,7 +18,7 @@ pub type Workforce {
 
 pub spec fn belong_together(firm: Rules, roster: Roster, ledger: Ledger) -> Bool {
   roster.deductions == firm.deductions.size
-    and ledger.columns() == 2 + 2 * firm.deductions.size
+    and ledger.columns() == 3 + 2 * firm.deductions.size
     and ledger.paid_batches() == roster.ids.size
     and ledger.is_usable()
     // Nobody is paid twice or carried forward twice, and everyone has their own totals.
@@ -41,13 +41,14 @@ pub fn Workforce.new(
   Workforce { firm, roster, ledger, is_new_year }
 }
 
-// Someone on the timesheet, and their totals in the order of `Totals.amounts`.
-pub spec data Worker { entry: Entry, so_far: List<Int> }
+// Someone on the timesheet, and their totals in the order of `Totals.amounts`. Their lines show
+// taxable pay only if the payday `has_taxable_pay`.
+pub spec data Worker { entry: Entry, so_far: List<Int>, has_taxable_pay: Bool }
 
 pub spec fn Worker.is_valid(self, firm: Rules) -> Bool {
   @entry.hours >= 0
     and @entry.rate >= 0
-    and @so_far.size == 2 + 2 * firm.deductions.size
+    and @so_far.size == 3 + 2 * firm.deductions.size
     and every total in @so_far { total >= 0 }
 }
 
@@ -56,14 +57,14 @@ pub spec fn Workforce.this_year(self, listed: [Int]) -> [Int] {
   claim result.size == listed.size
 
   if not @is_new_year { return listed }
-  range_list(0, listed.size).map(at => if at > 1 and at % 2 == 1 { listed[at] } else { 0 })
+  range_list(0, listed.size).map(at => if at > 2 and at % 2 == 0 { listed[at] } else { 0 })
 }
 
 // A worker has the totals that are listed under their id, or else zeros.
 pub spec fn Workforce.worker(self, entry: Entry) -> Worker {
   opaque
 
-  claim result.entry == entry
+  claim result.entry == entry and result.has_taxable_pay == @ledger.has_taxable_pay
 
   found = @ledger.records.find_where(record => record.id == entry.id)
   listed = if found is some(at) {
@@ -72,7 +73,7 @@ pub spec fn Workforce.worker(self, entry: Entry) -> Worker {
     range_list(0, @ledger.columns()).map(_ => 0)
   }
 
-  Worker { entry, so_far: @this_year(listed) }
+  Worker { entry, so_far: @this_year(listed), has_taxable_pay: @ledger.has_taxable_pay }
 }
 
 // The totals of those who aren't on the timesheet.

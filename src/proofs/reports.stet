@@ -196,7 +196,7 @@ proof fn are_the_slips(workers: Ids, amounts: [Column], firm: Rules, paid: [Work
   require 0 <= count <= paid.size, paid.size == workers.keys.size
   require every row, worker in paid {
     workers.cell(row) == worker.entry.id
-      and row_writer.amounts_in(amounts, row) == clerk.slip(firm, worker)
+      and row_writer.amounts_in(amounts, row) == clerk.shown_slip(firm, worker)
   }
 
   claim row_writer.lines(workers, amounts, count) == lines_for_all(:slips, firm, paid[..count])
@@ -210,21 +210,25 @@ proof fn are_the_totals(
   slips: Slips,
   after: totals.Totals,
   paid: [Worker],
+  has_taxable_pay: Bool,
 ) {
   require are_paid(firm, batch, slips, paid), payday.has_moved(after, batch.so_far, slips)
+  require every worker in paid { worker.has_taxable_pay == has_taxable_pay }
   claim range_list(0, after.gross.size)
-      .flat_map(row => line(batch.ids.cell(row), after.amounts(row)))
+      .flat_map(row => line(batch.ids.cell(row), shown(after.amounts(row), has_taxable_pay)))
     == lines_for_all(:paid_totals, firm, paid)
 
   prove every row, worker in paid {
-    line(batch.ids.cell(row), after.amounts(row)) == lines_for(:paid_totals, firm, worker)
+    line(batch.ids.cell(row), shown(after.amounts(row), has_taxable_pay))
+      == lines_for(:paid_totals, firm, worker)
   } by {
     clerk.totals_agree(firm, batch, slips, after, row, worker)
     unfold lines_for(:paid_totals, firm, worker)
   }
 
   prove every count in 0..=paid.size {
-    range_list(0, count).flat_map(row => line(batch.ids.cell(row), after.amounts(row)))
+    range_list(0, count)
+        .flat_map(row => line(batch.ids.cell(row), shown(after.amounts(row), has_taxable_pay)))
       == lines_for_all(:paid_totals, firm, paid[..count])
   }
 }
@@ -241,14 +245,21 @@ proof fn are_carried(workers: Workforce, number: Int, batch: Batch) {
       and batch.so_far.amounts(row) == workers.this_year(workers.carried()[first + row].amounts)
   }
 
-  claim range_list(0, batch.so_far.gross.size)
-      .flat_map(row => line(batch.ids.cell(row), batch.so_far.amounts(row)))
-    == batch_text(:unpaid_totals, workers, number)
+  claim range_list(0, batch.so_far.gross.size).flat_map(
+    row => line(
+      batch.ids.cell(row),
+      shown(batch.so_far.amounts(row), workers.ledger.has_taxable_pay),
+    )
+  ) == batch_text(:unpaid_totals, workers, number)
 
   records = carried_in(workers, number)
   prove every count in 0..=records.size {
-    range_list(0, count).flat_map(row => line(batch.ids.cell(row), batch.so_far.amounts(row)))
-      == records[..count].flat_map(record => carried_line(workers, record))
+    range_list(0, count).flat_map(
+      row => line(
+        batch.ids.cell(row),
+        shown(batch.so_far.amounts(row), workers.ledger.has_taxable_pay),
+      )
+    ) == records[..count].flat_map(record => carried_line(workers, record))
   }
 }
 

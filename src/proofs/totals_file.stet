@@ -292,7 +292,7 @@ proof fn paid_stay_right(was: Table, now: Table, records: [Record], rows: Listed
 }
 
 proof fn is_all_right(ledger: Ledger, shape: Shape, roster: [Ids]) {
-  require is_right(ledger, shape, roster), shape.columns() >= 2, shape.columns() % 2 == 0
+  require is_right(ledger, shape, roster), shape.columns() >= 3, shape.columns() % 2 == 1
   claim ledger.is_usable()
     and ledger.paid_batches() == roster.size
     and ledger.has_the_paid(roster)
