@@ -1,4 +1,5 @@
 // What each worker is charged for one deduction, before any ceiling or protected pay is considered.
+// Withholding is charged on taxable pay, and the others on gross pay.
 import ./bands { Bands, weighed }
 import ./money { Cents, Share, Unrounded, max_cents, million, nearest_cent }
 
@@ -31,45 +32,45 @@ pub fn unpack(code: PackedChoice) -> Choice {
   if code >= first_share_code { :share(code - first_share_code) } else { :fixed(code - 1) }
 }
 
-pub spec fn standard_charge(formula: Formula, gross: Int) -> Int {
+pub spec fn standard_charge(formula: Formula, pay: Int) -> Int {
   match formula {
-    :banded(rates) => nearest_cent(weighed(rates, gross))
+    :banded(rates) => nearest_cent(weighed(rates, pay))
     :fixed(amount) => amount
   }
 }
 
-pub spec fn chosen_charge(choice: Choice, standard: Int, gross: Int) -> Int {
+pub spec fn chosen_charge(choice: Choice, standard: Int, pay: Int) -> Int {
   match choice {
     :standard => standard
-    :share(share) => nearest_cent(gross * share)
+    :share(share) => nearest_cent(pay * share)
     :fixed(amount) => amount
   }
 }
 
-pub fn calculate(gross: [Cents], formula: Formula, choices: [PackedChoice]) -> List<Cents> {
-  require choices.size == gross.size
+pub fn calculate(pay: [Cents], formula: Formula, choices: [PackedChoice]) -> List<Cents> {
+  require choices.size == pay.size
   claim never panics
-  claim result.size == gross.size
-  claim every i in 0..gross.size {
-    result[i] == chosen_charge(unpack(choices[i]), standard_charge(formula, gross[i]), gross[i])
+  claim result.size == pay.size
+  claim every i in 0..pay.size {
+    result[i] == chosen_charge(unpack(choices[i]), standard_charge(formula, pay[i]), pay[i])
   }
 
   var charges: List<Cents> = match formula {
-    :banded([only]) if only.above == 0 => shares_of(gross, only.factor)
-    :banded(rates) => round_all(bands.weigh(gross, rates))
-    :fixed(amount) => List.filled(gross.size, amount)
+    :banded([only]) if only.above == 0 => shares_of(pay, only.factor)
+    :banded(rates) => round_all(bands.weigh(pay, rates))
+    :fixed(amount) => List.filled(pay.size, amount)
   }
 
-  if not are_all_standard(choices) { apply_choices(gross, choices, edit charges) }
+  if not are_all_standard(choices) { apply_choices(pay, choices, edit charges) }
   charges
 }
 
-simd fn shares_of(gross: [Cents], share: Share) -> List<Cents> {
-  claim result.size == gross.size
-  claim every i in 0..gross.size { result[i] == nearest_cent(gross[i] * share) }
+simd fn shares_of(pay: [Cents], share: Share) -> List<Cents> {
+  claim result.size == pay.size
+  claim every i in 0..pay.size { result[i] == nearest_cent(pay[i] * share) }
 
   var shares = List<Cents>()
-  for pay in gross { shares.push(money.round(Int(pay) * share)) }
+  for amount in pay { shares.push(money.round(Int(amount) * share)) }
   shares
 }
 
@@ -94,16 +95,16 @@ simd fn round_all(amounts: [Unrounded]) -> List<Cents> {
   rounded
 }
 
-simd fn apply_choices(gross: [Cents], choices: [PackedChoice], edit charges: [Cents]) {
-  require choices.size == gross.size, charges.size == gross.size
-  claim every i in 0..gross.size {
-    charges[i] == chosen_charge(unpack(choices[i]), (old charges)[i], gross[i])
+simd fn apply_choices(pay: [Cents], choices: [PackedChoice], edit charges: [Cents]) {
+  require choices.size == pay.size, charges.size == pay.size
+  claim every i in 0..pay.size {
+    charges[i] == chosen_charge(unpack(choices[i]), (old charges)[i], pay[i])
   }
 
   for i, code in choices {
     share = max(code, first_share_code) - first_share_code
-    part_of_gross = money.round(Int(gross[i]) * share)
-    own = if code < first_share_code { max(code, 1) - 1 } else { part_of_gross }
+    part_of_pay = money.round(Int(pay[i]) * share)
+    own = if code < first_share_code { max(code, 1) - 1 } else { part_of_pay }
     charges[i] = if code == standard_code { charges[i] } else { own }
   }
 }

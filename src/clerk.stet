@@ -9,6 +9,7 @@ import ./earnings { plain_time }
 import ./money { nearest_cent }
 import ./payday { Slips, deducted }
 import ./rules { Rules }
+import ./taxable { Terms, demand_of }
 import ./totals { Totals }
 import ./workforce { Batch, Worker }
 
@@ -25,8 +26,6 @@ pub spec fn gross(firm: Rules, worker: Worker) -> Int {
   base_pay(worker) + premium(firm, worker)
 }
 
-pub spec fn taxable_pay(firm: Rules, worker: Worker) -> Int { gross(firm, worker) }
-
 // From here on, `at` is a deduction's position in the rules.
 pub spec fn paid(worker: Worker, at: Int) -> Int { worker.so_far.get(3 + 2 * at) else 0 }
 
@@ -37,10 +36,34 @@ spec fn choice(worker: Worker, at: Int) -> Choice {
   if 0 <= code <= charges.last_code { charges.unpack(u32(code)) } else { :standard }
 }
 
+spec fn terms(firm: Rules, worker: Worker) -> Terms {
+  Terms {
+    gross: gross(firm, worker),
+    protected_pay: firm.protected_pay,
+    formula: firm.deductions[0].formula,
+    choice: choice(worker, 0),
+    owed: owed(worker, 0),
+    demands: range_list(1, firm.deductions.size).map(
+      at => demand_of(
+        firm.deductions[at],
+        choice(worker, at),
+        gross(firm, worker),
+        paid(worker, at),
+        owed(worker, at),
+      )
+    ),
+  }
+}
+
+pub spec fn taxable_pay(firm: Rules, worker: Worker) -> Int {
+  opaque
+  terms(firm, worker).taxable_pay()
+}
+
 pub spec fn charge(firm: Rules, worker: Worker, at: Int) -> Int {
   opaque
   deduction = firm.deductions.get(at) else return 0
-  pay = gross(firm, worker)
+  pay = if deduction.kind is :withholding { taxable_pay(firm, worker) } else { gross(firm, worker) }
   chosen_charge(choice(worker, at), standard_charge(deduction.formula, pay), pay)
 }
 
@@ -165,7 +188,8 @@ proof fn takes_the_same(
 
     // The line follows the same rule as the clerk, and starts from the same numbers.
     prove payday.follows_the_rules(
-      firm, batch.sheet, batch.so_far, slips.earnings.gross, slips.lines, at, row,
+      firm, batch.sheet, batch.so_far, slips.earnings.gross, slips.taxable_pay, slips.lines, at,
+      row,
     )
     prove paid(worker, at) == batch.so_far.accounts[at].paid[row]
       and owed(worker, at) == batch.so_far.accounts[at].owed[row]

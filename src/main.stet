@@ -75,7 +75,7 @@ fn load_workforce(options: Options, piece_size: PieceSize) -> Workforce {
   ledger = load_csv(
     options.totals,
     piece_size,
-    file => totals_file.read(file, names, roster.ids, index, may_be_new),
+    file => totals_file.read(file, names, roster.ids, index, may_be_new, firm.has_before_tax()),
     text => totals_file.check(text, names, may_be_new),
   )
 

@@ -280,6 +280,133 @@ test "totals that have taxable pay keep it, and the slips and summary show it" w
   })
 }
 
+// Adds fields to one of the deductions in the rules.
+fn add_to_rules(name: Str, fields: Str) {
+  text = read_file("rules.json") else panic("the file is missing")
+  write_file("rules.json", text.replace("\"{name}\"", "\"{name}\", {fields}"))
+}
+
+fn with_pension_before_tax(scene: fn()) {
+  with_example(() => {
+    add_to_rules("pension", `"before_tax": true`)
+    scene()
+  })
+}
+
+const taxable_header = totals_header.replace("gross", "gross,taxable_pay")
+
+test "withholding is on taxable pay, whose total starts at the gross total" with scenarios {
+  with_pension_before_tax(() => {
+    write_file(
+      "timesheet.csv",
+      "worker,hours,rate,withholding\nann,45,20.00,\ncy,40,30.00,10%\neve,40,20.00,50.00\n",
+    )
+    write_file(
+      "totals.csv",
+      """
+        {totals_header}
+        ann,800.00,632.90,65.00,0.00,49.60,0.00,40.00,0.00,12.50,0.00
+        cy,48000.00,35544.00,7000.00,0.00,2976.00,0.00,2480.00,0.00,0.00,0.00
+        di,200.00,200.00,0.00,5.00,0.00,12.40,0.00,10.00,0.00,12.50
+
+        """,
+    )
+    expect run_command("{inputs} --out paid --new-workers") == CommandResult {
+      stdout: "Paid 3 workers: 2,950.00 gross = 2,416.95 take-home + 533.05 deducted\n"
+        + "Withheld 255.55 on 2,842.50 taxable pay\nPostponed 0 deductions\n"
+        + "Started 1 new worker at zero\n",
+    }
+
+    // Only the 20.00 under cy's ceiling is untaxed, and eve's own withholding stays as it is.
+    expect lines_of("paid/slips.csv")[1..] == [
+      "ann,45.00,20.00,900.00,50.00,950.00,902.50,87.55,58.90,47.50,12.50,743.55",
+      "cy,40.00,30.00,1200.00,0.00,1200.00,1180.00,118.00,24.00,20.00,12.50,1025.50",
+      "eve,40.00,20.00,800.00,0.00,800.00,760.00,50.00,49.60,40.00,12.50,647.90",
+    ]
+    expect lines_of("paid/totals.csv") == [
+      taxable_header,
+      "ann,1750.00,1702.50,1376.45,152.55,0.00,108.50,0.00,87.50,0.00,25.00,0.00",
+      "cy,49200.00,49180.00,36569.50,7118.00,0.00,3000.00,0.00,2500.00,0.00,12.50,0.00",
+      "eve,800.00,760.00,647.90,50.00,0.00,49.60,0.00,40.00,0.00,12.50,0.00",
+      "di,200.00,200.00,200.00,0.00,5.00,0.00,12.40,0.00,10.00,0.00,12.50",
+    ]
+  })
+}
+
+test "what's postponed lowers taxable pay only on the payday when it's taken" with scenarios {
+  with_pension_before_tax(() => {
+    write_file("timesheet.csv", "worker,hours,rate,pension\nbo,15,16.00,50.00\n")
+    write_file("totals.csv", "{totals_header}\nbo,0,0,0,0,0,0,0,0,0,0\n")
+    expect run_command("{inputs} --out week-1") == CommandResult {
+      stdout: "Paid 1 worker: 240.00 gross = 200.00 take-home + 40.00 deducted\n"
+        + "Withheld 7.21 on 222.09 taxable pay\nPostponed 2 deductions\n",
+    }
+
+    expect lines_of("week-1/slips.csv")[1]
+      == "bo,15.00,16.00,240.00,0.00,240.00,222.09,7.21,14.88,17.91,0.00,200.00"
+    expect lines_of("week-1/postponed.csv")[1..]
+      == ["bo,pension,50.00,17.91,32.09", "bo,gym,12.50,0.00,12.50"]
+
+    write_file("next.csv", "worker,hours,rate\nbo,40,16.00\n")
+    next = "--rules rules.json --timesheet next.csv --totals week-1/totals.csv --out week-2"
+    expect run_command(next) == CommandResult {
+      stdout: "Paid 1 worker: 640.00 gross = 468.64 take-home + 171.36 deducted\n"
+        + "Withheld 42.59 on 575.91 taxable pay\nPostponed 0 deductions\n",
+    }
+  })
+}
+
+test "nothing is taken below a cut, even a cent that would cost nothing" with scenarios {
+  with_pension_before_tax(() => {
+    // A cent of pension would save fay a cent of withholding. For gus and hal, withholding is cut.
+    write_file(
+      "timesheet.csv",
+      "worker,hours,rate,social\nfay,1,240.05,35.00\ngus,15,16.00,\nhal,10,16.00,\n",
+    )
+    write_file(
+      "totals.csv",
+      """
+        {taxable_header}
+        fay,0,0,0,0,0,0,0,0,0,0,0
+        gus,0,0,0,0,31.50,0,0,0,0,0,0
+        hal,0,0,0,0,0,0,0,0,0,0,0
+
+        """,
+    )
+    expect run_command("{inputs} --out paid") == CommandResult {
+      stdout: "Paid 3 workers: 640.05 gross = 560.00 take-home + 80.05 deducted\n"
+        + "Withheld 49.01 on 640.05 taxable pay\nPostponed 11 deductions\n",
+    }
+
+    expect lines_of("paid/slips.csv")[1..] == [
+      "fay,1.00,240.05,240.05,0.00,240.05,240.05,9.01,31.04,0.00,0.00,200.00",
+      "gus,15.00,16.00,240.00,0.00,240.00,240.00,40.00,0.00,0.00,0.00,200.00",
+      "hal,10.00,16.00,160.00,0.00,160.00,160.00,0.00,0.00,0.00,0.00,160.00",
+    ]
+  })
+}
+
+test "cents that cost nothing are taken, if all above them just fits" with scenarios {
+  with_pension_before_tax(() => {
+    // One cent is free for fay.
+    write_file("timesheet.csv", "worker,hours,rate,social\nfay,1,240.05,31.04\n")
+    expect run_command("{inputs} --out fay --new-workers").exit_code == 0
+    expect lines_of("fay/slips.csv")[1].ends_with("240.05,240.04,9.00,31.04,0.01,0.00,200.00")
+
+    // At 100%, all of a pension is free. But di owes withholding too, which then doesn't fit.
+    write_file("rules.json", (read_file("rules.json") else "").replace("200.00", "0"))
+    write_file(
+      "timesheet.csv",
+      "worker,hours,rate,withholding,social\nida,10,50,100%,0\ndi,10,50,100%,0\n",
+    )
+    expect run_command("{inputs} --out all --new-workers").exit_code == 0
+    expect lines_of("all/slips.csv")[1..] == [
+      "ida,10.00,50.00,500.00,0.00,500.00,475.00,475.00,0.00,25.00,0.00,0.00",
+      "di,10.00,50.00,500.00,0.00,500.00,500.00,500.00,0.00,0.00,0.00,0.00",
+    ]
+  })
+}
+
 test "a payday with no workers leaves the totals as they were" with scenarios {
   with_example(() => {
     write_file("timesheet.csv", "worker,hours,rate\n")
@@ -409,6 +536,19 @@ test "generated files are paid as the plain version pays them" (
   flags = Flags { new_year, new_workers: with_new, new_deductions: with_new }
   files = samples.any_files(workers % 40, most_mistakes: 0, with_new)
   with_example(any_piece_size(), () => check_against_plain(files, flags))
+}
+
+test "any of the deductions may be before tax, as in the plain version" (
+  workers: u8,
+  new_year: Bool,
+  with_new: Bool,
+) with scenarios {
+  flags = Flags { new_year, new_workers: with_new, new_deductions: with_new }
+  files = samples.any_files(workers % 40, most_mistakes: 0, with_new)
+  with_example(any_piece_size(), () => {
+    for name in ["social", "pension", "gym"] { add_to_rules(name, samples.any_taxation()) }
+    check_against_plain(files, flags)
+  })
 }
 
 test "a generated list of starters is paid or refused as the plain version says" (

@@ -4,6 +4,7 @@ import ./deductions { Account, Line, collectable, due }
 import ./earnings { Earnings }
 import ./money { Cents, Hours, Rate }
 import ./rules { Deduction, Rules, outranks }
+import ./taxable
 import ./totals { Totals, has_added, has_posted }
 
 // A row for each worker who's being paid. `choices` has a column for each deduction.
@@ -34,19 +35,21 @@ pub spec fn deducted(lines: [Line], row: Int) -> Int {
 }
 
 // A line takes what it can collect from the pay that the lines above it leave over the protected
-// amount, and postpones the rest of what's due.
+// amount, and postpones the rest of what's due. Only withholding is charged on taxable pay.
 pub spec fn follows_the_rules(
   firm: Rules,
   sheet: Timesheet,
   so_far: Totals,
   gross: [Cents],
+  taxable_pay: [Cents],
   lines: [Line],
   at: Int,
   row: Int,
 ) -> Bool {
   deduction = firm.deductions[at]
-  standard = standard_charge(deduction.formula, gross[row])
-  charge = chosen_charge(unpack(sheet.choices[at][row]), standard, gross[row])
+  pay = if deduction.kind is :withholding { taxable_pay[row] } else { gross[row] }
+  charge =
+    chosen_charge(unpack(sheet.choices[at][row]), standard_charge(deduction.formula, pay), pay)
   paid = so_far.accounts[at].paid[row]
   owed = so_far.accounts[at].owed[row]
   spare = max(gross[row] - deducted(lines[..at], row) - firm.protected_pay, 0)
@@ -60,10 +63,14 @@ pub spec fn are_slips_of(slips: Slips, firm: Rules, sheet: Timesheet, so_far: To
     and slips.take_home.size == sheet.hours.size
     and slips.lines.size == firm.deductions.size
     and earnings.are_right(slips.earnings, sheet.hours, sheet.rates, firm.overtime)
-    and slips.taxable_pay == slips.earnings.gross
+    and (every row, pay in slips.taxable_pay {
+      pay == taxable.terms_in(firm, sheet, so_far, slips.earnings.gross[row], row).taxable_pay()
+    })
     and (every at in 0..slips.lines.size {
       every row in 0..sheet.hours.size {
-        follows_the_rules(firm, sheet, so_far, slips.earnings.gross, slips.lines, at, row)
+        follows_the_rules(
+          firm, sheet, so_far, slips.earnings.gross, slips.taxable_pay, slips.lines, at, row,
+        )
       }
     })
     and every row in 0..sheet.hours.size {
@@ -127,6 +134,7 @@ pub fn calculate(firm: Rules, sheet: Timesheet, so_far: Totals) -> Slips {
   }
 
   earned = earnings.calculate(sheet.hours, sheet.rates, firm.overtime)
+  taxable_pay = taxable.calculate(firm, sheet, so_far, earned.gross)
   var left = copy earned.gross, lines = List<Line>()
   for at, deduction in firm.deductions {
     invariant lines.size == at and left.size == sheet.hours.size
@@ -147,13 +155,14 @@ pub fn calculate(firm: Rules, sheet: Timesheet, so_far: Totals) -> Slips {
       }
     }
 
-    charged = charges.calculate(earned.gross, deduction.formula, sheet.choices[at])
+    pay = if deduction.kind is :withholding { taxable_pay } else { earned.gross }
+    charged = charges.calculate(pay, deduction.formula, sheet.choices[at])
     account = so_far.accounts[at]
     line = deductions.deduct(charged, deduction.ceiling, account, firm.protected_pay, edit left)
     lines.push(line)
   }
 
-  Slips { earnings: earned, taxable_pay: earned.gross, lines, take_home: left }
+  Slips { earnings: earned, taxable_pay, lines, take_home: left }
 }
 
 // The totals have moved by just what's on the slips.

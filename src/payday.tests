@@ -78,6 +78,7 @@ fn any_deduction(number: Int) -> Deduction {
     priority: Sim.below(5) * 10 + number,
     ceiling,
     formula: any_formula(),
+    taxation: sim.one_of([rules.Taxation.after_tax, :before_tax]),
   }
 }
 

@@ -35,45 +35,81 @@ fn banded(amount: Int, bands: [Band]) -> Int {
   sum
 }
 
-fn charge(entry: Entry, gross: Int) -> Int {
+fn charge(entry: Entry, pay: Int) -> Int {
   match (entry.choice, entry.deduction.formula) {
-    (:share(share), _) => to_cents(gross * share)
+    (:share(share), _) => to_cents(pay * share)
     (:fixed(amount), _) => amount
     (:standard, :fixed(amount)) => amount
-    (:standard, :banded(bands)) => to_cents(banded(gross, bands))
+    (:standard, :banded(bands)) => to_cents(banded(pay, bands))
   }
 }
 
 // The line as it would be if pay were no object.
-fn full_line(entry: Entry, gross: Int) -> SlipLine {
-  today = charge(entry, gross)
+fn full_line(entry: Entry, pay: Int) -> SlipLine {
+  today = charge(entry, pay)
   ceiling = entry.deduction.ceiling else return SlipLine { taken: entry.owed + today, postponed: 0 }
   room = max(ceiling - entry.paid, 0)
   old_debt = min(entry.owed, room)
   SlipLine { taken: old_debt + min(today, room - old_debt), postponed: entry.owed - old_debt }
 }
 
-pub fn slip(hours: Int, rate: Int, overtime: [Band], protected_pay: Int, entries: [Entry]) -> Slip {
-  base_pay = to_cents(hours * 10_000 * rate)
-  gross = base_pay + to_cents(banded(hours, overtime) * rate)
-  var lines = Map<Text, SlipLine>(), take_home = gross
+// The slip that results from taking these amounts for every deduction but withholding. That's taken
+// in full, on the taxable pay that they leave. Before any cuts, they may come to more than the pay.
+fn with_withholding(take draft: Slip, entries: [Entry]) -> Slip {
+  draft.taxable_pay = draft.gross
   for entry in entries {
-    line = full_line(entry, gross)
-    take_home -= line.taken
-    lines[entry.deduction.name] = line
+    if entry.deduction.taxation is :before_tax { draft.taxable_pay -= draft.line(entry).taken }
   }
 
-  for kind in [rules.Kind.optional, :mandatory, :withholding] {
-    of_kind = entries.filter(entry => entry.deduction.kind == kind)
-    for entry in reverse of_kind.sorted_by(candidate => candidate.deduction.priority) {
-      if take_home >= protected_pay { break }
-      edit line = lines.get(entry.deduction.name) else panic("every deduction has a line")
-      cut = min(line.taken, protected_pay - take_home)
-      line.taken -= cut
-      line.postponed += cut
-      take_home += cut
+  for entry in entries {
+    if entry.deduction.kind is :withholding {
+      draft.lines[entry.deduction.name] = full_line(entry, max(draft.taxable_pay, 0))
     }
   }
 
-  Slip { base_pay, gross, taxable_pay: gross, take_home, lines }
+  draft.take_home = draft.gross - draft.lines.values().sum(line => line.taken)
+  draft
+}
+
+fn Slip.line(self, entry: Entry) -> SlipLine {
+  @lines.get(entry.deduction.name) else panic("every deduction has a line")
+}
+
+fn Slip.with_cut(take self, entry: Entry, cut: Int) -> Slip {
+  SlipLine { taken, postponed } = @line(entry)
+  @lines[entry.deduction.name] = SlipLine { taken: taken - cut, postponed: postponed + cut }
+  @take_home += cut
+  self
+}
+
+pub fn slip(hours: Int, rate: Int, overtime: [Band], protected_pay: Int, entries: [Entry]) -> Slip {
+  base_pay = to_cents(hours * 10_000 * rate)
+  gross = base_pay + to_cents(banded(hours, overtime) * rate)
+  lines = Map.of(entries, entry => (entry.deduction.name, full_line(entry, gross)))
+  var draft =
+    with_withholding(Slip { base_pay, gross, taxable_pay: gross, take_home: gross, lines }, entries)
+  for kind in [rules.Kind.optional, :mandatory] {
+    of_kind = entries.filter(entry => entry.deduction.kind == kind)
+    for entry in reverse of_kind.sorted_by(candidate => candidate.deduction.priority) {
+      if draft.take_home >= protected_pay { break }
+
+      // The smallest cut that leaves the protected amount, or else all of it.
+      var too_little = 0, cut = draft.line(entry).taken
+      while cut - too_little > 1 {
+        middle = (too_little + cut) / 2
+        is_enough =
+          with_withholding(draft.with_cut(entry, middle), entries).take_home >= protected_pay
+        if is_enough { cut = middle } else { too_little = middle }
+      }
+
+      draft = with_withholding(draft.with_cut(entry, cut), entries)
+    }
+  }
+
+  withholding = entries.first_where(entry => entry.deduction.kind is :withholding)
+    else panic("every firm has withholding")
+  draft.with_cut(
+    withholding,
+    min(draft.line(withholding).taken, max(protected_pay - draft.take_home, 0)),
+  )
 }

@@ -162,7 +162,9 @@ pub fn run(firm: Rules, timesheet: Str, totals: Str, starters: Text?, flags: Fla
   for name in names { columns.append([name, "{name}_owed"]) }
   workers = read_timesheet(timesheet, names)
   listed = if starters is some(text) { some(read_starters(text)) } else { none }
-  (listed_totals, shows_taxable_pay) = read_totals(totals, columns, flags)
+  (listed_totals, has_column) = read_totals(totals, columns, flags)
+  shows_taxable_pay =
+    has_column or firm.deductions.any(deduction => deduction.taxation is not :after_tax)
   var year = listed_totals
   new_workers = workers.keys().filter(id => not year.has(id))
   if listed is some(ids) {

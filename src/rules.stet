@@ -6,8 +6,17 @@ import ./money { Cents, Total }
 
 pub type Kind = withholding | mandatory | optional
 
+pub type Taxation = after_tax | before_tax
+
 // Priority 1 is higher than priority 2.
-pub data Deduction { name: Text, kind: Kind, priority: Int, ceiling: Total?, formula: Formula }
+pub data Deduction {
+  name: Text,
+  kind: Kind,
+  priority: Int,
+  ceiling: Total?,
+  formula: Formula,
+  taxation: Taxation = :after_tax,
+}
 
 // Whether `first` has to be taken in full before `second` gets anything.
 pub spec fn outranks(first: Deduction, second: Deduction) -> Bool {
@@ -21,8 +30,10 @@ pub type Rules {
   pub readonly overtime: Overtime,
   pub readonly deductions: List<Deduction>,
 }
-  // Withholding is the first deduction, and has no ceiling.
-  claim @deductions.size > 0 and @deductions[0].ceiling is none
+  // Withholding is the first deduction. It has no ceiling, and doesn't lower taxable pay.
+  claim @deductions.size > 0
+    and @deductions[0].ceiling is none
+    and @deductions[0].taxation is :after_tax
   claim every at, deduction in @deductions { (deduction.kind is :withholding) == (at == 0) }
   claim every later in 0..@deductions.size {
     every earlier in 0..later { not outranks(@deductions[later], @deductions[earlier]) }
@@ -49,4 +60,8 @@ pub fn Rules.new(
 
   in_order = others.sorted_by(deduction => (Int(deduction.kind), deduction.priority))
   Rules { protected_pay, overtime, deductions: [first] + in_order }
+}
+
+pub fn Rules.has_before_tax(self) -> Bool {
+  @deductions.any(deduction => deduction.taxation is :before_tax)
 }

@@ -28,6 +28,7 @@ data DeductionEntry is Json {
   percent: Percent?,
   amount: WrittenAmount?,
   yearly_ceiling: WrittenTotal?,
+  before_tax: Bool = false,
 }
 
 pub fn read(text: Str) -> Rules {
@@ -83,6 +84,7 @@ fn DeductionEntry.deduction(self) -> Deduction {
     priority: @priority,
     ceiling: @yearly_ceiling.map(ceiling => Total(ceiling.units)),
     formula,
+    taxation: if @before_tax { :before_tax } else { :after_tax },
   }
 }
 

@@ -95,7 +95,14 @@ fn any_deduction(name: Str, kind: rules.Kind, priority: Int) -> (Deduction, Text
     (Formula.fixed(u32(amount)), "\"amount\": {written(amount, 2)}")
   }
 
-  (Deduction { name, kind, priority, ceiling, formula }, "{json_text}, {charge}}")
+  (taxation, marks) = sim.one_of([
+    (rules.Taxation.after_tax, ""),
+    (rules.Taxation.after_tax, `, "before_tax": false`),
+    (rules.Taxation.before_tax, `, "before_tax": true`),
+  ])
+
+  json_text.add(marks)
+  (Deduction { name, kind, priority, ceiling, formula, taxation }, "{json_text}, {charge}}")
 }
 
 test "any firm's rules are read as they were written, in whatever order" (

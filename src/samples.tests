@@ -183,6 +183,9 @@ fn any_starters(ids: [Text], with_totals: [Text], mistakes: Int) -> List<Text> {
   shuffled(ids).filter(id => with_totals.has(id) == wrong.first_items(mistakes).has(id))
 }
 
+// The fields of a deduction that say how it's taxed.
+pub fn any_taxation() -> Text { "\"before_tax\": {not one_in(3)}" }
+
 // Names that a reader can tell apart, on both sides of eight bytes.
 pub const names = ["cy", "Cy", "cy2", "cy²", "c y", "zoe", "zoé", "Zoé de la Cruz, Jr", "한국"]
 

@@ -73,12 +73,20 @@ spec fn MayStart.allows(self, id: [u8]) -> Bool {
 // Taxable pay has none unless it's reported, and then takes no room and no time to read.
 data Layout { width: Size, worker: Size, amounts: List<Size?> }
 
-fn Layout.of(file: Rows, deduction_names: [Text], may_be_new: MayBeNew) -> Layout {
+// If taxable pay is needed and the file lacks it, it starts at the gross pay.
+fn Layout.of(
+  file: Rows,
+  deduction_names: [Text],
+  may_be_new: MayBeNew,
+  needs_taxable_pay: Bool,
+) -> Layout {
   claim if succeeds {
     result.worker == file.worker_column
       and result.amounts.size == 3 + 2 * deduction_names.size
       and result.amounts[0] == file.names().find(columns.gross)
-      and result.amounts[1] == file.names().find(columns.taxable_pay)
+      and result.amounts[1]
+        == (file.names().find(columns.taxable_pay)
+          else if needs_taxable_pay { result.amounts[0] } else { none })
       and result.amounts[2] == file.names().find(columns.take_home)
       and every at, name in deduction_names {
         result.amounts[3 + 2 * at] == file.names().find(name)
@@ -90,11 +98,10 @@ fn Layout.of(file: Rows, deduction_names: [Text], may_be_new: MayBeNew) -> Layou
     every at, column in result.amounts { at == 1 or column is not none }
   }
 
-  var amounts: List<Size?> = [
-    file.column(columns.gross),
-    file.find_column(columns.taxable_pay),
-    file.column(columns.take_home),
-  ]
+  gross = file.column(columns.gross)
+  var taxable_pay = file.find_column(columns.taxable_pay)
+  if taxable_pay is none and needs_taxable_pay { taxable_pay = gross }
+  var amounts: List<Size?> = [gross, taxable_pay, file.column(columns.take_home)]
   for name in deduction_names {
     owed = columns.owed(name)
     if may_be_new.deductions and file.find_column(name) is none and file.find_column(owed) is none {
@@ -209,6 +216,7 @@ pub fn read(
   roster: [Ids],
   index: IdIndex,
   may_be_new: MayBeNew,
+  needs_taxable_pay: Bool,
 ) -> Ledger {
   proved require index.is_of(roster) and is_roster(roster)
   claim if succeeds {
@@ -235,7 +243,9 @@ pub fn read(
   }
 
   known = amount_names(deduction_names)
-  layout = file.layout(header => Layout.of(Rows.open(header, known), deduction_names, may_be_new))
+  layout = file.layout(
+    header => Layout.of(Rows.open(header, known), deduction_names, may_be_new, needs_taxable_pay)
+  )
   shape = likely_shape(file.sample(layout.width), layout)
   ledger = read_rows(file, layout, shape, roster, index)
   proof is_all_right(ledger, shape, roster)
@@ -568,7 +578,8 @@ fn totals_in(stored: Table, batch: Size, wanted: [Row]) -> Totals {
 // Fails with the file's first mistake, if it has one.
 pub fn check(text: Str, deduction_names: [Text], may_be_new: MayBeNew) {
   var file = Rows.open(text, amount_names(deduction_names))
-  amount_columns = Layout.of(file, deduction_names, may_be_new).amounts.filter_map(column => column)
+  layout = Layout.of(file, deduction_names, may_be_new, needs_taxable_pay: false)
+  amount_columns = layout.amounts.filter_map(column => column)
   while file.next() {
     for column in amount_columns {
       if parse_total(file.cell(column)) is none {

@@ -12,7 +12,7 @@ fn load(text: Str, paid: [Text], may_be_new: MayBeNew = MayBeNew {}) -> Loaded {
   ledger = source.read_text(
     text,
     1000,
-    file => read(file, names, roster, index, may_be_new),
+    file => read(file, names, roster, index, may_be_new, needs_taxable_pay: false),
     whole => check(whole, names, may_be_new),
   )
 
