@@ -407,6 +407,62 @@ test "cents that cost nothing are taken, if all above them just fits" with scena
   })
 }
 
+test "what's over a limit is taken but taxed, until a new year" with scenarios {
+  with_example(() => {
+    health = `{"name": "health", "priority": 2, "optional": false, "amount": 60},`
+    after_tax =
+      (read_file("rules.json") else "").replace(`"deductions": [`, `"deductions": [` + health)
+    write_file("rules.json", after_tax)
+    add_to_rules("health", `"before_tax": true`)
+    add_to_rules("pension", `"before_tax": true, "before_tax_limit": 1000`)
+    write_file(
+      "timesheet.csv",
+      "worker,hours,rate,pension\nann,45,20.00,\nbo,20,16.00,100.00\ncy,40,30.00,\n",
+    )
+    write_file(
+      "totals.csv",
+      """
+        {taxable_header},health,health_owed
+        ann,19600,17420,15000,1500,0,1215.20,0,980,0,250,0,1200,0
+        bo,19800,17610,15000,1500,0,1227.60,0,990,0,250,0,1200,0
+        cy,24000,21800,18000,2800,0,1488,0,1200,0,250,0,1200,0
+
+        """,
+    )
+    expect run_command("{inputs} --out week-1") == CommandResult {
+      stdout: "Paid 3 workers: 2,470.00 gross = 1,744.00 take-home + 726.00 deducted\n"
+        + "Withheld 230.20 on 2,260.00 taxable pay\nPostponed 2 deductions\n",
+    }
+
+    expect lines_of("week-1/slips.csv")[1..] == [
+      "ann,45.00,20.00,900.00,50.00,950.00,870.00,80.40,58.90,60.00,47.50,12.50,690.70",
+      "bo,20.00,16.00,320.00,0.00,320.00,250.00,10.00,19.84,60.00,30.16,0.00,200.00",
+      "cy,40.00,30.00,1200.00,0.00,1200.00,1140.00,139.80,74.40,60.00,60.00,12.50,853.30",
+    ]
+
+    next = "--rules rules.json --timesheet timesheet.csv --totals"
+    expect run_command("{next} week-1/totals.csv --out week-2 --new-year") == CommandResult {
+      stdout: "Paid 3 workers: 2,470.00 gross = 1,763.25 take-home + 706.75 deducted\n"
+        + "Withheld 208.71 on 2,150.10 taxable pay\nPostponed 2 deductions\n",
+    }
+
+    // Taxable pay is still reported once nothing is before tax, since the totals have it.
+    write_file("rules.json", after_tax)
+    for name in ["health", "pension"] { add_to_rules(name, `"before_tax": false`) }
+    expect run_command("{next} week-2/totals.csv --out week-3") == CommandResult {
+      stdout: "Paid 3 workers: 2,470.00 gross = 1,713.20 take-home + 756.80 deducted\n"
+        + "Withheld 268.00 on 2,470.00 taxable pay\nPostponed 2 deductions\n",
+    }
+  })
+}
+
+test "a limit on a deduction that isn't before tax refuses the payday" with scenarios {
+  with_example(() => {
+    add_to_rules("pension", `"before_tax_limit": 1000`)
+    check_refused(`rules.json: "pension" has a before_tax_limit, but isn't before tax`)
+  })
+}
+
 test "a payday with no workers leaves the totals as they were" with scenarios {
   with_example(() => {
     write_file("timesheet.csv", "worker,hours,rate\n")

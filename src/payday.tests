@@ -78,7 +78,11 @@ fn any_deduction(number: Int) -> Deduction {
     priority: Sim.below(5) * 10 + number,
     ceiling,
     formula: any_formula(),
-    taxation: sim.one_of([rules.Taxation.after_tax, :before_tax]),
+    taxation: sim.one_of([
+      rules.Taxation.after_tax,
+      :before_tax(none),
+      :before_tax(any_number(1_000_00, 1 << 50)),
+    ]),
   }
 }
 
@@ -183,5 +187,24 @@ test "over several paydays, every charge is paid once or is still owed" (hours: 
     expect so_far.gross[0] == hours[..earlier + 1].sum(each_day => Int(each_day) * 10)
     expect so_far.gross[0] == so_far.take_home[0] + paid[0]
     expect (so_far.gross[1], so_far.take_home[1], paid[1], owed[1]) == (7, 2, 5, 6)
+  }
+}
+
+test "over a year, a deduction is untaxed until it reaches its limit, and no further" (
+  hours: List<Hours>,
+) {
+  pension = Deduction { ..fixed("pension", :optional, 1, 30_00), taxation: :before_tax(100_00) }
+  firm = Rules(100_00, [], :banded([Band { above: 50_00, factor: 220_000 }]), [pension])
+  accounts = List.filled(2, Account { paid: [0], owed: [0] })
+  var so_far = Totals { gross: [0], taxable_pay: [0], take_home: [0], accounts }
+  for worked in hours {
+    sheet = Timesheet {
+      hours: [worked % 20_00],
+      rates: [10_00],
+      choices: List.filled(2, [charges.pack(:standard)]),
+    }
+
+    so_far = run(firm, sheet, so_far).year_to_date
+    expect so_far.gross[0] - so_far.taxable_pay[0] == min(so_far.accounts[1].paid[0], 100_00)
   }
 }

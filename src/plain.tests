@@ -53,14 +53,17 @@ fn full_line(entry: Entry, pay: Int) -> SlipLine {
   SlipLine { taken: old_debt + min(today, room - old_debt), postponed: entry.owed - old_debt }
 }
 
+// How much the year's untaxed total rises if this much more is taken.
+fn untaxed(entry: Entry, taken: Int) -> Int {
+  :before_tax(yearly_limit) = entry.deduction.taxation else return 0
+  limit = yearly_limit else return taken
+  min(entry.paid + taken, limit) - min(entry.paid, limit)
+}
+
 // The slip that results from taking these amounts for every deduction but withholding. That's taken
 // in full, on the taxable pay that they leave. Before any cuts, they may come to more than the pay.
 fn with_withholding(take draft: Slip, entries: [Entry]) -> Slip {
-  draft.taxable_pay = draft.gross
-  for entry in entries {
-    if entry.deduction.taxation is :before_tax { draft.taxable_pay -= draft.line(entry).taken }
-  }
-
+  draft.taxable_pay = draft.gross - entries.sum(entry => untaxed(entry, draft.line(entry).taken))
   for entry in entries {
     if entry.deduction.kind is :withholding {
       draft.lines[entry.deduction.name] = full_line(entry, max(draft.taxable_pay, 0))

@@ -6,7 +6,8 @@ import ./money { Cents, Total }
 
 pub type Kind = withholding | mandatory | optional
 
-pub type Taxation = after_tax | before_tax
+// With a limit, only that much of the deduction is untaxed in a year.
+pub type Taxation = after_tax | before_tax(limit: Total?)
 
 // Priority 1 is higher than priority 2.
 pub data Deduction {
@@ -63,5 +64,5 @@ pub fn Rules.new(
 }
 
 pub fn Rules.has_before_tax(self) -> Bool {
-  @deductions.any(deduction => deduction.taxation is :before_tax)
+  @deductions.any(deduction => deduction.taxation is :before_tax(_))
 }

@@ -6,7 +6,7 @@ import ./columns
 import ./earnings { plain_time }
 import ./input { Factor, Mistake, Percent, WrittenAmount, WrittenHours, WrittenTotal }
 import ./money { Total }
-import ./rules { Deduction, Rules }
+import ./rules { Deduction, Rules, Taxation }
 
 data RulesFile is Json {
   protected_pay: WrittenAmount,
@@ -29,6 +29,7 @@ data DeductionEntry is Json {
   amount: WrittenAmount?,
   yearly_ceiling: WrittenTotal?,
   before_tax: Bool = false,
+  before_tax_limit: WrittenTotal?,
 }
 
 pub fn read(text: Str) -> Rules {
@@ -84,8 +85,20 @@ fn DeductionEntry.deduction(self) -> Deduction {
     priority: @priority,
     ceiling: @yearly_ceiling.map(ceiling => Total(ceiling.units)),
     formula,
-    taxation: if @before_tax { :before_tax } else { :after_tax },
+    taxation: @taxation(),
   }
+}
+
+fn DeductionEntry.taxation(self) -> Taxation {
+  if @before_tax {
+    return :before_tax(@before_tax_limit.map(limit => Total(limit.units)))
+  }
+
+  if @before_tax_limit is not none {
+    fail Mistake { message: "\"{@name}\" has a before_tax_limit, but isn't before tax" }
+  }
+
+  :after_tax
 }
 
 // With a tie, the firm wouldn't have said which deduction to cut first.

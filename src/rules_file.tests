@@ -52,12 +52,23 @@ test "a misspelled ceiling isn't taken for no ceiling" {
   expect mistake_with("yearly_ceiling", "yearly_cieling").contains("yearly_cieling isn't allowed")
 }
 
+test "only a deduction that's before tax can have a limit, even of 0" {
+  fields = "{each("", `"before_tax": false, `)}\"before_tax_limit\": {each(0, 1000)}"
+  expect mistake_with(`"pension"`, "\"pension\", {fields}")
+    == `"pension" has a before_tax_limit, but isn't before tax`
+}
+
 test "numbers are neither rounded nor let out of range" {
   expect mistake_with("12.50", "12.505")
     == `"deductions[2].amount": must have at most 2 digits after the point`
   expect mistake_with("12.50", "-1") == `"deductions[2].amount": must be 0 to 37200000`
   expect mistake_with("6.2", "100.01") == `"deductions[0].percent": must be 0 to 100`
   expect mistake_with("1.5", "0.5") == `"overtime[0].multiplier": must be 1 to 5`
+  limit = each("-1", "1.005", "1000000000000000")
+  expect mistake_with(
+    `"percent": 5`,
+    `"percent": 5, "before_tax": true, "before_tax_limit": ` + limit,
+  ) == mistake_with("2500.00", limit).replace("yearly_ceiling", "before_tax_limit")
 }
 
 // Of any size up to the limit, and often at an end.
@@ -95,10 +106,15 @@ fn any_deduction(name: Str, kind: rules.Kind, priority: Int) -> (Deduction, Text
     (Formula.fixed(u32(amount)), "\"amount\": {written(amount, 2)}")
   }
 
+  limit = any_up_to(999_999_999_999_999_99)
   (taxation, marks) = sim.one_of([
     (rules.Taxation.after_tax, ""),
     (rules.Taxation.after_tax, `, "before_tax": false`),
-    (rules.Taxation.before_tax, `, "before_tax": true`),
+    (rules.Taxation.before_tax(none), `, "before_tax": true`),
+    (
+      rules.Taxation.before_tax(limit),
+      `, "before_tax": true, "before_tax_limit": ` + written(limit, 2),
+    ),
   ])
 
   json_text.add(marks)

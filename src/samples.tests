@@ -184,7 +184,10 @@ fn any_starters(ids: [Text], with_totals: [Text], mistakes: Int) -> List<Text> {
 }
 
 // The fields of a deduction that say how it's taxed.
-pub fn any_taxation() -> Text { "\"before_tax\": {not one_in(3)}" }
+pub fn any_taxation() -> Text {
+  if one_in(2) { return "\"before_tax\": {one_in(2)}" }
+  "\"before_tax\": true, \"before_tax_limit\": {Sim.below(10.pow(Sim.below(16)))}"
+}
 
 // Names that a reader can tell apart, on both sides of eight bytes.
 pub const names = ["cy", "Cy", "cy2", "cy²", "c y", "zoe", "zoé", "Zoé de la Cruz, Jr", "한국"]

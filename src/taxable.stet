@@ -10,11 +10,12 @@ import ./payday { Timesheet, are_aligned }
 import ./rules { Deduction, Rules, Taxation }
 import ./totals { Totals }
 
-// How much of an amount that's taken for a deduction is untaxed.
-pub spec fn untaxed_part(amount: Int, taxation: Taxation) -> Int {
+// How much of an amount that's taken for a deduction is untaxed, if `paid` came before it.
+pub spec fn untaxed_part(amount: Int, taxation: Taxation, paid: Int) -> Int {
   match taxation {
     :after_tax => 0
-    :before_tax => amount
+    :before_tax(none) => amount
+    :before_tax(some(limit)) => min(amount, max(limit - paid, 0))
   }
 }
 
@@ -30,7 +31,7 @@ pub spec fn demand_of(
 ) -> Demand {
   charge = chosen_charge(choice, standard_charge(deduction.formula, gross), gross)
   wanted = collectable(charge, deduction.ceiling, paid, owed)
-  Demand { wanted, untaxed: untaxed_part(wanted, deduction.taxation) }
+  Demand { wanted, untaxed: untaxed_part(wanted, deduction.taxation, paid) }
 }
 
 // All that one worker's taxable pay depends on. `formula`, `choice` and `owed` are their
@@ -137,19 +138,23 @@ simd fn demands_for(charged: [Cents], deduction: Deduction, account: Account) ->
   require account.paid.size >= charged.size
   proved require every owed in account.owed { owed <= max_total }
 
-  has_ceiling = deduction.ceiling is not none
-  ceiling = deduction.ceiling else 0
-  is_before_tax = deduction.taxation is :before_tax
-  var wanted: List<Cents> = List.filled(charged.size, 0)
-  var untaxed: List<Cents> = List.filled(charged.size, 0)
-  for i, charge in charged {
-    due = min(account.owed[i] + charge, max_cents)
-    allowed = if has_ceiling { min(due, max(ceiling - account.paid[i], 0)) } else { due }
-    wanted[i] = u32(allowed)
-    untaxed[i] = if is_before_tax { u32(allowed) } else { 0 }
+  var wanted = List<Cents>()
+  for i, charge in charged { wanted.push(u32(min(account.owed[i] + charge, max_cents))) }
+  if deduction.ceiling is some(ceiling) { keep_within(ceiling, account.paid, edit wanted) }
+  var untaxed = copy wanted
+  match deduction.taxation {
+    :after_tax => untaxed.fill(0)
+    :before_tax(none) => {}
+    :before_tax(some(limit)) => keep_within(limit, account.paid, edit untaxed)
   }
 
   Demands { wanted, untaxed }
+}
+
+inline fn keep_within(limit: Total, paid: [Total], edit amounts: [Cents]) {
+  require paid.size >= amounts.size
+
+  for i, edit amount in amounts { amount = u32(min(Int(amount), max(limit - paid[i], 0))) }
 }
 
 simd fn halfway(low: [Cents], high: [Cents]) -> List<Cents> {
