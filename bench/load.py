@@ -74,6 +74,10 @@ def save(name, header, rows):
 os.makedirs(folder, exist_ok=True)
 ids = [f"W{number:07}" for number in random.sample(range(10**7), WORKERS + WORKERS // 10)]
 save("rules.json", RULES, [])
+before_tax = RULES.replace('"health",', '"health", "before_tax": true,').replace(
+    '"pension",', '"pension", "before_tax": true, "before_tax_limit": 3000,'
+)
+save("rules-before-tax.json", before_tax, [])
 save("timesheet.csv", "worker,hours,rate,court,health,pension\n", map(timesheet_row, ids[:WORKERS]))
 random.shuffle(ids)
 accounts = "".join(f",{name},{name}_owed" for name in NAMES)

@@ -29,10 +29,19 @@ RULES = """{
 NAMES = ["withholding", "social", "court", "pension", "loan", "gym"]  # Highest priority first.
 OWN_CHARGES = ["withholding", "court", "pension"]
 TOTALS = ["gross", "take_home"] + [name + suffix for name in NAMES for suffix in ("", "_owed")]
+WITH_TAXABLE = ["gross", "taxable_pay", *TOTALS[1:]]
 
 rules = json.loads(RULES, parse_float=Decimal, parse_int=Decimal)
 deductions = {deduction["name"]: deduction for deduction in rules["deductions"]}
 random.seed(1)
+
+
+def take_before_tax(name, limit=None):
+    """Changes the firm's rules for all later paydays."""
+    global RULES
+    fields = {"before_tax": True} | ({} if limit is None else {"before_tax_limit": limit})
+    deductions[name] |= fields
+    RULES = RULES.replace(f'"{name}"', f'"{name}", {json.dumps(fields)[1:-1]}')
 
 
 def to_cents(amount):
@@ -52,14 +61,23 @@ overtime = [(tier["after_hours"], tier["multiplier"] - 1) for tier in rules["ove
 withholding = [(band["above"], band["percent"] / 100) for band in rules["withholding"]]
 
 
-def charge(name, own, gross):
+def charge(name, own, pay):
     if own.endswith("%"):
-        return gross * Decimal(own[:-1]) / 100
+        return pay * Decimal(own[:-1]) / 100
     if own:
         return Decimal(own)
     if name == "withholding":
-        return banded(gross, withholding)
-    return deductions[name].get("amount", 0) + gross * deductions[name].get("percent", 0) / 100
+        return banded(pay, withholding)
+    return deductions[name].get("amount", 0) + pay * deductions[name].get("percent", 0) / 100
+
+
+def before_tax():
+    return [deduction for deduction in deductions.values() if deduction.get("before_tax")]
+
+
+def untaxed(deduction, taken, totals):
+    name, limit = deduction["name"], deduction.get("before_tax_limit")
+    return taken[name] if limit is None else min(taken[name], max(limit - totals[name], ZERO))
 
 
 def pay(worker, hours, rate, own, totals):
@@ -76,19 +94,26 @@ def pay(worker, hours, rate, own, totals):
             taken[name] = min(taken[name], max(ceiling - totals[name], ZERO))
         due[name] = max(taken[name], owed)
 
-    take_home = gross - sum(taken.values())
-    for name in reversed(NAMES):
-        cut = min(taken[name], max(rules["protected_pay"] - take_home, ZERO))
-        taken[name] -= cut
-        take_home += cut
+    # Each cut may raise the withholding, and so call for another.
+    while True:
+        taxable = max(gross - sum(untaxed(each, taken, totals) for each in before_tax()), ZERO)
+        today = to_cents(charge("withholding", own.get("withholding", ""), taxable))
+        due["withholding"] = taken["withholding"] = totals["withholding_owed"] + today
+        shortfall = rules["protected_pay"] - (gross - sum(taken.values()))
+        lowest = next((name for name in reversed(NAMES) if taken[name] > 0), "withholding")
+        taken[lowest] -= min(taken[lowest], max(shortfall, ZERO))
+        if shortfall <= 0 or lowest == "withholding":
+            break
 
+    take_home = gross - sum(taken.values())
     totals["gross"] += gross
+    totals["taxable_pay"] += taxable
     totals["take_home"] += take_home
     for name in NAMES:
         totals[name] += taken[name]
         totals[name + "_owed"] = due[name] - taken[name]
 
-    slip = [worker, hours, rate, base_pay, premium, gross, *taken.values(), take_home]
+    slip = [worker, hours, rate, base_pay, premium, gross, taxable, *taken.values(), take_home]
     cuts = [[worker, n, due[n], taken[n], due[n] - taken[n]] for n in NAMES if due[n] > taken[n]]
     return slip, cuts
 
@@ -122,9 +147,9 @@ def any_timesheet(workers):
     ]
 
 
-def any_totals(workers, largest):
-    rows = [[worker] + [any_total(column, largest) for column in TOTALS] for worker in workers]
-    return [["worker", *TOTALS]] + rows
+def any_totals(workers, largest, columns=TOTALS):
+    rows = [[worker] + [any_total(column, largest) for column in columns] for worker in workers]
+    return [["worker", *columns]] + rows
 
 
 def quoted(cell):
@@ -144,11 +169,15 @@ def counted(number, noun):
 
 
 def expected_results(timesheet, totals, new_year=False):
-    """All that the command writes and prints. Whatever the totals lack starts at zero."""
-    zeros = dict.fromkeys(TOTALS, ZERO)
+    """All that the command writes and prints. A missing worker or deduction starts at zero."""
+    zeros = dict.fromkeys(WITH_TAXABLE, ZERO)
     year = {worker: zeros | dict(zip(totals[0][1:], amounts)) for worker, *amounts in totals[1:]}
+    has_column = "taxable_pay" in totals[0]
+    shows_taxable = has_column or bool(before_tax())
+    if not has_column:
+        year = {worker: amounts | {"taxable_pay": amounts["gross"]} for worker, amounts in year.items()}
     if new_year:
-        reset = {column: ZERO for column in TOTALS if not column.endswith("_owed")}
+        reset = {column: ZERO for column in WITH_TAXABLE if not column.endswith("_owed")}
         year = {worker: amounts | reset for worker, amounts in year.items()}
 
     slips, paid, postponed, new_workers = [], {}, [], 0
@@ -159,19 +188,26 @@ def expected_results(timesheet, totals, new_year=False):
         slips.append(slip)
         postponed += cuts
 
-    gross, take_home = (sum((slip[at] for slip in slips), ZERO) for at in (5, -1))
+    gross, taxable, withheld, take_home = (sum((slip[at] for slip in slips), ZERO) for at in (5, 6, 7, -1))
     summary = (
         f"Paid {counted(len(slips), 'worker')}: {gross:,} gross = {take_home:,} take-home"
-        f" + {gross - take_home:,} deducted\nPostponed {counted(len(postponed), 'deduction')}\n"
+        f" + {gross - take_home:,} deducted\n"
     )
+    if shows_taxable:
+        summary += f"Withheld {withheld:,} on {taxable:,} taxable pay\n"
+    summary += f"Postponed {counted(len(postponed), 'deduction')}\n"
     if new_workers:
         summary += f"Started {counted(new_workers, 'new worker')} at zero\n"
 
-    earnings = ["hours", "rate", "base_pay", "overtime_premium", "gross"]
+    def as_shown(rows):
+        at = rows[0].index("taxable_pay")
+        return as_csv(rows if shows_taxable else [row[:at] + row[at + 1 :] for row in rows])
+
+    earnings = ["hours", "rate", "base_pay", "overtime_premium", "gross", "taxable_pay"]
     after = [[worker, *amounts.values()] for worker, amounts in (paid | year).items()]
     return {
-        "slips.csv": as_csv([["worker", *earnings, *NAMES, "take_home"]] + slips),
-        "totals.csv": as_csv([["worker", *TOTALS]] + after),
+        "slips.csv": as_shown([["worker", *earnings, *NAMES, "take_home"]] + slips),
+        "totals.csv": as_shown([["worker", *WITH_TAXABLE]] + after),
         "postponed.csv": as_csv([["worker", "deduction", "due", "taken", "postponed"]] + postponed),
         "the summary": summary,
     }
