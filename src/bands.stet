@@ -36,6 +36,22 @@ pub proof fn weight_is_limited(bands: Bands, count: Int, value: Int, most: Int) 
   if count > 0 { weight_is_limited(bands, count - 1, value, most) }
 }
 
+// A larger value weighs no less, and the extra is weighed by no more than a million.
+pub proof fn weight_rises_slowly(bands: Bands, count: Int, lower: Int, higher: Int) {
+  require 0 <= count <= bands.size, 0 <= lower <= higher
+
+  spec end = if count < bands.size { bands[count].above } else { higher }
+  claim 0
+    <= weighed_by_first(bands, count, higher) - weighed_by_first(bands, count, lower)
+    <= million * (min(higher, end) - min(lower, end))
+
+  if count > 0 {
+    weight_rises_slowly(bands, count - 1, lower, higher)
+    extra = part_in(bands, count - 1, higher) - part_in(bands, count - 1, lower)
+    prove 0 <= extra * bands[count - 1].factor <= extra * million
+  }
+}
+
 pub fn weigh(values: [Quantity], bands: Bands) -> List<Unrounded> {
   claim never panics
   claim result.size == values.size

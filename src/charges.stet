@@ -47,6 +47,24 @@ pub spec fn chosen_charge(choice: Choice, standard: Int, pay: Int) -> Int {
   }
 }
 
+// A cent more of pay raises a charge by a cent at most.
+pub proof fn rises_slowly(choice: Choice, formula: Formula, lower: Int, higher: Int) {
+  require 0 <= lower <= higher
+
+  spec on_lower = chosen_charge(choice, standard_charge(formula, lower), lower)
+  spec on_higher = chosen_charge(choice, standard_charge(formula, higher), higher)
+  claim 0 <= on_lower <= on_higher <= on_lower + (higher - lower)
+
+  if formula is :banded(rates) {
+    bands.weight_is_limited(rates, rates.size, lower, million)
+    bands.weight_rises_slowly(rates, rates.size, lower, higher)
+  }
+
+  if choice is :share(share) {
+    prove 0 <= lower * share <= higher * share <= lower * share + (higher - lower) * million
+  }
+}
+
 pub fn calculate(pay: [Cents], formula: Formula, choices: [PackedChoice]) -> List<Cents> {
   require choices.size == pay.size
   claim never panics

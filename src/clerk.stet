@@ -162,7 +162,20 @@ pub proof fn agrees(firm: Rules, batch: Batch, slips: Slips, row: Int, worker: W
   require payday.are_slips_of(slips, firm, batch.sheet, batch.so_far)
   claim agrees_with(slips, row, firm, worker)
 
+  has_the_same_terms(firm, batch, row, worker)
   takes_the_same(firm, batch, slips, row, worker, firm.deductions.size)
+}
+
+proof fn has_the_same_terms(firm: Rules, batch: Batch, row: Int, worker: Worker) {
+  require batch.can_be_paid(firm), batch.has(row, worker)
+  claim terms(firm, worker)
+    == taxable.terms_in(firm, batch.sheet, batch.so_far, gross(firm, worker), row)
+
+  prove every at in 0..firm.deductions.size {
+    paid(worker, at) == batch.so_far.accounts[at].paid[row]
+      and owed(worker, at) == batch.so_far.accounts[at].owed[row]
+      and choice(worker, at) == charges.unpack(batch.sheet.choices[at][row])
+  }
 }
 
 proof fn takes_the_same(
@@ -176,6 +189,7 @@ proof fn takes_the_same(
   require batch.can_be_paid(firm), batch.has(row, worker), 0 <= count <= firm.deductions.size
   require payday.are_slips_of(slips, firm, batch.sheet, batch.so_far)
   require slips.earnings.gross[row] == gross(firm, worker)
+  require slips.taxable_pay[row] == taxable_pay(firm, worker)
   claim left_after(firm, worker, count) == gross(firm, worker) - deducted(slips.lines[..count], row)
   claim every at in 0..count {
     slips.lines[at].taken[row] == taken(firm, worker, at)
@@ -214,11 +228,42 @@ pub proof fn totals_agree(
   totals.amounts_are_in_columns(batch.so_far, row)
 }
 
+proof fn terms_are_valid(firm: Rules, worker: Worker) {
+  require worker.is_valid(firm)
+  claim terms(firm, worker).are_valid() and 0 <= taxable_pay(firm, worker) <= gross(firm, worker)
+
+  bands.weight_is_limited(firm.overtime, firm.overtime.size, worker.entry.hours, money.million)
+  pay = gross(firm, worker)
+  prove pay >= 0
+  prove every before, demand in terms(firm, worker).demands {
+    0 <= demand.untaxed <= demand.wanted
+  } by {
+    at = before + 1
+    taxable.demand_is_valid(
+      firm.deductions[at],
+      choice(worker, at),
+      pay,
+      paid(worker, at),
+      owed(worker, at),
+    )
+  }
+
+  taxable.results_in_itself(terms(firm, worker))
+}
+
 proof fn charge_is_never_negative(firm: Rules, worker: Worker, at: Int) {
   require worker.is_valid(firm)
   claim gross(firm, worker) >= 0 and charge(firm, worker, at) >= 0
 
-  bands.weight_is_limited(firm.overtime, firm.overtime.size, worker.entry.hours, money.million)
+  terms_are_valid(firm, worker)
+  if firm.deductions.get(at) is some(deduction) {
+    charges.rises_slowly(
+      choice(worker, at),
+      deduction.formula,
+      taxable_pay(firm, worker),
+      gross(firm, worker),
+    )
+  }
 }
 
 proof fn pay_only_falls(firm: Rules, worker: Worker, fewer: Int, more: Int) {
