@@ -2,6 +2,8 @@
 //
 // reports.stet proves that each file has these lines, however the workers are batched. So the rules
 // at the end of this module hold of what's written, and the files agree with each other.
+part proofs/clerk
+
 import ./bands { weighed }
 import ./charges { Choice, chosen_charge, standard_charge }
 import ./deductions { collectable, due }
@@ -9,7 +11,7 @@ import ./earnings { plain_time }
 import ./money { nearest_cent }
 import ./payday { Slips, deducted }
 import ./rules { Rules }
-import ./taxable { Terms, demand_of }
+import ./taxable { Terms, demand_of, untaxed_part }
 import ./totals { Totals }
 import ./workforce { Batch, Worker }
 
@@ -67,12 +69,15 @@ pub spec fn charge(firm: Rules, worker: Worker, at: Int) -> Int {
   chosen_charge(choice(worker, at), standard_charge(deduction.formula, pay), pay)
 }
 
-// What this deduction takes from the pay that's `left`.
-spec fn taken_from(left: Int, firm: Rules, worker: Worker, at: Int) -> Int {
+// What this deduction would take if there were enough pay.
+spec fn wanted(firm: Rules, worker: Worker, at: Int) -> Int {
   deduction = firm.deductions.get(at) else return 0
-  wanted =
-    collectable(charge(firm, worker, at), deduction.ceiling, paid(worker, at), owed(worker, at))
-  min(wanted, max(left - firm.protected_pay, 0))
+  collectable(charge(firm, worker, at), deduction.ceiling, paid(worker, at), owed(worker, at))
+}
+
+// What it takes from the pay that's `left`.
+spec fn taken_from(left: Int, firm: Rules, worker: Worker, at: Int) -> Int {
+  min(wanted(firm, worker, at), max(left - firm.protected_pay, 0))
 }
 
 spec fn left_after(firm: Rules, worker: Worker, count: Int) -> Int {
@@ -96,6 +101,27 @@ pub spec fn postponed(firm: Rules, worker: Worker, at: Int) -> Int {
 pub spec fn take_home(firm: Rules, worker: Worker) -> Int {
   opaque
   left_after(firm, worker, firm.deductions.size)
+}
+
+// How much of what this deduction took is untaxed.
+spec fn untaxed(firm: Rules, worker: Worker, at: Int) -> Int {
+  deduction = firm.deductions.get(at) else return 0
+  untaxed_part(taken(firm, worker, at), deduction.taxation, paid(worker, at))
+}
+
+// What the deductions above this one took, apart from withholding, and how much of it is untaxed.
+spec fn taken_above(firm: Rules, worker: Worker, at: Int) -> Int {
+  range_list(1, at).sum(above => taken(firm, worker, above))
+}
+
+spec fn untaxed_above(firm: Rules, worker: Worker, at: Int) -> Int {
+  range_list(1, at).sum(above => untaxed(firm, worker, above))
+}
+
+// The withholding that would be due on this taxable pay, with what's owed from earlier.
+spec fn withholding_on(pay: Int, firm: Rules, worker: Worker) -> Int {
+  owed(worker, 0)
+    + chosen_charge(choice(worker, 0), standard_charge(firm.deductions[0].formula, pay), pay)
 }
 
 // The amounts on the worker's line of slips.csv, when it shows taxable pay.
@@ -343,8 +369,8 @@ pub proof fn files_agree(firm: Rules, worker: Worker, at: Int) {
     == [on_slip[6 + at] + after[4 + 2 * at], on_slip[6 + at], after[4 + 2 * at]]
 }
 
-// A deduction that's under its ceiling is postponed only if there's no pay to spare, and all that
-// it outranks got nothing.
+// A deduction that's under its ceiling is postponed only if the worker is left with exactly the
+// protected amount, or all of their pay if that's less, and all that it outranks got nothing.
 pub proof fn cuts_the_lowest_first(firm: Rules, worker: Worker, at: Int, other: Int) {
   require worker.is_valid(firm), 0 <= at < firm.deductions.size, 0 <= other < firm.deductions.size
   require postponed(firm, worker, at) > 0
@@ -352,12 +378,90 @@ pub proof fn cuts_the_lowest_first(firm: Rules, worker: Worker, at: Int, other: 
     paid(worker, at) + taken(firm, worker, at) < ceiling
   }
 
-  claim take_home(firm, worker) <= firm.protected_pay
+  claim take_home(firm, worker) == min(gross(firm, worker), firm.protected_pay)
   claim if rules.outranks(firm.deductions[at], firm.deductions[other]) {
     taken(firm, worker, other) == 0
   }
 
   charge_is_never_negative(firm, worker, at)
   pay_only_falls(firm, worker, at + 1, firm.deductions.size)
+  pay_only_falls(firm, worker, 0, firm.deductions.size)
   if other > at { pay_only_falls(firm, worker, at + 1, other) }
+}
+
+// The slip's taxable pay is its gross pay less what it took before tax, and that's what it's taxed
+// on.
+pub proof fn taxes_what_is_left(firm: Rules, worker: Worker) {
+  require worker.is_valid(firm)
+
+  spec on_slip = slip(firm, worker)
+  claim on_slip[5] == on_slip[4] - untaxed_above(firm, worker, firm.deductions.size)
+  claim on_slip[6] + postponed(firm, worker, 0) == withholding_on(on_slip[5], firm, worker)
+
+  terms_are_valid(firm, worker)
+  taxable.results_in_itself(terms(firm, worker))
+  follows_the_terms(firm, worker, firm.deductions.size)
+}
+
+// If `earlier` went untaxed this year, and that was within the limit and what had been paid, then
+// so is the year's new untaxed total. Nothing is taxed while the limit has room for it.
+pub proof fn keeps_to_the_limit(firm: Rules, worker: Worker, at: Int, earlier: Int) {
+  require worker.is_valid(firm), 0 <= at < firm.deductions.size
+
+  spec (today, paid_now) = (untaxed(firm, worker, at), new_totals(firm, worker)[3 + 2 * at])
+  claim match firm.deductions[at].taxation {
+    :after_tax => today == 0
+    :before_tax(none) => today == taken(firm, worker, at)
+    :before_tax(some(limit)) => today == min(paid_now, limit) - min(paid(worker, at), limit)
+      and if earlier <= min(paid(worker, at), limit) { earlier + today <= min(paid_now, limit) }
+  }
+
+  charge_is_never_negative(firm, worker, at)
+}
+
+// The first deduction to be cut couldn't have taken any `more`, even with the tax that would save.
+pub proof fn takes_the_most(firm: Rules, worker: Worker, at: Int, more: Int) {
+  require worker.is_valid(firm), 0 < at < firm.deductions.size
+  require every above in 1..at { taken(firm, worker, above) == wanted(firm, worker, above) }
+  require taken(firm, worker, at) < more <= wanted(firm, worker, at)
+
+  spec before_withholding = gross(firm, worker) - taken_above(firm, worker, at) - more
+  spec pay = gross(firm, worker)
+    - untaxed_above(firm, worker, at)
+    - untaxed_part(more, firm.deductions[at].taxation, paid(worker, at))
+  claim before_withholding < 0
+    or before_withholding - withholding_on(pay, firm, worker) < firm.protected_pay
+
+  given = terms(firm, worker)
+  terms_are_valid(firm, worker)
+  charge_is_never_negative(firm, worker, at)
+  untaxes_only_what_is_taken(firm, worker, at)
+  if before_withholding >= 0
+      and before_withholding - withholding_on(pay, firm, worker) >= firm.protected_pay {
+    // If it fitted, the search wouldn't have settled on any more taxable pay than that. So there
+    // would have been as much to spare, and it would have been taken.
+    meets_all_above(firm, worker, pay, at)
+    demands_what_is_wanted(firm, worker, at)
+    taxable.untaxed_only_grows(given, pay, at, given.demands.size)
+    prove given.resulting(pay) <= pay
+    taxable.moves_toward_the_answer(given, pay)
+    taxable.more_tax_leaves_less(given, taxable_pay(firm, worker), pay, at - 1)
+    follows_the_terms(firm, worker, at)
+  }
+}
+
+// Withholding is cut just if it wouldn't fit with nothing else taken, and then all pay is taxable.
+pub proof fn cuts_withholding_as_if_alone(firm: Rules, worker: Worker) {
+  require worker.is_valid(firm)
+
+  spec pay = gross(firm, worker)
+  claim (postponed(firm, worker, 0) > 0)
+    == (withholding_on(pay, firm, worker) > max(pay - firm.protected_pay, 0))
+  claim if postponed(firm, worker, 0) > 0 { taxable_pay(firm, worker) == pay }
+
+  given = terms(firm, worker)
+  terms_are_valid(firm, worker)
+  taxable.results_in_itself(given)
+  taxable.takes_only_what_is_spare(given, taxable_pay(firm, worker), given.demands.size)
+  charges.rises_slowly(given.choice, given.formula, taxable_pay(firm, worker), pay)
 }
