@@ -45,11 +45,7 @@ pub proof fn weight_rises_slowly(bands: Bands, count: Int, lower: Int, higher: I
     <= weighed_by_first(bands, count, higher) - weighed_by_first(bands, count, lower)
     <= million * (min(higher, end) - min(lower, end))
 
-  if count > 0 {
-    weight_rises_slowly(bands, count - 1, lower, higher)
-    extra = part_in(bands, count - 1, higher) - part_in(bands, count - 1, lower)
-    prove 0 <= extra * bands[count - 1].factor <= extra * million
-  }
+  if count > 0 { weight_rises_slowly(bands, count - 1, lower, higher) }
 }
 
 pub fn weigh(values: [Quantity], bands: Bands) -> List<Unrounded> {

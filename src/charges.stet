@@ -55,14 +55,7 @@ pub proof fn rises_slowly(choice: Choice, formula: Formula, lower: Int, higher: 
   spec on_higher = chosen_charge(choice, standard_charge(formula, higher), higher)
   claim 0 <= on_lower <= on_higher <= on_lower + (higher - lower)
 
-  if formula is :banded(rates) {
-    bands.weight_is_limited(rates, rates.size, lower, million)
-    bands.weight_rises_slowly(rates, rates.size, lower, higher)
-  }
-
-  if choice is :share(share) {
-    prove 0 <= lower * share <= higher * share <= lower * share + (higher - lower) * million
-  }
+  if formula is :banded(rates) { bands.weight_rises_slowly(rates, rates.size, lower, higher) }
 }
 
 pub fn calculate(pay: [Cents], formula: Formula, choices: [PackedChoice]) -> List<Cents> {

@@ -196,12 +196,6 @@ proof fn has_the_same_terms(firm: Rules, batch: Batch, row: Int, worker: Worker)
   require batch.can_be_paid(firm), batch.has(row, worker)
   claim terms(firm, worker)
     == taxable.terms_in(firm, batch.sheet, batch.so_far, gross(firm, worker), row)
-
-  prove every at in 0..firm.deductions.size {
-    paid(worker, at) == batch.so_far.accounts[at].paid[row]
-      and owed(worker, at) == batch.so_far.accounts[at].owed[row]
-      and choice(worker, at) == charges.unpack(batch.sheet.choices[at][row])
-  }
 }
 
 proof fn takes_the_same(
@@ -260,7 +254,6 @@ proof fn terms_are_valid(firm: Rules, worker: Worker) {
 
   bands.weight_is_limited(firm.overtime, firm.overtime.size, worker.entry.hours, money.million)
   pay = gross(firm, worker)
-  prove pay >= 0
   prove every before, demand in terms(firm, worker).demands {
     0 <= demand.untaxed <= demand.wanted
   } by {
@@ -273,8 +266,6 @@ proof fn terms_are_valid(firm: Rules, worker: Worker) {
       owed(worker, at),
     )
   }
-
-  taxable.results_in_itself(terms(firm, worker))
 }
 
 proof fn charge_is_never_negative(firm: Rules, worker: Worker, at: Int) {
@@ -282,14 +273,6 @@ proof fn charge_is_never_negative(firm: Rules, worker: Worker, at: Int) {
   claim gross(firm, worker) >= 0 and charge(firm, worker, at) >= 0
 
   terms_are_valid(firm, worker)
-  if firm.deductions.get(at) is some(deduction) {
-    charges.rises_slowly(
-      choice(worker, at),
-      deduction.formula,
-      taxable_pay(firm, worker),
-      gross(firm, worker),
-    )
-  }
 }
 
 proof fn pay_only_falls(firm: Rules, worker: Worker, fewer: Int, more: Int) {
@@ -434,16 +417,15 @@ pub proof fn takes_the_most(firm: Rules, worker: Worker, at: Int, more: Int) {
 
   given = terms(firm, worker)
   terms_are_valid(firm, worker)
-  charge_is_never_negative(firm, worker, at)
   untaxes_only_what_is_taken(firm, worker, at)
   if before_withholding >= 0
       and before_withholding - withholding_on(pay, firm, worker) >= firm.protected_pay {
-    // If it fitted, the search wouldn't have settled on any more taxable pay than that. So there
-    // would have been as much to spare, and it would have been taken.
     meets_all_above(firm, worker, pay, at)
-    demands_what_is_wanted(firm, worker, at)
     taxable.untaxed_only_grows(given, pay, at, given.demands.size)
     prove given.resulting(pay) <= pay
+
+    // If it fitted, the search wouldn't have settled on any more taxable pay than that. So there
+    // would have been as much to spare, and it would have been taken.
     taxable.moves_toward_the_answer(given, pay)
     taxable.more_tax_leaves_less(given, taxable_pay(firm, worker), pay, at - 1)
     follows_the_terms(firm, worker, at)

@@ -60,9 +60,6 @@ pub fn Tally.of(slips: Slips) -> Tally {
   owing.reserve(counts.size)
   for row, count in counts {
     invariant are_rows_of(owing, row) and 0 <= postponed <= row * slips.lines.size
-    invariant every done in 0..row {
-      (counts[done] > 0) == any listed in owing { listed == done }
-    }
 
     if count > 0 { owing.push(u16(row)) }
     postponed += count

@@ -132,7 +132,6 @@ pub fn calculate(firm: Rules, sheet: Timesheet, so_far: Totals, gross: [Cents]) 
     terms.are_valid() and 0 <= terms.taxable_pay() <= gross[row]
   } by {
     terms_are_valid(firm, sheet, so_far, gross[row], row)
-    results_in_itself(terms)
   }
 
   if not firm.has_before_tax() {

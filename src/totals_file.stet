@@ -619,8 +619,6 @@ pub fn write(edit out: RowWriter, workers: Ids, year: Totals, has_taxable_pay: B
   out.add_rows(workers, amounts)
   prove every row in 0..year.gross.size {
     row_writer.amounts_in(amounts, row) == shown(year.amounts(row), has_taxable_pay)
-  } by {
-    totals.amounts_are_in_columns(year, row)
   }
 
   prove every count in 0..=year.gross.size {

@@ -19,7 +19,6 @@ proof fn follows_the_terms(firm: Rules, worker: Worker, at: Int) {
   claim given.spare(pay, at - 1) == max(left_after(firm, worker, at) - firm.protected_pay, 0)
   claim given.untaxed(pay, at - 1) == untaxed_above(firm, worker, at)
 
-  charge_is_never_negative(firm, worker, at - 1)
   if at > 1 {
     follows_the_terms(firm, worker, at - 1)
     demands_what_is_wanted(firm, worker, at - 1)

@@ -7,7 +7,6 @@ pub proof fn takes_only_what_is_spare(terms: Terms, trial: Int, count: Int) {
   claim 0 <= terms.untaxed(trial, count) <= terms.spare(trial, 0) - terms.spare(trial, count)
   claim terms.spare(trial, 0) <= terms.gross
 
-  charges.rises_slowly(terms.choice, terms.formula, trial, trial)
   if count > 0 { takes_only_what_is_spare(terms, trial, count - 1) }
 }
 
@@ -35,9 +34,9 @@ pub proof fn results_in_itself(terms: Terms) {
   spec answer = terms.taxable_pay()
   claim 0 <= answer <= terms.gross and terms.resulting(answer) == answer
 
-  unfold terms.taxable_pay()
   takes_only_what_is_spare(terms, answer, terms.demands.size)
   if answer > 0 {
+    // A cent less results in more than itself, so the answer can't result in less.
     prove terms.resulting(answer - 1) > answer - 1
     more_tax_leaves_less(terms, answer - 1, answer, terms.demands.size)
   }
@@ -49,7 +48,6 @@ pub proof fn moves_toward_the_answer(terms: Terms, trial: Int) {
   spec (answer, resulting) = (terms.taxable_pay(), terms.resulting(trial))
   claim if trial < answer { trial < resulting <= answer } else { answer <= resulting <= trial }
 
-  unfold terms.taxable_pay()
   results_in_itself(terms)
   more_tax_leaves_less(terms, min(trial, answer), max(trial, answer), terms.demands.size)
 }
@@ -57,9 +55,6 @@ pub proof fn moves_toward_the_answer(terms: Terms, trial: Int) {
 proof fn is_all_taxed(terms: Terms) {
   require terms.are_valid(), every demand in terms.demands { demand.untaxed == 0 }
   claim terms.taxable_pay() == terms.gross
-
-  results_in_itself(terms)
-  prove every count in 0..=terms.demands.size { terms.untaxed(terms.taxable_pay(), count) == 0 }
 }
 
 pub proof fn demand_is_valid(
@@ -73,8 +68,6 @@ pub proof fn demand_is_valid(
 
   spec demand = demand_of(deduction, choice, gross, paid, owed)
   claim 0 <= demand.untaxed <= demand.wanted
-
-  charges.rises_slowly(choice, deduction.formula, gross, gross)
 }
 
 proof fn terms_are_valid(firm: Rules, sheet: Timesheet, so_far: Totals, gross: Int, row: Int) {
