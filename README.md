@@ -17,7 +17,7 @@ and makes the folder tmp/week-2, which only you can read:
 
 | File | What it has |
 |-|-|
-| slips.csv | Each worker's hours, rate, base pay, overtime premium, gross pay, deductions and take-home pay |
+| slips.csv | Each worker's hours, rate, base pay, overtime premium, gross pay, taxable pay (see below), deductions and take-home pay |
 | totals.csv | The updated yearly totals. Pass it as `--totals` on the next payday |
 | postponed.csv | Each deduction that wasn't taken in full: what was due, taken and postponed |
 
@@ -36,6 +36,9 @@ machine whose four cores were shared with other work, it took:
 | 100,000 | 0.1 s | 24 MB |
 | 2,000,000 | 1.2 s | 170 MB |
 
+With its rules-before-tax.json, which takes two of them before tax, it took up to a quarter longer,
+and 20 MB more for the larger size.
+
 It's quickest when amounts have both decimal places and cells have no quotes. Other spellings take up
 to about twice as long. A file is held whole in memory only if it's small, comes through a pipe, is
 refused or has line breaks inside quotes. `STET_CORES=1` keeps the command to one core.
@@ -48,10 +51,12 @@ little to measure. Listing all 100,000 adds 0.03 s, and all 2,000,000 adds 0.8 s
 **[The rules](example/rules.json)** are for one pay period.
 - `protected_pay` is the least that a worker takes home, if they earned that much.
 - `overtime` multiplies the rate for the hours after each `after_hours`, up to the next one.
-- `withholding` takes each `percent` of the gross pay `above` its amount, up to the next one.
+- `withholding` takes each `percent` of the taxable pay `above` its amount, up to the next one.
 - Each of the `deductions` is a `percent` of gross pay or a fixed `amount`, and may have a
   `yearly_ceiling`. Withholding is taken first, then the mandatory deductions, and then the
   `optional` ones. Within each group, `priority` 1 is the highest.
+- A deduction with `"before_tax": true` lowers taxable pay. It may then have a `before_tax_limit`,
+  written like a ceiling. Only that much of it is untaxed in a year. The rest is taken, but taxed.
 
 **[The timesheet](example/timesheet.csv)** has the columns `worker`, `hours` and `rate`. It may also
 have a column for `withholding` or any deduction, with a worker's own charge, such as `8%`, `25.00`
@@ -63,6 +68,19 @@ withholding and for each deduction: `NAME`, paid this year, and `NAME_owed`, pos
   deduction, unless you pass `--new-deductions` to start it at zero. For a firm's very first payday,
   pass that, list everyone as a starter, and give totals with just the line `worker,gross,take_home`.
 - On a year's first payday, pass `--new-year`, which resets everything but what's owed.
+
+**Taxable pay** is gross pay less what the slip really takes before tax, within those limits. The
+withholding bands, and a worker's own withholding percentage, apply to it. **Every other percentage is
+of gross pay.** When pay is short, cutting a before-tax deduction raises the withholding, and the
+command allows for that, to the cent.
+
+It's reported when any deduction is before tax, or the totals have a `taxable_pay` column. slips.csv
+and totals.csv then have that column, after `gross`, and the summary has a second line:
+
+    Withheld 7.21 on 222.09 taxable pay
+
+Totals that lack the column need no option. Each worker's figure starts at their yearly gross, even if
+they aren't paid that day. So **removing the column loses the year's taxable pay,** with no warning.
 
 **The starters** are the workers who may start at zero. To take on workers, list their ids in a CSV
 file with the one column `worker`, and pass it as `--starters starters.csv`:
@@ -97,7 +115,8 @@ Check these yourself:
 - **A mistyped id under `--new-workers`,** such as `CY` for `cy`, starts at zero. So does one that's
   copied to the list of starters, so make that list from your hiring records.
 
-Stale totals, a mistaken `--new-year` and a wrong start at zero can each take a worker past a ceiling.
+Stale totals, a mistaken `--new-year` and a wrong start at zero can each take a worker past a ceiling
+or a before-tax limit.
 
 ## What's proved, and what's tested
 
@@ -105,7 +124,8 @@ The proofs run from the cells that were read to the bytes of each part of the th
 
 **Proved of reading,** whenever a piece of the timesheet or the totals is accepted:
 - Each of its rows is read once, in order, with the id and the amounts that are in its cells, under
-  the columns that the header names. An amount means what the standard library reads it as.
+  the columns that the header names. An amount means what the standard library reads it as. Taxable
+  pay that's needed and has no column is read from `gross`.
 - The piece ends in a line feed, and none of its ids starts with `=`, `+`, `-` or `@`.
 - A worker who's paid gets the totals that are listed under their id, and they come out of their
   packing unchanged. Every other row of the totals is carried forward. Nobody is paid twice or
@@ -118,22 +138,29 @@ The proofs run from the cells that were read to the bytes of each part of the th
   worker once and in order. The clerk goes one worker at a time, in unlimited whole numbers. That
   includes postponed.csv, though it's worked out from only the rows that owe something.
 - Each amount is spelled as the standard library spells it, and reads back as the same number.
-- Working out and spelling a part never stops partway: every sum fits in its lane, and the columns
-  line up. The exception is running out of memory, or a batch whose text would need 2^56 bytes.
+- Working out and spelling a part never stops partway: every sum fits in its lane, the columns line
+  up, and the search for taxable pay ends. The exception is running out of memory, or a batch whose
+  text would need 2^56 bytes.
 
 **Proved of those lines** (src/clerk.stet):
 - Gross pay equals take-home pay plus deductions, to the cent.
 - No yearly total rises above its ceiling.
 - All of a payday's charge is taken or postponed, apart from just what's above the ceiling.
 - A worker takes home at least the protected amount, or all of their pay if that's less.
-- A deduction that's under its ceiling is cut only if no pay is left above the protected amount, and
-  nothing was taken for any deduction of lower priority.
+- If a deduction that's under its ceiling is cut, the worker takes home exactly the protected amount,
+  or all of their pay if that's less, and nothing was taken for any deduction of lower priority.
+- Taxable pay is gross pay less what the slip took before tax, and withholding is charged on just that.
+- A before-tax deduction is untaxed until the year's total reaches its limit, and taxed from there on.
+- The highest deduction that's cut couldn't have taken any more, even with the tax that would save.
+- Withholding is cut just if it wouldn't fit with nothing else taken, and taxable pay is then gross pay.
 - The three files agree. The totals move by just what's on the slip, the postponed list has the same
   numbers as both, and what was owed is taken or is still owed.
 
 **Only tested:**
 - Reading the rules, the list of starters and the options, and passing them and each header's columns
-  on. The proofs take the ceilings, priorities, starters and flags as they arrive.
+  on. The proofs take the ceilings, priorities, before-tax settings, starters and flags as they
+  arrive.
+- Deciding whether a payday reports taxable pay.
 - That a header or a list of starters that's cut off is refused, and so is a formula on that list or
   as a deduction's name.
 - Cutting a CSV file into pieces, rows and cells, undoing quotes, and joining the pieces' results
@@ -156,6 +183,7 @@ test/paydays.py runs beside the built program, and so beside the real vector ins
 | Script | What it tries |
 |-|-|
 | test/workforce.py | 100,003 workers, with everyday and with huge totals |
+| test/before_tax.py | 100,003 workers with deductions before tax, limits, totals with and without taxable pay, a new year, and every size up to 130 |
 | test/spellings.py | Long and odd ids, quotes, line endings, other spellings, new workers, a new year, a pipe, one core, and every size up to 130 |
 | test/starters.py | A third of the workers as starters, and all of them, and lists with one id too few or too many |
 | test/refusals.py | Bad cells, formulas, broken or cut-off rows, and repeated, look-alike or missing workers, all over a large file |
