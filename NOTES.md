@@ -2,7 +2,10 @@
 
 ## Open questions about the spec
 
-None.
+- **Should `--drop-idle` write off what an idle worker owes?** The ticket drops every idle worker, but
+  one can still owe something: from an earlier year, or from a payday with no hours. The totals are
+  the only record of that, so dropping the row would break rule 6. For now such a worker keeps their
+  row, and isn't counted as dropped. To write a debt off, set its `_owed` amount to 0 in the totals.
 
 ## Rules that must always hold
 
@@ -23,6 +26,8 @@ None.
 11. No more of a deduction goes untaxed in a year than its limit.
 12. If anything is cut for lack of pay, I take home exactly the protected amount, or all of my pay if
     I earned less.
+13. If I was paid last year, or I'm on today's timesheet, I keep my row in the totals.
+14. Dropping idle workers changes nobody's slip.
 
 ## Other rules
 
@@ -50,14 +55,17 @@ None.
   toward the ceiling. If a lowered ceiling leaves no room for it, it stays owed and listed.
 - A worker who's on the timesheet with no hours is still charged fixed amounts, which are postponed.
 - A worker who isn't on the timesheet is charged nothing and gets no slip. Their totals are carried
-  forward, and what they owe appears there but not in postponed.csv.
+  forward, unless `--drop-idle` drops them, and what they owe appears there but not in postponed.csv.
+- Of the yearly figures, only `gross` says whether a worker was paid last year. One whose `gross` is
+  zero is idle even if their take-home, taxable pay or deductions paid aren't.
 - Slips follow the timesheet's order. So do the totals, with the workers who weren't paid at the end.
 - A worker has one row, and so one rate, on a payday. Ids are compared exactly, so `007` isn't `7`.
   Space around an id means any of Unicode's spaces, such as a no-break one.
 - Two ids, in the timesheet or the totals, are refused if they differ only in characters that can't
   be seen, in the kind of a space, or in whether an accent is joined to its letter. One such id by
   itself is fine, and so is one that's only on the list of starters, since it starts nobody.
-- A starter who has a row in the totals is refused even if it's all zeros, and even with `--new-year`.
+- A starter who has a row in the totals is refused even if it's all zeros, and even with `--new-year`
+  or on the day that `--drop-idle` would drop it.
 - One mistake in any file refuses the whole payday. Mistakes include an unknown column or field, an id
   that's repeated or has space around it, a negative number, too many decimal places, bands that
   don't rise, two deductions in one group with the same priority, and a `before_tax_limit` on a
