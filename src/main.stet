@@ -28,10 +28,14 @@ data Options {
   totals: cli.File,  // each worker's totals so far, as CSV
   out: cli.File,  // a new folder for slips.csv, totals.csv and postponed.csv
   new_year: Bool,  // this is the year's first payday, so reset the totals but keep what's owed
+  drop_idle: Bool,  // at a new year, drop workers with no pay, no debt and no row on the timesheet
   starters: cli.File?,  // the new workers who may start at zero, as CSV
   new_workers: Bool,  // start at zero any worker who has no row in the totals
   new_deductions: Bool,  // start at zero any deduction that has no columns in the totals
-} where starters is none or not new_workers, "pass either --starters or --new-workers, but not both"
+}
+  where starters is none or not new_workers,
+    "pass either --starters or --new-workers, but not both",
+    new_year or not drop_idle, "--drop-idle needs --new-year"
 
 Options is cli.Cli { out as "--out FOLDER" }
 
@@ -80,7 +84,7 @@ fn load_workforce(options: Options, piece_size: PieceSize) -> Workforce {
   )
 
   lookalikes.check(roster.ids, ledger.unpaid_ids) catch e { fail Failure.refused(e.message) }
-  Workforce(firm, roster, ledger, options.new_year)
+  Workforce(firm, roster, ledger, options.new_year, options.drop_idle)
 }
 
 // Finding workers in a large workforce is quicker in huge pages, but a small one would waste them.
@@ -101,6 +105,10 @@ fn run(options: Options, piece_size: PieceSize) {
   new_workers = workers.ledger.new_workers
   if new_workers > 0 {
     Console.print("Started {new_workers.with_noun("new worker", "new workers")} at zero")
+  }
+
+  if options.drop_idle {
+    Console.print("Dropped {workers.count_dropped().with_noun("idle worker", "idle workers")}")
   }
 }
 

@@ -463,6 +463,165 @@ test "a limit on a deduction that isn't before tax refuses the payday" with scen
   })
 }
 
+const drop_idle = "--new-year --drop-idle"
+const gym_header = "worker,gross,take_home,withholding,withholding_owed,gym,gym_owed"
+
+// Of those who aren't on the timesheet, cy earned a cent, and dinah and edwin are idle.
+const last_year = """
+  {gym_header}
+  dinah,0.00,0.00,0.00,0.00,0.00,0.00
+  ann,800.00,710.00,80.00,0.00,10.00,0.00
+  bo,0.00,0.00,0.00,0.00,0.00,0.00
+  cy,0.01,0.01,0.00,0.00,0.00,0.00
+  edwin,0,0,0,0,0,0
+
+  """
+
+const paid_ann_and_bo =
+  "Paid 2 workers: 1,200.00 gross = 1,060.00 take-home + 140.00 deducted\nPostponed 0 deductions\n"
+
+fn with_idle_workers(scene: fn()) {
+  with_example(() => {
+    write_file(
+      "rules.json",
+      `{"protected_pay":200.00,"overtime":[],"withholding":[{"above":0,"percent":10}],`
+        + `"deductions":[{"name":"gym","priority":1,"optional":true,"amount":10.00}]}`,
+    )
+    write_file("timesheet.csv", "worker,hours,rate\nann,40,20.00\nbo,20,20.00\n")
+    write_file("totals.csv", last_year)
+    scene()
+  })
+}
+
+test "idle workers are dropped, and are new if they come back" with scenarios {
+  with_idle_workers(() => {
+    expect run_command("{inputs} --out week-1 {drop_idle}")
+      == CommandResult { stdout: "{paid_ann_and_bo}Dropped 2 idle workers\n" }
+    expect lines_of("week-1/totals.csv") == [
+      gym_header,
+      "ann,800.00,710.00,80.00,0.00,10.00,0.00",
+      "bo,400.00,350.00,40.00,0.00,10.00,0.00",
+      "cy,0.00,0.00,0.00,0.00,0.00,0.00",
+    ]
+
+    write_file("next.csv", "worker,hours,rate\ncy,30,20.00\ndinah,25,20.00\n")
+    next = "--rules rules.json --timesheet next.csv --totals week-1/totals.csv --out week-2"
+    refused = run_command(next)
+    expect refused.exit_code == 1 and refused.stderr.contains(`there's no row for "dinah"`)
+
+    write_file("starters.csv", "worker\ndinah\n")
+    expect run_command("{next} {with_starters}") == CommandResult {
+      stdout: "Paid 2 workers: 1,100.00 gross = 970.00 take-home + 130.00 deducted\n"
+        + "Postponed 0 deductions\nStarted 1 new worker at zero\n",
+    }
+  })
+}
+
+test "a row with no hours keeps a worker, and the count of the dropped comes last" with scenarios {
+  with_idle_workers(() => {
+    add_to_rules("gym", `"before_tax": true`)
+    write_file("timesheet.csv", "worker,hours,rate,gym\nbo,0,20.00,0\nfay,40,25.00,\n")
+    write_file(
+      "totals.csv",
+      """
+        {gym_header}
+        ann,800.00,710.00,80.00,0.00,10.00,0.00
+        bo,0.00,0.00,0.00,0.00,0.00,0.00
+        dinah,0.00,0.00,0.00,0.00,0.00,0.00
+
+        """,
+    )
+    expect run_command("{inputs} --out paid {drop_idle} --new-workers") == CommandResult {
+      stdout: "Paid 2 workers: 1,000.00 gross = 891.00 take-home + 109.00 deducted\n"
+        + "Withheld 99.00 on 990.00 taxable pay\nPostponed 0 deductions\n"
+        + "Started 1 new worker at zero\nDropped 1 idle worker\n",
+    }
+
+    expect lines_of("paid/totals.csv")[1..] == [
+      "bo,0.00,0.00,0.00,0.00,0.00,0.00,0.00",
+      "fay,1000.00,990.00,891.00,99.00,0.00,10.00,0.00",
+      "ann,0.00,0.00,0.00,0.00,0.00,0.00,0.00",
+    ]
+  })
+}
+
+test "the count of the dropped is printed even if it's 0" with scenarios {
+  with_idle_workers(() => {
+    rows = last_year.lines().filter(row => row.cut(',').0 is not "dinah" | "edwin")
+    write_file("totals.csv", "{rows.join("\n")}\n")
+    expect run_command("{inputs} --out paid {drop_idle}")
+      == CommandResult { stdout: "{paid_ann_and_bo}Dropped 0 idle workers\n" }
+  })
+}
+
+test "an idle worker who owes a cent keeps their row, and pays it on coming back" with scenarios {
+  (owed, slip) =
+    each(("0.01,0.00,0.00", "50.01,10.00,439.99"), ("0.00,0.00,0.01", "50.00,10.01,439.99"))
+
+  with_idle_workers(() => {
+    fay = "fay,0.00,0.00,0.00,{owed}"
+    write_file("totals.csv", "{last_year}{fay}\n")
+    expect run_command("{inputs} --out week-1 {drop_idle}")
+      == CommandResult { stdout: "{paid_ann_and_bo}Dropped 2 idle workers\n" }
+    expect lines_of("week-1/totals.csv")[4..] == [fay]
+
+    write_file("next.csv", "worker,hours,rate\nfay,25,20.00\n")
+    next = "--rules rules.json --timesheet next.csv --totals week-1/totals.csv --out week-2"
+    expect run_command(next).exit_code == 0
+    expect lines_of("week-2/slips.csv")[1] == "fay,25.00,20.00,500.00,0.00,500.00,{slip}"
+  })
+}
+
+test "only gross says who was paid, and everyone may be dropped" with scenarios {
+  with_idle_workers(() => {
+    write_file("timesheet.csv", "worker,hours,rate\n")
+    write_file("totals.csv", "{gym_header},taxable_pay\ndinah,0,5,5,0,5,0,5\n")
+    expect run_command("{inputs} --out paid {drop_idle}").stdout
+      .ends_with("Dropped 1 idle worker\n")
+    expect lines_of("paid/totals.csv") == [gym_header.replace("gross", "gross,taxable_pay")]
+  })
+}
+
+test "idle workers are dropped only at a new year" with scenarios {
+  with_idle_workers(() => {
+    expect run_command("{inputs} --out paid --drop-idle") == CommandResult {
+      exit_code: 2,
+      stderr: "payroll: --drop-idle needs --new-year (see --help)\n",
+    }
+
+    expect read_file("paid/slips.csv") is none
+  })
+}
+
+test "an idle worker can't be a starter on the day that they'd be dropped" with scenarios {
+  with_idle_workers(() => {
+    write_file("starters.csv", "worker\ndinah\n")
+    check_refused(
+      `totals.csv: "dinah" already has totals, so take them off the list of starters in starters.csv`,
+      "{drop_idle} {with_starters}",
+    )
+  })
+}
+
+test "a mistake in an idle worker's row still refuses the payday" with scenarios {
+  (row, message) = each(
+    ("dinah,0.00,0.00,0.00,0.00,0.00,0.00", `totals.csv: line 7: "dinah" is listed twice`),
+    (
+      "fay,0,0,0,0,-1,0",
+      `totals.csv: line 7: gym: expected 0.00 to 999999999999999.99, but found "-1"`,
+    ),
+    (
+      "bo\u{200b},0,0,0,0,0,0",
+      `"bo\u{200b}" in the totals and "bo" in the timesheet look like the same id`,
+    ),
+  )
+
+  with_idle_workers(() => {
+    write_file("totals.csv", "{last_year}{row}\n")
+    check_refused(message, drop_idle)
+  })
+}
+
 test "a payday with no workers leaves the totals as they were" with scenarios {
   with_example(() => {
     write_file("timesheet.csv", "worker,hours,rate\n")

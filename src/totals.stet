@@ -56,6 +56,13 @@ pub spec fn Totals.are_within_limits(self) -> Bool {
   }
 }
 
+pub fn Totals.has_no_pay_or_debt(self, row: Size) -> Bool {
+  require row < @gross.size
+  claim never panics
+
+  @gross[row] == 0 and @accounts.all(account => account.owed[row] == 0)
+}
+
 // Today's amounts have been added to the first rows, and the other rows are as they were.
 pub spec fn has_added(after: [Total], before: [Total], today: [Cents]) -> Bool {
   after.size == before.size and every row in 0..before.size {

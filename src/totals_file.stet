@@ -542,17 +542,17 @@ pub fn Ledger.of_paid(self, batch: Size, wanted: [Row]) -> Totals {
   totals_in(@paid, batch, wanted)
 }
 
-pub fn Ledger.of_unpaid(self, batch: Size) -> Totals {
-  proved require @is_usable() and batch < @unpaid_ids.size
+pub fn Ledger.of_unpaid(self, batch: Size, wanted: [Row]) -> Totals {
+  proved require @is_usable() and batch < @unpaid_ids.size and are_rows_of(wanted, batch_size)
   claim never panics
-  claim result.gross.size == @unpaid_ids[batch].keys.size
+  claim result.gross.size == wanted.size
     and 3 + 2 * result.accounts.size == @columns()
     and result.are_within_limits()
-  claim every row in 0..result.gross.size {
-    result.amounts(row) == @unpaid_amounts(batch * batch_size + row)
+  claim every at, row in wanted {
+    result.amounts(at) == @unpaid_amounts(batch * batch_size + row)
   }
 
-  totals_in(@unpaid, batch, places.first_rows(@unpaid_ids[batch].count()))
+  totals_in(@unpaid, batch, wanted)
 }
 
 fn totals_in(stored: Table, batch: Size, wanted: [Row]) -> Totals {

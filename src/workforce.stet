@@ -13,6 +13,7 @@ pub type Workforce {
   pub readonly roster: Roster,
   pub readonly ledger: Ledger,
   pub readonly is_new_year: Bool,
+  pub readonly drops_idle: Bool,
 }
   claim belong_together(@firm, @roster, @ledger)
 
@@ -33,12 +34,14 @@ pub fn Workforce.new(
   take roster: Roster,
   take ledger: Ledger,
   is_new_year: Bool,
+  drops_idle: Bool,
 ) -> Workforce {
   proved require belong_together(firm, roster, ledger)
   claim result.firm == firm and result.roster.entries() == roster.entries()
   claim result.ledger.records == ledger.records and result.is_new_year == is_new_year
+  claim result.drops_idle == drops_idle
 
-  Workforce { firm, roster, ledger, is_new_year }
+  Workforce { firm, roster, ledger, is_new_year, drops_idle }
 }
 
 // Someone on the timesheet, and their totals in the order of `Totals.amounts`. Their lines show
@@ -52,12 +55,14 @@ pub spec fn Worker.is_valid(self, firm: Rules) -> Bool {
     and every total in @so_far { total >= 0 }
 }
 
+spec fn is_owed(column: Int) -> Bool { column > 2 and column % 2 == 0 }
+
 // A new year keeps only what's owed.
 pub spec fn Workforce.this_year(self, listed: [Int]) -> [Int] {
   claim result.size == listed.size
 
   if not @is_new_year { return listed }
-  range_list(0, listed.size).map(at => if at > 2 and at % 2 == 0 { listed[at] } else { 0 })
+  range_list(0, listed.size).map(at => if is_owed(at) { listed[at] } else { 0 })
 }
 
 // A worker has the totals that are listed under their id, or else zeros.
@@ -77,8 +82,28 @@ pub spec fn Workforce.worker(self, entry: Entry) -> Worker {
 }
 
 // The totals of those who aren't on the timesheet.
-pub spec fn Workforce.carried(self) -> [Record] {
+pub spec fn Workforce.absent(self) -> [Record] {
   @ledger.records.filter(record => not is_on(@roster.ids, record.id))
+}
+
+// Someone who's absent is idle if they earned nothing last year. But their row is the only record
+// of what they owe, so it stays until that's nothing too.
+pub spec fn Workforce.drops(self, record: Record) -> Bool {
+  @drops_idle and every at, amount in record.amounts {
+    if at == 0 or is_owed(at) { amount == 0 }
+  }
+}
+
+// Those of the absent who stay in the totals.
+pub spec fn Workforce.carried(self) -> [Record] { @carried_of(@absent()) }
+
+pub spec fn Workforce.carried_of(self, absent: [Record]) -> [Record] {
+  absent.filter(record => not @drops(record))
+}
+
+pub spec fn Workforce.absent_in(self, batch: Int) -> [Record] {
+  all = @absent()
+  all[(batch * batch_size).clamp(0, all.size)..(batch * batch_size + batch_size).clamp(0, all.size)]
 }
 
 proof fn is_at_their_place(workers: Workforce, batch: Int, row: Int) {
@@ -149,14 +174,25 @@ pub fn Workforce.some_paid(self, number: Size, rows: [Row]) -> Batch {
   claim result.can_be_paid(@firm) and result.sheet.hours.size == result.ids.keys.size == rows.size
   claim every at, row in rows { result.has(at, @worker(@roster.entry(number, row))) }
 
+  @batch(number, rows, ids_in(@roster.ids[number], rows))
+}
+
+fn ids_in(batch: Ids, rows: [Row]) -> Ids {
+  proved require are_rows_of(rows, batch.keys.size)
+  claim never panics
+  claim result.keys.size == rows.size
+    and every at, row in rows { result.cell(at) == batch.cell(row) }
+
+  proof places.all_rows_are_in_place(rows, batch.keys.size)
+  if rows.size == batch.count() { return batch }
   var chosen = Ids(capacity: rows.size)
   for count, row in rows {
     invariant chosen.keys.size == count
 
-    chosen.push_from(@roster.ids[number], row)
+    chosen.push_from(batch, row)
   }
 
-  @batch(number, rows, chosen)
+  chosen
 }
 
 fn Workforce.batch(self, number: Size, rows: [Row], take chosen: Ids) -> Batch {
@@ -172,20 +208,36 @@ fn Workforce.batch(self, number: Size, rows: [Row], take chosen: Ids) -> Batch {
   Batch { ids: chosen, sheet: @roster.timesheet(number, rows), so_far }
 }
 
+// Those of a batch of the absent who stay in the totals.
 pub fn Workforce.unpaid(self, number: Size) -> Batch {
   require number < @ledger.unpaid_ids.size
-  spec first = number * batch_size
+  spec carried = @carried_of(@absent_in(number))
   claim never panics
   claim result.can_be_paid(@firm) and result.sheet.hours.size == 0
-  claim result.ids.keys.size == min(@carried().size - first, batch_size)
-  claim every row in 0..result.ids.keys.size {
-    result.ids.cell(row) == @carried()[first + row].id
-      and result.so_far.amounts(row) == @this_year(@carried()[first + row].amounts)
+  claim result.ids.keys.size == carried.size
+  claim every row, record in carried {
+    result.ids.cell(row) == record.id and result.so_far.amounts(row) == @this_year(record.amounts)
   }
 
-  so_far = @start_from(@ledger.of_unpaid(number))
+  rows = @carried_rows(number)
+  so_far = @start_from(@ledger.of_unpaid(number, rows))
   sheet = Timesheet { hours: [], rates: [], choices: so_far.accounts.map(_ => []) }
-  Batch { ids: @ledger.unpaid_ids[number], sheet, so_far }
+  Batch { ids: ids_in(@ledger.unpaid_ids[number], rows), sheet, so_far }
+}
+
+fn Workforce.carried_rows(self, number: Size) -> List<Row> {
+  proved require number < @ledger.unpaid_ids.size
+
+  all = places.first_rows(@ledger.unpaid_ids[number].count())
+  if not @drops_idle { return all }
+  last_year = @ledger.of_unpaid(number, all)
+  all.filter(row => not last_year.has_no_pay_or_debt(row))
+}
+
+pub fn Workforce.count_dropped(self) -> Int {
+  var dropped = 0
+  for number, batch in @ledger.unpaid_ids { dropped += batch.count() - @carried_rows(number).size }
+  dropped
 }
 
 fn Workforce.start_from(self, take listed: Totals) -> Totals {

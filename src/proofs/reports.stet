@@ -31,8 +31,7 @@ spec fn lines_for_all(section: Section, firm: Rules, paid: [Worker]) -> [u8] {
 }
 
 spec fn carried_in(workers: Workforce, batch: Int) -> [totals_file.Record] {
-  all = workers.carried()
-  all[(batch * batch_size).clamp(0, all.size)..(batch * batch_size + batch_size).clamp(0, all.size)]
+  workers.carried_of(workers.absent_in(batch))
 }
 
 spec fn batch_text(section: Section, workers: Workforce, batch: Int) -> [u8] {
@@ -117,9 +116,10 @@ proof fn paid_batches_are_whole(section: Section, workers: Workforce, count: Int
 proof fn unpaid_batches_are_whole(workers: Workforce, count: Int) {
   require 0 <= count <= workers.ledger.unpaid_ids.size
 
-  spec all = workers.carried()
+  spec all = workers.absent()
   claim batches_text(:unpaid_totals, workers, 0, count)
-    == all[..min(count * batch_size, all.size)].flat_map(record => carried_line(workers, record))
+    == workers.carried_of(all[..min(count * batch_size, all.size)])
+      .flat_map(record => carried_line(workers, record))
 
   if count > 0 { unpaid_batches_are_whole(workers, count - 1) }
 }
@@ -234,15 +234,13 @@ proof fn are_the_totals(
 }
 
 proof fn are_carried(workers: Workforce, number: Int, batch: Batch) {
-  spec first = number * batch_size
+  spec records = carried_in(workers, number)
 
   require 0 <= number < workers.ledger.unpaid_ids.size
-  require batch.so_far.gross.size
-    == batch.ids.keys.size
-    == min(workers.carried().size - first, batch_size)
-  require every row in 0..batch.ids.keys.size {
-    batch.ids.cell(row) == workers.carried()[first + row].id
-      and batch.so_far.amounts(row) == workers.this_year(workers.carried()[first + row].amounts)
+  require batch.so_far.gross.size == batch.ids.keys.size == records.size
+  require every row, record in records {
+    batch.ids.cell(row) == record.id
+      and batch.so_far.amounts(row) == workers.this_year(record.amounts)
   }
 
   claim range_list(0, batch.so_far.gross.size).flat_map(
@@ -252,7 +250,6 @@ proof fn are_carried(workers: Workforce, number: Int, batch: Batch) {
     )
   ) == batch_text(:unpaid_totals, workers, number)
 
-  records = carried_in(workers, number)
   prove every count in 0..=records.size {
     range_list(0, count).flat_map(
       row => line(
