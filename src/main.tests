@@ -718,6 +718,7 @@ fn check_against_plain(files: samples.Files, flags: Flags) {
   write_file("totals.csv", files.totals)
   var line = "{inputs} --out paid"
   if flags.new_year { line.add(" --new-year") }
+  if flags.drop_idle { line.add(" --drop-idle") }
   if flags.new_workers { line.add(" --new-workers") }
   if flags.new_deductions { line.add(" --new-deductions") }
   if files.starters is some(list) {
@@ -773,6 +774,39 @@ test "a generated list of starters is paid or refused as the plain version says"
   flags = Flags { new_year, new_workers: false, new_deductions: true }
   files =
     samples.any_files(workers % 40, most_mistakes: Sim.below(2), with_new: true, with_list: true)
+  with_example(any_piece_size(), () => check_against_plain(files, flags))
+}
+
+test "idle workers are dropped as the plain version drops them, and no slip changes" (
+  workers: u8,
+  with_new: Bool,
+) with scenarios {
+  flags = Flags { new_year: true, new_workers: with_new, new_deductions: with_new, drop_idle: true }
+  files = samples.any_files(workers % 40, most_mistakes: 0, with_new, with_idle: true)
+  with_example(any_piece_size(), () => {
+    add_to_rules("pension", samples.any_taxation())
+    check_against_plain(files, flags)
+    line = "{inputs} --out all --new-year --new-workers --new-deductions"
+    expect run_command(line).exit_code == 0
+    for name in ["slips.csv", "postponed.csv"] {
+      expect read_file("paid/{name}") == read_file("all/{name}")
+    }
+  })
+}
+
+test "files with idle workers are refused as the plain version refuses them" (
+  workers: u8,
+  with_list: Bool,
+) with scenarios {
+  flags = Flags {
+    new_year: true,
+    new_workers: not with_list,
+    new_deductions: true,
+    drop_idle: true,
+  }
+
+  files =
+    samples.any_files(workers % 20, most_mistakes: 1, with_new: true, with_list, with_idle: true)
   with_example(any_piece_size(), () => check_against_plain(files, flags))
 }
 

@@ -5,7 +5,9 @@ import ./charges { Choice }
 import ./plain
 import ./rules { Rules }
 
-pub data Flags { new_year: Bool, new_workers: Bool, new_deductions: Bool }
+pub data Flags { new_year: Bool, new_workers: Bool, new_deductions: Bool, drop_idle: Bool = false }
+  where new_year or not drop_idle
+
 pub data Paid { slips: Text, totals: Text, postponed: Text, summary: Text }
 pub data Refusal { message: Text }
 
@@ -182,6 +184,13 @@ pub fn run(firm: Rules, timesheet: Str, totals: Str, starters: Text?, flags: Fla
     fail no_row(id, "list them with --starters FILE, or else pass --new-workers")
   }
 
+  var dropped = Set<Text>()
+  for id, amounts in year {
+    is_idle = amounts[0] == 0 and not workers.has(id)
+    owes = any at in 3..columns.size { columns[at].ends_with("_owed") and amounts[at] > 0 }
+    if flags.drop_idle and is_idle and not owes { dropped.add(id) }
+  }
+
   if flags.new_year {
     for _, edit amounts in year {
       for at in 0..amounts.size {
@@ -242,7 +251,7 @@ pub fn run(firm: Rules, timesheet: Str, totals: Str, starters: Text?, flags: Fla
   }
 
   for id, amounts in year {
-    if not workers.has(id) {
+    if not workers.has(id) and not dropped.has(id) {
       paid.totals.add(line([id], shown(amounts, 1, shows_taxable_pay)))
     }
   }
@@ -256,6 +265,10 @@ pub fn run(firm: Rules, timesheet: Str, totals: Str, starters: Text?, flags: Fla
   paid.summary.add("Postponed {postponed.with_noun("deduction", "deductions")}\n")
   if new_workers.size > 0 {
     paid.summary.add("Started {new_workers.size.with_noun("new worker", "new workers")} at zero\n")
+  }
+
+  if flags.drop_idle {
+    paid.summary.add("Dropped {dropped.size.with_noun("idle worker", "idle workers")}\n")
   }
 
   paid

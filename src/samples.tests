@@ -57,7 +57,11 @@ fn any_cell(column: Str, unusual: Bool) -> Text {
   }
 }
 
-fn any_total(column: Str, most_digits: Int, unusual: Bool) -> Text {
+fn any_total(column: Str, most_digits: Int, unusual: Bool, with_idle: Bool) -> Text {
+  if with_idle and (column == "gross" or column.ends_with("_owed")) and one_in(2) {
+    return if unusual { sim.one_of(["0", "-0.00", "0e2", "0.01"]) } else { "0.00" }
+  }
+
   if column.ends_with("_owed") and not one_in(4) {
     "0.00"
   } else {
@@ -140,6 +144,7 @@ pub fn any_files(
   most_mistakes: Int,
   with_new: Bool,
   with_list: Bool = false,
+  with_idle: Bool = false,
 ) -> Files {
   (odd_ids, odd_numbers, odd_layout) = (one_in(3), one_in(3), one_in(3))
   ids = List.filled_by(workers + Sim.below(workers / 2 + 3), number => any_id(number, odd_ids))
@@ -167,7 +172,7 @@ pub fn any_files(
       listed,
       odd_layout,
       Sim.below(most_mistakes + 1),
-      column => any_total(column, digits, odd_numbers),
+      column => any_total(column, digits, odd_numbers, with_idle),
     ),
     starters: if with_list {
       any_file([], starters, odd_layout, Sim.below(most_mistakes + 1), _ => "")
