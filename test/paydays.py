@@ -168,7 +168,7 @@ def counted(number, noun):
     return f"{number:,} {noun}{'' if number == 1 else 's'}"
 
 
-def expected_results(timesheet, totals, new_year=False):
+def expected_results(timesheet, totals, new_year=False, drop_idle=False):
     """All that the command writes and prints. A missing worker or deduction starts at zero."""
     zeros = dict.fromkeys(WITH_TAXABLE, ZERO)
     year = {worker: zeros | dict(zip(totals[0][1:], amounts)) for worker, *amounts in totals[1:]}
@@ -176,6 +176,13 @@ def expected_results(timesheet, totals, new_year=False):
     shows_taxable = has_column or bool(before_tax())
     if not has_column:
         year = {worker: amounts | {"taxable_pay": amounts["gross"]} for worker, amounts in year.items()}
+    dropped = []
+    if drop_idle:
+        on_timesheet = {row[0] for row in timesheet[1:]}
+        idle = [worker for worker in year if year[worker]["gross"] == 0 and worker not in on_timesheet]
+        dropped = [worker for worker in idle if all(year[worker][n + "_owed"] == 0 for n in NAMES)]
+    for worker in dropped:
+        del year[worker]
     if new_year:
         reset = {column: ZERO for column in WITH_TAXABLE if not column.endswith("_owed")}
         year = {worker: amounts | reset for worker, amounts in year.items()}
@@ -198,6 +205,8 @@ def expected_results(timesheet, totals, new_year=False):
     summary += f"Postponed {counted(len(postponed), 'deduction')}\n"
     if new_workers:
         summary += f"Started {counted(new_workers, 'new worker')} at zero\n"
+    if drop_idle:
+        summary += f"Dropped {counted(len(dropped), 'idle worker')}\n"
 
     def as_shown(rows):
         at = rows[0].index("taxable_pay")
