@@ -1,4 +1,6 @@
 // All that was read about the firm and its workers, unpacked a batch at a time.
+part proofs/workforce
+
 import ./id_index { are_distinct }
 import ./ids { Ids }
 import ./payday { Timesheet, are_aligned }
@@ -99,6 +101,10 @@ pub spec fn Workforce.carried(self) -> [Record] { @carried_of(@absent()) }
 
 pub spec fn Workforce.carried_of(self, absent: [Record]) -> [Record] {
   absent.filter(record => not @drops(record))
+}
+
+pub spec fn Workforce.absent_before(self, batch: Int) -> [Record] {
+  @absent()[..(batch * batch_size).clamp(0, @absent().size)]
 }
 
 pub spec fn Workforce.absent_in(self, batch: Int) -> [Record] {
@@ -227,16 +233,29 @@ pub fn Workforce.unpaid(self, number: Size) -> Batch {
 
 fn Workforce.carried_rows(self, number: Size) -> List<Row> {
   proved require number < @ledger.unpaid_ids.size
+  spec absent = @absent_in(number)
+  claim never panics
+  claim are_rows_of(result, absent.size) and result.size == @carried_of(absent).size
+  claim every at, row in result { absent[row] == @carried_of(absent)[at] }
 
   all = places.first_rows(@ledger.unpaid_ids[number].count())
   if not @drops_idle { return all }
   last_year = @ledger.of_unpaid(number, all)
-  all.filter(row => not last_year.has_no_pay_or_debt(row))
+  rows = all.filter(row => not last_year.has_no_pay_or_debt(row))
+  proof are_the_carried(self, absent, last_year, all, all.size)
+  rows
 }
 
 pub fn Workforce.count_dropped(self) -> Int {
+  claim result == @absent().size - @carried().size
+
   var dropped = 0
-  for number, batch in @ledger.unpaid_ids { dropped += batch.count() - @carried_rows(number).size }
+  for number, batch in @ledger.unpaid_ids {
+    invariant dropped == @absent_before(number).size - @carried_of(@absent_before(number)).size
+
+    dropped += batch.count() - @carried_rows(number).size
+  }
+
   dropped
 }
 

@@ -116,9 +116,8 @@ proof fn paid_batches_are_whole(section: Section, workers: Workforce, count: Int
 proof fn unpaid_batches_are_whole(workers: Workforce, count: Int) {
   require 0 <= count <= workers.ledger.unpaid_ids.size
 
-  spec all = workers.absent()
   claim batches_text(:unpaid_totals, workers, 0, count)
-    == workers.carried_of(all[..min(count * batch_size, all.size)])
+    == workers.carried_of(workers.absent_before(count))
       .flat_map(record => carried_line(workers, record))
 
   if count > 0 { unpaid_batches_are_whole(workers, count - 1) }
