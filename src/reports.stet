@@ -31,6 +31,31 @@ pub spec fn whole(section: Section, workers: Workforce) -> [u8] {
     .flat_map(entry => lines_for(section, workers.firm, workers.worker(entry)))
 }
 
+// A worker who was paid last year, or owes anything, has a row in one of the totals' two sections.
+// So has everyone else, unless the user asks to drop them.
+pub proof fn keeps_their_row(workers: Workforce, record: totals_file.Record) {
+  require workers.ledger.records.has(record)
+
+  spec was_paid = (record.amounts.first() else 0) > 0
+  spec owes = any at in 0..workers.firm.deductions.size {
+    (record.amounts.get(4 + 2 * at) else 0) > 0
+  }
+
+  claim if was_paid or owes or not workers.drops_idle {
+    totals_file.is_on(workers.roster.ids, record.id) or workers.carried().has(record)
+  }
+}
+
+// Dropping changes no slip, nothing that's postponed, and no totals of anyone on the timesheet.
+pub proof fn spares_the_paid(section: Section, dropping: Workforce, keeping: Workforce) {
+  require section is not :unpaid_totals
+  require identical(dropping.firm, keeping.firm),
+    identical(dropping.roster, keeping.roster),
+    identical(dropping.ledger, keeping.ledger),
+    dropping.is_new_year == keeping.is_new_year
+  claim whole(section, dropping) == whole(section, keeping)
+}
+
 spec fn carried_line(workers: Workforce, record: totals_file.Record) -> [u8] {
   line(record.id, shown(workers.this_year(record.amounts), workers.ledger.has_taxable_pay))
 }
