@@ -46,6 +46,9 @@ refused or has line breaks inside quotes. `STET_CORES=1` keeps the command to on
 A list of starters is read whole, on one core. With one worker in a hundred on it, that costs too
 little to measure. Listing all 100,000 adds 0.03 s, and all 2,000,000 adds 0.8 s and 190 MB.
 
+`--drop-idle` costs too little to measure. Dropping 777,997 of 1,133,857 rows, while paying 100,000
+workers, took 0.2 s and 93 MB.
+
 ## The files that it reads
 
 **[The rules](example/rules.json)** are for one pay period.
@@ -68,6 +71,18 @@ withholding and for each deduction: `NAME`, paid this year, and `NAME_owed`, pos
   deduction, unless you pass `--new-deductions` to start it at zero. For a firm's very first payday,
   pass that, list everyone as a starter, and give totals with just the line `worker,gross,take_home`.
 - On a year's first payday, pass `--new-year`, which resets everything but what's owed.
+
+**Idle workers** stay in the totals until you pass `--drop-idle`, which needs `--new-year`. A worker is
+idle if their `gross` is zero in the totals that are read, before the reset, and they aren't on the
+timesheet. A cent of pay keeps a worker, and so does a row with no hours. totals.csv then leaves out
+the idle, and the summary ends by counting the rows that were left out:
+
+    Dropped 1,250 idle workers
+
+- **An idle worker who owes anything keeps their row,** since it's the only record of the debt. To
+  write the debt off and have them dropped, set their `_owed` amounts to 0 first.
+- Idle workers' rows are checked like any others, so one can't be a starter on the day they're dropped.
+- A dropped worker who comes back on a later payday is new, so list them as a starter.
 
 **Taxable pay** is gross pay less what the slip really takes before tax, within those limits. The
 withholding bands, and a worker's own withholding percentage, apply to it. **Every other percentage is
@@ -111,7 +126,8 @@ Check these yourself:
   `--new-workers`.
 - **Stale totals** are taken for the latest, since the files have no dates.
 - **A timesheet that's paid twice,** into another folder, is taken for a new payday.
-- **A mistaken `--new-year`** resets the totals in the middle of a year.
+- **A mistaken `--new-year`** resets the totals in the middle of a year. Right after a real one, adding
+  `--drop-idle` also drops those who were paid last year but not since.
 - **A mistyped id under `--new-workers`,** such as `CY` for `cy`, starts at zero. So does one that's
   copied to the list of starters, so make that list from your hiring records.
 
@@ -128,8 +144,8 @@ The proofs run from the cells that were read to the bytes of each part of the th
   pay that's needed and has no column is read from `gross`.
 - The piece ends in a line feed, and none of its ids starts with `=`, `+`, `-` or `@`.
 - A worker who's paid gets the totals that are listed under their id, and they come out of their
-  packing unchanged. Every other row of the totals is carried forward. Nobody is paid twice or
-  carried forward twice.
+  packing unchanged. Every other row of the totals is carried forward, unless `--drop-idle` drops it
+  (see below). Nobody is paid twice or carried forward twice.
 - A worker who has no totals starts at zero, and only if they're among the starters that were read,
   or under `--new-workers`. None of those starters has totals.
 
@@ -137,6 +153,10 @@ The proofs run from the cells that were read to the bytes of each part of the th
 - After its header, each file's parts come to exactly the lines that src/clerk.stet gives, for each
   worker once and in order. The clerk goes one worker at a time, in unlimited whole numbers. That
   includes postponed.csv, though it's worked out from only the rows that owe something.
+- A row is left out of totals.csv just if `--drop-idle` is passed, and its worker is idle and owes
+  nothing. So whoever was paid last year, is on the timesheet or owes anything keeps their row. The
+  number that's worked out for the summary is the number of rows that were left out.
+- Dropping idle workers changes nothing in slips.csv or postponed.csv, nor any row that stays.
 - Each amount is spelled as the standard library spells it, and reads back as the same number.
 - Working out and spelling a part never stops partway: every sum fits in its lane, the columns line
   up, and the search for taxable pay ends. The exception is running out of memory, or a batch whose
@@ -161,6 +181,7 @@ The proofs run from the cells that were read to the bytes of each part of the th
   on. The proofs take the ceilings, priorities, before-tax settings, starters and flags as they
   arrive.
 - Deciding whether a payday reports taxable pay.
+- That `--drop-idle` needs `--new-year`, and that it refuses the same files as a payday without it.
 - That a header or a list of starters that's cut off is refused, and so is a formula on that list or
   as a deduction's name.
 - Cutting a CSV file into pieces, rows and cells, undoing quotes, and joining the pieces' results
@@ -186,6 +207,7 @@ test/paydays.py runs beside the built program, and so beside the real vector ins
 | test/before_tax.py | 100,003 workers with deductions before tax, limits, totals with and without taxable pay, a new year, and every size up to 130 |
 | test/spellings.py | Long and odd ids, quotes, line endings, other spellings, new workers, a new year, a pipe, one core, and every size up to 130 |
 | test/starters.py | A third of the workers as starters, and all of them, and lists with one id too few or too many |
+| test/idle.py | Dropping idle workers, some of whom owe, at every size up to 130, and 777,997 of them from 1,133,857 rows |
 | test/refusals.py | Bad cells, formulas, broken or cut-off rows, and repeated, look-alike or missing workers, all over a large file |
 
 They try only the widest instructions that the machine has. To try AVX2 on one with AVX-512, build
