@@ -136,63 +136,62 @@ or a before-tax limit.
 
 ## What's proved, and what's tested
 
-The proofs run from the cells that were read to the bytes of each part of the three files.
+The proofs are about one payday, and take its files as true. So a ceiling or a limit holds for the
+year only if each payday is given the right totals (see "What it can't notice"). They start once a
+file has been split into cells, and end with the text that's handed over to be saved.
 
-**Proved of reading,** whenever a piece of the timesheet or the totals is accepted:
-- Each of its rows is read once, in order, with the id and the amounts that are in its cells, under
-  the columns that the header names. An amount means what the standard library reads it as. Taxable
-  pay that's needed and has no column is read from `gross`.
-- The piece ends in a line feed, and none of its ids starts with `=`, `+`, `-` or `@`.
-- A worker who's paid gets the totals that are listed under their id, and they come out of their
-  packing unchanged. Every other row of the totals is carried forward, unless `--drop-idle` drops it
-  (see below). Nobody is paid twice or carried forward twice.
-- A worker who has no totals starts at zero, and only if they're among the starters that were read,
-  or under `--new-workers`. None of those starters has totals.
-
-**Proved of the files** (src/reports.stet), however the workers fall into batches:
-- After its header, each file's parts come to exactly the lines that src/clerk.stet gives, for each
-  worker once and in order. The clerk goes one worker at a time, in unlimited whole numbers. That
-  includes postponed.csv, though it's worked out from only the rows that owe something.
-- A row is left out of totals.csv just if `--drop-idle` is passed, and its worker is idle and owes
-  nothing. So whoever was paid last year, is on the timesheet or owes anything keeps their row. The
-  number that's worked out for the summary is the number of rows that were left out.
-- Dropping idle workers changes nothing in slips.csv or postponed.csv, nor any row that stays.
-- Each amount is spelled as the standard library spells it, and reads back as the same number.
-- Working out and spelling a part never stops partway: every sum fits in its lane, the columns line
-  up, and the search for taxable pay ends. The exception is running out of memory, or a batch whose
-  text would need 2^56 bytes.
-
-**Proved of those lines** (src/clerk.stet):
+**Proved of the pay** (src/clerk.stet):
 - Gross pay equals take-home pay plus deductions, to the cent.
-- No yearly total rises above its ceiling.
-- All of a payday's charge is taken or postponed, apart from just what's above the ceiling.
+- A payday never takes a deduction past its yearly ceiling.
+- All of a payday's charge is taken or postponed, apart from just what's above the ceiling. What's
+  already owed counts toward the ceiling.
 - A worker takes home at least the protected amount, or all of their pay if that's less.
 - If a deduction that's under its ceiling is cut, the worker takes home exactly the protected amount,
   or all of their pay if that's less, and nothing was taken for any deduction of lower priority.
-- Taxable pay is gross pay less what the slip took before tax, and withholding is charged on just that.
-- A before-tax deduction is untaxed until the year's total reaches its limit, and taxed from there on.
 - The highest deduction that's cut couldn't have taken any more, even with the tax that would save.
-- Withholding is cut just if it wouldn't fit with nothing else taken, and taxable pay is then gross pay.
+- A before-tax deduction is untaxed until the year's total reaches its limit, and taxed from there on.
+- Taxable pay is gross pay less the untaxed part of what the slip took. The withholding bands, or a
+  worker's own percentage, apply to just that.
+- Withholding is cut only if it wouldn't fit with nothing else taken. Taxable pay is then gross pay.
 - The three files agree. The totals move by just what's on the slip, the postponed list has the same
   numbers as both, and what was owed is taken or is still owed.
 
+**Proved of reading** the timesheet and the totals, when they're accepted:
+- Each row is read once, in order, with the id and the amounts that are in its cells, under the
+  columns that the header names. Taxable pay that's needed and has no column is read from `gross`.
+- No id starts with `=`, `+`, `-` or `@`.
+- A worker who's paid gets the totals that are listed under their id. Every other row of the totals is
+  carried forward, unless `--drop-idle` drops it. `--new-year` first resets all but what's owed.
+- No id is paid twice or carried forward twice on one payday.
+- A worker who has no totals starts at zero, and only if they're a starter or `--new-workers` is
+  passed. No starter has totals already.
+
+**Proved of the results** (src/reports.stet):
+- Each file's rows are exactly what a plain version (src/clerk.stet) gives, for each worker once and
+  in order. That version goes one worker at a time, in unlimited whole numbers.
+- `--drop-idle` leaves out exactly the idle workers who owe nothing, and counts them correctly. So
+  whoever has gross pay in the totals that were read, is on the timesheet or owes anything keeps their
+  row. Without the option, everyone does.
+- Dropping idle workers changes nothing in slips.csv or postponed.csv, nor any row that stays.
+- Each amount is written so that it reads back as the same number.
+- Working out the rows never overflows, crashes or hangs, unless memory runs out.
+
 **Only tested:**
 - Reading the rules, the list of starters and the options, and passing them and each header's columns
-  on. The proofs take the ceilings, priorities, before-tax settings, starters and flags as they
-  arrive.
-- Deciding whether a payday reports taxable pay.
-- That `--drop-idle` needs `--new-year`, and that it refuses the same files as a payday without it.
-- That a header or a list of starters that's cut off is refused, and so is a formula on that list or
-  as a deduction's name.
-- Cutting a CSV file into pieces, rows and cells, undoing quotes, and joining the pieces' results
-  with none left out. It's proved that the vector code finds every comma and line feed, but not how
-  those are grouped into rows.
+  on. So the proofs take the protected amount, overtime, bands, charges, ceilings, priorities and
+  before-tax settings as they arrive.
+- Splitting a CSV file into rows and cells, and undoing quotes. A large file is read in pieces, and
+  it's only tested that none of them is lost.
+- That a file which stops partway through a line is refused. It's proved of each piece, but not of
+  the whole file.
+- That a formula is refused as a deduction's name or on the list of starters.
 - That two ids which look the same are refused (src/lookalikes.stet). To the proofs, a worker is the
   bytes of their id, so someone who's given a second id has a second set of ceilings.
 - That valid files are accepted, that reading never crashes, and which mistake is reported.
-- Handing the parts to other cores, and saving them in order under the right name (src/saving.stet).
-  That includes passing on, from the slips to the postponed list, which rows of each batch owe
-  something. It's checked at run time that no batch is missing from that, and that its rows exist.
+- Deciding whether a payday reports taxable pay.
+- That `--drop-idle` needs `--new-year`, and that it refuses the same files as a payday without it.
+- Sharing the work among cores, and saving all of the rows in order, in the right file
+  (src/saving.stet). That includes passing on, from the slips to postponed.csv, who owes something.
 - The headers, and the summary that's printed.
 - That the folder appears whole or not at all, despite a kill, a power cut or a second run. The
   compiler checks that files are written in no other way.
