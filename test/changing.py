@@ -1,0 +1,47 @@
+#!/usr/bin/env python3
+"""Changes a file while the built program is reading, and expects it to refuse the payday."""
+import os
+import subprocess
+import sys
+
+from paydays import RULES, any_timesheet, any_totals, as_csv
+
+ids = [f"W{number}" for number in range(18_001)]
+texts = {
+    "rules": RULES,
+    "timesheet": as_csv(any_timesheet(ids)),
+    "totals": as_csv(any_totals(ids, 99_999_99)),
+    "starters": "worker\neve\n",
+}
+
+
+def save(name, text, mode="w"):
+    with open(name, mode) as file:
+        file.write(text)
+
+
+def run_held_up(piped, meanwhile):
+    """One file comes through a named pipe, so the program waits for it while `meanwhile` runs."""
+    for name, text in texts.items():
+        if os.path.exists(name):
+            os.remove(name)
+        os.mkfifo(name) if name == piped else save(name, text)
+
+    line = [os.environ["PROGRAM"], "--out=paid", *(f"--{name}={name}" for name in texts)]
+    with subprocess.Popen(line, stdout=subprocess.PIPE, stderr=subprocess.PIPE) as program:
+        with open(piped, "w") as pipe:
+            meanwhile()
+            pipe.write(texts[piped])
+        stdout, stderr = program.communicate()
+    return subprocess.CompletedProcess(line, program.returncode, stdout, stderr)
+
+
+def check_refused(name, piped, more):
+    result = run_held_up(piped, lambda: save(name, more, "a"))
+    found = (result.returncode, result.stdout.decode(), result.stderr.decode(), sorted(os.listdir()))
+    wanted = (2, "", f'payroll: "{name}": it has changed since it was read\n', sorted(texts))
+    if found != wanted:
+        sys.exit(f"adding {more!r} to the {name} gave\n{found}\nin place of\n{wanted}")
+
+
+check_refused("timesheet", "totals", "eve,40,20.00,,,\n")
