@@ -1,6 +1,7 @@
 // These tests run the real main on a simulated machine.
 import server/scenarios {
-  CommandResult, check_all_or_nothing, check_concurrent, read_file, run_command, write_file,
+  CommandResult, check_all_or_nothing, check_concurrent, main_host, read_file, run_command,
+  write_file,
 }
 import sim
 import ./plain_command { Flags, cut_off }
@@ -856,6 +857,60 @@ test "a cut inside a character, a CRLF or quotes is refused too" with scenarios 
   whole = "worker,hours,rate\r\ncy,62,30.00\r\n\"zo\né\",1,\"2\"\r\n"
   kept = whole.bytes[..each(1..whole.size)]
   with_example(each(16, source.usual_piece_size), () => check_cut("timesheet.csv", kept))
+}
+
+const input_names = ["rules.json", "timesheet.csv", "totals.csv", "starters.csv"]
+
+type Change = grows | shrinks | is_rewritten | is_removed
+
+fn change_file(name: Str, change: Change) {
+  text = read_file(name) else panic("the file is missing")
+  main_host().edit_disk(disk => match change {
+    // Writing to `files` leaves the time as it was.
+    :grows => disk.files[name].push('\n')
+    :shrinks => disk.files[name].truncate(text.size - 1)
+    :is_rewritten => disk.write_file(name, text)
+    :is_removed => _ = disk.files.swap_remove(name)
+  })
+}
+
+// Keeps each file's size and time, but no payday that reads any more of it can be paid.
+fn spoil_inputs() {
+  main_host().edit_disk(disk => {
+    for name in input_names { disk.files[name].fill('?') }
+  })
+}
+
+test "any change to any file is refused, until all of them have been read" with scenarios {
+  (name, change) = (each(input_names), each(Change.all))
+  piece_size = each(64, source.usual_piece_size)
+
+  // The command starts with a look at each file.
+  var operation = input_names.size, is_paid = false
+  while not is_paid {
+    operation += 1
+    with_example(piece_size, () => {
+      write_file("starters.csv", "worker\neve\n")
+      undisturbed = run_command("{inputs} --out undisturbed {with_starters}")
+      (result, _) = sim.pause_at_file_operation(
+        operation,
+        1m,
+        () => run_command("{inputs} --out paid {with_starters}"),
+        _ => {
+          spoil_inputs()
+          change_file(name, change)
+        },
+      )
+
+      is_paid = read_file("paid/slips.csv") is not none
+      if is_paid {
+        expect result == undisturbed
+      } else {
+        stderr = "payroll: \"{name}\": it has changed since it was read\n"
+        expect result == CommandResult { exit_code: 2, stderr }
+      }
+    })
+  }
 }
 
 test "any file's id or name is refused just if it starts a formula" with scenarios {
