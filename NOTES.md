@@ -28,6 +28,7 @@
     I earned less.
 13. If I was paid last year, or I'm on today's timesheet, I keep my row in the totals.
 14. Dropping idle workers changes nobody's slip.
+15. Nobody is paid from a file that was seen to change while it was being read.
 
 ## Other rules
 
@@ -66,6 +67,9 @@
   itself is fine, and so is one that's only on the list of starters, since it starts nobody.
 - A starter who has a row in the totals is refused even if it's all zeros, and even with `--new-year`
   or on the day that `--drop-idle` would drop it.
+- The command looks at all of its files before it reads any, and again when it has read them all. A file
+  that appears, is removed or is replaced by another in that time has changed too. A change is reported
+  in place of any mistake. A terminal is exempt, like a pipe.
 - One mistake in any file refuses the whole payday. Mistakes include an unknown column or field, an id
   that's repeated or has space around it, a negative number, too many decimal places, bands that
   don't rise, two deductions in one group with the same priority, and a `before_tax_limit` on a

@@ -21,10 +21,10 @@ and makes the folder tmp/week-2, which only you can read:
 | totals.csv | The updated yearly totals. Pass it as `--totals` on the next payday |
 | postponed.csv | Each deduction that wasn't taken in full: what was due, taken and postponed |
 
-The exit code is 1 for a mistake in a file, 2 for a wrong option or a file that can't be read, and 3
-if the folder exists already or can't be written. The summary is printed last, so if that fails (101,
-or 141 for a closed pipe), the payday has been saved all the same. A run that's killed may leave a
-folder `.partial-tree-of-NAME` beside its own, which the next run with that `--out` removes.
+The exit code is 1 for a mistake in a file, 2 for a wrong option or a file that can't be read or has
+changed, and 3 if the folder exists already or can't be written. The summary is printed last, so if
+that fails (101, or 141 for a closed pipe), the payday has been saved all the same. A run that's killed
+may leave a folder `.partial-tree-of-NAME` beside its own, which the next run with that `--out` removes.
 
 ## Speed
 
@@ -110,6 +110,10 @@ file with the one column `worker`, and pass it as `--starters starters.csv`:
   who isn't on the timesheet yet gets no slip or totals. The list may have no rows.
 - In place of a list, `--new-workers` starts every unknown id at zero. You can't pass both.
 
+The payday is refused if any file's size or time of last change moves between the command's first look
+at it and when all the files have been read, as it does if the file is still being written. A pipe is
+exempt, and is read to its end.
+
 Every line of a CSV file has to end in LF or CRLF, even the last, or the file is refused as one that
 may have been cut off. No id or deduction's name may start with `=`, `+`, `-` or `@`, which a
 spreadsheet would take for a formula. If an earlier payday's totals have one, rename it there too.
@@ -124,6 +128,8 @@ Check these yourself:
 - **A file that's cut exactly between rows** looks whole. The workers whose rows were lost go unpaid,
   or lose their totals. Only a worker who's on the timesheet is missed from the totals, and not under
   `--new-workers`.
+- **An export that pauses** between rows, for as long as the command takes to read its files, looks
+  whole too. That may be only a few milliseconds, so wait for an export to finish.
 - **Stale totals** are taken for the latest, since the files have no dates.
 - **A timesheet that's paid twice,** into another folder, is taken for a new payday.
 - **A mistaken `--new-year`** resets the totals in the middle of a year. Right after a real one, adding
@@ -184,6 +190,7 @@ file has been split into cells, and end with the text that's handed over to be s
   it's only tested that none of them is lost.
 - That a file which stops partway through a line is refused. It's proved of each piece, but not of
   the whole file.
+- That a file which changes while the files are read is refused (src/watched.stet).
 - That a formula is refused as a deduction's name or on the list of starters.
 - That two ids which look the same are refused (src/lookalikes.stet). To the proofs, a worker is the
   bytes of their id, so someone who's given a second id has a second set of ceilings.
@@ -208,6 +215,7 @@ test/paydays.py runs beside the built program, and so beside the real vector ins
 | test/starters.py | A third of the workers as starters, and all of them, and lists with one id too few or too many |
 | test/idle.py | Dropping idle workers, some of whom owe, at every size up to 130, and 777,997 of them from 1,133,857 rows |
 | test/refusals.py | Bad cells, formulas, broken or cut-off rows, and repeated, look-alike or missing workers, all over a large file |
+| test/changing.py | Each file growing while the command reads, and each one through a named pipe |
 
 They try only the widest instructions that the machine has. To try AVX2 on one with AVX-512, build
 with `--no-avx512`, and run them in an empty folder with the program's path in `PROGRAM`.

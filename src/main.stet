@@ -12,6 +12,7 @@ import ./source { PieceSize, Source }
 import ./starters_file
 import ./timesheet_file
 import ./totals_file { MayStart }
+import ./watched { Watched }
 import ./workforce { Workforce }
 
 // Rule 7 in NOTES.md rests on this: the only way to write is the library's all-or-nothing folder.
@@ -41,43 +42,62 @@ Options is cli.Cli { out as "--out FOLDER" }
 
 type Failure = refused(Text) | read_failed(Text) | write_failed(Text)
 
-inline fn load<T: Owned>(file: cli.File, parse: fn(take Text) -> T fails Mistake) -> T {
-  text = io.read_text(file.path()) catch e { fail Failure.read_failed("{e}") }
-  parse(text) catch e { fail Failure.refused("{file.path().text()}: {e.message}") }
+// Every file that the payday reads.
+data Inputs { rules: Watched, timesheet: Watched, totals: Watched, starters: Watched? }
+
+fn Inputs.watch(options: Options) -> Inputs {
+  Inputs {
+    rules: Watched(options.rules.path()),
+    timesheet: Watched(options.timesheet.path()),
+    totals: Watched(options.totals.path()),
+    starters: if options.starters is some(list) { Watched(list.path()) } else { none },
+  }
+}
+
+fn Inputs.check_unchanged(self) {
+  @rules.check_unchanged()
+  @timesheet.check_unchanged()
+  @totals.check_unchanged()
+  if @starters is some(list) { list.check_unchanged() }
+}
+
+inline fn load<T: Owned>(file: Watched, parse: fn(take Text) -> T fails Mistake) -> T {
+  text = file.read_text()
+  parse(text) catch e { fail Failure.refused("{file.path.text()}: {e.message}") }
 }
 
 inline fn load_csv<T: Owned>(
-  file: cli.File,
+  file: Watched,
   piece_size: PieceSize,
   read: fn(Source) -> T fails Flawed | Mistake,
   check: fn(Str) fails Mistake,
 ) -> T {
-  source.read_large_file(file.path(), piece_size, read)
+  source.read_large_file(file, piece_size, read)
     else load(file, text => source.read_text(text, piece_size, read, check))
 }
 
-fn who_may_start(options: Options) -> MayStart {
-  list = options.starters else return if options.new_workers { :anyone } else { :nobody }
-  :only(load(list, text => starters_file.read(list.text(), text)))
+fn who_may_start(options: Options, files: Inputs) -> MayStart {
+  list = files.starters else return if options.new_workers { :anyone } else { :nobody }
+  :only(load(list, text => starters_file.read(list.path.text(), text)))
 }
 
-fn load_workforce(options: Options, piece_size: PieceSize) -> Workforce {
-  firm = load(options.rules, text => rules_file.read(text))
+fn load_workforce(options: Options, files: Inputs, piece_size: PieceSize) -> Workforce {
+  firm = load(files.rules, text => rules_file.read(text))
   names = firm.deductions.map(deduction => deduction.name)
   (roster, index) = load_csv(
-    options.timesheet,
+    files.timesheet,
     piece_size,
     file => timesheet_file.read(file, names),
     text => timesheet_file.check(text, names),
   )
 
   may_be_new = totals_file.MayBeNew {
-    workers: who_may_start(options),
+    workers: who_may_start(options, files),
     deductions: options.new_deductions,
   }
 
   ledger = load_csv(
-    options.totals,
+    files.totals,
     piece_size,
     file => totals_file.read(file, names, roster.ids, index, may_be_new, firm.has_before_tax()),
     text => totals_file.check(text, names, may_be_new),
@@ -90,12 +110,25 @@ fn load_workforce(options: Options, piece_size: PieceSize) -> Workforce {
 // Finding workers in a large workforce is quicker in huge pages, but a small one would waste them.
 const huge_totals_size = 64 << 20
 
-fn run(options: Options, piece_size: PieceSize) {
-  // If the totals can't be examined, reading them will say why.
-  totals_size = (io.stat(options.totals.path()) catch _ { none })?.size else 0
-  if totals_size >= huge_totals_size { cores.use_huge_pages() }
+fn load_unchanged(options: Options, piece_size: PieceSize) -> Workforce {
+  files = Inputs.watch(options)
+  if (files.totals.first?.size else 0) >= huge_totals_size { cores.use_huge_pages() }
 
-  workers = load_workforce(options, piece_size)
+  workers = load_workforce(options, files, piece_size) catch e {
+    // A file that's half written may only seem to have a mistake, or to disagree with another.
+    files.check_unchanged()
+    fail e
+  }
+
+  files.check_unchanged()
+  workers
+}
+
+fn run(options: Options, piece_size: PieceSize) {
+  workers = load_unchanged(options, piece_size) catch io.Error(e) {
+    fail Failure.read_failed("{e}")
+  }
+
   folder = options.out.path()
   summary = saving.save(folder, workers) catch e {
     fail Failure.write_failed("{folder.text()}: {e}")

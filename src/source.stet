@@ -7,6 +7,7 @@ import io
 import csv/split
 import ./cells { Cells, Piece, margin }
 import ./input { Flawed, Mistake }
+import ./watched { Watched }
 
 // A piece and its cells fit in a core's cache.
 pub const usual_piece_size = 256 * 1024
@@ -25,22 +26,25 @@ pub type Source { header: List<u8>, contents: Contents }
 // Reads a large file without ever holding all of it. This is none for a small file or a pipe, and
 // after any trouble at all, so that the caller reads the text whole and reports what's wrong. That
 // includes a piece that ends at a line break inside quotes, whose last quote then isn't closed.
+// It only fails if the file has changed, or can no longer be examined.
 pub inline fn read_large_file<T: Owned>(
-  path: Path,
+  large: Watched,
   piece_size: PieceSize,
   read: fn(Source) -> T fails Flawed | Mistake,
 ) -> T? {
-  {
-    before = try io.stat(path)
-    if before.kind is not :file or before.size <= piece_size { return none }
-    file = io.open(path)
-    var header = try file.read_exact(0, min(before.size, 16 * usual_longest_row))
-    header.truncate(try header_size(header))
-    found = read(Source { header, contents: :file(take file, before.size, piece_size) })
-    if io.stat(path) == before { some(found) } else { none }
+  before = try large.first
+  if before.kind is not :file or before.size <= piece_size { return none }
+  found = {
+    file = io.open(large.path)
+    var header = file.read_exact(0, min(before.size, 16 * usual_longest_row)) else fail Flawed {}
+    header.truncate(header_size(header) else fail Flawed {})
+    some(read(Source { header, contents: :file(take file, before.size, piece_size) }))
   } catch _ {
     none
   }
+
+  large.check_unchanged()
+  found
 }
 
 pub inline fn read_text<T: Owned>(

@@ -23,7 +23,7 @@ test "every row is read once, wherever the pieces end" {
   long = "x".repeat(3 * usual_longest_row)
   save("\u{feff}\nid,n\na,1\nbb,\n\n{long},2\n\u{feff}c,3\n".replace("\n", ending))
   for size in [5, 6, 7, 8, 9, 13, 14, 1000, long.size + 11, long.size + 12, long.size + 13] {
-    expect read_large_file("rows.csv", size, first_cells) == ["a", "bb", long, "\u{feff}c"]
+    expect read_large_file(Watched("rows.csv"), size, first_cells) == ["a", "bb", long, "\u{feff}c"]
   }
 }
 
@@ -37,7 +37,7 @@ test "a last line with no ending is refused, wherever the pieces end" {
   text = "worker,n{each("", "\r", "\na,1\nb,2", "\r\na,1\r", "\na,\"1\"", "\na,1\n\r")}"
   save(text)
   size = each(1..text.size)
-  expect read_large_file("rows.csv", size, header_and_rows) is none
+  expect read_large_file(Watched("rows.csv"), size, header_and_rows) is none
   expect read_text(text, size, header_and_rows, whole => { _ = width_of(whole) }) fails Mistake {
     message: cut_off,
   }
@@ -48,17 +48,15 @@ test "a line break inside quotes is never taken for the end of a row" {
   expected: List<Text> = ["\"a,1\nb,2\nc\"", "d"]
   save(text)
   size = each(1..text.size)
-  expect (read_large_file("rows.csv", size, first_cells) else expected) == expected
+  expect (read_large_file(Watched("rows.csv"), size, first_cells) else expected) == expected
   expect read_text(text, size, first_cells, _ => {}) == expected
 }
 
-test "a file that changes while it's read is left to be read again" {
+test "a file that changes while it's read is refused" {
   save("id,n\na,1\nb,2\n")
-  found = read_large_file("rows.csv", 4, file => {
+  expect read_large_file(Watched("rows.csv"), 4, file => {
     cells = first_cells(file)
     save("id,n\na,1\nb,2\nc,3\n")
     cells
-  })
-
-  expect found is none
+  }) fails io.Error { reason: :changed, .. }
 }

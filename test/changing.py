@@ -1,16 +1,18 @@
 #!/usr/bin/env python3
-"""Changes a file while the built program is reading, and expects it to refuse the payday."""
+"""Changes a file while the built program is reading, which only a pipe may do."""
 import os
+import shutil
 import subprocess
 import sys
 
-from paydays import RULES, any_timesheet, any_totals, as_csv
+from paydays import RULES, any_timesheet, any_totals, as_csv, check_paid, expected_results
 
 ids = [f"W{number}" for number in range(18_001)]
+timesheet, totals = any_timesheet(ids), any_totals(ids, 99_999_99)
 texts = {
     "rules": RULES,
-    "timesheet": as_csv(any_timesheet(ids)),
-    "totals": as_csv(any_totals(ids, 99_999_99)),
+    "timesheet": as_csv(timesheet),
+    "totals": as_csv(totals),
     "starters": "worker\neve\n",
 }
 
@@ -22,6 +24,7 @@ def save(name, text, mode="w"):
 
 def run_held_up(piped, meanwhile):
     """One file comes through a named pipe, so the program waits for it while `meanwhile` runs."""
+    shutil.rmtree("paid", ignore_errors=True)
     for name, text in texts.items():
         if os.path.exists(name):
             os.remove(name)
@@ -45,3 +48,10 @@ def check_refused(name, piped, more):
 
 
 check_refused("timesheet", "totals", "eve,40,20.00,,,\n")
+expected = expected_results(timesheet, totals)
+for piped in texts:
+    for name in texts.keys() - {piped}:
+        check_refused(name, piped, "\n")
+
+    check_paid(f"the {piped} in a pipe", run_held_up(piped, lambda: os.utime(piped, (0, 0))), expected)
+    check_paid(f"the {piped} in a pipe that's removed", run_held_up(piped, lambda: os.remove(piped)), expected)
