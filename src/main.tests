@@ -623,6 +623,51 @@ test "a mistake in an idle worker's row still refuses the payday" with scenarios
   })
 }
 
+// The files of a firm whose one deduction has a ceiling of 100.00, which ann has reached.
+fn with_ann_at_her_ceiling(scene: fn()) {
+  with_idle_workers(() => {
+    add_to_rules("gym", `"yearly_ceiling": 100.00`)
+    write_file("timesheet.csv", "worker,hours,rate\nann,40,20.00\n")
+    write_file("totals.csv", anns_totals)
+    scene()
+  })
+}
+
+const anns_totals = "{gym_header}\nann,8000.00,7100.00,800.00,0.00,100.00,0.00\n"
+
+fn check_repeated(line: Str, option: Str) {
+  expect run_command(line)
+    == CommandResult { exit_code: 2, stderr: "payroll: {option} was given twice (see --help)\n" }
+  expect read_file("paid/slips.csv") is none
+}
+
+test "a second timesheet doesn't leave the first one's workers unpaid" with scenarios {
+  with_ann_at_her_ceiling(() => {
+    write_file("totals.csv", "{anns_totals}bo,0.00,0.00,0.00,0.00,0.00,0.00\n")
+    write_file("north.csv", "worker,hours,rate\nbo,40,20.00\n")
+    check_repeated("{inputs} --out paid --timesheet north.csv", "--timesheet")
+  })
+}
+
+test "no option may be given twice, even with the same value" with scenarios {
+  starting = each("--new-workers", "--starters=starters.csv")
+  line = "{inputs} --out paid {drop_idle} --new-deductions {starting}"
+  words = line.words().list()
+  at = each(0..words.size)
+  if not words[at].starts_with("--") { return }
+  value = if words.get(at + 1) is some(next) and not next.starts_with("--") {
+    "={next}"
+  } else {
+    ""
+  }
+
+  with_ann_at_her_ceiling(() => {
+    write_file("starters.csv", "worker\n")
+    check_repeated("{line} {words[at]}{value}", words[at].cut('=').0)
+    expect run_command(line).exit_code == 0
+  })
+}
+
 test "a payday with no workers leaves the totals as they were" with scenarios {
   with_example(() => {
     write_file("timesheet.csv", "worker,hours,rate\n")
