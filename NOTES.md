@@ -29,6 +29,7 @@
 13. If I was paid last year, or I'm on today's timesheet, I keep my row in the totals.
 14. Dropping idle workers changes nobody's slip.
 15. Nobody is paid from a file that was seen to change while it was being read.
+16. Every file that I name is used, or the payday is refused.
 
 ## Other rules
 

@@ -21,10 +21,11 @@ and makes the folder tmp/week-2, which only you can read:
 | totals.csv | The updated yearly totals. Pass it as `--totals` on the next payday |
 | postponed.csv | Each deduction that wasn't taken in full: what was due, taken and postponed |
 
-The exit code is 1 for a mistake in a file, 2 for a wrong option or a file that can't be read or has
-changed, and 3 if the folder exists already or can't be written. The summary is printed last, so if
-that fails (101, or 141 for a closed pipe), the payday has been saved all the same. A run that's killed
-may leave a folder `.partial-tree-of-NAME` beside its own, which the next run with that `--out` removes.
+The exit code is 1 for a mistake in a file, 2 for a wrong or repeated option or a file that can't be
+read or has changed, and 3 if the folder exists already or can't be written. The summary is printed
+last, so if that fails (101, or 141 for a closed pipe), the payday has been saved all the same. A run
+that's killed may leave a folder `.partial-tree-of-NAME` beside its own, which the next run with that
+`--out` removes.
 
 ## Speed
 
@@ -191,6 +192,7 @@ file has been split into cells, and end with the text that's handed over to be s
 - That a file which stops partway through a line is refused. It's proved of each piece, but not of
   the whole file.
 - That a file which changes while the files are read is refused (src/watched.stet).
+- That no option is given twice, so that every file that's named is used.
 - That a formula is refused as a deduction's name or on the list of starters.
 - That two ids which look the same are refused (src/lookalikes.stet). To the proofs, a worker is the
   bytes of their id, so someone who's given a second id has a second set of ceilings.

@@ -40,6 +40,22 @@ data Options {
 
 Options is cli.Cli { out as "--out FOLDER" }
 
+fn read_options() -> Options {
+  options = cli.read<Options>("payroll")
+
+  // The library's `reject_repeats` lets a flag through. It accepts no value that starts with a dash
+  // as a word of its own, so each of these words is an option.
+  var seen = Set<Text>()
+  for word in Env.args() {
+    name = word.cut('=').0
+    if name.starts_with("--") and not seen.add(name) {
+      fail cli.invalid("payroll", "{system.unquoted_line(name)} was given twice")
+    }
+  }
+
+  options
+}
+
 type Failure = refused(Text) | read_failed(Text) | write_failed(Text)
 
 // Every file that the payday reads.
@@ -151,7 +167,7 @@ fn report_error(exit_code: u8, message: Str) -> u8 {
 
 // Tests pass a small size, so that small files have many pieces.
 fn command(piece_size: PieceSize) -> u8 {
-  options = cli.read<Options>("payroll") catch e { return cli.report(e) }
+  options = read_options() catch e { return cli.report(e) }
   run(options, piece_size) catch failure {
     return match failure {
       :refused(message) => report_error(1, message)
