@@ -4,7 +4,7 @@ import server/scenarios {
   write_file,
 }
 import sim
-import ./plain_command { Flags, cut_off }
+import ./plain_command { Flags, control_in_id, cut_off }
 import ./samples
 
 const example: [(Str, [u8])] = embed "../example/"
@@ -665,6 +665,26 @@ test "no option may be given twice, even with the same value" with scenarios {
     write_file("starters.csv", "worker\n")
     check_repeated("{line} {words[at]}{value}", words[at].cut('=').0)
     expect run_command(line).exit_code == 0
+  })
+}
+
+test "two stray quotes don't join three workers and their debts into one id" with scenarios {
+  with_ann_at_her_ceiling(() => {
+    write_file(
+      "totals.csv",
+      anns_totals
+        + "\"bo,800.00,720.00,80.00,0.00,0.00,30.00\n"
+        + "cy,800.00,720.00,80.00,0.00,0.00,20.00\n"
+        + "di\",800.00,710.00,80.00,0.00,10.00,0.00\n",
+    )
+    check_refused("totals.csv: line 3: {control_in_id}")
+  })
+}
+
+test "a starter's id can't have a tab" with scenarios {
+  with_ann_at_her_ceiling(() => {
+    write_file("starters.csv", "worker\neve\nfay\tlee\n")
+    check_refused("starters.csv: line 3: {control_in_id}", with_starters)
   })
 }
 

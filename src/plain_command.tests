@@ -18,6 +18,7 @@ data Worker { hours: Int, rate: Int, choices: List<Choice> }
 type Table { file: Text, reader: csv.Reader }
 
 pub const cut_off = "it may have been cut off, as its last line doesn't end in LF or CRLF. If the file is whole, end the last line"
+pub const control_in_id = "the id has a line break or another control character"
 
 fn refusal(file: Str, message: Str) -> Refusal { Refusal { message: "{file}: {message}" } }
 
