@@ -205,6 +205,13 @@ pub simd fn Cells.ids(self, column: Size, first_row: Size, rows: Size) -> Ids {
     every row in 0..rows { not is_formula_cell(@cell(first_row + row, column)) }
   }
 
+  // No id has swallowed the next line.
+  claim if succeeds {
+    every row in 0..rows {
+      every byte in @cell(first_row + row, column) { byte is not '\n' | '\r' }
+    }
+  }
+
   var found = Ids(capacity: rows)
   for row in first_row..first_row + rows {
     invariant found.keys.size == row - first_row

@@ -1003,6 +1003,52 @@ test "any file's id or name is refused just if it starts a formula" with scenari
   })
 }
 
+test "wherever two quotes stray, each line that's accepted is one worker" with scenarios {
+  (name, header, row) = each(
+    ("timesheet.csv", "worker,hours,rate", "ID,1,2"),
+    ("timesheet.csv", "hours,rate,worker", "1,2,ID"),
+    ("totals.csv", "gross,worker,take_home", "1,ID,2"),
+  )
+
+  var rows = ["a", "b", "c"].map(id => "{row.replace("ID", id)}\n").join("")
+  opening = each(0..rows.size)
+  rows.insert(each(opening..rows.size), "\"")
+  rows.insert(opening, "\"")
+  with_small_firm(() => {
+    write_file("timesheet.csv", "worker,hours,rate\n")
+    write_file("totals.csv", "worker,gross,take_home\n")
+    write_file(name, "{header}\n{rows}")
+    code = run_command("{inputs} --out paid --new-workers --new-deductions").exit_code
+    if code == 1 { return }
+    expect code == 0
+    expect lines_of("paid/totals.csv")[1..].map(line => line.cut(',').0) == ["a", "b", "c"]
+  })
+}
+
+test "any file's id is refused just if it has a control character" (code: u8) with scenarios {
+  char = sim.one_of([Char(code % 32), Char(code), Char(u32(code) + 0x100), '\u{7f}', '\u{2028}'])
+  (before, after) = (sim.one_of(["a", "é", "a,\"", "a long id"]), sim.one_of(["z", "lengthy"]))
+  id = if char.is_space() or char is '=' | '+' | '-' | '@' {
+    "{before}{char}{after}"
+  } else {
+    sim.one_of(["{before}{char}{after}", "{char}{after}", "{before}{char}"])
+  }
+
+  file = sim.one_of(["timesheet.csv", "totals.csv", "starters.csv"])
+  files = samples.files_for(
+    if file == "timesheet.csv" { ["cy", id] } else { ["cy"] },
+    if file == "totals.csv" { ["cy", id] } else { ["cy"] },
+    if file == "starters.csv" { ["eve", id] } else { none },
+  )
+
+  flags = Flags { new_year: false, new_workers: files.starters is none, new_deductions: true }
+  with_example(any_piece_size(), () => {
+    check_against_plain(files, flags)
+    is_control = Int(char) is 0..=0x1f | 0x7f..=0x9f
+    expect (read_file("paid/slips.csv") is none) == is_control
+  })
+}
+
 test "a payday is paid just if each worker's id is spelled one way" (rows: u8) with scenarios {
   var paid = List<Text>(), listed = List<Text>(), spellings = Map<Text, Set<Text>>()
   for _ in 0..2 + rows % 5 {

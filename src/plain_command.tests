@@ -1,6 +1,7 @@
 // The plain version of the whole command: it reads a row at a time with the CSV library, and pays a
 // worker at a time with plain.tests. Of the program's code it calls only the reader of the rules.
 import csv
+import unicode
 import ./charges { Choice }
 import ./plain
 import ./rules { Rules }
@@ -64,6 +65,10 @@ fn Table.new_id<T>(self, seen: Map<Text, T>) -> Text {
       @file,
       "line {@reader.line}: a spreadsheet would take the id \"{id}\" for a formula",
     )
+  }
+
+  if chars.any(char => unicode.category(char) is :control) {
+    fail refusal(@file, "line {@reader.line}: {control_in_id}")
   }
 
   if seen.has(id) {
