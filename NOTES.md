@@ -30,6 +30,7 @@
 14. Dropping idle workers changes nobody's slip.
 15. Nobody is paid from a file that was seen to change while it was being read.
 16. Every file that I name is used, or the payday is refused.
+17. Each line of an accepted CSV file, but for the header and blank lines, is one worker.
 
 ## Other rules
 
@@ -63,6 +64,7 @@
 - Slips follow the timesheet's order. So do the totals, with the workers who weren't paid at the end.
 - A worker has one row, and so one rate, on a payday. Ids are compared exactly, so `007` isn't `7`.
   Space around an id means any of Unicode's spaces, such as a no-break one.
+- U+2028 and U+2029 aren't control characters and end no line, so inside an id they count as spaces.
 - Two ids, in the timesheet or the totals, are refused if they differ only in characters that can't
   be seen, in the kind of a space, or in whether an accent is joined to its letter. One such id by
   itself is fine, and so is one that's only on the list of starters, since it starts nobody.

@@ -41,8 +41,8 @@ With its rules-before-tax.json, which takes two of them before tax, it took up t
 and 20 MB more for the larger size.
 
 It's quickest when amounts have both decimal places and cells have no quotes. Other spellings take up
-to about twice as long. A file is held whole in memory only if it's small, comes through a pipe, is
-refused or has line breaks inside quotes. `STET_CORES=1` keeps the command to one core.
+to about twice as long. A file is held whole in memory only if it's small, comes through a pipe or is
+refused. `STET_CORES=1` keeps the command to one core.
 
 A list of starters is read whole, on one core. With one worker in a hundred on it, that costs too
 little to measure. Listing all 100,000 adds 0.03 s, and all 2,000,000 adds 0.8 s and 190 MB.
@@ -117,7 +117,10 @@ exempt, and is read to its end.
 
 Every line of a CSV file has to end in LF or CRLF, even the last, or the file is refused as one that
 may have been cut off. No id or deduction's name may start with `=`, `+`, `-` or `@`, which a
-spreadsheet would take for a formula. If an earlier payday's totals have one, rename it there too.
+spreadsheet would take for a formula. No id may have a line break or another control character (U+0000
+to U+001F and U+007F to U+009F, so a tab too), since two stray quotes can join rows into one such id.
+A quoted id may have commas and quotes. If an earlier payday's totals have an id or a name that's now
+refused, rename it there too. But if it holds other workers' rows, restore those instead.
 
 So that a slip's amounts fit in 32-bit vector lanes, hours go up to 744, rates to 9,999.99,
 multipliers to 5, and other amounts to 37,200,000. Ceilings and totals can have 15 digits before the
@@ -166,7 +169,7 @@ file has been split into cells, and end with the text that's handed over to be s
 **Proved of reading** the timesheet and the totals, when they're accepted:
 - Each row is read once, in order, with the id and the amounts that are in its cells, under the
   columns that the header names. Taxable pay that's needed and has no column is read from `gross`.
-- No id starts with `=`, `+`, `-` or `@`.
+- No id starts with `=`, `+`, `-` or `@`, or has a line break.
 - A worker who's paid gets the totals that are listed under their id. Every other row of the totals is
   carried forward, unless `--drop-idle` drops it. `--new-year` first resets all but what's owed.
 - No id is paid twice or carried forward twice on one payday.
@@ -194,6 +197,7 @@ file has been split into cells, and end with the text that's handed over to be s
 - That a file which changes while the files are read is refused (src/watched.stet).
 - That no option is given twice, so that every file that's named is used.
 - That a formula is refused as a deduction's name or on the list of starters.
+- That other control characters in an id are refused, and line breaks on the list of starters.
 - That two ids which look the same are refused (src/lookalikes.stet). To the proofs, a worker is the
   bytes of their id, so someone who's given a second id has a second set of ceilings.
 - That valid files are accepted, that reading never crashes, and which mistake is reported.
@@ -216,7 +220,7 @@ test/paydays.py runs beside the built program, and so beside the real vector ins
 | test/spellings.py | Long and odd ids, quotes, line endings, other spellings, new workers, a new year, a pipe, one core, and every size up to 130 |
 | test/starters.py | A third of the workers as starters, and all of them, and lists with one id too few or too many |
 | test/idle.py | Dropping idle workers, some of whom owe, at every size up to 130, and 777,997 of them from 1,133,857 rows |
-| test/refusals.py | Bad cells, formulas, broken or cut-off rows, and repeated, look-alike or missing workers, all over a large file |
+| test/refusals.py | Bad cells, formulas, control characters, stray quotes, broken or cut-off rows, and repeated, look-alike or missing workers, all over a large file |
 | test/changing.py | Each file growing while the command reads, and each one through a named pipe |
 
 They try only the widest instructions that the machine has. To try AVX2 on one with AVX-512, build

@@ -194,7 +194,7 @@ spec fn is_formula_cell(cell: [u8]) -> Bool {
   (cell.get(if cell.first() == '"' { 1 } else { 0 }) else 0) is '=' | '+' | '-' | '@'
 }
 
-// Fails if an id is empty, has space around it or is a formula.
+// Fails if an id is empty, has space around it, is a formula or has a control character.
 pub simd fn Cells.ids(self, column: Size, first_row: Size, rows: Size) -> Ids {
   claim if succeeds {
     result.keys.size == rows
@@ -229,6 +229,12 @@ pub simd fn Cells.ids(self, column: Size, first_row: Size, rows: Size) -> Ids {
       min(i8.wrap(text[0]), i8.wrap(text[size - 1])) <= i8('"') or input.is_formula_sign(text[0])
     if is_suspect and is_bad_id(text[..size]) { fail Flawed {} }
     found.push(text, size)
+  }
+
+  if not found.are_printable_ascii() {
+    for row in first_row..first_row + rows {
+      if input.has_control_char(@text(row, column)) { fail Flawed {} }
+    }
   }
 
   found.shrink_to_fit()

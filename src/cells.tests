@@ -73,5 +73,11 @@ test "any of Unicode's spaces counts as space around an id" {
   space = each("\u{b}", "\u{85}", "\u{a0}", "\u{2009}", "\u{202f}", "\u{3000}")
   cell = each("{space}a", "a{space}", "\"a,b{space}\"")
   expect Cells.of(Piece.of("{cell},1\n"), 2).ids(0, 0, 1) fails Flawed {}
-  expect Cells.of(Piece.of("é{space}é,1\n"), 2).ids(0, 0, 1).text(0) == "é{space}é"
+
+  inside = Cells.of(Piece.of("é{space}é,1\n"), 2)
+  if space is "\u{b}" | "\u{85}" {
+    expect inside.ids(0, 0, 1) fails Flawed {}  // These are control characters too.
+  } else {
+    expect inside.ids(0, 0, 1).text(0) == "é{space}é"
+  }
 }

@@ -189,6 +189,12 @@ pub inline fn Ids.is_same(self, row: Size, other: Ids, other_row: Size) -> Bool 
 
 // Whether every id has only characters from the space to the tilde.
 pub simd fn Ids.are_printable_ascii(self) -> Bool {
+  claim if result {
+    every row in 0..@keys.size {
+      every byte in @cell(row) { byte >= ' ' }
+    }
+  }
+
   var others: u64 = 0
   for key in @keys {
     others |= if is_long(key) { 0 } else { where_unprintable(key) }

@@ -12,6 +12,14 @@ pub data Flawed {}
 // no-break space is as hard to see as any other.
 pub fn has_space_around(id: Str) -> Bool { unicode.trim(id).size != id.size }
 
+// U+0000 to U+001F, and U+007F to U+009F. A line break in an id is likely to be from two stray
+// quotes, which have joined the rows between them.
+pub fn has_control_char(id: [u8]) -> Bool {
+  any at, byte in id {
+    byte < ' ' or byte == 0x7f or (byte == 0xc2 and id.get(at + 1) is some(0x80..=0x9f))
+  }
+}
+
 // A spreadsheet runs a cell that starts with one of these.
 pub inline fn is_formula_sign(byte: u8) -> Bool { byte is '=' | '+' | '-' | '@' }
 

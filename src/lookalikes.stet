@@ -43,7 +43,7 @@ fn look_of(id: Str) -> Text {
   for char in id.chars {
     if char.is_space() {
       seen.push(' ')
-    } else if not (unicode.is_default_ignorable(char) or unicode.category(char) is :control) {
+    } else if not unicode.is_default_ignorable(char) {
       seen.push_char(char)
     }
   }

@@ -64,6 +64,12 @@ pub fn Rows.next(edit self) -> Bool {
     }
   }
 
+  if input.has_control_char(id) {
+    fail Mistake {
+      message: "line {@reader.line}: the id has a line break or another control character",
+    }
+  }
+
   if not @seen.add(id) {
     fail Mistake { message: "line {@reader.line}: \"{id}\" is listed twice" }
   }

@@ -19,7 +19,7 @@ fn shuffled(items: [Text]) -> List<Text> {
 // ASCII.
 fn any_id(number: Int, unusual: Bool) -> Text {
   if unusual and one_in(3) {
-    odd = sim.one_of([",", "\"", "\n", "\r\n", "\r", " ", "é", "\u{0}", "\u{feff}", ".00"])
+    odd = sim.one_of([",", "\"", " ", "é", "\u{a0}", "\u{feff}", ".00"])
     return sim.one_of(["{number}{odd}z", "\u{feff}{number}", "{number}{odd}a rather long name"])
   }
 
@@ -93,6 +93,10 @@ const wrong_cells = [
   "1\u{a0}",
   "=1+1",
   "\"@a,b\"",
+  "\"a\nz\"",
+  "\"a\r\nrather long name\"",
+  "\"a\rz\"",
+  "a\u{0}z",
 ]
 
 fn quoted(cell: Str, always: Bool) -> Text {
@@ -203,16 +207,18 @@ fn any_char_with(property: Str) -> Char {
   Char(u32(ranges[at] + Sim.below(ranges[at + 1] - ranges[at] + 1)))
 }
 
-fn any_unseen_char() -> Char {
-  char = any_char_with(sim.one_of(["Default_Ignorable_Code_Point", "Cc"]))
-  if char.is_space() { '\u{feff}' } else { char }
+fn any_unseen_char() -> Char { any_char_with("Default_Ignorable_Code_Point") }
+
+fn any_space() -> Char {
+  char = any_char_with("White_Space")
+  if unicode.category(char) is :control { '\u{a0}' } else { char }
 }
 
 // Text that a reader would take for this name.
 pub fn any_spelling(name: Str) -> Text {
   var chars = if one_in(2) { name.char_list() } else { unicode.nfd(name).char_list() }
   for edit char in chars {
-    if char == ' ' and one_in(2) { char = any_char_with("White_Space") }
+    if char == ' ' and one_in(2) { char = any_space() }
   }
 
   for _ in 0..Sim.below(3) { chars.insert(Sim.below(chars.size + 1), any_unseen_char()) }

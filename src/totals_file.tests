@@ -1,4 +1,6 @@
+import unicode
 import ./input { WrittenTotal }
+import ./plain_command { control_in_id }
 
 const names: List<Text> = ["gym"]
 const header = "worker,gross,take_home,gym,gym_owed\n"
@@ -49,16 +51,20 @@ test "rows follow the timesheet's order, and the other workers come after them" 
     == "{header}ann,10.00,11.00,12.50,0.09\nbo,6.00,7.00,8.00,5.00\ncy,2.00,3.00,4.00,1.00\n".bytes
 }
 
-test "what's written reads back the same" (
+test "what's written reads back the same, unless an id has a control character" (
   middle: Text,
   amounts: [WrittenTotal; 5],
   has_taxable_pay: Bool,
 ) {
-  texts: List<Text> = ["a{middle}z", "\"b\",\r\nc"]
+  texts: List<Text> = ["a{middle}z", "\"b\",c"]
   var year = from_columns(amounts.map(amount => List.filled(2, Total(amount.units))))
   if not has_taxable_pay { year = Totals { ..year, taxable_pay: [0, 0] } }
   text = written(texts, year, has_taxable_pay).into_text() else panic("the output is text")
-  expect load(text, []) == Loaded { workers: texts, so_far: year, new_workers: 0 }
+  if middle.chars.any(char => unicode.category(char) is :control) {
+    expect mistake_in(text) == "line 2: {control_in_id}"
+  } else {
+    expect load(text, []) == Loaded { workers: texts, so_far: year, new_workers: 0 }
+  }
 }
 
 test "totals that are missing, repeated or negative are refused" {

@@ -14,6 +14,7 @@ HOURS, RATE, OWN_CHARGE, TOTAL = (
     "0.00 to 999999999999999.99",
 )
 ID = "an id with no space around it"
+CONTROL = "the id has a line break or another control character"
 CUT_OFF = (
     "it may have been cut off, as its last line doesn't end in LF or CRLF."
     " If the file is whole, end the last line"
@@ -65,6 +66,22 @@ def check_formulas(name):
             check_refused(name, row, line_with(name, row, "worker", worker), message)
 
 
+def check_control_characters(name):
+    for char in ["\n", "\r\n", "\r", "\n7,1.00,1.00,,,\n", "\0", "\x01", "\t", "\x1f", "\x7f", "\x80", "\x9f"]:
+        for row in some_rows(name):
+            worker = f"{row}{char}{random.choice(['', 'é', 'a longer name '])}z"
+            check_refused(name, row, line_with(name, row, "worker", worker), f"{name}: line {row + 1}: {CONTROL}")
+
+
+def check_stray_quotes(name):
+    # The last pair is several pieces apart.
+    for first, last in [(1, 2), (WORKERS // 3, WORKERS // 3 + 2), (11, WORKERS)]:
+        joined = list(lines[name])
+        joined[first], joined[last] = '"' + joined[first], joined[last].replace(",", '",', 1)
+        result = run(*("".join(text) for text in (lines | {name: joined}).values()), "--new-workers")
+        check_result(f"quotes in rows {first} and {last}", result, f"{name}: line {first + 1}: {CONTROL}")
+
+
 def check_repeats(name):
     # Short and long ids, near and far. The totals' last rows are of workers who aren't paid.
     last = len(rows[name]) - 1
@@ -108,7 +125,7 @@ def check_missing_workers():
 def check_lookalikes():
     for row in [1, 11, *random.sample(range(1, WORKERS), 4), WORKERS]:
         worker = ids[row - 1]
-        for unseen in ["\ufeff", "\u200b", "\x7f", "\x01"]:
+        for unseen in ["\ufeff", "\u200b"]:
             at = random.randint(0, len(worker))
             disguised, shown = (worker[:at] + c + worker[at:] for c in (unseen, f"\\u{{{ord(unseen):x}}}"))
             line = lines["totals.csv"][row] + line_with("totals.csv", row, "worker", disguised)
@@ -129,6 +146,8 @@ check_cells("totals.csv", "gym_owed", TOTAL, ["", "-0.01"])
 for file in rows:
     check_cells(file, "worker", ID, ["", " a", "a ", " a long id", "with a comma, ", "a\u00a0"])
     check_formulas(file)
+    check_control_characters(file)
+    check_stray_quotes(file)
     check_repeats(file)
     check_broken_rows(file)
 check_cut_off()

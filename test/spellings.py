@@ -99,8 +99,7 @@ def check_small_paydays():
 
 
 check_styles()
-check_ids("ids that aren't ASCII", ["é", "名前", "\ufeff", "\0", " ", ".00"])
+check_ids("ids that aren't ASCII", ["é", "名前", "\ufeff", "\u00a0", " ", ".00"])
 check_ids("ids that need quotes", [",", '"', '","'])
-check_ids("ids with line breaks", ["\n", "\r\n", "\r", "\n7,1.00,1.00,,,\n"])
 check_new_things()
 check_small_paydays()
