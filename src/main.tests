@@ -688,6 +688,15 @@ test "a starter's id can't have a tab" with scenarios {
   })
 }
 
+test "a thousand that's written 1.000 doesn't reopen a ceiling" with scenarios {
+  with_idle_workers(() => {
+    add_to_rules("gym", `"yearly_ceiling": 1000.00`)
+    write_file("timesheet.csv", "worker,hours,rate\nann,40,20.00\n")
+    write_file("totals.csv", "{gym_header}\nann,80000,71000,8000,0,1.000,0\n")
+    check_refused(`totals.csv: line 2: gym: expected 0.00 to 999999999999999.99, but found "1.000"`)
+  })
+}
+
 test "a payday with no workers leaves the totals as they were" with scenarios {
   with_example(() => {
     write_file("timesheet.csv", "worker,hours,rate\n")
