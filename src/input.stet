@@ -35,9 +35,17 @@ pub type WrittenHours = Money where 0 <= it <= 744
 pub type Factor = Decimal(4)
 pub type Percent = Factor where 0 <= it <= 100  // Its units are millionths of the whole.
 
-// The hundredths that a cell has, according to std.
+spec fn has_three_places(cell: [u8]) -> Bool {
+  any point in 0..cell.size - 3 {
+    cell[point] == '.' and every at in point + 1..=point + 3 { '0' <= cell[at] <= '9' }
+  }
+}
+
+// The hundredths that a cell has, according to std. But `1.000` may mean a thousand, so it has
+// none.
 pub spec fn amount_in(cell: [u8]) -> Int? {
   opaque
+  if has_three_places(cell) { return none }
   (try Money.read(try cell.utf8())).units
 }
 

@@ -1058,6 +1058,24 @@ test "any file's id is refused just if it has a control character" (code: u8) wi
   })
 }
 
+test "hours and money may have two digits after the point, and percentages more" with scenarios {
+  places = each(0..=5)
+  number = "{each("1", "+01")}.{"0".repeat(places)}{each("", "e1")}"
+  column = each(0..7)
+  var cells: List<Text> = List.filled(7, Text("1"))
+  cells[column] = number
+  files = samples.Files {
+    timesheet: "worker,hours,rate,gym,pension\ncy,{cells[..3].join(",")},{cells[3]}%\n",
+    totals: "worker,gross,take_home,gym,gym_owed\ncy,{cells[4]},1,{cells[5..].join(",")}\n",
+  }
+
+  flags = Flags { new_year: false, new_workers: false, new_deductions: true }
+  with_example(each(16, source.usual_piece_size), () => {
+    check_against_plain(files, flags)
+    expect (read_file("paid/slips.csv") is not none) == (places <= 2 or column == 3)
+  })
+}
+
 test "a payday is paid just if each worker's id is spelled one way" (rows: u8) with scenarios {
   var paid = List<Text>(), listed = List<Text>(), spellings = Map<Text, Set<Text>>()
   for _ in 0..2 + rows % 5 {

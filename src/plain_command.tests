@@ -79,7 +79,9 @@ fn Table.new_id<T>(self, seen: Map<Text, T>) -> Text {
 }
 
 fn Table.amount(self, name: Str, most: Int, wanted: Str) -> Int {
-  if Hundredths.read(@cell(name)) is some(amount) and 0 <= amount.units <= most {
+  without_exponent = @cell(name).lower_ascii().cut('e').0.size
+  places = (@cell(name)[..without_exponent].cut('.').1 else "").size
+  if places <= 2 and Hundredths.read(@cell(name)) is some(amount) and 0 <= amount.units <= most {
     return amount.units
   }
 

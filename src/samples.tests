@@ -38,7 +38,7 @@ fn any_amount(most_digits: Int, unusual: Bool) -> Text {
     ".{cents}",
     "+{whole}.{cents}",
     "00{whole}.{cents}",
-    "{whole}.{cents}00",
+    "{whole}.{cents}e0",
     "{whole}{cents}e-2",
     "-0.00",
   ])
@@ -49,7 +49,7 @@ fn any_cell(column: Str, unusual: Bool) -> Text {
     "hours" => if one_in(20) { "744.00" } else { any_amount(2, unusual) }
     "rate" => if one_in(20) { "9999.99" } else { any_amount(3, unusual) }
     else => match Sim.below(12) {
-      0 => sim.one_of(["100%", "0%", "0.0001%", "12.3456%", "37200000.00"])
+      0 => sim.one_of(["100%", "0%", "0.0001%", "12.3456%", "1.250000%", "37200000.00"])
       1 | 2 => "{any_amount(1, unusual)}%"
       3 | 4 => any_amount(7, unusual)
       else => ""
@@ -74,6 +74,9 @@ const wrong_cells = [
   " ",
   "-1.00",
   "1.005",
+  "1.000",
+  ".500",
+  "1.250e1",
   "1,00",
   "1.0x",
   "x.00",
