@@ -77,6 +77,8 @@
   that's repeated or has space around it, a negative number, too many decimal places, bands that
   don't rise, two deductions in one group with the same priority, and a `before_tax_limit` on a
   deduction that isn't before tax.
+- The digits after a cell's point are counted as they're written, up to any exponent. So `1.25e1` is
+  12.50, but `1.250e1` is a mistake.
 - Only the very first character of an id or a name makes it a formula, even if that one can't be seen.
 - A deduction can't be named after another column, or end in `_owed`. That includes `taxable_pay`, even
   on a payday that doesn't report it.

@@ -124,7 +124,10 @@ refused, rename it there too. But if it holds other workers' rows, restore those
 
 So that a slip's amounts fit in 32-bit vector lanes, hours go up to 744, rates to 9,999.99,
 multipliers to 5, and other amounts to 37,200,000. Ceilings and totals can have 15 digits before the
-point. Hours and money have up to two decimal places, and percentages and multipliers four.
+point. Hours and money have up to two decimal places, and percentages and multipliers four. In a CSV
+file, hours or money with a third digit after the point are refused even if it's a zero, since `1.000`
+may mean a thousand. Percentages and the rules may have extra zeros, so **in the rules, `1.000` means
+one.**
 
 ## What it can't notice
 
@@ -169,6 +172,7 @@ file has been split into cells, and end with the text that's handed over to be s
 **Proved of reading** the timesheet and the totals, when they're accepted:
 - Each row is read once, in order, with the id and the amounts that are in its cells, under the
   columns that the header names. Taxable pay that's needed and has no column is read from `gross`.
+- No hours or money in them have more than two digits after the point.
 - No id starts with `=`, `+`, `-` or `@`, or has a line break.
 - A worker who's paid gets the totals that are listed under their id. Every other row of the totals is
   carried forward, unless `--drop-idle` drops it. `--new-year` first resets all but what's owed.

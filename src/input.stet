@@ -49,13 +49,26 @@ pub spec fn amount_in(cell: [u8]) -> Int? {
   (try Money.read(try cell.utf8())).units
 }
 
+const digits = ascii_set("0123456789")
+
+// Reads hours or money from a CSV cell. `Money.read` alone accepts zeros past the second place.
+pub fn parse_money(cell: Str) -> Money? {
+  claim result?.units == amount_in(cell.bytes)
+
+  for at, byte in cell.bytes {
+    if byte == '.' and cell.bytes.skip(at + 1, digits) > at + 3 { return none }
+  }
+
+  Money.read(cell)
+}
+
 pub fn parse_total(cell: Str) -> money.Total? {
   claim if result is some(total) { amount_in(cell.bytes) == total and total <= money.max_total }
   claim if amount_in(cell.bytes) is some(total) and 0 <= total <= money.max_total {
     result == total
   }
 
-  total = try WrittenTotal.of(try Money.read(cell))
+  total = try WrittenTotal.of(try parse_money(cell))
   total.units
 }
 

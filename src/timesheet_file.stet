@@ -5,7 +5,7 @@ import ./columns
 import ./id_index { IdIndex }
 import ./ids { Ids }
 import ./input {
-  Factor, Flawed, Money, Percent, WrittenAmount, WrittenHours, WrittenRate, amount_in,
+  Factor, Flawed, Percent, WrittenAmount, WrittenHours, WrittenRate, amount_in, parse_money,
 }
 import ./money { Hours, Rate, max_hours, max_rate }
 import ./narrow { Narrow }
@@ -352,12 +352,12 @@ pub fn check(text: Str, deduction_names: [Text]) {
 }
 
 fn parse_hours(cell: Str) -> Hours? {
-  hours = try WrittenHours.of(try Money.read(cell))
+  hours = try WrittenHours.of(try parse_money(cell))
   u32(hours.units)
 }
 
 fn parse_rate(cell: Str) -> Rate? {
-  rate = try WrittenRate.of(try Money.read(cell))
+  rate = try WrittenRate.of(try parse_money(cell))
   u32(rate.units)
 }
 
@@ -370,6 +370,6 @@ fn parse_choice(cell: Str) -> Choice? {
     return :share(u32(percent.units))
   }
 
-  amount = try WrittenAmount.of(try Money.read(cell))
+  amount = try WrittenAmount.of(try parse_money(cell))
   :fixed(u32(amount.units))
 }

@@ -137,10 +137,10 @@ unedited = run_with("totals.csv", 0, lines["totals.csv"][0])
 check_paid("no mistake", unedited, expected_results(*rows.values()))
 
 # In each place, these have the bytes just outside the digits and on each side of the point.
-near_misses = ["/.00", ":.00", "1-00", "1/00", "1./0", "1.0:", "1x345.67", "-1.00", "1.005", " 1.00"]
+near_misses = ["/.00", ":.00", "1-00", "1/00", "1./0", "1.0:", "1x345.67", "-1.00", "1.005", "1.000", " 1.00"]
 check_cells("timesheet.csv", "hours", HOURS, ["", "744.01", *near_misses])
-check_cells("timesheet.csv", "rate", RATE, ["", "10000.00", "1,00"])
-check_cells("timesheet.csv", "pension", OWN_CHARGE, ["37200000.01", "100.01%", "%", "-1.00"])
+check_cells("timesheet.csv", "rate", RATE, ["", "10000.00", "1,00", "20.500"])
+check_cells("timesheet.csv", "pension", OWN_CHARGE, ["37200000.01", "100.01%", "%", "-1.00", "1.000"])
 check_cells("totals.csv", "social", TOTAL, ["", "1000000000000000.00", *near_misses])
 check_cells("totals.csv", "gym_owed", TOTAL, ["", "-0.01"])
 for file in rows:

@@ -32,7 +32,7 @@ def respelled(cell):
     if not isinstance(cell, Decimal):
         return quoted_if_needed(cell)
     short = str(cell).rstrip("0")
-    spellings = [short, short.rstrip("."), f"0{cell}", f"{cell}00", f"+{cell}", f"{cell * 100}e-2"]
+    spellings = [short, short.rstrip("."), f"0{cell}", f"{cell}e0", f"+{cell}", f"{cell * 100}e-2"]
     return random.choice([str(cell), str(cell), str(cell).removeprefix("0"), *spellings])
 
 
