@@ -697,6 +697,23 @@ test "a thousand that's written 1.000 doesn't reopen a ceiling" with scenarios {
   })
 }
 
+test "a Braille blank or a format character doesn't start a worker again" with scenarios {
+  (id, shown) = each(
+    ("ann\u{2800}", `ann\u{2800}`),
+    ("an\u{fff9}n", `an\u{fff9}n`),
+    ("ann\u{fffc}", `ann\u{fffc}`),
+  )
+
+  with_ann_at_her_ceiling(() => {
+    write_file("timesheet.csv", "worker,hours,rate\n{id},40,20.00\n")
+    write_file("starters.csv", "worker\n{id}\n")
+    check_refused(
+      "\"{shown}\" in the timesheet and \"ann\" in the totals look like the same id",
+      each("--new-workers", with_starters),
+    )
+  })
+}
+
 test "a payday with no workers leaves the totals as they were" with scenarios {
   with_example(() => {
     write_file("timesheet.csv", "worker,hours,rate\n")
