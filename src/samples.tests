@@ -210,9 +210,13 @@ fn any_char_with(property: Str) -> Char {
   Char(u32(ranges[at] + Sim.below(ranges[at + 1] - ranges[at] + 1)))
 }
 
-fn any_unseen_char() -> Char { any_char_with("Default_Ignorable_Code_Point") }
+fn any_unseen_char() -> Char {
+  if one_in(8) { return '\u{fffc}' }
+  any_char_with(sim.one_of(["Default_Ignorable_Code_Point", "Cf"]))
+}
 
 fn any_space() -> Char {
+  if one_in(4) { return '\u{2800}' }
   char = any_char_with("White_Space")
   if unicode.category(char) is :control { '\u{a0}' } else { char }
 }
@@ -226,6 +230,7 @@ pub fn any_spelling(name: Str) -> Text {
 
   for _ in 0..Sim.below(3) { chars.insert(Sim.below(chars.size + 1), any_unseen_char()) }
   if one_in(8) { chars.append([' ', any_unseen_char()]) }
+  if one_in(8) { chars.insert(sim.one_of([0, chars.size]), '\u{2800}') }
   var spelled = ""
   for char in chars { spelled.push_char(char) }
   spelled
