@@ -68,6 +68,8 @@
 - Two ids, in the timesheet or the totals, are refused if they differ only in characters that can't
   be seen, in the kind of a space, or in whether an accent is joined to its letter. One such id by
   itself is fine, and so is one that's only on the list of starters, since it starts nobody.
+- What can't be seen is U+FFFC, and Unicode's format (Cf) and default-ignorable characters. U+2800, the
+  Braille blank, is a space when ids are compared, but isn't refused as space around an id.
 - A starter who has a row in the totals is refused even if it's all zeros, and even with `--new-year`
   or on the day that `--drop-idle` would drop it.
 - The command looks at all of its files before it reads any, and again when it has read them all. A file

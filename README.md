@@ -143,6 +143,8 @@ Check these yourself:
   `--drop-idle` also drops those who were paid last year but not since.
 - **A mistyped id under `--new-workers`,** such as `CY` for `cy`, starts at zero. So does one that's
   copied to the list of starters, so make that list from your hiring records.
+- **Most look-alike ids.** Two ids are refused if they differ only in unseen characters, in the kind of
+  a space or in how an accent is joined. Others, such as `ann` with a Cyrillic `а`, aren't caught.
 
 Stale totals, a mistaken `--new-year` and a wrong start at zero can each take a worker past a ceiling
 or a before-tax limit.

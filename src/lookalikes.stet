@@ -37,13 +37,22 @@ pub fn check(paid: [Ids], unpaid: [Ids]) {
   }
 }
 
+const braille_blank = '\u{2800}'
+const object_replacement = '\u{fffc}'
+
+fn is_unseen(char: Char) -> Bool {
+  unicode.is_default_ignorable(char)
+    or unicode.category(char) is :format
+    or char == object_replacement
+}
+
 // The id without what can't be seen, with plain spaces, and with accents joined to their letters.
 fn look_of(id: Str) -> Text {
   var seen = ""
   for char in id.chars {
-    if char.is_space() {
+    if char.is_space() or char == braille_blank {
       seen.push(' ')
-    } else if not unicode.is_default_ignorable(char) {
+    } else if not is_unseen(char) {
       seen.push_char(char)
     }
   }

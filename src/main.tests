@@ -714,6 +714,22 @@ test "a Braille blank or a format character doesn't start a worker again" with s
   })
 }
 
+test "quotes, short amounts, long percentages and a lone unseen character are paid" with scenarios {
+  with_idle_workers(() => {
+    add_to_rules("gym", `"yearly_ceiling": 100.000`)
+    lee = `"Lee, ""Al"""`
+    write_file(
+      "timesheet.csv",
+      "worker,hours,rate,gym\r\n{lee},37.5,20.5,1.2500%\r\nbo\u{fffc},20.00,20,\r\n",
+    )
+    write_file("totals.csv", "{anns_totals}{lee},800,710.0,80.00,0,10,0\n")
+    expect run_command("{inputs} --out paid --new-workers") == CommandResult {
+      stdout: "Paid 2 workers: 1,168.75 gross = 1,032.26 take-home + 136.49 deducted\n"
+        + "Postponed 0 deductions\nStarted 1 new worker at zero\n",
+    }
+  })
+}
+
 test "a payday with no workers leaves the totals as they were" with scenarios {
   with_example(() => {
     write_file("timesheet.csv", "worker,hours,rate\n")

@@ -125,7 +125,7 @@ def check_missing_workers():
 def check_lookalikes():
     for row in [1, 11, *random.sample(range(1, WORKERS), 4), WORKERS]:
         worker = ids[row - 1]
-        for unseen in ["\ufeff", "\u200b"]:
+        for unseen in ["\ufeff", "\u200b", "\ufff9", "\ufffc"]:
             at = random.randint(0, len(worker))
             disguised, shown = (worker[:at] + c + worker[at:] for c in (unseen, f"\\u{{{ord(unseen):x}}}"))
             line = lines["totals.csv"][row] + line_with("totals.csv", row, "worker", disguised)
