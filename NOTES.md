@@ -2,10 +2,7 @@
 
 ## Open questions about the spec
 
-- **Should `--drop-idle` write off what an idle worker owes?** The ticket drops every idle worker, but
-  one can still owe something: from an earlier year, or from a payday with no hours. The totals are
-  the only record of that, so dropping the row would break rule 6. For now such a worker keeps their
-  row, and isn't counted as dropped. To write a debt off, set its `_owed` amount to 0 in the totals.
+None.
 
 ## Rules that must always hold
 
@@ -31,6 +28,8 @@
 15. Nobody is paid from a file that was seen to change while it was being read.
 16. Every file that I name is used, or the payday is refused.
 17. Each line of an accepted CSV file, but for the header and blank lines, is one worker.
+18. `--drop-idle` never writes off a debt. If I'm idle and owe anything, I keep my row, and I'm not
+    counted as dropped.
 
 ## Other rules
 

@@ -635,6 +635,19 @@ fn with_ann_at_her_ceiling(scene: fn()) {
 
 const anns_totals = "{gym_header}\nann,8000.00,7100.00,800.00,0.00,100.00,0.00\n"
 
+test "idle workers who owe keep their rows, and aren't counted as dropped" with scenarios {
+  with_ann_at_her_ceiling(() => {
+    (bo, di) = ("bo,0.00,0.00,0.00,0.00,0.00,0.01", "di,0.00,0.00,0.00,5.00,0.00,0.00")
+    write_file("totals.csv", "{anns_totals}{bo}\ncy,0.00,0.00,0.00,0.00,0.00,0.00\n{di}\n")
+    expect run_command("{inputs} --out paid {drop_idle}") == CommandResult {
+      stdout: "Paid 1 worker: 800.00 gross = 710.00 take-home + 90.00 deducted\n"
+        + "Postponed 0 deductions\nDropped 1 idle worker\n",
+    }
+
+    expect lines_of("paid/totals.csv")[2..] == [bo, di]
+  })
+}
+
 fn check_repeated(line: Str, option: Str) {
   expect run_command(line)
     == CommandResult { exit_code: 2, stderr: "payroll: {option} was given twice (see --help)\n" }
