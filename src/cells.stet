@@ -233,7 +233,8 @@ pub simd fn Cells.ids(self, column: Size, first_row: Size, rows: Size) -> Ids {
 
   if not found.are_printable_ascii() {
     for row in first_row..first_row + rows {
-      if input.has_control_char(@text(row, column)) { fail Flawed {} }
+      cell = row * @width + column
+      if input.has_control_char(@bytes[@bounds[cell] + 1..@bounds[cell + 1]]) { fail Flawed {} }
     }
   }
 

@@ -49,14 +49,14 @@ pub spec fn amount_in(cell: [u8]) -> Int? {
   (try Money.read(try cell.utf8())).units
 }
 
-const digits = ascii_set("0123456789")
-
 // Reads hours or money from a CSV cell. `Money.read` alone accepts zeros past the second place.
-pub fn parse_money(cell: Str) -> Money? {
+pub inline fn parse_money(cell: Str) -> Money? {
   claim result?.units == amount_in(cell.bytes)
 
-  for at, byte in cell.bytes {
-    if byte == '.' and cell.bytes.skip(at + 1, digits) > at + 3 { return none }
+  for at in 3..cell.size {
+    if cell[at - 3] == '.' and cell.bytes[at - 2..at + 1].all(byte => byte.is_digit()) {
+      return none
+    }
   }
 
   Money.read(cell)

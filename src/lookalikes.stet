@@ -50,7 +50,9 @@ fn is_unseen(char: Char) -> Bool {
 fn look_of(id: Str) -> Text {
   var seen = ""
   for char in id.chars {
-    if char.is_space() or char == braille_blank {
+    if char is ' '..='~' {
+      seen.push_char(char)  // The commonest need no looking up.
+    } else if char.is_space() or char == braille_blank {
       seen.push(' ')
     } else if not is_unseen(char) {
       seen.push_char(char)
