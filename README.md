@@ -174,7 +174,7 @@ file has been split into cells, and end with the text that's handed over to be s
 **Proved of reading** the timesheet and the totals, when they're accepted:
 - Each row is read once, in order, with the id and the amounts that are in its cells, under the
   columns that the header names. Taxable pay that's needed and has no column is read from `gross`.
-- No hours or money in them have more than two digits after the point.
+- No cell of hours or money has more than two digits after the point.
 - No id starts with `=`, `+`, `-` or `@`, or has a line break.
 - A worker who's paid gets the totals that are listed under their id. Every other row of the totals is
   carried forward, unless `--drop-idle` drops it. `--new-year` first resets all but what's owed.
@@ -201,7 +201,7 @@ file has been split into cells, and end with the text that's handed over to be s
 - That a file which stops partway through a line is refused. It's proved of each piece, but not of
   the whole file.
 - That a file which changes while the files are read is refused (src/watched.stet).
-- That no option is given twice, so that every file that's named is used.
+- That a repeated option is refused, so that every file that's named is used.
 - That a formula is refused as a deduction's name or on the list of starters.
 - That other control characters in an id are refused, and line breaks on the list of starters.
 - That two ids which look the same are refused (src/lookalikes.stet). To the proofs, a worker is the
