@@ -9,27 +9,23 @@ None.
 1. My gross pay is my take-home pay plus my deductions, to the cent.
 2. My slip is the one that a clerk would work out by hand, one worker at a time.
 3. No deduction takes me past its yearly ceiling.
-4. I take home at least the protected amount, or all of my pay if I earned less.
+4. I take home at least the protected amount, or all of my pay if I earned less. If anything is cut
+   for lack of pay, I take home exactly that.
 5. If my pay can't cover everything, the lowest-priority optional deduction is cut first, and
    nothing is cut by more than it has to be.
 6. My yearly totals move by just what's on my slip, and what's postponed is neither forgotten nor
    taken twice.
 7. A payday's slips, totals and postponed list are written together or not at all, and never over
    an earlier payday's.
-8. Nobody is paid from a CSV file that stops partway through a line.
-9. When I give a list of starters, nobody starts at zero unless they're on it.
-10. I'm taxed on exactly my gross pay less what my slip really took before tax, even when something
-    was cut.
-11. No more of a deduction goes untaxed in a year than its limit.
-12. If anything is cut for lack of pay, I take home exactly the protected amount, or all of my pay if
-    I earned less.
-13. If I was paid last year, or I'm on today's timesheet, I keep my row in the totals.
-14. Dropping idle workers changes nobody's slip.
-15. Nobody is paid from a file that was seen to change while it was being read.
-16. Every file that I name is used, or the payday is refused.
-17. Each line of an accepted CSV file, but for the header and blank lines, is one worker.
-18. `--drop-idle` never writes off a debt. If I'm idle and owe anything, I keep my row, and I'm not
-    counted as dropped.
+8. Nobody is paid from a CSV file that stops partway through a line, or from any file that was seen
+   to change while it was being read.
+9. Every file that I name is used, or the payday is refused. Each line of an accepted CSV file, but
+   for the header and blank lines, is one worker.
+10. When I give a list of starters, nobody starts at zero unless they're on it.
+11. I'm taxed on exactly my gross pay less what my slip really took before tax, even when something
+    was cut. No more of a deduction goes untaxed in a year than its limit.
+12. If I was paid last year, am on today's timesheet or owe anything, I keep my row in the totals, and
+    I'm not counted as dropped. So `--drop-idle` never changes a slip or writes off a debt.
 
 ## Other rules
 
