@@ -166,7 +166,7 @@ fn report_error(exit_code: u8, message: Str) -> u8 {
 }
 
 // Tests pass a small size, so that small files have many pieces.
-fn command(piece_size: PieceSize) -> u8 {
+pub fn command(piece_size: PieceSize) -> u8 {
   options = read_options() catch e { return cli.report(e) }
   run(options, piece_size) catch failure {
     return match failure {

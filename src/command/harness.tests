@@ -1,0 +1,55 @@
+// What the tests in this folder share. They run the real command on a simulated machine.
+import system
+import server/scenarios { CommandResult, read_file, run_command, write_file }
+import ../main
+import ../source { PieceSize }
+
+pub const example_rules: Str = embed "../../example/rules.json"
+pub const example_timesheet: Str = embed "../../example/timesheet.csv"
+pub const example_totals: Str = embed "../../example/totals.csv"
+
+pub const inputs = "--rules rules.json --timesheet timesheet.csv --totals totals.csv"
+pub const with_starters = "--starters starters.csv"
+
+// Runs `scene` on a machine that has just these files. One that a test leaves out is the example's.
+pub fn with_files(
+  rules: Str = example_rules,
+  timesheet: Str = example_timesheet,
+  totals: Str = example_totals,
+  starters: Str? = none,
+  piece_size: PieceSize = source.usual_piece_size,
+  scene: fn(),
+) {
+  scenarios.run(() => main.command(piece_size), autostart: false, () => {
+    write_file("rules.json", rules)
+    write_file("timesheet.csv", timesheet)
+    write_file("totals.csv", totals)
+    if starters is some(list) { write_file("starters.csv", list) }
+    scene()
+  })
+}
+
+// Runs the first payday, which is saved in the folder week-1.
+pub fn pay(options: Str = "") -> CommandResult { run_command("{inputs} --out week-1 {options}") }
+
+// Runs a later week's payday, from the totals of the week before.
+pub fn pay_week(week: Int, timesheet: Str, options: Str = "") -> CommandResult {
+  write_file("next.csv", timesheet)
+  totals = "week-{week - 1}/totals.csv"
+  run_command(
+    "--rules rules.json --timesheet next.csv --totals {totals} --out week-{week} {options}"
+  )
+}
+
+pub fn is_saved(week: Int = 1) -> Bool { read_file("week-{week}/slips.csv") is not none }
+
+// Expects that the command printed only this message, and saved nothing for that week.
+pub fn check_refused(result: CommandResult, message: Str, exit_code: Int = 1, week: Int = 1) {
+  expect result == CommandResult { exit_code, stderr: "payroll: {system.unquoted_line(message)}\n" }
+  expect not is_saved(week)
+}
+
+pub fn lines_of(path: Str) -> List<Text> {
+  text = read_file(path) else panic("the file is missing")
+  text.lines().map(line => Text(line))
+}
