@@ -28,7 +28,9 @@ pub spec fn gross(firm: Rules, worker: Worker) -> Int {
   base_pay(worker) + premium(firm, worker)
 }
 
-// From here on, `at` is a deduction's position in the rules.
+// From here on, `at` is a deduction's position in the rules, where withholding comes first.
+const withholding = 0
+
 pub spec fn paid(worker: Worker, at: Int) -> Int { worker.so_far.get(3 + 2 * at) else 0 }
 
 pub spec fn owed(worker: Worker, at: Int) -> Int { worker.so_far.get(4 + 2 * at) else 0 }
@@ -42,9 +44,9 @@ spec fn terms(firm: Rules, worker: Worker) -> Terms {
   Terms {
     gross: gross(firm, worker),
     protected_pay: firm.protected_pay,
-    formula: firm.deductions[0].formula,
-    choice: choice(worker, 0),
-    owed: owed(worker, 0),
+    formula: firm.deductions[withholding].formula,
+    choice: choice(worker, withholding),
+    owed: owed(worker, withholding),
     demands: range_list(1, firm.deductions.size).map(
       at => demand_of(
         firm.deductions[at],
@@ -120,26 +122,44 @@ spec fn untaxed_above(firm: Rules, worker: Worker, at: Int) -> Int {
 
 // The withholding that would be due on this taxable pay, with what's owed from earlier.
 spec fn withholding_on(pay: Int, firm: Rules, worker: Worker) -> Int {
-  owed(worker, 0)
-    + chosen_charge(choice(worker, 0), standard_charge(firm.deductions[0].formula, pay), pay)
+  owed(worker, withholding) + chosen_charge(
+    choice(worker, withholding),
+    standard_charge(firm.deductions[withholding].formula, pay),
+    pay,
+  )
 }
 
-// The amounts on the worker's line of slips.csv, when it shows taxable pay.
-pub spec fn slip(firm: Rules, worker: Worker) -> [Int] {
-  [
-    worker.entry.hours,
-    worker.entry.rate,
-    base_pay(worker),
-    premium(firm, worker),
-    gross(firm, worker),
-    taxable_pay(firm, worker),
-  ]
-    + range_list(0, firm.deductions.size).map(at => taken(firm, worker, at))
-    + [take_home(firm, worker)]
+// A line of slips.csv. `taken` has an amount for each deduction.
+pub spec data Slip {
+  hours: Int,
+  rate: Int,
+  base_pay: Int,
+  premium: Int,
+  gross: Int,
+  taxable_pay: Int,
+  taken: List<Int>,
+  take_home: Int,
 }
 
-pub spec fn shown_slip(firm: Rules, worker: Worker) -> [Int] {
-  if worker.has_taxable_pay { slip(firm, worker) } else { slip(firm, worker).without(5) }
+// In the order in which they're written.
+pub spec fn Slip.amounts(self, has_taxable_pay: Bool) -> [Int] {
+  [@hours, @rate, @base_pay, @premium, @gross]
+    + (if has_taxable_pay { [@taxable_pay] } else { [] })
+    + @taken
+    + [@take_home]
+}
+
+pub spec fn slip_of(firm: Rules, worker: Worker) -> Slip {
+  Slip {
+    hours: worker.entry.hours,
+    rate: worker.entry.rate,
+    base_pay: base_pay(worker),
+    premium: premium(firm, worker),
+    gross: gross(firm, worker),
+    taxable_pay: taxable_pay(firm, worker),
+    taken: range_list(0, firm.deductions.size).map(at => taken(firm, worker, at)),
+    take_home: take_home(firm, worker),
+  }
 }
 
 // The amounts on their line of totals.csv, when it shows taxable pay.
@@ -158,13 +178,18 @@ pub spec fn new_total(firm: Rules, worker: Worker, column: Int) -> Int {
   if column % 2 == 1 { before + taken(firm, worker, at) } else { postponed(firm, worker, at) }
 }
 
-// The amounts on a line of postponed.csv. There's one only if something is postponed.
-pub spec fn postponement(firm: Rules, worker: Worker, at: Int) -> [Int] {
-  [
-    taken(firm, worker, at) + postponed(firm, worker, at),
-    taken(firm, worker, at),
-    postponed(firm, worker, at),
-  ]
+// A line of postponed.csv. There's one only if something is postponed.
+pub spec data Postponement { due: Int, taken: Int, postponed: Int }
+
+// In the order in which they're written.
+pub spec fn Postponement.amounts(self) -> [Int] { [@due, @taken, @postponed] }
+
+pub spec fn postponement(firm: Rules, worker: Worker, at: Int) -> Postponement {
+  Postponement {
+    due: taken(firm, worker, at) + postponed(firm, worker, at),
+    taken: taken(firm, worker, at),
+    postponed: postponed(firm, worker, at),
+  }
 }
 
 // A row of the vector calculation has what the clerk works out.
@@ -292,21 +317,22 @@ proof fn pay_only_falls(firm: Rules, worker: Worker, fewer: Int, more: Int) {
 pub proof fn slip_adds_up(firm: Rules, worker: Worker) {
   require worker.is_valid(firm)
 
-  spec amounts = slip(firm, worker)
-  claim amounts[4] == amounts[2] + amounts[3] and amounts[4] == amounts[6..].sum()
-  claim every amount in amounts[4..] { amount >= 0 }
-  claim amounts[amounts.size - 1] >= min(amounts[4], firm.protected_pay)
+  spec slip = slip_of(firm, worker)
+  claim slip.gross == slip.base_pay + slip.premium
+  claim slip.gross == slip.taken.sum() + slip.take_home
+  claim slip.gross >= 0 and slip.taxable_pay >= 0 and slip.take_home >= 0
+  claim every amount in slip.taken { amount >= 0 }
+  claim slip.take_home >= min(slip.gross, firm.protected_pay)
 
   count = firm.deductions.size
-  all_taken = range_list(0, count).map(at => taken(firm, worker, at))
   charge_is_never_negative(firm, worker, 0)
   pay_only_falls(firm, worker, 0, count)
   prove every at in 0..count {
-    0 <= all_taken[at] == left_after(firm, worker, at) - left_after(firm, worker, at + 1)
+    0 <= slip.taken[at] == left_after(firm, worker, at) - left_after(firm, worker, at + 1)
   }
 
   prove every done in 0..=count {
-    all_taken[..done].sum() == gross(firm, worker) - left_after(firm, worker, done)
+    slip.taken[..done].sum() == gross(firm, worker) - left_after(firm, worker, done)
   }
 }
 
@@ -344,12 +370,15 @@ pub proof fn drops_only_what_is_over(firm: Rules, worker: Worker, at: Int) {
 pub proof fn files_agree(firm: Rules, worker: Worker, at: Int) {
   require worker.is_valid(firm), 0 <= at < firm.deductions.size
 
-  spec (on_slip, before, after) = (slip(firm, worker), worker.so_far, new_totals(firm, worker))
-  claim after[0] == before[0] + on_slip[4] and after[1] == before[1] + on_slip[5]
-  claim after[2] == before[2] + on_slip[on_slip.size - 1]
-  claim after[3 + 2 * at] == before[3 + 2 * at] + on_slip[6 + at]
-  claim postponement(firm, worker, at)
-    == [on_slip[6 + at] + after[4 + 2 * at], on_slip[6 + at], after[4 + 2 * at]]
+  spec (slip, before, after) = (slip_of(firm, worker), worker.so_far, new_totals(firm, worker))
+  claim after[0] == before[0] + slip.gross and after[1] == before[1] + slip.taxable_pay
+  claim after[2] == before[2] + slip.take_home
+  claim after[3 + 2 * at] == before[3 + 2 * at] + slip.taken[at]
+  claim postponement(firm, worker, at) == Postponement {
+    due: slip.taken[at] + after[4 + 2 * at],
+    taken: slip.taken[at],
+    postponed: after[4 + 2 * at],
+  }
 }
 
 // A deduction that's under its ceiling is postponed only if the worker is left with exactly the
@@ -377,9 +406,10 @@ pub proof fn cuts_the_lowest_first(firm: Rules, worker: Worker, at: Int, other: 
 pub proof fn taxes_what_is_left(firm: Rules, worker: Worker) {
   require worker.is_valid(firm)
 
-  spec on_slip = slip(firm, worker)
-  claim on_slip[5] == on_slip[4] - untaxed_above(firm, worker, firm.deductions.size)
-  claim on_slip[6] + postponed(firm, worker, 0) == withholding_on(on_slip[5], firm, worker)
+  spec slip = slip_of(firm, worker)
+  claim slip.taxable_pay == slip.gross - untaxed_above(firm, worker, firm.deductions.size)
+  claim slip.taken[withholding] + postponed(firm, worker, withholding)
+    == withholding_on(slip.taxable_pay, firm, worker)
 
   terms_are_valid(firm, worker)
   taxable.results_in_itself(terms(firm, worker))
@@ -437,9 +467,9 @@ pub proof fn cuts_withholding_as_if_alone(firm: Rules, worker: Worker) {
   require worker.is_valid(firm)
 
   spec pay = gross(firm, worker)
-  claim (postponed(firm, worker, 0) > 0)
+  claim (postponed(firm, worker, withholding) > 0)
     == (withholding_on(pay, firm, worker) > max(pay - firm.protected_pay, 0))
-  claim if postponed(firm, worker, 0) > 0 { taxable_pay(firm, worker) == pay }
+  claim if postponed(firm, worker, withholding) > 0 { taxable_pay(firm, worker) == pay }
 
   given = terms(firm, worker)
   terms_are_valid(firm, worker)

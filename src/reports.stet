@@ -63,7 +63,7 @@ spec fn carried_line(workers: Workforce, record: totals_file.Record) -> [u8] {
 spec fn lines_for(section: Section, firm: Rules, worker: Worker) -> [u8] {
   opaque
   match section {
-    :slips => line(worker.entry.id, clerk.shown_slip(firm, worker))
+    :slips => line(worker.entry.id, clerk.slip_of(firm, worker).amounts(worker.has_taxable_pay))
     :paid_totals | :unpaid_totals =>
       line(worker.entry.id, shown(clerk.new_totals(firm, worker), worker.has_taxable_pay))
     :postponed =>
@@ -74,7 +74,10 @@ spec fn lines_for(section: Section, firm: Rules, worker: Worker) -> [u8] {
 spec fn postponed_line(firm: Rules, worker: Worker, at: Int) -> [u8] {
   deduction = firm.deductions.get(at) else return []
   if clerk.postponed(firm, worker, at) == 0 { return [] }
-  line(worker.entry.id + [','] + as_cell(deduction.name), clerk.postponement(firm, worker, at))
+  line(
+    worker.entry.id + [','] + as_cell(deduction.name),
+    clerk.postponement(firm, worker, at).amounts(),
+  )
 }
 
 // Handing a part to another core costs a few microseconds, so each has several batches.
@@ -281,7 +284,8 @@ fn add_slips(
 
   out.add_rows(batch.ids, amounts)
   prove every row, worker in paid {
-    row_writer.amounts_in(amounts, row) == clerk.shown_slip(firm, worker)
+    row_writer.amounts_in(amounts, row)
+      == clerk.slip_of(firm, worker).amounts(worker.has_taxable_pay)
   } by {
     prove clerk.agrees_with(slips, row, firm, worker) and batch.has(row, worker)
     prove every at in first..amounts.size - 1 {

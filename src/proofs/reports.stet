@@ -195,7 +195,8 @@ proof fn are_the_slips(workers: Ids, amounts: [Column], firm: Rules, paid: [Work
   require 0 <= count <= paid.size, paid.size == workers.keys.size
   require every row, worker in paid {
     workers.cell(row) == worker.entry.id
-      and row_writer.amounts_in(amounts, row) == clerk.shown_slip(firm, worker)
+      and row_writer.amounts_in(amounts, row)
+        == clerk.slip_of(firm, worker).amounts(worker.has_taxable_pay)
   }
 
   claim row_writer.lines(workers, amounts, count) == lines_for_all(:slips, firm, paid[..count])
