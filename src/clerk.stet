@@ -12,7 +12,7 @@ import ./money { nearest_cent }
 import ./payday { Slips, deducted }
 import ./rules { Rules }
 import ./taxable { Terms, demand_of, untaxed_part }
-import ./totals { Totals }
+import ./totals { Balance, Totals, Year }
 import ./workforce { Batch, Worker }
 
 pub spec fn base_pay(worker: Worker) -> Int {
@@ -31,9 +31,9 @@ pub spec fn gross(firm: Rules, worker: Worker) -> Int {
 // From here on, `at` is a deduction's position in the rules, where withholding comes first.
 const withholding = 0
 
-pub spec fn paid(worker: Worker, at: Int) -> Int { worker.so_far.get(3 + 2 * at) else 0 }
+pub spec fn paid(worker: Worker, at: Int) -> Int { worker.so_far.accounts.get(at)?.paid else 0 }
 
-pub spec fn owed(worker: Worker, at: Int) -> Int { worker.so_far.get(4 + 2 * at) else 0 }
+pub spec fn owed(worker: Worker, at: Int) -> Int { worker.so_far.accounts.get(at)?.owed else 0 }
 
 spec fn choice(worker: Worker, at: Int) -> Choice {
   code = worker.entry.choices.get(at) else 0
@@ -162,20 +162,17 @@ pub spec fn slip_of(firm: Rules, worker: Worker) -> Slip {
   }
 }
 
-// The amounts on their line of totals.csv, when it shows taxable pay.
-pub spec fn new_totals(firm: Rules, worker: Worker) -> [Int] {
-  claim result.size == worker.so_far.size
-  claim every column, total in result { total == new_total(firm, worker, column) }
-
-  range_list(0, worker.so_far.size).map(column => new_total(firm, worker, column))
-}
-
-pub spec fn new_total(firm: Rules, worker: Worker, column: Int) -> Int {
-  (before, at) = (worker.so_far.get(column) else 0, (column - 3) / 2)
-  if column == 0 { return before + gross(firm, worker) }
-  if column == 1 { return before + taxable_pay(firm, worker) }
-  if column == 2 { return before + take_home(firm, worker) }
-  if column % 2 == 1 { before + taken(firm, worker, at) } else { postponed(firm, worker, at) }
+// Their line of totals.csv.
+pub spec fn new_totals(firm: Rules, worker: Worker) -> Year {
+  Year {
+    gross: worker.so_far.gross + gross(firm, worker),
+    taxable_pay: worker.so_far.taxable_pay + taxable_pay(firm, worker),
+    take_home: worker.so_far.take_home + take_home(firm, worker),
+    accounts: range_list(0, firm.deductions.size).map(at => Balance {
+      paid: paid(worker, at) + taken(firm, worker, at),
+      owed: postponed(firm, worker, at),
+    }),
+  }
 }
 
 // A line of postponed.csv. There's one only if something is postponed.
@@ -267,10 +264,7 @@ pub proof fn totals_agree(
 ) {
   require batch.can_be_paid(firm), batch.has(row, worker), agrees_with(slips, row, firm, worker)
   require payday.has_moved(after, batch.so_far, slips)
-  claim row < after.gross.size and after.amounts(row) == new_totals(firm, worker)
-
-  totals.amounts_are_in_columns(after, row)
-  totals.amounts_are_in_columns(batch.so_far, row)
+  claim row < after.gross.size and after.year(row) == new_totals(firm, worker)
 }
 
 proof fn terms_are_valid(firm: Rules, worker: Worker) {
@@ -340,16 +334,10 @@ pub proof fn slip_adds_up(firm: Rules, worker: Worker) {
 pub proof fn keeps_to_the_ceiling(firm: Rules, worker: Worker, at: Int) {
   require worker.is_valid(firm), 0 <= at < firm.deductions.size
 
-  spec (paid_now, owed_now) =
-    (new_totals(firm, worker)[3 + 2 * at], new_totals(firm, worker)[4 + 2 * at])
-  claim if firm.deductions[at].ceiling is some(ceiling) {
-    paid_now <= max(ceiling, paid(worker, at))
-  }
-
-  claim owed_now >= 0
-    and 0
-      <= (paid_now + owed_now) - (paid(worker, at) + owed(worker, at))
-      <= charge(firm, worker, at)
+  spec (before, after) = (worker.so_far.accounts[at], new_totals(firm, worker).accounts[at])
+  spec added = (after.paid + after.owed) - (before.paid + before.owed)
+  claim if firm.deductions[at].ceiling is some(ceiling) { after.paid <= max(ceiling, before.paid) }
+  claim after.owed >= 0 and 0 <= added <= charge(firm, worker, at)
 
   charge_is_never_negative(firm, worker, at)
 }
@@ -360,7 +348,8 @@ pub proof fn drops_only_what_is_over(firm: Rules, worker: Worker, at: Int) {
   require worker.is_valid(firm), 0 <= at < firm.deductions.size
 
   spec before = paid(worker, at) + owed(worker, at)
-  spec after = new_totals(firm, worker)[3 + 2 * at] + new_totals(firm, worker)[4 + 2 * at]
+  spec account = new_totals(firm, worker).accounts[at]
+  spec after = account.paid + account.owed
   claim after == before + charge(firm, worker, at)
     or (firm.deductions[at].ceiling is some(ceiling) and after >= ceiling)
   claim if firm.deductions[at].ceiling is some(ceiling) { after <= max(ceiling, before) }
@@ -371,13 +360,14 @@ pub proof fn files_agree(firm: Rules, worker: Worker, at: Int) {
   require worker.is_valid(firm), 0 <= at < firm.deductions.size
 
   spec (slip, before, after) = (slip_of(firm, worker), worker.so_far, new_totals(firm, worker))
-  claim after[0] == before[0] + slip.gross and after[1] == before[1] + slip.taxable_pay
-  claim after[2] == before[2] + slip.take_home
-  claim after[3 + 2 * at] == before[3 + 2 * at] + slip.taken[at]
+  claim after.gross == before.gross + slip.gross
+  claim after.taxable_pay == before.taxable_pay + slip.taxable_pay
+  claim after.take_home == before.take_home + slip.take_home
+  claim after.accounts[at].paid == before.accounts[at].paid + slip.taken[at]
   claim postponement(firm, worker, at) == Postponement {
-    due: slip.taken[at] + after[4 + 2 * at],
+    due: slip.taken[at] + after.accounts[at].owed,
     taken: slip.taken[at],
-    postponed: after[4 + 2 * at],
+    postponed: after.accounts[at].owed,
   }
 }
 
@@ -421,7 +411,7 @@ pub proof fn taxes_what_is_left(firm: Rules, worker: Worker) {
 pub proof fn keeps_to_the_limit(firm: Rules, worker: Worker, at: Int, earlier: Int) {
   require worker.is_valid(firm), 0 <= at < firm.deductions.size
 
-  spec (today, paid_now) = (untaxed(firm, worker, at), new_totals(firm, worker)[3 + 2 * at])
+  spec (today, paid_now) = (untaxed(firm, worker, at), new_totals(firm, worker).accounts[at].paid)
   claim match firm.deductions[at].taxation {
     :after_tax => today == 0
     :before_tax(none) => today == taken(firm, worker, at)

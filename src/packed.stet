@@ -74,6 +74,10 @@ pub spec fn Load.number(self, shape: Shape, row: Int, column: Int) -> Int {
   kept_aside(@outliers, row, column) else value_in(word_in(@words, field.word, @rows, row), field)
 }
 
+pub spec fn Load.row(self, shape: Shape, row: Int) -> [Int] {
+  range_list(0, shape.columns()).map(column => @number(shape, row, column))
+}
+
 pub fn Load.new(shape: Shape, rows: Size) -> Load {
   claim result.rows == rows and result.has_shape(shape)
   claim every row in 0..rows {

@@ -14,7 +14,7 @@ import ./row_writer { Cell, Column, RowWriter, line }
 import ./rules { Rules }
 import ./tally { Tally }
 import ./totals
-import ./totals_file { shown }
+import ./totals_file
 import ./workforce { Batch, Worker, Workforce }
 
 // The stretches of the files that follow their headers. totals.csv has two.
@@ -36,11 +36,8 @@ pub spec fn whole(section: Section, workers: Workforce) -> [u8] {
 pub proof fn keeps_their_row(workers: Workforce, record: totals_file.Record) {
   require workers.ledger.records.has(record)
 
-  spec was_paid = (record.amounts.first() else 0) > 0
-  spec owes = any at in 0..workers.firm.deductions.size {
-    (record.amounts.get(4 + 2 * at) else 0) > 0
-  }
-
+  spec was_paid = record.totals.gross > 0
+  spec owes = any account in record.totals.accounts { account.owed > 0 }
   claim if was_paid or owes or not workers.drops_idle {
     totals_file.is_on(workers.roster.ids, record.id) or workers.carried().has(record)
   }
@@ -57,7 +54,7 @@ pub proof fn spares_the_paid(section: Section, dropping: Workforce, keeping: Wor
 }
 
 spec fn carried_line(workers: Workforce, record: totals_file.Record) -> [u8] {
-  line(record.id, shown(workers.this_year(record.amounts), workers.ledger.has_taxable_pay))
+  line(record.id, workers.this_year(record.totals).amounts(workers.ledger.has_taxable_pay))
 }
 
 spec fn lines_for(section: Section, firm: Rules, worker: Worker) -> [u8] {
@@ -65,7 +62,7 @@ spec fn lines_for(section: Section, firm: Rules, worker: Worker) -> [u8] {
   match section {
     :slips => line(worker.entry.id, clerk.slip_of(firm, worker).amounts(worker.has_taxable_pay))
     :paid_totals | :unpaid_totals =>
-      line(worker.entry.id, shown(clerk.new_totals(firm, worker), worker.has_taxable_pay))
+      line(worker.entry.id, clerk.new_totals(firm, worker).amounts(worker.has_taxable_pay))
     :postponed =>
       range_list(0, firm.deductions.size).flat_map(at => postponed_line(firm, worker, at))
   }

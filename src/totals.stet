@@ -13,35 +13,38 @@ pub data Totals {
     take_home.size == gross.size,
     every account in accounts { account.paid.size == gross.size }
 
-// A worker's amounts in the file's order: gross, taxable pay, take-home, and each deduction's paid
-// and owed.
-pub spec fn Totals.amounts(self, row: Int) -> [Int] {
-  opaque
+// What one worker has paid for a deduction this year, and still owes.
+pub spec data Balance { paid: Int, owed: Int }
 
+// One worker's totals, with an account for each deduction.
+pub spec data Year { gross: Int, taxable_pay: Int, take_home: Int, accounts: List<Balance> }
+
+// The totals of a worker who starts at zero.
+pub spec fn blank_year(deductions: Int) -> Year {
+  accounts = range_list(0, deductions).map(_ => Balance { paid: 0, owed: 0 })
+  Year { gross: 0, taxable_pay: 0, take_home: 0, accounts }
+}
+
+// In the order in which they're written.
+pub spec fn Year.amounts(self, has_taxable_pay: Bool) -> [Int] {
+  [@gross]
+    + (if has_taxable_pay { [@taxable_pay] } else { [] })
+    + [@take_home]
+    + @accounts.flat_map(account => [account.paid, account.owed])
+}
+
+pub spec fn Totals.year(self, row: Int) -> Year {
   require 0 <= row < @gross.size
-  claim result.size == 3 + 2 * @accounts.size
-  claim result[0] == @gross[row] and result[1] == @taxable_pay[row] and result[2] == @take_home[row]
-  claim every at, account in @accounts {
-    result[3 + 2 * at] == account.paid[row] and result[4 + 2 * at] == account.owed[row]
+
+  Year {
+    gross: @gross[row],
+    taxable_pay: @taxable_pay[row],
+    take_home: @take_home[row],
+    accounts: @accounts.map(account => Balance {
+      paid: account.paid[row],
+      owed: account.owed[row],
+    }),
   }
-
-  range_list(0, 3 + 2 * @accounts.size).map(column => @column(column)[row])
-}
-
-pub spec fn Totals.column(self, column: Int) -> [Int] {
-  require 0 <= column < 3 + 2 * @accounts.size
-  claim result.size == @gross.size
-
-  if column == 0 { return @gross }
-  if column == 1 { return @taxable_pay }
-  if column == 2 { return @take_home }
-  account = @accounts[(column - 3) / 2]
-  if column % 2 == 1 { account.paid } else { account.owed }
-}
-
-pub proof fn amounts_are_in_columns(year: Totals, row: Int) {
-  require 0 <= row < year.gross.size
-  claim every column, amount in year.amounts(row) { amount == year.column(column)[row] }
 }
 
 // None is too large to be read from a file.

@@ -3,7 +3,6 @@ part proofs/totals_file
 
 import ./cells { Cells }
 import ./columns
-import ./deductions { Account }
 import ./id_index { IdIndex, are_distinct, id_at, is_place, is_place_of, not_found }
 import ./ids { Ids }
 import ./input { Flawed, Mistake, amount_in, parse_total }
@@ -14,47 +13,23 @@ import ./row_writer { Column, RowWriter, line }
 import ./rows { Rows }
 import ./source { Source }
 import ./starters_file { Starters }
-import ./totals { Totals }
+import ./stored_totals {
+  gross_slot, is_slot_count, is_within_limits, owed_slot, paid_slot, slot_count, take_home_slot,
+  taxable_pay_slot, year_in,
+}
+import ./totals { Balance, Totals, Year, blank_year }
 
-// The columns after the worker's id. The other functions here follow this order.
-fn amount_names(deduction_names: [Text]) -> List<Text> {
-  var names: List<Text> = [columns.gross, columns.taxable_pay, columns.take_home]
+// The columns after the worker's id, in the order in which they're written.
+fn amount_names(deduction_names: [Text], has_taxable_pay: Bool) -> List<Text> {
+  var names: List<Text> = [columns.gross]
+  if has_taxable_pay { names.push(columns.taxable_pay) }
+  names.push(columns.take_home)
   for name in deduction_names { names.append([name, columns.owed(name)]) }
   names
 }
 
-// Those of a worker's amounts that are written.
-pub spec fn shown(amounts: [Int], has_taxable_pay: Bool) -> [Int] {
-  if has_taxable_pay or amounts.size < 2 { amounts } else { amounts.without(1) }
-}
-
-fn from_columns(take amounts: List<List<Total>>) -> Totals {
-  proved require amounts.size >= 3 and amounts.size % 2 == 1
-  proved require every column in amounts { column.size == amounts[0].size }
-  claim never panics
-  claim 3 + 2 * result.accounts.size == amounts.size
-  claim result.gross == amounts[0]
-    and result.taxable_pay == amounts[1]
-    and result.take_home == amounts[2]
-  claim every at, account in result.accounts {
-    account.paid == amounts[3 + 2 * at] and account.owed == amounts[4 + 2 * at]
-  }
-
-  var accounts = List<Account>()
-  for at in 0..amounts.size / 2 - 1 {
-    accounts.push(Account { paid: amounts[3 + 2 * at].take(), owed: amounts[4 + 2 * at].take() })
-  }
-
-  Totals {
-    gross: amounts[0].take(),
-    taxable_pay: amounts[1].take(),
-    take_home: amounts[2].take(),
-    accounts,
-  }
-}
-
-// What the file says of one worker, in the order of `amount_names`.
-pub spec data Record { id: List<u8>, amounts: List<Int> }
+// What the file says of one worker.
+pub spec data Record { id: List<u8>, totals: Year }
 
 // What may be missing from the file, and so start at zero. Nothing may unless the user says so,
 // since starting at zero by mistake would let a deduction pass its ceiling.
@@ -69,9 +44,19 @@ spec fn MayStart.allows(self, id: [u8]) -> Bool {
   }
 }
 
-// `amounts` says where each of `amount_names` is. A new deduction has neither of its two columns.
-// Taxable pay has none unless it's reported, and then takes no room and no time to read.
-data Layout { width: Size, worker: Size, amounts: List<Size?> }
+// Where each column is in the file. Taxable pay has none unless it's reported, and then takes no
+// room and no time to read.
+data Layout {
+  width: Size,
+  worker: Size,
+  gross: Size,
+  taxable_pay: Size?,
+  take_home: Size,
+  accounts: List<AccountColumns>,
+}
+
+// A new deduction has neither.
+data AccountColumns { paid: Size?, owed: Size? }
 
 // If taxable pay is needed and the file lacks it, it starts at the gross pay.
 fn Layout.of(
@@ -82,46 +67,77 @@ fn Layout.of(
 ) -> Layout {
   claim if succeeds {
     result.worker == file.worker_column
-      and result.amounts.size == 3 + 2 * deduction_names.size
-      and result.amounts[0] == file.names().find(columns.gross)
-      and result.amounts[1]
+      and file.names().find(columns.gross) == result.gross
+      and result.taxable_pay
         == (file.names().find(columns.taxable_pay)
-          else if needs_taxable_pay { result.amounts[0] } else { none })
-      and result.amounts[2] == file.names().find(columns.take_home)
+          else if needs_taxable_pay { some(result.gross) } else { none })
+      and file.names().find(columns.take_home) == result.take_home
+      and result.accounts.size == deduction_names.size
       and every at, name in deduction_names {
-        result.amounts[3 + 2 * at] == file.names().find(name)
-          and result.amounts[4 + 2 * at] == file.names().find(columns.owed(name))
+        result.accounts[at].paid == file.names().find(name)
+          and result.accounts[at].owed == file.names().find(columns.owed(name))
       }
   }
 
   claim if succeeds and not may_be_new.deductions {
-    every at, column in result.amounts { at == 1 or column is not none }
+    every account in result.accounts { account.paid is not none and account.owed is not none }
   }
 
   gross = file.column(columns.gross)
   var taxable_pay = file.find_column(columns.taxable_pay)
   if taxable_pay is none and needs_taxable_pay { taxable_pay = gross }
-  var amounts: List<Size?> = [gross, taxable_pay, file.column(columns.take_home)]
+  take_home = file.column(columns.take_home)
+  var accounts = List<AccountColumns>()
   for name in deduction_names {
     owed = columns.owed(name)
     if may_be_new.deductions and file.find_column(name) is none and file.find_column(owed) is none {
-      amounts.append([none, none])
+      accounts.push(AccountColumns { paid: none, owed: none })
     } else {
-      amounts.append([file.column(name), file.column(owed)])
+      accounts.push(AccountColumns { paid: file.column(name), owed: file.column(owed) })
     }
   }
 
-  Layout { width: file.width(), worker: file.worker_column, amounts }
-}
-
-// A column that isn't in the file has zeros.
-spec fn record_in(piece: Cells, layout: Layout, row: Int) -> Record {
-  Record {
-    id: piece.cell(row, layout.worker),
-    amounts: layout.amounts.map(column => amount_under(piece, column, row)),
+  Layout {
+    width: file.width(),
+    worker: file.worker_column,
+    gross,
+    taxable_pay,
+    take_home,
+    accounts,
   }
 }
 
+// The column that each of a stored row's slots is read from.
+fn Layout.by_slot(self) -> List<Size?> {
+  claim result.size == slot_count(@accounts.size)
+  claim result[gross_slot] == @gross
+    and result[taxable_pay_slot] == @taxable_pay
+    and result[take_home_slot] == @take_home
+  claim every at, account in @accounts {
+    result[paid_slot(at)] == account.paid and result[owed_slot(at)] == account.owed
+  }
+
+  var found: List<Size?> = [@gross, @taxable_pay, @take_home]
+  for account in @accounts { found.append([account.paid, account.owed]) }
+  found
+}
+
+spec fn record_in(piece: Cells, layout: Layout, row: Int) -> Record {
+  Record {
+    id: piece.cell(row, layout.worker),
+    totals: Year {
+      gross: amount_under(piece, layout.gross, row),
+      taxable_pay: amount_under(piece, layout.taxable_pay, row),
+      take_home: amount_under(piece, layout.take_home, row),
+      accounts: layout.accounts.map(account => Balance {
+        paid: amount_under(piece, account.paid, row),
+        owed: amount_under(piece, account.owed, row),
+      }),
+    },
+  }
+}
+
+// A column that isn't in the file has zeros.
 spec fn amount_under(piece: Cells, column: Size?, row: Int) -> Int {
   if column is some(at) { amount_in(piece.cell(row, at)) else -1 } else { 0 }
 }
@@ -137,13 +153,13 @@ pub type Ledger {
   pub readonly records: ProofOnly<List<Record>> = proof_only([]),
 }
 
-pub spec fn Ledger.columns(self) -> Int { @paid.shape.columns() }
+pub spec fn Ledger.deductions(self) -> Int { stored_totals.deductions_in(@paid.shape.columns()) }
 
 pub spec fn Ledger.paid_batches(self) -> Int { @paid.batches() }
 
-pub spec fn Ledger.paid_amounts(self, place: Int) -> [Int] { @paid.row(place) }
+pub spec fn Ledger.paid_year(self, place: Int) -> Year { year_in(@paid.row(place)) }
 
-pub spec fn Ledger.unpaid_amounts(self, place: Int) -> [Int] { @unpaid.row(place) }
+pub spec fn Ledger.unpaid_year(self, place: Int) -> Year { year_in(@unpaid.row(place)) }
 
 pub spec fn is_on(roster: [Ids], id: [u8]) -> Bool { not is_place_of(id, not_found, roster) }
 
@@ -152,10 +168,8 @@ pub spec fn Ledger.has_the_paid(self, roster: [Ids]) -> Bool {
   every place: Place {
     if is_place(roster, place) {
       (every record in @records {
-        if record.id == id_at(roster, place) { @paid_amounts(place) == record.amounts }
-      })
-        and (@is_listed(id_at(roster, place))
-          or every amount in @paid_amounts(place) { amount == 0 })
+        if record.id == id_at(roster, place) { @paid_year(place) == record.totals }
+      }) and (@is_listed(id_at(roster, place)) or @paid_year(place) == blank_year(@deductions()))
     }
   }
 }
@@ -168,7 +182,7 @@ pub spec fn Ledger.is_listed(self, id: [u8]) -> Bool {
 pub spec fn Ledger.has_the_unpaid(self, roster: [Ids]) -> Bool {
   carried = @records.filter(record => not is_on(roster, record.id))
   has_first_places(@unpaid_ids, carried.size) and every place, record in carried {
-    id_at(@unpaid_ids, place) == record.id and @unpaid_amounts(place) == record.amounts
+    id_at(@unpaid_ids, place) == record.id and @unpaid_year(place) == record.totals
   }
 }
 
@@ -182,20 +196,13 @@ pub spec fn has_first_places(batches: [Ids], count: Int) -> Bool {
 // The tables have room for everyone, and no total is above the limit.
 pub spec fn Ledger.is_usable(self) -> Bool {
   @unpaid.shape == @paid.shape
-    and @columns() >= 3
-    and @columns() % 2 == 1
+    and is_slot_count(@paid.shape.columns())
     and @unpaid.batches() == @unpaid_ids.size
     and (every batch in @unpaid_ids { batch.keys.size <= batch_size })
     and @paid_batches() * batch_size <= not_found
     and @unpaid_ids.size * batch_size <= not_found
     and is_within_limits(@paid)
     and is_within_limits(@unpaid)
-}
-
-spec fn is_within_limits(stored: Table) -> Bool {
-  every place: Place {
-    every column in 0..stored.shape.columns() { stored.number(place, column) <= max_total }
-  }
 }
 
 // Some of the file's rows, and each one's place on the roster.
@@ -222,7 +229,7 @@ pub fn read(
   claim if succeeds {
     result.is_usable()
       and result.paid_batches() == roster.size
-      and result.columns() == 3 + 2 * deduction_names.size
+      and result.deductions() == deduction_names.size
       and result.has_the_paid(roster)
       and result.has_the_unpaid(roster)
       and are_distinct(result.unpaid_ids)
@@ -242,11 +249,11 @@ pub fn read(
     every row in 0..starters.ids.keys.size { not result.is_listed(starters.ids.cell(row)) }
   }
 
-  known = amount_names(deduction_names)
+  known = amount_names(deduction_names, has_taxable_pay: true)
   layout = file.layout(
     header => Layout.of(Rows.open(header, known), deduction_names, may_be_new, needs_taxable_pay)
   )
-  shape = likely_shape(file.sample(layout.width), layout)
+  shape = likely_shape(file.sample(layout.width), layout.by_slot())
   ledger = read_rows(file, layout, shape, roster, index)
   proof is_all_right(ledger, shape, roster)
   unpaid_index = IdIndex.of(ledger.unpaid_ids)  // This fails if one of them is listed twice.
@@ -299,7 +306,7 @@ pub spec fn is_roster(roster: [Ids]) -> Bool {
 }
 
 fn read_rows(file: Source, layout: Layout, shape: Shape, roster: [Ids], index: IdIndex) -> Ledger {
-  proved require shape.columns() == layout.amounts.size
+  proved require shape.columns() == slot_count(layout.accounts.size)
     and index.is_of(roster)
     and is_roster(roster)
   claim if succeeds { is_right(result, shape, roster) }
@@ -307,7 +314,7 @@ fn read_rows(file: Source, layout: Layout, shape: Shape, roster: [Ids], index: I
   for_proofs: ProofOnly<List<Ids>> = proof_only(roster)
   file.fold(
     layout.width,
-    Ledger(shape, roster, has_taxable_pay: layout.amounts[1] is not none),
+    Ledger(shape, roster, has_taxable_pay: layout.taxable_pay is not none),
     piece => read_piece(piece, layout, shape, roster, index),
     (edit all, take more) => all.add_all(more, for_proofs),
   )
@@ -328,13 +335,13 @@ fn Ledger.new(shape: Shape, roster: [Ids], has_taxable_pay: Bool) -> Ledger {
   empty
 }
 
-fn likely_shape(sample: [Cells], layout: Layout) -> Shape {
-  claim if succeeds { result.columns() == layout.amounts.size }
+fn likely_shape(sample: [Cells], by_slot: [Size?]) -> Shape {
+  claim if succeeds { result.columns() == by_slot.size }
 
-  var largest: List<Total> = List.filled(layout.amounts.size, 0)
+  var largest: List<Total> = List.filled(by_slot.size, 0)
   for piece in sample {
     var amounts = List.filled(piece.rows(), 0)
-    for at, found in layout.amounts {
+    for at, found in by_slot {
       piece.read_amounts(found else continue, 0, edit amounts)
       largest[at] = max(largest[at], amounts.max() else 0)
     }
@@ -350,7 +357,7 @@ fn read_piece(
   roster: [Ids],
   index: IdIndex,
 ) -> List<Listed> {
-  proved require shape.columns() == layout.amounts.size and index.is_of(roster)
+  proved require shape.columns() == slot_count(layout.accounts.size) and index.is_of(roster)
   claim if succeeds {
     every rows in result { rows.is_sound(shape, roster) }
   }
@@ -361,13 +368,14 @@ fn read_piece(
       and every row, record in records_of(result) { record == record_in(piece, layout, row) }
   }
 
+  by_slot = layout.by_slot()
   var listed = List<Listed>(), scratch = [0; rows_at_once]
   for group in 0..piece.rows().ceil_div(rows_at_once) {
     invariant records_of(listed).size == min(group * rows_at_once, piece.rows())
 
     first = group * rows_at_once
     count = min(rows_at_once, piece.rows() - first)
-    amounts = read_load(piece, layout, shape, first, edit scratch[..count])
+    amounts = read_load(piece, by_slot, shape, first, edit scratch[..count])
     workers = piece.ids(layout.worker, first, count)
     on_roster = index.find(roster, workers)
     rows = Listed {
@@ -399,24 +407,24 @@ spec fn records_in(piece: Cells, layout: Layout, first: Int, count: Int) -> [Rec
 // Reads as many rows as `scratch` has room for.
 inline fn read_load(
   piece: Cells,
-  layout: Layout,
+  by_slot: [Size?],
   shape: Shape,
   first: Size,
   edit scratch: [Int],
 ) -> Load {
-  proved require shape.columns() == layout.amounts.size
+  proved require shape.columns() == by_slot.size
   claim if succeeds {
     result.rows == scratch.size and every row in 0..result.rows {
-      every at, column in layout.amounts {
+      every at, column in by_slot {
         result.number(shape, row, at) == amount_under(piece, column, first + row) <= max_total
       }
     }
   }
 
   var load = Load(shape, scratch.size)
-  for next, found in layout.amounts {
+  for next, found in by_slot {
     invariant load.rows == scratch.size and every row in 0..load.rows {
-      every at, column in layout.amounts {
+      every at, column in by_slot {
         load.number(shape, row, at)
             == if at < next { amount_under(piece, column, first + row) } else { 0 }
           and load.number(shape, row, at) <= max_total
@@ -533,53 +541,29 @@ pub fn Ledger.of_paid(self, batch: Size, wanted: [Row]) -> Totals {
   proved require @is_usable() and batch < @paid_batches() and are_rows_of(wanted, batch_size)
   claim never panics
   claim result.gross.size == wanted.size
-    and 3 + 2 * result.accounts.size == @columns()
+    and result.accounts.size == @deductions()
     and result.are_within_limits()
-  claim every at, row in wanted {
-    result.amounts(at) == @paid_amounts(batch * batch_size + row)
-  }
+  claim every at, row in wanted { result.year(at) == @paid_year(batch * batch_size + row) }
 
-  totals_in(@paid, batch, wanted)
+  stored_totals.unpack(@paid, batch, wanted)
 }
 
 pub fn Ledger.of_unpaid(self, batch: Size, wanted: [Row]) -> Totals {
   proved require @is_usable() and batch < @unpaid_ids.size and are_rows_of(wanted, batch_size)
   claim never panics
   claim result.gross.size == wanted.size
-    and 3 + 2 * result.accounts.size == @columns()
+    and result.accounts.size == @deductions()
     and result.are_within_limits()
-  claim every at, row in wanted {
-    result.amounts(at) == @unpaid_amounts(batch * batch_size + row)
-  }
+  claim every at, row in wanted { result.year(at) == @unpaid_year(batch * batch_size + row) }
 
-  totals_in(@unpaid, batch, wanted)
-}
-
-fn totals_in(stored: Table, batch: Size, wanted: [Row]) -> Totals {
-  proved require batch < stored.batches()
-    and stored.batches() * batch_size <= not_found
-    and are_rows_of(wanted, batch_size)
-  proved require is_within_limits(stored)
-    and stored.shape.columns() >= 3
-    and stored.shape.columns() % 2 == 1
-  claim never panics
-  claim result.gross.size == wanted.size
-    and 3 + 2 * result.accounts.size == stored.shape.columns()
-    and result.are_within_limits()
-  claim every at, row in wanted { result.amounts(at) == stored.row(batch * batch_size + row) }
-
-  amounts = stored.columns(batch, wanted)
-
-  year = from_columns(amounts)
-
-  year
+  stored_totals.unpack(@unpaid, batch, wanted)
 }
 
 // Fails with the file's first mistake, if it has one.
 pub fn check(text: Str, deduction_names: [Text], may_be_new: MayBeNew) {
-  var file = Rows.open(text, amount_names(deduction_names))
+  var file = Rows.open(text, amount_names(deduction_names, has_taxable_pay: true))
   layout = Layout.of(file, deduction_names, may_be_new, needs_taxable_pay: false)
-  amount_columns = layout.amounts.filter_map(column => column)
+  amount_columns = layout.by_slot().filter_map(column => column)
   while file.next() {
     for column in amount_columns {
       if parse_total(file.cell(column)) is none {
@@ -590,9 +574,7 @@ pub fn check(text: Str, deduction_names: [Text], may_be_new: MayBeNew) {
 }
 
 pub fn write_header(edit out: RowWriter, deduction_names: [Text], has_taxable_pay: Bool) {
-  names =
-    amount_names(deduction_names).filter(name => has_taxable_pay or name != columns.taxable_pay)
-  out.add_header([Text(columns.worker)] + names)
+  out.add_header([Text(columns.worker)] + amount_names(deduction_names, has_taxable_pay))
 }
 
 pub fn write(edit out: RowWriter, workers: Ids, year: Totals, has_taxable_pay: Bool) {
@@ -600,29 +582,32 @@ pub fn write(edit out: RowWriter, workers: Ids, year: Totals, has_taxable_pay: B
   claim never panics except [row_writer.room_for_rows]
   claim out.output()
     == (old out).output() + range_list(0, year.gross.size)
-      .flat_map(row => line(workers.cell(row), shown(year.amounts(row), has_taxable_pay)))
+      .flat_map(row => line(workers.cell(row), year.year(row).amounts(has_taxable_pay)))
 
-  var amounts: List<Column> = [
-    :totals(year.gross),
-    :totals(year.taxable_pay),
-    :totals(year.take_home),
-  ]
+  var amounts: List<Column> = [:totals(year.gross)]
+  if has_taxable_pay { amounts.push(:totals(year.taxable_pay)) }
+  amounts.push(:totals(year.take_home))
   for at, account in year.accounts {
-    invariant amounts.size == 3 + 2 * at
-    invariant every column, listed in amounts { listed.amounts() == year.column(column) }
+    invariant amounts.size > 0
+      and every column in amounts { column.amounts().size == year.gross.size }
+    invariant every row in 0..year.gross.size {
+      row_writer.amounts_in(amounts, row)
+        == Year { ..year.year(row), accounts: year.year(row).accounts[..at] }.amounts(
+          has_taxable_pay
+        )
+    }
 
     amounts.push(:totals(account.paid))
     amounts.push(:totals(account.owed))
   }
 
-  if not has_taxable_pay { _ = amounts.remove(1) }
   out.add_rows(workers, amounts)
   prove every row in 0..year.gross.size {
-    row_writer.amounts_in(amounts, row) == shown(year.amounts(row), has_taxable_pay)
+    row_writer.amounts_in(amounts, row) == year.year(row).amounts(has_taxable_pay)
   }
 
   prove every count in 0..=year.gross.size {
     row_writer.lines(workers, amounts, count) == range_list(0, count)
-      .flat_map(row => line(workers.cell(row), shown(year.amounts(row), has_taxable_pay)))
+      .flat_map(row => line(workers.cell(row), year.year(row).amounts(has_taxable_pay)))
   }
 }

@@ -1,4 +1,5 @@
 import unicode
+import ./deductions { Account }
 import ./input { WrittenTotal }
 import ./plain_command { control_in_id }
 
@@ -27,7 +28,7 @@ fn load(text: Str, paid: [Text], may_be_new: MayBeNew = MayBeNew {}) -> Loaded {
     }
   }
 
-  so_far = from_columns(amounts)
+  so_far = stored_totals.from_slots(amounts)
   Loaded { workers: paid + unpaid, so_far, new_workers: ledger.new_workers }
 }
 
@@ -57,7 +58,7 @@ test "what's written reads back the same, unless an id has a control character" 
   has_taxable_pay: Bool,
 ) {
   texts: List<Text> = ["a{middle}z", "\"b\",c"]
-  var year = from_columns(amounts.map(amount => List.filled(2, Total(amount.units))))
+  var year = stored_totals.from_slots(amounts.map(amount => List.filled(2, Total(amount.units))))
   if not has_taxable_pay { year = Totals { ..year, taxable_pay: [0, 0] } }
   text = written(texts, year, has_taxable_pay).into_text() else panic("the output is text")
   if middle.chars.any(char => unicode.category(char) is :control) {
@@ -88,7 +89,7 @@ test "a new worker starts at zero, if that's allowed" {
   loaded = load("{header}bo,4,3,2,1\n", ["ann", "bo"], MayBeNew { workers: :anyone })
   expect loaded == Loaded {
     workers: ["ann", "bo"],
-    so_far: from_columns([[0, 4_00], [0, 0], [0, 3_00], [0, 2_00], [0, 1_00]]),
+    so_far: stored_totals.from_slots([[0, 4_00], [0, 0], [0, 3_00], [0, 2_00], [0, 1_00]]),
     new_workers: 1,
   }
 }
@@ -96,7 +97,7 @@ test "a new worker starts at zero, if that's allowed" {
 test "a new deduction starts at zero, if that's allowed, but half of one is refused" {
   text = "worker,gross,take_home\nann,4,3\n"
   loaded = load(text, ["ann"], MayBeNew { deductions: true })
-  expect loaded.so_far == from_columns([[4_00], [0], [3_00], [0], [0]])
+  expect loaded.so_far == stored_totals.from_slots([[4_00], [0], [3_00], [0], [0]])
   expect mistake_in(text, MayBeNew { workers: :anyone }) == `there's no "gym" column`
   expect mistake_in("worker,gross,take_home,gym_owed\n", MayBeNew { deductions: true })
     == `there's no "gym" column`

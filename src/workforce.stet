@@ -7,7 +7,7 @@ import ./payday { Timesheet, are_aligned }
 import ./places { Row, are_rows_of, batch_size }
 import ./rules { Rules }
 import ./timesheet_file { Entry, Roster, has_entry }
-import ./totals { Totals }
+import ./totals { Balance, Totals, Year, blank_year }
 import ./totals_file { Ledger, Record, is_on }
 
 pub type Workforce {
@@ -21,7 +21,7 @@ pub type Workforce {
 
 pub spec fn belong_together(firm: Rules, roster: Roster, ledger: Ledger) -> Bool {
   roster.deductions == firm.deductions.size
-    and ledger.columns() == 3 + 2 * firm.deductions.size
+    and ledger.deductions() == firm.deductions.size
     and ledger.paid_batches() == roster.ids.size
     and ledger.is_usable()
     // Nobody is paid twice or carried forward twice, and everyone has their own totals.
@@ -46,25 +46,26 @@ pub fn Workforce.new(
   Workforce { firm, roster, ledger, is_new_year, drops_idle }
 }
 
-// Someone on the timesheet, and their totals in the order of `Totals.amounts`. Their lines show
-// taxable pay only if the payday `has_taxable_pay`.
-pub spec data Worker { entry: Entry, so_far: List<Int>, has_taxable_pay: Bool }
+// Someone on the timesheet. Their lines show taxable pay only if the payday `has_taxable_pay`.
+pub spec data Worker { entry: Entry, so_far: Year, has_taxable_pay: Bool }
 
 pub spec fn Worker.is_valid(self, firm: Rules) -> Bool {
   @entry.hours >= 0
     and @entry.rate >= 0
-    and @so_far.size == 3 + 2 * firm.deductions.size
-    and every total in @so_far { total >= 0 }
+    and @so_far.gross >= 0
+    and @so_far.taxable_pay >= 0
+    and @so_far.take_home >= 0
+    and @so_far.accounts.size == firm.deductions.size
+    and every account in @so_far.accounts { account.paid >= 0 and account.owed >= 0 }
 }
 
-spec fn is_owed(column: Int) -> Bool { column > 2 and column % 2 == 0 }
-
 // A new year keeps only what's owed.
-pub spec fn Workforce.this_year(self, listed: [Int]) -> [Int] {
-  claim result.size == listed.size
+pub spec fn Workforce.this_year(self, listed: Year) -> Year {
+  claim result.accounts.size == listed.accounts.size
 
   if not @is_new_year { return listed }
-  range_list(0, listed.size).map(at => if is_owed(at) { listed[at] } else { 0 })
+  accounts = listed.accounts.map(account => Balance { paid: 0, owed: account.owed })
+  Year { gross: 0, taxable_pay: 0, take_home: 0, accounts }
 }
 
 // A worker has the totals that are listed under their id, or else zeros.
@@ -75,9 +76,9 @@ pub spec fn Workforce.worker(self, entry: Entry) -> Worker {
 
   found = @ledger.records.find_where(record => record.id == entry.id)
   listed = if found is some(at) {
-    @ledger.records[at].amounts
+    @ledger.records[at].totals
   } else {
-    range_list(0, @ledger.columns()).map(_ => 0)
+    blank_year(@firm.deductions.size)
   }
 
   Worker { entry, so_far: @this_year(listed), has_taxable_pay: @ledger.has_taxable_pay }
@@ -91,9 +92,9 @@ pub spec fn Workforce.absent(self) -> [Record] {
 // Someone who's absent is idle if they earned nothing last year. But their row is the only record
 // of what they owe, so it stays until that's nothing too.
 pub spec fn Workforce.drops(self, record: Record) -> Bool {
-  @drops_idle and every at, amount in record.amounts {
-    if at == 0 or is_owed(at) { amount == 0 }
-  }
+  @drops_idle
+    and record.totals.gross == 0
+    and every account in record.totals.accounts { account.owed == 0 }
 }
 
 // Those of the absent who stay in the totals.
@@ -115,7 +116,7 @@ pub spec fn Workforce.absent_in(self, batch: Int) -> [Record] {
 proof fn is_at_their_place(workers: Workforce, batch: Int, row: Int) {
   require 0 <= batch < workers.roster.ids.size, 0 <= row < workers.roster.ids[batch].keys.size
   claim workers.worker(workers.roster.entry(batch, row)).so_far
-    == workers.this_year(workers.ledger.paid_amounts(batch * batch_size + row))
+    == workers.this_year(workers.ledger.paid_year(batch * batch_size + row))
 }
 
 // So the rules in clerk.stet hold of everyone who's paid.
@@ -154,7 +155,7 @@ pub spec fn Batch.has(self, row: Int, worker: Worker) -> Bool {
   0 <= row < min(@ids.keys.size, @so_far.gross.size)
     and @ids.cell(row) == worker.entry.id
     and has_entry(@sheet, row, worker.entry)
-    and @so_far.amounts(row) == worker.so_far
+    and @so_far.year(row) == worker.so_far
 }
 
 pub fn Workforce.paid_batches(self) -> Int { @roster.ids.size }
@@ -222,7 +223,7 @@ pub fn Workforce.unpaid(self, number: Size) -> Batch {
   claim result.can_be_paid(@firm) and result.sheet.hours.size == 0
   claim result.ids.keys.size == carried.size
   claim every row, record in carried {
-    result.ids.cell(row) == record.id and result.so_far.amounts(row) == @this_year(record.amounts)
+    result.ids.cell(row) == record.id and result.so_far.year(row) == @this_year(record.totals)
   }
 
   rows = @carried_rows(number)
@@ -265,7 +266,7 @@ fn Workforce.start_from(self, take listed: Totals) -> Totals {
   claim result.gross.size == listed.gross.size
     and result.accounts.size == listed.accounts.size
     and result.are_within_limits()
-  claim every row in 0..listed.gross.size { result.amounts(row) == @this_year(listed.amounts(row)) }
+  claim every row in 0..listed.gross.size { result.year(row) == @this_year(listed.year(row)) }
 
   if @is_new_year { listed.for_new_year() } else { listed }
 }

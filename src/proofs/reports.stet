@@ -215,11 +215,11 @@ proof fn are_the_totals(
   require are_paid(firm, batch, slips, paid), payday.has_moved(after, batch.so_far, slips)
   require every worker in paid { worker.has_taxable_pay == has_taxable_pay }
   claim range_list(0, after.gross.size)
-      .flat_map(row => line(batch.ids.cell(row), shown(after.amounts(row), has_taxable_pay)))
+      .flat_map(row => line(batch.ids.cell(row), after.year(row).amounts(has_taxable_pay)))
     == lines_for_all(:paid_totals, firm, paid)
 
   prove every row, worker in paid {
-    line(batch.ids.cell(row), shown(after.amounts(row), has_taxable_pay))
+    line(batch.ids.cell(row), after.year(row).amounts(has_taxable_pay))
       == lines_for(:paid_totals, firm, worker)
   } by {
     clerk.totals_agree(firm, batch, slips, after, row, worker)
@@ -228,7 +228,7 @@ proof fn are_the_totals(
 
   prove every count in 0..=paid.size {
     range_list(0, count)
-        .flat_map(row => line(batch.ids.cell(row), shown(after.amounts(row), has_taxable_pay)))
+        .flat_map(row => line(batch.ids.cell(row), after.year(row).amounts(has_taxable_pay)))
       == lines_for_all(:paid_totals, firm, paid[..count])
   }
 }
@@ -239,22 +239,18 @@ proof fn are_carried(workers: Workforce, number: Int, batch: Batch) {
   require 0 <= number < workers.ledger.unpaid_ids.size
   require batch.so_far.gross.size == batch.ids.keys.size == records.size
   require every row, record in records {
-    batch.ids.cell(row) == record.id
-      and batch.so_far.amounts(row) == workers.this_year(record.amounts)
+    batch.ids.cell(row) == record.id and batch.so_far.year(row) == workers.this_year(record.totals)
   }
 
   claim range_list(0, batch.so_far.gross.size).flat_map(
-    row => line(
-      batch.ids.cell(row),
-      shown(batch.so_far.amounts(row), workers.ledger.has_taxable_pay),
-    )
+    row => line(batch.ids.cell(row), batch.so_far.year(row).amounts(workers.ledger.has_taxable_pay))
   ) == batch_text(:unpaid_totals, workers, number)
 
   prove every count in 0..=records.size {
     range_list(0, count).flat_map(
       row => line(
         batch.ids.cell(row),
-        shown(batch.so_far.amounts(row), workers.ledger.has_taxable_pay),
+        batch.so_far.year(row).amounts(workers.ledger.has_taxable_pay),
       )
     ) == records[..count].flat_map(record => carried_line(workers, record))
   }

@@ -6,10 +6,8 @@ spec fn Listed.is_sound(self, shape: Shape, roster: [Ids]) -> Bool {
   @records.size == @workers.keys.size == @on_roster.size and every row, record in @records {
     @workers.cell(row) == record.id
       and is_place_of(record.id, @on_roster[row], roster)
-      and record.amounts.size == shape.columns()
-      and every column, amount in record.amounts {
-        @amounts.number(shape, row, column) == amount <= max_total
-      }
+      and record.totals == year_in(@amounts.row(shape, row))
+      and every slot in 0..shape.columns() { @amounts.number(shape, row, slot) <= max_total }
   }
 }
 
@@ -43,7 +41,7 @@ spec fn is_in_place(paid: Table, records: [Record], roster: [Ids], place: Int) -
     paid.has_row(place) == (any record in records { record.id == id })
       and (paid.has_row(place) or paid.is_blank(place))
       and every record in records {
-        if record.id == id { paid.row(place) == record.amounts }
+        if record.id == id { year_in(paid.row(place)) == record.totals }
       }
   } else {
     true
@@ -56,7 +54,7 @@ spec fn holds_the_unpaid(stored: Table, unpaid: [Ids], carried: [Record]) -> Boo
     and is_in_use(unpaid, stored)
     and count_of(unpaid) == carried.size
     and every place, record in carried {
-      id_at(unpaid, place) == record.id and stored.row(place) == record.amounts
+      id_at(unpaid, place) == record.id and year_in(stored.row(place)) == record.totals
     }
 }
 
@@ -292,7 +290,7 @@ proof fn paid_stay_right(was: Table, now: Table, records: [Record], rows: Listed
 }
 
 proof fn is_all_right(ledger: Ledger, shape: Shape, roster: [Ids]) {
-  require is_right(ledger, shape, roster), shape.columns() >= 3, shape.columns() % 2 == 1
+  require is_right(ledger, shape, roster), is_slot_count(shape.columns())
   claim ledger.is_usable()
     and ledger.paid_batches() == roster.size
     and ledger.has_the_paid(roster)

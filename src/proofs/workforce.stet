@@ -11,9 +11,7 @@ proof fn are_the_carried(
   require workers.drops_idle,
     0 <= count <= absent.size,
     absent.size == all.size == last_year.gross.size
-  require every row, record in absent {
-    all[row] == row and last_year.amounts(row) == record.amounts
-  }
+  require every row, record in absent { all[row] == row and last_year.year(row) == record.totals }
 
   spec rows = all[..count].filter(row => not last_year.has_no_pay_or_debt(row))
   spec carried = workers.carried_of(absent[..count])
@@ -32,6 +30,6 @@ proof fn drops_those_with_nothing(
   last_year: Totals,
   row: Size,
 ) {
-  require workers.drops_idle, row < last_year.gross.size, last_year.amounts(row) == record.amounts
+  require workers.drops_idle, row < last_year.gross.size, last_year.year(row) == record.totals
   claim workers.drops(record) == last_year.has_no_pay_or_debt(row)
 }
