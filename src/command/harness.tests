@@ -8,6 +8,13 @@ pub const example_rules: Str = embed "../../example/rules.json"
 pub const example_timesheet: Str = embed "../../example/timesheet.csv"
 pub const example_totals: Str = embed "../../example/totals.csv"
 
+pub const totals_header = "worker,gross,take_home,withholding,withholding_owed,social,social_owed,pension,pension_owed,gym,gym_owed"
+
+// A smaller firm than the example's, whose one deduction is a pension of 5%, up to 2,500.00.
+pub const pension_rules = `{"protected_pay":200,"overtime":[{"after_hours":40,"multiplier":1.5}],`
+  + `"withholding":[{"above":150,"percent":10}],"deductions":`
+  + `[{"name":"pension","priority":1,"optional":true,"percent":5,"yearly_ceiling":2500}]}`
+
 pub const inputs = "--rules rules.json --timesheet timesheet.csv --totals totals.csv"
 pub const with_starters = "--starters starters.csv"
 
@@ -27,6 +34,11 @@ pub fn with_files(
     if starters is some(list) { write_file("starters.csv", list) }
     scene()
   })
+}
+
+// Adds fields to one of the deductions in these rules.
+pub fn with_fields(rules: Str, name: Str, fields: Str) -> Text {
+  rules.replace("\"{name}\"", "\"{name}\", {fields}")
 }
 
 // Runs the first payday, which is saved in the folder week-1.

@@ -1,6 +1,71 @@
 // Everyday paydays, and how one leads to the next.
 import server/scenarios { CommandResult, read_file, run_command, write_file }
-import ./harness { check_refused, lines_of, pay, pay_week, with_files, with_starters }
+import ./harness {
+  check_refused, example_totals, lines_of, pay, pay_week, totals_header, with_files, with_starters,
+}
+
+test "the example's payday" with scenarios {
+  with_files(() => {
+    expect pay() == CommandResult {
+      stdout: "Paid 3 workers: 3,410.00 gross = 2,751.70 take-home + 658.30 deducted\nPostponed 1 deduction\n",
+    }
+
+    expect lines_of("week-1/slips.csv") == [
+      "worker,hours,rate,base_pay,overtime_premium,gross,withholding,social,pension,gym,take_home",
+      "ann,45.00,20.00,900.00,50.00,950.00,98.00,58.90,47.50,12.50,733.10",
+      "bo,15.00,16.00,240.00,0.00,240.00,9.00,14.88,12.00,4.12,200.00",
+      "cy,62.00,30.00,1860.00,360.00,2220.00,377.40,24.00,0.00,0.00,1818.60",
+    ]
+    expect lines_of("week-1/totals.csv") == [
+      totals_header,
+      "ann,1750.00,1366.00,163.00,0.00,108.50,0.00,87.50,0.00,25.00,0.00",
+      "bo,240.00,200.00,9.00,0.00,14.88,0.00,12.00,0.00,4.12,8.38",
+      "cy,50220.00,37342.60,7377.40,0.00,3000.00,0.00,2500.00,0.00,0.00,0.00",
+      "di,200.00,200.00,0.00,5.00,0.00,12.40,0.00,10.00,0.00,12.50",
+    ]
+    expect lines_of("week-1/postponed.csv")
+      == ["worker,deduction,due,taken,postponed", "bo,gym,12.50,4.12,8.38"]
+  })
+}
+
+test "the next payday takes what was postponed" with scenarios {
+  with_files(() => {
+    expect pay().exit_code == 0
+    expect pay_week(2, "worker,hours,rate\nbo,25,16\n").exit_code == 0
+    expect lines_of("week-2/slips.csv")[1]
+      == "bo,25.00,16.00,400.00,0.00,400.00,25.00,24.80,20.00,20.88,309.32"
+    expect lines_of("week-2/totals.csv")[1]
+      == "bo,640.00,509.32,34.00,0.00,39.68,0.00,32.00,0.00,25.00,0.00"
+    expect lines_of("week-2/postponed.csv").size == 1
+  })
+}
+
+test "a firm's first payday starts from an empty list of totals" with scenarios {
+  with_files(totals: "worker,gross,take_home\n", () => {
+    expect pay(each("", "--new-workers", "--new-deductions")).exit_code == 1
+    result = pay("--new-workers --new-deductions")
+    expect result.stdout.ends_with("Started 3 new workers at zero\n")
+    expect lines_of("week-1/totals.csv")[1]
+      == "ann,950.00,733.10,98.00,0.00,58.90,0.00,47.50,0.00,12.50,0.00"
+  })
+}
+
+test "a new year reopens the ceilings, and keeps what's owed" with scenarios {
+  with_files(() => {
+    expect pay("--new-year").exit_code == 0
+    expect lines_of("week-1/totals.csv")[3..] == [
+      "cy,2220.00,1527.36,377.40,0.00,137.64,0.00,177.60,0.00,0.00,0.00",
+      "di,0.00,0.00,0.00,5.00,0.00,12.40,0.00,10.00,0.00,12.50",
+    ]
+  })
+}
+
+test "a payday with no workers leaves the totals as they were" with scenarios {
+  with_files(timesheet: "worker,hours,rate\n", () => {
+    expect pay().exit_code == 0
+    expect read_file("week-1/totals.csv") == example_totals
+  })
+}
 
 // The example's pay and withholding, with other deductions.
 fn rules_with(deductions: [Str]) -> Text {
