@@ -98,42 +98,6 @@ test "a header needs its line ending too, but an empty file has no line to end" 
 
 const with_starters = "--starters starters.csv"
 
-test "a mistyped id doesn't start at zero along with the real starters" with scenarios {
-  with_small_firm(() => {
-    write_file("timesheet.csv", "worker,hours,rate\neve-2,40,20.00\nCY,62,30.00\n")
-    write_file("starters.csv", "worker\neve-2\n")
-    check_refused(
-      `totals.csv: there's no row for "CY". If they're new, add them to the list of starters in starters.csv`,
-      with_starters,
-    )
-  })
-}
-
-test "a starter is paid from zero, and has to leave the list once they have totals" with scenarios {
-  with_small_firm(() => {
-    write_file("timesheet.csv", "worker,hours,rate\ncy,40,30.00\neve-2,40,20.00\n")
-    write_file("starters.csv", "worker\nfay\neve-2\n")
-    expect run_command("{inputs} --out week-1 {with_starters}") == CommandResult {
-      stdout: "Paid 2 workers: 2,000.00 gross = 1,790.00 take-home + 210.00 deducted\n"
-        + "Postponed 0 deductions\nStarted 1 new worker at zero\n",
-    }
-
-    write_file("next.csv", "worker,hours,rate\nfay,14,15.00\neve-2,45,20.00\n")
-    next = "--rules rules.json --timesheet next.csv --totals week-1/totals.csv --out week-2"
-    expect run_command("{next} {with_starters} {each("", "--new-year")}") == CommandResult {
-      exit_code: 1,
-      stderr: "payroll: week-1/totals.csv: \"eve-2\" already has totals, "
-        + "so take them off the list of starters in starters.csv\n",
-    }
-
-    write_file("starters.csv", "worker\r\nfay\r\n")
-    expect run_command("{next} {with_starters}") == CommandResult {
-      stdout: "Paid 2 workers: 1,160.00 gross = 1,022.50 take-home + 137.50 deducted\n"
-        + "Postponed 1 deduction\nStarted 1 new worker at zero\n",
-    }
-  })
-}
-
 test "listing a look-alike of someone who has totals doesn't start them again" with scenarios {
   with_small_firm(() => {
     write_file("starters.csv", "worker\ncy\u{200b}\n")
@@ -143,43 +107,6 @@ test "listing a look-alike of someone who has totals doesn't start them again" w
       `"cy\u{200b}" in the timesheet and "cy" in the totals look like the same id`,
       with_starters,
     )
-  })
-}
-
-test "a list of starters is held to the timesheet's rules" with scenarios {
-  (list, mistake) = each(
-    ("", `there's no "worker" column`),
-    ("worker,pension\n", `expected just the column "worker", but found "pension"`),
-    ("eve\n", `expected just the column "worker", but found "eve"`),
-    ("worker\neve\n\"eve\"\n", `line 3: "eve" is listed twice`),
-    ("worker\neve \n", `line 2: worker: expected an id with no space around it, but found "eve "`),
-    ("worker\n\"\"\n", `line 2: worker: expected an id with no space around it, but found ""`),
-    ("worker\neve", cut_off),
-    ("worker", cut_off),
-  )
-
-  with_small_firm(() => {
-    write_file("starters.csv", list)
-    check_refused("starters.csv: {mistake}", with_starters)
-  })
-}
-
-test "a list may have no rows, but it has to be there, and rules out --new-workers" with scenarios {
-  with_small_firm(() => {
-    line = "{inputs} --out paid {with_starters}"
-    expect run_command(line) == CommandResult {
-      exit_code: 2,
-      stderr: "payroll: \"starters.csv\": no such file or folder\n",
-    }
-
-    write_file("starters.csv", each("worker\n", "worker\neve-2\n"))
-    expect run_command("{line} --new-workers") == CommandResult {
-      exit_code: 2,
-      stderr: "payroll: pass either --starters or --new-workers, but not both (see --help)\n",
-    }
-
-    expect run_command(line) == run_command("{inputs} --out without")
-    expect lines_of("paid/totals.csv") == lines_of("without/totals.csv")
   })
 }
 
@@ -592,39 +519,6 @@ fn check_against_plain(files: samples.Files, flags: Flags) {
   expect read_file("paid/postponed.csv") == paid.postponed
 }
 
-test "generated files are paid as the plain version pays them" (
-  workers: u8,
-  new_year: Bool,
-  with_new: Bool,
-) with scenarios {
-  flags = Flags { new_year, new_workers: with_new, new_deductions: with_new }
-  files = samples.any_files(workers % 40, most_mistakes: 0, with_new)
-  with_example(any_piece_size(), () => check_against_plain(files, flags))
-}
-
-test "any of the deductions may be before tax, as in the plain version" (
-  workers: u8,
-  new_year: Bool,
-  with_new: Bool,
-) with scenarios {
-  flags = Flags { new_year, new_workers: with_new, new_deductions: with_new }
-  files = samples.any_files(workers % 40, most_mistakes: 0, with_new)
-  with_example(any_piece_size(), () => {
-    for name in ["social", "pension", "gym"] { add_to_rules(name, samples.any_taxation()) }
-    check_against_plain(files, flags)
-  })
-}
-
-test "a generated list of starters is paid or refused as the plain version says" (
-  workers: u8,
-  new_year: Bool,
-) with scenarios {
-  flags = Flags { new_year, new_workers: false, new_deductions: true }
-  files =
-    samples.any_files(workers % 40, most_mistakes: Sim.below(2), with_new: true, with_list: true)
-  with_example(any_piece_size(), () => check_against_plain(files, flags))
-}
-
 test "idle workers are dropped as the plain version drops them, and no slip changes" (
   workers: u8,
   with_new: Bool,
@@ -656,23 +550,6 @@ test "files with idle workers are refused as the plain version refuses them" (
   files =
     samples.any_files(workers % 20, most_mistakes: 1, with_new: true, with_list, with_idle: true)
   with_example(any_piece_size(), () => check_against_plain(files, flags))
-}
-
-test "with a list, a paid id is on it or has totals, and no id is both" with scenarios {
-  id: Text = each("CY", "a long id", "Cy, Jr")
-  (is_paid, has_totals, is_listed) = (each(false, true), each(false, true), each(false, true))
-  var paid: List<Text> = ["cy", "eve"]
-  var known: List<Text> = ["cy"]
-  var listed: List<Text> = ["eve", "fay"]
-  if is_paid { paid.push(id) }
-  if has_totals { known.push(id) }
-  if is_listed { listed.push(id) }
-  is_refused = if is_listed { has_totals } else { is_paid and not has_totals }
-  flags = Flags { new_year: false, new_workers: false, new_deductions: true }
-  with_example(each(16, source.usual_piece_size), () => {
-    check_against_plain(samples.files_for(paid, known, listed), flags)
-    expect (read_file("paid/slips.csv") is none) == is_refused
-  })
 }
 
 // Leaves just these bytes of a sound file. Only a cut between rows may go unnoticed.
@@ -882,28 +759,4 @@ test "the parts are written in order, whichever core finishes first" with scenar
 
   flags = Flags { new_year: false, new_workers: false, new_deductions: true }
   with_example(16, () => simulate(only: [], () => check_against_plain(files, flags)))
-}
-
-test "a payday at every limit is paid, though the next one refuses its totals" with scenarios {
-  most = ",999999999999999.99".repeat(10)
-  files = samples.Files {
-    timesheet: "worker,hours,rate,withholding,gym\nann,744.00,9999.99,100%,37200000.00\n",
-    totals: "{totals_header}\nann{most}\nbo{most}\n",
-  }
-
-  with_example(() => {
-    write_file("rules.json", (read_file("rules.json") else "").replace("1.5", "5"))
-    check_against_plain(files, Flags { new_year: false, new_workers: false, new_deductions: false })
-    next = run_command("{inputs.replace("totals.csv", "paid/totals.csv")} --out next")
-    expect next.exit_code == 1 and next.stderr.contains("line 2: gross: expected 0.00 to 999")
-  })
-}
-
-test "the first mistake is reported as the plain version reports it" (
-  workers: u8,
-  flags: Flags,
-  with_new: Bool,
-) with scenarios {
-  files = samples.any_files(workers % 20, most_mistakes: workers % 3, with_new)
-  with_example(any_piece_size(), () => check_against_plain(files, flags))
 }

@@ -1,8 +1,8 @@
 // Deductions that are taken before tax, and the taxable pay that they leave.
 import server/scenarios { CommandResult, run_command, write_file }
 import ./harness {
-  check_refused, example_rules, inputs, lines_of, pay, pay_week, pension_rules, totals_header,
-  with_fields, with_files,
+  check_refused, example_rules, inputs, lines_of, only_cy, pay, pay_week, pension_rules,
+  totals_header, with_fields, with_files,
 }
 
 const pension_before_tax = with_fields(example_rules, "pension", `"before_tax": true`)
@@ -12,7 +12,7 @@ test "totals that have taxable pay keep it, and the slips and summary show it" w
   header = "worker,gross,taxable_pay,take_home,withholding,withholding_owed,pension,pension_owed"
   with_files(
     rules: pension_rules,
-    timesheet: "worker,hours,rate\ncy,40,30.00\n",
+    timesheet: only_cy,
     totals: "{header}\ncy,900,800,700,100,5,100,0\ndi,300,250,200,50,0,50,10\n",
     () => {
       expect pay() == CommandResult {

@@ -15,6 +15,16 @@ pub const pension_rules = `{"protected_pay":200,"overtime":[{"after_hours":40,"m
   + `"withholding":[{"above":150,"percent":10}],"deductions":`
   + `[{"name":"pension","priority":1,"optional":true,"percent":5,"yearly_ceiling":2500}]}`
 
+// Totals for those rules, in which cy is at the ceiling.
+pub const cy_and_di = """
+  worker,gross,take_home,withholding,withholding_owed,pension,pension_owed
+  cy,50000.00,43000.00,4500.00,0.00,2500.00,0.00
+  di,200.00,200.00,0.00,5.00,0.00,10.00
+
+  """
+
+pub const only_cy = "worker,hours,rate\ncy,40,30.00\n"
+
 pub const inputs = "--rules rules.json --timesheet timesheet.csv --totals totals.csv"
 pub const with_starters = "--starters starters.csv"
 
@@ -23,7 +33,7 @@ pub fn with_files(
   rules: Str = example_rules,
   timesheet: Str = example_timesheet,
   totals: Str = example_totals,
-  starters: Str? = none,
+  starters: Text? = none,
   piece_size: PieceSize = source.usual_piece_size,
   scene: fn(),
 ) {
