@@ -140,9 +140,6 @@ const last_year = """
 
   """
 
-const paid_ann_and_bo =
-  "Paid 2 workers: 1,200.00 gross = 1,060.00 take-home + 140.00 deducted\nPostponed 0 deductions\n"
-
 fn with_idle_workers(scene: fn()) {
   with_example(() => {
     write_file(
@@ -153,135 +150,6 @@ fn with_idle_workers(scene: fn()) {
     write_file("timesheet.csv", "worker,hours,rate\nann,40,20.00\nbo,20,20.00\n")
     write_file("totals.csv", last_year)
     scene()
-  })
-}
-
-test "idle workers are dropped, and are new if they come back" with scenarios {
-  with_idle_workers(() => {
-    expect run_command("{inputs} --out week-1 {drop_idle}")
-      == CommandResult { stdout: "{paid_ann_and_bo}Dropped 2 idle workers\n" }
-    expect lines_of("week-1/totals.csv") == [
-      gym_header,
-      "ann,800.00,710.00,80.00,0.00,10.00,0.00",
-      "bo,400.00,350.00,40.00,0.00,10.00,0.00",
-      "cy,0.00,0.00,0.00,0.00,0.00,0.00",
-    ]
-
-    write_file("next.csv", "worker,hours,rate\ncy,30,20.00\ndinah,25,20.00\n")
-    next = "--rules rules.json --timesheet next.csv --totals week-1/totals.csv --out week-2"
-    refused = run_command(next)
-    expect refused.exit_code == 1 and refused.stderr.contains(`there's no row for "dinah"`)
-
-    write_file("starters.csv", "worker\ndinah\n")
-    expect run_command("{next} {with_starters}") == CommandResult {
-      stdout: "Paid 2 workers: 1,100.00 gross = 970.00 take-home + 130.00 deducted\n"
-        + "Postponed 0 deductions\nStarted 1 new worker at zero\n",
-    }
-  })
-}
-
-test "a row with no hours keeps a worker, and the count of the dropped comes last" with scenarios {
-  with_idle_workers(() => {
-    add_to_rules("gym", `"before_tax": true`)
-    write_file("timesheet.csv", "worker,hours,rate,gym\nbo,0,20.00,0\nfay,40,25.00,\n")
-    write_file(
-      "totals.csv",
-      """
-        {gym_header}
-        ann,800.00,710.00,80.00,0.00,10.00,0.00
-        bo,0.00,0.00,0.00,0.00,0.00,0.00
-        dinah,0.00,0.00,0.00,0.00,0.00,0.00
-
-        """,
-    )
-    expect run_command("{inputs} --out paid {drop_idle} --new-workers") == CommandResult {
-      stdout: "Paid 2 workers: 1,000.00 gross = 891.00 take-home + 109.00 deducted\n"
-        + "Withheld 99.00 on 990.00 taxable pay\nPostponed 0 deductions\n"
-        + "Started 1 new worker at zero\nDropped 1 idle worker\n",
-    }
-
-    expect lines_of("paid/totals.csv")[1..] == [
-      "bo,0.00,0.00,0.00,0.00,0.00,0.00,0.00",
-      "fay,1000.00,990.00,891.00,99.00,0.00,10.00,0.00",
-      "ann,0.00,0.00,0.00,0.00,0.00,0.00,0.00",
-    ]
-  })
-}
-
-test "the count of the dropped is printed even if it's 0" with scenarios {
-  with_idle_workers(() => {
-    rows = last_year.lines().filter(row => row.cut(',').0 is not "dinah" | "edwin")
-    write_file("totals.csv", "{rows.join("\n")}\n")
-    expect run_command("{inputs} --out paid {drop_idle}")
-      == CommandResult { stdout: "{paid_ann_and_bo}Dropped 0 idle workers\n" }
-  })
-}
-
-test "an idle worker who owes a cent keeps their row, and pays it on coming back" with scenarios {
-  (owed, slip) =
-    each(("0.01,0.00,0.00", "50.01,10.00,439.99"), ("0.00,0.00,0.01", "50.00,10.01,439.99"))
-
-  with_idle_workers(() => {
-    fay = "fay,0.00,0.00,0.00,{owed}"
-    write_file("totals.csv", "{last_year}{fay}\n")
-    expect run_command("{inputs} --out week-1 {drop_idle}")
-      == CommandResult { stdout: "{paid_ann_and_bo}Dropped 2 idle workers\n" }
-    expect lines_of("week-1/totals.csv")[4..] == [fay]
-
-    write_file("next.csv", "worker,hours,rate\nfay,25,20.00\n")
-    next = "--rules rules.json --timesheet next.csv --totals week-1/totals.csv --out week-2"
-    expect run_command(next).exit_code == 0
-    expect lines_of("week-2/slips.csv")[1] == "fay,25.00,20.00,500.00,0.00,500.00,{slip}"
-  })
-}
-
-test "only gross says who was paid, and everyone may be dropped" with scenarios {
-  with_idle_workers(() => {
-    write_file("timesheet.csv", "worker,hours,rate\n")
-    write_file("totals.csv", "{gym_header},taxable_pay\ndinah,0,5,5,0,5,0,5\n")
-    expect run_command("{inputs} --out paid {drop_idle}").stdout
-      .ends_with("Dropped 1 idle worker\n")
-    expect lines_of("paid/totals.csv") == [gym_header.replace("gross", "gross,taxable_pay")]
-  })
-}
-
-test "idle workers are dropped only at a new year" with scenarios {
-  with_idle_workers(() => {
-    expect run_command("{inputs} --out paid --drop-idle") == CommandResult {
-      exit_code: 2,
-      stderr: "payroll: --drop-idle needs --new-year (see --help)\n",
-    }
-
-    expect read_file("paid/slips.csv") is none
-  })
-}
-
-test "an idle worker can't be a starter on the day that they'd be dropped" with scenarios {
-  with_idle_workers(() => {
-    write_file("starters.csv", "worker\ndinah\n")
-    check_refused(
-      `totals.csv: "dinah" already has totals, so take them off the list of starters in starters.csv`,
-      "{drop_idle} {with_starters}",
-    )
-  })
-}
-
-test "a mistake in an idle worker's row still refuses the payday" with scenarios {
-  (row, message) = each(
-    ("dinah,0.00,0.00,0.00,0.00,0.00,0.00", `totals.csv: line 7: "dinah" is listed twice`),
-    (
-      "fay,0,0,0,0,-1,0",
-      `totals.csv: line 7: gym: expected 0.00 to 999999999999999.99, but found "-1"`,
-    ),
-    (
-      "bo\u{200b},0,0,0,0,0,0",
-      `"bo\u{200b}" in the totals and "bo" in the timesheet look like the same id`,
-    ),
-  )
-
-  with_idle_workers(() => {
-    write_file("totals.csv", "{last_year}{row}\n")
-    check_refused(message, drop_idle)
   })
 }
 
@@ -296,19 +164,6 @@ fn with_ann_at_her_ceiling(scene: fn()) {
 }
 
 const anns_totals = "{gym_header}\nann,8000.00,7100.00,800.00,0.00,100.00,0.00\n"
-
-test "idle workers who owe keep their rows, and aren't counted as dropped" with scenarios {
-  with_ann_at_her_ceiling(() => {
-    (bo, di) = ("bo,0.00,0.00,0.00,0.00,0.00,0.01", "di,0.00,0.00,0.00,5.00,0.00,0.00")
-    write_file("totals.csv", "{anns_totals}{bo}\ncy,0.00,0.00,0.00,0.00,0.00,0.00\n{di}\n")
-    expect run_command("{inputs} --out paid {drop_idle}") == CommandResult {
-      stdout: "Paid 1 worker: 800.00 gross = 710.00 take-home + 90.00 deducted\n"
-        + "Postponed 0 deductions\nDropped 1 idle worker\n",
-    }
-
-    expect lines_of("paid/totals.csv")[2..] == [bo, di]
-  })
-}
 
 fn check_repeated(line: Str, option: Str) {
   expect run_command(line)
@@ -517,39 +372,6 @@ fn check_against_plain(files: samples.Files, flags: Flags) {
   expect read_file("paid/slips.csv") == paid.slips
   expect read_file("paid/totals.csv") == paid.totals
   expect read_file("paid/postponed.csv") == paid.postponed
-}
-
-test "idle workers are dropped as the plain version drops them, and no slip changes" (
-  workers: u8,
-  with_new: Bool,
-) with scenarios {
-  flags = Flags { new_year: true, new_workers: with_new, new_deductions: with_new, drop_idle: true }
-  files = samples.any_files(workers % 40, most_mistakes: 0, with_new, with_idle: true)
-  with_example(any_piece_size(), () => {
-    add_to_rules("pension", samples.any_taxation())
-    check_against_plain(files, flags)
-    line = "{inputs} --out all --new-year --new-workers --new-deductions"
-    expect run_command(line).exit_code == 0
-    for name in ["slips.csv", "postponed.csv"] {
-      expect read_file("paid/{name}") == read_file("all/{name}")
-    }
-  })
-}
-
-test "files with idle workers are refused as the plain version refuses them" (
-  workers: u8,
-  with_list: Bool,
-) with scenarios {
-  flags = Flags {
-    new_year: true,
-    new_workers: not with_list,
-    new_deductions: true,
-    drop_idle: true,
-  }
-
-  files =
-    samples.any_files(workers % 20, most_mistakes: 1, with_new: true, with_list, with_idle: true)
-  with_example(any_piece_size(), () => check_against_plain(files, flags))
 }
 
 // Leaves just these bytes of a sound file. Only a cut between rows may go unnoticed.

@@ -25,6 +25,19 @@ pub const cy_and_di = """
 
 pub const only_cy = "worker,hours,rate\ncy,40,30.00\n"
 
+// A firm with no overtime, which withholds 10% and charges 10.00 for the gym.
+pub const gym_rules =
+  `{"protected_pay":200.00,"overtime":[],"withholding":[{"above":0,"percent":10}],`
+    + `"deductions":[{"name":"gym","priority":1,"optional":true,"amount":10.00}]}`
+
+pub const gym_header = "worker,gross,take_home,withholding,withholding_owed,gym,gym_owed"
+
+// The same firm with a ceiling, and totals in which ann has reached it.
+pub const gym_up_to_100 = with_fields(gym_rules, "gym", `"yearly_ceiling": 100.00`)
+pub const ann_at_100 = "{gym_header}\nann,8000.00,7100.00,800.00,0.00,100.00,0.00\n"
+
+pub const only_ann = "worker,hours,rate\nann,40,20.00\n"
+
 pub const inputs = "--rules rules.json --timesheet timesheet.csv --totals totals.csv"
 pub const with_starters = "--starters starters.csv"
 
