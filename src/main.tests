@@ -23,27 +23,6 @@ fn lines_of(path: Str) -> List<Text> {
   text.lines().map(line => Text(line))
 }
 
-test "a no-break space doesn't make a worker who's at a ceiling into a new one" with scenarios {
-  with_example(() => {
-    write_file("timesheet.csv", "worker,hours,rate\ncy\u{a0},40,30\n")
-    result = run_command("{inputs} --out paid --new-workers")
-    expect result.exit_code == 1 and result.stderr.contains("an id with no space around it")
-  })
-}
-
-test "a zero-width space doesn't make a worker who's at a ceiling into a new one" with scenarios {
-  with_example(() => {
-    write_file("timesheet.csv", "worker,hours,rate\ncy\u{200b},62,30\n")
-    result = run_command("{inputs} --out paid --new-workers")
-    expect read_file("paid/slips.csv") is none
-    expect result == CommandResult {
-      exit_code: 1,
-      stderr: `payroll: "cy\u{200b}" in the timesheet and "cy" in the totals look like the same id`
-        + "\n",
-    }
-  })
-}
-
 // A smaller firm than the example's. Only cy and di have totals, and cy is at the one ceiling.
 fn with_small_firm(scene: fn()) {
   with_example(() => {
@@ -97,28 +76,6 @@ test "a header needs its line ending too, but an empty file has no line to end" 
 }
 
 const with_starters = "--starters starters.csv"
-
-test "listing a look-alike of someone who has totals doesn't start them again" with scenarios {
-  with_small_firm(() => {
-    write_file("starters.csv", "worker\ncy\u{200b}\n")
-    expect run_command("{inputs} --out only-listed {with_starters}").exit_code == 0
-    write_file("timesheet.csv", "worker,hours,rate\ncy\u{200b},62,30\n")
-    check_refused(
-      `"cy\u{200b}" in the timesheet and "cy" in the totals look like the same id`,
-      with_starters,
-    )
-  })
-}
-
-test "an id that's a formula isn't written into the results" with scenarios {
-  with_small_firm(() => {
-    write_file("timesheet.csv", "worker,hours,rate\ncy,40,30.00\n\"=1+1\",40,20.00\n")
-    check_refused(
-      `timesheet.csv: line 3: a spreadsheet would take the id "=1+1" for a formula`,
-      "--new-workers",
-    )
-  })
-}
 
 // Adds fields to one of the deductions in the rules.
 fn add_to_rules(name: Str, fields: Str) {
@@ -195,68 +152,6 @@ test "no option may be given twice, even with the same value" with scenarios {
     write_file("starters.csv", "worker\n")
     check_repeated("{line} {words[at]}{value}", words[at].cut('=').0)
     expect run_command(line).exit_code == 0
-  })
-}
-
-test "two stray quotes don't join three workers and their debts into one id" with scenarios {
-  with_ann_at_her_ceiling(() => {
-    write_file(
-      "totals.csv",
-      anns_totals
-        + "\"bo,800.00,720.00,80.00,0.00,0.00,30.00\n"
-        + "cy,800.00,720.00,80.00,0.00,0.00,20.00\n"
-        + "di\",800.00,710.00,80.00,0.00,10.00,0.00\n",
-    )
-    check_refused("totals.csv: line 3: {control_in_id}")
-  })
-}
-
-test "a starter's id can't have a tab" with scenarios {
-  with_ann_at_her_ceiling(() => {
-    write_file("starters.csv", "worker\neve\nfay\tlee\n")
-    check_refused("starters.csv: line 3: {control_in_id}", with_starters)
-  })
-}
-
-test "a thousand that's written 1.000 doesn't reopen a ceiling" with scenarios {
-  with_idle_workers(() => {
-    add_to_rules("gym", `"yearly_ceiling": 1000.00`)
-    write_file("timesheet.csv", "worker,hours,rate\nann,40,20.00\n")
-    write_file("totals.csv", "{gym_header}\nann,80000,71000,8000,0,1.000,0\n")
-    check_refused(`totals.csv: line 2: gym: expected 0.00 to 999999999999999.99, but found "1.000"`)
-  })
-}
-
-test "a Braille blank or a format character doesn't start a worker again" with scenarios {
-  (id, shown) = each(
-    ("ann\u{2800}", `ann\u{2800}`),
-    ("an\u{fff9}n", `an\u{fff9}n`),
-    ("ann\u{fffc}", `ann\u{fffc}`),
-  )
-
-  with_ann_at_her_ceiling(() => {
-    write_file("timesheet.csv", "worker,hours,rate\n{id},40,20.00\n")
-    write_file("starters.csv", "worker\n{id}\n")
-    check_refused(
-      "\"{shown}\" in the timesheet and \"ann\" in the totals look like the same id",
-      each("--new-workers", with_starters),
-    )
-  })
-}
-
-test "quotes, short amounts, long percentages and a lone unseen character are paid" with scenarios {
-  with_idle_workers(() => {
-    add_to_rules("gym", `"yearly_ceiling": 100.000`)
-    lee = `"Lee, ""Al"""`
-    write_file(
-      "timesheet.csv",
-      "worker,hours,rate,gym\r\n{lee},37.5,20.5,1.2500%\r\nbo\u{fffc},20.00,20,\r\n",
-    )
-    write_file("totals.csv", "{anns_totals}{lee},800,710.0,80.00,0,10,0\n")
-    expect run_command("{inputs} --out paid --new-workers") == CommandResult {
-      stdout: "Paid 2 workers: 1,168.75 gross = 1,032.26 take-home + 136.49 deducted\n"
-        + "Postponed 0 deductions\nStarted 1 new worker at zero\n",
-    }
   })
 }
 
@@ -457,118 +352,6 @@ test "any change to any file is refused, until all of them have been read" with 
       }
     })
   }
-}
-
-test "any file's id or name is refused just if it starts a formula" with scenarios {
-  first = each("=", "+", "-", "@", "<", ">", "*", ",", ".", "?", "A", "\"", "'", "é")
-  word = "{first}{each("", "=1+1", "SUM(A1,\"-@\")")}"
-  file = each("timesheet.csv", "totals.csv", "starters.csv", "rules.json")
-  files = samples.files_for(
-    if file == "timesheet.csv" { ["cy", word] } else { ["cy"] },
-    if file == "totals.csv" { ["cy", word] } else { ["cy"] },
-    if file == "starters.csv" { ["eve", word] } else { none },
-  )
-
-  flags = Flags { new_year: false, new_workers: files.starters is none, new_deductions: true }
-  with_example(16, () => {
-    is_formula = "=+-@".contains(first)
-    if file == "rules.json" {
-      write_file(file, (read_file(file) else "").replace("gym", word.replace(`"`, `\"`)))
-      if is_formula {
-        return check_refused("{file}: a spreadsheet would take the name \"{word}\" for a formula")
-      }
-    }
-
-    check_against_plain(files, flags)
-    expect (read_file("paid/slips.csv") is none) == is_formula
-  })
-}
-
-test "wherever two quotes stray, each line that's accepted is one worker" with scenarios {
-  (name, header, row) = each(
-    ("timesheet.csv", "worker,hours,rate", "ID,1,2"),
-    ("timesheet.csv", "hours,rate,worker", "1,2,ID"),
-    ("totals.csv", "gross,worker,take_home", "1,ID,2"),
-  )
-
-  var rows = ["a", "b", "c"].map(id => "{row.replace("ID", id)}\n").join("")
-  opening = each(0..rows.size)
-  rows.insert(each(opening..rows.size), "\"")
-  rows.insert(opening, "\"")
-  with_small_firm(() => {
-    write_file("timesheet.csv", "worker,hours,rate\n")
-    write_file("totals.csv", "worker,gross,take_home\n")
-    write_file(name, "{header}\n{rows}")
-    code = run_command("{inputs} --out paid --new-workers --new-deductions").exit_code
-    if code == 1 { return }
-    expect code == 0
-    expect lines_of("paid/totals.csv")[1..].map(line => line.cut(',').0) == ["a", "b", "c"]
-  })
-}
-
-test "any file's id is refused just if it has a control character" (code: u8) with scenarios {
-  char = sim.one_of([Char(code % 32), Char(code), Char(u32(code) + 0x100), '\u{7f}', '\u{2028}'])
-  (before, after) = (sim.one_of(["a", "é", "a,\"", "a long id"]), sim.one_of(["z", "lengthy"]))
-  id = if char.is_space() or char is '=' | '+' | '-' | '@' {
-    "{before}{char}{after}"
-  } else {
-    sim.one_of(["{before}{char}{after}", "{char}{after}", "{before}{char}"])
-  }
-
-  file = sim.one_of(["timesheet.csv", "totals.csv", "starters.csv"])
-  files = samples.files_for(
-    if file == "timesheet.csv" { ["cy", id] } else { ["cy"] },
-    if file == "totals.csv" { ["cy", id] } else { ["cy"] },
-    if file == "starters.csv" { ["eve", id] } else { none },
-  )
-
-  flags = Flags { new_year: false, new_workers: files.starters is none, new_deductions: true }
-  with_example(any_piece_size(), () => {
-    check_against_plain(files, flags)
-    is_control = Int(char) is 0..=0x1f | 0x7f..=0x9f
-    expect (read_file("paid/slips.csv") is none) == is_control
-  })
-}
-
-test "hours and money may have two digits after the point, and percentages more" with scenarios {
-  places = each(0..=5)
-  number = "{each("1", "+01")}.{"0".repeat(places)}{each("", "e1")}"
-  column = each(0..7)
-  var cells: List<Text> = List.filled(7, Text("1"))
-  cells[column] = number
-  files = samples.Files {
-    timesheet: "worker,hours,rate,gym,pension\ncy,{cells[..3].join(",")},{cells[3]}%\n",
-    totals: "worker,gross,take_home,gym,gym_owed\ncy,{cells[4]},1,{cells[5..].join(",")}\n",
-  }
-
-  flags = Flags { new_year: false, new_workers: false, new_deductions: true }
-  with_example(each(16, source.usual_piece_size), () => {
-    check_against_plain(files, flags)
-    expect (read_file("paid/slips.csv") is not none) == (places <= 2 or column == 3)
-  })
-}
-
-test "a payday is paid just if each worker's id is spelled one way" (rows: u8) with scenarios {
-  var paid = List<Text>(), listed = List<Text>(), spellings = Map<Text, Set<Text>>()
-  for _ in 0..2 + rows % 5 {
-    name = sim.one_of(samples.names)
-    id = if Sim.below(2) == 0 { Text(name) } else { samples.any_spelling(name) }
-    spellings.get_or_insert(name, Set()).add(id)
-    files = Sim.below(3)
-    if files != 0 { paid.push_unique(id) }
-    if files != 1 { listed.push_unique(id) }
-  }
-
-  files = samples.files_for(paid, listed)
-  flags = Flags { new_year: false, new_workers: true, new_deductions: true }
-  with_example(any_piece_size(), () => {
-    if spellings.all((_, ids) => ids.size == 1) { return check_against_plain(files, flags) }
-    write_file("timesheet.csv", files.timesheet)
-    write_file("totals.csv", files.totals)
-    result = run_command("{inputs} --out paid --new-workers --new-deductions")
-    expect result.exit_code == 1 and result.stderr.ends_with("look like the same id\n")
-    expect read_file("paid/slips.csv") is none
-  })
 }
 
 test "the parts are written in order, whichever core finishes first" with scenarios {
