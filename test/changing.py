@@ -3,9 +3,8 @@
 import os
 import shutil
 import subprocess
-import sys
 
-from paydays import RULES, any_timesheet, any_totals, as_csv, check_paid, expected_results
+from paydays import RULES, any_timesheet, any_totals, as_csv, check_paid, check_refused, expected_results
 
 ids = [f"W{number}" for number in range(18_001)]
 timesheet, totals = any_timesheet(ids), any_totals(ids, 99_999_99)
@@ -39,19 +38,17 @@ def run_held_up(piped, meanwhile):
     return subprocess.CompletedProcess(line, program.returncode, stdout, stderr)
 
 
-def check_refused(name, piped, more):
+def check_growing(name, piped, more):
     result = run_held_up(piped, lambda: save(name, more, "a"))
-    found = (result.returncode, result.stdout.decode(), result.stderr.decode(), sorted(os.listdir()))
-    wanted = (2, "", f'payroll: "{name}": it has changed since it was read\n', sorted(texts))
-    if found != wanted:
-        sys.exit(f"adding {more!r} to the {name} gave\n{found}\nin place of\n{wanted}")
+    message = f'"{name}": it has changed since it was read'
+    check_refused(f"adding {more!r} to the {name}", result, message, exit_code=2, inputs=texts)
 
 
-check_refused("timesheet", "totals", "eve,40,20.00,,,\n")
+check_growing("timesheet", "totals", "eve,40,20.00,,,\n")
 expected = expected_results(timesheet, totals)
 for piped in texts:
     for name in texts.keys() - {piped}:
-        check_refused(name, piped, "\n")
+        check_growing(name, piped, "\n")
 
     check_paid(f"the {piped} in a pipe", run_held_up(piped, lambda: os.utime(piped, (0, 0))), expected)
     check_paid(f"the {piped} in a pipe that's removed", run_held_up(piped, lambda: os.remove(piped)), expected)

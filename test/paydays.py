@@ -27,6 +27,7 @@ RULES = """{
   ]
 }"""
 NAMES = ["withholding", "social", "court", "pension", "loan", "gym"]  # Highest priority first.
+INPUTS = ["rules.json", "timesheet.csv", "totals.csv"]
 OWN_CHARGES = ["withholding", "court", "pension"]
 TOTALS = ["gross", "take_home"] + [name + suffix for name in NAMES for suffix in ("", "_owed")]
 WITH_TAXABLE = ["gross", "taxable_pay", *TOTALS[1:]]
@@ -253,3 +254,11 @@ def check_paid(case, result, expected):
         for line, wanted in zip_longest(*texts):
             if line != wanted:
                 sys.exit(f"{case}: {name} has\n{line!r}\nin place of\n{wanted!r}")
+
+
+def check_refused(case, result, message, exit_code=1, inputs=INPUTS):
+    """Expects only this message, and nothing in the folder but the inputs."""
+    found = (result.returncode, result.stdout.decode(), result.stderr.decode(), sorted(os.listdir()))
+    wanted = (exit_code, "", f"payroll: {message}\n", sorted(inputs))
+    if found != wanted:
+        sys.exit(f"{case} gave\n{found}\nin place of\n{wanted}")

@@ -1,10 +1,8 @@
 #!/usr/bin/env python3
 """Puts one mistake in a large file, and expects the built program to name it and write nothing."""
-import os
 import random
-import sys
 
-from paydays import any_timesheet, any_totals, as_csv, check_paid, expected_results, run
+from paydays import any_timesheet, any_totals, as_csv, check_paid, check_refused, expected_results, run
 
 WORKERS, UNPAID = 18_001, 2_000
 HOURS, RATE, OWN_CHARGE, TOTAL = (
@@ -30,15 +28,8 @@ def run_with(name, row, line):
     return run(*("".join(text) for text in edited.values()))
 
 
-def check_result(case, result, message, exit_code=1):
-    found = (result.returncode, result.stdout.decode(), result.stderr.decode(), sorted(os.listdir()))
-    wanted = (exit_code, "", f"payroll: {message}\n", ["rules.json", "timesheet.csv", "totals.csv"])
-    if found != wanted:
-        sys.exit(f"{case} gave\n{found}\nin place of\n{wanted}")
-
-
-def check_refused(name, row, line, message, exit_code=1):
-    check_result(f"{line!r} on line {row + 1} of {name}", run_with(name, row, line), message, exit_code)
+def check_line(name, row, line, message, exit_code=1):
+    check_refused(f"{line!r} on line {row + 1} of {name}", run_with(name, row, line), message, exit_code)
 
 
 def some_rows(name):
@@ -56,21 +47,21 @@ def check_cells(name, column, wanted, cells):
     for cell in cells:
         for row in some_rows(name):
             message = f'{name}: line {row + 1}: {column}: expected {wanted}, but found "{cell}"'
-            check_refused(name, row, line_with(name, row, column, cell), message)
+            check_line(name, row, line_with(name, row, column, cell), message)
 
 
 def check_formulas(name):
     for worker in ["=1+1", "+1", "-", "@a long id", "=SUM(A1,B1)"]:
         for row in some_rows(name):
             message = f'{name}: line {row + 1}: a spreadsheet would take the id "{worker}" for a formula'
-            check_refused(name, row, line_with(name, row, "worker", worker), message)
+            check_line(name, row, line_with(name, row, "worker", worker), message)
 
 
 def check_control_characters(name):
     for char in ["\n", "\r\n", "\r", "\n7,1.00,1.00,,,\n", "\0", "\x01", "\t", "\x1f", "\x7f", "\x80", "\x9f"]:
         for row in some_rows(name):
             worker = f"{row}{char}{random.choice(['', 'é', 'a longer name '])}z"
-            check_refused(name, row, line_with(name, row, "worker", worker), f"{name}: line {row + 1}: {CONTROL}")
+            check_line(name, row, line_with(name, row, "worker", worker), f"{name}: line {row + 1}: {CONTROL}")
 
 
 def check_stray_quotes(name):
@@ -79,7 +70,7 @@ def check_stray_quotes(name):
         joined = list(lines[name])
         joined[first], joined[last] = '"' + joined[first], joined[last].replace(",", '",', 1)
         result = run(*("".join(text) for text in (lines | {name: joined}).values()), "--new-workers")
-        check_result(f"quotes in rows {first} and {last}", result, f"{name}: line {first + 1}: {CONTROL}")
+        check_refused(f"quotes in rows {first} and {last}", result, f"{name}: line {first + 1}: {CONTROL}")
 
 
 def check_repeats(name):
@@ -88,7 +79,7 @@ def check_repeats(name):
     for first, again in [(1, 2), (1, last), (11, last), (last - 12, last), (last - 18, last)]:
         worker = rows[name][first][0]
         message = f'{name}: line {again + 1}: "{worker}" is listed twice'
-        check_refused(name, again, line_with(name, again, "worker", worker), message)
+        check_line(name, again, line_with(name, again, "worker", worker), message)
 
 
 def check_broken_rows(name):
@@ -97,12 +88,12 @@ def check_broken_rows(name):
         uneven = f"{name}: a row has a different number of cells than the header, {where}"
         short = line[: line.rindex(",")] + "\n"
         for broken in [short, "1," + line, short + "1," + line]:  # The last has the usual commas.
-            check_refused(name, row, broken, uneven)
+            check_line(name, row, broken, uneven)
 
-        check_refused(name, row, '"' + line, f"{name}: a quote isn't closed, {where}")
+        check_line(name, row, '"' + line, f"{name}: a quote isn't closed, {where}")
         advice = "(a line has to end in LF or CRLF)"
-        check_refused(name, row, "\r" + line, f"{name}: a CR isn't followed by an LF, {where} {advice}")
-        check_refused(name, row, "\udcff" + line, f"\"{name}\": it isn't UTF-8 text", exit_code=2)
+        check_line(name, row, "\r" + line, f"{name}: a CR isn't followed by an LF, {where} {advice}")
+        check_line(name, row, "\udcff" + line, f"\"{name}\": it isn't UTF-8 text", exit_code=2)
 
 
 def check_cut_off():
@@ -113,13 +104,13 @@ def check_cut_off():
             ("totals.csv", run(timesheet, totals[:end].rstrip("\n"))),
             ("/dev/stdin", run(timesheet, totals[:end].rstrip("\n"), piped=True)),
         ]:
-            check_result(f"{name} cut at {end}", result, f"{name}: {CUT_OFF}")
+            check_refused(f"{name} cut at {end}", result, f"{name}: {CUT_OFF}")
 
 
 def check_missing_workers():
     advice = "If they're new, list them with --starters FILE, or else pass --new-workers"
     for row in [1, 11, WORKERS]:
-        check_refused("totals.csv", row, "", f"totals.csv: there's no row for \"{ids[row - 1]}\". {advice}")
+        check_line("totals.csv", row, "", f"totals.csv: there's no row for \"{ids[row - 1]}\". {advice}")
 
 
 def check_lookalikes():
@@ -130,7 +121,7 @@ def check_lookalikes():
             disguised, shown = (worker[:at] + c + worker[at:] for c in (unseen, f"\\u{{{ord(unseen):x}}}"))
             line = lines["totals.csv"][row] + line_with("totals.csv", row, "worker", disguised)
             message = f'"{shown}" in the totals and "{worker}" in the timesheet look like the same id'
-            check_refused("totals.csv", row, line, message)
+            check_line("totals.csv", row, line, message)
 
 
 unedited = run_with("totals.csv", 0, lines["totals.csv"][0])

@@ -1,10 +1,10 @@
 #!/usr/bin/env python3
 """Takes on many starters with the built program, and then gets one id wrong, all over the files."""
-import os
 import random
-import sys
 
-from paydays import any_timesheet, any_totals, as_csv, check_paid, expected_results, quoted, run
+from paydays import (
+    INPUTS, any_timesheet, any_totals, as_csv, check_paid, check_refused, expected_results, quoted, run,
+)
 
 WORKERS, UNPAID = 18_001, 4_100
 THE_LIST = "the list of starters in starters.csv"
@@ -20,12 +20,9 @@ def run_with(starters, totals_text, **style):
     return run(timesheet_text, totals_text, "--starters starters.csv")
 
 
-def check_refused(starters, totals_text, message):
+def check_wrong_list(starters, totals_text, message):
     result = run_with(starters, totals_text)
-    found = (result.returncode, result.stdout.decode(), result.stderr.decode(), os.path.exists("paid"))
-    wanted = (1, "", f"payroll: totals.csv: {message}\n", False)
-    if found != wanted:
-        sys.exit(f"a wrong list gave\n{found}\nin place of\n{wanted}")
+    check_refused("a wrong list", result, f"totals.csv: {message}", inputs=[*INPUTS, "starters.csv"])
 
 
 def some_of(listed):
@@ -45,12 +42,12 @@ def check_some_starters():
     check_paid("a third are new", run_with(starters, text), expected_results(timesheet, totals))
     for worker in some_of(ids[:WORKERS:3]):
         message = f"there's no row for \"{worker}\". If they're new, add them to {THE_LIST}"
-        check_refused([id for id in starters if id != worker], text, message)
+        check_wrong_list([id for id in starters if id != worker], text, message)
 
     # The last of these aren't on the timesheet.
     for worker in some_of(known):
         message = f'"{worker}" already has totals, so take them off {THE_LIST}'
-        check_refused([*starters, worker], text, message)
+        check_wrong_list([*starters, worker], text, message)
 
 
 check_first_payday()
