@@ -7,6 +7,7 @@ part proofs/reports
 import ./clerk
 import ./columns
 import ./ids { Ids, as_cell }
+import ./ledger { Record, is_on }
 import ./money { Cents }
 import ./payday { Slips }
 import ./places { Row, are_rows_of, batch_size }
@@ -33,13 +34,13 @@ pub spec fn whole(section: Section, workers: Workforce) -> [u8] {
 
 // A worker who was paid last year, or owes anything, has a row in one of the totals' two sections.
 // So has everyone else, unless the user asks to drop them.
-pub proof fn keeps_their_row(workers: Workforce, record: totals_file.Record) {
+pub proof fn keeps_their_row(workers: Workforce, record: Record) {
   require workers.ledger.records.has(record)
 
   spec was_paid = record.totals.gross > 0
   spec owes = any account in record.totals.accounts { account.owed > 0 }
   claim if was_paid or owes or not workers.drops_idle {
-    totals_file.is_on(workers.roster.ids, record.id) or workers.carried().has(record)
+    is_on(workers.roster.ids, record.id) or workers.carried().has(record)
   }
 }
 
@@ -53,7 +54,7 @@ pub proof fn spares_the_paid(section: Section, dropping: Workforce, keeping: Wor
   claim whole(section, dropping) == whole(section, keeping)
 }
 
-spec fn carried_line(workers: Workforce, record: totals_file.Record) -> [u8] {
+spec fn carried_line(workers: Workforce, record: Record) -> [u8] {
   line(record.id, workers.this_year(record.totals).amounts(workers.ledger.has_taxable_pay))
 }
 

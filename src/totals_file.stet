@@ -1,11 +1,10 @@
 // Reads and writes the yearly totals. What one payday writes, the next one reads.
-part proofs/totals_file
-
 import ./cells { Cells }
 import ./columns
 import ./id_index { IdIndex, are_distinct, id_at, is_place, is_place_of, not_found }
 import ./ids { Ids }
 import ./input { Flawed, Mistake, amount_in, parse_total }
+import ./ledger { Ledger, Listed, Record, is_all_right, is_right, is_roster, records_of }
 import ./money { Total, max_total }
 import ./packed { Load, Shape, Table }
 import ./places { Place, Row, are_rows_of, batch_size, place_of }
@@ -14,10 +13,9 @@ import ./rows { Rows }
 import ./source { Source }
 import ./starters_file { Starters }
 import ./stored_totals {
-  gross_slot, is_slot_count, is_within_limits, owed_slot, paid_slot, slot_count, take_home_slot,
-  taxable_pay_slot, year_in,
+  gross_slot, owed_slot, paid_slot, slot_count, take_home_slot, taxable_pay_slot,
 }
-import ./totals { Balance, Totals, Year, blank_year }
+import ./totals { Balance, Totals, Year }
 
 // The columns after the worker's id, in the order in which they're written.
 fn amount_names(deduction_names: [Text], has_taxable_pay: Bool) -> List<Text> {
@@ -27,9 +25,6 @@ fn amount_names(deduction_names: [Text], has_taxable_pay: Bool) -> List<Text> {
   for name in deduction_names { names.append([name, columns.owed(name)]) }
   names
 }
-
-// What the file says of one worker.
-pub spec data Record { id: List<u8>, totals: Year }
 
 // What may be missing from the file, and so start at zero. Nothing may unless the user says so,
 // since starting at zero by mistake would let a deduction pass its ceiling.
@@ -142,77 +137,6 @@ spec fn amount_under(piece: Cells, column: Size?, row: Int) -> Int {
   if column is some(at) { amount_in(piece.cell(row, at)) else -1 } else { 0 }
 }
 
-// `paid` has each worker's totals at the place that they have on the roster. `unpaid` has those
-// that are just carried forward, in the file's order. `records` are the rows that have been added.
-pub type Ledger {
-  paid: Table,
-  unpaid: Table,
-  pub readonly unpaid_ids: List<Ids> = [],
-  pub readonly new_workers: Size,
-  pub readonly has_taxable_pay: Bool,  // Whether the payday's results report it.
-  pub readonly records: ProofOnly<List<Record>> = proof_only([]),
-}
-
-pub spec fn Ledger.deductions(self) -> Int { stored_totals.deductions_in(@paid.shape.columns()) }
-
-pub spec fn Ledger.paid_batches(self) -> Int { @paid.batches() }
-
-pub spec fn Ledger.paid_year(self, place: Int) -> Year { year_in(@paid.row(place)) }
-
-pub spec fn Ledger.unpaid_year(self, place: Int) -> Year { year_in(@unpaid.row(place)) }
-
-pub spec fn is_on(roster: [Ids], id: [u8]) -> Bool { not is_place_of(id, not_found, roster) }
-
-// A worker who's paid has the amounts of their own record. Only one who has none starts at zero.
-pub spec fn Ledger.has_the_paid(self, roster: [Ids]) -> Bool {
-  every place: Place {
-    if is_place(roster, place) {
-      (every record in @records {
-        if record.id == id_at(roster, place) { @paid_year(place) == record.totals }
-      }) and (@is_listed(id_at(roster, place)) or @paid_year(place) == blank_year(@deductions()))
-    }
-  }
-}
-
-pub spec fn Ledger.is_listed(self, id: [u8]) -> Bool {
-  any record in @records { record.id == id }
-}
-
-// Every other record is carried forward, once and in order.
-pub spec fn Ledger.has_the_unpaid(self, roster: [Ids]) -> Bool {
-  carried = @records.filter(record => not is_on(roster, record.id))
-  has_first_places(@unpaid_ids, carried.size) and every place, record in carried {
-    id_at(@unpaid_ids, place) == record.id and @unpaid_year(place) == record.totals
-  }
-}
-
-// Every batch but the last is full.
-pub spec fn has_first_places(batches: [Ids], count: Int) -> Bool {
-  count >= 0
-    and batches.size == count.ceil_div(batch_size)
-    and every at, batch in batches { batch.keys.size == min(count - at * batch_size, batch_size) }
-}
-
-// The tables have room for everyone, and no total is above the limit.
-pub spec fn Ledger.is_usable(self) -> Bool {
-  @unpaid.shape == @paid.shape
-    and is_slot_count(@paid.shape.columns())
-    and @unpaid.batches() == @unpaid_ids.size
-    and (every batch in @unpaid_ids { batch.keys.size <= batch_size })
-    and @paid_batches() * batch_size <= not_found
-    and @unpaid_ids.size * batch_size <= not_found
-    and is_within_limits(@paid)
-    and is_within_limits(@unpaid)
-}
-
-// Some of the file's rows, and each one's place on the roster.
-data Listed {
-  workers: Ids,
-  on_roster: List<Place>,
-  amounts: Load,
-  records: ProofOnly<List<Record>>,
-}
-
 // The cells of this many rows stay in the fastest cache while each of their columns is read.
 const rows_at_once = 64
 
@@ -228,7 +152,7 @@ pub fn read(
   proved require index.is_of(roster) and is_roster(roster)
   claim if succeeds {
     result.is_usable()
-      and result.paid_batches() == roster.size
+      and result.paid.batches() == roster.size
       and result.deductions() == deduction_names.size
       and result.has_the_paid(roster)
       and result.has_the_unpaid(roster)
@@ -258,10 +182,10 @@ pub fn read(
   proof is_all_right(ledger, shape, roster)
   unpaid_index = IdIndex.of(ledger.unpaid_ids)  // This fails if one of them is listed twice.
   match may_be_new.workers {
-    :nobody => if ledger.first_new_worker(roster, except: []) is some(id) {
+    :nobody => if first_new_worker(ledger, roster, except: []) is some(id) {
       fail no_row(id, "list them with --starters FILE, or else pass --new-workers")
     }
-    :only(starters) => ledger.check_starters(starters, roster, index, unpaid_index)
+    :only(starters) => check_starters(ledger, starters, roster, index, unpaid_index)
     :anyone => {}
   }
 
@@ -273,8 +197,8 @@ fn no_row(id: Str, advice: Str) -> Mistake {
 }
 
 // Fails if a starter has totals, or if anyone else on the roster has none.
-fn Ledger.check_starters(
-  self,
+fn check_starters(
+  ledger: Ledger,
   starters: Starters,
   roster: [Ids],
   index: IdIndex,
@@ -282,12 +206,12 @@ fn Ledger.check_starters(
 ) {
   the_list = "the list of starters in {starters.file}"
   on_roster = index.find(roster, starters.ids)
-  among_unpaid = unpaid_index.find(@unpaid_ids, starters.ids)
+  among_unpaid = unpaid_index.find(ledger.unpaid_ids, starters.ids)
   for row, place in on_roster {
     has_totals = if place == not_found {
       among_unpaid[row] != not_found
     } else {
-      @paid.is_filled(place)
+      ledger.paid.is_filled(place)
     }
 
     if has_totals {
@@ -296,13 +220,9 @@ fn Ledger.check_starters(
     }
   }
 
-  if @first_new_worker(roster, except: on_roster) is some(id) {
+  if first_new_worker(ledger, roster, except: on_roster) is some(id) {
     fail no_row(id, "add them to {the_list}")
   }
-}
-
-pub spec fn is_roster(roster: [Ids]) -> Bool {
-  are_distinct(roster) and every batch in roster { batch.keys.size <= batch_size }
 }
 
 fn read_rows(file: Source, layout: Layout, shape: Shape, roster: [Ids], index: IdIndex) -> Ledger {
@@ -318,21 +238,6 @@ fn read_rows(file: Source, layout: Layout, shape: Shape, roster: [Ids], index: I
     piece => read_piece(piece, layout, shape, roster, index),
     (edit all, take more) => all.add_all(more, for_proofs),
   )
-}
-
-fn Ledger.new(shape: Shape, roster: [Ids], has_taxable_pay: Bool) -> Ledger {
-  proved require is_roster(roster)
-  claim is_right(result, shape, roster)
-
-  empty = Ledger {
-    paid: Table(shape, roster.size),
-    unpaid: Table(shape, 0),
-    new_workers: roster.sum(batch => Int(batch.count())),
-    has_taxable_pay,
-  }
-
-  proof starts_right(empty, shape, roster)
-  empty
 }
 
 fn likely_shape(sample: [Cells], by_slot: [Size?]) -> Shape {
@@ -392,11 +297,6 @@ fn read_piece(
   listed
 }
 
-spec fn records_of(listed: [Listed]) -> [Record] {
-  last = listed.last() else return []
-  records_of(listed[..listed.size - 1]) + last.records
-}
-
 spec fn records_in(piece: Cells, layout: Layout, first: Int, count: Int) -> [Record] {
   claim result.size == max(count, 0)
   claim every row, record in result { record == record_in(piece, layout, first + row) }
@@ -438,125 +338,30 @@ inline fn read_load(
   load
 }
 
-fn Ledger.add_all(edit self, more: [Listed], roster: ProofOnly<List<Ids>>) {
-  spec shape = old @paid.shape
-  spec was_right = is_right(old self, shape, roster)
-    and every rows in more { rows.is_sound(shape, roster) }
-  claim if succeeds { @records == old @records + records_of(more) }
-  claim if succeeds and was_right { is_right(self, shape, roster) }
-
-  for rows in more { @add(rows, roster) }
-}
-
-fn Ledger.add(edit self, rows: Listed, roster: ProofOnly<List<Ids>>) {
-  spec shape = old @paid.shape
-  spec was_right = is_right(old self, shape, roster) and rows.is_sound(shape, roster)
-  claim if succeeds { @records == old @records + rows.records }
-  claim if succeeds and was_right { is_right(self, shape, roster) }
-
-  @paid.put(rows.amounts, rows.on_roster, not_found)
-  @new_workers -= rows.on_roster.count(place => place != not_found)
-  carried = make_places(edit @unpaid_ids, edit @unpaid, rows.workers, rows.on_roster)
-  spec with_room = @unpaid
-  @unpaid.put(rows.amounts, carried, not_found)
-  @records = proof_only(@records + rows.records)
-  proof if was_right {
-    paid_stay_right(old @paid, @paid, old @records, rows, roster)
-    unpaid_stay_right(old self, self, with_room, rows, carried, roster)
-  }
-}
-
-// Adds the workers who aren't on the roster to the `unpaid`, and returns their places there.
-fn make_places(
-  edit unpaid: List<Ids>,
-  edit stored: Table,
-  workers: Ids,
-  on_roster: [Place],
-) -> List<Place> {
-  claim result.size == on_roster.size and has_grown(stored, old stored)
-  claim if is_in_use(old unpaid, old stored) {
-    is_in_use(unpaid, stored)
-      and has_placed(old unpaid, unpaid, workers, on_roster, result, on_roster.size)
-  }
-
-  var carried = List.filled(on_roster.size, not_found)
-  for row, place in on_roster {
-    if place == not_found {
-      carried[row] = make_place(edit unpaid, edit stored, workers, row)
-    }
-  }
-
-  carried
-}
-
-fn make_place(edit unpaid: List<Ids>, edit stored: Table, workers: Ids, row: Size) -> Place {
-  claim has_grown(stored, old stored) and row < workers.keys.size
-  claim if is_in_use(old unpaid, old stored) {
-    is_in_use(unpaid, stored)
-      and result == count_of(old unpaid) < not_found
-      and count_of(unpaid) == result + 1
-      and id_at(unpaid, result) == workers.cell(row)
-      and every place in 0..result { id_at(unpaid, place) == id_at(old unpaid, place) }
-  }
-
-  if unpaid.is_empty() or unpaid[unpaid.size - 1].count() == batch_size {
-    if (unpaid.size + 1) * batch_size > not_found { panic("workers are numbered in 32 bits") }
-    unpaid.push(Ids(capacity: batch_size))
-    stored.add_batch()
-  }
-
-  batch = unpaid.size - 1
-  unpaid[batch].push_from(workers, row)
-  place_of(batch, unpaid[batch].count() - 1)
-}
-
 // The first worker on the roster who has no totals, apart from those at the places in `except`.
-fn Ledger.first_new_worker(self, roster: [Ids], except: [Place]) -> Text? {
-  claim if result is none and @new_workers != 0 {
+fn first_new_worker(ledger: Ledger, roster: [Ids], except: [Place]) -> Text? {
+  claim if result is none and ledger.new_workers != 0 {
     every place: Place {
-      if is_place(roster, place) { @paid.has_row(place) or except.has(place) }
+      if is_place(roster, place) { ledger.paid.has_row(place) or except.has(place) }
     }
   }
 
-  if @new_workers == 0 { return none }
+  if ledger.new_workers == 0 { return none }
   excepted = Set.of(except)
   for number, batch in roster {
     for row in 0..batch.count() {
       invariant every done: Place {
         if done < number * batch_size + row and is_place(roster, done) {
-          @paid.has_row(done) or except.has(done)
+          ledger.paid.has_row(done) or except.has(done)
         }
       }
 
       place = place_of(number, row)
-      if not @paid.is_filled(place) and not excepted.has(place) { return batch.text(row) }
+      if not ledger.paid.is_filled(place) and not excepted.has(place) { return batch.text(row) }
     }
   }
 
   none
-}
-
-// The totals of these rows of one of the roster's batches.
-pub fn Ledger.of_paid(self, batch: Size, wanted: [Row]) -> Totals {
-  proved require @is_usable() and batch < @paid_batches() and are_rows_of(wanted, batch_size)
-  claim never panics
-  claim result.gross.size == wanted.size
-    and result.accounts.size == @deductions()
-    and result.are_within_limits()
-  claim every at, row in wanted { result.year(at) == @paid_year(batch * batch_size + row) }
-
-  stored_totals.unpack(@paid, batch, wanted)
-}
-
-pub fn Ledger.of_unpaid(self, batch: Size, wanted: [Row]) -> Totals {
-  proved require @is_usable() and batch < @unpaid_ids.size and are_rows_of(wanted, batch_size)
-  claim never panics
-  claim result.gross.size == wanted.size
-    and result.accounts.size == @deductions()
-    and result.are_within_limits()
-  claim every at, row in wanted { result.year(at) == @unpaid_year(batch * batch_size + row) }
-
-  stored_totals.unpack(@unpaid, batch, wanted)
 }
 
 // Fails with the file's first mistake, if it has one.

@@ -3,12 +3,13 @@ part proofs/workforce
 
 import ./id_index { are_distinct }
 import ./ids { Ids }
+import ./ledger { Ledger, Record, is_on }
 import ./payday { Timesheet, are_aligned }
 import ./places { Row, are_rows_of, batch_size }
 import ./rules { Rules }
+import ./stored_totals { unpack }
 import ./timesheet_file { Entry, Roster, has_entry }
 import ./totals { Balance, Totals, Year, blank_year }
-import ./totals_file { Ledger, Record, is_on }
 
 pub type Workforce {
   pub readonly firm: Rules,
@@ -22,7 +23,7 @@ pub type Workforce {
 pub spec fn belong_together(firm: Rules, roster: Roster, ledger: Ledger) -> Bool {
   roster.deductions == firm.deductions.size
     and ledger.deductions() == firm.deductions.size
-    and ledger.paid_batches() == roster.ids.size
+    and ledger.paid.batches() == roster.ids.size
     and ledger.is_usable()
     // Nobody is paid twice or carried forward twice, and everyone has their own totals.
     and are_distinct(roster.ids)
@@ -211,7 +212,7 @@ fn Workforce.batch(self, number: Size, rows: [Row], take chosen: Ids) -> Batch {
   claim every at, row in rows { result.has(at, @worker(@roster.entry(number, row))) }
 
   proof places.all_rows_are_in_place(rows, @roster.ids[number].keys.size)
-  so_far = @start_from(@ledger.of_paid(number, rows))
+  so_far = @start_from(unpack(@ledger.paid, number, rows))
   Batch { ids: chosen, sheet: @roster.timesheet(number, rows), so_far }
 }
 
@@ -227,7 +228,7 @@ pub fn Workforce.unpaid(self, number: Size) -> Batch {
   }
 
   rows = @carried_rows(number)
-  so_far = @start_from(@ledger.of_unpaid(number, rows))
+  so_far = @start_from(unpack(@ledger.unpaid, number, rows))
   sheet = Timesheet { hours: [], rates: [], choices: so_far.accounts.map(_ => []) }
   Batch { ids: ids_in(@ledger.unpaid_ids[number], rows), sheet, so_far }
 }
@@ -241,7 +242,7 @@ fn Workforce.carried_rows(self, number: Size) -> List<Row> {
 
   all = places.first_rows(@ledger.unpaid_ids[number].count())
   if not @drops_idle { return all }
-  last_year = @ledger.of_unpaid(number, all)
+  last_year = unpack(@ledger.unpaid, number, all)
   rows = all.filter(row => not last_year.has_no_pay_or_debt(row))
   proof are_the_carried(self, absent, last_year, all, all.size)
   rows

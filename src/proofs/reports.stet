@@ -30,7 +30,7 @@ spec fn lines_for_all(section: Section, firm: Rules, paid: [Worker]) -> [u8] {
   paid.flat_map(worker => lines_for(section, firm, worker))
 }
 
-spec fn carried_in(workers: Workforce, batch: Int) -> [totals_file.Record] {
+spec fn carried_in(workers: Workforce, batch: Int) -> [Record] {
   workers.carried_of(workers.absent_in(batch))
 }
 

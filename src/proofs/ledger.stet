@@ -1,30 +1,5 @@
 // Why each row of the totals ends up with its own worker, or else is carried forward.
-part of totals_file
-
-spec fn Listed.is_sound(self, shape: Shape, roster: [Ids]) -> Bool {
-  opaque
-  @records.size == @workers.keys.size == @on_roster.size and every row, record in @records {
-    @workers.cell(row) == record.id
-      and is_place_of(record.id, @on_roster[row], roster)
-      and record.totals == year_in(@amounts.row(shape, row))
-      and every slot in 0..shape.columns() { @amounts.number(shape, row, slot) <= max_total }
-  }
-}
-
-// What's true of a ledger after any number of rows.
-spec fn is_right(ledger: Ledger, shape: Shape, roster: [Ids]) -> Bool {
-  opaque
-
-  claim if result { ledger.paid.shape == shape }
-
-  is_roster(roster)
-    and ledger.paid.shape == shape
-    and ledger.unpaid.shape == shape
-    and ledger.paid.batches() == roster.size
-    and holds_the_paid(ledger.paid, ledger.records, roster)
-    and ledger.new_workers == unfilled(ledger.paid, [], roster, roster.size * batch_size)
-    and holds_the_unpaid(ledger.unpaid, ledger.unpaid_ids, carried_of(ledger.records, roster))
-}
+part of ledger
 
 spec fn carried_of(records: [Record], roster: [Ids]) -> [Record] {
   records.filter(record => not is_on(roster, record.id))
@@ -289,10 +264,10 @@ proof fn paid_stay_right(was: Table, now: Table, records: [Record], rows: Listed
   has_filled(was, now, rows.on_roster, roster, end)
 }
 
-proof fn is_all_right(ledger: Ledger, shape: Shape, roster: [Ids]) {
+pub proof fn is_all_right(ledger: Ledger, shape: Shape, roster: [Ids]) {
   require is_right(ledger, shape, roster), is_slot_count(shape.columns())
   claim ledger.is_usable()
-    and ledger.paid_batches() == roster.size
+    and ledger.paid.batches() == roster.size
     and ledger.has_the_paid(roster)
     and ledger.has_the_unpaid(roster)
   claim if ledger.new_workers == 0 {
