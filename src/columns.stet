@@ -14,6 +14,15 @@ const owed_suffix = "_owed"
 
 pub fn owed(deduction: Str) -> Text { "{deduction}{owed_suffix}" }
 
+// The totals' columns after the worker's id, in the order in which they're written.
+pub fn of_totals(deduction_names: [Text], has_taxable_pay: Bool) -> List<Text> {
+  var names: List<Text> = [gross]
+  if has_taxable_pay { names.push(taxable_pay) }
+  names.push(take_home)
+  for name in deduction_names { names.append([name, owed(name)]) }
+  names
+}
+
 // A deduction with such a name could be mistaken for another column.
 pub fn is_reserved(name: Str) -> Bool {
   fixed = [

@@ -10,8 +10,9 @@ import ./rules_file
 import ./saving
 import ./source { PieceSize, Source }
 import ./starters_file
+import ./starting { MayStart }
 import ./timesheet_file
-import ./totals_file { MayStart }
+import ./totals_file
 import ./watched { Watched }
 import ./workforce { Workforce }
 

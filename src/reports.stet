@@ -10,12 +10,12 @@ import ./ids { Ids, as_cell }
 import ./ledger { Record, is_on }
 import ./money { Cents }
 import ./payday { Slips }
-import ./places { Row, are_rows_of, batch_size }
+import ./places { Row, are_rows_of }
 import ./row_writer { Cell, Column, RowWriter, line }
 import ./rules { Rules }
 import ./tally { Tally }
 import ./totals
-import ./totals_file
+import ./totals_report
 import ./workforce { Batch, Worker, Workforce }
 
 // The stretches of the files that follow their headers. totals.csv has two.
@@ -188,7 +188,7 @@ pub fn write(edit out: RowWriter, part: Part, workers: Workforce) -> List<Tally>
   match part {
     :slips_header => out.add_header(slip_columns(names, has_taxable_pay))
     :slips(first) => return write_slips(edit out, workers, first)
-    :totals_header => totals_file.write_header(edit out, names, has_taxable_pay)
+    :totals_header => totals_report.write_header(edit out, names, has_taxable_pay)
     :paid_totals(first) => write_paid_totals(edit out, workers, first)
     :unpaid_totals(first) => write_unpaid_totals(edit out, workers, first)
     :postponed_header => out.add_header([columns.worker, "deduction", "due", "taken", "postponed"])
@@ -313,7 +313,7 @@ fn write_paid_totals(edit out: RowWriter, workers: Workforce, first: Size) {
       workers_in(workers, number),
       workers.ledger.has_taxable_pay,
     )
-    totals_file.write(edit out, batch.ids, outcome.year_to_date, workers.ledger.has_taxable_pay)
+    totals_report.write(edit out, batch.ids, outcome.year_to_date, workers.ledger.has_taxable_pay)
   }
 }
 
@@ -327,7 +327,7 @@ fn write_unpaid_totals(edit out: RowWriter, workers: Workforce, first: Size) {
 
     batch = workers.unpaid(number)
     proof are_carried(workers, number, batch)
-    totals_file.write(edit out, batch.ids, batch.so_far, workers.ledger.has_taxable_pay)
+    totals_report.write(edit out, batch.ids, batch.so_far, workers.ledger.has_taxable_pay)
   }
 }
 

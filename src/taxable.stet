@@ -5,7 +5,7 @@
 // amount that results in itself. clerk.stet proves that each deduction then takes the most it can.
 part proofs/taxable
 
-import ./charges { Choice, Formula, PackedChoice, chosen_charge, standard_charge, unpack }
+import ./charges { Choice, Formula, chosen_charge, standard_charge, unpack }
 import ./deductions { Account, collectable }
 import ./money { Cents, Total, max_cents, max_total }
 import ./payday { Timesheet, are_aligned }

@@ -1,43 +1,23 @@
-// Reads and writes the yearly totals. What one payday writes, the next one reads.
+// Reads the yearly totals, which totals_report.stet wrote on the payday before.
 import ./cells { Cells }
 import ./columns
-import ./id_index { IdIndex, are_distinct, id_at, is_place, is_place_of, not_found }
+import ./id_index { IdIndex, are_distinct }
 import ./ids { Ids }
-import ./input { Flawed, Mistake, amount_in, parse_total }
+import ./input { Flawed, amount_in, parse_total }
 import ./ledger { Ledger, Listed, Record, is_all_right, is_right, is_roster, records_of }
 import ./money { Total, max_total }
-import ./packed { Load, Shape, Table }
-import ./places { Place, Row, are_rows_of, batch_size, place_of }
-import ./row_writer { Column, RowWriter, line }
+import ./packed { Load, Shape }
 import ./rows { Rows }
 import ./source { Source }
-import ./starters_file { Starters }
+import ./starting { MayStart }
 import ./stored_totals {
   gross_slot, owed_slot, paid_slot, slot_count, take_home_slot, taxable_pay_slot,
 }
-import ./totals { Balance, Totals, Year }
-
-// The columns after the worker's id, in the order in which they're written.
-fn amount_names(deduction_names: [Text], has_taxable_pay: Bool) -> List<Text> {
-  var names: List<Text> = [columns.gross]
-  if has_taxable_pay { names.push(columns.taxable_pay) }
-  names.push(columns.take_home)
-  for name in deduction_names { names.append([name, columns.owed(name)]) }
-  names
-}
+import ./totals { Balance, Year }
 
 // What may be missing from the file, and so start at zero. Nothing may unless the user says so,
 // since starting at zero by mistake would let a deduction pass its ceiling.
 pub data MayBeNew { workers: MayStart = :nobody, deductions: Bool = false }
-pub type MayStart = nobody | only(Starters) | anyone
-
-spec fn MayStart.allows(self, id: [u8]) -> Bool {
-  match self {
-    :nobody => false
-    :only(starters) => any row in 0..starters.ids.keys.size { starters.ids.cell(row) == id }
-    :anyone => true
-  }
-}
 
 // Where each column is in the file. Taxable pay has none unless it's reported, and then takes no
 // room and no time to read.
@@ -159,21 +139,9 @@ pub fn read(
       and are_distinct(result.unpaid_ids)
   }
 
-  // Nobody starts at zero unless the user allows it.
-  claim if succeeds {
-    every place: Place {
-      if is_place(roster, place) {
-        result.is_listed(id_at(roster, place)) or may_be_new.workers.allows(id_at(roster, place))
-      }
-    }
-  }
+  claim if succeeds { may_be_new.workers.is_obeyed(result, roster) }
 
-  // No starter has totals already.
-  claim if succeeds and may_be_new.workers is :only(starters) {
-    every row in 0..starters.ids.keys.size { not result.is_listed(starters.ids.cell(row)) }
-  }
-
-  known = amount_names(deduction_names, has_taxable_pay: true)
+  known = columns.of_totals(deduction_names, has_taxable_pay: true)
   layout = file.layout(
     header => Layout.of(Rows.open(header, known), deduction_names, may_be_new, needs_taxable_pay)
   )
@@ -181,48 +149,8 @@ pub fn read(
   ledger = read_rows(file, layout, shape, roster, index)
   proof is_all_right(ledger, shape, roster)
   unpaid_index = IdIndex.of(ledger.unpaid_ids)  // This fails if one of them is listed twice.
-  match may_be_new.workers {
-    :nobody => if first_new_worker(ledger, roster, except: []) is some(id) {
-      fail no_row(id, "list them with --starters FILE, or else pass --new-workers")
-    }
-    :only(starters) => check_starters(ledger, starters, roster, index, unpaid_index)
-    :anyone => {}
-  }
-
+  may_be_new.workers.check(ledger, roster, index, unpaid_index)
   ledger
-}
-
-fn no_row(id: Str, advice: Str) -> Mistake {
-  Mistake { message: "there's no row for \"{id}\". If they're new, {advice}" }
-}
-
-// Fails if a starter has totals, or if anyone else on the roster has none.
-fn check_starters(
-  ledger: Ledger,
-  starters: Starters,
-  roster: [Ids],
-  index: IdIndex,
-  unpaid_index: IdIndex,
-) {
-  the_list = "the list of starters in {starters.file}"
-  on_roster = index.find(roster, starters.ids)
-  among_unpaid = unpaid_index.find(ledger.unpaid_ids, starters.ids)
-  for row, place in on_roster {
-    has_totals = if place == not_found {
-      among_unpaid[row] != not_found
-    } else {
-      ledger.paid.is_filled(place)
-    }
-
-    if has_totals {
-      id = starters.ids.text(row)
-      fail Mistake { message: "\"{id}\" already has totals, so take them off {the_list}" }
-    }
-  }
-
-  if first_new_worker(ledger, roster, except: on_roster) is some(id) {
-    fail no_row(id, "add them to {the_list}")
-  }
 }
 
 fn read_rows(file: Source, layout: Layout, shape: Shape, roster: [Ids], index: IdIndex) -> Ledger {
@@ -338,35 +266,9 @@ inline fn read_load(
   load
 }
 
-// The first worker on the roster who has no totals, apart from those at the places in `except`.
-fn first_new_worker(ledger: Ledger, roster: [Ids], except: [Place]) -> Text? {
-  claim if result is none and ledger.new_workers != 0 {
-    every place: Place {
-      if is_place(roster, place) { ledger.paid.has_row(place) or except.has(place) }
-    }
-  }
-
-  if ledger.new_workers == 0 { return none }
-  excepted = Set.of(except)
-  for number, batch in roster {
-    for row in 0..batch.count() {
-      invariant every done: Place {
-        if done < number * batch_size + row and is_place(roster, done) {
-          ledger.paid.has_row(done) or except.has(done)
-        }
-      }
-
-      place = place_of(number, row)
-      if not ledger.paid.is_filled(place) and not excepted.has(place) { return batch.text(row) }
-    }
-  }
-
-  none
-}
-
 // Fails with the file's first mistake, if it has one.
 pub fn check(text: Str, deduction_names: [Text], may_be_new: MayBeNew) {
-  var file = Rows.open(text, amount_names(deduction_names, has_taxable_pay: true))
+  var file = Rows.open(text, columns.of_totals(deduction_names, has_taxable_pay: true))
   layout = Layout.of(file, deduction_names, may_be_new, needs_taxable_pay: false)
   amount_columns = layout.by_slot().filter_map(column => column)
   while file.next() {
@@ -375,44 +277,5 @@ pub fn check(text: Str, deduction_names: [Text], may_be_new: MayBeNew) {
         fail file.unexpected(column, "0.00 to 999999999999999.99")
       }
     }
-  }
-}
-
-pub fn write_header(edit out: RowWriter, deduction_names: [Text], has_taxable_pay: Bool) {
-  out.add_header([Text(columns.worker)] + amount_names(deduction_names, has_taxable_pay))
-}
-
-pub fn write(edit out: RowWriter, workers: Ids, year: Totals, has_taxable_pay: Bool) {
-  require workers.count() == year.gross.size
-  claim never panics except [row_writer.room_for_rows]
-  claim out.output()
-    == (old out).output() + range_list(0, year.gross.size)
-      .flat_map(row => line(workers.cell(row), year.year(row).amounts(has_taxable_pay)))
-
-  var amounts: List<Column> = [:totals(year.gross)]
-  if has_taxable_pay { amounts.push(:totals(year.taxable_pay)) }
-  amounts.push(:totals(year.take_home))
-  for at, account in year.accounts {
-    invariant amounts.size > 0
-      and every column in amounts { column.amounts().size == year.gross.size }
-    invariant every row in 0..year.gross.size {
-      row_writer.amounts_in(amounts, row)
-        == Year { ..year.year(row), accounts: year.year(row).accounts[..at] }.amounts(
-          has_taxable_pay
-        )
-    }
-
-    amounts.push(:totals(account.paid))
-    amounts.push(:totals(account.owed))
-  }
-
-  out.add_rows(workers, amounts)
-  prove every row in 0..year.gross.size {
-    row_writer.amounts_in(amounts, row) == year.year(row).amounts(has_taxable_pay)
-  }
-
-  prove every count in 0..=year.gross.size {
-    row_writer.lines(workers, amounts, count) == range_list(0, count)
-      .flat_map(row => line(workers.cell(row), year.year(row).amounts(has_taxable_pay)))
   }
 }

@@ -2,6 +2,10 @@ import unicode
 import ./deductions { Account }
 import ./input { WrittenTotal }
 import ./plain_command { control_in_id }
+import ./row_writer { RowWriter }
+import ./totals { Totals }
+import ./totals_report
+import ./places
 
 const names: List<Text> = ["gym"]
 const header = "worker,gross,take_home,gym,gym_owed\n"
@@ -34,8 +38,8 @@ fn load(text: Str, paid: [Text], may_be_new: MayBeNew = MayBeNew {}) -> Loaded {
 
 fn written(texts: [Text], year: Totals, has_taxable_pay: Bool = false) -> List<u8> {
   var out = RowWriter()
-  write_header(edit out, names, has_taxable_pay)
-  write(edit out, Ids.of(texts), year, has_taxable_pay)
+  totals_report.write_header(edit out, names, has_taxable_pay)
+  totals_report.write(edit out, Ids.of(texts), year, has_taxable_pay)
   copy out.bytes()
 }
 
