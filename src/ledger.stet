@@ -12,12 +12,12 @@ import ./totals { Year, blank_year }
 // What the totals say of one worker.
 pub spec data Record { id: List<u8>, totals: Year }
 
-// `paid` has each worker's totals at the place that they have on the roster. `unpaid` has those
-// that are just carried forward, in the file's order. `records` are the rows that have been added.
+// `paid` has each worker's totals at the place that they have on the roster. `absent` has those of
+// the workers who aren't on it, in the file's order. `records` are the rows that have been added.
 pub type Ledger {
   pub readonly paid: Table,
-  pub readonly unpaid: Table,
-  pub readonly unpaid_ids: List<Ids> = [],
+  pub readonly absent: Table,
+  pub readonly absent_ids: List<Ids> = [],
   pub readonly new_workers: Size,
   pub readonly has_taxable_pay: Bool,  // Whether the payday's results report it.
   pub readonly records: ProofOnly<List<Record>> = proof_only([]),
@@ -27,9 +27,13 @@ pub spec fn Ledger.deductions(self) -> Int { stored_totals.deductions_in(@paid.s
 
 pub spec fn Ledger.paid_year(self, place: Int) -> Year { year_in(@paid.row(place)) }
 
-pub spec fn Ledger.unpaid_year(self, place: Int) -> Year { year_in(@unpaid.row(place)) }
+pub spec fn Ledger.absent_year(self, place: Int) -> Year { year_in(@absent.row(place)) }
 
 pub spec fn is_on(roster: [Ids], id: [u8]) -> Bool { not is_place_of(id, not_found, roster) }
+
+pub spec fn absent_of(records: [Record], roster: [Ids]) -> [Record] {
+  records.filter(record => not is_on(roster, record.id))
+}
 
 // A worker who's paid has the amounts of their own record. Only one who has none starts at zero.
 pub spec fn Ledger.has_the_paid(self, roster: [Ids]) -> Bool {
@@ -46,11 +50,11 @@ pub spec fn Ledger.is_listed(self, id: [u8]) -> Bool {
   any record in @records { record.id == id }
 }
 
-// Every other record is carried forward, once and in order.
-pub spec fn Ledger.has_the_unpaid(self, roster: [Ids]) -> Bool {
-  carried = @records.filter(record => not is_on(roster, record.id))
-  has_first_places(@unpaid_ids, carried.size) and every place, record in carried {
-    id_at(@unpaid_ids, place) == record.id and @unpaid_year(place) == record.totals
+// Every other record is among the absent, once and in order. Workforce decides which are kept.
+pub spec fn Ledger.has_the_absent(self, roster: [Ids]) -> Bool {
+  absent = absent_of(@records, roster)
+  has_first_places(@absent_ids, absent.size) and every place, record in absent {
+    id_at(@absent_ids, place) == record.id and @absent_year(place) == record.totals
   }
 }
 
@@ -63,14 +67,14 @@ pub spec fn has_first_places(batches: [Ids], count: Int) -> Bool {
 
 // The tables have room for everyone, and no total is above the limit.
 pub spec fn Ledger.is_usable(self) -> Bool {
-  @unpaid.shape == @paid.shape
+  @absent.shape == @paid.shape
     and is_slot_count(@paid.shape.columns())
-    and @unpaid.batches() == @unpaid_ids.size
-    and (every batch in @unpaid_ids { batch.keys.size <= batch_size })
+    and @absent.batches() == @absent_ids.size
+    and (every batch in @absent_ids { batch.keys.size <= batch_size })
     and @paid.batches() * batch_size <= not_found
-    and @unpaid_ids.size * batch_size <= not_found
+    and @absent_ids.size * batch_size <= not_found
     and is_within_limits(@paid)
-    and is_within_limits(@unpaid)
+    and is_within_limits(@absent)
 }
 
 // Some of the file's rows, and each one's place on the roster.
@@ -109,11 +113,11 @@ pub spec fn is_right(ledger: Ledger, shape: Shape, roster: [Ids]) -> Bool {
 
   is_roster(roster)
     and ledger.paid.shape == shape
-    and ledger.unpaid.shape == shape
+    and ledger.absent.shape == shape
     and ledger.paid.batches() == roster.size
     and holds_the_paid(ledger.paid, ledger.records, roster)
     and ledger.new_workers == unfilled(ledger.paid, [], roster, roster.size * batch_size)
-    and holds_the_unpaid(ledger.unpaid, ledger.unpaid_ids, carried_of(ledger.records, roster))
+    and holds_the_absent(ledger.absent, ledger.absent_ids, absent_of(ledger.records, roster))
 }
 
 pub fn Ledger.new(shape: Shape, roster: [Ids], has_taxable_pay: Bool) -> Ledger {
@@ -122,7 +126,7 @@ pub fn Ledger.new(shape: Shape, roster: [Ids], has_taxable_pay: Bool) -> Ledger 
 
   empty = Ledger {
     paid: Table(shape, roster.size),
-    unpaid: Table(shape, 0),
+    absent: Table(shape, 0),
     new_workers: roster.sum(batch => Int(batch.count())),
     has_taxable_pay,
   }
@@ -149,56 +153,56 @@ fn Ledger.add(edit self, rows: Listed, roster: ProofOnly<List<Ids>>) {
 
   @paid.put(rows.amounts, rows.on_roster, not_found)
   @new_workers -= rows.on_roster.count(place => place != not_found)
-  carried = make_places(edit @unpaid_ids, edit @unpaid, rows.workers, rows.on_roster)
-  spec with_room = @unpaid
-  @unpaid.put(rows.amounts, carried, not_found)
+  absent_places = make_places(edit @absent_ids, edit @absent, rows.workers, rows.on_roster)
+  spec with_room = @absent
+  @absent.put(rows.amounts, absent_places, not_found)
   @records = proof_only(@records + rows.records)
   proof if was_right {
     paid_stay_right(old @paid, @paid, old @records, rows, roster)
-    unpaid_stay_right(old self, self, with_room, rows, carried, roster)
+    absent_stay_right(old self, self, with_room, rows, absent_places, roster)
   }
 }
 
-// Adds the workers who aren't on the roster to the `unpaid`, and returns their places there.
+// Adds the workers who aren't on the roster to the absent, and returns their places there.
 fn make_places(
-  edit unpaid: List<Ids>,
+  edit absent_ids: List<Ids>,
   edit stored: Table,
   workers: Ids,
   on_roster: [Place],
 ) -> List<Place> {
   claim result.size == on_roster.size and has_grown(stored, old stored)
-  claim if is_in_use(old unpaid, old stored) {
-    is_in_use(unpaid, stored)
-      and has_placed(old unpaid, unpaid, workers, on_roster, result, on_roster.size)
+  claim if is_in_use(old absent_ids, old stored) {
+    is_in_use(absent_ids, stored)
+      and has_placed(old absent_ids, absent_ids, workers, on_roster, result, on_roster.size)
   }
 
-  var carried = List.filled(on_roster.size, not_found)
+  var absent_places = List.filled(on_roster.size, not_found)
   for row, place in on_roster {
     if place == not_found {
-      carried[row] = make_place(edit unpaid, edit stored, workers, row)
+      absent_places[row] = make_place(edit absent_ids, edit stored, workers, row)
     }
   }
 
-  carried
+  absent_places
 }
 
-fn make_place(edit unpaid: List<Ids>, edit stored: Table, workers: Ids, row: Size) -> Place {
+fn make_place(edit absent_ids: List<Ids>, edit stored: Table, workers: Ids, row: Size) -> Place {
   claim has_grown(stored, old stored) and row < workers.keys.size
-  claim if is_in_use(old unpaid, old stored) {
-    is_in_use(unpaid, stored)
-      and result == count_of(old unpaid) < not_found
-      and count_of(unpaid) == result + 1
-      and id_at(unpaid, result) == workers.cell(row)
-      and every place in 0..result { id_at(unpaid, place) == id_at(old unpaid, place) }
+  claim if is_in_use(old absent_ids, old stored) {
+    is_in_use(absent_ids, stored)
+      and result == count_of(old absent_ids) < not_found
+      and count_of(absent_ids) == result + 1
+      and id_at(absent_ids, result) == workers.cell(row)
+      and every place in 0..result { id_at(absent_ids, place) == id_at(old absent_ids, place) }
   }
 
-  if unpaid.is_empty() or unpaid[unpaid.size - 1].count() == batch_size {
-    if (unpaid.size + 1) * batch_size > not_found { panic("workers are numbered in 32 bits") }
-    unpaid.push(Ids(capacity: batch_size))
+  if absent_ids.is_empty() or absent_ids[absent_ids.size - 1].count() == batch_size {
+    if (absent_ids.size + 1) * batch_size > not_found { panic("workers are numbered in 32 bits") }
+    absent_ids.push(Ids(capacity: batch_size))
     stored.add_batch()
   }
 
-  batch = unpaid.size - 1
-  unpaid[batch].push_from(workers, row)
-  place_of(batch, unpaid[batch].count() - 1)
+  batch = absent_ids.size - 1
+  absent_ids[batch].push_from(workers, row)
+  place_of(batch, absent_ids[batch].count() - 1)
 }

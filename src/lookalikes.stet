@@ -7,9 +7,9 @@ import ./input { Mistake }
 // An id, and the file to look for it in.
 data Sighting { id: Text, file: Text }
 
-// All the ids are different already. `unpaid` has those that are only in the totals.
-pub fn check(paid: [Ids], unpaid: [Ids]) {
-  files = [("timesheet", paid), ("totals", unpaid)]
+// All the ids are different already. `absent` has those that are only in the totals.
+pub fn check(paid: [Ids], absent: [Ids]) {
+  files = [("timesheet", paid), ("totals", absent)]
 
   // Of two ids that look the same, at least one isn't spelled as it looks. Few are like that.
   var disguised = Map<Text, Sighting>()

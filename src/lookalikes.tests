@@ -1,4 +1,4 @@
-fn check_pair(paid: Str, unpaid: Str) { check([Ids.of([paid])], [Ids.of([unpaid])]) }
+fn check_pair(paid: Str, absent: Str) { check([Ids.of([paid])], [Ids.of([absent])]) }
 
 test "every format character is unseen, and is fine in an id that has no look-alike" {
   ranges = unicode.property_ranges("Cf") else panic("Unicode has that category")

@@ -120,7 +120,7 @@ fn load_workforce(options: Options, files: Inputs, piece_size: PieceSize) -> Wor
     text => totals_file.check(text, names, may_be_new),
   )
 
-  lookalikes.check(roster.ids, ledger.unpaid_ids) catch e { fail Failure.refused(e.message) }
+  lookalikes.check(roster.ids, ledger.absent_ids) catch e { fail Failure.refused(e.message) }
   Workforce(firm, roster, ledger, options.new_year, options.drop_idle)
 }
 

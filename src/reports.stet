@@ -19,13 +19,13 @@ import ./totals_report
 import ./workforce { Batch, Worker, Workforce }
 
 // The stretches of the files that follow their headers. totals.csv has two.
-pub spec type Section = slips | paid_totals | unpaid_totals | postponed
+pub spec type Section = slips | paid_totals | absent_totals | postponed
 
 // All that a section should have. Nothing here mentions a batch.
 pub spec fn whole(section: Section, workers: Workforce) -> [u8] {
   opaque
-  if section is :unpaid_totals {
-    return workers.carried().flat_map(record => carried_line(workers, record))
+  if section is :absent_totals {
+    return workers.kept().flat_map(record => kept_line(workers, record))
   }
 
   workers.roster.entries()
@@ -40,13 +40,13 @@ pub proof fn keeps_their_row(workers: Workforce, record: Record) {
   spec was_paid = record.totals.gross > 0
   spec owes = any account in record.totals.accounts { account.owed > 0 }
   claim if was_paid or owes or not workers.drops_idle {
-    is_on(workers.roster.ids, record.id) or workers.carried().has(record)
+    is_on(workers.roster.ids, record.id) or workers.kept().has(record)
   }
 }
 
 // Dropping changes no slip, nothing that's postponed, and no totals of anyone on the timesheet.
 pub proof fn spares_the_paid(section: Section, dropping: Workforce, keeping: Workforce) {
-  require section is not :unpaid_totals
+  require section is not :absent_totals
   require identical(dropping.firm, keeping.firm),
     identical(dropping.roster, keeping.roster),
     identical(dropping.ledger, keeping.ledger),
@@ -54,7 +54,7 @@ pub proof fn spares_the_paid(section: Section, dropping: Workforce, keeping: Wor
   claim whole(section, dropping) == whole(section, keeping)
 }
 
-spec fn carried_line(workers: Workforce, record: Record) -> [u8] {
+spec fn kept_line(workers: Workforce, record: Record) -> [u8] {
   line(record.id, workers.this_year(record.totals).amounts(workers.ledger.has_taxable_pay))
 }
 
@@ -62,7 +62,7 @@ spec fn lines_for(section: Section, firm: Rules, worker: Worker) -> [u8] {
   opaque
   match section {
     :slips => line(worker.entry.id, clerk.slip_of(firm, worker).amounts(worker.has_taxable_pay))
-    :paid_totals | :unpaid_totals =>
+    :paid_totals | :absent_totals =>
       line(worker.entry.id, clerk.new_totals(firm, worker).amounts(worker.has_taxable_pay))
     :postponed =>
       range_list(0, firm.deductions.size).flat_map(at => postponed_line(firm, worker, at))
@@ -87,7 +87,7 @@ pub type Part =
   | slips(first: Size)
   | totals_header
   | paid_totals(first: Size)
-  | unpaid_totals(first: Size)
+  | absent_totals(first: Size)
   | postponed_header
   | postponed(first: Size, owing: List<List<Row>>)
 
@@ -123,15 +123,15 @@ pub fn totals_parts(workers: Workforce) -> List<Part> {
   claim never panics
   claim result.first() == :totals_header
     and text_of_all(result[1..], workers)
-      == whole(:paid_totals, workers) + whole(:unpaid_totals, workers)
+      == whole(:paid_totals, workers) + whole(:absent_totals, workers)
 
   paid = in_parts(workers.paid_batches(), first => :paid_totals(first))
-  unpaid = in_parts(workers.unpaid_batches(), first => :unpaid_totals(first))
+  absent = in_parts(workers.absent_batches(), first => :absent_totals(first))
   proof come_to_the_whole(paid, :paid_totals, workers)
-  proof come_to_the_whole(unpaid, :unpaid_totals, workers)
-  prove text_of_all(paid + unpaid, workers)
-    == text_of_all(paid, workers) + text_of_all(unpaid, workers)
-  [Part.totals_header] + (paid + unpaid)
+  proof come_to_the_whole(absent, :absent_totals, workers)
+  prove text_of_all(paid + absent, workers)
+    == text_of_all(paid, workers) + text_of_all(absent, workers)
+  [Part.totals_header] + (paid + absent)
 }
 
 // `counted` has what `write` returned for each part of the slips.
@@ -190,7 +190,7 @@ pub fn write(edit out: RowWriter, part: Part, workers: Workforce) -> List<Tally>
     :slips(first) => return write_slips(edit out, workers, first)
     :totals_header => totals_report.write_header(edit out, names, has_taxable_pay)
     :paid_totals(first) => write_paid_totals(edit out, workers, first)
-    :unpaid_totals(first) => write_unpaid_totals(edit out, workers, first)
+    :absent_totals(first) => write_absent_totals(edit out, workers, first)
     :postponed_header => out.add_header([columns.worker, "deduction", "due", "taken", "postponed"])
     :postponed(first, owing) => write_postponed(edit out, workers, first, owing)
   }
@@ -317,16 +317,16 @@ fn write_paid_totals(edit out: RowWriter, workers: Workforce, first: Size) {
   }
 }
 
-fn write_unpaid_totals(edit out: RowWriter, workers: Workforce, first: Size) {
+fn write_absent_totals(edit out: RowWriter, workers: Workforce, first: Size) {
   claim never panics except [row_writer.room_for_rows]
-  claim out.output() == (old out).output() + stretch(:unpaid_totals, workers, first)
+  claim out.output() == (old out).output() + stretch(:absent_totals, workers, first)
 
-  for number in first..min(first + batches_in_a_part, workers.unpaid_batches()) {
+  for number in first..min(first + batches_in_a_part, workers.absent_batches()) {
     invariant out.output()
-      == (old out).output() + batches_text(:unpaid_totals, workers, first, number)
+      == (old out).output() + batches_text(:absent_totals, workers, first, number)
 
-    batch = workers.unpaid(number)
-    proof are_carried(workers, number, batch)
+    batch = workers.kept_batch(number)
+    proof are_kept(workers, number, batch)
     totals_report.write(edit out, batch.ids, batch.so_far, workers.ledger.has_taxable_pay)
   }
 }

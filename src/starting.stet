@@ -29,9 +29,9 @@ pub spec fn MayStart.is_obeyed(self, ledger: Ledger, roster: [Ids]) -> Bool {
 }
 
 // The indexes are those of the roster, and of the ledger's other workers.
-pub fn MayStart.check(self, ledger: Ledger, roster: [Ids], index: IdIndex, unpaid_index: IdIndex) {
+pub fn MayStart.check(self, ledger: Ledger, roster: [Ids], index: IdIndex, absent_index: IdIndex) {
   proved require is_right(ledger, ledger.paid.shape, roster) and ledger.is_usable()
-  proved require index.is_of(roster) and unpaid_index.is_of(ledger.unpaid_ids)
+  proved require index.is_of(roster) and absent_index.is_of(ledger.absent_ids)
   claim if succeeds { @is_obeyed(ledger, roster) }
 
   proof is_all_right(ledger, ledger.paid.shape, roster)
@@ -39,7 +39,7 @@ pub fn MayStart.check(self, ledger: Ledger, roster: [Ids], index: IdIndex, unpai
     :nobody => if first_new_worker(ledger, roster, except: []) is some(id) {
       fail no_row(id, "list them with --starters FILE, or else pass --new-workers")
     }
-    :only(starters) => check_starters(ledger, starters, roster, index, unpaid_index)
+    :only(starters) => check_starters(ledger, starters, roster, index, absent_index)
     :anyone => {}
   }
 }
@@ -54,14 +54,14 @@ fn check_starters(
   starters: Starters,
   roster: [Ids],
   index: IdIndex,
-  unpaid_index: IdIndex,
+  absent_index: IdIndex,
 ) {
   the_list = "the list of starters in {starters.file}"
   on_roster = index.find(roster, starters.ids)
-  among_unpaid = unpaid_index.find(ledger.unpaid_ids, starters.ids)
+  among_absent = absent_index.find(ledger.absent_ids, starters.ids)
   for row, place in on_roster {
     has_totals = if place == not_found {
-      among_unpaid[row] != not_found
+      among_absent[row] != not_found
     } else {
       ledger.paid.is_filled(place)
     }

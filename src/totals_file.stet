@@ -135,8 +135,8 @@ pub fn read(
       and result.paid.batches() == roster.size
       and result.deductions() == deduction_names.size
       and result.has_the_paid(roster)
-      and result.has_the_unpaid(roster)
-      and are_distinct(result.unpaid_ids)
+      and result.has_the_absent(roster)
+      and are_distinct(result.absent_ids)
   }
 
   claim if succeeds { may_be_new.workers.is_obeyed(result, roster) }
@@ -148,8 +148,8 @@ pub fn read(
   shape = likely_shape(file.sample(layout.width), layout.by_slot())
   ledger = read_rows(file, layout, shape, roster, index)
   proof is_all_right(ledger, shape, roster)
-  unpaid_index = IdIndex.of(ledger.unpaid_ids)  // This fails if one of them is listed twice.
-  may_be_new.workers.check(ledger, roster, index, unpaid_index)
+  absent_index = IdIndex.of(ledger.absent_ids)  // This fails if one of them is listed twice.
+  may_be_new.workers.check(ledger, roster, index, absent_index)
   ledger
 }
 

@@ -23,17 +23,17 @@ fn load(text: Str, paid: [Text], may_be_new: MayBeNew = MayBeNew {}) -> Loaded {
     whole => check(whole, names, may_be_new),
   )
 
-  unpaid =
-    ledger.unpaid_ids.flat_map(batch => List.filled_by(batch.count(), row => batch.text(row)))
+  absent =
+    ledger.absent_ids.flat_map(batch => List.filled_by(batch.count(), row => batch.text(row)))
   var amounts = ledger.paid.columns(0, places.first_rows(paid.size))
-  if not unpaid.is_empty() {
-    for at, more in ledger.unpaid.columns(0, places.first_rows(unpaid.size)) {
+  if not absent.is_empty() {
+    for at, more in ledger.absent.columns(0, places.first_rows(absent.size)) {
       amounts[at].extend(more)
     }
   }
 
   so_far = stored_totals.from_slots(amounts)
-  Loaded { workers: paid + unpaid, so_far, new_workers: ledger.new_workers }
+  Loaded { workers: paid + absent, so_far, new_workers: ledger.new_workers }
 }
 
 fn written(texts: [Text], year: Totals, has_taxable_pay: Bool = false) -> List<u8> {

@@ -3,7 +3,7 @@ part proofs/workforce
 
 import ./id_index { are_distinct }
 import ./ids { Ids }
-import ./ledger { Ledger, Record, is_on }
+import ./ledger { Ledger, Record, absent_of }
 import ./payday { Timesheet, are_aligned }
 import ./places { Row, are_rows_of, batch_size }
 import ./rules { Rules }
@@ -25,11 +25,11 @@ pub spec fn belong_together(firm: Rules, roster: Roster, ledger: Ledger) -> Bool
     and ledger.deductions() == firm.deductions.size
     and ledger.paid.batches() == roster.ids.size
     and ledger.is_usable()
-    // Nobody is paid twice or carried forward twice, and everyone has their own totals.
+    // Nobody is listed twice, among the paid or the absent, and everyone has their own totals.
     and are_distinct(roster.ids)
-    and are_distinct(ledger.unpaid_ids)
+    and are_distinct(ledger.absent_ids)
     and ledger.has_the_paid(roster.ids)
-    and ledger.has_the_unpaid(roster.ids)
+    and ledger.has_the_absent(roster.ids)
 }
 
 pub fn Workforce.new(
@@ -85,10 +85,8 @@ pub spec fn Workforce.worker(self, entry: Entry) -> Worker {
   Worker { entry, so_far: @this_year(listed), has_taxable_pay: @ledger.has_taxable_pay }
 }
 
-// The totals of those who aren't on the timesheet.
-pub spec fn Workforce.absent(self) -> [Record] {
-  @ledger.records.filter(record => not is_on(@roster.ids, record.id))
-}
+// Those who have totals, but aren't on the timesheet.
+pub spec fn Workforce.absent(self) -> [Record] { absent_of(@ledger.records, @roster.ids) }
 
 // Someone who's absent is idle if they earned nothing last year. But their row is the only record
 // of what they owe, so it stays until that's nothing too.
@@ -98,10 +96,10 @@ pub spec fn Workforce.drops(self, record: Record) -> Bool {
     and every account in record.totals.accounts { account.owed == 0 }
 }
 
-// Those of the absent who stay in the totals.
-pub spec fn Workforce.carried(self) -> [Record] { @carried_of(@absent()) }
+// Those of the absent who keep their row in the totals.
+pub spec fn Workforce.kept(self) -> [Record] { @kept_of(@absent()) }
 
-pub spec fn Workforce.carried_of(self, absent: [Record]) -> [Record] {
+pub spec fn Workforce.kept_of(self, absent: [Record]) -> [Record] {
   absent.filter(record => not @drops(record))
 }
 
@@ -161,7 +159,7 @@ pub spec fn Batch.has(self, row: Int, worker: Worker) -> Bool {
 
 pub fn Workforce.paid_batches(self) -> Int { @roster.ids.size }
 
-pub fn Workforce.unpaid_batches(self) -> Int { @ledger.unpaid_ids.size }
+pub fn Workforce.absent_batches(self) -> Int { @ledger.absent_ids.size }
 
 pub fn Workforce.paid(self, number: Size) -> Batch {
   require number < @roster.ids.size
@@ -216,46 +214,46 @@ fn Workforce.batch(self, number: Size, rows: [Row], take chosen: Ids) -> Batch {
   Batch { ids: chosen, sheet: @roster.timesheet(number, rows), so_far }
 }
 
-// Those of a batch of the absent who stay in the totals.
-pub fn Workforce.unpaid(self, number: Size) -> Batch {
-  require number < @ledger.unpaid_ids.size
-  spec carried = @carried_of(@absent_in(number))
+// Those of a batch of the absent who keep their row.
+pub fn Workforce.kept_batch(self, number: Size) -> Batch {
+  require number < @ledger.absent_ids.size
+  spec kept = @kept_of(@absent_in(number))
   claim never panics
   claim result.can_be_paid(@firm) and result.sheet.hours.size == 0
-  claim result.ids.keys.size == carried.size
-  claim every row, record in carried {
+  claim result.ids.keys.size == kept.size
+  claim every row, record in kept {
     result.ids.cell(row) == record.id and result.so_far.year(row) == @this_year(record.totals)
   }
 
-  rows = @carried_rows(number)
-  so_far = @start_from(unpack(@ledger.unpaid, number, rows))
+  rows = @kept_rows(number)
+  so_far = @start_from(unpack(@ledger.absent, number, rows))
   sheet = Timesheet { hours: [], rates: [], choices: so_far.accounts.map(_ => []) }
-  Batch { ids: ids_in(@ledger.unpaid_ids[number], rows), sheet, so_far }
+  Batch { ids: ids_in(@ledger.absent_ids[number], rows), sheet, so_far }
 }
 
-fn Workforce.carried_rows(self, number: Size) -> List<Row> {
-  proved require number < @ledger.unpaid_ids.size
+fn Workforce.kept_rows(self, number: Size) -> List<Row> {
+  proved require number < @ledger.absent_ids.size
   spec absent = @absent_in(number)
   claim never panics
-  claim are_rows_of(result, absent.size) and result.size == @carried_of(absent).size
-  claim every at, row in result { absent[row] == @carried_of(absent)[at] }
+  claim are_rows_of(result, absent.size) and result.size == @kept_of(absent).size
+  claim every at, row in result { absent[row] == @kept_of(absent)[at] }
 
-  all = places.first_rows(@ledger.unpaid_ids[number].count())
+  all = places.first_rows(@ledger.absent_ids[number].count())
   if not @drops_idle { return all }
-  last_year = unpack(@ledger.unpaid, number, all)
+  last_year = unpack(@ledger.absent, number, all)
   rows = all.filter(row => not last_year.has_no_pay_or_debt(row))
-  proof are_the_carried(self, absent, last_year, all, all.size)
+  proof are_the_kept(self, absent, last_year, all, all.size)
   rows
 }
 
 pub fn Workforce.count_dropped(self) -> Int {
-  claim result == @absent().size - @carried().size
+  claim result == @absent().size - @kept().size
 
   var dropped = 0
-  for number, batch in @ledger.unpaid_ids {
-    invariant dropped == @absent_before(number).size - @carried_of(@absent_before(number)).size
+  for number, batch in @ledger.absent_ids {
+    invariant dropped == @absent_before(number).size - @kept_of(@absent_before(number)).size
 
-    dropped += batch.count() - @carried_rows(number).size
+    dropped += batch.count() - @kept_rows(number).size
   }
 
   dropped

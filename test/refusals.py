@@ -4,7 +4,7 @@ import random
 
 from paydays import any_timesheet, any_totals, as_csv, check_paid, check_refused, expected_results, run
 
-WORKERS, UNPAID = 18_001, 2_000
+WORKERS, ABSENT = 18_001, 2_000
 HOURS, RATE, OWN_CHARGE, TOTAL = (
     "0.00 to 744.00",
     "0.00 to 9999.99",
@@ -18,7 +18,7 @@ CUT_OFF = (
     " If the file is whole, end the last line"
 )
 
-ids = [f"{'W' * (number % 12)}{number}" for number in range(WORKERS + UNPAID)]
+ids = [f"{'W' * (number % 12)}{number}" for number in range(WORKERS + ABSENT)]
 rows = {"timesheet.csv": any_timesheet(ids[:WORKERS]), "totals.csv": any_totals(ids, 99_999_99)}
 lines = {name: as_csv(listed).splitlines(keepends=True) for name, listed in rows.items()}
 

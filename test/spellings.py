@@ -9,7 +9,7 @@ from paydays import (
 
 # Enough for several pieces of each file, for all cores to build the index of ids and to write, and
 # for several parts of workers who aren't paid.
-WORKERS, UNPAID = 18_001, 4_100
+WORKERS, ABSENT = 18_001, 4_100
 
 
 def plain_id(number):
@@ -63,7 +63,7 @@ STYLES = {
 
 
 def check_styles():
-    timesheet, totals = any_payday([plain_id(number) for number in range(WORKERS + UNPAID)])
+    timesheet, totals = any_payday([plain_id(number) for number in range(WORKERS + ABSENT)])
     expected = expected_results(timesheet, totals)
     for case, write in STYLES.items():
         check_paid(case, run(write(timesheet), write(totals)), expected)
@@ -74,14 +74,14 @@ def check_styles():
 
 
 def check_ids(case, oddities):
-    ids = [odd_id(number, oddities) for number in range(WORKERS + UNPAID)]
+    ids = [odd_id(number, oddities) for number in range(WORKERS + ABSENT)]
     ids[WORKERS // 2] = "longer than a piece " * 15_000 + "z"
     timesheet, totals = any_payday(ids)
     check_paid(case, run(as_csv(timesheet), as_csv(totals)), expected_results(timesheet, totals))
 
 
 def check_new_things():
-    timesheet, totals = any_payday([plain_id(number) for number in range(WORKERS + UNPAID)])
+    timesheet, totals = any_payday([plain_id(number) for number in range(WORKERS + ABSENT)])
     totals = [row[:-2] for at, row in enumerate(totals) if at % 7 != 1]
     for flag in ["", "--new-year"]:
         result = run(as_csv(timesheet), as_csv(totals), f"--new-workers --new-deductions {flag}")

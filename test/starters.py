@@ -6,10 +6,10 @@ from paydays import (
     INPUTS, any_timesheet, any_totals, as_csv, check_paid, check_refused, expected_results, quoted, run,
 )
 
-WORKERS, UNPAID = 18_001, 4_100
+WORKERS, ABSENT = 18_001, 4_100
 THE_LIST = "the list of starters in starters.csv"
 
-ids = [f"{'W' * (number % 12)}{number}" for number in range(WORKERS + UNPAID)]
+ids = [f"{'W' * (number % 12)}{number}" for number in range(WORKERS + ABSENT)]
 timesheet = any_timesheet(ids[:WORKERS])
 timesheet_text = as_csv(timesheet)
 

@@ -1,9 +1,5 @@
-// Why each row of the totals ends up with its own worker, or else is carried forward.
+// Why each row of the totals ends up with its own worker, or else among the absent.
 part of ledger
-
-spec fn carried_of(records: [Record], roster: [Ids]) -> [Record] {
-  records.filter(record => not is_on(roster, record.id))
-}
 
 spec fn holds_the_paid(paid: Table, records: [Record], roster: [Ids]) -> Bool {
   opaque
@@ -23,13 +19,13 @@ spec fn is_in_place(paid: Table, records: [Record], roster: [Ids], place: Int) -
   }
 }
 
-spec fn holds_the_unpaid(stored: Table, unpaid: [Ids], carried: [Record]) -> Bool {
+spec fn holds_the_absent(stored: Table, absent_ids: [Ids], absent: [Record]) -> Bool {
   opaque
   is_within_limits(stored)
-    and is_in_use(unpaid, stored)
-    and count_of(unpaid) == carried.size
-    and every place, record in carried {
-      id_at(unpaid, place) == record.id and year_in(stored.row(place)) == record.totals
+    and is_in_use(absent_ids, stored)
+    and count_of(absent_ids) == absent.size
+    and every place, record in absent {
+      id_at(absent_ids, place) == record.id and year_in(stored.row(place)) == record.totals
     }
 }
 
@@ -38,10 +34,10 @@ spec fn count_of(batches: [Ids]) -> Int {
   (batches.size - 1) * batch_size + last.keys.size
 }
 
-spec fn is_in_use(unpaid: [Ids], stored: Table) -> Bool {
-  has_first_places(unpaid, count_of(unpaid))
-    and stored.batches() == unpaid.size
-    and unpaid.size * batch_size <= not_found
+spec fn is_in_use(absent_ids: [Ids], stored: Table) -> Bool {
+  has_first_places(absent_ids, count_of(absent_ids))
+    and stored.batches() == absent_ids.size
+    and absent_ids.size * batch_size <= not_found
 }
 
 spec fn has_grown(now: Table, was: Table) -> Bool {
@@ -64,19 +60,19 @@ spec fn has_placed(
   now: [Ids],
   workers: Ids,
   on_roster: [Place],
-  carried: [Place],
+  absent_places: [Place],
   count: Int,
 ) -> Bool {
   (start, rows) = (count_of(was), rows_not_found(on_roster, count))
   has_first_places(was, start)
     and has_first_places(now, start + rows.size)
     and count_of(now) == start + rows.size
-    and carried.size == on_roster.size
+    and absent_places.size == on_roster.size
     and (every place in 0..start { id_at(now, place) == id_at(was, place) })
-    and (every place in carried { place >= start })
+    and (every place in absent_places { place >= start })
     and every at, row in rows {
       row < workers.keys.size
-        and carried[row] == start + at
+        and absent_places[row] == start + at
         and id_at(now, start + at) == workers.cell(row)
     }
 }
@@ -161,11 +157,11 @@ proof fn has_filled(was: Table, now: Table, wanted: [Place], roster: [Ids], end:
 }
 
 proof fn starts_right(ledger: Ledger, shape: Shape, roster: [Ids]) {
-  require is_roster(roster), ledger.records == [], ledger.unpaid_ids.size == 0
+  require is_roster(roster), ledger.records == [], ledger.absent_ids.size == 0
   require ledger.paid.shape == shape, ledger.paid.batches() == roster.size
-  require ledger.unpaid.shape == shape, ledger.unpaid.batches() == 0
+  require ledger.absent.shape == shape, ledger.absent.batches() == 0
   require every place: Place {
-    ledger.paid.is_blank(place) and ledger.unpaid.is_blank(place)
+    ledger.paid.is_blank(place) and ledger.absent.is_blank(place)
   }
 
   require ledger.new_workers == roster.sum(batch => batch.keys.size)
@@ -205,43 +201,44 @@ proof fn stays_in_place(
   }
 }
 
-proof fn carries(rows: Listed, shape: Shape, roster: [Ids], count: Int) {
+proof fn finds_the_absent(rows: Listed, shape: Shape, roster: [Ids], count: Int) {
   require rows.is_sound(shape, roster),
     0 <= count <= rows.records.size,
     rows.records.size == rows.on_roster.size
 
-  spec carried = carried_of(rows.records[..count], roster)
-  claim carried.size == rows_not_found(rows.on_roster, count).size
-  claim every at, row in rows_not_found(rows.on_roster, count) { carried[at] == rows.records[row] }
+  spec absent = absent_of(rows.records[..count], roster)
+  claim absent.size == rows_not_found(rows.on_roster, count).size
+  claim every at, row in rows_not_found(rows.on_roster, count) { absent[at] == rows.records[row] }
 
-  if count > 0 { carries(rows, shape, roster, count - 1) }
+  if count > 0 { finds_the_absent(rows, shape, roster, count - 1) }
 }
 
-proof fn unpaid_stay_right(
+proof fn absent_stay_right(
   was: Ledger,
   now: Ledger,
   with_room: Table,
   rows: Listed,
-  carried: [Place],
+  absent_places: [Place],
   roster: [Ids],
 ) {
-  spec shape = was.unpaid.shape
-  spec earlier = carried_of(was.records, roster)
+  spec shape = was.absent.shape
+  spec earlier = absent_of(was.records, roster)
 
-  require rows.is_sound(shape, roster), holds_the_unpaid(was.unpaid, was.unpaid_ids, earlier)
-  require has_grown(with_room, was.unpaid),
-    now.unpaid.shape == shape,
-    is_in_use(now.unpaid_ids, now.unpaid)
+  require rows.is_sound(shape, roster), holds_the_absent(was.absent, was.absent_ids, earlier)
+  require has_grown(with_room, was.absent),
+    now.absent.shape == shape,
+    is_in_use(now.absent_ids, now.absent)
   require has_placed(
-    was.unpaid_ids, now.unpaid_ids, rows.workers, rows.on_roster, carried, rows.on_roster.size,
+    was.absent_ids, now.absent_ids, rows.workers, rows.on_roster, absent_places,
+    rows.on_roster.size,
   )
-  require now.unpaid.has_taken(with_room, rows.amounts, carried, not_found)
+  require now.absent.has_taken(with_room, rows.amounts, absent_places, not_found)
 
-  claim holds_the_unpaid(now.unpaid, now.unpaid_ids, earlier + carried_of(rows.records, roster))
+  claim holds_the_absent(now.absent, now.absent_ids, earlier + absent_of(rows.records, roster))
 
-  carries(rows, shape, roster, rows.records.size)
-  stays_within_limits(with_room, now.unpaid, rows, carried, roster)
-  prove every place in 0..earlier.size { now.unpaid.row(place) == was.unpaid.row(place) }
+  finds_the_absent(rows, shape, roster, rows.records.size)
+  stays_within_limits(with_room, now.absent, rows, absent_places, roster)
+  prove every place in 0..earlier.size { now.absent.row(place) == was.absent.row(place) }
 }
 
 proof fn paid_stay_right(was: Table, now: Table, records: [Record], rows: Listed, roster: [Ids]) {
@@ -269,7 +266,7 @@ pub proof fn is_all_right(ledger: Ledger, shape: Shape, roster: [Ids]) {
   claim ledger.is_usable()
     and ledger.paid.batches() == roster.size
     and ledger.has_the_paid(roster)
-    and ledger.has_the_unpaid(roster)
+    and ledger.has_the_absent(roster)
   claim if ledger.new_workers == 0 {
     every place: Place {
       if is_place(roster, place) { ledger.is_listed(id_at(roster, place)) }

@@ -2,7 +2,7 @@
 part of reports
 
 spec fn batch_count(section: Section, workers: Workforce) -> Int {
-  if section is :unpaid_totals { workers.ledger.unpaid_ids.size } else { workers.roster.ids.size }
+  if section is :absent_totals { workers.ledger.absent_ids.size } else { workers.roster.ids.size }
 }
 
 spec fn end_of_part(section: Section, workers: Workforce, first: Int) -> Int {
@@ -30,14 +30,14 @@ spec fn lines_for_all(section: Section, firm: Rules, paid: [Worker]) -> [u8] {
   paid.flat_map(worker => lines_for(section, firm, worker))
 }
 
-spec fn carried_in(workers: Workforce, batch: Int) -> [Record] {
-  workers.carried_of(workers.absent_in(batch))
+spec fn kept_in(workers: Workforce, batch: Int) -> [Record] {
+  workers.kept_of(workers.absent_in(batch))
 }
 
 spec fn batch_text(section: Section, workers: Workforce, batch: Int) -> [u8] {
   if not 0 <= batch < batch_count(section, workers) { return [] }
-  if section is :unpaid_totals {
-    return carried_in(workers, batch).flat_map(record => carried_line(workers, record))
+  if section is :absent_totals {
+    return kept_in(workers, batch).flat_map(record => kept_line(workers, record))
   }
 
   lines_for_all(section, workers.firm, workers_in(workers, batch))
@@ -79,7 +79,7 @@ pub spec fn text_of(part: Part, workers: Workforce) -> [u8] {
   match part {
     :slips(first) => stretch(:slips, workers, first)
     :paid_totals(first) => stretch(:paid_totals, workers, first)
-    :unpaid_totals(first) => stretch(:unpaid_totals, workers, first)
+    :absent_totals(first) => stretch(:absent_totals, workers, first)
     :postponed(first, owing) => owing_text(workers, first, owing, owing.size)
     :slips_header | :totals_header | :postponed_header => []
   }
@@ -98,7 +98,7 @@ proof fn batches_join(section: Section, workers: Workforce, middle: Int, end: In
 }
 
 proof fn paid_batches_are_whole(section: Section, workers: Workforce, count: Int) {
-  require section is not :unpaid_totals, 0 <= count <= workers.roster.ids.size
+  require section is not :absent_totals, 0 <= count <= workers.roster.ids.size
   claim batches_text(section, workers, 0, count) == workers.roster.entries_before(count)
     .flat_map(entry => lines_for(section, workers.firm, workers.worker(entry)))
 
@@ -113,14 +113,13 @@ proof fn paid_batches_are_whole(section: Section, workers: Workforce, count: Int
   }
 }
 
-proof fn unpaid_batches_are_whole(workers: Workforce, count: Int) {
-  require 0 <= count <= workers.ledger.unpaid_ids.size
+proof fn absent_batches_are_whole(workers: Workforce, count: Int) {
+  require 0 <= count <= workers.ledger.absent_ids.size
 
-  claim batches_text(:unpaid_totals, workers, 0, count)
-    == workers.carried_of(workers.absent_before(count))
-      .flat_map(record => carried_line(workers, record))
+  claim batches_text(:absent_totals, workers, 0, count)
+    == workers.kept_of(workers.absent_before(count)).flat_map(record => kept_line(workers, record))
 
-  if count > 0 { unpaid_batches_are_whole(workers, count - 1) }
+  if count > 0 { absent_batches_are_whole(workers, count - 1) }
 }
 
 proof fn come_to_the_whole(parts: [Part], section: Section, workers: Workforce) {
@@ -134,8 +133,8 @@ proof fn come_to_the_whole(parts: [Part], section: Section, workers: Workforce) 
   claim text_of_all(parts, workers) == whole(section, workers)
 
   parts_join(parts, section, workers, parts.size)
-  if section is :unpaid_totals {
-    unpaid_batches_are_whole(workers, batches)
+  if section is :absent_totals {
+    absent_batches_are_whole(workers, batches)
   } else {
     paid_batches_are_whole(section, workers, batches)
   }
@@ -233,10 +232,10 @@ proof fn are_the_totals(
   }
 }
 
-proof fn are_carried(workers: Workforce, number: Int, batch: Batch) {
-  spec records = carried_in(workers, number)
+proof fn are_kept(workers: Workforce, number: Int, batch: Batch) {
+  spec records = kept_in(workers, number)
 
-  require 0 <= number < workers.ledger.unpaid_ids.size
+  require 0 <= number < workers.ledger.absent_ids.size
   require batch.so_far.gross.size == batch.ids.keys.size == records.size
   require every row, record in records {
     batch.ids.cell(row) == record.id and batch.so_far.year(row) == workers.this_year(record.totals)
@@ -244,7 +243,7 @@ proof fn are_carried(workers: Workforce, number: Int, batch: Batch) {
 
   claim range_list(0, batch.so_far.gross.size).flat_map(
     row => line(batch.ids.cell(row), batch.so_far.year(row).amounts(workers.ledger.has_taxable_pay))
-  ) == batch_text(:unpaid_totals, workers, number)
+  ) == batch_text(:absent_totals, workers, number)
 
   prove every count in 0..=records.size {
     range_list(0, count).flat_map(
@@ -252,7 +251,7 @@ proof fn are_carried(workers: Workforce, number: Int, batch: Batch) {
         batch.ids.cell(row),
         batch.so_far.year(row).amounts(workers.ledger.has_taxable_pay),
       )
-    ) == records[..count].flat_map(record => carried_line(workers, record))
+    ) == records[..count].flat_map(record => kept_line(workers, record))
   }
 }
 

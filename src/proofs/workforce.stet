@@ -1,7 +1,7 @@
-// Why the rows that are picked from a batch of the absent are just those that stay in the totals.
+// Why the rows that are picked from a batch of the absent are just those that are kept.
 part of workforce
 
-proof fn are_the_carried(
+proof fn are_the_kept(
   workers: Workforce,
   absent: [Record],
   last_year: Totals,
@@ -14,12 +14,12 @@ proof fn are_the_carried(
   require every row, record in absent { all[row] == row and last_year.year(row) == record.totals }
 
   spec rows = all[..count].filter(row => not last_year.has_no_pay_or_debt(row))
-  spec carried = workers.carried_of(absent[..count])
-  claim are_rows_of(rows, count) and rows.size == carried.size
-  claim every at, row in rows { absent[row] == carried[at] }
+  spec kept = workers.kept_of(absent[..count])
+  claim are_rows_of(rows, count) and rows.size == kept.size
+  claim every at, row in rows { absent[row] == kept[at] }
 
   if count > 0 {
-    are_the_carried(workers, absent, last_year, all, count - 1)
+    are_the_kept(workers, absent, last_year, all, count - 1)
     drops_those_with_nothing(workers, absent[count - 1], last_year, count - 1)
   }
 }
