@@ -20,8 +20,7 @@ pub spec fn collectable(charge: Int, ceiling: Total?, paid: Int, owed: Int) -> I
   min(owed + charge, max(limit - paid, 0))
 }
 
-// `left` is the pay that earlier deductions have left. The account may go on past the end of it,
-// with workers who aren't being paid today.
+// `left` is the pay that earlier deductions have left.
 pub simd fn deduct(
   charges: [Cents],
   ceiling: Total?,
@@ -29,7 +28,7 @@ pub simd fn deduct(
   protected_pay: Cents,
   edit left: [Cents],
 ) -> Line {
-  require charges.size == left.size, account.paid.size >= left.size
+  require charges.size == left.size, account.paid.size == left.size
   proved require every owed in account.owed { owed <= max_total }
   claim never panics
   claim result.taken.size == left.size

@@ -22,11 +22,11 @@ pub data Slips {
     taxable_pay.size == take_home.size,
     every line in lines { line.taken.size == take_home.size }
 
-// The totals' first rows belong to the timesheet's workers, in the same order.
+// The totals are those of the timesheet's workers, in the same order.
 pub fn are_aligned(firm: Rules, sheet: Timesheet, so_far: Totals) -> Bool {
   sheet.choices.size == firm.deductions.size
     and so_far.accounts.size == firm.deductions.size
-    and so_far.gross.size >= sheet.hours.size
+    and so_far.gross.size == sheet.hours.size
 }
 
 // All that these lines take from one worker.
@@ -177,7 +177,7 @@ pub spec fn has_moved(after: Totals, so_far: Totals, slips: Slips) -> Bool {
 }
 
 fn totals_after(so_far: Totals, slips: Slips) -> Totals {
-  require slips.lines.size == so_far.accounts.size, slips.take_home.size <= so_far.gross.size
+  require slips.lines.size == so_far.accounts.size, slips.take_home.size == so_far.gross.size
   proved require so_far.are_within_limits()
   claim never panics
   claim terminates

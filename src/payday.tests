@@ -111,14 +111,13 @@ fn any_payday(workers: Int) -> Payday {
     choices: choices.map(column => column.map(charges.pack)),
   }
 
-  rows = workers + Sim.below(3)
   so_far = Totals {
-    gross: any_totals(rows, 50_000_00),
-    taxable_pay: any_totals(rows, 50_000_00),
-    take_home: any_totals(rows, 50_000_00),
+    gross: any_totals(workers, 50_000_00),
+    taxable_pay: any_totals(workers, 50_000_00),
+    take_home: any_totals(workers, 50_000_00),
     accounts: firm.deductions.map(_ => Account {
-      paid: any_totals(rows, 800_00),
-      owed: any_totals(rows, 50_00),
+      paid: any_totals(workers, 800_00),
+      owed: any_totals(workers, 50_00),
     }),
   }
 
@@ -164,16 +163,8 @@ test "every slip matches the plain version's" (size: u8) {
 test "over several paydays, every charge is paid once or is still owed" (hours: List<Hours>) {
   loan = fixed("loan", :optional, 1, 30_00)
   firm = Rules(100_00, [], :fixed(0), [Deduction { ..loan, ceiling: 200_00 }])
-
-  // The second worker is never on the timesheet.
-  account = Account { paid: [0, 5], owed: [0, 6] }
-  var so_far = Totals {
-    gross: [0, 7],
-    taxable_pay: [0, 4],
-    take_home: [0, 2],
-    accounts: [Account { paid: [0, 0], owed: [0, 0] }, account],
-  }
-
+  accounts = List.filled(2, Account { paid: [0], owed: [0] })
+  var so_far = Totals { gross: [0], taxable_pay: [0], take_home: [0], accounts }
   for earlier, worked in hours {
     sheet = Timesheet {
       hours: [worked],
@@ -186,7 +177,6 @@ test "over several paydays, every charge is paid once or is still owed" (hours: 
     expect paid[0] + owed[0] == min((earlier + 1) * 30_00, 200_00)
     expect so_far.gross[0] == hours[..earlier + 1].sum(each_day => Int(each_day) * 10)
     expect so_far.gross[0] == so_far.take_home[0] + paid[0]
-    expect (so_far.gross[1], so_far.take_home[1], paid[1], owed[1]) == (7, 2, 5, 6)
   }
 }
 

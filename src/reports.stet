@@ -16,7 +16,7 @@ import ./rules { Rules }
 import ./tally { Tally }
 import ./totals
 import ./totals_report
-import ./workforce { Batch, Worker, Workforce }
+import ./workforce { Batch, KeptBatch, Worker, Workforce }
 
 // The stretches of the files that follow their headers. totals.csv has two.
 pub spec type Section = slips | paid_totals | absent_totals | postponed
@@ -327,7 +327,7 @@ fn write_absent_totals(edit out: RowWriter, workers: Workforce, first: Size) {
 
     batch = workers.kept_batch(number)
     proof are_kept(workers, number, batch)
-    totals_report.write(edit out, batch.ids, batch.so_far, workers.ledger.has_taxable_pay)
+    totals_report.write(edit out, batch.ids, batch.totals, workers.ledger.has_taxable_pay)
   }
 }
 

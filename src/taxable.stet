@@ -193,7 +193,7 @@ pub fn calculate(firm: Rules, sheet: Timesheet, so_far: Totals, gross: [Cents]) 
 }
 
 simd fn demands_for(charged: [Cents], deduction: Deduction, account: Account) -> Demands {
-  require account.paid.size >= charged.size
+  require account.paid.size == charged.size
   proved require every owed in account.owed { owed <= max_total }
   claim never panics
   claim result.wanted.size == charged.size
@@ -219,7 +219,7 @@ simd fn demands_for(charged: [Cents], deduction: Deduction, account: Account) ->
 }
 
 inline fn keep_within(limit: Total, paid: [Total], edit amounts: [Cents]) {
-  require paid.size >= amounts.size
+  require paid.size == amounts.size
   claim every i, amount in amounts { amount == min((old amounts)[i], max(limit - paid[i], 0)) }
 
   for i, edit amount in amounts { amount = u32(min(Int(amount), max(limit - paid[i], 0))) }
@@ -244,7 +244,7 @@ simd fn spare_after(
   owed: [Total],
   protected_pay: Cents,
 ) -> List<Cents> {
-  require charged.size == gross.size, owed.size >= gross.size
+  require charged.size == gross.size, owed.size == gross.size
   claim never panics
   claim result.size == gross.size
   claim every i, pay in gross {

@@ -66,22 +66,18 @@ pub fn Totals.has_no_pay_or_debt(self, row: Size) -> Bool {
   @gross[row] == 0 and @accounts.all(account => account.owed[row] == 0)
 }
 
-// Today's amounts have been added to the first rows, and the other rows are as they were.
 pub spec fn has_added(after: [Total], before: [Total], today: [Cents]) -> Bool {
-  after.size == before.size and every row in 0..before.size {
-    after[row] == before[row] + if row < today.size { today[row] } else { 0 }
-  }
+  after.size == before.size == today.size
+    and every row in 0..before.size { after[row] == before[row] + today[row] }
 }
 
 // What the line took now counts as paid, and what it postponed is what's owed.
 pub spec fn has_posted(after: Account, before: Account, line: Line) -> Bool {
-  has_added(after.paid, before.paid, line.taken) and every row in 0..before.owed.size {
-    after.owed[row] == if row < line.taken.size { line.postponed[row] } else { before.owed[row] }
-  }
+  has_added(after.paid, before.paid, line.taken) and after.owed == line.postponed
 }
 
 pub simd fn plus(before: [Total], today: [Cents]) -> List<Total> {
-  require today.size <= before.size
+  require today.size == before.size
   proved require every total in before { total <= max_total }
   claim never panics
   claim has_added(result, before, today)
@@ -92,15 +88,12 @@ pub simd fn plus(before: [Total], today: [Cents]) -> List<Total> {
 }
 
 pub fn post(account: Account, line: Line) -> Account {
-  require line.taken.size <= account.paid.size
+  require line.taken.size == account.paid.size
   proved require every paid in account.paid { paid <= max_total }
   claim never panics
   claim has_posted(result, account, line)
 
-  Account {
-    paid: plus(account.paid, line.taken),
-    owed: line.postponed + account.owed[line.postponed.size..],
-  }
+  Account { paid: plus(account.paid, line.taken), owed: line.postponed }
 }
 
 // Every yearly total goes back to zero, but what's owed is still owed.

@@ -141,7 +141,7 @@ proof fn first_are_valid(workers: Workforce, batches: Int) {
   }
 }
 
-// The totals are those of the same workers. For workers who aren't paid, the timesheet is empty.
+// Some of the workers who are paid. All three have the same rows.
 pub data Batch { ids: Ids, sheet: Timesheet, so_far: Totals }
 
 pub spec fn Batch.can_be_paid(self, firm: Rules) -> Bool {
@@ -164,8 +164,7 @@ pub fn Workforce.absent_batches(self) -> Int { @ledger.absent_ids.size }
 pub fn Workforce.paid(self, number: Size) -> Batch {
   require number < @roster.ids.size
   claim never panics
-  claim result.can_be_paid(@firm)
-    and result.sheet.hours.size == result.ids.keys.size == @roster.ids[number].keys.size
+  claim result.can_be_paid(@firm) and result.ids.keys.size == @roster.ids[number].keys.size
   claim every row in 0..result.ids.keys.size {
     result.has(row, @worker(@roster.entry(number, row)))
   }
@@ -177,7 +176,7 @@ pub fn Workforce.paid(self, number: Size) -> Batch {
 pub fn Workforce.some_paid(self, number: Size, rows: [Row]) -> Batch {
   proved require number < @roster.ids.size and are_rows_of(rows, @roster.ids[number].keys.size)
   claim never panics
-  claim result.can_be_paid(@firm) and result.sheet.hours.size == result.ids.keys.size == rows.size
+  claim result.can_be_paid(@firm) and result.ids.keys.size == rows.size
   claim every at, row in rows { result.has(at, @worker(@roster.entry(number, row))) }
 
   @batch(number, rows, ids_in(@roster.ids[number], rows))
@@ -206,7 +205,7 @@ fn Workforce.batch(self, number: Size, rows: [Row], take chosen: Ids) -> Batch {
   proved require chosen.keys.size == rows.size
     and every at, row in rows { chosen.cell(at) == @roster.ids[number].cell(row) }
   claim never panics
-  claim result.can_be_paid(@firm) and result.sheet.hours.size == result.ids.keys.size == rows.size
+  claim result.can_be_paid(@firm) and result.ids.keys.size == rows.size
   claim every at, row in rows { result.has(at, @worker(@roster.entry(number, row))) }
 
   proof places.all_rows_are_in_place(rows, @roster.ids[number].keys.size)
@@ -214,21 +213,23 @@ fn Workforce.batch(self, number: Size, rows: [Row], take chosen: Ids) -> Batch {
   Batch { ids: chosen, sheet: @roster.timesheet(number, rows), so_far }
 }
 
-// Those of a batch of the absent who keep their row.
-pub fn Workforce.kept_batch(self, number: Size) -> Batch {
+// Those of a batch of the absent who keep their row, and their totals.
+pub data KeptBatch { ids: Ids, totals: Totals }
+
+pub fn Workforce.kept_batch(self, number: Size) -> KeptBatch {
   require number < @ledger.absent_ids.size
   spec kept = @kept_of(@absent_in(number))
   claim never panics
-  claim result.can_be_paid(@firm) and result.sheet.hours.size == 0
-  claim result.ids.keys.size == kept.size
+  claim result.ids.keys.size == result.totals.gross.size == kept.size
   claim every row, record in kept {
-    result.ids.cell(row) == record.id and result.so_far.year(row) == @this_year(record.totals)
+    result.ids.cell(row) == record.id and result.totals.year(row) == @this_year(record.totals)
   }
 
   rows = @kept_rows(number)
-  so_far = @start_from(unpack(@ledger.absent, number, rows))
-  sheet = Timesheet { hours: [], rates: [], choices: so_far.accounts.map(_ => []) }
-  Batch { ids: ids_in(@ledger.absent_ids[number], rows), sheet, so_far }
+  KeptBatch {
+    ids: ids_in(@ledger.absent_ids[number], rows),
+    totals: @start_from(unpack(@ledger.absent, number, rows)),
+  }
 }
 
 fn Workforce.kept_rows(self, number: Size) -> List<Row> {

@@ -9,7 +9,7 @@ from paydays import (
 
 
 def check_payday(case, workers, columns, largest_total=500_000_00, new_year=False):
-    """Some of the workers are new, and some of those with totals aren't paid."""
+    """Some of the workers are new, and some of those with totals are absent."""
     ids = [f"W{number:07}" for number in range(workers + workers // 4)]
     timesheet = any_timesheet(random.sample(ids, workers))
     totals = any_totals(ids[workers // 20 :], largest_total, columns)

@@ -74,7 +74,7 @@ def check_stray_quotes(name):
 
 
 def check_repeats(name):
-    # Short and long ids, near and far. The totals' last rows are of workers who aren't paid.
+    # Short and long ids, near and far. The totals' last rows are of absent workers.
     last = len(rows[name]) - 1
     for first, again in [(1, 2), (1, last), (11, last), (last - 12, last), (last - 18, last)]:
         worker = rows[name][first][0]

@@ -8,7 +8,7 @@ from paydays import (
 )
 
 # Enough for several pieces of each file, for all cores to build the index of ids and to write, and
-# for several parts of workers who aren't paid.
+# for several parts of absent workers.
 WORKERS, ABSENT = 18_001, 4_100
 
 

@@ -67,6 +67,20 @@ test "a payday with no workers leaves the totals as they were" with scenarios {
   })
 }
 
+type Weeks = List<u8> where it.size <= 6
+
+test "however many paydays pass, an absent worker's totals stay as they were" (hours: Weeks)
+    with scenarios {
+  with_files(() => {
+    expect pay().exit_code == 0
+    for earlier, worked in hours {
+      week = earlier + 2
+      expect pay_week(week, "worker,hours,rate\nbo,{worked},10.00\n").exit_code == 0
+      expect lines_of("week-{week}/totals.csv").last() == lines_of("totals.csv").last()
+    }
+  })
+}
+
 // The example's pay and withholding, with other deductions.
 fn rules_with(deductions: [Str]) -> Text {
   `{"protected_pay":200.00,`

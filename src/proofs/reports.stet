@@ -232,24 +232,24 @@ proof fn are_the_totals(
   }
 }
 
-proof fn are_kept(workers: Workforce, number: Int, batch: Batch) {
+proof fn are_kept(workers: Workforce, number: Int, batch: KeptBatch) {
   spec records = kept_in(workers, number)
 
   require 0 <= number < workers.ledger.absent_ids.size
-  require batch.so_far.gross.size == batch.ids.keys.size == records.size
+  require batch.totals.gross.size == batch.ids.keys.size == records.size
   require every row, record in records {
-    batch.ids.cell(row) == record.id and batch.so_far.year(row) == workers.this_year(record.totals)
+    batch.ids.cell(row) == record.id and batch.totals.year(row) == workers.this_year(record.totals)
   }
 
-  claim range_list(0, batch.so_far.gross.size).flat_map(
-    row => line(batch.ids.cell(row), batch.so_far.year(row).amounts(workers.ledger.has_taxable_pay))
+  claim range_list(0, batch.totals.gross.size).flat_map(
+    row => line(batch.ids.cell(row), batch.totals.year(row).amounts(workers.ledger.has_taxable_pay))
   ) == batch_text(:absent_totals, workers, number)
 
   prove every count in 0..=records.size {
     range_list(0, count).flat_map(
       row => line(
         batch.ids.cell(row),
-        batch.so_far.year(row).amounts(workers.ledger.has_taxable_pay),
+        batch.totals.year(row).amounts(workers.ledger.has_taxable_pay),
       )
     ) == records[..count].flat_map(record => kept_line(workers, record))
   }
