@@ -1,9 +1,12 @@
 // Runs the steps of a payday in order, each across all the workers.
+//
+// The claims here only say what each step works out. The rules that follow from that, such as the
+// ceilings and the order of cuts, are in clerk.stet, which proves them of the written lines.
 import ./charges { PackedChoice, chosen_charge, standard_charge, unpack }
-import ./deductions { Account, Line, collectable, due }
+import ./deductions { Line, collectable, due }
 import ./earnings { Earnings }
 import ./money { Cents, Hours, Rate }
-import ./rules { Deduction, Rules, outranks }
+import ./rules { Rules }
 import ./taxable
 import ./totals { Totals, has_added, has_posted }
 
@@ -78,12 +81,6 @@ pub spec fn are_slips_of(slips: Slips, firm: Rules, sheet: Timesheet, so_far: To
     }
 }
 
-// Some of the deduction was postponed, and not because it had reached its ceiling.
-spec fn is_cut(deduction: Deduction, account: Account, line: Line, row: Int) -> Bool {
-  line.postponed[row] > 0
-    and if deduction.ceiling is some(ceiling) { account.paid[row] + line.taken[row] < ceiling }
-}
-
 pub fn calculate(firm: Rules, sheet: Timesheet, so_far: Totals) -> Slips {
   require are_aligned(firm, sheet, so_far)
   proved require so_far.are_within_limits()
@@ -94,66 +91,14 @@ pub fn calculate(firm: Rules, sheet: Timesheet, so_far: Totals) -> Slips {
     every amount in line.postponed { amount <= money.max_total + money.max_cents }
   }
 
-  // Every slip adds up.
-  claim every row in 0..sheet.hours.size {
-    result.earnings.gross[row] == result.take_home[row] + deducted(result.lines, row)
-  }
-
-  // Nobody takes home less than the protected amount, unless they earned less.
-  claim every row in 0..sheet.hours.size {
-    result.take_home[row] >= min(result.earnings.gross[row], firm.protected_pay)
-  }
-
-  // Nothing is taken above a ceiling.
-  claim every at in 0..result.lines.size {
-    every row in 0..sheet.hours.size {
-      if firm.deductions[at].ceiling is some(ceiling) and result.lines[at].taken[row] > 0 {
-        so_far.accounts[at].paid[row] + result.lines[at].taken[row] <= ceiling
-      }
-    }
-  }
-
-  // A deduction is cut only when there's no pay to spare, and all that it outranks got nothing.
-  claim every at in 0..result.lines.size {
-    every row in 0..sheet.hours.size {
-      if is_cut(firm.deductions[at], so_far.accounts[at], result.lines[at], row) {
-        result.take_home[row] <= firm.protected_pay and every other in 0..result.lines.size {
-          if outranks(firm.deductions[at], firm.deductions[other]) {
-            result.lines[other].taken[row] == 0
-          }
-        }
-      }
-    }
-  }
-
-  // What was owed is either taken or still owed.
-  claim every at in 0..result.lines.size {
-    every row in 0..sheet.hours.size {
-      result.lines[at].taken[row] + result.lines[at].postponed[row] >= so_far.accounts[at].owed[row]
-    }
-  }
-
   earned = earnings.calculate(sheet.hours, sheet.rates, firm.overtime)
   taxable_pay = taxable.calculate(firm, sheet, so_far, earned.gross)
   var left = copy earned.gross, lines = List<Line>()
   for at, deduction in firm.deductions {
     invariant lines.size == at and left.size == sheet.hours.size
 
-    // Every cent is either deducted or left, and what's left is never below the protected amount.
-    invariant every row in 0..left.size {
-      earned.gross[row] == left[row] + deducted(lines, row)
-        and left[row] >= min(earned.gross[row], firm.protected_pay)
-    }
-
-    // A cut leaves no pay to spare, which is why every later line takes nothing.
-    invariant every done in 0..at {
-      every row in 0..left.size {
-        if is_cut(firm.deductions[done], so_far.accounts[done], lines[done], row) {
-          left[row] <= firm.protected_pay
-            and every later in done + 1..at { lines[later].taken[row] == 0 }
-        }
-      }
-    }
+    // Every cent is either deducted or left.
+    invariant every row in 0..left.size { earned.gross[row] == left[row] + deducted(lines, row) }
 
     pay = if deduction.kind is :withholding { taxable_pay } else { earned.gross }
     charged = charges.calculate(pay, deduction.formula, sheet.choices[at])
@@ -176,7 +121,7 @@ pub spec fn has_moved(after: Totals, so_far: Totals, slips: Slips) -> Bool {
     }
 }
 
-fn totals_after(so_far: Totals, slips: Slips) -> Totals {
+pub fn totals_after(so_far: Totals, slips: Slips) -> Totals {
   require slips.lines.size == so_far.accounts.size, slips.take_home.size == so_far.gross.size
   proved require so_far.are_within_limits()
   claim never panics
@@ -192,29 +137,4 @@ fn totals_after(so_far: Totals, slips: Slips) -> Totals {
       at => totals.post(so_far.accounts[at], slips.lines[at]),
     ),
   }
-}
-
-pub data Outcome { slips: Slips, year_to_date: Totals }
-
-pub fn run(firm: Rules, sheet: Timesheet, so_far: Totals) -> Outcome {
-  require are_aligned(firm, sheet, so_far)
-  proved require so_far.are_within_limits()
-  claim never panics
-  claim terminates
-  claim result.slips == calculate(firm, sheet, so_far)
-  claim are_slips_of(result.slips, firm, sheet, so_far)
-  claim has_moved(result.year_to_date, so_far, result.slips)
-
-  // No yearly total rises above its ceiling.
-  claim every at in 0..firm.deductions.size {
-    every row in 0..so_far.gross.size {
-      if firm.deductions[at].ceiling is some(ceiling) {
-        result.year_to_date.accounts[at].paid[row] <= max(ceiling, so_far.accounts[at].paid[row])
-      }
-    }
-  }
-
-  slips = calculate(firm, sheet, so_far)
-  year_to_date = totals_after(so_far, slips)
-  Outcome { slips, year_to_date }
 }

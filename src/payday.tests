@@ -1,9 +1,10 @@
 import sim
 import ./bands { Band, Bands }
 import ./charges { Choice, Formula }
+import ./deductions { Account }
 import ./money { max_cents, max_hours, max_rate, million }
 import ./plain
-import ./rules { Kind }
+import ./rules { Deduction, Kind }
 
 fn fixed(name: Str, kind: Kind, priority: Int, amount: Cents) -> Deduction {
   Deduction { name, kind, priority, ceiling: none, formula: :fixed(amount) }
@@ -172,7 +173,7 @@ test "over several paydays, every charge is paid once or is still owed" (hours: 
       choices: List.filled(2, [charges.pack(:standard)]),
     }
 
-    so_far = run(firm, sheet, so_far).year_to_date
+    so_far = totals_after(so_far, calculate(firm, sheet, so_far))
     Account { paid, owed } = so_far.accounts[1]
     expect paid[0] + owed[0] == min((earlier + 1) * 30_00, 200_00)
     expect so_far.gross[0] == hours[..earlier + 1].sum(each_day => Int(each_day) * 10)
@@ -194,7 +195,7 @@ test "over a year, a deduction is untaxed until it reaches its limit, and no fur
       choices: List.filled(2, [charges.pack(:standard)]),
     }
 
-    so_far = run(firm, sheet, so_far).year_to_date
+    so_far = totals_after(so_far, calculate(firm, sheet, so_far))
     expect so_far.gross[0] - so_far.taxable_pay[0] == min(so_far.accounts[1].paid[0], 100_00)
   }
 }

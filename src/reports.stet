@@ -303,17 +303,18 @@ fn write_paid_totals(edit out: RowWriter, workers: Workforce, first: Size) {
       == (old out).output() + batches_text(:paid_totals, workers, first, number)
 
     batch = workers.paid(number)
-    outcome = payday.run(workers.firm, batch.sheet, batch.so_far)
-    proof all_agree(workers.firm, batch, outcome.slips, workers_in(workers, number))
+    slips = payday.calculate(workers.firm, batch.sheet, batch.so_far)
+    after = payday.totals_after(batch.so_far, slips)
+    proof all_agree(workers.firm, batch, slips, workers_in(workers, number))
     proof are_the_totals(
       workers.firm,
       batch,
-      outcome.slips,
-      outcome.year_to_date,
+      slips,
+      after,
       workers_in(workers, number),
       workers.ledger.has_taxable_pay,
     )
-    totals_report.write(edit out, batch.ids, outcome.year_to_date, workers.ledger.has_taxable_pay)
+    totals_report.write(edit out, batch.ids, after, workers.ledger.has_taxable_pay)
   }
 }
 
