@@ -4,6 +4,7 @@ part proofs/cells
 
 import csv
 import masks
+import ./id_rules
 import ./ids { Ids }
 import ./input { Flawed, Money, amount_in }
 import ./money
@@ -194,7 +195,8 @@ spec fn is_formula_cell(cell: [u8]) -> Bool {
   (cell.get(if cell.first() == '"' { 1 } else { 0 }) else 0) is '=' | '+' | '-' | '@'
 }
 
-// Fails if an id is empty, has space around it, is a formula or has a control character.
+// Fails if an id breaks a rule in id_rules.stet. Refuse nothing else here, since `source.read_text`
+// panics unless Rows.next then finds the mistake too.
 pub simd fn Cells.ids(self, column: Size, first_row: Size, rows: Size) -> Ids {
   claim if succeeds {
     result.keys.size == rows
@@ -212,42 +214,32 @@ pub simd fn Cells.ids(self, column: Size, first_row: Size, rows: Size) -> Ids {
     }
   }
 
-  var found = Ids(capacity: rows)
-  for row in first_row..first_row + rows {
-    invariant found.keys.size == row - first_row
-    invariant every done in 0..row - first_row {
-      found.cell(done) == @cell(first_row + done, column)
-    }
+  bytes = @bytes[..]
+  bounds = @bounds[..]
+  var found = Ids(capacity: rows), cell = first_row * @width + column
+  for row in 0..rows {
+    invariant found.keys.size == row and cell == (first_row + row) * @width + column
+    invariant every done in 0..row { found.cell(done) == @cell(first_row + done, column) }
 
-    cell = row * @width + column
-    text = @bytes[@bounds[cell] + 1..]
-    size = @bounds[cell + 1] - @bounds[cell] - 1
-    if size <= 0 { fail Flawed {} }
-
-    // As signed numbers, the bytes of every kind of space come before a quote.
-    is_suspect =
-      min(i8.wrap(text[0]), i8.wrap(text[size - 1])) <= i8('"') or input.is_formula_sign(text[0])
-    if is_suspect and is_bad_id(text[..size]) { fail Flawed {} }
+    text = bytes[bounds[cell] + 1..]
+    size = bounds[cell + 1] - bounds[cell] - 1
+    if not id_rules.is_plainly_fine(text, size) { check_id(text[..size]) }
     found.push(text, size)
-  }
-
-  if not found.are_printable_ascii() {
-    for row in first_row..first_row + rows {
-      cell = row * @width + column
-      if input.has_control_char(@bytes[@bounds[cell] + 1..@bounds[cell + 1]]) { fail Flawed {} }
-    }
+    cell += @width
   }
 
   found.shrink_to_fit()
   found
 }
 
-fn is_bad_id(cell: [u8]) -> Bool {
+fn check_id(cell: [u8]) {
+  // Ids.push needs this, since it pads a short id with 0xff. No UTF-8 has that byte.
   claim every byte in cell { byte != 0xff }
 
-  text = cell.utf8() else panic("the piece is UTF-8")
-  quotes = Int(cell[0] == '"')
-  input.is_formula_sign(cell[quotes]) or input.has_space_around(text[quotes..text.size - quotes])
+  // A quote that's inside the id stays doubled, which makes no difference to the rules.
+  written = cell.utf8() else panic("the piece is UTF-8")
+  id = written.trim_prefix("\"").trim_suffix("\"")
+  if id_rules.fault_in(id) is not none { fail Flawed {} }
 }
 
 data Survey { commas: Size, lines: Size, is_ascii: Bool, has_quotes: Bool, has_returns: Bool }

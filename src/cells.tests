@@ -1,3 +1,4 @@
+import arrays
 import sim
 
 fn split(text: [u8], width: Size) -> List<List<Text>>? {
@@ -80,4 +81,27 @@ test "any of Unicode's spaces counts as space around an id" {
   } else {
     expect inside.ids(0, 0, 1).text(0) == "é{space}é"
   }
+}
+
+// Whether the quick reader takes this id, both at the end of a piece and with more rows after it.
+fn is_accepted(id: Str) -> [Bool; 2] {
+  var row = List<u8>()
+  ids.add_cell(edit row, id)
+  arrays.map([0, 8], more => {
+    piece = Cells.of(Piece.of(concat([row, ",1\n", "b,2\n".repeat(more)])), 2)
+    _ = piece.ids(0, 0, 1) catch _ { return false }
+    true
+  })
+}
+
+test "the quick reader refuses just the ids that have a fault, whatever character is where" {
+  before = "{each("", "a", "a,")}{"b".repeat(each(0, 13, 14, 15, 31))}"
+  after = each("", "z", "\"z")
+  others = ['\u{2003}', '\u{2028}', '\u{3000}', '\u{feff}']
+  for char in List.filled_by(256, code => Char(u8(code))) + others {
+    id = "{before}{char}{after}"
+    expect is_accepted(id) == [id_rules.fault_in(id) is none; 2]
+  }
+
+  expect is_accepted("") == [false; 2]
 }

@@ -1,5 +1,4 @@
 // What the readers of the firm's files share.
-import unicode
 import ./money { amount_text }
 
 // Why a file was refused, in words for the person who has to mend it.
@@ -7,18 +6,6 @@ pub data Mistake { message: Text }
 
 // A file can't be used as it is, though the quick reader that found this out can't say why.
 pub data Flawed {}
-
-// A stray space would make one worker into two, each with their own ceilings. A spreadsheet's
-// no-break space is as hard to see as any other.
-pub fn has_space_around(id: Str) -> Bool { unicode.trim(id).size != id.size }
-
-// U+0000 to U+001F, and U+007F to U+009F. A line break in an id is likely to be from two stray
-// quotes, which have joined the rows between them.
-pub fn has_control_char(id: [u8]) -> Bool {
-  any at, byte in id {
-    byte < ' ' or byte == 0x7f or (byte == 0xc2 and id.get(at + 1) is some(0x80..=0x9f))
-  }
-}
 
 // A spreadsheet runs a cell that starts with one of these.
 pub inline fn is_formula_sign(byte: u8) -> Bool { byte is '=' | '+' | '-' | '@' }

@@ -1,6 +1,7 @@
 // Goes through a CSV file that has a row for each worker, and says where its mistakes are.
 import csv
 import ./columns
+import ./id_rules { Fault }
 import ./input { Mistake }
 
 pub type Rows { reader: csv.Reader, pub readonly worker_column: Size, seen: Set<Text> = Set() }
@@ -54,32 +55,27 @@ pub fn Rows.width(self) -> Size { @reader.names.size }
 pub fn Rows.next(edit self) -> Bool {
   if not (@reader.next() catch e { fail Mistake { message: "{e}" } }) { return false }
   id = @reader.row[@worker_column]
-  if id.is_empty() or input.has_space_around(id) {
-    fail @unexpected(@worker_column, "an id with no space around it")
-  }
 
-  if input.is_formula(id) {
-    fail Mistake {
-      message: "line {@reader.line}: a spreadsheet would take the id \"{id}\" for a formula",
-    }
-  }
-
-  if input.has_control_char(id) {
-    fail Mistake {
-      message: "line {@reader.line}: the id has a line break or another control character",
-    }
-  }
-
-  if not @seen.add(id) {
-    fail Mistake { message: "line {@reader.line}: \"{id}\" is listed twice" }
-  }
-
+  // Refuse all that Cells.ids does, or `source.read_text` will panic for want of a mistake.
+  if id_rules.fault_in(id) is some(fault) { fail @bad_id(id, fault) }
+  if not @seen.add(id) { fail @mistake("\"{id}\" is listed twice") }
   true
+}
+
+fn Rows.bad_id(self, id: Str, fault: Fault) -> Mistake {
+  match fault {
+    :empty | :space_around => @unexpected(@worker_column, "an id with no space around it")
+    :formula => @mistake("a spreadsheet would take the id \"{id}\" for a formula")
+    :control_char => @mistake("the id has a line break or another control character")
+  }
+}
+
+fn Rows.mistake(self, message: Str) -> Mistake {
+  Mistake { message: "line {@reader.line}: {message}" }
 }
 
 pub fn Rows.cell(self, column: Size) -> Str { @reader.row[column] }
 
 pub fn Rows.unexpected(self, column: Size, expected: Str) -> Mistake {
-  place = "line {@reader.line}: {@reader.names[column]}"
-  Mistake { message: "{place}: expected {expected}, but found \"{@cell(column)}\"" }
+  @mistake("{@reader.names[column]}: expected {expected}, but found \"{@cell(column)}\"")
 }

@@ -1,7 +1,8 @@
 // Reads a CSV file in pieces, on all cores.
 //
 // The quick readers that use this only find out that a file is flawed. Each has a slow `check`
-// beside it, which goes through the file in order to say what its first mistake is.
+// beside it, which goes through the file in order to say what its first mistake is. It has to
+// refuse every file that the quick one does, or `read_text` panics.
 import cores
 import io
 import csv/split
