@@ -35,17 +35,11 @@ pub inline fn read_large_file<T: Owned>(
 ) -> T? {
   before = try large.first
   if before.kind is not :file or before.size <= piece_size { return none }
-  found = {
-    file = io.open(large.path)
+  large.read_open((take file) => {
     var header = file.read_exact(0, min(before.size, 16 * usual_longest_row)) else fail Flawed {}
     header.truncate(header_size(header) else fail Flawed {})
-    some(read(Source { header, contents: :file(take file, before.size, piece_size) }))
-  } catch _ {
-    none
-  }
-
-  large.check_unchanged()
-  found
+    read(Source { header, contents: :file(take file, before.size, piece_size) })
+  })
 }
 
 pub inline fn read_text<T: Owned>(

@@ -10,6 +10,13 @@ test "a file that's caught halfway through a copy isn't read" {
   expect file.read_text() fails io.Error { reason: :changed, .. }
 }
 
+test "a file that's rewritten while it's open isn't read, even at the same size" {
+  io.save("rows.csv", "a\n")
+  file = Watched("rows.csv")
+  expect file.read_open(open => open.size()) == 2
+  expect file.read_open(_ => io.save("rows.csv", "b\n")) fails io.Error { reason: :changed, .. }
+}
+
 test "a file that appears after the first look has changed" {
   file = Watched("rows.csv")
   file.check_unchanged()
