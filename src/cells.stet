@@ -235,6 +235,9 @@ pub simd fn Cells.ids(self, column: Size, first_row: Size, rows: Size) -> Ids {
 fn check_id(cell: [u8]) {
   // Ids.push needs this, since it pads a short id with 0xff. No UTF-8 has that byte.
   claim every byte in cell { byte != 0xff }
+  claim if succeeds {
+    every byte in cell { byte >= ' ' }
+  }
 
   // A quote that's inside the id stays doubled, which makes no difference to the rules.
   written = cell.utf8() else panic("the piece is UTF-8")

@@ -36,9 +36,15 @@ fn has_control_char(id: [u8]) -> Bool {
 
 // A shortcut past `fault_in`, for everyday ids. It may be false of any id, and has to be if that
 // has a fault. The id's cell is the first `size` bytes of `text`, and is tested 16 bytes at a time.
-pub inline fn is_plainly_fine(text: [u8], size: Size) -> Bool {
-  if size == 0 or size + 16 > text.size or not has_plain_ends(text[..size]) { return false }
+pub inline fn is_plainly_fine(text: [u8], size: Int) -> Bool {
+  claim if result {
+    size <= text.size and every at in 0..size { text[at] >= ' ' }
+  }
+
+  if not (0 < size <= text.size - 16 and has_plain_ends(text[..size])) { return false }
   for at in 0..size by 16 {
+    invariant every done in 0..min(at, size) { text[done] >= ' ' }
+
     block = text[at..at + 16]
 
     // Every control character starts with one of these bytes.
@@ -59,4 +65,7 @@ inline fn has_plain_ends(cell: [u8]) -> Bool {
 // Any kind of space, and a quote, has bytes that are outside this range.
 inline fn is_plain_last(byte: u8) -> Bool { byte is '#'..='~' }
 
-inline fn is_plain_first(byte: u8) -> Bool { is_plain_last(byte) and not is_formula_sign(byte) }
+// Most ids start with a letter or a digit, which is the quicker test.
+inline fn is_plain_first(byte: u8) -> Bool {
+  byte is 'A'..='~' | '0'..='9' or (is_plain_last(byte) and not is_formula_sign(byte))
+}
