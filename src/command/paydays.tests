@@ -40,6 +40,17 @@ test "the next payday takes what was postponed" with scenarios {
   })
 }
 
+const next_timesheet: Str = embed "../../example/next-timesheet.csv"
+
+test "the example's next payday prints what README.md shows" with scenarios {
+  with_files(() => {
+    expect pay().exit_code == 0
+    expect pay_week(2, next_timesheet) == CommandResult {
+      stdout: "Paid 2 workers: 1,200.00 gross = 942.22 take-home + 257.78 deducted\nPostponed 0 deductions\n",
+    }
+  })
+}
+
 test "a firm's first payday starts from an empty list of totals" with scenarios {
   with_files(totals: "worker,gross,take_home\n", () => {
     expect pay(each("", "--new-workers", "--new-deductions")).exit_code == 1

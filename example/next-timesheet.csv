@@ -1,0 +1,3 @@
+worker,hours,rate
+ann,40,20.00
+bo,25,16.00
