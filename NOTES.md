@@ -29,56 +29,60 @@ None.
 
 ## Other rules
 
+**The pay**
+- A fraction of a cent goes to the nearest cent, and half a cent goes up, once for each line of a slip.
 - The protected amount holds against withholding and mandatory deductions too. Once every optional
   deduction is gone, the mandatory ones are cut, and withholding last.
-- What's postponed stays owed until it's taken, on the worker's next payday that has room, at its
-  deduction's priority.
-- What's postponed, or dropped at a ceiling, doesn't lower taxable pay. What was owed lowers it on the
-  payday when it's taken, by that day's rules and within that year's limit.
-- A worker's own fixed withholding, and withholding that's owed from earlier, don't depend on taxable
-  pay. Both count in the summary's "Withheld".
-- Being before tax gives no higher priority. In priority order, each deduction takes the most whole
-  cents that still leave the protected amount, after those above it and the withholding on the taxable
-  pay that then results.
-- Once a deduction is cut for lack of pay, all below it get nothing, even where a cent would cost the
-  worker nothing. One that's only held back by its ceiling doesn't stop them.
-- If withholding doesn't fit even with nothing else taken, it's cut, and taxable pay is gross pay.
+- A deduction that doesn't fit is cut by just the shortfall. All below it get nothing, even where a cent
+  would cost the worker nothing. One that's only held back by its ceiling doesn't stop them.
+- What's postponed is taken on the worker's next payday that has room, at its deduction's priority,
+  which being before tax doesn't raise. If a lowered ceiling leaves no room, it stays owed and listed.
+- What was owed lowers taxable pay on the payday when it's taken, by that day's rules and within that
+  year's limit.
+- A worker's own percentage is of taxable pay for withholding, and of gross pay for anything else. The
+  summary's "Withheld" includes their own fixed withholding, and what was owed from earlier.
 - A `before_tax_limit` counts all that the totals say was paid for the deduction, even from before it
   was marked `before_tax`. A limit of 0 leaves all of it taxed, but taxable pay is still reported.
-- A fraction of a cent goes to the nearest cent, and half a cent goes up, once for each line of a slip.
-- The files have no dates, so nothing ties a timesheet or totals to one payday.
-- A total that grows past 15 digits is written, and refused on the next payday, even with `--new-year`.
-- A deduction that doesn't fit is cut by just the shortfall, and not dropped whole.
-- The part of a charge that's above the yearly ceiling is dropped, not postponed. What's owed counts
-  toward the ceiling. If a lowered ceiling leaves no room for it, it stays owed and listed.
 - A worker who's on the timesheet with no hours is still charged fixed amounts, which are postponed.
-- A worker who isn't on the timesheet is charged nothing and gets no slip. Their totals are carried
-  forward, unless `--drop-idle` drops them, and what they owe appears there but not in postponed.csv.
-- Of the yearly figures, only `gross` says whether a worker was paid last year. One whose `gross` is
-  zero is idle even if their take-home, taxable pay or deductions paid aren't.
-- Slips follow the timesheet's order. So do the totals, with the workers who weren't paid at the end.
-- A worker has one row, and so one rate, on a payday. Ids are compared exactly, so `007` isn't `7`.
-  Space around an id means any of Unicode's spaces, such as a no-break one.
-- U+2028 and U+2029 aren't control characters and end no line, so inside an id they count as spaces.
-- Two ids, in the timesheet or the totals, are refused if they differ only in characters that can't
-  be seen, in the kind of a space, or in whether an accent is joined to its letter. One such id by
-  itself is fine, and so is one that's only on the list of starters, since it starts nobody.
-- What can't be seen is U+FFFC, and Unicode's format (Cf) and default-ignorable characters. U+2800, the
-  Braille blank, is a space when ids are compared, but isn't refused as space around an id.
-- A starter who has a row in the totals is refused even if it's all zeros, and even with `--new-year`
-  or on the day that `--drop-idle` would drop it.
-- The command looks at all of its files before it reads any, and again when it has read them all. A file
-  that appears, is removed or is replaced by another in that time has changed too. A change is reported
-  in place of any mistake. A terminal is exempt, like a pipe.
-- One mistake in any file refuses the whole payday. Mistakes include an unknown column or field, an id
-  that's repeated or has space around it, a negative number, too many decimal places, bands that
-  don't rise, two deductions in one group with the same priority, and a `before_tax_limit` on a
-  deduction that isn't before tax.
-- The digits after a cell's point are counted as they're written, up to any exponent. So `1.25e1` is
-  12.50, but `1.250e1` is a mistake.
-- Only the very first character of an id or a name makes it a formula, even if that one can't be seen.
-- A deduction can't be named after another column, or end in `_owed`. That includes `taxable_pay`, even
-  on a payday that doesn't report it.
+- A worker who's absent from the timesheet is charged nothing and gets no slip. What they owe appears in
+  the totals, but not in postponed.csv.
+
+**The totals and the results**
+- Slips follow the timesheet's order. So do the totals, with the absent workers at the end.
+- Taxable pay is reported, after `gross` and in the summary, when any deduction is before tax or the
+  totals have its column. Without the column it starts at the yearly gross, even for an absent worker.
+- The totals that the firm supplies needn't add up, and may already be above a ceiling. A worker whose
+  `gross` is zero had no pay last year, whatever their other totals say.
+- A total that grows past 15 digits is written, and refused on the next payday, even with `--new-year`.
 - A deduction that has totals can't just leave the rules. Set its amount to 0, or remove its two
   columns from the totals as well.
-- The totals that the firm supplies needn't add up, and may already be above a ceiling.
+- The summary counts the workers who started at zero, if any did, and with `--drop-idle` those dropped.
+  It's printed last, so if that fails (101, or 141 for a closed pipe), the payday has been saved.
+- A run that's killed may leave a folder `.partial-tree-of-NAME` beside its own, which the next run with
+  that `--out` removes.
+
+**Ids and starters**
+- A worker has one row, and so one rate, on a payday. Ids are compared exactly, so `007` isn't `7`. A
+  quoted id may have commas and quotes.
+- An id can't be empty, or have any of Unicode's spaces around it. Control characters are U+0000 to
+  U+001F and U+007F to U+009F.
+- Only the very first character of an id or a name makes it a formula, even if that one can't be seen.
+- Look-alikes are sought in the timesheet and the totals, but not on the list of starters. What can't be
+  seen is U+FFFC, and Unicode's format (Cf) and default-ignorable characters. U+2028, U+2029 and the
+  Braille blank, U+2800, count as spaces there, but the last isn't refused as space around an id.
+- A starter who has a row in the totals is refused even if it's all zeros, and even with `--new-year`
+  or on the day that `--drop-idle` would drop it.
+- A starter who isn't on the timesheet gets no slip or totals. The list may have no rows, and can't be
+  given along with `--new-workers`.
+
+**Refusals**
+- Mistakes include an unknown column or field, a repeated id, a negative number, bands that don't rise,
+  two deductions in one group with the same priority, and a `before_tax_limit` on a deduction that isn't
+  before tax. They count even in a row that would be dropped.
+- The digits after a cell's point are counted as they're written, up to any exponent. So `1.25e1` is
+  12.50, but `1.250e1` is a mistake. Percentages and the rules may have extra zeros.
+- A deduction can't be named after another column, or end in `_owed`. That includes `taxable_pay`, even
+  on a payday that doesn't report it.
+- The command looks at all of its files before it reads any, and again when it has read them all. A file
+  has changed if its size or time has moved, or it has appeared, been removed or been replaced. A change
+  is reported in place of any mistake. A terminal is exempt, like a pipe.
