@@ -360,6 +360,7 @@ fn add_postponed(
   claim out.output() == (old out).output() + lines_for_all(:postponed, firm, paid)
 
   for row in 0..slips.take_home.size {
+    // The workers before this one have all of their lines.
     invariant out.output() == (old out).output() + lines_for_all(:postponed, firm, paid[..row])
 
     spec before = out.output()
