@@ -1,4 +1,3 @@
-import arrays
 import sim
 
 fn split(text: [u8], width: Size) -> List<List<Text>>? {
@@ -84,10 +83,10 @@ test "any of Unicode's spaces counts as space around an id" {
 }
 
 // Whether the quick reader takes this id, both at the end of a piece and with more rows after it.
-fn is_accepted(id: Str) -> [Bool; 2] {
+fn is_accepted(id: Str) -> List<Bool> {
   var row = List<u8>()
   ids.add_cell(edit row, id)
-  arrays.map([0, 8], more => {
+  [0, 8].map(more => {
     piece = Cells.of(Piece.of(concat([row, ",1\n", "b,2\n".repeat(more)])), 2)
     _ = piece.ids(0, 0, 1) catch _ { return false }
     true
@@ -100,8 +99,8 @@ test "the quick reader refuses just the ids that have a fault, whatever characte
   others = ['\u{2003}', '\u{2028}', '\u{3000}', '\u{feff}']
   for char in List.filled_by(256, code => Char(u8(code))) + others {
     id = "{before}{char}{after}"
-    expect is_accepted(id) == [id_rules.fault_in(id) is none; 2]
+    expect is_accepted(id) == List.filled(2, id_rules.fault_in(id) is none)
   }
 
-  expect is_accepted("") == [false; 2]
+  expect is_accepted("") == [false, false]
 }
