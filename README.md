@@ -76,8 +76,8 @@ totals can have 15 digits before the point.
 
 ## What it can't notice
 
-Each of these is paid without a warning, and several can take a worker past a ceiling or a before-tax
-limit. So check them yourself.
+The payday goes ahead despite each of these, and several can take a worker past a ceiling or a
+before-tax limit. So check them yourself.
 - **Stale totals** are taken for the latest, and **a timesheet that's paid twice,** into another
   folder, is taken for a new payday. The files have no dates.
 - **A forgotten `--new-year`** leaves last year's ceilings shut, so those charges are dropped for good.
